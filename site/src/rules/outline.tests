@@ -1,0 +1,35 @@
+import ./course { degree }
+import ./helpers { is_at, outline_of, rectangle }
+
+test "a rectangle's corners are where its courses lead" {
+  lot = rectangle(100, 150)
+  expect lot.corners().size == 4
+  expect is_at(lot.points[1], 0.0, 150.0) and is_at(lot.points[2], 100.0, 150.0)
+  expect lot.gap().length() < 1e-9
+  expect lot.perimeter() == 500.0
+  expect corner_angle(lot.courses[0], lot.courses[1]) == 90 * degree
+}
+
+test "an outline that stops short keeps its gap" {
+  lot = outline_of([(0, 153), (90, 104), (180, 150), (270, 100)])
+  expect is_at(lot.gap().from, 4.0, 3.0) and is_at(lot.gap().to, 0.0, 0.0)
+}
+
+test "a positive turn is clockwise, about the pivot" {
+  lot = rectangle(100, 150).aligned(90 * degree, 1, Point { x: 10.0, y: 20.0 })
+  expect is_at(lot.points[1], 10.0, 20.0) and is_at(lot.points[0], -140.0, 20.0)
+}
+
+test "aligning keeps the distance between any two drawn points, and so the gap" (
+  courses: List<Course>,
+  turn: Turn,
+) {
+  before = Outline(courses)
+  after = before.aligned(turn, courses.size / 2, Point { x: 31.0, y: -7.0 })
+  for i in 0..before.points.size {
+    for j in 0..i {
+      was = before.points[i].distance_to(before.points[j])
+      expect after.points[i].distance_to(after.points[j]).is_near(was, 1e-6)
+    }
+  }
+}
