@@ -1,0 +1,133 @@
+// Reads one call. Where the words could mean two things, it refuses them, and never guesses.
+import ./call { Amount, Bearing, Call, Heading, Unit, angle_units, length_units }
+import ./tokens { Token, tokens_of }
+
+pub table Problem | advice: Str {
+  no_direction    | "It needs a direction, such as N 45°30' E or due north."
+  two_directions  | "It has more than one direction. Give each call a line of its own."
+  bad_angle       | "An angle can be 90° at most, with under 60 minutes and 60 seconds."
+  no_distance     | "It needs a distance after its direction, such as 120.5 ft or 3 chains 20 links."
+  two_distances   | "It has a figure that isn't part of its distance. Take out the extra one."
+  bad_distance    | "A distance has to be more than zero, and no more than a million feet."
+  curve           | "Curves can't be read. Enter it as several short, straight calls."
+  remark_has_call | "It has a direction in it. Put “thence” before that if it's a call, or take it out."
+}
+
+// A figure that follows one of these words is a name, as in "along Lot 7".
+const numbered_things = ["lot", "block", "parcel", "route", "highway", "no"]
+
+// Returns none for a remark that isn't a call, such as "Beginning at an iron pin".
+pub fn read_call(text: Str) -> Call? {
+  tokens = tokens_of(text)
+  directions = directions_in(tokens)
+  if tokens.is_empty() { return none }
+  if tokens[0] is :word("beginning" | "commencing" | "containing") {
+    if directions.any(it => it.bearing.toward is not none) { fail Problem.remark_has_call }
+    return none
+  }
+
+  if tokens.any(token => token is :word("curve" | "arc" | "radius")) { fail Problem.curve }
+  direction = directions.first() else fail Problem.no_direction
+  if directions.size > 1 { fail Problem.two_directions }
+  if is_remnant(tokens, direction) { fail Problem.no_direction }
+  if direction.bearing.azimuth() is none { fail Problem.bad_angle }
+  call =
+    Call.of(direction.bearing, distance_in(tokens[direction.end..])) else fail Problem.bad_distance
+
+  call
+}
+
+// It was read from the tokens at `start..end`.
+data Direction { bearing: Bearing, start: Int, end: Int }
+
+fn directions_in(tokens: [Token]) -> List<Direction> {
+  var found = List<Direction>(), at = 0
+  while at < tokens.size {
+    if (quadrant_at(tokens, at) else due_at(tokens, at)) is some(direction) {
+      at = direction.end
+      found.push(direction)
+    } else {
+      at += 1
+    }
+  }
+
+  found
+}
+
+// Reads a direction such as "N 45°30' E". An angle with no marks is in the order of its units.
+fn quadrant_at(tokens: [Token], start: Int) -> Direction? {
+  from = try heading_at(tokens, start)
+  var angle = List<Amount>(), at = start + 1
+  for unit in angle_units {
+    some(:figure(figure)) = tokens.get(at) else break
+    marked = unit_at(tokens, at + 1, angle_units)
+    if marked is not none and marked != unit { return none }
+    angle.push(Amount { figure, unit })
+    at += if marked is none { 1 } else { 2 }
+  }
+
+  toward = try heading_at(tokens, at)
+  if angle.is_empty() or from is :east | :west or toward is :north | :south { return none }
+  Direction { bearing: Bearing { from, angle, toward }, start, end: at + 1 }
+}
+
+// Reads a direction such as "due north". Without "due", it has to be followed by its distance, so
+// that "the north side of the road" isn't one, and nor is the start of "N 45 120 ft".
+fn due_at(tokens: [Token], at: Int) -> Direction? {
+  from = try heading_at(tokens, at)
+  is_due = word_at(tokens, at - 1) == "due" or word_at(tokens, at + 2) == "distance"
+  is_measured = tokens.get(at + 1) is some(:figure(_))
+    and (unit_at(tokens, at + 2, length_units) is not none or ends_call(tokens, at + 2))
+  if not is_due and not is_measured { return none }
+  Direction { bearing: Bearing { from }, start: at, end: at + 1 }
+}
+
+// The "E 100 ft" of "45°30' E 100 ft" is what's left of a bearing, and doesn't mean due east.
+fn is_remnant(tokens: [Token], direction: Direction) -> Bool {
+  direction.bearing.toward is none
+    and word_at(tokens, direction.start - 1) != "due"
+    and tokens[..direction.start].any(token => token is :figure(_))
+}
+
+// The distance comes before the "to" of "to an iron pin". Its parts run from large to small, as in
+// "3 chains and 20 links", and a figure with no unit at all is in feet.
+fn distance_in(tokens: [Token]) -> List<Amount> {
+  var distance = List<Amount>(), next_part = 0
+  for at, token in tokens {
+    if ends_call(tokens, at) { break }
+    :figure(figure) = token else continue
+    if numbered_things.any(thing => word_at(tokens, at - 1) == thing) { continue }
+
+    unit = unit_at(tokens, at + 1, length_units) else {
+      if not distance.is_empty() { fail Problem.two_distances }
+      if not ends_call(tokens, at + 1) { fail Problem.no_distance }
+      Unit.feet
+    }
+
+    if distance.last() is some(last) and (at != next_part or unit.size >= last.unit.size) {
+      fail Problem.two_distances
+    }
+
+    distance.push(Amount { figure, unit })
+    next_part = if word_at(tokens, at + 2) == "and" { at + 3 } else { at + 2 }
+  }
+
+  if distance.is_empty() { fail Problem.no_distance }
+  distance
+}
+
+fn word_at(tokens: [Token], at: Int) -> Str? {
+  if tokens.get(at) is some(:word(word)) { word } else { none }
+}
+
+fn ends_call(tokens: [Token], at: Int) -> Bool { at >= tokens.size or word_at(tokens, at) == "to" }
+
+fn heading_at(tokens: [Token], at: Int) -> Heading? {
+  word = try word_at(tokens, at)
+  Heading.all.first_where(heading => word == heading.word or word == heading.word.first_chars(1))
+}
+
+fn unit_at(tokens: [Token], at: Int, units: [Unit]) -> Unit? {
+  word = try word_at(tokens, at)
+  units.first_where(unit => unit.spellings.split_text(" ").has(word))
+}

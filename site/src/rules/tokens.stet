@@ -1,0 +1,64 @@
+// Splits a call into figures and words, whatever punctuation a typist or a scribe has used.
+
+// A word is in lower case. The marks for degrees, minutes and seconds are words too.
+pub type Token = figure(Text) | word(Text)
+
+const respellings = [
+  ("º", "°"), ("˚", "°"), ("′", "'"), ("’", "'"), ("‘", "'"), ("´", "'"),
+  ("\u{2033}", "\""), ("”", "\""), ("“", "\""), ("''", "\""),
+  (" 1/4", "¼"), (" 1/2", "½"), (" 3/4", "¾"), ("-1/4", "¼"), ("-1/2", "½"), ("-3/4", "¾"),
+  (" ¼", "¼"), (" ½", "½"), (" ¾", "¾"),
+]
+
+pub fn tokens_of(text: Str) -> List<Token> {
+  var plain = text.lower_ascii()
+  for (from, to) in respellings { plain = plain.replace(from, to) }
+
+  chars = plain.char_list()
+  var tokens = List<Token>(), at = 0
+  while at < chars.size {
+    start = at
+    at += 1
+    if starts_figure(chars, start) {
+      while at < chars.size and continues_figure(chars, at) { at += 1 }
+      tokens.push(:figure(figure_of(chars[start..at])))
+    } else if is_letter(chars[start]) {
+      // An apostrophe stays in its word, or the s of "Smith's" would be read as south.
+      while at < chars.size and (is_letter(chars[at]) or chars[at] == '\'') { at += 1 }
+      tokens.push(:word(text_of(chars[start..at])))
+    } else if chars[start] is '°' | '\'' | '"' {
+      tokens.push(:word("{chars[start]}"))
+    }
+  }
+
+  tokens
+}
+
+fn is_letter(char: Char) -> Bool { char is 'a'..='z' }
+fn is_numeral(char: Char) -> Bool { char is '0'..='9' | '¼' | '½' | '¾' }
+fn has_digit_at(chars: [Char], at: Int) -> Bool { chars.get(at) is some('0'..='9') }
+
+// The point in ".5" begins a figure, but the one in "N.5" ends an abbreviation.
+fn starts_figure(chars: [Char], at: Int) -> Bool {
+  if chars[at] != '.' { return is_numeral(chars[at]) }
+  has_digit_at(chars, at + 1) and (at == 0 or chars[at - 1].is_space())
+}
+
+fn continues_figure(chars: [Char], at: Int) -> Bool {
+  match chars[at] {
+    '.' => has_digit_at(chars, at + 1)
+    ',' => is_thousands_comma(chars, at)
+    else => is_numeral(chars[at])
+  }
+}
+
+fn is_thousands_comma(chars: [Char], at: Int) -> Bool {
+  [1, 2, 3].all(ahead => has_digit_at(chars, at + ahead)) and not has_digit_at(chars, at + 4)
+}
+
+fn figure_of(chars: [Char]) -> Text {
+  figure = text_of(chars).replace(",", "")
+  if figure.starts_with(".") { "0{figure}" } else { figure }
+}
+
+fn text_of(chars: [Char]) -> Text { chars.map(char => "{char}").join("") }
