@@ -20,6 +20,8 @@ pub fn Outline.new(courses: [Course], start: Point = Point {}) -> Outline {
 // The start of each course. Where the last one ends is a point, but isn't a corner.
 pub fn Outline.corners(self) -> [Point] { @points[..@courses.size] }
 
+pub fn Outline.corner_after(self, line: Int) -> Int { (line + 1) % @courses.size }
+
 pub fn Outline.line(self, index: Int) -> Segment {
   Segment { from: @points[index], to: @points[index + 1] }
 }

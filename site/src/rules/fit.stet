@@ -1,0 +1,118 @@
+// Finds how to lay a deed over a survey.
+//
+// A least-squares fit would share one moved line out among all the sides, and so invent strips
+// where there are none. This does what a surveyor does: it lays one line of the deed along one of
+// the survey, corner on corner, and keeps the choice that lands the most other corners together.
+import ./course { Turn, degree }
+import ./outline { Outline }
+import ./point { Point }
+
+// The deed is turned until `deed_line` runs along `survey_line`, and slid until the two corners
+// meet. `misfit` is 0 if all the other corners then meet too.
+pub data Fit {
+  turn: Turn,
+  deed_line: Int,
+  survey_line: Int,
+  deed_corner: Int,
+  survey_corner: Int,
+  misfit: F64 = 0.0,
+}
+
+// `has_rival` says that the deed fits about as well somewhere else, as it does when one lot is
+// simply wider than the other.
+pub data Fitting { best: Fit, has_rival: Bool }
+
+// A compass and true north differ by less than this nearly everywhere that people live.
+pub const largest_usual_turn = 30 * degree
+
+// A short line's direction is poorly known, so only the deed's longest lines are tried.
+const lines_to_try = 12
+
+// Two corners that are within this many feet of each other are taken to agree.
+pub const same_corner = 1.0
+
+// Fits whose misfits differ by less than this are about as good as each other.
+pub const close_call = 0.1
+
+pub fn Fit.apply(self, deed: Outline, survey: Outline) -> Outline {
+  deed.aligned(@turn, @deed_corner, survey.points[@survey_corner])
+}
+
+pub fn Fit.is_usual(self) -> Bool { @turn.abs() <= largest_usual_turn }
+
+pub fn fit(deed: Outline, survey: Outline) -> Fitting {
+  require deed.courses.size > 0, survey.courses.size > 0
+
+  fits = likely_fits(all_fits(deed, survey))
+
+  // Among equals, the deed's own point of beginning is the corner to hold.
+  best = fits.min_by(it => (it.deed_corner, it.misfit)) else panic("there's always a fit")
+  placed = best.apply(deed, survey)
+  Fitting { best, has_rival: fits.any(it => is_elsewhere(it.apply(deed, survey), placed)) }
+}
+
+// A rectangle fits as well upside down, so an unusual turn has to be far better to be chosen.
+fn likely_fits(fits: [Fit]) -> List<Fit> {
+  usual = fits.filter(it => it.is_usual())
+  is_usual_enough = least_misfit(usual) <= 2.0 * least_misfit(fits) + close_call
+  pool: List<Fit> = if is_usual_enough { usual } else { fits }
+  least = least_misfit(pool)
+  pool.filter(it => it.misfit <= least + close_call)
+}
+
+fn least_misfit(fits: [Fit]) -> F64 { fits.min_by(it => it.misfit)?.misfit else F64.infinity() }
+
+fn is_elsewhere(one: Outline, other: Outline) -> Bool {
+  for i, point in one.points {
+    if point.distance_to(other.points[i]) > same_corner { return true }
+  }
+
+  false
+}
+
+fn all_fits(deed: Outline, survey: Outline) -> List<Fit> {
+  var longest = List.filled_by(deed.courses.size, i => i).sorted_by(i => -deed.courses[i].length)
+  longest.truncate(lines_to_try)
+
+  var fits = List<Fit>()
+  for deed_line in longest {
+    for survey_line in 0..survey.courses.size {
+      for way in ways_to_lay(deed, deed_line, survey, survey_line) {
+        misfit = misfit_of(way.apply(deed, survey).corners(), survey.corners())
+        fits.push(Fit { ..way, misfit })
+      }
+    }
+  }
+
+  fits
+}
+
+// The two lines may run the same way or opposite ways, and either end may be the one that's held.
+fn ways_to_lay(deed: Outline, deed_line: Int, survey: Outline, survey_line: Int) -> List<Fit> {
+  (course, target) = (deed.courses[deed_line], survey.courses[survey_line])
+  (along, against) = (course.turn_to(target), course.turn_to(target.reversed()))
+  (deed_end, survey_end) = (deed.corner_after(deed_line), survey.corner_after(survey_line))
+  ways = [
+    (along, deed_line, survey_line),
+    (along, deed_end, survey_end),
+    (against, deed_line, survey_end),
+    (against, deed_end, survey_line),
+  ]
+
+  ways.map(((turn, deed_corner, survey_corner)) => {
+    Fit { turn, deed_line, survey_line, deed_corner, survey_corner }
+  })
+}
+
+// Each corner adds the logarithm of its distance from the other outline's nearest. So one corner
+// that's far out costs less than several that are a little out.
+fn misfit_of(these: [Point], those: [Point]) -> F64 {
+  cost = these.sum(point => cost_of(point, those)) + those.sum(point => cost_of(point, these))
+  cost / F64(these.size + those.size)
+}
+
+fn cost_of(point: Point, others: [Point]) -> F64 {
+  var least = F64.infinity()
+  for other in others { least = min(least, (other - point).dot(other - point)) }
+  (2.0 * least.sqrt() / same_corner).log1p()
+}

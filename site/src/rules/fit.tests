@@ -1,0 +1,43 @@
+import ./helpers { is_at, outline_of, rectangle }
+
+// No turn of this lot lays it on itself.
+fn l_shape() -> Outline {
+  outline_of([(0, 100), (90, 40), (180, 70), (90, 85), (180, 30), (270, 125)])
+}
+
+test "any turn is found, whichever corner the deed begins at and whichever way it runs" (
+  turn: Turn,
+  start: u8,
+  is_backward: Bool,
+) {
+  survey = l_shape()
+  first = Int(start) % 6
+  var courses = (survey.courses[first..] + survey.courses[..first]).map(it => it.turned(turn))
+  if is_backward { courses = courses.reversed().map(it => it.reversed()) }
+
+  deed = Outline(courses)
+  found = fit(deed, survey)
+  expect (found.best.turn + turn) % (360 * degree) == 0 and not found.has_rival
+  for corner in found.best.apply(deed, survey).corners() {
+    expect survey.corners().any(other => is_at(corner, other.x, other.y))
+  }
+}
+
+test "one moved corner doesn't pull the others out of place" {
+  // The survey's last corner is 15 feet farther east, so two of its lines differ.
+  deed = outline_of([(3, 100), (93, 40), (183, 70), (93, 85), (183, 30), (273, 125)])
+  survey = outline_of([(0, 100), (90, 40), (180, 70), (90, 85), (153, 34), (270, 140)])
+  found = fit(deed, survey)
+  expect found.best.turn == -3 * degree and not found.has_rival
+  expect is_at(found.best.apply(deed, survey).points[4], 125.0, 30.0)
+}
+
+test "a square isn't turned on its side" {
+  deed = outline_of([(92, 100), (182, 100), (272, 100), (2, 100)])
+  expect fit(deed, rectangle(100, 100)).best.turn == -2 * degree
+}
+
+test "a lot that's simply wider could be held by either side, and is held at its beginning" {
+  found = fit(rectangle(100, 150), rectangle(104, 150))
+  expect found.has_rival and found.best.deed_corner == 0 and found.best.turn == 0
+}
