@@ -1,4 +1,5 @@
 import ./course { Course, degree, foot }
+import ./description { Description, Entry }
 import ./outline { Outline }
 import ./point { Point }
 
@@ -15,3 +16,5 @@ pub fn rectangle(width: Int, depth: Int) -> Outline {
 }
 
 pub fn is_at(point: Point, x: F64, y: F64) -> Bool { point.distance_to(Point { x, y }) < 1e-6 }
+
+pub fn described(text: Str) -> Description { Description(Entry { text, standard: 1000 }) }
