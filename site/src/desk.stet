@@ -1,0 +1,28 @@
+// The lot that's on the counter, what follows from it, and each change that the clerk can make.
+import storage
+import ./examples
+import ./rules/closure { Standard }
+import ./rules/description { Description }
+import ./rules/lot { Source }
+
+live store = storage.slot("lot", examples.orchard_lane)
+
+pub live lot = @store.value
+
+// Each entry has a value of its own, so that a change to anything else doesn't read it again.
+live deed_entry = @lot.deed
+live survey_entry = @lot.survey
+
+pub live deed = Description(@deed_entry)
+pub live survey = Description(@survey_entry)
+
+pub fn description(source: Source) -> Description {
+  if source == :deed { @deed } else { @survey }
+}
+
+pub fn rename(name: Str) { @store.change(it => it.name = name) }
+pub fn set_text(source: Source, text: Str) { @store.change(it => it.entry(source).text = text) }
+
+pub fn set_standard(source: Source, standard: Standard) {
+  @store.change(it => it.entry(source).standard = standard)
+}

@@ -1,0 +1,45 @@
+// How figures, corners and lines are written, on the page and on the plan.
+import ./rules/course { Azimuth, degree, full_turn, half_turn, quarter_turn }
+import ./rules/lot { Source }
+import ./rules/outline { Outline }
+
+// A gap that's under this many feet would round to nothing.
+pub const least_written = 0.005
+
+pub fn feet(length: F64) -> Text { "{length.to_fixed(2).with_commas()} ft" }
+pub fn square_feet(area: F64) -> Text { "{area.to_fixed(0).with_commas()} sq ft" }
+
+// Leaves out the seconds if there are none.
+pub fn angle(seconds: Int) -> Text {
+  size = seconds.abs()
+  text = "{size / degree}°{(size / 60 % 60).zero_pad(2)}'"
+  if size % 60 == 0 { text } else { "{text}{(size % 60).zero_pad(2)}\"" }
+}
+
+pub fn bearing(azimuth: Azimuth) -> Text {
+  if azimuth <= quarter_turn { return "N {angle(azimuth)} E" }
+  if azimuth <= half_turn { return "S {angle(half_turn - azimuth)} E" }
+  if azimuth < half_turn + quarter_turn { return "S {angle(azimuth - half_turn)} W" }
+  "N {angle(full_turn - azimuth)} W"
+}
+
+// The deed's corners are lettered, and the survey's are numbered.
+pub fn corner(source: Source, index: Int) -> Text {
+  if source == :survey { "{index + 1}" } else { letters(index) }
+}
+
+fn letters(index: Int) -> Text {
+  letter = "ABCDEFGHIJKLMNOPQRSTUVWXYZ"[index % 26..index % 26 + 1]
+  if index < 26 { letter } else { "{letters(index / 26 - 1)}{letter}" }
+}
+
+pub fn line(source: Source, outline: Outline, index: Int) -> Text {
+  "{corner(source, index)}–{corner(source, outline.corner_after(index))}"
+}
+
+// Every outline's gap is put into words, however small it is.
+pub fn gap(outline: Outline) -> Text {
+  length = outline.gap().length()
+  if length < least_written { return "under 0.01 ft" }
+  "{feet(length)} (1 in {(outline.perimeter() / length).to_fixed(0).with_commas()})"
+}
