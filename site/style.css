@@ -18,7 +18,7 @@
 .deed { --ink: var(--deed) }
 .survey { --ink: var(--survey) }
 
-h1, h2 { font-family: var(--font-heading); letter-spacing: 0 }
+h1, h2 { margin: 0; font-family: var(--font-heading); letter-spacing: 0 }
 h2 { font-size: 1.3rem }
 
 .masthead {
@@ -44,3 +44,21 @@ h2 { font-size: 1.3rem }
 /* A short stroke of a description's own line. */
 .swatch { display: inline-block; width: 1.5rem; margin-right: 0.5rem; border-top: 3px solid var(--ink); vertical-align: middle }
 .deed .swatch, .swatch.deed { border-top-style: dashed }
+
+.board { display: grid; grid-template-columns: minmax(0, 1fr); gap: 0.75rem; padding: 1rem 1.5rem }
+
+/* On a wide screen, the plan stays in view while the worksheet scrolls. */
+@media screen and (min-width: 64rem) {
+  .masthead { position: sticky; top: 0; z-index: 5 }
+  main { display: grid; grid-template: "worksheet board" / minmax(31rem, 5fr) minmax(0, 7fr); align-items: start }
+  .worksheet { grid-area: worksheet }
+
+  .board {
+    grid-area: board;
+    position: sticky;
+    top: var(--masthead);
+    height: calc(100dvh - var(--masthead));
+    grid-template-rows: minmax(0, 1fr);
+    padding-left: 0;
+  }
+}

@@ -1,6 +1,7 @@
 import icons { Icon }
 import ./desk
 import ./views/description_card { DescriptionCard }
+import ./views/plan { Plan }
 
 view Page() {
   <div class="app">
@@ -15,6 +16,7 @@ view Page() {
       />
     </header>
     <main>
+      <div class="board"><Plan/></div>
       <div class="worksheet">
         <DescriptionCard source={:deed}/>
         <DescriptionCard source={:survey}/>

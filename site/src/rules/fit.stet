@@ -55,7 +55,7 @@ pub fn fit(deed: Outline, survey: Outline) -> Fitting {
 fn likely_fits(fits: [Fit]) -> List<Fit> {
   usual = fits.filter(it => it.is_usual())
   is_usual_enough = least_misfit(usual) <= 2.0 * least_misfit(fits) + close_call
-  pool: List<Fit> = if is_usual_enough { usual } else { fits }
+  pool = if is_usual_enough { usual[..] } else { fits }
   least = least_misfit(pool)
   pool.filter(it => it.misfit <= least + close_call)
 }

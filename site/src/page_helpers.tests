@@ -1,0 +1,31 @@
+import test_tabs { BrowserTab, css, open_tab }
+import ./rules/point { Point }
+
+// Its lines run clockwise from the southwest corner, and it's 100 feet wide and 150 deep.
+pub const plain_lot = "N 150\nE 100\nS 150\nW 100"
+
+pub fn open_with(deed: Str, survey: Str) -> BrowserTab {
+  tab = open_tab("/")
+  tab.type("Deed calls", deed)
+  tab.type("Survey calls", survey)
+  tab
+}
+
+// Reads a drawn shape back in feet east and north of the survey's first corner, as someone with a
+// ruler would. The survey's first line has to be `first_line` feet long.
+pub fn drawn(tab: BrowserTab, selector: Str, first_line: F64 = 150.0) -> List<(Int, Int)> {
+  survey = points_of(tab, ".outline.survey polyline")
+  scale = survey[0].distance_to(survey[1]) / first_line
+  points_of(tab, selector).map(point => {
+    offset = (point - survey[0]) / scale
+    (offset.x.round().to_int_clamped(), (-offset.y).round().to_int_clamped())
+  })
+}
+
+fn points_of(tab: BrowserTab, selector: Str) -> List<Point> {
+  text = tab.attribute(css(selector), "points") else panic("it has no points")
+  text.split_text(" ").map(pair => {
+    numbers = pair.split_text(",").filter_map(number => number.to_float())
+    Point { x: numbers[0], y: numbers[1] }
+  })
+}

@@ -1,0 +1,93 @@
+// The pieces that the plan is drawn from.
+import ../rules/closure { land_of }
+import ../rules/lot { Source }
+import ../rules/outline { Outline }
+import ../rules/point { Point, Segment }
+import ../wording
+import ./frame { Frame }
+
+// Draws its children round a place on the ground, at a size that zooming doesn't change.
+pub view Pin(frame: Frame, at: Point, children: view(), ...g) {
+  place = frame.place(at)
+  <g transform="translate({place.x} {place.y})" ...><g class="pinned">children()</g></g>
+}
+
+// The lines are a polyline and not a polygon, which would join the two ends by itself.
+pub view OutlineMarks(frame: Frame, source: Source, outline: Outline) {
+  <g class="outline {source.name}">
+    <polyline points={frame.points(outline.points)}/>
+    for i, corner in outline.corners() key i {
+      // The deed's letters go inside, to keep them off the survey's numbers.
+      offset = outward_at(outline, i) * (if source == :deed { -20.0 } else { 20.0 })
+      <Pin frame={frame} at={corner}>
+        <circle class="corner" r="3.5"/>
+        <text class="corner-name" x={offset.x} y={-offset.y}>{wording.corner(source, i)}</text>
+      </Pin>
+    }
+  </g>
+}
+
+// A gap of a few inches is shorter than a pen's width, so the loose end gets a ring and a figure.
+pub view GapMarks(frame: Frame, source: Source, outline: Outline, is_failing: Bool) {
+  gap = outline.gap()
+
+  <g class="gap {source.name}" class.failing={is_failing}>
+    <polyline points={frame.points([gap.from, gap.to])}/>
+    if gap.length() >= wording.least_written {
+      <Pin frame={frame} at={gap.from}><circle r="8"/></Pin>
+      <Pin frame={frame} at={gap.middle()}>
+        <text y={if source == :deed { 38 } else { -38 }}>
+          "{source.title} gap {wording.feet(gap.length())}"
+        </text>
+      </Pin>
+    }
+  </g>
+}
+
+// Writes each line's bearing and length along its outside, as on a plat, where there's room.
+pub view LineLabels(frame: Frame, source: Source, outline: Outline) {
+  for i, course in outline.courses key i {
+    if course.feet() * frame.scale < 190.0 { continue }
+    offset = outward_of(outline, i) * 26.0
+    slant = readable_slant(outline.line(i))
+    <Pin frame={frame} at={outline.line(i).middle()} class="line-label {source.name}">
+      <text transform="translate({offset.x} {-offset.y}) rotate({slant})">
+        "{wording.bearing(course.azimuth)} · {wording.feet(course.feet())}"
+      </text>
+    </Pin>
+  }
+}
+
+// The degrees to turn text by, so that it lies along a segment and isn't upside down.
+pub fn readable_slant(segment: Segment) -> F64 {
+  along = segment.to - segment.from
+  ((-along.y).atan2(along.x).to_degrees() + 90.0).floor_mod(180.0) - 90.0
+}
+
+fn outward_of(outline: Outline, line: Int) -> Point {
+  along = outline.courses[line].direction()
+  left = Point { x: -along.y, y: along.x }
+  if land_of(outline).is_clockwise() { left } else { -left }
+}
+
+fn outward_at(outline: Outline, corner: Int) -> Point {
+  leaving = outward_of(outline, corner)
+  sum = outward_of(outline, (corner - 1).floor_mod(outline.courses.size)) + leaving
+  if sum.length() < 0.01 { leaving } else { sum / sum.length() }
+}
+
+pub view ScaleBar(frame: Frame) {
+  length = F64(frame.bar_feet()) * frame.scale
+
+  <g class="scale-bar" transform="translate(24 698)">
+    <path d="M0 -6V0H{length}V-6M{length / 2.0} 0V-4"/>
+    <text x={length + 8.0} y="-3">"{frame.bar_feet().with_commas()} ft"</text>
+  </g>
+}
+
+pub view NorthArrow(source: Source, degrees: F64) {
+  <g class="north {source.name}" transform="translate(748 92) rotate({degrees})">
+    <path d="M0 0V-62M-4 -48L0 -62L4 -48"/>
+    if source == :survey { <text y="-74">"N"</text> }
+  </g>
+}

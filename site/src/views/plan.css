@@ -1,0 +1,16 @@
+.plan {
+  --pen: 1;
+  position: relative;
+  margin: 0;
+  min-height: 0;
+  overflow: hidden;
+  border: 1px solid var(--border);
+  border-radius: var(--radius);
+  background: var(--paper);
+}
+
+.plan svg[role="group"] { --mark: calc(var(--pen) / var(--zoom)); display: block; user-select: none }
+
+@media screen and (max-width: 40rem) {
+  .plan { --pen: 1.7 }
+}
