@@ -1,0 +1,70 @@
+// Says which corners and lines go together, once the deed has been laid over the survey.
+import ./course { Course, Turn, degree, quarter_turn }
+import ./outline { Outline }
+import ./point { Point, Segment }
+
+pub data CornerPair { deed: Int, survey: Int }
+
+// A line that the other description has nothing like is paired with none.
+pub data LinePair { deed: Int?, survey: Int? }
+
+// Nothing is paired across more than this share of the way round the lot.
+const reach = 0.05
+
+const widest_paired_angle = 30 * degree
+
+// Two corners are a pair if each is the other's nearest, so none is in two pairs.
+pub fn pair_corners(deed: Outline, survey: Outline) -> List<CornerPair> {
+  var pairs = List<CornerPair>()
+  for i, corner in deed.corners() {
+    j = nearest(survey.corners(), corner) else continue
+    is_near = corner.distance_to(survey.points[j]) <= reach * survey.perimeter()
+    if is_near and nearest(deed.corners(), survey.points[j]) == i {
+      pairs.push(CornerPair { deed: i, survey: j })
+    }
+  }
+
+  pairs
+}
+
+// A line may be in several pairs, as when a survey sets a pin halfway along one of the deed's.
+pub fn pair_lines(deed: Outline, survey: Outline) -> List<LinePair> {
+  // No line of either description is left out.
+  claim every j in 0..survey.courses.size { result.any(pair => pair.survey == j) }
+  claim every i in 0..deed.courses.size { result.any(pair => pair.deed == i) }
+
+  var pairs = List.filled_by(survey.courses.size, j => {
+    LinePair { deed: counterpart(survey, j, deed), survey: j }
+  })
+
+  for i in 0..deed.courses.size {
+    if not pairs.any(pair => pair.deed == i) {
+      pairs.push(LinePair { deed: i, survey: counterpart(deed, i, survey) })
+    }
+  }
+
+  pairs
+}
+
+// The angle between two lines, whichever way each of them was walked.
+pub fn angle_between(one: Course, other: Course) -> Turn {
+  turn = one.turn_to(other)
+  if turn.abs() <= quarter_turn { turn } else { one.turn_to(other.reversed()) }
+}
+
+// The nearest of the other outline's lines that run much the same way as this one.
+fn counterpart(outline: Outline, line: Int, other: Outline) -> Int? {
+  middle = outline.line(line).middle()
+  var best: Int? = none, least = reach * other.perimeter()
+  for i, course in other.courses {
+    distance = other.line(i).distance_to(middle)
+    is_alike = angle_between(course, outline.courses[line]).abs() <= widest_paired_angle
+    if is_alike and distance < least { (best, least) = (i, distance) }
+  }
+
+  best
+}
+
+fn nearest(points: [Point], target: Point) -> Int? {
+  List.filled_by(points.size, i => i).min_by(i => points[i].distance_to(target))
+}
