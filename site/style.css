@@ -20,6 +20,7 @@
 
 h1, h2 { margin: 0; font-family: var(--font-heading); letter-spacing: 0 }
 h2 { font-size: 1.3rem }
+p { margin: 0 }
 
 .masthead {
   display: flex;

@@ -2,7 +2,8 @@
 import storage
 import ./examples
 import ./rules/closure { Standard }
-import ./rules/description { Description }
+import ./rules/description { Correction, Description }
+import ./rules/explanation { Explanation, explanations_for }
 import ./rules/lot { Source }
 
 live store = storage.slot("lot", examples.orchard_lane)
@@ -16,6 +17,13 @@ live survey_entry = @lot.survey
 pub live deed = Description(@deed_entry)
 pub live survey = Description(@survey_entry)
 
+live deed_explanations = explanations_for(@deed, @survey)
+live survey_explanations = explanations_for(@survey, @deed)
+
+pub fn explanations(source: Source) -> List<Explanation> {
+  if source == :deed { @deed_explanations } else { @survey_explanations }
+}
+
 pub fn description(source: Source) -> Description {
   if source == :deed { @deed } else { @survey }
 }
@@ -26,3 +34,10 @@ pub fn set_text(source: Source, text: Str) { @store.change(it => it.entry(source
 pub fn set_standard(source: Source, standard: Standard) {
   @store.change(it => it.entry(source).standard = standard)
 }
+
+pub fn accept(source: Source, corrections: [Correction]) {
+  acceptance = description(source).accepting(corrections)
+  @store.change(it => it.entry(source).accepted = acceptance)
+}
+
+pub fn withdraw(source: Source) { @store.change(it => it.entry(source).accepted = none) }

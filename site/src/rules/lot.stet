@@ -7,6 +7,10 @@ pub table Source | title: Str {
   survey         | "Survey"
 }
 
+pub fn Source.other(self) -> Source {
+  if self == :deed { :survey } else { :deed }
+}
+
 // An old deed was run with a compass and a chain, so less is asked of it than of a survey.
 pub data Lot {
   name: Text = "",

@@ -4,6 +4,7 @@ import ../rules/closure { Standard, land_of }
 import ../rules/description { Description }
 import ../rules/lot { Source }
 import ../wording
+import ./explanations { Explanations }
 
 const standards: List<Standard> = [200, 500, 1000, 5000, 10_000]
 
@@ -40,6 +41,7 @@ pub view DescriptionCard(source: Source) {
     <p class="closure is-{@description.condition.name}" role="status">
       {closure_text(@description)}
     </p>
+    <Explanations source={source}/>
   </section>
 }
 

@@ -1,0 +1,50 @@
+import test_tabs { css, open_tab }
+import ./page_helpers { drawn, open_with, plain_lot }
+
+with test_tabs
+
+test "the clerk accepts an explanation, and can withdraw it" {
+  tab = open_tab("/")
+  written = tab.value("Deed calls")
+  expect tab.texts(css(".slip")) == ["Digits swapped in the distance, line C–D"]
+  expect tab.texts(css(".change")) == ["S 84°15' E 192.3 ft → S 84°15' E 129.3 ft"]
+  expect tab.texts(css(".evidence")) == [
+    "The gap would be 0.06 ft (1 in 11,622), with 3 of 6 corners within a foot of the survey's.",
+  ]
+
+  tab.click("Accept deed explanation 1")
+  expect tab.is_focused("Withdraw the deed's explanation")
+  tab.reload()
+  expect tab.texts(css(".deed .closure"))
+    == ["Closes with a gap of 0.06 ft (1 in 11,622). Its 6 calls enclose 34,089 sq ft."]
+  expect tab.texts(css(".evidence")) == ["As written, the gap is 62.97 ft (1 in 12)."]
+  expect tab.value("Deed calls") == written
+
+  tab.click("Withdraw the deed's explanation")
+  expect tab.texts(css(".gap.failing text")) == ["Deed gap 62.97 ft"]
+}
+
+test "the second explanation can be the one that's accepted" {
+  tab = open_with("N 150\nE 100\nS 105\nW 100", plain_lot)
+  expect tab.texts(css(".verdict-on-slips"))
+    == ["Any of these would close it, and the first agrees best with the survey."]
+  tab.click("Accept deed explanation 2")
+  expect drawn(tab, ".outline.deed polyline") == [(0, 0), (0, 105), (100, 105), (100, 0), (0, 0)]
+}
+
+test "a survey is tested too, and no explanation is favored without a deed" {
+  tab = open_with("", "N 150\nE 100\nS 150\nE 100")
+  expect tab.texts(css(".verdict-on-slips"))
+    == ["Any of these would close it, and the figures can't tell which is right."]
+  expect tab.texts(css(".survey .slip")).sorted()
+    == ["Direction reversed, line 2–3", "Direction reversed, line 4–1"]
+}
+
+test "changing a call sets its accepted explanation aside" {
+  tab = open_with("N 150\nE 100\nS 105\nW 100", plain_lot)
+  tab.click("Accept deed explanation 1")
+  expect tab.is_visible("Accepted")
+  tab.type("Deed calls", "N 150\nE 100\nS 143\nW 100")
+  expect not tab.is_visible("Accepted")
+  expect tab.has_text(css(".verdict-on-slips"), "Check for a call that was left out.")
+}
