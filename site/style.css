@@ -46,6 +46,9 @@ p { margin: 0 }
 .swatch { display: inline-block; width: 1.5rem; margin-right: 0.5rem; border-top: 3px solid var(--ink); vertical-align: middle }
 .deed .swatch, .swatch.deed { border-top-style: dashed }
 
+.worksheet table { font-size: 0.9rem; font-variant-numeric: tabular-nums }
+.worksheet .lines td { white-space: pre }
+
 .board { display: grid; grid-template-columns: minmax(0, 1fr); gap: 0.75rem; padding: 1rem 1.5rem }
 
 /* On a wide screen, the plan stays in view while the worksheet scrolls. */

@@ -1,5 +1,6 @@
 import icons { Icon }
 import ./desk
+import ./views/alignment { Alignment }
 import ./views/description_card { DescriptionCard }
 import ./views/plan { Plan }
 
@@ -20,6 +21,7 @@ view Page() {
       <div class="worksheet">
         <DescriptionCard source={:deed}/>
         <DescriptionCard source={:survey}/>
+        <Alignment/>
       </div>
     </main>
   </div>

@@ -5,17 +5,26 @@ import ./rules/closure { Standard }
 import ./rules/description { Correction, Description }
 import ./rules/explanation { Explanation, explanations_for }
 import ./rules/lot { Source }
+import ./rules/overlay { Overlay }
+import ./rules/pairing { CornerPair }
 
 live store = storage.slot("lot", examples.orchard_lane)
 
 pub live lot = @store.value
 
-// Each entry has a value of its own, so that a change to anything else doesn't read it again.
+// Each part has a value of its own, so that a change to another doesn't redo what follows from it.
 live deed_entry = @lot.deed
 live survey_entry = @lot.survey
+live held = @lot.held
 
 pub live deed = Description(@deed_entry)
 pub live survey = Description(@survey_entry)
+
+pub live overlay: Overlay? = if @deed.is_comparable() and @survey.is_comparable() {
+  Overlay(@deed.outline, @survey.outline, held: @held)
+} else {
+  none
+}
 
 live deed_explanations = explanations_for(@deed, @survey)
 live survey_explanations = explanations_for(@survey, @deed)
@@ -29,7 +38,14 @@ pub fn description(source: Source) -> Description {
 }
 
 pub fn rename(name: Str) { @store.change(it => it.name = name) }
-pub fn set_text(source: Source, text: Str) { @store.change(it => it.entry(source).text = text) }
+
+// The corner that was held is let go, since its letter or number may now be another corner's.
+pub fn set_text(source: Source, text: Str) {
+  @store.change(it => {
+    it.entry(source).text = text
+    it.held = none
+  })
+}
 
 pub fn set_standard(source: Source, standard: Standard) {
   @store.change(it => it.entry(source).standard = standard)
@@ -41,3 +57,5 @@ pub fn accept(source: Source, corrections: [Correction]) {
 }
 
 pub fn withdraw(source: Source) { @store.change(it => it.entry(source).accepted = none) }
+
+pub fn hold(pair: CornerPair?) { @store.change(it => it.held = pair) }

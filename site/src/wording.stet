@@ -9,12 +9,20 @@ pub const least_written = 0.005
 pub fn feet(length: F64) -> Text { "{length.to_fixed(2).with_commas()} ft" }
 pub fn square_feet(area: F64) -> Text { "{area.to_fixed(0).with_commas()} sq ft" }
 
+pub fn signed_feet(length: F64) -> Text {
+  if length.abs() < least_written { return feet(0.0) }
+  "{if length > 0.0 { "+" } else { "−" }}{feet(length.abs())}"
+}
+
 // Leaves out the seconds if there are none.
 pub fn angle(seconds: Int) -> Text {
   size = seconds.abs()
   text = "{size / degree}°{(size / 60 % 60).zero_pad(2)}'"
   if size % 60 == 0 { text } else { "{text}{(size % 60).zero_pad(2)}\"" }
 }
+
+// Where the deed's north lies, if it has to be given this turn to match the survey.
+pub fn north(turn: Int) -> Text { "{angle(turn)} {if turn > 0 { "east" } else { "west" }}" }
 
 pub fn bearing(azimuth: Azimuth) -> Text {
   if azimuth <= quarter_turn { return "N {angle(azimuth)} E" }

@@ -44,11 +44,17 @@ pub fn fit(deed: Outline, survey: Outline) -> Fitting {
   require deed.courses.size > 0, survey.courses.size > 0
 
   fits = likely_fits(all_fits(deed, survey))
+  closest = first_by(fits, it => ((it.misfit * 1000.0).round().to_int_clamped(), it.deed_corner))
+  placed = closest.apply(deed, survey)
+  has_rival = fits.any(it => is_elsewhere(it.apply(deed, survey), placed))
 
-  // Among equals, the deed's own point of beginning is the corner to hold.
-  best = fits.min_by(it => (it.deed_corner, it.misfit)) else panic("there's always a fit")
-  placed = best.apply(deed, survey)
-  Fitting { best, has_rival: fits.any(it => is_elsewhere(it.apply(deed, survey), placed)) }
+  // If the figures can't decide, the deed's own point of beginning is the corner to hold.
+  best = if has_rival { first_by(fits, it => (it.deed_corner, it.turn.abs())) } else { closest }
+  Fitting { best, has_rival }
+}
+
+fn first_by(fits: [Fit], rank: fn(Fit) -> (Int, Int)) -> Fit {
+  fits.min_by(rank) else panic("there's always a fit")
 }
 
 // A rectangle fits as well upside down, so an unusual turn has to be far better to be chosen.

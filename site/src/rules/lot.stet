@@ -1,6 +1,7 @@
 // Everything that the clerk has entered about one lot. This is what the browser saves.
 import json { Json }
 import ./description { Entry }
+import ./pairing { CornerPair }
 
 pub table Source | title: Str {
   deed           | "Deed"
@@ -16,6 +17,7 @@ pub data Lot {
   name: Text = "",
   deed: Entry = Entry { standard: 1000 },
   survey: Entry = Entry { standard: 10_000 },
+  held: CornerPair? = none,
 }
 
 pub Lot is Json

@@ -1,9 +1,11 @@
 // Says which corners and lines go together, once the deed has been laid over the survey.
+import json { Json }
 import ./course { Course, Turn, degree, quarter_turn }
 import ./outline { Outline }
 import ./point { Point, Segment }
 
 pub data CornerPair { deed: Int, survey: Int }
+pub CornerPair is Json
 
 // A line that the other description has nothing like is paired with none.
 pub data LinePair { deed: Int?, survey: Int? }

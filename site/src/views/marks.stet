@@ -13,12 +13,15 @@ pub view Pin(frame: Frame, at: Point, children: view(), ...g) {
 }
 
 // The lines are a polyline and not a polygon, which would join the two ends by itself.
-pub view OutlineMarks(frame: Frame, source: Source, outline: Outline) {
+pub view OutlineMarks(frame: Frame, source: Source, outline: Outline, other: Outline) {
   <g class="outline {source.name}">
     <polyline points={frame.points(outline.points)}/>
     for i, corner in outline.corners() key i {
-      // The deed's letters go inside, to keep them off the survey's numbers.
-      offset = outward_at(outline, i) * (if source == :deed { -20.0 } else { 20.0 })
+      // The deed's letters go inside and the survey's numbers outside, unless that would put one
+      // across the other outline.
+      is_outside =
+        depth_in(other, corner) * frame.scale < (if source == :deed { -3.0 } else { 3.0 })
+      offset = outward_at(outline, i) * (if is_outside { 20.0 } else { -20.0 })
       <Pin frame={frame} at={corner}>
         <circle class="corner" r="3.5"/>
         <text class="corner-name" x={offset.x} y={-offset.y}>{wording.corner(source, i)}</text>
@@ -36,7 +39,11 @@ pub view GapMarks(frame: Frame, source: Source, outline: Outline, is_failing: Bo
     if gap.length() >= wording.least_written {
       <Pin frame={frame} at={gap.from}><circle r="8"/></Pin>
       <Pin frame={frame} at={gap.middle()}>
-        <text y={if source == :deed { 38 } else { -38 }}>
+        inward = frame.center - gap.middle()
+        <text
+          x={inward.x.sign() * 70.0}
+          y={-inward.y.sign() * (if source == :deed { 40.0 } else { 62.0 })}
+        >
           "{source.title} gap {wording.feet(gap.length())}"
         </text>
       </Pin>
@@ -45,12 +52,17 @@ pub view GapMarks(frame: Frame, source: Source, outline: Outline, is_failing: Bo
 }
 
 // Writes each line's bearing and length along its outside, as on a plat, where there's room.
-pub view LineLabels(frame: Frame, source: Source, outline: Outline) {
+pub view LineLabels(frame: Frame, source: Source, outline: Outline, other: Outline) {
   for i, course in outline.courses key i {
     if course.feet() * frame.scale < 190.0 { continue }
-    offset = outward_of(outline, i) * 26.0
+    (middle, outward) = (outline.line(i).middle(), outward_of(outline, i))
+
+    // If the other outline runs just outside this one, the label goes beyond both.
+    depth = max(depth_in(other, middle), 0.0)
+    anchor = if depth * frame.scale < 40.0 { middle + outward * depth } else { middle }
+    offset = outward * 20.0
     slant = readable_slant(outline.line(i))
-    <Pin frame={frame} at={outline.line(i).middle()} class="line-label {source.name}">
+    <Pin frame={frame} at={anchor} class="line-label {source.name}">
       <text transform="translate({offset.x} {-offset.y}) rotate({slant})">
         "{wording.bearing(course.azimuth)} · {wording.feet(course.feet())}"
       </text>
@@ -62,6 +74,12 @@ pub view LineLabels(frame: Frame, source: Source, outline: Outline) {
 pub fn readable_slant(segment: Segment) -> F64 {
   along = segment.to - segment.from
   ((-along.y).atan2(along.x).to_degrees() + 90.0).floor_mod(180.0) - 90.0
+}
+
+// How many feet inside an outline a point is. It's negative if the point is outside.
+fn depth_in(outline: Outline, point: Point) -> F64 {
+  land = land_of(outline)
+  if land.contains(point) { land.distance_to(point) } else { -land.distance_to(point) }
 }
 
 fn outward_of(outline: Outline, line: Int) -> Point {

@@ -14,3 +14,5 @@
 @media screen and (max-width: 40rem) {
   .plan { --pen: 1.7 }
 }
+
+.north-switch { position: absolute; top: 0.6rem; left: 0.6rem }

@@ -1,13 +1,49 @@
 // The drawing of both descriptions.
 import extra/zoomable { Zoom, Zoomable }
 import ../desk
+import ../rules/course { degree }
+import ../rules/fit { Fit }
 import ../rules/lot { Source }
+import ../rules/outline { Outline }
 import ./frame { Frame }
 import ./marks { GapMarks, LineLabels, NorthArrow, OutlineMarks, ScaleBar }
 
+const swing_ms = 600.0
+
+var shows_own_north = false
+
+// How much of the deed's turn is drawn, from none of it to all of it.
+var turned_share = 1.0
+
+live drawn_turn = (F64(desk.overlay?.fit.turn else 0) * @turned_share).round().to_int_clamped()
+
+// Every frame of the swing is the same rigid outline, turned about the corner that's held.
+live drawn_deed = match desk.overlay {
+  some(overlay) => Fit { ..overlay.fit, turn: @drawn_turn }.apply(desk.deed.outline, overlay.survey)
+  none => desk.deed.outline
+}
+
+live frame = Frame.around(@drawn_deed.points + desk.survey.outline.points)
+
+action show_own_north(is_shown: Bool) {
+  restart if running
+
+  @shows_own_north = is_shown
+  (from, to) = (@turned_share, if is_shown { 0.0 } else { 1.0 })
+  if not Window.matches_media("(prefers-reduced-motion: reduce)") {
+    start = await Window.next_frame()
+    loop {
+      time = (await Window.next_frame() - start) / swing_ms
+      if time >= 1.0 { break }
+      @turned_share = from + (to - from) * time * time * (3.0 - 2.0 * time)
+    }
+  }
+
+  @turned_share = to
+}
+
 pub view Plan() {
   var zoom = Zoom.new()
-  live frame = Frame.around(desk.deed.outline.points + desk.survey.outline.points)
 
   <figure class="plan">
     <Zoomable label="Plan of the lot" zoom={edit @zoom} most={16.0} fills={true}>
@@ -17,21 +53,36 @@ pub view Plan() {
         aria-label="Both outlines"
         style.--zoom={@zoom.scale}
       >
-        for source in [Source.survey, :deed] {
-          description = desk.description(source)
-          if description.condition == :empty { continue }
-          <OutlineMarks frame={@frame} source={source} outline={description.outline}/>
-          <GapMarks
-            frame={@frame}
-            source={source}
-            outline={description.outline}
-            is_failing={description.condition != :closed}
-          />
+        <Drawn source={:survey} outline={desk.survey.outline} other={@drawn_deed}/>
+        <Drawn source={:deed} outline={@drawn_deed} other={desk.survey.outline}/>
+        if @drawn_turn != 0 {
+          <NorthArrow source={:deed} degrees={F64(@drawn_turn) / F64(degree)}/>
         }
-        <LineLabels frame={@frame} source={:survey} outline={desk.survey.outline}/>
         <NorthArrow source={:survey} degrees={0.0}/>
         <ScaleBar frame={@frame}/>
       </svg>
     </Zoomable>
+    if (desk.overlay?.fit.turn else 0) != 0 { <NorthSwitch/> }
   </figure>
+}
+
+view Drawn(source: Source, outline: Outline, other: Outline) {
+  if outline.courses.is_empty() { return }
+
+  is_failing = desk.description(source).condition != :closed
+
+  <OutlineMarks frame={@frame} source={source} outline={outline} other={other}/>
+  <GapMarks frame={@frame} source={source} outline={outline} is_failing={is_failing}/>
+  if source == :survey or other.courses.is_empty() {
+    <LineLabels frame={@frame} source={source} outline={outline} other={other}/>
+  }
+}
+
+view NorthSwitch() {
+  <div class="north-switch segmented screen-only" role="group" aria-label="The deed's north">
+    <button aria-pressed={not @shows_own_north} on.click={show_own_north(false)}>"Aligned"</button>
+    <button aria-pressed={@shows_own_north} on.click={show_own_north(true)}>
+      "Before turning"
+    </button>
+  </div>
 }

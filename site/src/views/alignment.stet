@@ -1,0 +1,83 @@
+// How the deed was laid over the survey, and how their corners and lines then compare.
+import ../desk
+import ../rules/overlay { Overlay }
+import ../wording
+import ./line_table { LineTable }
+
+pub view Alignment() {
+  <section aria-label="North and corners">
+    <h2>"North and corners"</h2>
+    if desk.overlay is some(overlay) {
+      <p class="north-finding">{north_text(overlay)}</p>
+      if not overlay.fit.is_usual() {
+        <p class="alert warning">
+          "That's more than a compass would explain. Check that both describe the same lot."
+        </p>
+      }
+      if overlay.is_in_doubt {
+        <p class="alert warning doubt">
+          "The deed fits about as well in another position, which would move the strips to another "
+          "side. If a corner has been found on the ground, hold it."
+        </p>
+      }
+      <Corners overlay={overlay}/>
+      <LineTable overlay={overlay}/>
+    } else {
+      <p class="muted">
+        "The two are aligned once each has at least three calls, and all can be read."
+      </p>
+    }
+  </section>
+}
+
+fn north_text(overlay: Overlay) -> Text {
+  fit = overlay.fit
+  deed_line = wording.line(:deed, overlay.deed, fit.deed_line)
+  survey_line = wording.line(:survey, overlay.survey, fit.survey_line)
+  basis = "line {deed_line} runs the way of {survey_line}, and corner "
+    + "{wording.corner(:deed, fit.deed_corner)} is on {wording.corner(:survey, fit.survey_corner)}."
+  if fit.turn == 0 { return "Both use the same north. The deed's {basis}" }
+
+  "The deed's north is {wording.north(fit.turn)} of the survey's. It has been turned by that much, "
+    + "with no length or angle changed, so that its {basis}"
+}
+
+view Corners(overlay: Overlay) {
+  <ul class="corners" aria-label="Paired corners">
+    for pair in overlay.corners key pair.deed {
+      (letter, number) = (wording.corner(:deed, pair.deed), wording.corner(:survey, pair.survey))
+      is_held = desk.lot.held == pair
+      <li>
+        <span class="pair"><b class="deed">{letter}</b>" and "<b class="survey">{number}</b></span>
+        <small>"{wording.feet(overlay.apart(pair))} apart"</small>
+        <button
+          class="small"
+          aria-label="Hold corner {letter} on {number}"
+          aria-pressed={is_held}
+          on.click={desk.hold(if is_held { none } else { pair })}
+        >
+          if is_held { "Held" } else { "Hold" }
+        </button>
+      </li>
+    }
+  </ul>
+
+  unpaired = unpaired_corners(overlay)
+
+  if not unpaired.is_empty() {
+    <p class="unpaired muted">"With no partner: {unpaired.join(", ")}."</p>
+  }
+}
+
+fn unpaired_corners(overlay: Overlay) -> List<Text> {
+  var names = List<Text>()
+  for i in 0..overlay.deed.courses.size {
+    if not overlay.corners.any(pair => pair.deed == i) { names.push(wording.corner(:deed, i)) }
+  }
+
+  for j in 0..overlay.survey.courses.size {
+    if not overlay.corners.any(pair => pair.survey == j) { names.push(wording.corner(:survey, j)) }
+  }
+
+  names
+}
