@@ -3,6 +3,7 @@ import ./desk
 import ./views/alignment { Alignment }
 import ./views/description_card { DescriptionCard }
 import ./views/plan { Plan }
+import ./views/strip_list { StripList }
 
 view Page() {
   <div class="app">
@@ -22,6 +23,7 @@ view Page() {
         <DescriptionCard source={:deed}/>
         <DescriptionCard source={:survey}/>
         <Alignment/>
+        <StripList/>
       </div>
     </main>
   </div>

@@ -7,6 +7,7 @@ import ./rules/explanation { Explanation, explanations_for }
 import ./rules/lot { Source }
 import ./rules/overlay { Overlay }
 import ./rules/pairing { CornerPair }
+import ./rules/strips { Differences }
 
 live store = storage.slot("lot", examples.orchard_lane)
 
@@ -24,6 +25,14 @@ pub live overlay: Overlay? = if @deed.is_comparable() and @survey.is_comparable(
   Overlay(@deed.outline, @survey.outline, held: @held)
 } else {
   none
+}
+
+// An outline that doesn't close has no inside, so no land is measured until both do.
+live are_both_closed = @deed.condition == :closed and @survey.condition == :closed
+
+pub live differences: Differences? = match @overlay {
+  some(laid) if @are_both_closed => strips.differences(laid.deed, laid.survey)
+  else => none
 }
 
 live deed_explanations = explanations_for(@deed, @survey)

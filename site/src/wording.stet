@@ -51,3 +51,5 @@ pub fn gap(outline: Outline) -> Text {
   if length < least_written { return "under 0.01 ft" }
   "{feet(length)} (1 in {(outline.perimeter() / length).to_fixed(0).with_commas()})"
 }
+
+pub fn strip(index: Int) -> Text { "S{index + 1}" }

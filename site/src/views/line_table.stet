@@ -6,6 +6,7 @@ import ../rules/outline { Outline }
 import ../rules/overlay { Overlay }
 import ../rules/pairing { LinePair, angle_between }
 import ../wording
+import ./figure_table { FigureTable }
 
 data Row { id: Text, deed: Text, survey: Text, angle: Text, length: Text }
 Row is fields.Fields
@@ -19,16 +20,14 @@ const columns = [
 
 pub view LineTable(overlay: Overlay) {
   live rows = overlay.lines.map(pair => row_for(overlay, pair))
-  live table = data_table.table(@rows, row => row.id, columns, is_paged: false)
 
-  <data_table.Table table={@table} label="Line by line" class="lines">
-    // Every row is drawn, and not just those in view, so that all of them are printed.
-    view body() {
-      for index, row in @table.page key row.id {
-        <data_table.TableRow table={@table} index={index} row={row}/>
-      }
-    }
-  </data_table.Table>
+  <FigureTable
+    label="Line by line"
+    rows={@rows}
+    id_of={row => row.id}
+    columns={columns}
+    class="lines"
+  />
 }
 
 fn row_for(overlay: Overlay, pair: LinePair) -> Row {

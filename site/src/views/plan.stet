@@ -7,6 +7,7 @@ import ../rules/lot { Source }
 import ../rules/outline { Outline }
 import ./frame { Frame }
 import ./marks { GapMarks, LineLabels, NorthArrow, OutlineMarks, ScaleBar }
+import ./strip_marks { StripFills, StripTags }
 
 const swing_ms = 600.0
 
@@ -22,6 +23,10 @@ live drawn_deed = match desk.overlay {
   some(overlay) => Fit { ..overlay.fit, turn: @drawn_turn }.apply(desk.deed.outline, overlay.survey)
   none => desk.deed.outline
 }
+
+// What was measured from the aligned deed would be out of place on one that's turned back.
+live is_aligned = @drawn_turn == (desk.overlay?.fit.turn else 0)
+live strips = if @is_aligned { desk.differences?.strips else [] } else { [] }
 
 live frame = Frame.around(@drawn_deed.points + desk.survey.outline.points)
 
@@ -53,8 +58,10 @@ pub view Plan() {
         aria-label="Both outlines"
         style.--zoom={@zoom.scale}
       >
+        <StripFills frame={@frame} strips={@strips}/>
         <Drawn source={:survey} outline={desk.survey.outline} other={@drawn_deed}/>
         <Drawn source={:deed} outline={@drawn_deed} other={desk.survey.outline}/>
+        <StripTags frame={@frame} strips={@strips}/>
         if @drawn_turn != 0 {
           <NorthArrow source={:deed} degrees={F64(@drawn_turn) / F64(degree)}/>
         }

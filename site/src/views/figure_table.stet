@@ -1,0 +1,21 @@
+import fields { Fields }
+import extra/data_table { Column }
+
+// A table of findings. It draws every row, and not just those in view, so that all are printed.
+pub view FigureTable<T: Fields + Owned + Copy>(
+  label: Str,
+  rows: List<T>,
+  id_of: fn(T) -> Text,
+  columns: [Column],
+  ...div,
+) {
+  live table = data_table.table(rows, id_of, columns, is_paged: false)
+
+  <data_table.Table table={@table} label={label} cards={false} ...>
+    view body() {
+      for index, row in @table.page key row.id {
+        <data_table.TableRow table={@table} index={index} row={row}/>
+      }
+    }
+  </data_table.Table>
+}
