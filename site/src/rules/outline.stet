@@ -1,6 +1,7 @@
 // The figure that a list of courses draws, whether or not it comes back to where it began.
 import ./course { Course, Turn, corner_angle }
 import ./point { Point, Segment }
+import ./ring { Ring }
 
 // Each point is one whole course on from the one before, and that includes the last. So there's no
 // way to build an outline that has been stretched shut.
@@ -40,6 +41,13 @@ pub fn Outline.gap(self) -> Segment {
 }
 
 pub fn Outline.perimeter(self) -> F64 { @courses.sum(course => course.feet()) }
+
+// The one-foot step that leaves the lot at right angles to a line.
+pub fn Outline.outward_of(self, line: Int) -> Point {
+  along = @courses[line].direction()
+  left = Point { x: -along.y, y: along.x }
+  if Ring(@points).is_clockwise() { left } else { -left }
+}
 
 // Turns the whole outline, and slides it until its point number `pivot` is at `place`.
 pub fn Outline.aligned(self, turn: Turn, pivot: Int, place: Point) -> Outline {

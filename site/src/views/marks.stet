@@ -55,7 +55,7 @@ pub view GapMarks(frame: Frame, source: Source, outline: Outline, is_failing: Bo
 pub view LineLabels(frame: Frame, source: Source, outline: Outline, other: Outline) {
   for i, course in outline.courses key i {
     if course.feet() * frame.scale < 190.0 { continue }
-    (middle, outward) = (outline.line(i).middle(), outward_of(outline, i))
+    (middle, outward) = (outline.line(i).middle(), outline.outward_of(i))
 
     // If the other outline runs just outside this one, the label goes beyond both.
     depth = max(depth_in(other, middle), 0.0)
@@ -82,15 +82,9 @@ fn depth_in(outline: Outline, point: Point) -> F64 {
   if land.contains(point) { land.distance_to(point) } else { -land.distance_to(point) }
 }
 
-fn outward_of(outline: Outline, line: Int) -> Point {
-  along = outline.courses[line].direction()
-  left = Point { x: -along.y, y: along.x }
-  if land_of(outline).is_clockwise() { left } else { -left }
-}
-
 fn outward_at(outline: Outline, corner: Int) -> Point {
-  leaving = outward_of(outline, corner)
-  sum = outward_of(outline, (corner - 1).floor_mod(outline.courses.size)) + leaving
+  leaving = outline.outward_of(corner)
+  sum = outline.outward_of((corner - 1).floor_mod(outline.courses.size)) + leaving
   if sum.length() < 0.01 { leaving } else { sum / sum.length() }
 }
 
