@@ -18,9 +18,9 @@ pub data Fit {
   misfit: F64 = 0.0,
 }
 
-// `has_rival` says that the deed fits about as well somewhere else, as it does when one lot is
-// simply wider than the other.
-pub data Fitting { best: Fit, has_rival: Bool }
+// `placings` has the deed in every position that fits about as well as the best. `is_in_doubt` says
+// that they're well apart, as when a lot is simply wider, and either side could have moved.
+pub data Fitting { best: Fit, placings: List<Outline>, is_in_doubt: Bool }
 
 // A compass and true north differ by less than this nearly everywhere that people live.
 pub const largest_usual_turn = 30 * degree
@@ -45,12 +45,13 @@ pub fn fit(deed: Outline, survey: Outline) -> Fitting {
 
   fits = likely_fits(all_fits(deed, survey))
   closest = first_by(fits, it => ((it.misfit * 1000.0).round().to_int_clamped(), it.deed_corner))
-  placed = closest.apply(deed, survey)
-  has_rival = fits.any(it => is_elsewhere(it.apply(deed, survey), placed))
+  placings = fits.map(it => it.apply(deed, survey))
+  closest_placing = closest.apply(deed, survey)
+  is_in_doubt = placings.any(it => shift_between(it, closest_placing) > same_corner)
 
   // If the figures can't decide, the deed's own point of beginning is the corner to hold.
-  best = if has_rival { first_by(fits, it => (it.deed_corner, it.turn.abs())) } else { closest }
-  Fitting { best, has_rival }
+  best = if is_in_doubt { first_by(fits, it => (it.deed_corner, it.turn.abs())) } else { closest }
+  Fitting { best, placings, is_in_doubt }
 }
 
 fn first_by(fits: [Fit], rank: fn(Fit) -> (Int, Int)) -> Fit {
@@ -68,12 +69,10 @@ fn likely_fits(fits: [Fit]) -> List<Fit> {
 
 fn least_misfit(fits: [Fit]) -> F64 { fits.min_by(it => it.misfit)?.misfit else F64.infinity() }
 
-fn is_elsewhere(one: Outline, other: Outline) -> Bool {
-  for i, point in one.points {
-    if point.distance_to(other.points[i]) > same_corner { return true }
-  }
-
-  false
+fn shift_between(one: Outline, other: Outline) -> F64 {
+  var most = 0.0
+  for i, point in one.points { most = max(most, point.distance_to(other.points[i])) }
+  most
 }
 
 fn all_fits(deed: Outline, survey: Outline) -> List<Fit> {

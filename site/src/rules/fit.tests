@@ -17,7 +17,7 @@ test "any turn is found, whichever corner the deed begins at and whichever way i
 
   deed = Outline(courses)
   found = fit(deed, survey)
-  expect (found.best.turn + turn) % (360 * degree) == 0 and not found.has_rival
+  expect (found.best.turn + turn) % (360 * degree) == 0 and not found.is_in_doubt
   for corner in found.best.apply(deed, survey).corners() {
     expect survey.corners().any(other => is_at(corner, other.x, other.y))
   }
@@ -28,7 +28,7 @@ test "one moved corner doesn't pull the others out of place" {
   deed = outline_of([(3, 100), (93, 40), (183, 70), (93, 85), (183, 30), (273, 125)])
   survey = outline_of([(0, 100), (90, 40), (180, 70), (90, 85), (153, 34), (270, 140)])
   found = fit(deed, survey)
-  expect found.best.turn == -3 * degree and not found.has_rival
+  expect found.best.turn == -3 * degree and not found.is_in_doubt
   expect is_at(found.best.apply(deed, survey).points[4], 125.0, 30.0)
 }
 
@@ -39,5 +39,6 @@ test "a square isn't turned on its side" {
 
 test "a lot that's simply wider could be held by either side, and is held at its beginning" {
   found = fit(rectangle(100, 150), rectangle(104, 150))
-  expect found.has_rival and found.best.deed_corner == 0 and found.best.turn == 0
+  expect found.is_in_doubt and found.placings.any(it => is_at(it.points[0], 4.0, 0.0))
+  expect found.best.deed_corner == 0 and found.best.turn == 0
 }

@@ -3,12 +3,13 @@ import ./fit { Fit, fit }
 import ./outline { Outline, has_same_shape }
 import ./pairing { CornerPair, LinePair, pair_corners, pair_lines }
 
-// `is_in_doubt` says that the deed would fit as well somewhere else, and that the clerk hasn't
-// settled it by naming a corner to hold.
+// `rivals` has the deed in each position that fits about as well, and `is_in_doubt` says that some
+// are far enough off to see. Both are settled once the clerk has named a corner to hold.
 pub type Overlay {
   pub readonly deed: Outline,
   pub readonly survey: Outline,
   pub readonly fit: Fit,
+  pub readonly rivals: List<Outline>,
   pub readonly is_in_doubt: Bool,
   pub readonly corners: List<CornerPair>,
   pub readonly lines: List<LinePair>,
@@ -36,7 +37,8 @@ pub fn Overlay.new(deed: Outline, survey: Outline, held: CornerPair? = none) -> 
     deed: aligned,
     survey,
     fit: chosen,
-    is_in_doubt: fitting.has_rival and known is none,
+    rivals: if known is none { fitting.placings } else { [] },
+    is_in_doubt: known is none and fitting.is_in_doubt,
     corners,
     lines: pair_lines(aligned, survey),
   }

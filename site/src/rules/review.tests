@@ -1,0 +1,35 @@
+import ./building { Building }
+import ./helpers { described }
+import ./pairing { CornerPair }
+
+const narrow = "N 150\nE 96\nS 150\nW 96"
+const wide = "N 150\nE 100\nS 150\nW 100"
+const southwest = CornerPair { deed: 0, survey: 0 }
+
+// The house is 30 feet across, and has to keep 10 feet from each line.
+fn verdict_on(from_west: F64, deed_text: Str, survey_text: Str, held: CornerPair?) -> Verdict {
+  (deed, survey) = (described(deed_text), described(survey_text))
+  house = Building { width: 40.0, depth: 30.0, along: 50.0, inward: from_west }
+  footprint = house.footprint(survey.outline) else panic("it's placed from the first line")
+  Review(footprint, 1000, deed, survey, Overlay(deed.outline, survey.outline, held: held)).verdict
+}
+
+test "a house by the disputed strip goes to a surveyor, whichever description is the narrow one" {
+  (deed, survey) = each((narrow, wide), (wide, narrow))
+  expect verdict_on(56.0, deed, survey, southwest) == :clear
+  expect verdict_on(56.1, deed, survey, southwest) == :needs_surveyor
+  expect verdict_on(60.0, deed, survey, southwest) == :needs_surveyor
+  expect verdict_on(60.1, deed, survey, southwest) == :too_close
+}
+
+test "a house isn't cleared just because the strip was drawn on its far side" {
+  expect verdict_on(12.0, narrow, wide, none) == :needs_surveyor
+  expect verdict_on(12.0, narrow, wide, southwest) == :clear
+  expect verdict_on(14.0, narrow, wide, none) == :clear
+  expect verdict_on(10.2, "N 150\nE 99.5\nS 150\nW 99.5", wide, none) == :needs_surveyor
+}
+
+test "nothing is decided from an outline that doesn't close" {
+  expect verdict_on(35.0, "N 150\nE 100\nS 143\nW 100", wide, none) == :needs_surveyor
+  expect verdict_on(1.0, wide, "N 150\nE 100\nS 143\nW 100", none) == :needs_surveyor
+}
