@@ -48,6 +48,8 @@ p { margin: 0 }
 
 .worksheet table { font-size: 0.9rem; font-variant-numeric: tabular-nums }
 .worksheet .lines td { white-space: pre }
+.worksheet .second-half { padding-left: 2.5rem }
+.worksheet td .danger { font-weight: 600 }
 
 .board { display: grid; grid-template-columns: minmax(0, 1fr); gap: 0.75rem; padding: 1rem 1.5rem }
 
@@ -62,7 +64,7 @@ p { margin: 0 }
     position: sticky;
     top: var(--masthead);
     height: calc(100dvh - var(--masthead));
-    grid-template-rows: minmax(0, 1fr);
+    grid-template-rows: auto minmax(0, 1fr);
     padding-left: 0;
   }
 }

@@ -1,9 +1,11 @@
 import icons { Icon }
 import ./desk
 import ./views/alignment { Alignment }
+import ./views/building_form { BuildingForm }
 import ./views/description_card { DescriptionCard }
 import ./views/plan { Plan }
 import ./views/strip_list { StripList }
+import ./views/verdict { VerdictBanner }
 
 view Page() {
   <div class="app">
@@ -18,12 +20,13 @@ view Page() {
       />
     </header>
     <main>
-      <div class="board"><Plan/></div>
+      <div class="board"><VerdictBanner/><Plan/></div>
       <div class="worksheet">
         <DescriptionCard source={:deed}/>
         <DescriptionCard source={:survey}/>
         <Alignment/>
         <StripList/>
+        <BuildingForm/>
       </div>
     </main>
   </div>

@@ -1,12 +1,14 @@
 // The lot that's on the counter, what follows from it, and each change that the clerk can make.
 import storage
 import ./examples
+import ./rules/building { Building, first_proposal }
 import ./rules/closure { Standard }
 import ./rules/description { Correction, Description }
 import ./rules/explanation { Explanation, explanations_for }
-import ./rules/lot { Source }
+import ./rules/lot { RequiredFeet, Source }
 import ./rules/overlay { Overlay }
 import ./rules/pairing { CornerPair }
+import ./rules/review { Review }
 import ./rules/strips { Differences }
 
 live store = storage.slot("lot", examples.orchard_lane)
@@ -32,6 +34,14 @@ live are_both_closed = @deed.condition == :closed and @survey.condition == :clos
 
 pub live differences: Differences? = match @overlay {
   some(laid) if @are_both_closed => strips.differences(laid.deed, laid.survey)
+  else => none
+}
+
+pub live building = @lot.building
+pub live footprint = @building?.footprint(@survey.outline)
+
+pub live review: Review? = match (@footprint, @overlay) {
+  (some(corners), some(laid)) => Review(corners, @lot.required.units, @deed, @survey, laid)
   else => none
 }
 
@@ -68,3 +78,6 @@ pub fn accept(source: Source, corrections: [Correction]) {
 pub fn withdraw(source: Source) { @store.change(it => it.entry(source).accepted = none) }
 
 pub fn hold(pair: CornerPair?) { @store.change(it => it.held = pair) }
+pub fn set_required(feet: RequiredFeet) { @store.change(it => it.required = feet) }
+pub fn set_building(proposed: Building?) { @store.change(it => it.building = proposed) }
+pub fn propose_building() { set_building(first_proposal(@survey.outline)) }

@@ -1,4 +1,5 @@
 // Made-up lots that show what the page does.
+import ./rules/building { Building }
 import ./rules/description { Entry }
 import ./rules/lot { Lot }
 
@@ -28,4 +29,6 @@ pub const orchard_lane = Lot {
       N 33°57'14" E 83.82
       """,
   },
+  building: Building { width: 50.0, depth: 36.0, line: 2, along: 8.0, inward: 18.0 },
+  required: 15.00,
 }

@@ -29,3 +29,19 @@ fn points_of(tab: BrowserTab, selector: Str) -> List<Point> {
     Point { x: numbers[0], y: numbers[1] }
   })
 }
+
+// Enters a figure in a field that waits for Enter.
+pub fn set(tab: BrowserTab, field: Str, figure: Str) {
+  tab.type(field, figure)
+  tab.press("enter")
+}
+
+// On the plain lot, the house covers 35 to 65 feet east and 45 to 85 feet north.
+pub fn open_with_house(deed: Str, survey: Str) -> BrowserTab {
+  tab = open_with(deed, survey)
+  tab.click("Remove building")
+  tab.click("Add a building")
+  set(tab, "Along it, ft", "45")
+  set(tab, "Required distance from each boundary, ft", "10")
+  tab
+}

@@ -7,6 +7,7 @@ import ./rules/outline { Outline }
 pub const least_written = 0.005
 
 pub fn feet(length: F64) -> Text { "{length.to_fixed(2).with_commas()} ft" }
+pub fn hundredths(count: Int) -> Text { feet(F64(count) / 100.0) }
 pub fn square_feet(area: F64) -> Text { "{area.to_fixed(0).with_commas()} sq ft" }
 
 pub fn signed_feet(length: F64) -> Text {

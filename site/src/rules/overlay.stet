@@ -1,5 +1,6 @@
 // The deed, turned to the survey's north and laid over it.
 import ./fit { Fit, fit }
+import ./lot { Source }
 import ./outline { Outline, has_same_shape }
 import ./pairing { CornerPair, LinePair, pair_corners, pair_lines }
 
@@ -46,4 +47,8 @@ pub fn Overlay.new(deed: Outline, survey: Outline, held: CornerPair? = none) -> 
 
 pub fn Overlay.apart(self, pair: CornerPair) -> F64 {
   @deed.points[pair.deed].distance_to(@survey.points[pair.survey])
+}
+
+pub fn Overlay.outline(self, source: Source) -> read Outline {
+  if source == :deed { @deed } else { @survey }
 }

@@ -1,5 +1,6 @@
 // The decision on a building, from everything that's known about its lot.
 import ./description { Description }
+import ./lot { Source }
 import ./overlay { Overlay }
 import ./point { Point }
 import ./setback { Required, Siting, Standing, Verdict, verdict_for }
@@ -56,4 +57,12 @@ fn standing_of(description: Description, meets: Bool, is_in_doubt: Bool) -> Stan
   if description.condition != :closed { return :not_closed }
   if is_in_doubt { return :in_doubt }
   if meets { :meets } else { :falls_short }
+}
+
+pub fn Review.siting(self, source: Source) -> read Siting {
+  if source == :deed { @deed } else { @survey }
+}
+
+pub fn Review.standing(self, source: Source) -> Standing {
+  if source == :deed { @deed_standing } else { @survey_standing }
 }

@@ -42,6 +42,11 @@ pub fn Siting.meets(self, required: Required) -> Bool {
   @is_inside and not @clearances.any(it => it.hundredths < required)
 }
 
+pub fn Siting.nearest_line(self) -> Int {
+  lines = List.filled_by(@clearances.size, i => i)
+  lines.min_by(i => @clearances[i].hundredths) else panic("the outline has no lines")
+}
+
 // It's `in_doubt` if the answer would change with another alignment that fits as well.
 pub type Standing = meets | falls_short | not_closed | in_doubt
 

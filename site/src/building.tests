@@ -1,0 +1,93 @@
+import test_tabs { css, open_tab }
+import ./page_helpers { open_with_house, plain_lot, set }
+
+with test_tabs
+
+const narrow_lot = "N 150\nE 96\nS 150\nW 96"
+
+test "the example's building is flagged, first for the gap and then for the strip" {
+  tab = open_tab("/")
+  expect tab.texts(css(".verdict h2")) == ["Flagged for a surveyor"]
+  expect tab.has_text(css(".verdict p"), "The deed does not close")
+
+  tab.click("Accept deed explanation 1")
+  expect tab.texts(css(".verdict h2, .verdict p")) == [
+    "Flagged for a surveyor",
+    "The building must be 15.00 ft from each line. It's 11.84 ft from the deed's nearest, "
+      + "and 18.00 ft from the survey's nearest.",
+  ]
+}
+
+test "each distance is listed, and the verdict follows the building across the strip" {
+  tab = open_with_house(narrow_lot, plain_lot)
+  tab.click("Hold corner A on 1")
+  set(tab, "In from it, ft", "58")
+  expect tab.texts(css(".clearances td")) == [
+    "A–B", "58.00 ft", "1–2", "58.00 ft",
+    "B–C", "65.00 ft", "2–3", "65.00 ft",
+    "C–D", "Too close: 8.00 ft", "3–4", "12.00 ft",
+    "D–A", "45.00 ft", "4–1", "45.00 ft",
+  ]
+  expect tab.texts(css(".clearances .danger")) == ["Too close: 8.00 ft"]
+  expect tab.texts(css(".verdict h2")) == ["Flagged for a surveyor"]
+
+  set(tab, "In from it, ft", "56")
+  expect tab.texts(css(".verdict h2")) == ["Meets the required distance"]
+  expect tab.count(css(".clearances .danger")) == 0
+
+  set(tab, "Required distance from each boundary, ft", "14.01")
+  expect tab.texts(css(".verdict h2")) == ["Too close under both descriptions"]
+}
+
+test "each field changes its own measure" {
+  tab = open_with_house(plain_lot, plain_lot)
+  tab.type("From survey line", "2–3")
+  set(tab, "Width, ft", "20")
+  set(tab, "Depth, ft", "12.5")
+  set(tab, "Turned, degrees", "90")
+  expect tab.texts(css(".clearances td:last-child"))
+    == ["32.50 ft", "35.00 ft", "55.00 ft", "95.00 ft"]
+  expect tab.texts(css(".placing")) == [
+    "It's 20.00 ft by 12.50 ft. Its dotted corner is 45.00 ft along survey line 2–3 and "
+      + "35.00 ft in, and it's turned 90° clockwise.",
+  ]
+}
+
+test "a figure that makes no sense changes nothing" {
+  tab = open_with_house(plain_lot, plain_lot)
+  before = tab.texts(css(".clearances td, .verdict p"))
+  set(
+    tab,
+    each("Width, ft", "Required distance from each boundary, ft"),
+    each("0", "-3", "ten", ""),
+  )
+  expect tab.texts(css(".clearances td, .verdict p")) == before
+}
+
+test "a building off the lot isn't cleared, however far it is from the lines" {
+  tab = open_with_house(plain_lot, plain_lot)
+  set(tab, "In from it, ft", "-200")
+  expect tab.texts(css(".verdict h2")) == ["Too close under both descriptions"]
+  expect tab.has_text(css(".verdict p"), "not within the deed's lines, and not within the survey's")
+}
+
+test "a verdict that rests on which corner is held says so" {
+  tab = open_with_house(narrow_lot, plain_lot)
+  set(tab, "In from it, ft", "12")
+  expect tab.has_text(css(".verdict p"), "depends on which corner is held")
+  tab.click("Hold corner A on 1")
+  expect tab.texts(css(".verdict h2")) == ["Meets the required distance"]
+}
+
+test "there's no verdict from a description that can't be read, or a line that has gone" {
+  tab = open_with_house(plain_lot, plain_lot)
+  tab.type("From survey line", "4–1")
+  tab.type("Deed calls", "{plain_lot}\nN")
+  expect tab.texts(css(".verdict h2, .verdict p"))
+    == ["No decision yet", "Part of the deed can't be read."]
+
+  tab.type("Deed calls", plain_lot)
+  tab.type("Survey calls", "N 120\nE 50\nS 22°37'12\" W 130")
+  expect tab.texts(css(".verdict h2")) == ["No decision yet"]
+  expect tab.has_text(css(".building .alert"), "Choose one to measure from.")
+}
