@@ -9,6 +9,8 @@ test "the example's building is flagged, first for the gap and then for the stri
   tab = open_tab("/")
   expect tab.texts(css(".verdict h2")) == ["Flagged for a surveyor"]
   expect tab.has_text(css(".verdict p"), "The deed does not close")
+  expect tab.has_text(css(".building .alert"), "The deed encloses no lot")
+  expect tab.texts(css(".dimension")) == ["18.00 ft"]
 
   tab.click("Accept deed explanation 1")
   expect tab.texts(css(".verdict h2, .verdict p")) == [

@@ -1,5 +1,5 @@
 import test_tabs { css }
-import ./page_helpers { drawn, open_with, plain_lot }
+import ./page_helpers { drawn, open_with, open_with_house, plain_lot, set }
 
 with test_tabs
 
@@ -20,4 +20,33 @@ test "the corners and the survey's lines are labeled" {
   tab = open_with(plain_lot, plain_lot)
   expect tab.texts(css(".corner-name")) == ["1", "2", "3", "4", "A", "B", "C", "D"]
   expect tab.texts(css(".line-label"))[2] == "S 0°00' E · 150.00 ft"
+}
+
+test "the building is drawn where its figures put it" {
+  tab = open_with_house(plain_lot, plain_lot)
+  expect drawn(tab, ".footprint polygon") == [(35, 45), (35, 85), (65, 85), (65, 45)]
+
+  set(tab, "Turned, degrees", "90")
+  expect drawn(tab, ".footprint polygon") == [(35, 45), (75, 45), (75, 15), (35, 15)]
+
+  tab.click("Remove building")
+  expect tab.count(css(".footprint, .dimension")) == 0
+}
+
+test "the nearest line of each description is measured to, and any other that's too close" {
+  tab = open_with_house("N 150\nE 96\nS 150\nW 96", plain_lot)
+  tab.click("Hold corner A on 1")
+  set(tab, "In from it, ft", "58")
+  expect tab.texts(css(".dimension.deed.short")) == ["8.00 ft"]
+  expect tab.texts(css(".dimension.survey:not(.short)")) == ["12.00 ft"]
+  expect drawn(tab, ".dimension.deed polyline").map(point => point.0) == [88, 96]
+  expect drawn(tab, ".dimension.survey polyline").map(point => point.0) == [88, 100]
+
+  set(tab, "Along it, ft", "9")
+  expect tab.texts(css(".dimension.short")) == ["8.00 ft", "9.00 ft", "9.00 ft"]
+}
+
+test "the key lists what's drawn" {
+  tab = open_with_house("N 150\nE 96\nS 150\nW 96", plain_lot)
+  expect tab.texts(css("figcaption > span")) == ["Deed", "Survey", "Only in the survey", "Building"]
 }

@@ -2,6 +2,7 @@
 import icons { Icon }
 import ../desk
 import ../rules/building { Building }
+import ../rules/lot { Source }
 import ../wording
 import ./clearance_table { ClearanceTable }
 
@@ -102,6 +103,13 @@ view Findings(building: Building) {
   <p class="placing muted">{placing_text(building)}</p>
   if desk.review is some(review) and desk.overlay is some(overlay) {
     <ClearanceTable review={review} overlay={overlay}/>
+    for source in Source.all {
+      if review.standing(source) == :not_closed {
+        <p class="alert warning">
+          "The {source.name} encloses no lot, so don't rely on its distances."
+        </p>
+      }
+    }
   }
 }
 

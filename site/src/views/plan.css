@@ -1,6 +1,8 @@
 .plan {
   --pen: 1;
   position: relative;
+  display: grid;
+  grid-template: minmax(0, 1fr) auto / minmax(0, 1fr);
   margin: 0;
   min-height: 0;
   overflow: hidden;

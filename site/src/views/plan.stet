@@ -5,7 +5,9 @@ import ../rules/course { degree }
 import ../rules/fit { Fit }
 import ../rules/lot { Source }
 import ../rules/outline { Outline }
+import ./building_marks { Dimensions, Footprint }
 import ./frame { Frame }
+import ./legend { Legend }
 import ./marks { GapMarks, LineLabels, NorthArrow, OutlineMarks, ScaleBar }
 import ./strip_marks { StripFills, StripTags }
 
@@ -28,7 +30,8 @@ live drawn_deed = match desk.overlay {
 live is_aligned = @drawn_turn == (desk.overlay?.fit.turn else 0)
 live strips = if @is_aligned { desk.differences?.strips else [] } else { [] }
 
-live frame = Frame.around(@drawn_deed.points + desk.survey.outline.points)
+live frame =
+  Frame.around(@drawn_deed.points + desk.survey.outline.points + (desk.footprint else []))
 
 action show_own_north(is_shown: Bool) {
   restart if running
@@ -61,7 +64,13 @@ pub view Plan() {
         <StripFills frame={@frame} strips={@strips}/>
         <Drawn source={:survey} outline={desk.survey.outline} other={@drawn_deed}/>
         <Drawn source={:deed} outline={@drawn_deed} other={desk.survey.outline}/>
+        if desk.footprint is some(corners) {
+          <Footprint frame={@frame} corners={corners} review={desk.review}/>
+        }
         <StripTags frame={@frame} strips={@strips}/>
+        if @is_aligned and desk.review is some(review) {
+          <Dimensions frame={@frame} review={review}/>
+        }
         if @drawn_turn != 0 {
           <NorthArrow source={:deed} degrees={F64(@drawn_turn) / F64(degree)}/>
         }
@@ -70,6 +79,7 @@ pub view Plan() {
       </svg>
     </Zoomable>
     if (desk.overlay?.fit.turn else 0) != 0 { <NorthSwitch/> }
+    <Legend/>
   </figure>
 }
 

@@ -1,0 +1,21 @@
+figcaption {
+  display: flex;
+  flex-wrap: wrap;
+  gap: 0.2rem 1.25rem;
+  margin: 0;
+  padding: 0.5rem 0.9rem;
+  border-top: 1px solid var(--border);
+  font-size: 0.85rem;
+  color: var(--muted-foreground);
+}
+
+.patch {
+  display: inline-block;
+  width: 1rem;
+  height: 0.75rem;
+  margin-right: 0.5rem;
+  background: color-mix(in oklab, var(--ink) 34%, transparent);
+  vertical-align: middle;
+}
+
+.walls { border: 1.5px solid currentColor; background: color-mix(in oklab, currentColor 16%, transparent) }

@@ -1,0 +1,17 @@
+// The key to the plan. It lists only what's drawn.
+import ../desk
+import ../rules/lot { Source }
+
+pub view Legend() {
+  <figcaption>
+    for source in Source.all {
+      <span class={source.name}><span class="swatch"></span>{source.title}</span>
+    }
+    for source in Source.all {
+      if desk.differences?.strips.any(strip => strip.owner == source) == true {
+        <span class={source.name}><span class="patch"></span>"Only in the {source.name}"</span>
+      }
+    }
+    if desk.footprint is not none { <span><span class="patch walls"></span>"Building"</span> }
+  </figcaption>
+}
