@@ -8,6 +8,7 @@ import ./rules/explanation { Explanation, explanations_for }
 import ./rules/lot { RequiredFeet, Source }
 import ./rules/overlay { Overlay }
 import ./rules/pairing { CornerPair }
+import ./rules/point { Point }
 import ./rules/review { Review }
 import ./rules/strips { Differences }
 
@@ -37,7 +38,16 @@ pub live differences: Differences? = match @overlay {
   else => none
 }
 
-pub live building = @lot.building
+// How far the building has been dragged. That isn't saved until it's dropped.
+var drag: Point? = none
+
+pub live is_dragging = @drag is not none
+
+pub live building: Building? = match @drag {
+  some(by) => @lot.building?.moved(by, @survey.outline)
+  none => @lot.building
+}
+
 pub live footprint = @building?.footprint(@survey.outline)
 
 pub live review: Review? = match (@footprint, @overlay) {
@@ -81,3 +91,10 @@ pub fn hold(pair: CornerPair?) { @store.change(it => it.held = pair) }
 pub fn set_required(feet: RequiredFeet) { @store.change(it => it.required = feet) }
 pub fn set_building(proposed: Building?) { @store.change(it => it.building = proposed) }
 pub fn propose_building() { set_building(first_proposal(@survey.outline)) }
+pub fn move_building(by: Point) { set_building(@lot.building?.moved(by, @survey.outline)) }
+pub fn drag_building(by: Point?) { @drag = by }
+
+pub fn drop_building() {
+  if @drag is some(by) { move_building(by) }
+  @drag = none
+}

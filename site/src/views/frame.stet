@@ -28,6 +28,11 @@ pub fn Frame.place(self, point: Point) -> Point {
   Point { x: width / 2.0 + offset.x, y: height / 2.0 - offset.y }
 }
 
+// The scale on the screen, when the plan is fitted into a box of this many pixels.
+pub fn Frame.pixels_per_foot(self, across: F64, down: F64) -> F64 {
+  @scale * min(across / width, down / height)
+}
+
 // The points as an SVG polyline or polygon wants them.
 pub fn Frame.points(self, points: [Point]) -> Text {
   points.map(point => @place(point)).map(it => "{it.x.to_fixed(2)},{it.y.to_fixed(2)}").join(" ")

@@ -12,6 +12,12 @@ pub view Legend() {
         <span class={source.name}><span class="patch"></span>"Only in the {source.name}"</span>
       }
     }
-    if desk.footprint is not none { <span><span class="patch walls"></span>"Building"</span> }
+    if desk.footprint is not none {
+      <span>
+        <span class="patch walls"></span>
+        "Building"
+        <span class="screen-only">" (drag to move)"</span>
+      </span>
+    }
   </figcaption>
 }

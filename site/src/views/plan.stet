@@ -9,6 +9,7 @@ import ./building_marks { Dimensions, Footprint }
 import ./frame { Frame }
 import ./legend { Legend }
 import ./marks { GapMarks, LineLabels, NorthArrow, OutlineMarks, ScaleBar }
+import ./movable { Movable }
 import ./strip_marks { StripFills, StripTags }
 
 const swing_ms = 600.0
@@ -30,8 +31,9 @@ live drawn_deed = match desk.overlay {
 live is_aligned = @drawn_turn == (desk.overlay?.fit.turn else 0)
 live strips = if @is_aligned { desk.differences?.strips else [] } else { [] }
 
-live frame =
-  Frame.around(@drawn_deed.points + desk.survey.outline.points + (desk.footprint else []))
+// It's fitted to where the building was last dropped, so that the ground stays still under a drag.
+live resting_corners = desk.lot.building?.footprint(desk.survey.outline) else []
+live frame = Frame.around(@drawn_deed.points + desk.survey.outline.points + @resting_corners)
 
 action show_own_north(is_shown: Bool) {
   restart if running
@@ -56,6 +58,7 @@ pub view Plan() {
   <figure class="plan">
     <Zoomable label="Plan of the lot" zoom={edit @zoom} most={16.0} fills={true}>
       <svg
+        id="drawing"
         viewBox="0 0 {frame.width} {frame.height}"
         role="group"
         aria-label="Both outlines"
@@ -65,7 +68,9 @@ pub view Plan() {
         <Drawn source={:survey} outline={desk.survey.outline} other={@drawn_deed}/>
         <Drawn source={:deed} outline={@drawn_deed} other={desk.survey.outline}/>
         if desk.footprint is some(corners) {
-          <Footprint frame={@frame} corners={corners} review={desk.review}/>
+          <Movable frame={@frame} drawing="#drawing">
+            <Footprint frame={@frame} corners={corners} review={desk.review}/>
+          </Movable>
         }
         <StripTags frame={@frame} strips={@strips}/>
         if @is_aligned and desk.review is some(review) {
