@@ -36,6 +36,7 @@ p { margin: 0 }
 .masthead h1 { display: flex; align-items: center; gap: 0.5rem; font-size: 1.35rem }
 .masthead h1 svg { color: var(--deed) }
 .lot-name { flex: 0 1 18rem; min-width: 8rem; width: auto }
+.tools { display: flex; gap: 0.5rem; margin-left: auto }
 
 .worksheet { display: grid; grid-template-columns: minmax(0, 1fr); align-content: start; padding: 0 1.5rem 2rem }
 .worksheet > section { display: grid; grid-template-columns: minmax(0, 1fr); gap: 0.7rem; padding: 1.1rem 0 1.4rem }
@@ -48,7 +49,7 @@ p { margin: 0 }
 
 .worksheet table { font-size: 0.9rem; font-variant-numeric: tabular-nums }
 .worksheet .lines td { white-space: pre }
-.worksheet .second-half { padding-left: 2.5rem }
+.worksheet .clearances tr > :nth-child(3) { padding-left: 2rem }
 .worksheet td .danger { font-weight: 600 }
 
 .board { display: grid; grid-template-columns: minmax(0, 1fr); gap: 0.75rem; padding: 1rem 1.5rem }
@@ -67,4 +68,27 @@ p { margin: 0 }
     grid-template-rows: auto minmax(0, 1fr);
     padding-left: 0;
   }
+}
+
+@media screen {
+  .print-only { display: none !important }
+}
+
+/* On paper, the findings come first, and the descriptions that they rest on follow. */
+@media print {
+  :root { --font-size: 12px; --paper: white; --background: white; font-size: 13px; print-color-adjust: exact }
+  .screen-only { display: none !important }
+
+  .masthead { justify-content: space-between; min-height: 0; padding: 0 0 0.5rem; background: none }
+  .printed-name { font: bold 1.2rem var(--font-heading) }
+  .board { padding: 0.75rem 0 0 }
+
+  .worksheet { grid-template-columns: repeat(2, minmax(0, 1fr)); column-gap: 2rem; padding: 0 }
+  .worksheet > section { align-content: start; gap: 0.4rem; padding: 0.75rem 0; break-inside: avoid }
+  .worksheet > section + section { border-top: none }
+  .worksheet :is(.strip-list, .building, .sign-off) { order: -1 }
+  .worksheet :is(.alignment, .sign-off) { grid-column: 1 / -1 }
+  .worksheet > .alignment { break-inside: auto }
+  .worksheet :is(th, td) { height: auto; padding-block: 0.15rem }
+  .worksheet .clearances :is(th, td) { white-space: nowrap }
 }

@@ -4,6 +4,7 @@ import ./views/alignment { Alignment }
 import ./views/building_form { BuildingForm }
 import ./views/description_card { DescriptionCard }
 import ./views/plan { Plan }
+import ./views/sign_off { SignOff }
 import ./views/strip_list { StripList }
 import ./views/verdict { VerdictBanner }
 
@@ -12,12 +13,16 @@ view Page() {
     <header class="masthead">
       <h1><Icon name={icons.land_plot}/>"Deed Against Survey"</h1>
       <input
-        class="lot-name"
+        class="lot-name screen-only"
         aria-label="Lot or applicant"
         placeholder="Lot or applicant"
         value={desk.lot.name}
         on.input={desk.rename(value)}
       />
+      <p class="printed-name print-only">{desk.lot.name}</p>
+      <div class="tools screen-only">
+        <button on.click={Window.print()}><Icon name={icons.printer}/>"Print"</button>
+      </div>
     </header>
     <main>
       <div class="board"><VerdictBanner/><Plan/></div>
@@ -27,6 +32,7 @@ view Page() {
         <Alignment/>
         <StripList/>
         <BuildingForm/>
+        <SignOff/>
       </div>
     </main>
   </div>

@@ -5,7 +5,7 @@ import ../wording
 import ./line_table { LineTable }
 
 pub view Alignment() {
-  <section aria-label="North and corners">
+  <section class="alignment" aria-label="North and corners">
     <h2>"North and corners"</h2>
     if desk.overlay is some(overlay) {
       <p class="north-finding">{north_text(overlay)}</p>

@@ -100,6 +100,9 @@ view Findings(building: Building) {
     return
   }
 
+  <p class="print-only">
+    "It must be {wording.hundredths(desk.lot.required.units)} from each boundary."
+  </p>
   <p class="placing muted">{placing_text(building)}</p>
   if desk.review is some(review) and desk.overlay is some(overlay) {
     <ClearanceTable review={review} overlay={overlay}/>

@@ -14,7 +14,7 @@ Row is fields.Fields
 const columns = [
   column("deed_line", "Deed line", sortable: false),
   column("deed", "Distance", sortable: false, numeric: true),
-  column("survey_line", "Survey line", sortable: false, cell_class: "second-half"),
+  column("survey_line", "Survey line", sortable: false),
   column("survey", "Distance", sortable: false, numeric: true),
 ]
 

@@ -2,6 +2,7 @@
 .standard select { width: auto }
 
 textarea { min-height: 5.5rem; font: 0.9rem/1.55 var(--font-figures); background: var(--paper) }
+.as-entered { font: 0.85rem/1.4 var(--font-figures); white-space: pre-wrap; overflow-wrap: anywhere }
 
 .closure { overflow-wrap: anywhere; font-weight: 500; color: var(--destructive) }
 .closure.is-closed { color: var(--success) }

@@ -20,7 +20,9 @@ pub view DescriptionCard(source: Source) {
       <h2><span class="swatch"></span>{source.title}</h2>
       <label class="standard">
         "Must close to"
+        <span class="print-only">"1 in {@entry.standard.with_commas()}"</span>
         <select
+          class="screen-only"
           aria-label="{source.title} must close to"
           value={@entry.standard}
           on.change={desk.set_standard(source, value)}
@@ -31,7 +33,9 @@ pub view DescriptionCard(source: Source) {
         </select>
       </label>
     </header>
+    <p class="as-entered print-only">{@entry.text}</p>
     <textarea
+      class="screen-only"
       aria-label="{source.title} calls"
       spellcheck="false"
       placeholder={placeholder}

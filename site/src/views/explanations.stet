@@ -55,6 +55,7 @@ view Offer(source: Source, description: Description, explanation: Explanation, r
     >
       "Accept"
     </button>
+    <span class="badge print-only">"Not accepted"</span>
   </div>
 }
 

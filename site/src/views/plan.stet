@@ -55,6 +55,17 @@ action show_own_north(is_shown: Bool) {
 pub view Plan() {
   var zoom = Zoom.new()
 
+  // Paper gets the whole plan, aligned, so that no gap or strip is left off it.
+  task reset_for_printing {
+    loop {
+      await Window.wait_for(["beforeprint"])
+      show_own_north.stop()
+      @shows_own_north = false
+      @turned_share = 1.0
+      @zoom = Zoom.new()
+    }
+  }
+
   <figure class="plan">
     <Zoomable label="Plan of the lot" zoom={edit @zoom} most={16.0} fills={true}>
       <svg

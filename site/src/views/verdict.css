@@ -10,6 +10,10 @@
   background: var(--muted);
 }
 
+@media print {
+  .verdict { min-height: 0 }
+}
+
 .verdict > :global(svg) { flex: none; width: 1.75rem; height: 1.75rem; color: var(--tone) }
 h2 { color: var(--tone) }
 

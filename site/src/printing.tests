@@ -1,0 +1,45 @@
+import test_tabs { css, open_tab, wait }
+import ./page_helpers { drawn }
+
+with test_tabs
+
+test "the printout has the findings, the calls and what was accepted, but no controls" {
+  tab = open_tab("/")
+  tab.click("Accept deed explanation 1")
+  tab.click("Print")
+  expect not tab.is_visible(css(".sign-off"))
+
+  tab.set_printing(true)
+  for part in [".verdict", "#drawing", ".strip-list", ".clearances", ".accepted", ".sign-off"] {
+    expect tab.is_visible(css(part))
+  }
+
+  expect tab.has_text(css(".caveat"), "rest on a correction to the deed")
+  expect tab.texts(css(".printed-name")) == ["14 Orchard Lane"]
+  expect tab.has_text(css(".deed .as-entered"), "thence S 84°15' E 192.3 feet to an iron pipe;")
+  expect tab.texts(css(".standard .print-only")) == ["1 in 1,000", "1 in 10,000"]
+  expect tab.texts(css(".building .print-only")) == ["It must be 15.00 ft from each boundary."]
+  expect not tab.is_visible(css("button, input, select, textarea"))
+}
+
+test "the whole plan is printed, aligned, however it was being looked at" {
+  tab = open_tab("/")
+  tab.click("Accept deed explanation 1")
+  aligned = drawn(tab, ".outline.deed polyline")
+  tab.click("Before turning")
+  tab.click("Zoom in")
+  wait(1s)
+  expect drawn(tab, ".outline.deed polyline") != aligned
+
+  tab.set_printing(true)
+  expect drawn(tab, ".outline.deed polyline") == aligned and tab.count(css(".strip")) == 2
+  expect tab.bounding_box(css("#drawing")).width <= tab.bounding_box(css(".plan")).width
+}
+
+test "a gap is printed, and an explanation that wasn't accepted says so" {
+  tab = open_tab("/")
+  tab.set_printing(true)
+  expect tab.texts(css(".gap.failing text")) == ["Deed gap 62.97 ft"]
+  expect tab.texts(css(".explanation .badge")) == ["Not accepted"]
+    and tab.count(css(".caveat")) == 0
+}
