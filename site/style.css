@@ -22,22 +22,6 @@ h1, h2 { margin: 0; font-family: var(--font-heading); letter-spacing: 0 }
 h2 { font-size: 1.3rem }
 p { margin: 0 }
 
-.masthead {
-  display: flex;
-  flex-wrap: wrap;
-  align-items: center;
-  gap: 0.5rem 1.25rem;
-  min-height: var(--masthead);
-  padding: 0.5rem 1.5rem;
-  border-bottom: 1px solid var(--border);
-  background: var(--background);
-}
-
-.masthead h1 { display: flex; align-items: center; gap: 0.5rem; font-size: 1.35rem }
-.masthead h1 svg { color: var(--deed) }
-.lot-name { flex: 0 1 18rem; min-width: 8rem; width: auto }
-.tools { display: flex; gap: 0.5rem; margin-left: auto }
-
 .worksheet { display: grid; grid-template-columns: minmax(0, 1fr); align-content: start; padding: 0 1.5rem 2rem }
 .worksheet > section { display: grid; grid-template-columns: minmax(0, 1fr); gap: 0.7rem; padding: 1.1rem 0 1.4rem }
 .worksheet > section + section { border-top: 1px solid var(--border) }
@@ -56,7 +40,6 @@ p { margin: 0 }
 
 /* On a wide screen, the plan stays in view while the worksheet scrolls. */
 @media screen and (min-width: 64rem) {
-  .masthead { position: sticky; top: 0; z-index: 5 }
   main { display: grid; grid-template: "worksheet board" / minmax(31rem, 5fr) minmax(0, 7fr); align-items: start }
   .worksheet { grid-area: worksheet }
 
@@ -79,8 +62,6 @@ p { margin: 0 }
   :root { --font-size: 12px; --paper: white; --background: white; font-size: 13px; print-color-adjust: exact }
   .screen-only { display: none !important }
 
-  .masthead { justify-content: space-between; min-height: 0; padding: 0 0 0.5rem; background: none }
-  .printed-name { font: bold 1.2rem var(--font-heading) }
   .board { padding: 0.75rem 0 0 }
 
   .worksheet { grid-template-columns: repeat(2, minmax(0, 1fr)); column-gap: 2rem; padding: 0 }

@@ -1,8 +1,8 @@
-import icons { Icon }
-import ./desk
+import widgets/toasts
 import ./views/alignment { Alignment }
 import ./views/building_form { BuildingForm }
 import ./views/description_card { DescriptionCard }
+import ./views/masthead { Masthead }
 import ./views/plan { Plan }
 import ./views/sign_off { SignOff }
 import ./views/strip_list { StripList }
@@ -10,20 +10,7 @@ import ./views/verdict { VerdictBanner }
 
 view Page() {
   <div class="app">
-    <header class="masthead">
-      <h1><Icon name={icons.land_plot}/>"Deed Against Survey"</h1>
-      <input
-        class="lot-name screen-only"
-        aria-label="Lot or applicant"
-        placeholder="Lot or applicant"
-        value={desk.lot.name}
-        on.input={desk.rename(value)}
-      />
-      <p class="printed-name print-only">{desk.lot.name}</p>
-      <div class="tools screen-only">
-        <button on.click={Window.print()}><Icon name={icons.printer}/>"Print"</button>
-      </div>
-    </header>
+    <Masthead/>
     <main>
       <div class="board"><VerdictBanner/><Plan/></div>
       <div class="worksheet">
@@ -35,5 +22,6 @@ view Page() {
         <SignOff/>
       </div>
     </main>
+    <toasts.ToastList class="screen-only"/>
   </div>
 }

@@ -5,7 +5,7 @@ import ./rules/building { Building, first_proposal }
 import ./rules/closure { Standard }
 import ./rules/description { Correction, Description }
 import ./rules/explanation { Explanation, explanations_for }
-import ./rules/lot { RequiredFeet, Source }
+import ./rules/lot { Lot, RequiredFeet, Source }
 import ./rules/overlay { Overlay }
 import ./rules/pairing { CornerPair }
 import ./rules/point { Point }
@@ -66,6 +66,7 @@ pub fn description(source: Source) -> Description {
   if source == :deed { @deed } else { @survey }
 }
 
+pub fn replace(next: Lot) { @store.set(next) }
 pub fn rename(name: Str) { @store.change(it => it.name = name) }
 
 // The corner that was held is let go, since its letter or number may now be another corner's.

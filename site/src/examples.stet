@@ -32,3 +32,95 @@ pub const orchard_lane = Lot {
   building: Building { width: 50.0, depth: 36.0, line: 2, along: 8.0, inward: 18.0 },
   required: 15.00,
 }
+
+// The deed is in chains and runs the other way round. Its fourth call should be S 66°00' W, and
+// the survey has a corner that it lacks.
+const hartley_farm = Lot {
+  name: "Hartley farm",
+  deed: Entry {
+    standard: 1000,
+    text: """
+      Beginning at a heap of stones;
+      thence N 88°30' E 6.40 chains to a birch;
+      thence N 13°30' E 4 chains 1 link;
+      thence N 62°45' W 4.05 chains to the brook;
+      thence N 66°00' E 4.40 chains to a ledge;
+      thence S 4°00' E 4 chains 14 links.
+      """,
+  },
+  survey: Entry {
+    standard: 10_000,
+    text: """
+      N 6°27'46" W 273.33
+      N 63°30'00" E 290.40
+      S 65°15'00" E 267.30
+      S 11°00'00" W 264.66
+      S 89°48'03" W 210.69
+      S 82°14'03" W 212.64
+      """,
+  },
+  building: Building { width: 90.0, depth: 48.0, line: 4, along: 60.0, inward: 55.0 },
+  required: 30.00,
+}
+
+// The survey is four feet wider, and the figures can't tell on which side.
+const mill_street = Lot {
+  name: "7 Mill Street",
+  deed: Entry {
+    standard: 1000,
+    text: """
+      Beginning at a pin on Mill Street;
+      thence N 18° E 132 feet;
+      thence S 72° E 4 rods;
+      thence S 18° W 132 feet;
+      thence N 72° W 4 rods to the beginning.
+      """,
+  },
+  survey: Entry {
+    standard: 10_000,
+    text: """
+      N 15°20' E 132.00
+      S 74°40' E 70.00
+      S 15°20' W 132.00
+      N 74°40' W 70.00
+      """,
+  },
+  building: Building { width: 52.0, depth: 34.0, along: 30.0, inward: 12.0 },
+  required: 10.00,
+}
+
+// The deed's copyist skipped a call of about 40 feet, across the northeast corner.
+const quarry_road = Lot {
+  name: "Quarry Road, lot 3",
+  deed: Entry {
+    standard: 1000,
+    text: """
+      Beginning at a drill hole;
+      thence N 12° W 160 feet;
+      thence N 78° E 118 feet;
+      thence S 12° E 136 feet;
+      thence S 78° W 150 feet to the beginning.
+      """,
+  },
+  survey: Entry {
+    standard: 10_000,
+    text: """
+      N 10°30'00" W 160.00
+      N 79°30'00" E 118.00
+      S 63°37'48" E 40.00
+      S 10°30'00" E 136.00
+      S 79°30'00" W 150.00
+      """,
+  },
+  building: Building { width: 44.0, depth: 60.0, along: 40.0, inward: 45.0 },
+  required: 20.00,
+}
+
+pub data Example { lot: Lot, lesson: Text }
+
+pub const all = [
+  Example { lot: orchard_lane, lesson: "Swapped digits hide two strips" },
+  Example { lot: hartley_farm, lesson: "A reversed call, in chains and links" },
+  Example { lot: mill_street, lesson: "Four feet wider, but on which side?" },
+  Example { lot: quarry_road, lesson: "A gap that no slip explains" },
+]

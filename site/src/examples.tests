@@ -1,0 +1,55 @@
+import test_tabs { BrowserTab, css, open_tab }
+
+with test_tabs
+
+fn open_example(name: Str) -> BrowserTab {
+  tab = open_tab("/")
+  tab.click("Examples")
+  tab.click(name)
+  tab
+}
+
+test "the farm's reversed call is found, and then its barn is cleared" {
+  tab = open_example("Hartley farm")
+  expect tab.texts(css(".change ins"))[0] == "S 66°00' W 4.40 chains"
+  tab.click("Accept deed explanation 1")
+  expect tab.has_text(css(".north-finding"), "2°30' west")
+  expect tab.texts(css(".verdict h2")) == ["Meets the required distance"]
+}
+
+test "the town lot's verdict turns on which corner is held" {
+  tab = open_example("7 Mill Street")
+  expect tab.has_text(css(".verdict p"), "depends on which corner is held")
+  tab.click("Hold corner A on 1")
+  expect tab.texts(css(".verdict h2")) == ["Meets the required distance"]
+  tab.click("Hold corner D on 4")
+  expect tab.has_text(css(".verdict p"), "8.00 ft from the deed's nearest, and 12.00 ft from")
+}
+
+test "a call that was left out gets no explanation" {
+  tab = open_example("Quarry Road, lot 3")
+  expect tab.texts(css(".gap.failing text")) == ["Deed gap 40.00 ft"]
+  expect tab.has_text(css(".verdict-on-slips"), "Check for a call that was left out.")
+  expect tab.texts(css(".verdict h2")) == ["Flagged for a surveyor"]
+}
+
+test "a new lot keeps only the required distance" {
+  tab = open_tab("/")
+  tab.click("New lot")
+  expect tab.value("Deed calls") == "" and tab.is_focused("Lot or applicant")
+  expect tab.texts(css(".verdict p")) == ["Enter the deed's calls."]
+  expect tab.count(css(".outline, .footprint")) == 0 and tab.is_disabled("Add a building")
+
+  tab.type("Survey calls", "N 150\nE 100\nS 150\nW 100")
+  tab.click("Add a building")
+  expect tab.value("Required distance from each boundary, ft") == "15.00"
+}
+
+test "Undo brings back the lot and what was accepted for it, even after a second click on New" {
+  tab = open_tab("/")
+  tab.click("Accept deed explanation 1")
+  tab.click("New lot")
+  tab.click("New lot")
+  tab.click("Undo")
+  expect tab.value("Lot or applicant") == "14 Orchard Lane" and tab.count(css(".accepted")) == 1
+}

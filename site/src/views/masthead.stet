@@ -1,0 +1,58 @@
+// The lot's name, and what can be done with the lot as a whole.
+import icons { Icon }
+import widgets/menus
+import widgets/toasts
+import ../desk
+import ../examples
+import ../rules/lot { Lot }
+
+// The page holds one lot at a time, so the one that's put away can be had back for a while.
+action open(lot: Lot, notice: Text) {
+  overlap if running
+
+  before = desk.lot
+  if lot == before { return }
+  desk.replace(lot)
+  if await toasts.show_with_button(notice, "Undo") { desk.replace(before) }
+}
+
+// The required distance is the town's rule, so the next applicant is likely to have the same one.
+fn start_new() {
+  open(Lot { required: desk.lot.required }, "Started a new lot.")
+  Window.focus("lot-name")
+}
+
+pub view Masthead() {
+  <header class="masthead">
+    <h1><Icon name={icons.land_plot}/>"Deed Against Survey"</h1>
+    <input
+      id="lot-name"
+      class="screen-only"
+      aria-label="Lot or applicant"
+      placeholder="Lot or applicant"
+      value={desk.lot.name}
+      on.input={desk.rename(value)}
+    />
+    <p class="printed-name print-only">{desk.lot.name}</p>
+    <div class="tools screen-only">
+      <ExampleMenu/>
+      <button class="ghost" on.click={start_new()}><Icon name={icons.file_plus}/>"New lot"</button>
+      <button on.click={Window.print()}><Icon name={icons.printer}/>"Print"</button>
+    </div>
+  </header>
+}
+
+view ExampleMenu() {
+  <menus.Menu class="ghost">
+    view label() { "Examples"<Icon name={icons.chevron_down}/> }
+    for example in examples.all key example.lot.name {
+      <menus.MenuItem
+        aria-label={example.lot.name}
+        aria-description={example.lesson}
+        on.click={open(example.lot, "Opened {example.lot.name}.")}
+      >
+        <span class="example">{example.lot.name}<small class="muted">{example.lesson}</small></span>
+      </menus.MenuItem>
+    }
+  </menus.Menu>
+}
