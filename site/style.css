@@ -13,6 +13,7 @@
   --font-size: 15px;
   --radius: 6px;
   --masthead: 3.5rem;
+  --gutter: clamp(0.75rem, 3vw, 1.5rem);
 }
 
 .deed { --ink: var(--deed) }
@@ -22,7 +23,8 @@ h1, h2 { margin: 0; font-family: var(--font-heading); letter-spacing: 0 }
 h2 { font-size: 1.3rem }
 p { margin: 0 }
 
-.worksheet { display: grid; grid-template-columns: minmax(0, 1fr); align-content: start; padding: 0 1.5rem 2rem }
+.worksheet { display: grid; grid-template-columns: minmax(0, 1fr); align-content: start; padding: 0 var(--gutter) 2rem }
+.introduction { padding-top: 1rem }
 .worksheet > section { display: grid; grid-template-columns: minmax(0, 1fr); gap: 0.7rem; padding: 1.1rem 0 1.4rem }
 .worksheet > section + section { border-top: 1px solid var(--border) }
 .worksheet header { display: flex; align-items: center; justify-content: space-between; gap: 1rem }
@@ -31,12 +33,9 @@ p { margin: 0 }
 .swatch { display: inline-block; width: 1.5rem; margin-right: 0.5rem; border-top: 3px solid var(--ink); vertical-align: middle }
 .deed .swatch, .swatch.deed { border-top-style: dashed }
 
-.worksheet table { font-size: 0.9rem; font-variant-numeric: tabular-nums }
-.worksheet .lines td { white-space: pre }
-.worksheet .clearances tr > :nth-child(3) { padding-left: 2rem }
 .worksheet td .danger { font-weight: 600 }
 
-.board { display: grid; grid-template-columns: minmax(0, 1fr); gap: 0.75rem; padding: 1rem 1.5rem }
+.board { display: grid; grid-template-columns: minmax(0, 1fr); gap: 0.75rem; padding: 1rem var(--gutter) }
 
 /* On a wide screen, the plan stays in view while the worksheet scrolls. */
 @media screen and (min-width: 64rem) {
@@ -70,6 +69,4 @@ p { margin: 0 }
   .worksheet :is(.strip-list, .building, .sign-off) { order: -1 }
   .worksheet :is(.alignment, .sign-off) { grid-column: 1 / -1 }
   .worksheet > .alignment { break-inside: auto }
-  .worksheet :is(th, td) { height: auto; padding-block: 0.15rem }
-  .worksheet .clearances :is(th, td) { white-space: nowrap }
 }

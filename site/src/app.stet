@@ -14,6 +14,10 @@ view Page() {
     <main>
       <div class="board"><VerdictBanner/><Plan/></div>
       <div class="worksheet">
+        <p class="introduction muted screen-only">
+          "Enter a lot's old deed and its new survey. A different north and any copying errors are "
+          "set aside, to leave the land that really differs."
+        </p>
         <DescriptionCard source={:deed}/>
         <DescriptionCard source={:survey}/>
         <Alignment/>

@@ -39,6 +39,7 @@ test "a new lot keeps only the required distance" {
   expect tab.value("Deed calls") == "" and tab.is_focused("Lot or applicant")
   expect tab.texts(css(".verdict p")) == ["Enter the deed's calls."]
   expect tab.count(css(".outline, .footprint")) == 0 and tab.is_disabled("Add a building")
+  expect tab.has_text(css(".plan"), "Each call is drawn here")
 
   tab.type("Survey calls", "N 150\nE 100\nS 150\nW 100")
   tab.click("Add a building")

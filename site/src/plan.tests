@@ -48,6 +48,6 @@ test "the nearest line of each description is measured to, and any other that's 
 
 test "the key lists what's drawn" {
   tab = open_with_house("N 150\nE 96\nS 150\nW 96", plain_lot)
-  expect tab.texts(css("figcaption > span"))
+  expect tab.texts(css(".legend > span"))
     == ["Deed", "Survey", "Only in the survey", "Building (drag to move)"]
 }

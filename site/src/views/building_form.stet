@@ -7,7 +7,7 @@ import ../wording
 import ./clearance_table { ClearanceTable }
 
 pub view BuildingForm() {
-  <section class="building" aria-label="Proposed building" id="building" tabindex="-1">
+  <section class="building" aria-label="Proposed building">
     <header>
       <h2>"Proposed building"</h2>
       if desk.building is not none {

@@ -13,13 +13,15 @@ pub view FigureTable<T: Fields + Owned + Copy>(
 ) {
   live table = data_table.table(rows, id_of, columns, is_paged: false)
 
-  <data_table.Table table={@table} label={label} cards={false} ...>
-    view body() {
-      for index, row in @table.page key row.id {
-        <data_table.TableRow table={@table} index={index} row={row}>
-          view cell(record, field) { content(record, field, @table.cell_text(record, field)) }
-        </data_table.TableRow>
+  <div class="figures">
+    <data_table.Table table={@table} label={label} cards={false} ...>
+      view body() {
+        for index, row in @table.page key row.id {
+          <data_table.TableRow table={@table} index={index} row={row}>
+            view cell(record, field) { content(record, field, @table.cell_text(record, field)) }
+          </data_table.TableRow>
+        }
       }
-    }
-  </data_table.Table>
+    </data_table.Table>
+  </div>
 }

@@ -1,10 +1,8 @@
-figcaption {
+.legend {
   display: flex;
+  flex: 1 1 16rem;
   flex-wrap: wrap;
-  gap: 0.2rem 1.25rem;
-  margin: 0;
-  padding: 0.5rem 0.9rem;
-  border-top: 1px solid var(--border);
+  gap: 0.1rem 1rem;
   font-size: 0.85rem;
   color: var(--muted-foreground);
 }

@@ -3,7 +3,7 @@ import ../desk
 import ../rules/lot { Source }
 
 pub view Legend() {
-  <figcaption>
+  <div class="legend">
     for source in Source.all {
       <span class={source.name}><span class="swatch"></span>{source.title}</span>
     }
@@ -19,5 +19,5 @@ pub view Legend() {
         <span class="screen-only">" (drag to move)"</span>
       </span>
     }
-  </figcaption>
+  </div>
 }

@@ -13,11 +13,22 @@
 
 .plan svg[role="group"] { --mark: calc(var(--pen) / var(--zoom)); display: block; margin-inline: auto; user-select: none }
 
+/* A wide screen gives the plan the height of the window, and a narrower one has to be told. */
+@media screen and (width < 64rem) {
+  .plan { height: min(90vw + 8rem, 44rem) }
+}
+
+@media screen and (width < 85rem), screen and (height < 50rem) {
+  .plan { --pen: 1.2 }
+}
+
 @media screen and (max-width: 40rem) {
   .plan { --pen: 1.7 }
 }
 
-.north-switch { position: absolute; top: 0.6rem; left: 0.6rem }
+.waiting { position: absolute; inset: 45% 1rem auto; text-align: center; pointer-events: none }
+
+.foot { display: flex; flex-wrap: wrap; align-items: center; gap: 0.5rem; padding: 0.4rem 0.9rem; border-top: 1px solid var(--border) }
 
 @media print {
   .plan { --pen: 1.2; height: 13.5cm; break-inside: avoid }

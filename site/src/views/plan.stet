@@ -35,6 +35,8 @@ live strips = if @is_aligned { desk.differences?.strips else [] } else { [] }
 live resting_corners = desk.lot.building?.footprint(desk.survey.outline) else []
 live frame = Frame.around(@drawn_deed.points + desk.survey.outline.points + @resting_corners)
 
+live is_blank = desk.deed.calls.is_empty() and desk.survey.calls.is_empty()
+
 action show_own_north(is_shown: Bool) {
   restart if running
 
@@ -91,11 +93,16 @@ pub view Plan() {
           <NorthArrow source={:deed} degrees={F64(@drawn_turn) / F64(degree)}/>
         }
         <NorthArrow source={:survey} degrees={0.0}/>
-        <ScaleBar frame={@frame}/>
+        if not @is_blank { <ScaleBar frame={@frame}/> }
       </svg>
     </Zoomable>
-    if (desk.overlay?.fit.turn else 0) != 0 { <NorthSwitch/> }
-    <Legend/>
+    if @is_blank {
+      <p class="waiting muted">"Each call is drawn here as it's entered."</p>
+    }
+    <div class="foot">
+      <Legend/>
+      if (desk.overlay?.fit.turn else 0) != 0 { <NorthSwitch/> }
+    </div>
   </figure>
 }
 
@@ -112,7 +119,7 @@ view Drawn(source: Source, outline: Outline, other: Outline) {
 }
 
 view NorthSwitch() {
-  <div class="north-switch segmented screen-only" role="group" aria-label="The deed's north">
+  <div class="segmented screen-only" role="group" aria-label="The deed's north">
     <button aria-pressed={not @shows_own_north} on.click={show_own_north(false)}>"Aligned"</button>
     <button aria-pressed={@shows_own_north} on.click={show_own_north(true)}>
       "Before turning"

@@ -1,0 +1,13 @@
+import test_tabs { css, open_tab }
+
+with test_tabs
+
+test "the plan has room, and no table is cut off, at any width" {
+  tab = open_tab("/")
+  tab.resize(each(360, 800, 1024, 1440), 800)
+  tab.click("Accept deed explanation 1")
+  expect tab.bounding_box(css("#drawing")).height >= 250.0
+  for part in ["html", ".lines", ".strip-list .data-table", ".clearances"] {
+    expect not tab.overflows_horizontally(css(part))
+  }
+}
