@@ -14,6 +14,7 @@ test "the farm's reversed call is found, and then its barn is cleared" {
   expect tab.texts(css(".change ins"))[0] == "S 66°00' W 4.40 chains"
   tab.click("Accept deed explanation 1")
   expect tab.has_text(css(".north-finding"), "2°30' west")
+  expect tab.has_text(css(".within-gaps"), "S2 is no wider than the outlines' own gaps")
   expect tab.texts(css(".verdict h2")) == ["Meets the required distance"]
 }
 
@@ -29,7 +30,7 @@ test "the town lot's verdict turns on which corner is held" {
 test "a call that was left out gets no explanation" {
   tab = open_example("Quarry Road, lot 3")
   expect tab.texts(css(".gap.failing text")) == ["Deed gap 40.00 ft"]
-  expect tab.has_text(css(".verdict-on-slips"), "Check for a call that was left out.")
+  expect tab.has_text(css(".verdict-on-slips"), "left out. It would be about S 65°08' E 40.00 ft.")
   expect tab.texts(css(".verdict h2")) == ["Flagged for a surveyor"]
 }
 

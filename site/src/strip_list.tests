@@ -14,6 +14,8 @@ test "the example has no strips until it closes, and then has one of each kind" 
     "S1", "Survey", "3–4", "6.17 ft", "552 sq ft",
     "S2", "Deed", "5–6, 6–1", "5.50 ft", "527 sq ft",
   ]
+  expect tab.texts(css(".totals, .within-gaps"))
+    == ["In all, 527 sq ft is only in the deed, and 552 sq ft only in the survey."]
   expect tab.texts(css(".tag.survey")) == ["S1"] and tab.texts(css(".tag.deed")) == ["S2"]
 
   // The strips are measured from the aligned deed, so they'd be out of place on the other.

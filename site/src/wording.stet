@@ -2,6 +2,7 @@
 import ./rules/course { Azimuth, degree, full_turn, half_turn, quarter_turn }
 import ./rules/lot { Source }
 import ./rules/outline { Outline }
+import ./rules/point { Segment }
 
 // A gap that's under this many feet would round to nothing.
 pub const least_written = 0.005
@@ -54,3 +55,10 @@ pub fn gap(outline: Outline) -> Text {
 }
 
 pub fn strip(index: Int) -> Text { "S{index + 1}" }
+
+// The call that would run along a segment, to the nearest minute.
+pub fn call_along(segment: Segment) -> Text {
+  step = segment.to - segment.from
+  minutes = (step.x.atan2(step.y).to_degrees() * 60.0).round().to_int_clamped()
+  "{bearing((minutes * 60).floor_mod(full_turn))} {feet(segment.length())}"
+}

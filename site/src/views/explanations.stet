@@ -22,8 +22,9 @@ pub view Explanations(source: Source) {
 
 fn introduction(source: Source, offered: [Explanation]) -> Text {
   if offered.is_empty() {
+    missing = wording.call_along(desk.description(source).outline.gap())
     return "No reversed direction or swapped digits, in one call or in two, would close it. "
-      + "Check for a call that was left out."
+      + "Check for a call that was left out. It would be about {missing}."
   }
 
   if offered.size == 1 {

@@ -30,6 +30,7 @@ pub view StripList() {
           id_of={row => row.name}
           columns={columns}
         />
+        <Totals found={found}/>
       }
       if found.hairline_area >= 0.5 {
         <p class="muted">
@@ -43,6 +44,24 @@ pub view StripList() {
       </p>
     }
   </section>
+}
+
+// Neither outline is adjusted, so what's left of their gaps can itself show up as a thin strip.
+view Totals(found: Differences) {
+  (deed, survey) = (found.area_only_in(:deed), found.area_only_in(:survey))
+  gaps = desk.deed.outline.gap().length() + desk.survey.outline.gap().length()
+
+  <p class="totals">
+    "In all, {wording.square_feet(deed)} is only in the deed, and {wording.square_feet(survey)} "
+    "only in the survey."
+  </p>
+  for i, strip in found.strips key i {
+    if strip.width <= gaps {
+      <p class="within-gaps muted">
+        "{wording.strip(i)} is no wider than the outlines' own gaps, so it may come from rounding."
+      </p>
+    }
+  }
 }
 
 fn rows_for(found: Differences) -> List<Row> {
