@@ -20,7 +20,7 @@ text {
 .corner-name { font: bold 17px var(--font-heading) }
 .line-label text { font: italic 14px var(--font-heading) }
 
-.gap { --ink: var(--destructive) }
+.gap { --ink: var(--destructive); pointer-events: none }
 .gap polyline { stroke-width: calc(3px * var(--mark)); stroke-dasharray: 0 calc(6px * var(--mark)) }
 .gap circle { fill: none; stroke: var(--ink); stroke-width: 1.5px }
 .gap.failing circle { stroke-width: 3px }

@@ -89,6 +89,9 @@ pub view Plan() {
         if @is_aligned and desk.review is some(review) {
           <Dimensions frame={@frame} review={review}/>
         }
+        // The gaps are drawn over the rest, so that nothing can hide one.
+        <Gap source={:survey} outline={desk.survey.outline}/>
+        <Gap source={:deed} outline={@drawn_deed}/>
         if @drawn_turn != 0 {
           <NorthArrow source={:deed} degrees={F64(@drawn_turn) / F64(degree)}/>
         }
@@ -109,13 +112,18 @@ pub view Plan() {
 view Drawn(source: Source, outline: Outline, other: Outline) {
   if outline.courses.is_empty() { return }
 
-  is_failing = desk.description(source).condition != :closed
-
   <OutlineMarks frame={@frame} source={source} outline={outline} other={other}/>
-  <GapMarks frame={@frame} source={source} outline={outline} is_failing={is_failing}/>
   if source == :survey or other.courses.is_empty() {
     <LineLabels frame={@frame} source={source} outline={outline} other={other}/>
   }
+}
+
+view Gap(source: Source, outline: Outline) {
+  if outline.courses.is_empty() { return }
+
+  is_failing = desk.description(source).condition != :closed
+
+  <GapMarks frame={@frame} source={source} outline={outline} is_failing={is_failing}/>
 }
 
 view NorthSwitch() {
