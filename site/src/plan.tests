@@ -1,4 +1,4 @@
-import test_tabs { css }
+import test_tabs { css, open_tab, wait }
 import ./page_helpers { drawn, open_with, open_with_house, plain_lot, set }
 
 with test_tabs
@@ -44,10 +44,30 @@ test "the nearest line of each description is measured to, and any other that's 
 
   set(tab, "Along it, ft", "9")
   expect tab.texts(css(".dimension.short")) == ["8.00 ft", "9.00 ft", "9.00 ft"]
+
+  set(tab, "Along it, ft", "10")
+  expect tab.texts(css(".dimension.short")) == ["8.00 ft"]
 }
 
 test "the key lists what's drawn" {
   tab = open_with_house("N 150\nE 96\nS 150\nW 96", plain_lot)
   expect tab.texts(css(".legend > span"))
     == ["Deed", "Survey", "Only in the survey", "Building (drag to move)"]
+}
+
+// The lot is 568 units tall and centered at (400, 360), which makes a foot 3.7867 units.
+test "the scale bar and the building's dot are true to the drawing" {
+  tab = open_with_house(plain_lot, plain_lot)
+  expect tab.texts(css(".scale-bar text")) == ["20 ft"]
+  expect tab.attribute(css(".scale-bar path"), "d")?.starts_with("M0 -6V0H75.73") == true
+  expect tab.attribute(css(".footprint > g"), "transform") == "translate(343.20,473.60)"
+}
+
+test "distances aren't drawn to a deed that has been turned back" {
+  tab = open_tab("/")
+  tab.click("Accept deed explanation 1")
+  expect tab.texts(css(".dimension")) == ["11.84 ft", "18.00 ft"]
+  tab.click("Before turning")
+  wait(1s)
+  expect tab.count(css(".dimension")) == 0
 }

@@ -8,8 +8,7 @@ import ./frame { Frame }
 
 // Draws its children round a place on the ground, at a size that zooming doesn't change.
 pub view Pin(frame: Frame, at: Point, children: view(), ...g) {
-  place = frame.place(at)
-  <g transform="translate({place.x} {place.y})" ...><g class="pinned">children()</g></g>
+  <g transform="translate({frame.points([at])})" ...><g class="pinned">children()</g></g>
 }
 
 // The lines are a polyline and not a polygon, which would join the two ends by itself.
