@@ -31,6 +31,8 @@ pub fn Review.new(
   overlay: Overlay,
 ) -> Review {
   claim result.required == required
+  claim identical(result.deed, Siting(footprint, overlay.deed))
+  claim identical(result.survey, Siting(footprint, overlay.survey))
   claim result.deed.clearances.size == overlay.deed.courses.size
   claim result.survey.clearances.size == overlay.survey.courses.size
 
