@@ -30,7 +30,7 @@ site/src/views draws it.
 - Proved: each point of an outline, including the last, is one whole call on from the point before,
   and the gap runs from the last to the first. An outline is only called closed if its gap is within
   the chosen standard. No call is changed unless the clerk accepted a correction to it.
-- Checked on every call: an explanation is only offered if its outline closes.
+- Checked each time: an explanation is traced in full, and is only offered if its outline closes.
 - Only tested: reading the calls, the trigonometry of one call, finding and ranking explanations,
   and that the gap is drawn, written and printed.
 
@@ -45,7 +45,7 @@ site/src/views draws it.
 
 - Proved, from the distances that were measured: that rule. Also, a building is cleared exactly when
   both outlines close, and it's inside both and far enough from every line, in each of the deed's
-  rival positions too. If either outline doesn't close, it's flagged. These proofs assume that the
+  rival positions too (see below). If either doesn't close, it's flagged. These proofs assume that the
   measuring returns an answer.
 - Only tested: placing the building, measuring its distances, whether it's inside, finding the rival
   positions, and that the page shows the verdict.
