@@ -1,0 +1,70 @@
+// A pasted deed is read as it was written, or else refused.
+import test_tabs { BrowserTab, css }
+import ./page_helpers { open_with }
+
+with test_tabs
+
+const survey = "N 10° E 120\nS 80° E 80\nS 10° W 120\nN 80° W 80"
+
+const sound_deed = """
+  Beginning at a stone;
+  thence N 10° E 120 feet;
+  thence S 80° E 80 feet;
+  thence S 10° W 120 feet;
+  thence N 80° W 80 feet to the beginning
+  """
+
+// Replaces some of the sound deed's lines, which count from 1.
+fn deed_with(changes: [(Int, Str)]) -> Text {
+  var lines = sound_deed.lines().map(line => Text(line))
+  for (number, line) in changes { lines[number - 1] = line }
+  lines.join("\n")
+}
+
+fn expect_refusal(tab: BrowserTab, passage: Str, line: Int, advice: Str) {
+  expect tab.texts(css(".closure.is-unreadable"))
+    == ["Can't read “{passage}” on line {line}. {advice}"]
+  expect tab.texts(css(".verdict h2")) == ["No decision yet"]
+  expect tab.count(css(".strip, .strip-list td, .explanation, .verdict-on-slips")) == 0
+}
+
+fn expect_same_lot(tab: BrowserTab) {
+  expect tab.texts(css(".deed .closure"))
+    == ["Closes with a gap of under 0.01 ft. Its 4 calls enclose 9,600 sq ft."]
+  expect tab.texts(css(".strip-list p"))
+    == ["None. Both describe the same land, to within 0.10 ft."]
+}
+
+const on_lengths = "It has a second length, or a figure that isn't part of its distance. "
+  + "Leave only the line's whole length."
+
+test "side lines that run on past a pin give no strip, in the deed or in the survey" {
+  north = "N 10° E 100 feet to an iron pin and continuing 20 feet to the brook"
+  south = "S 10° W 100 feet to an iron pin and continuing 20 feet to the road"
+  text = deed_with([(2, "thence {north};"), (4, "thence {south};")])
+  tab = if each(true, false) { open_with(text, survey) } else { open_with(sound_deed, text) }
+  expect_refusal(tab, north, 2, on_lengths)
+}
+
+test "a call whose whole length comes second is refused until it's retyped" {
+  call = each(
+    "N 10° E 100 feet to an iron pin, in all 120 feet",
+    "N 10° E along the 50 foot right of way to an iron pin, a distance of 120 feet",
+  )
+  tab = open_with(deed_with([(2, "thence {call};")]), survey)
+  expect_refusal(tab, call, 2, on_lengths)
+  tab.type("Deed calls", sound_deed)
+  expect_same_lot(tab)
+}
+
+test "a corner's place, a marker's size, a distance in parts and an area are all read" {
+  first_call = "THENCE North 10 degrees 00 minutes East, along the west line of Lot 7, "
+    + "a distance of 120.00 feet to a 1/2 inch iron rod;"
+  deed = deed_with([
+    (1, "Beginning at a point 20 feet north of the barn;"),
+    (2, first_call),
+    (4, "thence S 10° W 1 chain 54 feet to a 5/8\" rebar;"),
+    (5, "thence N 80° W 80 feet to the point of beginning, containing 9,600 square feet"),
+  ])
+  expect_same_lot(open_with(deed, survey))
+}
