@@ -1,0 +1,105 @@
+// Writes out calls in the phrases that deeds use. Each test knows what it wrote, and so whether
+// the reader has to give that call back or refuse it.
+import ./course { foot }
+import ./reading { Problem, read_call }
+
+fn pick(choices: [Str], choice: u16) -> Text { choices[Int(choice) % choices.size] }
+
+const directions = ["N 10° E", "South 80 degrees 15 minutes West", "S 2-30-15 E", "due north"]
+
+// Each is 120 feet.
+const distances = [
+  "120 feet",
+  "120.00'",
+  "forty yards (40 yds)",
+  "1 chain 54 feet",
+  "7 rods, 4 ft and 6 in",
+]
+
+const lengths = [
+  "20 feet", "20.5'", "1,200 ft.", "6 m", "2½ rods", "1 rod", "1 chain", "3 chains 20 links",
+  "4 poles", "7 yards", "2 feet 6 inches", "twenty feet", "one hundred links", "half a rod",
+]
+
+// These have figures and the names of units in them, but no length.
+const ways = ["", "along the road", "by Lot 7 in Block 2", "along Route 9 Rd, a distance of"]
+
+const ends = [
+  "to a stone",
+  "to a 1/2 inch iron rod",
+  "to a 5/8\" rebar and 2\" cap",
+  "to 3/4 in. pipe found",
+  "to a blazed 24 inch sycamore",
+  "to an oak 30 inches in diameter",
+  "to a 4\" x 4\" monument",
+  "to an iron pipe (1\")",
+  "to a one-half inch rod",
+  "to a #5 rod",
+  "to a No. 4 rod",
+  "to a pole",
+  "to a chain link fence",
+  "to corner 3",
+  "to Lot 1 in North Hills",
+  "to Lot 7's corner",
+  "to Section 12 in Township 3",
+  "to a wall at 89°30'15\" from the last",
+  "to the road and continuing to a 1 inch pipe",
+]
+
+const areas = [
+  "",
+  ", containing 9,600 square feet",
+  ", being 9600 sq. ft.",
+  ", containing in all 0.22 acres",
+  ", containing about 35 rods",
+  ", in all 2 acres 3 roods and 20 perches",
+  " (892 m²)",
+]
+
+// Each puts a length where its underscore is.
+const further_ways = ["along a road _ wide,", "along the highway _ and along the brook"]
+
+const further_ends = [
+  "and continuing _ to the brook", ", in all _", ", a distance of _", "to a point _ from the road",
+  "and along the highway _", "to the corner of said lot, _ in all", "(or _ by the old deed)",
+]
+
+data Phrasing { direction: u16, way: u16, distance: u16, end: u16, area: u16 }
+
+fn Phrasing.parts(self) -> List<Text> {
+  [
+    pick(directions, @direction),
+    pick(ways, @way),
+    pick(distances, @distance),
+    pick(ends, @end),
+    pick(areas, @area),
+  ]
+}
+
+test "a call with one length is read as that long" (phrasing: Phrasing) {
+  expect read_call(phrasing.parts().join(" "))?.course.length == 120 * foot
+}
+
+test "a call with a second length is refused" (phrasing: Phrasing, phrase: u16, length: u16) {
+  var parts = phrasing.parts()
+  at = each(1..=5)
+  further = if at <= 2 { pick(further_ways, phrase) } else { pick(further_ends, phrase) }
+  parts.insert(at, further.replace("_", pick(lengths, length)))
+  expect read_call(parts.join(" ")) fails Problem.two_distances
+}
+
+test "whatever a line runs on by is a second length" (phrasing: Phrasing) {
+  further =
+    each("and continuing _ to the brook", ", in all _", "and _ further", ", a distance of _")
+  length = each("6 inches", "6\"", "20", "a rod", "12 varas", "1/4 mile")
+  var parts = phrasing.parts()
+  parts.insert(4, further.replace("_", length))
+  expect read_call(parts.join(" ")) fails Problem.two_distances
+}
+
+test "a length that's run before the direction isn't dropped" (phrasing: Phrasing, length: u16) {
+  (call, first) = (phrasing.parts().join(" "), pick(lengths, length))
+  expect read_call("{first} to a pin and continuing {call}") fails Problem.two_distances
+  expect read_call("{first} {call}") fails Problem.two_distances
+  expect read_call("from a pin {first} from the road, {call}") == read_call(call)
+}
