@@ -66,6 +66,11 @@ site/src/views draws it.
 - Directions are quadrant bearings, or due north, east, south or west. Curves are refused, and have
   to be entered as short, straight calls.
 - It reads feet, inches, yards, chains, links, rods and meters, and reports in feet.
+- These wordings are refused, in a deed or a survey, and have to be retyped:
+  - A second length after a call's direction, such as "and continuing 20 feet", "in all 120 feet" or
+    "to a point 30 feet from the road". Leave only the line's whole length. The parts of one distance,
+    a marker's size in inches and an area can stay. So can a length before the direction, unless the
+    line seems to run it, as in "100 feet to a pin and on N 10° E 20 feet".
 - The building is one rectangle, and one required distance applies to every boundary.
 - An error that leaves an outline closed isn't looked for, and shows up as a strip.
 - Long descriptions are slow while they're open. With 40 calls an edit took half a second, and with

@@ -1,20 +1,18 @@
 // Reads one call. Where the words could mean two things, it refuses them, and never guesses.
 import ./call { Amount, Bearing, Call, Heading, Unit, angle_units, length_units }
-import ./tokens { Token, tokens_of }
+import ./lengths { is_name, is_run, length_end, starts_length }
+import ./tokens { Token, is_figure, is_one_of, tokens_of, unit_at, word_at }
 
 pub table Problem | advice: Str {
   no_direction    | "It needs a direction, such as N 45°30' E or due north."
   two_directions  | "It has more than one direction. Give each call a line of its own."
   bad_angle       | "An angle can be 90° at most, with under 60 minutes and 60 seconds."
   no_distance     | "It needs a distance after its direction, such as 120.5 ft or 3 chains 20 links."
-  two_distances   | "It has a figure that isn't part of its distance. Take out the extra one."
+  two_distances   | "It has a second length, or a figure that isn't part of its distance. Leave only the line's whole length."
   bad_distance    | "A distance has to be more than zero, and no more than a million feet."
   curve           | "Curves can't be read. Enter it as several short, straight calls."
   remark_has_call | "It has a direction in it. Put “thence” before that if it's a call, or take it out."
 }
-
-// A figure that follows one of these words is a name, as in "along Lot 7".
-const numbered_things = ["lot", "block", "parcel", "route", "highway", "no"]
 
 // Returns none for a remark that isn't a call, such as "Beginning at an iron pin".
 pub fn read_call(text: Str) -> Call? {
@@ -31,6 +29,7 @@ pub fn read_call(text: Str) -> Call? {
   if directions.size > 1 { fail Problem.two_directions }
   if is_remnant(tokens, direction) { fail Problem.no_direction }
   if direction.bearing.azimuth() is none { fail Problem.bad_angle }
+  if is_under_way(tokens, direction) { fail Problem.two_distances }
   call =
     Call.of(direction.bearing, distance_in(tokens[direction.end..])) else fail Problem.bad_distance
 
@@ -76,7 +75,7 @@ fn quadrant_at(tokens: [Token], start: Int) -> Direction? {
 fn due_at(tokens: [Token], at: Int) -> Direction? {
   from = try heading_at(tokens, at)
   is_due = word_at(tokens, at - 1) == "due" or word_at(tokens, at + 2) == "distance"
-  is_measured = tokens.get(at + 1) is some(:figure(_))
+  is_measured = is_figure(tokens, at + 1)
     and (unit_at(tokens, at + 2, length_units) is not none or ends_call(tokens, at + 2))
   if not is_due and not is_measured { return none }
   Direction { bearing: Bearing { from }, start: at, end: at + 1 }
@@ -89,14 +88,28 @@ fn is_remnant(tokens: [Token], direction: Direction) -> Bool {
     and tokens[..direction.start].any(token => token is :figure(_))
 }
 
+// A length before the direction may only place something, as in "from a pin 30 feet off the road".
+// But in "100 feet to a pin and on N 10° E 20 feet", it's part of the line.
+fn is_under_way(tokens: [Token], direction: Direction) -> Bool {
+  lead = tokens[..direction.start].strip_suffix([:word("due")]) else tokens[..direction.start]
+  for at in 0..lead.size {
+    if not starts_length(lead, at) { continue }
+    end = length_end(lead, at)
+    if is_run(lead, at) or end == lead.size or is_one_of(lead, end, "to along and") { return true }
+  }
+
+  false
+}
+
 // The distance comes before the "to" of "to an iron pin". Its parts run from large to small, as in
-// "3 chains and 20 links", and a figure with no unit at all is in feet.
+// "3 chains and 20 links", and a figure with no unit at all is in feet. No other length may follow
+// the direction, since it could be more of the line, or all of it.
 fn distance_in(tokens: [Token]) -> List<Amount> {
   var distance = List<Amount>(), next_part = 0
-  for at, token in tokens {
-    if ends_call(tokens, at) { break }
+  end = tokens.find(:word("to")) else tokens.size
+  for at, token in tokens[..end] {
     :figure(figure) = token else continue
-    if numbered_things.any(thing => word_at(tokens, at - 1) == thing) { continue }
+    if is_name(tokens, at) { continue }
 
     unit = unit_at(tokens, at + 1, length_units) else {
       if not distance.is_empty() { fail Problem.two_distances }
@@ -113,11 +126,12 @@ fn distance_in(tokens: [Token]) -> List<Amount> {
   }
 
   if distance.is_empty() { fail Problem.no_distance }
-  distance
-}
+  for at in 0..tokens.size {
+    is_read = at < end and is_figure(tokens, at)
+    if not is_read and starts_length(tokens, at) { fail Problem.two_distances }
+  }
 
-fn word_at(tokens: [Token], at: Int) -> Str? {
-  if tokens.get(at) is some(:word(word)) { word } else { none }
+  distance
 }
 
 fn ends_call(tokens: [Token], at: Int) -> Bool { at >= tokens.size or word_at(tokens, at) == "to" }
@@ -125,9 +139,4 @@ fn ends_call(tokens: [Token], at: Int) -> Bool { at >= tokens.size or word_at(to
 fn heading_at(tokens: [Token], at: Int) -> Heading? {
   word = try word_at(tokens, at)
   Heading.all.first_where(heading => word == heading.word or word == heading.word.first_chars(1))
-}
-
-fn unit_at(tokens: [Token], at: Int, units: [Unit]) -> Unit? {
-  word = try word_at(tokens, at)
-  units.first_where(unit => unit.spellings.split_text(" ").has(word))
 }

@@ -25,13 +25,14 @@ test "one call can be spelled in many ways" {
     "3. N 12-30-00 E, 1320.5",
     "North 12 1/2 degrees East 20 chains and 6 in",
     "along Smith's north line North 12 deg. 30 min. East, by Lot 7, 1320.5 feet to a 1/2\" pin",
-    "N 12.5 E 1320½ ft to a point 30 feet from the road",
+    "N 12.5 E 1320½ ft to a point by the road",
   )
   expect measured(text) == (12.5, 1320.5)
 }
 
 test "old units are turned into feet" {
   expect measured("N 1 E 3 chains 20 links").1 == 211.2
+  expect measured("N 1 E along the highway 3 chains 20 links").1 == 211.2
   expect measured("N 1 E 12 poles").1 == 198.0
   expect measured("N 1 E 30.48 m").1 == 100.0
   expect measured("N 1 E .5 yards").1 == 1.5
@@ -56,6 +57,10 @@ test "what could mean two things is refused" {
   expect read_call("N 10 E 12 varas") fails Problem.no_distance
   expect read_call("N 10 E 123,45 m") fails Problem.no_distance
   expect read_call("N 10 E along a 20 foot alley 150 feet") fails Problem.two_distances
+  expect read_call("N 12.5 E 1320½ ft to a point 30 feet from the road") fails Problem.two_distances
+  expect read_call("N 10 E 50 ft to a pin 6 inches north of the wall") fails Problem.two_distances
+  expect read_call("N 10 E 50 ft to a pin, continuing by the wall 6 in") fails Problem.two_distances
+  expect read_call("N 10 E three chains 20 links") fails Problem.two_distances
   expect read_call("N 10 E 0 ft") fails Problem.bad_distance
   expect read_call("N 10 E 1.2.3 ft") fails Problem.bad_distance
   expect read_call("along a curve, chord N 10 E 50 ft") fails Problem.curve

@@ -1,4 +1,5 @@
 // Splits a call into figures and words, whatever punctuation a typist or a scribe has used.
+import ./call { Heading, Unit }
 
 // A word is in lower case. The marks for degrees, minutes and seconds are words too.
 pub type Token = figure(Text) | word(Text)
@@ -7,7 +8,7 @@ const respellings = [
   ("º", "°"), ("˚", "°"), ("′", "'"), ("’", "'"), ("‘", "'"), ("´", "'"),
   ("\u{2033}", "\""), ("”", "\""), ("“", "\""), ("''", "\""),
   (" 1/4", "¼"), (" 1/2", "½"), (" 3/4", "¾"), ("-1/4", "¼"), ("-1/2", "½"), ("-3/4", "¾"),
-  (" ¼", "¼"), (" ½", "½"), (" ¾", "¾"),
+  (" ¼", "¼"), (" ½", "½"), (" ¾", "¾"), ("ft²", "sq ft"), ("m²", "sq m"),
 ]
 
 pub fn tokens_of(text: Str) -> List<Token> {
@@ -28,10 +29,40 @@ pub fn tokens_of(text: Str) -> List<Token> {
       tokens.push(:word(text_of(chars[start..at])))
     } else if chars[start] is '°' | '\'' | '"' {
       tokens.push(:word("{chars[start]}"))
+    } else if chars[start] == '#' and has_digit_at(chars, at) {
+      tokens.push(:word("no"))
     }
   }
 
   tokens
+}
+
+pub fn word_at(tokens: [Token], at: Int) -> Str? {
+  if tokens.get(at) is some(:word(word)) { word } else { none }
+}
+
+pub fn is_figure(tokens: [Token], at: Int) -> Bool { tokens.get(at) is some(:figure(_)) }
+
+// `words` has a space between each word and the next.
+pub fn is_one_of(tokens: [Token], at: Int, words: Str) -> Bool {
+  word = word_at(tokens, at) else return false
+  words.split_text(" ").has(word)
+}
+
+pub fn unit_at(tokens: [Token], at: Int, units: [Unit]) -> Unit? {
+  units.first_where(unit => is_one_of(tokens, at, unit.spellings))
+}
+
+// These are words such as "north", "N", "NE", "northeast" and "southwesterly".
+pub fn is_compass_word(tokens: [Token], at: Int) -> Bool {
+  word = word_at(tokens, at) else return false
+  var ending = word
+  while Heading.all.first_where(it => ending.starts_with(it.word)) is some(heading) {
+    ending = ending[heading.word.size..]
+  }
+
+  if ending != word { return ending is "" | "erly" | "ward" | "wards" | "wardly" }
+  is_one_of(tokens, at, "n e s w ne se sw nw nne ene ese sse ssw wsw wnw nnw")
 }
 
 fn is_letter(char: Char) -> Bool { char is 'a'..='z' }
