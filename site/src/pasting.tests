@@ -68,3 +68,10 @@ test "a corner's place, a marker's size, a distance in parts and an area are all
   ])
   expect_same_lot(open_with(deed, survey))
 }
+
+test "a direction isn't taken for its last word" {
+  call = "{each("North ten degrees East", "north-east", "N.E.", "N by E")} 120 feet"
+  advice = "Its direction may be more than one word. Write the angle in figures, such as N 10° E, "
+    + "or put “due” before a plain north, south, east or west."
+  expect_refusal(open_with(deed_with([(2, "thence {call};")]), survey), call, 2, advice)
+}
