@@ -1,6 +1,6 @@
 // Writes out calls in the phrases that deeds use. Each test knows what it wrote, and so whether
 // the reader has to give that call back or refuse it.
-import ./course { foot }
+import ./course { degree, foot }
 import ./reading { Problem, read_call }
 
 fn pick(choices: [Str], choice: u16) -> Text { choices[Int(choice) % choices.size] }
@@ -102,4 +102,26 @@ test "a length that's run before the direction isn't dropped" (phrasing: Phrasin
   expect read_call("{first} to a pin and continuing {call}") fails Problem.two_distances
   expect read_call("{first} {call}") fails Problem.two_distances
   expect read_call("from a pin {first} from the road, {call}") == read_call(call)
+}
+
+const compass_words = [
+  "north", "South", "EAST", "west", "N", "s", "E.", "W", "northeast", "SW", "NNE", "northerly",
+  "southwesterly", "westward",
+]
+
+const joints = [" ", "-", ".", " by ", " ten degrees ", " half a point ", " line of the road, "]
+
+test "a lone heading is read only if it's the whole direction" (
+  word: u16,
+  joint: u16,
+  length: u16,
+) {
+  (heading, degrees) = each(("north", 0), ("E", 90), ("S.", 180), ("West", 270))
+  rest = "{heading}{each(" ", ", a distance of ")}{length % 500 + 1} feet"
+  lead = pick(compass_words, word) + pick(joints, joint)
+  expect read_call(lead + rest) fails _
+  expect read_call("{lead}due {rest}")?.course.azimuth == degrees * degree
+
+  other_lead = each("", "by Smith's new wall ", "along Weston Road ", "on the northern line ")
+  expect read_call(other_lead + rest)?.course.azimuth == degrees * degree
 }
