@@ -71,6 +71,9 @@ site/src/views draws it.
     "to a point 30 feet from the road". Leave only the line's whole length. The parts of one distance,
     a marker's size in inches and an area can stay. So can a length before the direction, unless the
     line seems to run it, as in "100 feet to a pin and on N 10° E 20 feet".
+  - A lone north, south, east or west, or its initial, after another compass word or an angle, as in
+    "North ten degrees East", "N.E." or "along the north line east". Write the angle in figures, or
+    "due east" if that's what is meant.
 - The building is one rectangle, and one required distance applies to every boundary.
 - An error that leaves an outline closed isn't looked for, and shows up as a strip.
 - Long descriptions are slow while they're open. With 40 calls an edit took half a second, and with

@@ -119,7 +119,7 @@ test "a lone heading is read only if it's the whole direction" (
   (heading, degrees) = each(("north", 0), ("E", 90), ("S.", 180), ("West", 270))
   rest = "{heading}{each(" ", ", a distance of ")}{length % 500 + 1} feet"
   lead = pick(compass_words, word) + pick(joints, joint)
-  expect read_call(lead + rest) fails _
+  expect read_call(lead + rest) fails Problem.part_direction
   expect read_call("{lead}due {rest}")?.course.azimuth == degrees * degree
 
   other_lead = each("", "by Smith's new wall ", "along Weston Road ", "on the northern line ")

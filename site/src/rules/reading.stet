@@ -1,10 +1,11 @@
 // Reads one call. Where the words could mean two things, it refuses them, and never guesses.
 import ./call { Amount, Bearing, Call, Heading, Unit, angle_units, length_units }
 import ./lengths { is_name, is_run, length_end, starts_length }
-import ./tokens { Token, is_figure, is_one_of, tokens_of, unit_at, word_at }
+import ./tokens { Token, is_compass_word, is_figure, is_one_of, tokens_of, unit_at, word_at }
 
 pub table Problem | advice: Str {
   no_direction    | "It needs a direction, such as N 45°30' E or due north."
+  part_direction  | "Its direction may be more than one word. Write the angle in figures, such as N 10° E, or put “due” before a plain north, south, east or west."
   two_directions  | "It has more than one direction. Give each call a line of its own."
   bad_angle       | "An angle can be 90° at most, with under 60 minutes and 60 seconds."
   no_distance     | "It needs a distance after its direction, such as 120.5 ft or 3 chains 20 links."
@@ -27,7 +28,7 @@ pub fn read_call(text: Str) -> Call? {
   if tokens.any(token => token is :word("curve" | "arc" | "radius")) { fail Problem.curve }
   direction = directions.first() else fail Problem.no_direction
   if directions.size > 1 { fail Problem.two_directions }
-  if is_remnant(tokens, direction) { fail Problem.no_direction }
+  if remnant_problem(tokens, direction) is some(problem) { fail problem }
   if direction.bearing.azimuth() is none { fail Problem.bad_angle }
   if is_under_way(tokens, direction) { fail Problem.two_distances }
   call =
@@ -81,11 +82,19 @@ fn due_at(tokens: [Token], at: Int) -> Direction? {
   Direction { bearing: Bearing { from }, start: at, end: at + 1 }
 }
 
-// The "E 100 ft" of "45°30' E 100 ft" is what's left of a bearing, and doesn't mean due east.
-fn is_remnant(tokens: [Token], direction: Direction) -> Bool {
-  direction.bearing.toward is none
-    and word_at(tokens, direction.start - 1) != "due"
-    and tokens[..direction.start].any(token => token is :figure(_))
+// The "E 100 ft" of "45°30' E 100 ft" is what's left of a bearing, and doesn't mean due east. Nor
+// does the end of "N by E", or of "So. ten degrees East".
+fn remnant_problem(tokens: [Token], direction: Direction) -> Problem? {
+  lead = tokens[..direction.start]
+  if direction.bearing.toward is not none or lead.last() is some(:word("due")) { return none }
+  if lead.any(token => token is :figure(_)) { return Problem.no_direction }
+  for at in 0..lead.size {
+    if is_compass_word(lead, at) or is_one_of(lead, at, "deg degree degrees") {
+      return Problem.part_direction
+    }
+  }
+
+  none
 }
 
 // A length before the direction may only place something, as in "from a pin 30 feet off the road".

@@ -50,6 +50,7 @@ test "what could mean two things is refused" {
   expect read_call("N 45° 120 ft") fails Problem.no_direction
   expect read_call("45°30' E 120 ft") fails Problem.no_direction
   expect read_call("N 45°3o' E 120 ft") fails Problem.no_direction
+  expect read_call("So. ten degrees East 120 ft") fails Problem.part_direction
   expect read_call("N 10 E 50 ft to a pin, E 20 ft") fails Problem.two_directions
   expect read_call("N 91 E 10") fails Problem.bad_angle
   expect read_call("N 10°60' E 10") fails Problem.bad_angle
