@@ -75,3 +75,13 @@ test "a direction isn't taken for its last word" {
     + "or put “due” before a plain north, south, east or west."
   expect_refusal(open_with(deed_with([(2, "thence {call};")]), survey), call, 2, advice)
 }
+
+test "a first call in the opening remark is refused until it follows “thence”" {
+  rest = "120 feet; thence east 80 feet; thence south 120 feet; thence west 80 feet"
+  opening = "Beginning at a stone and running {each("north", "northerly")}"
+  advice = "It has a direction in it. Put “thence” before that if it's a call, or take it out."
+  tab = open_with("{opening} {rest}", survey)
+  expect_refusal(tab, "{opening} 120 feet", 1, advice)
+  tab.type("Deed calls", "Beginning at a stone and running thence north {rest}")
+  expect_same_lot(tab)
+}
