@@ -125,3 +125,43 @@ test "a lone heading is read only if it's the whole direction" (
   other_lead = each("", "by Smith's new wall ", "along Weston Road ", "on the northern line ")
   expect read_call(other_lead + rest)?.course.azimuth == degrees * degree
 }
+
+const corners = [
+  "a stone",
+  "a point 20 feet north of the barn",
+  "a point due north of the barn, 20 feet from the road",
+  "a point 20 feet north, 30 feet east of the barn",
+  "a point 20 feet due north and 30 feet due east of the barn",
+  "a pin on the north side of Mill Road, 200 feet from Elm",
+  "a pin on the road leading north to Salem, 200 feet from Elm",
+  "a pin on the westerly line of a 50 foot street",
+  "the NW corner of the south 50 feet of Lot 7",
+  "the corner of the NE 1/4",
+  "the corner of the N 1/2",
+  "a wall running by a 1/2 inch pipe",
+]
+
+// Each puts a length where its underscore is.
+const first_calls = [
+  "and running north _", ", east _ to a pin", "and going southerly _", "and N.E. _",
+  "then due west beside the wall _", "then south along the road _", "then W a distance of _",
+  "and North ten degrees East _", "and N 10° E _", "then in a northerly direction _",
+  "then north to a pin, _",
+]
+
+const runs = ["and running _", "and runs along the road _ to a pin", "and from there run _ north"]
+
+test "an opening remark is skipped only if it has no call in it" (
+  corner: u16,
+  call: u16,
+  length: u16,
+) {
+  remark = "{each("Beginning", "COMMENCING")} at {pick(corners, corner)}"
+  expect read_call(remark) is none
+
+  first_call = pick(first_calls, call).replace("_", pick(lengths, length))
+  expect read_call("{remark} {first_call}") fails Problem.remark_has_call
+  expect read_call("{remark} then north 120") fails Problem.remark_has_call
+  run = pick(runs, call).replace("_", pick(lengths, length))
+  expect read_call("{remark} {run}") fails _
+}
