@@ -74,6 +74,9 @@ site/src/views draws it.
   - A lone north, south, east or west, or its initial, after another compass word or an angle, as in
     "North ten degrees East", "N.E." or "along the north line east". Write the angle in figures, or
     "due east" if that's what is meant.
+  - An opening remark with a bearing in it, a direction followed by its distance, or any length after
+    "run", "runs" or "running". Put "thence" before the call. A remark that only places the corner,
+    such as "Beginning at a point 20 feet north of the barn", is skipped.
 - The building is one rectangle, and one required distance applies to every boundary.
 - An error that leaves an outline closed isn't looked for, and shows up as a strip.
 - Long descriptions are slow while they're open. With 40 calls an edit took half a second, and with

@@ -103,11 +103,11 @@ fn is_marker_size(tokens: [Token], at: Int) -> Bool {
   next == at + 2 and word_at(tokens, at - 1) != "and"
 }
 
-fn is_number(tokens: [Token], at: Int) -> Bool {
+pub fn is_number(tokens: [Token], at: Int) -> Bool {
   is_figure(tokens, at) or is_one_of(tokens, at, number_words)
 }
 
-fn has_unit_at(tokens: [Token], at: Int) -> Bool {
+pub fn has_unit_at(tokens: [Token], at: Int) -> Bool {
   unit_at(tokens, at, length_units) is not none or is_one_of(tokens, at, other_units)
 }
 

@@ -163,5 +163,5 @@ test "an opening remark is skipped only if it has no call in it" (
   expect read_call("{remark} {first_call}") fails Problem.remark_has_call
   expect read_call("{remark} then north 120") fails Problem.remark_has_call
   run = pick(runs, call).replace("_", pick(lengths, length))
-  expect read_call("{remark} {run}") fails _
+  expect read_call("{remark} {run}") fails Problem.remark_has_run
 }

@@ -1,7 +1,10 @@
 // Reads one call. Where the words could mean two things, it refuses them, and never guesses.
 import ./call { Amount, Bearing, Call, Heading, Unit, angle_units, length_units }
 import ./lengths { is_name, is_run, length_end, starts_length }
-import ./tokens { Token, is_compass_word, is_figure, is_one_of, tokens_of, unit_at, word_at }
+import ./opening
+import ./tokens {
+  Token, ends_call, is_compass_word, is_figure, is_one_of, tokens_of, unit_at, word_at,
+}
 
 pub table Problem | advice: Str {
   no_direction    | "It needs a direction, such as N 45°30' E or due north."
@@ -13,6 +16,7 @@ pub table Problem | advice: Str {
   bad_distance    | "A distance has to be more than zero, and no more than a million feet."
   curve           | "Curves can't be read. Enter it as several short, straight calls."
   remark_has_call | "It has a direction in it. Put “thence” before that if it's a call, or take it out."
+  remark_has_run  | "It runs for a length. Put “thence” before that if it's a call, or take it out."
 }
 
 // Returns none for a remark that isn't a call, such as "Beginning at an iron pin".
@@ -22,6 +26,9 @@ pub fn read_call(text: Str) -> Call? {
   if tokens.is_empty() { return none }
   if tokens[0] is :word("beginning" | "commencing" | "containing") {
     if directions.any(it => it.bearing.toward is not none) { fail Problem.remark_has_call }
+    if tokens[0] is :word("containing") { return none }
+    if opening.has_direction_and_distance(tokens) { fail Problem.remark_has_call }
+    if opening.runs_a_length(tokens) { fail Problem.remark_has_run }
     return none
   }
 
@@ -142,8 +149,6 @@ fn distance_in(tokens: [Token]) -> List<Amount> {
 
   distance
 }
-
-fn ends_call(tokens: [Token], at: Int) -> Bool { at >= tokens.size or word_at(tokens, at) == "to" }
 
 fn heading_at(tokens: [Token], at: Int) -> Heading? {
   word = try word_at(tokens, at)
