@@ -85,3 +85,22 @@ test "a first call in the opening remark is refused until it follows “thence�
   tab.type("Deed calls", "Beginning at a stone and running thence north {rest}")
   expect_same_lot(tab)
 }
+
+test "the way to the lot is refused until it's taken out" {
+  call = "S 2° E 660 feet to {each("the point", "an iron pin at the true place")} of beginning"
+  advice = "It mentions the point of beginning, and another call follows. "
+    + "Take out the calls that aren't this lot's boundary, or that mention if they all are."
+  tab = open_with(deed_with([(1, "Commencing at the section corner;\nthence {call};")]), survey)
+  expect_refusal(tab, call, 2, advice)
+  tab.type("Deed calls", deed_with([(1, "Commencing at the section corner;")]))
+  expect_same_lot(tab)
+}
+
+test "a due heading can follow a compass word, and the last call can name the point of beginning" {
+  deed =
+    "Commencing at a stone; thence north 120 feet; thence along the north line due east 80 feet; "
+      + "thence south 120 feet; thence west 80 feet to the point of beginning; containing 0.22 acres"
+  tab = open_with(deed, survey)
+  expect_same_lot(tab)
+  expect tab.has_text(css(".north-finding"), "The deed's north is 10°00' east of the survey's.")
+}
