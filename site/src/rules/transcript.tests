@@ -14,3 +14,31 @@ test "reading stops at a line that can't be read, and names it" {
   expect texts_of(transcript) == ["N 5° E 100 ft"]
   expect transcript.unread == Unread { line: 3, words: "S 95 E 50", problem: :bad_angle }
 }
+
+table Passage    | words: Str                                 | is_call: Bool         | names_beginning: Bool {
+  opening        | "Commencing 20 feet from the point of beginning" | false           | false
+  area           | "containing 2 acres"                       | false                 | false
+  blank          | ""                                         | false                 | false
+  side           | "N 10 E 120 feet"                          | true                  | false
+  to_a_wall      | "S 80 E 80 feet to a point at the beginning of a wall" | true      | false
+  to_the_point   | "S 2 E 660 feet to the POINT OF BEGINNING" | true                  | true
+  to_the_place   | "due west 4 rods to a pin at the true 'place of beginning'" | true | true
+  from_the_point | "from the point-of-beginning N 5 W 30 feet" | true                 | true
+  to_initials    | "S 7 W 90 feet to the P.O.B."              | true                  | true
+  to_pob         | "S 8 W 95 feet to the POB"                 | true                  | true
+}
+
+test "reading stops at the first call to name the beginning, unless it's the last" (
+  passages: List<Passage>,
+) {
+  transcript = read_transcript(passages.map(it => "thence {it.words};").join("\n"))
+  calls = passages.filter(it => it.is_call)
+  match calls.find_where(it => it.names_beginning) {
+    some(first) if first < calls.size - 1 => {
+      line = 1 + (passages.find(calls[first]) else panic("it's one of the passages"))
+      expect transcript.unread?.line == line and transcript.unread?.words == calls[first].words
+      expect transcript.calls.size == first
+    }
+    else => expect transcript.unread is none and transcript.calls.size == calls.size
+  }
+}
