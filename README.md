@@ -77,6 +77,8 @@ site/src/views draws it.
   - An opening remark with a bearing in it, a direction followed by its distance, or any length after
     "run", "runs" or "running". Put "thence" before the call. A remark that only places the corner,
     such as "Beginning at a point 20 feet north of the barn", is skipped.
+  - A call that mentions the point or place of beginning, or "P.O.B.", when another call follows it.
+    Take out the calls that aren't this lot's boundary, such as those that only lead to it.
 - The building is one rectangle, and one required distance applies to every boundary.
 - An error that leaves an outline closed isn't looked for, and shows up as a strip.
 - Long descriptions are slow while they're open. With 40 calls an edit took half a second, and with

@@ -17,6 +17,7 @@ pub table Problem | advice: Str {
   curve           | "Curves can't be read. Enter it as several short, straight calls."
   remark_has_call | "It has a direction in it. Put “thence” before that if it's a call, or take it out."
   remark_has_run  | "It runs for a length. Put “thence” before that if it's a call, or take it out."
+  early_beginning | "It mentions the point of beginning, and another call follows. Take out the calls that aren't this lot's boundary, or that mention if they all are."
 }
 
 // Returns none for a remark that isn't a call, such as "Beginning at an iron pin".
@@ -42,6 +43,21 @@ pub fn read_call(text: Str) -> Call? {
     Call.of(direction.bearing, distance_in(tokens[direction.end..])) else fail Problem.bad_distance
 
   call
+}
+
+// A pasted line may break after "point of", and the "beginning" that's left then reads as a remark.
+pub fn mentions_beginning(text: Str) -> Bool {
+  tokens = tokens_of(text)
+  for at in 0..tokens.size {
+    match (word_at(tokens, at), word_at(tokens, at + 1), word_at(tokens, at + 2)) {
+      (some("point" | "place"), some("of"), some("beginning" | "beginning'")) => return true
+      (some("point" | "place"), some("of"), _) if at + 2 == tokens.size => return true
+      (some("pob"), _, _) | (some("p"), some("o"), some("b")) => return true
+      else => continue
+    }
+  }
+
+  false
 }
 
 // It was read from the tokens at `start..end`.

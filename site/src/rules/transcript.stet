@@ -1,6 +1,6 @@
 // Reads a whole description, as the clerk typed or pasted it.
 import ./call { Call }
-import ./reading { Problem, read_call }
+import ./reading { Problem, mentions_beginning, read_call }
 
 // `line` counts from 1.
 pub data Unread { line: Int, words: Text, problem: Problem }
@@ -9,18 +9,33 @@ pub data Unread { line: Int, words: Text, problem: Problem }
 pub data Transcript { calls: List<Call> = [], unread: Unread? = none }
 
 pub fn read_transcript(text: Str) -> Transcript {
-  var calls = List<Call>()
+  var passages = List<(Int, Text)>()
   for index, line in text.lines() {
-    for words in passages_of(line) {
-      call = read_call(words) catch problem {
-        return Transcript { calls, unread: Unread { line: index + 1, words, problem } }
-      }
+    for words in passages_of(line) { passages.push((index + 1, words)) }
+  }
 
-      if call is some(found) { calls.push(found) }
+  var calls = List<Call>()
+  for at, (line, words) in passages {
+    found = read_call(words) catch problem {
+      return Transcript { calls, unread: Unread { line, words, problem } }
     }
+
+    call = found else continue
+
+    // Only the last call gets back to the beginning. An earlier one may just lead to the lot.
+    if mentions_beginning(words) and passages[at + 1..].any(((_, later)) => is_call(later)) {
+      return Transcript { calls, unread: Unread { line, words, problem: :early_beginning } }
+    }
+
+    calls.push(call)
   }
 
   Transcript { calls }
+}
+
+// A call that can't be read is still a call, unlike words with no direction in them.
+fn is_call(words: Str) -> Bool {
+  (read_call(words) is not none) catch problem { problem != :no_direction }
 }
 
 // A deed's prose runs its calls together, with a semicolon or "thence" between them.

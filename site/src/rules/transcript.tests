@@ -42,3 +42,15 @@ test "reading stops at the first call to name the beginning, unless it's the las
     else => expect transcript.unread is none and transcript.calls.size == calls.size
   }
 }
+
+test "a call that can't be read still follows the way to the lot, but other words don't" {
+  way = "S 2 E 660 feet to the point of beginning"
+  expect read_transcript("{way}\nS 95 E 50").unread?.line == 1
+  expect read_transcript("{way}\nsubject to easements").unread?.line == 2
+  expect read_transcript("{way}\nof the land conveyed\nN 5 E 50").unread?.line == 1
+}
+
+test "the way to the lot is refused when its line breaks before “beginning”" {
+  transcript = read_transcript("S 2 E 660 feet to the point of\nbeginning; thence N 5 E 50")
+  expect transcript.unread?.problem == :early_beginning
+}
