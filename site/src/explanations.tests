@@ -48,3 +48,13 @@ test "changing a call sets its accepted explanation aside" {
   expect not tab.is_visible("Accepted")
   expect tab.has_text(css(".verdict-on-slips"), "Check for a call that was left out.")
 }
+
+test "an accepted explanation is set aside while a passage is refused" {
+  miscopied = "N 150\nE 100\nS 105\nW 100"
+  tab = open_with(miscopied, plain_lot)
+  tab.click("Accept deed explanation 1")
+  tab.type("Deed calls", "{miscopied}\nN.E. 20 feet")
+  expect tab.count(css(".explanation, .caveat")) == 0
+  tab.type("Deed calls", miscopied)
+  expect tab.is_visible("Accepted")
+}
