@@ -35,6 +35,8 @@ pub type Description {
   claim if @condition == :closed {
     @unread is none and @outline.gap().length() <= @outline.perimeter() / F64(@standard)
   }
+  // One with a refused passage says so, and isn't corrected.
+  claim if @unread is not none { @condition == :unreadable and @corrections.is_empty() }
 
 pub fn Description.new(entry: Entry) -> Description {
   claim result.standard == entry.standard

@@ -21,6 +21,7 @@ const most_offered = 3
 pub fn explanations_for(subject: Description, other: Description) -> List<Explanation> {
   claim result.all(it => is_sound(it, subject))
   claim subject.condition == :open or result.is_empty()
+  claim subject.unread is none or result.is_empty()
 
   if subject.condition != :open or not subject.corrections.is_empty() { return [] }
   changes = changes_in(subject.written)
