@@ -50,6 +50,14 @@ site/src/views draws it.
 - Only tested: placing the building, measuring its distances, whether it's inside, finding the rival
   positions, and that the page shows the verdict.
 
+**A call is read as it was written, or refused.** The page quotes a refused passage, gives its line and
+says how to retype it (see Limits).
+
+- Proved: a description with a refused passage is never called closed, and no explanation is offered
+  for it or applied to it.
+- Only tested: which passages are refused, and that the page then shows no strips and no decision on
+  the building.
+
 ## Where the brief was silent
 
 - A deed has to close to 1 in 1,000 and a survey to 1 in 10,000, unless the clerk chooses otherwise.
@@ -58,7 +66,8 @@ site/src/views draws it.
 - The deed is laid corner on corner with the survey. A least-squares fit would spread one moved line
   over every side. Where several positions fit about as well, they're rivals, and a building whose
   result differs between them is flagged until a corner is held.
-- An explanation is one slip, or two in different calls. It's set aside if any call is then changed.
+- An explanation is one slip, or two in different calls. It's set aside if any call is then changed,
+  and while any passage is refused.
 - Distances to the building are rounded down to 0.01 ft, so the figure shown is the one that's judged.
 
 ## Limits

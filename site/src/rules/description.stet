@@ -46,7 +46,7 @@ pub fn Description.new(entry: Entry) -> Description {
 
   transcript = read_transcript(entry.text)
   (written, unread) = (transcript.calls, transcript.unread)
-  corrections = corrections_for(written, entry.accepted)
+  corrections = if unread is none { corrections_for(written, entry.accepted) } else { [] }
   calls = corrected(written, corrections)
   outline = Outline(calls.map(call => call.course))
   condition = condition_of(outline, entry.standard, is_read: unread is none)
