@@ -15,14 +15,28 @@ const area_units = "square sq sf acre acres ac rood roods hectare hectares ha"
 const onward_words = "continue continues continuing run runs running extending then further "
   + "farther another additional plus all total distance"
 
+const placing_words = "to into from of off along beyond past short back inside outside more"
+
 pub fn starts_length(tokens: [Token], at: Int) -> Bool {
   if word_at(tokens, at) == "a" {
     return has_unit_at(tokens, at + 1) and (is_run(tokens, at) or word_at(tokens, at - 1) == "half")
   }
 
   if not is_number(tokens, at) or is_name(tokens, at) or is_area(tokens, at) { return false }
-  if not has_unit_at(tokens, at + 1) { return is_run(tokens, at) and is_figure(tokens, at) }
-  not (is_restated(tokens, at) or is_in_angle(tokens, at) or is_marker_size(tokens, at))
+  if not has_unit_at(tokens, at + 1) { return implies_length(tokens, at) }
+  if is_restated(tokens, at) or is_in_angle(tokens, at) { return false }
+  not may_describe(tokens, at) or is_run(tokens, at) or says_how_far(tokens, at)
+}
+
+// No unit comes next in "20 more feet", "7 rods and a half" or "to a pin and 20 to the brook".
+fn implies_length(tokens: [Token], at: Int) -> Bool {
+  if is_one_of(tokens, at + 1, "more additional lineal linear") and has_unit_at(tokens, at + 2) { return true }
+  if word_at(tokens, at) == "half" {
+    return is_number(tokens, at - 4) and has_unit_at(tokens, at - 3) and word_at(tokens, at - 2) == "and"
+  }
+
+  is_added = word_at(tokens, at - 1) == "and" and not is_number(tokens, at - 2)
+  is_figure(tokens, at) and (is_run(tokens, at) or (is_added and word_at(tokens, at + 1) == "to"))
 }
 
 // It's just past the last of the length's parts, such as the inches of "2 feet 6 inches".
@@ -84,23 +98,33 @@ fn is_in_angle(tokens: [Token], at: Int) -> Bool {
     and is_unit(tokens, degrees + 1, :degrees)
 }
 
-// Anything can be a marker, so inches are its size unless they say how far the line goes, or where
-// something is, as in "6 inches north of the wall".
-fn is_marker_size(tokens: [Token], at: Int) -> Bool {
-  if not is_unit(tokens, at + 1, :inches) or is_run(tokens, at) { return false }
+// These look like lengths, but mostly aren't: "a 1/2 inch rod", "8 Mile Road", "3rd Street" and
+// "Tract 2's fence".
+fn may_describe(tokens: [Token], at: Int) -> Bool {
+  match word_at(tokens, at + 1) {
+    some("mile") => true
+    some("rd") => tokens[at] is :figure(figure) and figure.ends_with("3")
+    some("'") => word_at(tokens, at + 2) == "s"
+    else => is_unit(tokens, at + 1, :inches)
+  }
+}
+
+// The number and its unit are used as in "6 inches north of the wall" or "6 inches to the brook".
+fn says_how_far(tokens: [Token], at: Int) -> Bool {
+  if is_one_of(tokens, at - 1, "a an") { return false }
   var next = at + 2
   while word_at(tokens, next) == "due" or is_compass_word(tokens, next) { next += 1 }
   if next < tokens.size {
-    return not is_one_of(tokens, next, "to from of off along beyond past short back inside outside")
+    return is_one_of(tokens, next, placing_words)
   }
 
   // They end the call, so only the phrase that they're in can say what they measure.
   phrase = tokens[..at].find_last_where(token => token is :word("to" | "a" | "an")) else 0
   for before in phrase..at {
-    if is_one_of(tokens, before, onward_words) { return false }
+    if is_one_of(tokens, before, onward_words) { return true }
   }
 
-  next == at + 2 and word_at(tokens, at - 1) != "and"
+  next > at + 2 or word_at(tokens, at - 1) == "and"
 }
 
 pub fn is_number(tokens: [Token], at: Int) -> Bool {

@@ -22,7 +22,7 @@ const lengths = [
 ]
 
 // These have figures and the names of units in them, but no length.
-const ways = ["", "along the road", "by Lot 7 in Block 2", "along Route 9 Rd, a distance of"]
+const ways = ["", "along Four Mile Road", "by Lot 7 in Block 2", "along Route 9 Rd, a distance of"]
 
 const ends = [
   "to a stone",
@@ -39,6 +39,10 @@ const ends = [
   "to a pole",
   "to a chain link fence",
   "to corner 3",
+  "to the west line of 23rd Avenue",
+  "to 8 Mile Road",
+  "to Tract 2's fence",
+  "to a 2 inch outside diameter pipe",
   "to Lot 1 in North Hills",
   "to Lot 7's corner",
   "to Section 12 in Township 3",
@@ -102,6 +106,7 @@ test "a length that's run before the direction isn't dropped" (phrasing: Phrasin
   expect read_call("{first} to a pin and continuing {call}") fails Problem.two_distances
   expect read_call("{first} {call}") fails Problem.two_distances
   expect read_call("from a pin {first} from the road, {call}") == read_call(call)
+  expect read_call("running {first} from the road, {call}") == read_call(call)
 }
 
 const compass_words = [
@@ -136,6 +141,8 @@ const corners = [
   "a pin on the road leading north to Salem, 200 feet from Elm",
   "a pin on the westerly line of a 50 foot street",
   "the NW corner of the south 50 feet of Lot 7",
+  "a pin on North 3rd Street",
+  "a pin on West 42nd Street, 100 feet from the corner",
   "the corner of the NE 1/4",
   "the corner of the N 1/2",
   "a wall running by a 1/2 inch pipe",
@@ -162,6 +169,16 @@ test "an opening remark is skipped only if it has no call in it" (
   first_call = pick(first_calls, call).replace("_", pick(lengths, length))
   expect read_call("{remark} {first_call}") fails Problem.remark_has_call
   expect read_call("{remark} then north 120") fails Problem.remark_has_call
+  expect read_call("{remark} then due north by the road 120") fails Problem.remark_has_call
   run = pick(runs, call).replace("_", pick(lengths, length))
   expect read_call("{remark} {run}") fails Problem.remark_has_run
+}
+
+test "no order of a deed's words makes the reader panic" (choices: List<u16>) {
+  phrases = (ends[..] + areas + further_ends + corners + first_calls + lengths).join(" ")
+  words = phrases.split_text(" ")
+  text = choices.map(choice => pick(words, choice)).join(" ")
+  _ = read_call(each("N 10 E 5 ft to {text}", "{text} N 10 E 5 ft", "Beginning {text}")) catch _ {
+    none
+  }
 }

@@ -127,6 +127,7 @@ fn is_under_way(tokens: [Token], direction: Direction) -> Bool {
   for at in 0..lead.size {
     if not starts_length(lead, at) { continue }
     end = length_end(lead, at)
+    if word_at(lead, end) == "from" { continue }
     if is_run(lead, at) or end == lead.size or is_one_of(lead, end, "to along and") { return true }
   }
 

@@ -61,6 +61,10 @@ test "what could mean two things is refused" {
   expect read_call("N 12.5 E 1320½ ft to a point 30 feet from the road") fails Problem.two_distances
   expect read_call("N 10 E 50 ft to a pin 6 inches north of the wall") fails Problem.two_distances
   expect read_call("N 10 E 50 ft to a pin, continuing by the wall 6 in") fails Problem.two_distances
+  expect read_call("N 10 E 50 ft to a pin and 6 inches more") fails Problem.two_distances
+  expect read_call("N 10 E 50 ft to a pin and 20 more feet") fails Problem.two_distances
+  expect read_call("N 10 E 50 to a pin and 20 to the brook") fails Problem.two_distances
+  expect read_call("N 10 E 7 rods and a half to a stone") fails Problem.two_distances
   expect read_call("N 10 E three chains 20 links") fails Problem.two_distances
   expect read_call("N 10 E 0 ft") fails Problem.bad_distance
   expect read_call("N 10 E 1.2.3 ft") fails Problem.bad_distance
