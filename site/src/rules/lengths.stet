@@ -30,9 +30,14 @@ pub fn starts_length(tokens: [Token], at: Int) -> Bool {
 
 // No unit comes next in "20 more feet", "7 rods and a half" or "to a pin and 20 to the brook".
 fn implies_length(tokens: [Token], at: Int) -> Bool {
-  if is_one_of(tokens, at + 1, "more additional lineal linear") and has_unit_at(tokens, at + 2) { return true }
+  if is_one_of(tokens, at + 1, "more additional lineal linear") and has_unit_at(tokens, at + 2) {
+    return true
+  }
+
   if word_at(tokens, at) == "half" {
-    return is_number(tokens, at - 4) and has_unit_at(tokens, at - 3) and word_at(tokens, at - 2) == "and"
+    return is_number(tokens, at - 4)
+      and has_unit_at(tokens, at - 3)
+      and word_at(tokens, at - 2) == "and"
   }
 
   is_added = word_at(tokens, at - 1) == "and" and not is_number(tokens, at - 2)
@@ -76,8 +81,13 @@ fn is_area(tokens: [Token], at: Int) -> Bool {
   if is_one_of(tokens, at + 1, area_units) { return true }
   var lead = at - 1
   while is_number(tokens, lead) or word_at(tokens, lead) == "and" { lead -= 1 }
-  if is_unit(tokens, at + 1, :rods) and is_one_of(tokens, lead, "acre acres rood roods") { return true }
-  if is_unit(tokens, at + 1, :feet) and is_unit(tokens, lead, :rods) { return is_area(tokens, lead - 1) }
+  if is_unit(tokens, at + 1, :rods) and is_one_of(tokens, lead, "acre acres rood roods") {
+    return true
+  }
+
+  if is_unit(tokens, at + 1, :feet) and is_unit(tokens, lead, :rods) {
+    return is_area(tokens, lead - 1)
+  }
 
   while is_one_of(tokens, lead, "about approximately of in all") { lead -= 1 }
   is_one_of(tokens, lead, "containing contains area")
@@ -114,9 +124,7 @@ fn says_how_far(tokens: [Token], at: Int) -> Bool {
   if is_one_of(tokens, at - 1, "a an") { return false }
   var next = at + 2
   while word_at(tokens, next) == "due" or is_compass_word(tokens, next) { next += 1 }
-  if next < tokens.size {
-    return is_one_of(tokens, next, placing_words)
-  }
+  if next < tokens.size { return is_one_of(tokens, next, placing_words) }
 
   // They end the call, so only the phrase that they're in can say what they measure.
   phrase = tokens[..at].find_last_where(token => token is :word("to" | "a" | "an")) else 0

@@ -3,12 +3,24 @@ import ./lengths { has_unit_at, is_name, is_number, length_end, starts_length }
 import ./tokens { Token, ends_call, is_compass_word, is_figure, is_one_of, word_at }
 
 // After one of these, "north" is a way to go, as it isn't in "the north side" or "north of".
-const going_words = "about across along at beside by course direction down following for in on over "
-  + "parallel through to toward towards up with"
+const going_words =
+  "about across along at beside by course direction down following for in on over "
+    + "parallel through to toward towards up with"
 
 pub fn has_direction_and_distance(tokens: [Token]) -> Bool {
-  for at in 0..tokens.size {
-    if is_compass_word(tokens, at) and is_followed_by_distance(tokens, at) { return true }
+  // As in a call, a figure needs no unit if it's next to the direction, or that's marked "due".
+  var next_length: Int? = none, next_distance: Int? = none
+  for at in reverse 0..tokens.size {
+    if starts_length(tokens, at) {
+      next_length = at
+      next_distance = at
+    } else if is_figure(tokens, at) and ends_call(tokens, at + 1) and not is_name(tokens, at) {
+      next_distance = at
+    } else if is_compass_word(tokens, at) {
+      needs_unit = next_distance != at + 1 and word_at(tokens, at - 1) != "due"
+      start = (if needs_unit { next_length } else { next_distance }) else continue
+      if is_distance_of(tokens, at, start) { return true }
+    }
   }
 
   false
@@ -16,12 +28,16 @@ pub fn has_direction_and_distance(tokens: [Token]) -> Bool {
 
 pub fn runs_a_length(tokens: [Token]) -> Bool {
   run = tokens.find_where(token => token is :word("run" | "runs" | "running")) else return false
-  first_after(tokens, run, at => starts_length(tokens, at)) is not none
+  for at in run + 1..tokens.size {
+    if starts_length(tokens, at) { return true }
+  }
+
+  false
 }
 
-fn is_followed_by_distance(tokens: [Token], at: Int) -> Bool {
+// Whether the length at `start` is how far to go in the direction at `at`.
+fn is_distance_of(tokens: [Token], at: Int, start: Int) -> Bool {
   is_due = word_at(tokens, at - 1) == "due"
-  start = distance_after(tokens, at, is_due) else return false
   end = length_end(tokens, start)
 
   // "The NE 1/4", "the N/2" and "the south 50 feet of Lot 7" are pieces of land.
@@ -41,24 +57,11 @@ fn is_followed_by_distance(tokens: [Token], at: Int) -> Bool {
   is_one_of(tokens, at + 1, going_words)
 }
 
-// As in a call, it can be a figure with no unit, if that's next or the direction is marked "due".
-fn distance_after(tokens: [Token], direction: Int, is_due: Bool) -> Int? {
-  first_after(tokens, direction, at => {
-    is_bare = is_figure(tokens, at) and ends_call(tokens, at + 1) and not is_name(tokens, at)
-    starts_length(tokens, at) or (is_bare and (is_due or at == direction + 1))
-  })
-}
-
 // It may be several words, such as "one hundred and twenty" or "half a".
 fn is_one_number(tokens: [Token]) -> Bool {
-  is_number(tokens, 0)
-    and first_after(tokens, 0, at => not (is_number(tokens, at) or is_one_of(tokens, at, "and a"))) is none
-}
-
-fn first_after(tokens: [Token], from: Int, is_wanted: fn(Int) -> Bool) -> Int? {
-  for at in from + 1..tokens.size {
-    if is_wanted(at) { return at }
+  for at in 1..tokens.size {
+    if not is_number(tokens, at) and not is_one_of(tokens, at, "and a") { return false }
   }
 
-  none
+  is_number(tokens, 0)
 }

@@ -43,12 +43,16 @@ pub fn word_at(tokens: [Token], at: Int) -> Str? {
 
 pub fn is_figure(tokens: [Token], at: Int) -> Bool { tokens.get(at) is some(:figure(_)) }
 
-pub fn ends_call(tokens: [Token], at: Int) -> Bool { at >= tokens.size or word_at(tokens, at) == "to" }
+pub fn ends_call(tokens: [Token], at: Int) -> Bool {
+  at >= tokens.size or word_at(tokens, at) == "to"
+}
 
 // `words` has a space between each word and the next.
 pub fn is_one_of(tokens: [Token], at: Int, words: Str) -> Bool {
   word = word_at(tokens, at) else return false
-  words.split_text(" ").has(word)
+
+  // Searching is far cheaper than splitting, and rules out most words.
+  words.contains(word) and words.split_text(" ").has(word)
 }
 
 pub fn unit_at(tokens: [Token], at: Int, units: [Unit]) -> Unit? {
