@@ -90,7 +90,8 @@ fn is_area(tokens: [Token], at: Int) -> Bool {
   }
 
   while is_one_of(tokens, lead, "about approximately of in all") { lead -= 1 }
-  is_one_of(tokens, lead, "containing contains area")
+  is_one_of(tokens, lead, "containing contains")
+    or (word_at(tokens, lead) == "area" and word_at(tokens, lead + 1) == "of")
 }
 
 // The words of "forty feet (40 ft)" only spell out its figure.

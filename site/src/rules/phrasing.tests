@@ -39,6 +39,7 @@ const ends = [
   "to a pole",
   "to a chain link fence",
   "to corner 3",
+  "to the parking area",
   "to the west line of 23rd Avenue",
   "to 8 Mile Road",
   "to Tract 2's fence",
@@ -56,6 +57,7 @@ const areas = [
   ", being 9600 sq. ft.",
   ", containing in all 0.22 acres",
   ", containing about 35 rods",
+  ", an area of 35 rods",
   ", in all 2 acres 3 roods and 20 perches",
   " (892 m²)",
 ]
