@@ -88,6 +88,9 @@ says how to retype it (see Limits).
     such as "Beginning at a point 20 feet north of the barn", is skipped.
   - A call that mentions the point or place of beginning, or "P.O.B.", when another call follows it.
     Take out the calls that aren't this lot's boundary, such as those that only lead to it.
+- The reader goes by the words round a number or a heading, and not by their sense, so check the plan
+  against the text. It takes "due north-east along the road" for due north, and adds the inches of
+  "120 feet, 2 inch pipe" to the line.
 - The building is one rectangle, and one required distance applies to every boundary.
 - An error that leaves an outline closed isn't looked for, and shows up as a strip.
 - Long descriptions are slow while they're open. With 40 calls an edit took half a second, and with
