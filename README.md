@@ -51,10 +51,10 @@ site/src/views draws it.
   positions, and that the page shows the verdict.
 
 **A call is read as it was written, or refused.** The page quotes a refused passage, gives its line and
-says how to retype it (see Limits).
+says how to retype it. Limits lists those wordings, and the known exceptions.
 
 - Proved: a description with a refused passage is never called closed, and no explanation is offered
-  for it or applied to it.
+  for it or applied to it. This assumes that the reading returns an answer.
 - Only tested: which passages are refused, and that the page then shows no strips and no decision on
   the building.
 

@@ -40,6 +40,7 @@ pub type Description {
 
 pub fn Description.new(entry: Entry) -> Description {
   claim result.standard == entry.standard
+  claim result.unread == read_transcript(entry.text).unread
 
   // Nothing is corrected unless the clerk has accepted it.
   claim result.corrections.is_empty() or entry.accepted?.corrections == result.corrections
