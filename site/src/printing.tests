@@ -3,6 +3,24 @@ import ./page_helpers { drawn }
 
 with test_tabs
 
+// No test can see the dialog itself. But the browser sends beforeprint as it opens one, and that's
+// what puts the plan back and dates the printout.
+test "Print opens the browser's print dialog" {
+  tab = open_tab("/")
+  tab.click("Before turning")
+  wait(1s)
+  expect tab.attribute("Aligned", "aria-pressed") == "false"
+  tab.click("Print")
+  expect tab.attribute("Aligned", "aria-pressed") == "true"
+}
+
+test "the printout has the date that it was printed on, though the page was opened earlier" {
+  tab = open_tab("/")
+  wait(24h)
+  tab.set_printing(true)
+  expect tab.has_text(css(".sign-off"), "Printed on March 2, 2027.")
+}
+
 test "the printout has the findings, the calls and what was accepted, but no controls" {
   tab = open_tab("/")
   tab.click("Accept deed explanation 1")
