@@ -3,14 +3,13 @@ import storage
 import ./examples
 import ./rules/building { Building, first_proposal }
 import ./rules/closure { Standard }
+import ./rules/comparison { Comparison }
 import ./rules/description { Correction, Description }
 import ./rules/explanation { Explanation, explanations_for }
 import ./rules/lot { Lot, RequiredFeet, Source }
-import ./rules/overlay { Overlay }
 import ./rules/pairing { CornerPair }
 import ./rules/point { Point }
 import ./rules/review { Review }
-import ./rules/strips { Differences }
 
 live store = storage.slot("lot", examples.orchard_lane)
 
@@ -24,19 +23,10 @@ live held = @lot.held
 pub live deed = Description(@deed_entry)
 pub live survey = Description(@survey_entry)
 
-pub live overlay: Overlay? = if @deed.is_comparable() and @survey.is_comparable() {
-  Overlay(@deed.outline, @survey.outline, held: @held)
-} else {
-  none
-}
+live comparison = Comparison(@deed, @survey, @held)
 
-// An outline that doesn't close has no inside, so no land is measured until both do.
-live are_both_closed = @deed.condition == :closed and @survey.condition == :closed
-
-pub live differences: Differences? = match @overlay {
-  some(laid) if @are_both_closed => strips.differences(laid.deed, laid.survey)
-  else => none
-}
+pub live overlay = @comparison.overlay
+pub live differences = @comparison.differences
 
 // How far the building has been dragged. That isn't saved until it's dropped.
 var drag: Point? = none
@@ -50,9 +40,9 @@ pub live building: Building? = match @drag {
 
 pub live footprint = @building?.footprint(@survey.outline)
 
-pub live review: Review? = match (@footprint, @overlay) {
-  (some(corners), some(laid)) => Review(corners, @lot.required.units, @deed, @survey, laid)
-  else => none
+pub live review: Review? = match @footprint {
+  some(corners) => Review.of(corners, @lot.required.units, @comparison)
+  none => none
 }
 
 live deed_explanations = explanations_for(@deed, @survey)

@@ -35,6 +35,7 @@ pub type Description {
   claim if @condition == :closed {
     @unread is none and @outline.gap().length() <= @outline.perimeter() / F64(@standard)
   }
+  claim @condition != :closed or @calls.size >= 3
   // One with a refused passage says so, and isn't corrected.
   claim if @unread is not none { @condition == :unreadable and @corrections.is_empty() }
 

@@ -1,7 +1,7 @@
 // The decision on a building, from everything that's known about its lot.
+import ./comparison { Comparison }
 import ./description { Description }
 import ./lot { Source }
-import ./overlay { Overlay }
 import ./point { Point }
 import ./setback { Required, Siting, Standing, Verdict, verdict_for }
 
@@ -22,35 +22,39 @@ pub type Review {
       and every it in @deed.clearances + @survey.clearances { it.hundredths >= @required }
   }
 
-// The overlay has to be the one that was made from these two descriptions.
-pub fn Review.new(
-  footprint: [Point],
-  required: Required,
-  deed: Description,
-  survey: Description,
-  overlay: Overlay,
-) -> Review {
-  claim result.required == required
-  claim identical(result.deed, Siting(footprint, overlay.deed))
-  claim identical(result.survey, Siting(footprint, overlay.survey))
-  claim result.deed.clearances.size == overlay.deed.courses.size
-  claim result.survey.clearances.size == overlay.survey.courses.size
+pub fn Review.of(footprint: [Point], required: Required, comparison: Comparison) -> Review? {
+  // There's a decision whenever the two are overlaid, and none while a passage is refused.
+  claim (result is none) == (comparison.overlay is none)
+  claim if comparison.deed.unread is not none or comparison.survey.unread is not none {
+    result is none
+  }
+
+  claim if (result, comparison.overlay) is (some(review), some(overlay)) {
+    review.required == required
+      and identical(review.deed, Siting(footprint, overlay.deed))
+      and identical(review.survey, Siting(footprint, comparison.survey.outline))
+      and review.deed.clearances.size == comparison.deed.calls.size
+      and review.survey.clearances.size == comparison.survey.calls.size
+  }
 
   // Nothing is decided from an outline that doesn't close. Otherwise, a building is cleared exactly
   // when it meets the distance under the survey, and under every alignment of the deed.
-  spec are_closed = deed.condition == :closed and survey.condition == :closed
-  claim are_closed or result.verdict == :needs_surveyor
-  claim (result.verdict == :clear)
-    == (are_closed
-      and result.survey.meets(required)
-      and result.deed.meets(required)
-      and every rival in overlay.rivals { Siting(footprint, rival).meets(required) })
+  spec are_closed = comparison.deed.condition == :closed and comparison.survey.condition == :closed
+  claim if result is some(review) { are_closed or review.verdict == :needs_surveyor }
+  claim if (result, comparison.overlay) is (some(review), some(overlay)) {
+    (review.verdict == :clear)
+      == (are_closed
+        and review.survey.meets(required)
+        and review.deed.meets(required)
+        and every rival in overlay.rivals { Siting(footprint, rival).meets(required) })
+  }
 
+  overlay = try comparison.overlay
   (by_deed, by_survey) = (Siting(footprint, overlay.deed), Siting(footprint, overlay.survey))
   meets_deed = by_deed.meets(required)
   is_in_doubt = overlay.rivals.any(rival => Siting(footprint, rival).meets(required) != meets_deed)
-  deed_standing = standing_of(deed, meets_deed, is_in_doubt)
-  survey_standing = standing_of(survey, by_survey.meets(required), false)
+  deed_standing = standing_of(comparison.deed, meets_deed, is_in_doubt)
+  survey_standing = standing_of(comparison.survey, by_survey.meets(required), false)
   verdict = verdict_for(deed_standing, survey_standing)
   Review { required, deed: by_deed, survey: by_survey, deed_standing, survey_standing, verdict }
 }

@@ -11,7 +11,7 @@ fn verdict_on(from_west: F64, deed_text: Str, survey_text: Str, held: CornerPair
   (deed, survey) = (described(deed_text), described(survey_text))
   house = Building { width: 40.0, depth: 30.0, along: 50.0, inward: from_west }
   footprint = house.footprint(survey.outline) else panic("it's placed from the first line")
-  Review(footprint, 1000, deed, survey, Overlay(deed.outline, survey.outline, held: held)).verdict
+  Review.of(footprint, 1000, Comparison(deed, survey, held))?.verdict else panic("both can be read")
 }
 
 test "a house by the disputed strip goes to a surveyor, whichever description is the narrow one" {

@@ -1,0 +1,42 @@
+// A deed and a survey, and as much as can be said about the two together.
+import ./description { Description }
+import ./outline { has_same_shape }
+import ./overlay { Overlay }
+import ./pairing { CornerPair }
+import ./strips { Differences, differences }
+
+// Only this file can make one, so an overlay can't be handed on with another lot's descriptions.
+pub type Comparison {
+  pub readonly deed: Description,
+  pub readonly survey: Description,
+  pub readonly overlay: Overlay?,
+  pub readonly differences: Differences?,
+}
+  // They're overlaid exactly when each has three calls or more, and no refused passage.
+  claim (@overlay is not none)
+    == (@deed.unread is none
+      and @survey.unread is none
+      and @deed.calls.size >= 3
+      and @survey.calls.size >= 3)
+  // The overlay is of these two: the deed in its own shape, and the survey just as it is.
+  claim if @overlay is some(laid) {
+    has_same_shape(laid.deed.courses, @deed.outline.courses)
+      and identical(laid.survey, @survey.outline)
+  }
+  // An outline that doesn't close has no inside, so land is measured exactly when both do.
+  claim (@differences is not none) == (@deed.condition == :closed and @survey.condition == :closed)
+  // A refused passage leaves no strips.
+  claim if @deed.unread is not none or @survey.unread is not none { @differences is none }
+
+pub fn Comparison.new(deed: Description, survey: Description, held: CornerPair?) -> Comparison {
+  claim identical(result.deed, deed) and identical(result.survey, survey)
+
+  if not deed.is_comparable() or not survey.is_comparable() {
+    return Comparison { deed, survey, overlay: none, differences: none }
+  }
+
+  overlay = Overlay(deed.outline, survey.outline, held: held)
+  are_closed = deed.condition == :closed and survey.condition == :closed
+  found = if are_closed { differences(overlay.deed, overlay.survey) } else { none }
+  Comparison { deed, survey, overlay, differences: found }
+}
