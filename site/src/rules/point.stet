@@ -46,6 +46,11 @@ pub fn Segment.bridge_to(self, other: Segment) -> Segment {
 }
 
 pub fn shortest(segments: [Segment]) -> Segment {
+  require segments.size > 0
+
+  claim any it in segments { identical(it, result) }
+  claim every it in segments { it.length().is_nan() or result.length() <= it.length() }
+
   segments.min_by(segment => segment.length()) else panic("there are no segments")
 }
 

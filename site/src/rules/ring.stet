@@ -4,6 +4,11 @@ import ./point { Point, Segment }
 pub type Ring { pub readonly edges: List<Segment> }
 
 pub fn Ring.new(points: [Point]) -> Ring {
+  claim result.edges.size == points.size
+  claim every i, edge in result.edges {
+    identical(edge.from, points[i]) and identical(edge.to, points[(i + 1) % points.size])
+  }
+
   edges = List.filled_by(points.size, i => {
     Segment { from: points[i], to: points[(i + 1) % points.size] }
   })

@@ -1,5 +1,6 @@
 // Whether the building keeps the required distance from the boundary, under each description.
 import ./closure { land_of }
+import ./nearness { are_apart, bridge_is_shortest, ends_in_range, is_shortest, joins }
 import ./outline { Outline }
 import ./point { Point, Segment, shortest }
 import ./ring { Ring }
@@ -15,7 +16,18 @@ pub data Clearance { reach: Segment, hundredths: Int }
 pub data Siting { is_inside: Bool, clearances: List<Clearance> }
 
 pub fn Siting.new(footprint: [Point], outline: Outline) -> Siting {
+  require footprint.size > 0
+
+  claim never panics
+  claim terminates
+  claim result.is_inside == every corner in footprint { Ring(outline.points).contains(corner) }
   claim result.clearances.size == outline.courses.size
+  claim every i, clearance in result.clearances {
+    is_true(clearance, Ring(footprint), Segment {
+      from: outline.points[i],
+      to: outline.points[i + 1],
+    })
+  }
 
   (building, land) = (Ring(footprint), land_of(outline))
   Siting {
@@ -24,16 +36,52 @@ pub fn Siting.new(footprint: [Point], outline: Outline) -> Siting {
   }
 }
 
-// It's rounded down, so that 9.996 feet doesn't pass for 10. The small amount that's added first
-// keeps arithmetic from making an exact 10 into 9.99.
+// No corner of the building is nearer to the line than the distance given, and neither end of the
+// line is nearer to a wall. Nor is it understated, since `reach` joins them and is no longer.
+spec fn is_true(clearance: Clearance, building: Ring, line: Segment) -> Bool {
+  opaque
+  if not ends_in_range(line) or not building.edges.all(wall => ends_in_range(wall)) { return true }
+  if building.contains(line.from) { return clearance.hundredths == 0 }
+
+  feet = F64(clearance.hundredths) / 100.0
+  (every wall in building.edges { are_apart(feet, wall, line) })
+    and (every wall in building.edges { wall.crossing(line) is none or clearance.hundredths == 0 })
+    and (any wall in building.edges { joins(clearance.reach, wall, line) })
+    and clearance.reach.length() < feet + 0.01
+}
+
 fn clearance_from(building: Ring, line: Segment) -> Clearance {
+  require building.edges.size > 0
+
+  claim is_true(result, building, line)
+
   reach = if building.contains(line.from) {
     Segment { from: line.from, to: line.from }
   } else {
     shortest(building.edges.map(wall => wall.bridge_to(line)))
   }
 
-  Clearance { reach, hundredths: (reach.length() * 100.0 + 1e-4).floor().to_int_clamped() }
+  hundredths = hundredths_in(reach.length())
+  spec feet = F64(hundredths) / 100.0
+  prove every wall in building.edges {
+    if ends_in_range(wall) and ends_in_range(line) { is_shortest(feet, wall, line) }
+  } by {
+    bridge_is_shortest(feet, wall, line)
+  }
+
+  Clearance { reach, hundredths }
+}
+
+// It's rounded down, so that 9.996 feet doesn't pass for 10. The small amount that's added first
+// keeps arithmetic from making an exact 10 into 9.99.
+fn hundredths_in(feet: F64) -> Int {
+  claim if 0.0 <= feet <= 1e5 {
+    F64(result) / 100.0 - 1e-4 <= feet < F64(result) / 100.0 + 0.01
+  }
+
+  claim if feet == 0.0 { result == 0 }
+
+  (feet * 100.0 + 1e-4).floor().to_int_clamped()
 }
 
 pub fn Siting.meets(self, required: Required) -> Bool {
@@ -43,6 +91,9 @@ pub fn Siting.meets(self, required: Required) -> Bool {
 }
 
 pub fn Siting.nearest_line(self) -> Int {
+  claim 0 <= result < @clearances.size
+  claim every it in @clearances { @clearances[result].hundredths <= it.hundredths }
+
   lines = List.filled_by(@clearances.size, i => i)
   lines.min_by(i => @clearances[i].hundredths) else panic("the outline has no lines")
 }
