@@ -1,3 +1,4 @@
+import ./course { Turn }
 import ./helpers { is_at, outline_of, rectangle }
 
 fn corners_of(building: Building, survey: Outline) -> List<Point> {
@@ -29,4 +30,32 @@ test "a move is over the ground, whichever line it's measured from" {
 
 test "it has no footprint if its line has gone from the survey" {
   expect Building { width: 40.0, depth: 30.0, line: 4 }.footprint(rectangle(100, 150)) is none
+}
+
+test "the footprint is the size that was entered, and as far along and in" (
+  house: Building,
+  turn: Turn,
+  is_clockwise: Bool,
+) {
+  lot = if is_clockwise {
+    rectangle(100, 150)
+  } else {
+    outline_of([(90, 100), (0, 150), (270, 100), (180, 150)])
+  }
+
+  survey = lot.aligned(turn, 0, Point {})
+  line = house.line % 4
+  corners = corners_of(Building { ..house, line }, survey)
+  for i in 0..4 {
+    side = if i % 2 == 0 { house.width } else { house.depth }
+    expect corners[i].distance_to(corners[(i + 1) % 4]).is_near(side, 1e-6)
+    expect corners[i].distance_to(corners[(i + 2) % 4])
+      .is_near(house.width.hypot(house.depth), 1e-6)
+  }
+
+  // On a rectangle, the next line runs straight inward.
+  (this, next) = (survey.line(line), survey.line((line + 1) % 4))
+  offset = corners[0] - this.from
+  expect (offset.dot(this.to - this.from) / this.length()).is_near(house.along, 1e-6)
+  expect (offset.dot(next.to - next.from) / next.length()).is_near(house.inward, 1e-6)
 }

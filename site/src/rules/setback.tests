@@ -1,3 +1,4 @@
+import random { Rng }
 import ./helpers { outline_of, rectangle }
 
 fn block(west: F64, south: F64, east: F64, north: F64) -> List<Point> {
@@ -31,4 +32,89 @@ test "a building that spans a notch is too close, though all its corners are ins
     outline_of([(0, 100), (90, 40), (180, 70), (90, 20), (0, 70), (90, 40), (180, 100), (270, 100)])
   siting = Siting(block(20.0, 50.0, 80.0, 70.0), u_shape)
   expect siting.is_inside and not siting.meets(1)
+}
+
+// A building, as the model has it. `cosine` and `sine` give the way that its width runs.
+data Plot { middle: Point, half_width: F64, half_depth: F64, cosine: F64, sine: F64 }
+
+fn Plot.place(self, across: F64, back: F64) -> Point {
+  (u, v) = (across * @half_width, back * @half_depth)
+  Point { x: @middle.x + u * @cosine - v * @sine, y: @middle.y + u * @sine + v * @cosine }
+}
+
+fn Plot.distance_from(self, x: F64, y: F64) -> F64 {
+  (east, north) = (x - @middle.x, y - @middle.y)
+  across = (east * @cosine + north * @sine).abs() - @half_width
+  back = (north * @cosine - east * @sine).abs() - @half_depth
+  max(across, 0.0).hypot(max(back, 0.0))
+}
+
+// Along a straight line, the distance to a rectangle falls and then rises. So this closes in on the
+// least by thirds, and has none of the real code's geometry.
+fn searched_distance(plot: Plot, from: Point, to: Point) -> F64 {
+  var low = 0.0, high = 1.0, least = F64.infinity()
+  for _ in 0..70 {
+    shares = [low + (high - low) / 3.0, high - (high - low) / 3.0]
+    feet = shares.map(
+      it => plot.distance_from(from.x + (to.x - from.x) * it, from.y + (to.y - from.y) * it)
+    )
+    if feet[0] <= feet[1] { high = shares[1] } else { low = shares[0] }
+    least = min(least, min(feet[0], feet[1]))
+  }
+
+  least
+}
+
+// Someone who stands inside, and watches a walk round the boundary, turns an odd number of times.
+fn is_walked_round(point: Point, outline: Outline) -> Bool {
+  var degrees = 0.0
+  headings = outline.points.map(it => (it.y - point.y).atan2(it.x - point.x).to_degrees())
+  for i, heading in headings {
+    degrees += (headings[(i + 1) % headings.size] - heading + 180.0).floor_mod(360.0) - 180.0
+  }
+
+  (degrees / 360.0).round().floor_mod(2.0) == 1.0
+}
+
+// Right angles and round figures put walls along lines, and corners due south of other corners.
+fn any_site(edit rng: Rng) -> (Plot, Outline) {
+  (angle, step) = if rng.chance(0.5) { (90, 10) } else { (1, 1) }
+  legs = List.filled_by(rng.between(3, 8), _ => {
+    (angle * rng.below(360 / angle), step * rng.between(1, 200 / step))
+  })
+
+  outline = outline_of(legs)
+  near = (outline.points[0] + outline.points[1] + outline.points[2]) / 3.0
+  figures = List.filled_by(4, _ => F64(step * rng.between(1, 40 / step)))
+  radians = F64(angle * rng.below(360 / angle)).to_radians()
+  middle = Point {
+    x: near.x.round_to(0) + figures[0] - 20.0,
+    y: near.y.round_to(0) + figures[1] - 20.0,
+  }
+
+  (half_width, half_depth) = (figures[2] / 2.0, figures[3] / 2.0)
+  (Plot { middle, half_width, half_depth, cosine: radians.cos(), sine: radians.sin() }, outline)
+}
+
+fn Plot.corners(self) -> List<Point> {
+  [@place(-1.0, -1.0), @place(1.0, -1.0), @place(1.0, 1.0), @place(-1.0, 1.0)]
+}
+
+test "each distance is what a search along the whole line finds, rounded down" (seed: u32) {
+  var rng = random.new(seed)
+  (plot, outline) = any_site(edit rng)
+  for i, clearance in Siting(plot.corners(), outline).clearances {
+    feet = searched_distance(plot, outline.points[i], outline.points[i + 1])
+    expect F64(clearance.hundredths) - 0.001 <= feet * 100.0 < F64(clearance.hundredths) + 1.0
+  }
+}
+
+test "a building is inside just if the boundary goes round each of its corners" (seed: u32) {
+  var rng = random.new(seed)
+  (plot, outline) = any_site(edit rng)
+
+  // A corner that's on the boundary could be called either.
+  if plot.corners().any(corner => land_of(outline).distance_to(corner) < 1e-6) { return }
+  expect Siting(plot.corners(), outline).is_inside
+    == plot.corners().all(corner => is_walked_round(corner, outline))
 }
