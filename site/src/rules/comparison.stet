@@ -18,9 +18,11 @@ pub type Comparison {
       and @survey.unread is none
       and @deed.calls.size >= 3
       and @survey.calls.size >= 3)
-  // The overlay is of these two: the deed in its own shape, and the survey just as it is.
+  // The overlay is of these two: the deed in its own shape wherever it's laid, and the survey as it
+  // is.
   claim if @overlay is some(laid) {
     has_same_shape(laid.deed.courses, @deed.outline.courses)
+      and (every rival in laid.rivals { has_same_shape(rival.courses, @deed.outline.courses) })
       and identical(laid.survey, @survey.outline)
   }
   // An outline that doesn't close has no inside, so land is measured exactly when both do.

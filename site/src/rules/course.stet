@@ -32,6 +32,8 @@ pub fn Course.direction(self) -> Point {
 pub fn Course.step(self) -> Point { @direction() * @feet() }
 
 pub fn Course.turned(self, turn: Turn) -> Course {
+  claim result.length == @length and (result.azimuth - @azimuth - turn) % full_turn == 0
+
   Course { azimuth: (@azimuth + turn).floor_mod(full_turn), length: @length }
 }
 

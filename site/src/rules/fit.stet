@@ -4,7 +4,7 @@
 // where there are none. This does what a surveyor does: it lays one line of the deed along one of
 // the survey, corner on corner, and keeps the choice that lands the most other corners together.
 import ./course { Turn, degree }
-import ./outline { Outline }
+import ./outline { Outline, has_same_shape }
 import ./point { Point }
 
 // The deed is turned until `deed_line` runs along `survey_line`, and slid until the two corners
@@ -42,6 +42,8 @@ pub fn Fit.is_usual(self) -> Bool { @turn.abs() <= largest_usual_turn }
 
 pub fn fit(deed: Outline, survey: Outline) -> Fitting {
   require deed.courses.size > 0, survey.courses.size > 0
+
+  claim every placing in result.placings { has_same_shape(placing.courses, deed.courses) }
 
   fits = likely_fits(all_fits(deed, survey))
   closest = first_by(fits, it => ((it.misfit * 1000.0).round().to_int_clamped(), it.deed_corner))

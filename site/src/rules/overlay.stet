@@ -23,6 +23,7 @@ pub fn Overlay.new(deed: Outline, survey: Outline, held: CornerPair? = none) -> 
 
   // Aligning changes no length or angle of the deed, and nothing at all of the survey.
   claim has_same_shape(result.deed.courses, deed.courses)
+  claim every rival in result.rivals { has_same_shape(rival.courses, deed.courses) }
   claim identical(result.survey, survey)
 
   fitting = fit(deed, survey)

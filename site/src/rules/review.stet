@@ -15,6 +15,8 @@ pub type Review {
 }
   // A building that meets the required distance under only one description goes to a surveyor.
   claim if @deed.meets(@required) != @survey.meets(@required) { @verdict == :needs_surveyor }
+  // None is called too close that meets the distance under either description.
+  claim if @verdict == :too_close { not @deed.meets(@required) and not @survey.meets(@required) }
   // No building is cleared that's outside either outline, or too near any line of either.
   claim if @verdict == :clear {
     @deed.is_inside
@@ -47,6 +49,15 @@ pub fn Review.of(footprint: [Point], required: Required, comparison: Comparison)
         and review.survey.meets(required)
         and review.deed.meets(required)
         and every rival in overlay.rivals { Siting(footprint, rival).meets(required) })
+  }
+
+  // It's called too close exactly when it falls short under the survey, and under every alignment.
+  claim if (result, comparison.overlay) is (some(review), some(overlay)) {
+    (review.verdict == :too_close)
+      == (are_closed
+        and not review.survey.meets(required)
+        and not review.deed.meets(required)
+        and every rival in overlay.rivals { not Siting(footprint, rival).meets(required) })
   }
 
   overlay = try comparison.overlay

@@ -29,6 +29,12 @@ test "a house isn't cleared just because the strip was drawn on its far side" {
   expect verdict_on(10.2, "N 150\nE 99.5\nS 150\nW 99.5", wide, none) == :needs_surveyor
 }
 
+test "a house isn't turned down just because the strip was drawn on its near side" {
+  expect verdict_on(8.0, wide, narrow, none) == :needs_surveyor
+  expect verdict_on(8.0, wide, narrow, southwest) == :too_close
+  expect verdict_on(5.0, wide, narrow, none) == :too_close
+}
+
 test "nothing is decided from an outline that doesn't close" {
   expect verdict_on(35.0, "N 150\nE 100\nS 143\nW 100", wide, none) == :needs_surveyor
   expect verdict_on(1.0, wide, "N 150\nE 100\nS 143\nW 100", none) == :needs_surveyor
