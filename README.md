@@ -65,7 +65,9 @@ says how to retype it. Limits lists those wordings, and the known exceptions.
 - Strips are measured only when both outlines close. Those under 0.1 ft wide are totaled, not listed.
 - The deed is laid corner on corner with the survey. A least-squares fit would spread one moved line
   over every side. Where several positions fit about as well, they're rivals, and a building whose
-  result differs between them is flagged until a corner is held.
+  result differs between them is flagged. Holding a corner settles where the deed lies, but not its
+  turn. So each rival keeps its turn and is moved onto that corner. One is dropped only if it's turned
+  over 30° from the drawing and doesn't pair those corners, like a rectangle that's upside down.
 - An explanation is one slip, or two in different calls. It's set aside if any call is then changed,
   and while any passage is refused.
 - Distances to the building are rounded down to 0.01 ft, so the figure shown is the one that's judged.

@@ -81,6 +81,21 @@ test "a verdict that rests on which corner is held says so" {
   expect tab.texts(css(".verdict h2")) == ["Meets the required distance"]
 }
 
+test "a verdict that rests on the deed's turn is still flagged when a corner is held" {
+  tab = open_with_house("N 120\nE 120\nS 120\nW 120", "N 120\nN 88 E 120\nS 120\nS 88 W 120")
+  set(tab, "In from it, ft", "78")
+  expect tab.has_text(css(".doubt"), "If a corner has been found on the ground, hold it.")
+
+  tab.click("Hold corner A on 1")
+  expect tab.texts(css(".verdict h2, .verdict p, .doubt")) == [
+    "Flagged for a surveyor",
+    "Whether the building is 10.00 ft inside the deed's lines depends on how the deed is turned, "
+      + "which one corner can't settle.",
+    "The deed fits about as well at another turn, which would move the strips. One corner can't "
+      + "settle that.",
+  ]
+}
+
 test "there's no verdict from a description that can't be read, or a line that has gone" {
   tab = open_with_house(plain_lot, plain_lot)
   tab.type("From survey line", "4–1")

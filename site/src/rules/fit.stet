@@ -4,7 +4,7 @@
 // where there are none. This does what a surveyor does: it lays one line of the deed along one of
 // the survey, corner on corner, and keeps the choice that lands the most other corners together.
 import ./course { Turn, degree }
-import ./outline { Outline, has_same_shape }
+import ./outline { Outline }
 import ./point { Point }
 
 // The deed is turned until `deed_line` runs along `survey_line`, and slid until the two corners
@@ -18,9 +18,9 @@ pub data Fit {
   misfit: F64 = 0.0,
 }
 
-// `placings` has the deed in every position that fits about as well as the best. `is_in_doubt` says
-// that they're well apart, as when a lot is simply wider, and either side could have moved.
-pub data Fitting { best: Fit, placings: List<Outline>, is_in_doubt: Bool }
+// `likely` has every fit that's about as good as the best. `is_in_doubt` says that they lay the
+// deed well apart, as when a lot is simply wider, and either side could have moved.
+pub data Fitting { best: Fit, likely: List<Fit>, is_in_doubt: Bool }
 
 // A compass and true north differ by less than this nearly everywhere that people live.
 pub const largest_usual_turn = 30 * degree
@@ -43,17 +43,13 @@ pub fn Fit.is_usual(self) -> Bool { @turn.abs() <= largest_usual_turn }
 pub fn fit(deed: Outline, survey: Outline) -> Fitting {
   require deed.courses.size > 0, survey.courses.size > 0
 
-  claim every placing in result.placings { has_same_shape(placing.courses, deed.courses) }
-
   fits = likely_fits(all_fits(deed, survey))
   closest = first_by(fits, it => ((it.misfit * 1000.0).round().to_int_clamped(), it.deed_corner))
-  placings = fits.map(it => it.apply(deed, survey))
-  closest_placing = closest.apply(deed, survey)
-  is_in_doubt = placings.any(it => shift_between(it, closest_placing) > same_corner)
+  is_in_doubt = any_strays(fits.map(it => it.apply(deed, survey)), closest.apply(deed, survey))
 
   // If the figures can't decide, the deed's own point of beginning is the corner to hold.
   best = if is_in_doubt { first_by(fits, it => (it.deed_corner, it.turn.abs())) } else { closest }
-  Fitting { best, placings, is_in_doubt }
+  Fitting { best, likely: fits, is_in_doubt }
 }
 
 fn first_by(fits: [Fit], rank: fn(Fit) -> (Int, Int)) -> Fit {
@@ -70,6 +66,11 @@ fn likely_fits(fits: [Fit]) -> List<Fit> {
 }
 
 fn least_misfit(fits: [Fit]) -> F64 { fits.min_by(it => it.misfit)?.misfit else F64.infinity() }
+
+// Whether one of these placings of a deed is far enough from `chosen` to see.
+pub fn any_strays(placings: [Outline], chosen: Outline) -> Bool {
+  placings.any(it => shift_between(it, chosen) > same_corner)
+}
 
 fn shift_between(one: Outline, other: Outline) -> F64 {
   var most = 0.0

@@ -38,7 +38,9 @@ test "a square isn't turned on its side" {
 }
 
 test "a lot that's simply wider could be held by either side, and is held at its beginning" {
-  found = fit(rectangle(100, 150), rectangle(104, 150))
-  expect found.is_in_doubt and found.placings.any(it => is_at(it.points[0], 4.0, 0.0))
+  (deed, survey) = (rectangle(100, 150), rectangle(104, 150))
+  found = fit(deed, survey)
+  expect found.is_in_doubt
+    and found.likely.any(it => is_at(it.apply(deed, survey).points[0], 4.0, 0.0))
   expect found.best.deed_corner == 0 and found.best.turn == 0
 }

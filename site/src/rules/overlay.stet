@@ -1,15 +1,17 @@
 // The deed, turned to the survey's north and laid over it.
-import ./fit { Fit, fit }
+import ./course { Turn, degree, full_turn, half_turn }
+import ./fit { Fit, any_strays, fit, largest_usual_turn }
 import ./lot { Source }
 import ./outline { Outline, has_same_shape }
 import ./pairing { CornerPair, LinePair, pair_corners, pair_lines }
 
 // `rivals` has the deed in each position that fits about as well, and `is_in_doubt` says that some
-// are far enough off to see. Both are settled once the clerk has named a corner to hold.
+// are far enough off to see. A corner that's `held` settles where the deed lies, but not its turn.
 pub type Overlay {
   pub readonly deed: Outline,
   pub readonly survey: Outline,
   pub readonly fit: Fit,
+  pub readonly held: CornerPair?,
   pub readonly rivals: List<Outline>,
   pub readonly is_in_doubt: Bool,
   pub readonly corners: List<CornerPair>,
@@ -26,24 +28,94 @@ pub fn Overlay.new(deed: Outline, survey: Outline, held: CornerPair? = none) -> 
   claim every rival in result.rivals { has_same_shape(rival.courses, deed.courses) }
   claim identical(result.survey, survey)
 
+  // No likely fit is dropped while no corner is held. Holding one drops no turn that's within 30°
+  // of the one that's drawn.
+  claim if fit(deed, survey) returns fitting {
+    (result.held is not none or result.rivals.size == fitting.likely.size)
+      and keeps_turns(result.rivals, fitting.likely, result.fit, deed)
+  }
+
   fitting = fit(deed, survey)
   corners = pair_corners(fitting.best.apply(deed, survey), survey)
   known = corners.first_where(pair => pair == held)
-  chosen = match known {
-    some(pair) => Fit { ..fitting.best, deed_corner: pair.deed, survey_corner: pair.survey }
-    none => fitting.best
-  }
-
+  chosen = holding(fitting.best, known)
   aligned = chosen.apply(deed, survey)
+  rivals = rivals_of(chosen, fitting.likely, known, deed, survey)
   Overlay {
     deed: aligned,
     survey,
     fit: chosen,
-    rivals: if known is none { fitting.placings } else { [] },
-    is_in_doubt: known is none and fitting.is_in_doubt,
+    held: known,
+    rivals,
+    is_in_doubt: if known is none { fitting.is_in_doubt } else { any_strays(rivals, aligned) },
     corners,
     lines: pair_lines(aligned, survey),
   }
+}
+
+fn rivals_of(
+  chosen: Fit,
+  likely: [Fit],
+  held: CornerPair?,
+  deed: Outline,
+  survey: Outline,
+) -> List<Outline> {
+  claim every rival in result { has_same_shape(rival.courses, deed.courses) }
+  claim held is not none or result.size == likely.size
+  claim keeps_turns(result, likely, chosen, deed)
+
+  var rivals = List<Outline>()
+  for at, way in likely {
+    invariant every rival in rivals { has_same_shape(rival.courses, deed.courses) }
+    invariant held is not none or rivals.size == at
+    invariant keeps_turns(rivals, likely[..at], chosen, deed)
+
+    if is_ruled_out(way, chosen, held, deed, survey) { continue }
+    rival = holding(way, held).apply(deed, survey)
+    prove is_turned(rival, deed, way.turn)
+    rivals.push(rival)
+  }
+
+  rivals
+}
+
+spec fn keeps_turns(rivals: [Outline], likely: [Fit], chosen: Fit, deed: Outline) -> Bool {
+  every way in likely {
+    if swing_between(way.turn, chosen.turn) <= 30 * degree {
+      any rival in rivals { is_turned(rival, deed, way.turn) }
+    }
+  }
+}
+
+spec fn is_turned(placing: Outline, deed: Outline, turn: Turn) -> Bool {
+  opaque
+  placing.courses.size == deed.courses.size
+    and every i, course in deed.courses { placing.courses[i] == course.turned(turn) }
+}
+
+fn holding(way: Fit, held: CornerPair?) -> Fit {
+  pair = held else return way
+  Fit { ..way, deed_corner: pair.deed, survey_corner: pair.survey }
+}
+
+// The deed can still swing about a held corner. So that only rules out a fit that matches the
+// corners up another way, as a rectangle's does when it's upside down.
+fn is_ruled_out(
+  rival: Fit,
+  chosen: Fit,
+  held: CornerPair?,
+  deed: Outline,
+  survey: Outline,
+) -> Bool {
+  pair = held else return false
+  swing_between(rival.turn, chosen.turn) > largest_usual_turn
+    and not pair_corners(rival.apply(deed, survey), survey).has(pair)
+}
+
+fn swing_between(one: Turn, other: Turn) -> Int {
+  claim result == min((one - other).abs(), full_turn - (one - other).abs())
+
+  ((one - other + half_turn).floor_mod(full_turn) - half_turn).abs()
 }
 
 pub fn Overlay.apart(self, pair: CornerPair) -> F64 {

@@ -1,4 +1,3 @@
-import ./course { degree }
 import ./helpers { is_at, outline_of, rectangle }
 
 fn corner_pairs(overlay: Overlay) -> List<(Int, Int)> {
@@ -33,4 +32,35 @@ test "holding a corner settles which side the extra width is on" {
   expect not settled.is_in_doubt and is_at(settled.deed.points[0], 4.0, 0.0)
   expect settled.corners.map(pair => settled.apart(pair).round()) == [4.0, 4.0, 0.0, 0.0]
   expect Overlay(deed, survey, held: CornerPair { deed: 9, survey: 2 }).is_in_doubt
+}
+
+// The turn of each rival that isn't the deed as it's drawn, in whole degrees.
+fn other_turns(overlay: Overlay, deed: Outline) -> List<Int> {
+  turns = overlay.rivals.map(rival => deed.courses[0].turn_to(rival.courses[0]))
+  Set.of(turns.filter(turn => turn != overlay.fit.turn).map(turn => turn / degree)).keys().sorted()
+}
+
+test "a rival that differs in its turn outlasts a hold, and swings about the held corner" {
+  (deed, survey) = (rectangle(120, 120), outline_of([(0, 120), (88, 120), (180, 120), (268, 120)]))
+  corner = each(0..4)
+  overlay = Overlay(deed, survey, held: CornerPair { deed: corner, survey: corner })
+  expect overlay.fit.turn == 0 and other_turns(overlay, deed) == [-2] and overlay.is_in_doubt
+
+  pin = survey.points[corner]
+  for rival in overlay.rivals { expect is_at(rival.points[corner], pin.x, pin.y) }
+}
+
+test "a hold does settle which way up a rectangle lies" {
+  (deed, survey) = (rectangle(150, 100), rectangle(100, 150))
+  unsettled = Overlay(deed, survey)
+  expect other_turns(unsettled, deed) == [-unsettled.fit.turn / degree] and unsettled.is_in_doubt
+
+  settled = Overlay(deed, survey, held: unsettled.corners[each(0..4)])
+  expect other_turns(settled, deed) == [] and not settled.is_in_doubt
+}
+
+test "a turn that's far from the one drawn outlasts a hold, if it too pairs those corners" {
+  (deed, survey) = (rectangle(120, 120), outline_of([(20, 120), (70, 120), (200, 120), (250, 120)]))
+  overlay = Overlay(deed, survey, held: CornerPair { deed: 0, survey: 0 })
+  expect other_turns(overlay, deed) == [-overlay.fit.turn / degree]
 }

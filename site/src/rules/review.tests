@@ -39,3 +39,12 @@ test "nothing is decided from an outline that doesn't close" {
   expect verdict_on(35.0, "N 150\nE 100\nS 143\nW 100", wide, none) == :needs_surveyor
   expect verdict_on(1.0, wide, "N 150\nE 100\nS 143\nW 100", none) == :needs_surveyor
 }
+
+// The survey's north and south lines are 2° out of square, so the deed could be laid along those or
+// along its sides. Turned the second way, its east line comes about 3 feet nearer to the house.
+test "holding a corner doesn't clear a house whose result depends on the deed's turn" {
+  (square, skewed) = ("N 120\nE 120\nS 120\nW 120", "N 120\nN 88 E 120\nS 120\nS 88 W 120")
+  held = each(none, southwest)
+  expect verdict_on(78.0, square, skewed, held) == :needs_surveyor
+  expect verdict_on(70.0, square, skewed, held) == :clear
+}

@@ -14,12 +14,7 @@ pub view Alignment() {
           "That's more than a compass would explain. Check that both describe the same lot."
         </p>
       }
-      if overlay.is_in_doubt {
-        <p class="alert warning doubt">
-          "The deed fits about as well in another position, which would move the strips to another "
-          "side. If a corner has been found on the ground, hold it."
-        </p>
-      }
+      if overlay.is_in_doubt { <p class="alert warning doubt">{doubt_text(overlay)}</p> }
       <Corners overlay={overlay}/>
       <LineTable overlay={overlay}/>
     } else {
@@ -28,6 +23,16 @@ pub view Alignment() {
       </p>
     }
   </section>
+}
+
+fn doubt_text(overlay: Overlay) -> Text {
+  if overlay.held is none {
+    return "The deed fits about as well in another position, which would move the strips to another "
+      + "side. If a corner has been found on the ground, hold it."
+  }
+
+  "The deed fits about as well at another turn, which would move the strips. One corner can't "
+    + "settle that."
 }
 
 fn north_text(overlay: Overlay) -> Text {
@@ -46,7 +51,7 @@ view Corners(overlay: Overlay) {
   <ul class="corners" aria-label="Paired corners">
     for pair in overlay.corners key pair.deed {
       (letter, number) = (wording.corner(:deed, pair.deed), wording.corner(:survey, pair.survey))
-      is_held = desk.lot.held == pair
+      is_held = overlay.held == pair
       <li>
         <span class="pair"><b class="deed">{letter}</b>" and "<b class="survey">{number}</b></span>
         <small>"{wording.feet(overlay.apart(pair))} apart"</small>

@@ -59,7 +59,13 @@ fn reason_for(review: Review) -> Text {
 
   required = wording.hundredths(review.required)
   if review.deed_standing == :in_doubt {
-    return "Whether the building is {required} inside the deed's lines depends on which corner is held."
+    doubt = if desk.overlay?.held is none {
+      "which corner is held"
+    } else {
+      "how the deed is turned, which one corner can't settle"
+    }
+
+    return "Whether the building is {required} inside the deed's lines depends on {doubt}."
   }
 
   "The building must be {required} from each line. It's {nearest(review, :deed)}, "
