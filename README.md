@@ -61,7 +61,8 @@ says how to retype it. Limits lists those wordings, and the known exceptions.
 ## Where the brief was silent
 
 - A deed has to close to 1 in 1,000 and a survey to 1 in 10,000, unless the clerk chooses otherwise.
-  What's left of a gap is still given, and is never shared out among the lines.
+  What's left of a gap is still given, and is never shared out among the lines. The building has to
+  keep the required distance from it, as from a line.
 - Strips are measured only when both outlines close. Those under 0.1 ft wide are totaled, not listed.
 - The deed is laid corner on corner with the survey. A least-squares fit would spread one moved line
   over every side. Where several positions fit about as well, they're rivals, and a building whose

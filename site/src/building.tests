@@ -96,6 +96,28 @@ test "a verdict that rests on the deed's turn is still flagged when a corner is 
   ]
 }
 
+// The deed closes to 1 in 1,055, with a gap of 20 feet in its west side, which the survey puts 10
+// feet farther out. One corner of the house points into that gap, and no wall is within 10 feet of
+// a line.
+test "a building isn't cleared for standing by a closed outline's gap" {
+  deed = "N 2630\nE 5280\nS 5280\nW 5280\nN 2630"
+  tab = open_with_house(deed, "N 5280\nE 5290\nS 5280\nW 5290")
+  tab.click("Hold corner C on 3")
+  set(tab, "Turned, degrees", "45")
+  set(tab, "Along it, ft", "2640")
+  set(tab, "In from it, ft", "15")
+  expect tab.count(css(".clearances .danger")) == 0
+  expect tab.texts(css(".verdict h2, .verdict p")) == [
+    "Flagged for a surveyor",
+    "The building must be 10.00 ft from each line. It's 5.00 ft from the gap in the deed's lines, "
+      + "and 15.00 ft from the survey's nearest.",
+  ]
+  expect tab.texts(css(".dimension.short")) == ["5.00 ft"]
+
+  set(tab, "In from it, ft", "20")
+  expect tab.count(css(".dimension.short")) == 0 and tab.count(css(".verdict.is-clear")) == 1
+}
+
 test "there's no verdict from a description that can't be read, or a line that has gone" {
   tab = open_with_house(plain_lot, plain_lot)
   tab.type("From survey line", "4–1")

@@ -17,11 +17,13 @@ pub type Review {
   claim if @deed.meets(@required) != @survey.meets(@required) { @verdict == :needs_surveyor }
   // None is called too close that meets the distance under either description.
   claim if @verdict == :too_close { not @deed.meets(@required) and not @survey.meets(@required) }
-  // No building is cleared that's outside either outline, or too near any line of either.
+  // No building is cleared that's outside either outline, or too near any line or gap of either.
   claim if @verdict == :clear {
     @deed.is_inside
       and @survey.is_inside
-      and every it in @deed.clearances + @survey.clearances { it.hundredths >= @required }
+      and every it in @deed.clearances + @survey.clearances + [@deed.gap, @survey.gap] {
+        it.hundredths >= @required
+      }
   }
 
 pub fn Review.of(footprint: [Point], required: Required, comparison: Comparison) -> Review? {

@@ -12,8 +12,9 @@ pub type Required = Int where 1 <= it <= 100_000
 // `reach` runs from the building to the nearest point of one line.
 pub data Clearance { reach: Segment, hundredths: Int }
 
-// Where the building stands within one outline. There's a clearance for each of its lines.
-pub data Siting { is_inside: Bool, clearances: List<Clearance> }
+// Where the building stands within one outline. There's a clearance for each of its lines, and one
+// for its gap, which on a large lot can close to the standard and still be wide enough to stand in.
+pub data Siting { is_inside: Bool, clearances: List<Clearance>, gap: Clearance }
 
 pub fn Siting.new(footprint: [Point], outline: Outline) -> Siting {
   require footprint.size > 0
@@ -29,10 +30,13 @@ pub fn Siting.new(footprint: [Point], outline: Outline) -> Siting {
     })
   }
 
+  claim is_true(result.gap, Ring(footprint), outline.gap())
+
   (building, land) = (Ring(footprint), land_of(outline))
   Siting {
     is_inside: footprint.all(corner => land.contains(corner)),
     clearances: outline.lines().map(line => clearance_from(building, line)),
+    gap: clearance_from(building, outline.gap()),
   }
 }
 
@@ -85,9 +89,13 @@ fn hundredths_in(feet: F64) -> Int {
 }
 
 pub fn Siting.meets(self, required: Required) -> Bool {
-  claim result == (@is_inside and every it in @clearances { it.hundredths >= required })
+  claim result == (@is_inside and every it in @clearances + [@gap] { it.hundredths >= required })
 
-  @is_inside and not @clearances.any(it => it.hundredths < required)
+  @is_inside and not @clearances.any(it => it.hundredths < required) and @gap.hundredths >= required
+}
+
+pub fn Siting.is_gap_nearest(self) -> Bool {
+  @clearances.all(it => @gap.hundredths < it.hundredths)
 }
 
 pub fn Siting.nearest_line(self) -> Int {

@@ -103,9 +103,19 @@ fn Plot.corners(self) -> List<Point> {
 test "each distance is what a search along the whole line finds, rounded down" (seed: u32) {
   var rng = random.new(seed)
   (plot, outline) = any_site(edit rng)
-  for i, clearance in Siting(plot.corners(), outline).clearances {
-    feet = searched_distance(plot, outline.points[i], outline.points[i + 1])
+  siting = Siting(plot.corners(), outline)
+  for i, clearance in siting.clearances + [siting.gap] {
+    feet = searched_distance(plot, outline.points[i], outline.points[(i + 1) % outline.points.size])
     expect F64(clearance.hundredths) - 0.001 <= feet * 100.0 < F64(clearance.hundredths) + 1.0
+  }
+}
+
+test "no part of a building that meets the distance is off the lot" (seed: u32) {
+  var rng = random.new(seed)
+  (plot, outline) = any_site(edit rng)
+  if not Siting(plot.corners(), outline).meets(1) { return }
+  for i in 0..121 {
+    expect is_walked_round(plot.place(F64(i % 11) / 5.0 - 1.0, F64(i / 11) / 5.0 - 1.0), outline)
   }
 }
 

@@ -15,7 +15,8 @@ pub view Footprint(frame: Frame, corners: [Point], review: Review?) {
   </g>
 }
 
-// The nearest line of each closed outline is measured to, and so is any other that's too close.
+// The nearest line of each closed outline is measured to, and so is any other that's too close, or
+// a gap that is.
 pub view Dimensions(frame: Frame, review: Review) {
   for source in Source.all {
     if review.standing(source) == :not_closed { continue }
@@ -26,6 +27,9 @@ pub view Dimensions(frame: Frame, review: Review) {
       if clearance.hundredths > 0 and (is_short or i == nearest) {
         <Dimension frame={frame} source={source} clearance={clearance} is_short={is_short}/>
       }
+    }
+    if siting.is_gap_nearest() and 0 < siting.gap.hundredths < review.required {
+      <Dimension frame={frame} source={source} clearance={siting.gap} is_short={true}/>
     }
   }
 }

@@ -76,5 +76,9 @@ fn nearest(review: Review, source: Source) -> Text {
   siting = review.siting(source)
   least = siting.clearances[siting.nearest_line()].hundredths
   if not siting.is_inside or least == 0 { return "not within the {source.name}'s lines" }
+  if siting.is_gap_nearest() {
+    return "{wording.hundredths(siting.gap.hundredths)} from the gap in the {source.name}'s lines"
+  }
+
   "{wording.hundredths(least)} from the {source.name}'s nearest"
 }
