@@ -33,6 +33,17 @@ pub type Comparison {
 pub fn Comparison.new(deed: Description, survey: Description, held: CornerPair?) -> Comparison {
   claim identical(result.deed, deed) and identical(result.survey, survey)
 
+  // The corner that's held reaches the overlay, and the strips are measured on that overlay.
+  claim if result.overlay is some(laid)
+      and Overlay(deed.outline, survey.outline, held: held) returns made {
+    identical(laid, made)
+  }
+
+  claim if (result.overlay, result.differences) is (some(laid), some(found))
+      and differences(laid.deed, survey.outline) returns measured {
+    identical(found, measured)
+  }
+
   if not deed.is_comparable() or not survey.is_comparable() {
     return Comparison { deed, survey, overlay: none, differences: none }
   }

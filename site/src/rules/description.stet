@@ -36,15 +36,40 @@ pub type Description {
     @unread is none and @outline.gap().length() <= @outline.perimeter() / F64(@standard)
   }
   claim @condition != :closed or @calls.size >= 3
+  // One that was all read, and falls short of the standard, is called open. Any other isn't.
+  claim (@condition == :open)
+    == (@unread is none
+      and @calls.size > 0
+      and not (@calls.size >= 3
+        and @outline.gap().length() <= @outline.perimeter() / F64(@standard)))
   // One with a refused passage says so, and isn't corrected.
   claim if @unread is not none { @condition == :unreadable and @corrections.is_empty() }
 
 pub fn Description.new(entry: Entry) -> Description {
   claim result.standard == entry.standard
-  claim result.unread == read_transcript(entry.text).unread
+  claim if read_transcript(entry.text) returns transcript {
+    result.unread == transcript.unread and result.written == transcript.calls
+  }
+
+  claim if result.unread is none and closure_of(result.outline, entry.standard) returns closure {
+    (result.condition == :closed) == (closure == :closed)
+  }
 
   // Nothing is corrected unless the clerk has accepted it.
   claim result.corrections.is_empty() or entry.accepted?.corrections == result.corrections
+
+  // An acceptance is applied while the calls are those that it was given for, and only then.
+  claim if entry.accepted is some(accepted)
+      and result.accepting(accepted.corrections) returns current {
+    if current.calls != accepted.calls {
+      result.corrections.is_empty()
+    } else if result.unread is none
+        and accepted.corrections.all(it => 0 <= it.call < result.written.size) {
+      result.corrections == accepted.corrections
+    }
+  }
+
+  claim is_corrected(result.calls, result.written, result.corrections)
 
   transcript = read_transcript(entry.text)
   (written, unread) = (transcript.calls, transcript.unread)
@@ -67,11 +92,22 @@ pub fn Description.accepting(self, corrections: [Correction]) -> Acceptance {
 pub fn corrected(calls: [Call], corrections: [Correction]) -> List<Call> {
   claim result.size == calls.size
   claim every i, call in calls { result[i] == call or corrections.any(it => it.call == i) }
+  claim is_corrected(result, calls, corrections)
 
   List.filled_by(calls.size, i => {
     correction = corrections.first_where(it => it.call == i)
     correction?.slip.applied_to(calls[i]) else calls[i]
   })
+}
+
+// A call that has a correction is what that slip makes of it, unless the slip can't be made there.
+spec fn is_corrected(calls: [Call], written: [Call], corrections: [Correction]) -> Bool {
+  calls.size == written.size and every i, call in written {
+    if corrections.first_where(it => it.call == i) is some(correction)
+        and correction.slip.applied_to(call) returns meant {
+      calls[i] == (meant else call)
+    }
+  }
 }
 
 fn corrections_for(calls: [Call], accepted: Acceptance?) -> List<Correction> {

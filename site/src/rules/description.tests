@@ -20,6 +20,11 @@ test "an acceptance outlasts a change of wording, but not a change to any call" 
   expect Description(accepted_entry("N 105\nE 100\nS 105\nW 100")).corrections.is_empty()
 }
 
+test "a description that crosses itself isn't closed, though it has no gap" {
+  text = "N 100\nE 50\nS 50\nW 100\nS 50\nE 50"
+  expect Description(Entry { text, standard: 1000 }).condition == :tangled
+}
+
 test "a description with a line that can't be read isn't closed, even if the rest is" {
   deed = Description(Entry { text: "N 150\nE 100\nS 150\nW 100\nand so on", standard: 1000 })
   expect deed.condition == :unreadable and not deed.is_comparable()
