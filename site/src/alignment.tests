@@ -49,6 +49,7 @@ test "holding a corner moves the deed, until a call is changed" {
   expect tab.count(css(".doubt")) == 1
   tab.click("Hold corner C on 3")
   expect tab.count(css(".doubt")) == 0
+  expect tab.texts(css(".corners li:has([aria-pressed=true]) .pair")) == ["C and 3"]
   expect drawn(tab, ".outline.deed polyline")[0] == (4, 0)
 
   tab.click("Hold corner C on 3")
@@ -57,12 +58,19 @@ test "holding a corner moves the deed, until a call is changed" {
   tab.click("Hold corner C on 3")
   tab.type("Deed calls", "N 150\nE 97\nS 150\nW 97")
   expect tab.count(css(".doubt")) == 1
+
+  tab.click("Hold corner C on 3")
+  tab.type("Survey calls", "N 150\nE 101\nS 150\nW 101")
+  expect tab.count(css(".doubt")) == 1
 }
 
 test "an extra pin has no partner, and the line that it splits isn't called short" {
   tab = open_with(plain_lot, "N 60\nN 90\nE 100\nS 150\nW 100")
   expect tab.texts(css(".unpaired")) == ["With no partner: 2."]
   expect tab.texts(css(".lines td:last-child")) == ["—", "—", "0.00 ft", "0.00 ft", "0.00 ft"]
+
+  tab.type("Deed calls", "N 150\nE 50\nE 50\nS 150\nW 100")
+  expect tab.texts(css(".unpaired")) == ["With no partner: C, 2."]
 }
 
 test "a turn that no compass explains is pointed out" {

@@ -1,4 +1,5 @@
 import test_tabs { css, open_tab }
+import ./page_helpers { crossed_lot }
 
 with test_tabs
 
@@ -26,6 +27,26 @@ test "a looser standard lets a deed close, and its gap is still given" {
   tab.type("Deed must close to", "1 in 500")
   expect tab.texts(css(".deed .closure"))
     == ["Closes with a gap of 0.80 ft (1 in 624). Its 4 calls enclose 15,000 sq ft."]
+}
+
+test "a new lot holds its deed to 1 in 1,000 and its survey to 1 in 10,000, each by its own choice" {
+  tab = open_tab("/")
+  tab.click("New lot")
+  expect tab.value("Deed must close to") == "1000" and tab.value("Survey must close to") == "10000"
+
+  tab.type("Survey calls", "N 150\nE 100\nS 150\nW 99.2")
+  expect tab.count(css(".survey .closure.is-open")) == 1
+  tab.type("Survey must close to", "1 in 500")
+  expect tab.count(css(".survey .closure.is-closed")) == 1
+  expect tab.value("Deed must close to") == "1000"
+}
+
+test "an outline that crosses itself says so, and its gap is still given" {
+  tab = open_tab("/")
+  tab.type("Deed calls", crossed_lot)
+  expect tab.texts(css(".deed .closure")) == [
+    "Crosses or doubles back on itself, so it encloses no lot. The gap is 0.01 ft (1 in 49,999).",
+  ]
 }
 
 test "what was entered is still there after a reload" {

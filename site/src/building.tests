@@ -1,5 +1,5 @@
 import test_tabs { css, open_tab }
-import ./page_helpers { open_with_house, plain_lot, set }
+import ./page_helpers { crossed_lot, open_with_house, plain_lot, set }
 
 with test_tabs
 
@@ -71,6 +71,43 @@ test "a building off the lot isn't cleared, however far it is from the lines" {
   set(tab, "In from it, ft", "-200")
   expect tab.texts(css(".verdict h2")) == ["Too close under both descriptions"]
   expect tab.has_text(css(".verdict p"), "not within the deed's lines, and not within the survey's")
+}
+
+test "a building across a notch isn't said to be within the lines, though its corners are" {
+  notched = "N 150\nE 45\nS 120\nE 10\nN 120\nE 45\nS 150\nW 100"
+  tab = open_with_house(plain_lot, plain_lot)
+  tab.type("Deed calls", notched)
+  expect tab.texts(css(".verdict h2")) == ["Flagged for a surveyor"]
+  expect tab.has_text(css(".verdict p"), "It's not within the deed's lines, and 35.00 ft from")
+}
+
+test "a description that encloses no lot is named, and leaves no strips, whichever it is" {
+  (field, name) = each(("Deed calls", "deed"), ("Survey calls", "survey"))
+  (calls, fault) =
+    each((crossed_lot, "crosses itself"), ("N 150\nE 100\nS 143\nW 100", "does not close"))
+  tab = open_with_house(narrow_lot, plain_lot)
+  expect tab.count(css("path.strip")) == 1
+
+  tab.type(field, calls)
+  expect tab.count(css("path.strip, .strip-list td")) == 0
+  expect tab.texts(css(".verdict h2, .verdict p, .building .alert")) == [
+    "Flagged for a surveyor",
+    "The {name} {fault}, so the building can't be checked against it.",
+    "The {name} encloses no lot, so don't rely on its distances.",
+  ]
+}
+
+test "each verdict has its own sign and color, in the banner and on the plan" {
+  tab = open_with_house(narrow_lot, plain_lot)
+  tab.click("Hold corner A on 1")
+  var signs = Set<Text>()
+  for (inward, verdict) in [("56", "clear"), ("58", "needs_surveyor"), ("61", "too_close")] {
+    set(tab, "In from it, ft", inward)
+    expect tab.count(css(".verdict.is-{verdict}, .footprint.is-{verdict}")) == 2
+    signs.add(tab.attribute(css(".verdict svg path"), "d") else "")
+  }
+
+  expect signs.size == 3
 }
 
 test "a verdict that rests on which corner is held says so" {

@@ -40,6 +40,33 @@ test "a survey is tested too, and no explanation is favored without a deed" {
     == ["Direction reversed, line 2–3", "Direction reversed, line 4–1"]
 }
 
+test "a survey's explanation is ranked by the deed, and is accepted and withdrawn by itself" {
+  tab = open_with("N 105\nE 100\nS 105\nW 100", "N 150\nE 100\nS 105\nW 100")
+  expect tab.texts(css(".survey .evidence")) == [
+    "The gap would be under 0.01 ft, with 4 of 4 corners within a foot of the deed's.",
+    "The gap would be under 0.01 ft, with 2 of 4 corners within a foot of the deed's.",
+  ]
+
+  tab.click("Accept survey explanation 1")
+  expect tab.texts(css(".survey .accepted .change")) == ["due north 150 ft → due north 105 ft"]
+  expect tab.count(css(".closure.is-closed")) == 2
+
+  tab.click("Withdraw the survey's explanation")
+  expect tab.texts(css(".gap.failing text")) == ["Survey gap 45.00 ft"]
+}
+
+test "each kind of slip is called by its own name" {
+  (first_call, name) = each(
+    ("S 12°30' W 183.40", "Direction reversed"),
+    ("S 12°30' E 183.40", "North and south mixed up"),
+    ("N 12°30' W 183.40", "East and west mixed up"),
+    ("N 21°30' E 183.40", "Digits swapped in the angle"),
+  )
+
+  rest = "S 71°15' E 124.70\nS 24°45' E 96.20\nS 31°10' W 112.50\nN 72°17' W 146.79"
+  expect open_with("{first_call}\n{rest}", "").texts(css(".slip")) == ["{name}, line A–B"]
+}
+
 test "changing a call sets its accepted explanation aside" {
   tab = open_with("N 150\nE 100\nS 105\nW 100", plain_lot)
   tab.click("Accept deed explanation 1")

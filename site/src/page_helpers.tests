@@ -4,6 +4,9 @@ import ./rules/point { Point }
 // Its lines run clockwise from the southwest corner, and it's 100 feet wide and 150 deep.
 pub const plain_lot = "N 150\nE 100\nS 150\nW 100"
 
+// It comes back to within 0.01 feet of its beginning, but crosses its own first line on the way.
+pub const crossed_lot = "N 150\nE 50\nS 50\nW 100\nS 100\nE 49.99"
+
 pub fn open_with(deed: Str, survey: Str) -> BrowserTab {
   tab = open_tab("/")
   tab.type("Deed calls", deed)
@@ -14,20 +17,30 @@ pub fn open_with(deed: Str, survey: Str) -> BrowserTab {
 // Reads a drawn shape back in feet east and north of the survey's first corner, as someone with a
 // ruler would. The survey's first line has to be `first_line` feet long.
 pub fn drawn(tab: BrowserTab, selector: Str, first_line: F64 = 150.0) -> List<(Int, Int)> {
-  survey = points_of(tab, ".outline.survey polyline")
-  scale = survey[0].distance_to(survey[1]) / first_line
-  points_of(tab, selector).map(point => {
-    offset = (point - survey[0]) / scale
-    (offset.x.round().to_int_clamped(), (-offset.y).round().to_int_clamped())
-  })
+  points_of(tab, selector).map(point => on_ground(tab, point, first_line))
 }
 
-fn points_of(tab: BrowserTab, selector: Str) -> List<Point> {
+// The same, for a mark that's pinned to one place.
+pub fn pinned(tab: BrowserTab, selector: Str) -> (Int, Int) {
+  text = tab.attribute(css(selector), "transform") else panic("it isn't pinned")
+  on_ground(tab, point_of(text.replace("translate(", "").replace(")", "")), 150.0)
+}
+
+fn on_ground(tab: BrowserTab, point: Point, first_line: F64) -> (Int, Int) {
+  survey = points_of(tab, ".outline.survey polyline")
+  offset = (point - survey[0]) / (survey[0].distance_to(survey[1]) / first_line)
+  (offset.x.round().to_int_clamped(), (-offset.y).round().to_int_clamped())
+}
+
+// These are in the plan's own units.
+pub fn points_of(tab: BrowserTab, selector: Str) -> List<Point> {
   text = tab.attribute(css(selector), "points") else panic("it has no points")
-  text.split_text(" ").map(pair => {
-    numbers = pair.split_text(",").filter_map(number => number.to_float())
-    Point { x: numbers[0], y: numbers[1] }
-  })
+  text.split_text(" ").map(pair => point_of(pair))
+}
+
+fn point_of(pair: Str) -> Point {
+  numbers = pair.split_text(",").filter_map(number => number.to_float())
+  Point { x: numbers[0], y: numbers[1] }
 }
 
 // Enters a figure in a field that waits for Enter.

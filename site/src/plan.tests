@@ -1,5 +1,7 @@
 import test_tabs { css, open_tab, wait }
-import ./page_helpers { drawn, open_with, open_with_house, plain_lot, set }
+import ./page_helpers {
+  crossed_lot, drawn, open_with, open_with_house, pinned, plain_lot, points_of, set,
+}
 
 with test_tabs
 
@@ -9,6 +11,32 @@ test "an open outline is drawn open, with its gap marked" {
   expect drawn(tab, ".outline.deed polyline") == [(0, 0), (0, 150), (100, 150), (100, 45), (0, 45)]
   expect drawn(tab, ".gap.deed polyline") == [(0, 45), (0, 0)]
   expect tab.texts(css(".gap.failing text")) == ["Deed gap 45.00 ft"]
+}
+
+test "a survey's gap is marked too, with a ring on its loose end" {
+  tab = open_with(plain_lot, "N 150\nE 100\nS 105\nW 100")
+  expect drawn(tab, ".gap.survey polyline") == [(0, 45), (0, 0)]
+  expect pinned(tab, ".gap.survey > g:first-of-type") == (0, 45)
+  expect tab.texts(css(".gap.failing text")) == ["Survey gap 45.00 ft"]
+}
+
+test "a deed's gap is turned and slid with it" {
+  tab = open_with("S 10 E 150\nS 80 W 100\nN 10 W 105\nN 80 E 100", plain_lot)
+  expect drawn(tab, ".gap.deed polyline") == [(100, 105), (100, 150)]
+}
+
+test "a loose end is on the plan, however far it has strayed" {
+  stray = "N 150\nE 100\nS 150\nE 900"
+  (deed, survey) = each((stray, plain_lot), (plain_lot, stray))
+  tab = open_with(deed, survey)
+  for point in points_of(tab, ".gap.failing polyline") {
+    expect 0.0 < point.x < 800.0 and 0.0 < point.y < 720.0
+  }
+}
+
+test "an outline that crosses itself is marked as failing, however small its gap" {
+  tab = open_with(crossed_lot, plain_lot)
+  expect tab.texts(css(".gap.failing text")) == ["Deed gap 0.01 ft"]
 }
 
 test "a gap that's within the standard is still marked" {

@@ -1,5 +1,5 @@
 import test_tabs { css, open_tab, wait }
-import ./page_helpers { drawn }
+import ./page_helpers { drawn, open_with, plain_lot }
 
 with test_tabs
 
@@ -32,6 +32,8 @@ test "the printout has the findings, the calls and what was accepted, but no con
     expect tab.is_visible(css(part))
   }
 
+  expect tab.is_visible(css(".north-finding")) and tab.texts(css(".closure")).size == 2
+
   expect tab.has_text(css(".caveat"), "rest on a correction to the deed")
   expect tab.texts(css(".printed-name")) == ["14 Orchard Lane"]
   expect tab.has_text(css(".deed .as-entered"), "thence S 84°15' E 192.3 feet to an iron pipe;")
@@ -51,7 +53,8 @@ test "the whole plan is printed, aligned, however it was being looked at" {
 
   tab.set_printing(true)
   expect drawn(tab, ".outline.deed polyline") == aligned and tab.count(css(".strip")) == 2
-  expect tab.bounding_box(css("#drawing")).width <= tab.bounding_box(css(".plan")).width
+  (drawing, plan) = (tab.bounding_box(css("#drawing")), tab.bounding_box(css(".plan")))
+  expect drawing.width <= plan.width and tab.attribute(css("#drawing"), "style") == "--zoom: 1;"
 }
 
 test "a gap is printed, and an explanation that wasn't accepted says so" {
@@ -60,4 +63,12 @@ test "a gap is printed, and an explanation that wasn't accepted says so" {
   expect tab.texts(css(".gap.failing text")) == ["Deed gap 62.97 ft"]
   expect tab.texts(css(".explanation .badge")) == ["Not accepted"]
     and tab.count(css(".caveat")) == 0
+}
+
+test "the printout says which description was corrected" {
+  tab = open_with(plain_lot, "N 150\nE 100\nS 105\nW 100")
+  tab.click("Accept survey explanation 1")
+  tab.set_printing(true)
+  expect tab.texts(css(".caveat"))
+    == ["These findings rest on a correction to the survey, which is set out below."]
 }

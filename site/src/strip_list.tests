@@ -1,5 +1,5 @@
 import test_tabs { css, open_tab, wait }
-import ./page_helpers { open_with, plain_lot }
+import ./page_helpers { open_with, pinned, plain_lot }
 
 with test_tabs
 
@@ -36,6 +36,7 @@ test "a strip is drawn where it lies, and changes sides with the corner that's h
   expect tab.texts(css(".strip-list td")) == ["S1", "Survey", "3–4", "4.00 ft", "600 sq ft"]
   expect tab.attribute(css("path.strip.survey"), "d")
     == "M574.19,644.00 589.33,644.00 589.33,76.00 574.19,76.00Z"
+  expect pinned(tab, "#drawing > g:has(.tag)") == (98, 75)
 
   tab.click("Hold corner D on 4")
   expect tab.texts(css(".strip-list td"))[2] == "1–2"
@@ -45,4 +46,11 @@ test "a hairline is owned up to" {
   tab = open_with("N 150\nE 99.96\nS 150\nW 99.96", plain_lot)
   expect tab.texts(css(".strip-list p"))[1]
     == "Hairlines under 0.10 ft wide aren't listed. They come to 6 sq ft."
+}
+
+test "a strip that the survey's own gap could account for says so" {
+  tab = open_with(plain_lot, "N 150\nE 100\nS 150\nW 99.7")
+  tab.type("Survey must close to", "1 in 1,000")
+  tab.type("Deed calls", "N 150\nE 100.2\nS 150\nW 100.2")
+  expect tab.texts(css(".within-gaps"))[0].starts_with("S1 is no wider than the outlines' own gaps")
 }
