@@ -1,3 +1,4 @@
+import random
 import ./helpers { outline_of, rectangle }
 import ./point { Point }
 
@@ -26,4 +27,43 @@ test "the land of an L-shaped lot leaves out its notch" {
   expect not land.contains(Point { x: 70.0, y: 60.0 })
   expect not land.contains(Point { x: 20.0, y: -1.0 })
   expect land_of(rectangle(100, 150)).distance_to(Point { x: 103.0, y: 154.0 }).is_near(5.0, 1e-9)
+}
+
+// Walks a foot at a time, with none of the real code's geometry.
+fn steps_on_itself(legs: [(Int, Int)]) -> Bool {
+  var trodden = Set<(Int, Int)>(), x = 0, y = 0
+  for (degrees, feet) in legs {
+    (east, north) = [(0, 1), (1, 0), (0, -1), (-1, 0)][degrees / 90]
+    for _ in 0..feet {
+      (x, y) = (x + east, y + north)
+      if not trodden.add((x, y)) { return true }
+    }
+  }
+
+  false
+}
+
+test "an outline is tangled just if a walk round it passes some spot twice" (seed: u32) {
+  var rng = random.new(seed), legs = List<(Int, Int)>(), x = 0, y = 0
+  for i in 0..rng.between(2, 6) {
+    feet = rng.between(1, 4) * (if rng.chance(0.5) { 1 } else { -1 })
+    if i % 2 == 0 { y += feet } else { x += feet }
+    legs.push((i % 2 * 90 + (if feet > 0 { 0 } else { 180 }), feet.abs()))
+  }
+
+  if y != 0 {
+    legs.push((if y > 0 { 180 } else { 0 }, y.abs()))
+  }
+
+  if x != 0 {
+    legs.push((if x > 0 { 270 } else { 90 }, x.abs()))
+  }
+
+  expect closure_of(outline_of(legs), 1000)
+    == if steps_on_itself(legs) { Closure.tangled } else { :closed }
+}
+
+test "a line can cross the one that's next but one" {
+  bow_tie = outline_of([(0, 1000), (135, 1414), (0, 1000), (225, 1414)])
+  expect closure_of(bow_tie, 1000) == :tangled
 }

@@ -62,3 +62,8 @@ test "only the survey can say which side of a rectangle was miscopied" {
   expect has_favorite(found) and found.map(it => it.support?.agreeing_corners else -1) == [4, 2]
   expect not has_favorite(explanations_for(described(deed), described("")))
 }
+
+test "with no survey to go by, the slip that closes best comes first" {
+  expect cures("N 0°30' E 121\nN 121\nE 80\nS 233\nW 81.06")
+    == ["1: due north 112 ft", "0: N 0°30' E 112 ft"]
+}

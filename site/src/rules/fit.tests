@@ -1,4 +1,4 @@
-import ./helpers { is_at, outline_of, rectangle }
+import ./helpers { described, is_at, outline_of, rectangle }
 
 // No turn of this lot lays it on itself.
 fn l_shape() -> Outline {
@@ -43,4 +43,23 @@ test "a lot that's simply wider could be held by either side, and is held at its
   expect found.is_in_doubt
     and found.likely.any(it => is_at(it.apply(deed, survey).points[0], 4.0, 0.0))
   expect found.best.deed_corner == 0 and found.best.turn == 0
+}
+
+test "of many lines, it's the long ones that set the turn" {
+  wavering = List.filled_by(13, i => (if i % 2 == 0 { 271 } else { 269 }, 10))
+  deed = outline_of([(0, 150), (90, 130), (180, 150)][..] + wavering)
+  expect fit(deed, rectangle(130, 150)).best.turn == 0
+}
+
+// Only the west line has the deed's direction, and only its north end is where the deed has it.
+test "a line can be held by either end, whichever way it was walked" {
+  skewed = described("N 140\nN 84°48'20\" E 110.45\nS 3°34'35\" W 160.31\nN 84°17'22\" W 100.50")
+  (deed, survey) =
+    (walked(rectangle(100, 150), each(false, true)), walked(skewed.outline, each(false, true)))
+  best = fit(deed, survey).best
+  expect best.turn == 0 and is_at(deed.points[best.deed_corner], 0.0, 150.0)
+}
+
+fn walked(outline: Outline, is_backward: Bool) -> Outline {
+  if is_backward { Outline(outline.courses.reversed().map(it => it.reversed())) } else { outline }
 }

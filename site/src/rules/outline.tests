@@ -33,3 +33,16 @@ test "aligning keeps the distance between any two drawn points, and so the gap" 
     }
   }
 }
+
+test "the perimeter counts every thousandth of a foot" (courses: List<Course>) {
+  thousandths = courses.sum(course => course.length)
+  expect Outline(courses).perimeter().is_near(F64(thousandths) / 1000.0, 1e-5)
+}
+
+// A second of arc is 4.848 feet in a million.
+test "a line's far end moves with each second of its direction" {
+  (quarters, x, y) =
+    each((0, 4.848137, 1e6), (1, 1e6, -4.848137), (2, -4.848137, -1e6), (3, -1e6, 4.848137))
+  end = Course { azimuth: quarters * 90 * degree + 1, length: 1_000_000_000 }.step()
+  expect end.distance_to(Point { x, y }) < 1e-4
+}

@@ -17,6 +17,12 @@ test "a deed that runs the other way round is paired with a survey that has an e
   expect line_pairs(overlay) == [(3, 0), (3, 1), (2, 2), (1, 3), (0, 4)]
 }
 
+test "a corner isn't paired with one that has a nearer partner, or with one that's far off" {
+  pinned = outline_of([(0, 147), (0, 3), (90, 100), (180, 150), (270, 100)])
+  expect corner_pairs(Overlay(pinned, rectangle(100, 150))) == [(0, 0), (2, 1), (3, 2), (4, 3)]
+  expect corner_pairs(Overlay(rectangle(140, 150), rectangle(100, 150))) == [(0, 0), (1, 1)]
+}
+
 test "a notch's lines have no counterpart" {
   notched = outline_of([(0, 150), (90, 60), (180, 40), (90, 40), (180, 110), (270, 100)])
   expect line_pairs(Overlay(notched, rectangle(100, 150)))

@@ -17,8 +17,19 @@ const widest_paired_angle = 30 * degree
 
 // Two corners are a pair if each is the other's nearest, so none is in two pairs.
 pub fn pair_corners(deed: Outline, survey: Outline) -> List<CornerPair> {
+  claim every one in result {
+    every other in result { (one.deed == other.deed) == (one.survey == other.survey) }
+  }
+
   var pairs = List<CornerPair>()
   for i, corner in deed.corners() {
+    invariant every pair in pairs {
+      0 <= pair.deed < i
+        and 0 <= pair.survey < survey.courses.size
+        and nearest(survey.corners(), deed.points[pair.deed]) == pair.survey
+        and nearest(deed.corners(), survey.points[pair.survey]) == pair.deed
+    }
+
     j = nearest(survey.corners(), corner) else continue
     is_near = corner.distance_to(survey.points[j]) <= reach * survey.perimeter()
     if is_near and nearest(deed.corners(), survey.points[j]) == i {

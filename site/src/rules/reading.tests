@@ -36,6 +36,7 @@ test "old units are turned into feet" {
   expect measured("N 1 E 12 poles").1 == 198.0
   expect measured("N 1 E 30.48 m").1 == 100.0
   expect measured("N 1 E .5 yards").1 == 1.5
+  expect measured("N 1 1/4 E 2 3/4 rods") == (1.25, 45.375)
 }
 
 test "a remark isn't a call" {
@@ -54,6 +55,7 @@ test "what could mean two things is refused" {
   expect read_call("N 10 E 50 ft to a pin, E 20 ft") fails Problem.two_directions
   expect read_call("N 91 E 10") fails Problem.bad_angle
   expect read_call("N 10°60' E 10") fails Problem.bad_angle
+  expect read_call("N 10°30'60\" E 10") fails Problem.bad_angle
   expect read_call("N 10 E") fails Problem.no_distance
   expect read_call("N 10 E 12 varas") fails Problem.no_distance
   expect read_call("N 10 E 123,45 m") fails Problem.no_distance

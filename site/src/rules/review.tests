@@ -29,6 +29,10 @@ test "a house isn't cleared just because the strip was drawn on its far side" {
   expect verdict_on(10.2, "N 150\nE 99.5\nS 150\nW 99.5", wide, none) == :needs_surveyor
 }
 
+test "a position that fits nearly as well is a rival too" {
+  expect verdict_on(12.0, narrow, "N 150\nE 100\nS 150.1\nW 100", none) == :needs_surveyor
+}
+
 test "a house isn't turned down just because the strip was drawn on its near side" {
   expect verdict_on(8.0, wide, narrow, none) == :needs_surveyor
   expect verdict_on(8.0, wide, narrow, southwest) == :too_close

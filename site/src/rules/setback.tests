@@ -34,6 +34,13 @@ test "a building that spans a notch is too close, though all its corners are ins
   expect siting.is_inside and not siting.meets(1)
 }
 
+test "a gap has to be kept away from, as a line does" {
+  gapped = outline_of([(0, 50), (90, 100), (180, 150), (270, 100), (0, 50)])
+  siting = Siting(block(5.0, -35.0, 40.0, -15.0), gapped)
+  expect distances(siting).min() == 1581 and siting.gap.hundredths == 500
+  expect siting.meets(500) and not siting.meets(501)
+}
+
 // A building, as the model has it. `cosine` and `sine` give the way that its width runs.
 data Plot { middle: Point, half_width: F64, half_depth: F64, cosine: F64, sine: F64 }
 

@@ -32,6 +32,9 @@ test "a strip can run all the way round" {
 test "a hairline isn't listed, but its area is kept" {
   found = differences(rectangle(100, 150), moved(rectangle(100, 150), 0.05, 0.0))
   expect found.strips.is_empty() and found.hairline_area.is_near(15.0, 1e-6)
+
+  wider = differences(rectangle(100, 150), moved(rectangle(100, 150), 0.11, 0.0))
+  expect wider.strips.size == 2 and wider.hairline_area == 0.0
 }
 
 // Any list of turns and lengths, closed by whatever gap is left.
