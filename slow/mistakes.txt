@@ -1,0 +1,284 @@
+# Mistakes for plant_mistakes.py. Each has a file in site/src and the tests that have to catch it,
+# then a piece of that file, and then what to put in its place.
+
+# An outline that fails to close shows its gap.
+
+views/marks: plan
+- <polyline points={frame.points(outline.points)}/>
++ <polygon points={frame.points(outline.points)}/>
+
+views/marks: plan
+- <polyline points={frame.points([gap.from, gap.to])}/>
++ <polyline points={frame.points([gap.from, gap.from])}/>
+
+views/marks: plan
+- <Pin frame={frame} at={gap.from}>
++ <Pin frame={frame} at={gap.to}>
+
+views/marks: plan
+- "{source.title} gap
++ "{Source.deed.title} gap
+
+views/plan: plan
+- <Gap source={:survey} outline={desk.survey.outline}/>
++ if @is_blank { <Gap source={:survey} outline={desk.survey.outline}/> }
+
+views/plan: plan alignment
+- <Gap source={:deed} outline={@drawn_deed}/>
++ <Gap source={:deed} outline={desk.deed.outline}/>
+
+views/plan: plan
+- desk.description(source).condition != :closed
++ desk.description(source).condition == :open
+
+views/plan: plan
+- Frame.around(@drawn_deed.points + desk.survey.outline.points
++ Frame.around(@drawn_deed.points[..1] + desk.survey.outline.points
+
+views/description_card: app
+- so it encloses no lot. The gap is {gap}."
++ so it encloses no lot."
+
+views/description_card: app
+- desk.set_standard(source, value)
++ desk.set_standard(:deed, value)
+
+rules/lot: app examples
+- Entry { standard: 10_000 }
++ Entry { standard: 1000 }
+
+rules/lot: app examples
+- Entry { standard: 1000 }
++ Entry { standard: 100 }
+
+rules/closure: rules/closure
+- for j in i + 2..end {
++ for j in i + 3..end {
+
+rules/closure: rules/closure
+- if line.bridge_to(lines[j]).length() < touching
++ if line.crossing(lines[j]) is some(point) and point.x < touching
+
+rules/outline: rules/outline
+- @courses.sum(course => course.feet())
++ @courses.sum(course => course.feet().round())
+
+rules/course: rules/outline
+- (F64(@azimuth) / F64(degree)).to_radians()
++ (F64(@azimuth / 60) / 60.0).to_radians()
+
+rules/call: rules/reading
+- amount.unit != :degrees and
++ amount.unit == :minutes and
+
+rules/call: rules/reading
+- ("¾", 0.75)
++ ("¾", 0.25)
+
+# Only an explanation that the clerk accepted is applied.
+
+views/explanations: explanations
+- desk.accept(source, explanation.corrections)
++ desk.accept(:deed, explanation.corrections)
+
+views/explanations: explanations
+- desk.withdraw(source)
++ desk.withdraw(:deed)
+
+views/explanations: explanations
+- wording.gap(description.written_outline())
++ wording.gap(description.outline)
+
+rules/slip: rules/slip explanations
+- "North and south mixed up"
++ "East and west mixed up"
+
+rules/explanation: rules/explanation
+- found.sort_by(it => it.support?.misfit else 0.0)
++ found.sort_by(it => -(it.support?.misfit else 0.0))
+
+rules/explanation: rules/explanation
+- candidates.sorted_by(it => it.gap)
++ candidates.sorted_by(it => -it.gap)
+
+desk: explanations
+- explanations_for(@survey, @deed)
++ explanations_for(@survey, @survey)
+
+views/sign_off: printing
+- desk.description(source).corrections.is_empty()
++ desk.deed.corrections.is_empty()
+
+# Aligning changes no length or angle, and the strips are what's left.
+
+views/frame: plan
+- height / 2.0 - offset.y }
++ height / 2.0 - offset.y * 0.98 }
+
+views/marks: plan
+- length = F64(frame.bar_feet()) * frame.scale
++ length = F64(frame.bar_feet()) * frame.scale * 2.0
+
+views/plan: alignment
+- degrees={F64(@drawn_turn) / F64(degree)}
++ degrees={F64(-@drawn_turn) / F64(degree)}
+
+views/line_table: alignment
+- survey.feet() - deed.feet()
++ deed.feet() - survey.feet()
+
+views/alignment: alignment
+- aria-pressed={is_held}
++ aria-pressed={not is_held}
+
+views/alignment: alignment
+- names.push(wording.corner(:deed, i))
++ names.push(wording.corner(:survey, i))
+
+desk: alignment
+- it.held = none
++ if source == :deed { it.held = none }
+
+rules/overlay: rules/overlay
+- holding(way, held).apply(deed, survey)
++ way.apply(deed, survey)
+
+rules/overlay: rules/overlay
+- survey).has(pair)
++ survey).has(CornerPair { ..pair, deed: -1 })
+
+rules/fit: rules/fit rules/review
+- it.misfit <= least + close_call
++ it.misfit <= least + close_call / 100.0
+
+rules/fit: rules/fit
+- sorted_by(i => -deed.courses[i].length)
++ sorted_by(i => deed.courses[i].length)
+
+rules/fit: rules/fit
+- (along, deed_end, survey_end),
++ (along, deed_line, survey_line),
+
+rules/pairing: rules/overlay
+- and nearest(deed.corners(), survey.points[j]) == i
++ and nearest(deed.corners(), survey.points[j]) is not none
+
+rules/pairing: rules/overlay
+- <= reach * survey.perimeter()
++ <= survey.perimeter()
+
+rules/comparison: rules/comparison
+- { differences(overlay.deed, overlay.survey) }
++ { differences(deed.outline, overlay.survey) }
+
+rules/strips: rules/strips
+- strips: strips.filter(strip => strip.width >= hairline)
++ strips: strips.filter(strip => strip.width >= 5.0 * hairline)
+
+views/strip_marks: strip_list
+- <Pin frame={frame} at={strip.heart}>
++ <Pin frame={frame} at={frame.center}>
+
+views/strip_list: strip_list examples
+- + desk.survey.outline.gap().length()
++ + 0.0
+
+# A building that meets the distance under only one description is flagged.
+
+rules/setback: rules/setback
+- footprint.all(corner => land.contains(corner))
++ footprint.any(corner => land.contains(corner))
+
+rules/setback: rules/setback
+- (feet * 100.0 + 1e-4).floor()
++ (feet * 100.0 + 1e-4).round()
+
+rules/setback: rules/setback
+- (feet * 100.0 + 1e-4).floor()
++ (feet * 100.0).floor()
+
+rules/setback: rules/setback
+- and @gap.hundredths >= required
++ and @gap.hundredths >= 0
+
+rules/point: rules/setback
+- if 0.0 <= share <= 1.0 and 0.0 <= other_share <= 1.0
++ if 0.0 <= share <= 1.0 and 0.0 <= other_share
+
+rules/point: rules/ring
+- (@from.x <= x) != (@to.x <= x)
++ min(@from.x, @to.x) <= x <= max(@from.x, @to.x)
+
+rules/building: rules/building
+- turned(axes.inward, @skew) * @depth
++ axes.inward * @depth
+
+desk: building
+- @lot.required.units
++ 1000
+
+desk: building
+- @building?.footprint(@survey.outline)
++ @building?.footprint(@deed.outline)
+
+views/verdict: building
+- if not siting.is_inside or least == 0
++ if not siting.is_inside
+
+views/verdict: building
+- "The {source.name} crosses itself,
++ "The deed crosses itself,
+
+views/verdict: building
+- :needs_surveyor => <Icon name={icons.flag}/>
++ :needs_surveyor => <Icon name={icons.circle_check}/>
+
+views/clearance_table: building
+- distance < required
++ distance <= required
+
+views/clearance_table: building
+- cells_for(review, overlay, :deed, pair.deed)
++ cells_for(review, overlay, :deed, pair.survey)
+
+views/building_form: building
+- "The {source.name} encloses no lot
++ "The deed encloses no lot
+
+views/building_marks: building
+- review?.verdict.name else "waiting"
++ review?.deed_standing.name else "waiting"
+
+views/building_marks: plan
+- at={corners[0]}
++ at={corners[1]}
+
+views/building_marks: plan
+- is_short = clearance.hundredths < review.required
++ is_short = clearance.hundredths <= review.required
+
+views/plan: plan
+- if @is_aligned and desk.review
++ if desk.review
+
+# The findings are printed.
+
+views/masthead: printing
+- Window.print()
++ Window.focus("lot-name")
+
+views/sign_off: printing
+- @printed_at = Clock.now()
++ _ = Clock.now()
+
+views/plan: printing
+- @zoom = Zoom.new()
++ _ = Zoom.new()
+
+views/alignment: printing
+- <section class="alignment"
++ <section class="alignment screen-only"
+
+views/description_card: printing
+- <p class="closure is-
++ <p class="screen-only closure is-
