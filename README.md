@@ -86,14 +86,16 @@ says how to retype it. Limits lists those wordings, and the known exceptions.
   - A lone north, south, east or west, or its initial, after another compass word or an angle, as in
     "North ten degrees East", "N.E." or "along the north line east". Write the angle in figures, or
     "due east" if that's what is meant.
+  - A "due" heading that runs on into another, as in "due north-east" or "due north by east".
+  - Inches after the distance that could be a marker's size, as in "120 feet, 2 inch pipe". Put "to a"
+    before the marker, or write "inches" if they're part of the line.
   - An opening remark with a bearing in it, a direction followed by its distance, or any length after
     "run", "runs" or "running". Put "thence" before the call. A remark that only places the corner,
     such as "Beginning at a point 20 feet north of the barn", is skipped.
   - A call that mentions the point or place of beginning, or "P.O.B.", when another call follows it.
     Take out the calls that aren't this lot's boundary, such as those that only lead to it.
 - The reader goes by the words round a number or a heading, and not by their sense, so check the plan
-  against the text. It takes "due north-east along the road" for due north, and adds the inches of
-  "120 feet, 2 inch pipe" to the line.
+  against the text.
 - The building is one rectangle, and one required distance applies to every boundary.
 - An error that leaves an outline closed isn't looked for, and shows up as a strip.
 - Long descriptions are slow while they're open. With 40 calls an edit took half a second, and with

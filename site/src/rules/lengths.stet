@@ -17,6 +17,11 @@ const onward_words = "continue continues continuing run runs running extending t
 
 const placing_words = "to into from of off along beyond past short back inside outside more"
 
+// These can follow a distance, and none of them begins the name of a marker.
+const linking_words =
+  "to along by on with at across through over up down following crossing beside "
+    + "parallel more and or being containing"
+
 pub fn starts_length(tokens: [Token], at: Int) -> Bool {
   if word_at(tokens, at) == "a" {
     return has_unit_at(tokens, at + 1) and (is_run(tokens, at) or word_at(tokens, at - 1) == "half")
@@ -74,6 +79,13 @@ pub fn is_name(tokens: [Token], at: Int) -> Bool {
   }
 
   word_at(tokens, at + 1) == "in" or not has_unit_at(tokens, at + 1)
+}
+
+// The inches of "120 feet, 2 inch pipe" are most likely the pipe's. Nobody writes "2 inches pipe".
+pub fn is_marker_size(tokens: [Token], at: Int) -> Bool {
+  is_one_of(tokens, at + 1, "inch in \"")
+    and word_at(tokens, at + 2) is not none
+    and not is_one_of(tokens, at + 2, linking_words)
 }
 
 // Old deeds leave out "square", as in "containing 35 rods" or "2 acres and 20 perches".

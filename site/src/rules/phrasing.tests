@@ -133,6 +133,29 @@ test "a lone heading is read only if it's the whole direction" (
   expect read_call(other_lead + rest)?.course.azimuth == degrees * degree
 }
 
+test "a heading that's marked due is read only if the direction ends there" (way: u16) {
+  rest = "{pick(["along the road", "beside the wall, a distance of"], way)} 120 feet"
+  more = each("-east", ".E.", " west", " by east", " northeast", " ten degrees East")
+  expect read_call("due north{more} {rest}") fails Problem.part_direction
+
+  aside =
+    each("", ", west of the barn,", " by West Street", " along the east line", " by east line")
+  expect read_call("due north{aside} {rest}")?.text() == "due north 120 ft"
+}
+
+test "a marker's size isn't added to the line" {
+  inches = each("2 inch", "1/2 inch", "2 in.", "2\"")
+  marker = each("pipe", "iron pin found", "rebar", "oak")
+  expect read_call("N 10 E 120 feet, {inches} {marker}") fails Problem.two_distances
+  expect read_call("N 10 E 120 feet to a {inches} {marker}")?.course.length == 120 * foot
+}
+
+test "a distance keeps its own inches" {
+  inches = each("6 inches", "6 inch", "6 in.", "6\"")
+  rest = each("", "to a pipe", "along the road", "more or less", "by the wall to an oak")
+  expect read_call("N 10 E 120 feet {inches} {rest}")?.course.length == 120_500
+}
+
 const corners = [
   "a stone",
   "a point 20 feet north of the barn",

@@ -1,6 +1,6 @@
 // Reads one call. Where the words could mean two things, it refuses them, and never guesses.
 import ./call { Amount, Bearing, Call, Heading, Unit, angle_units, length_units }
-import ./lengths { is_name, is_run, length_end, starts_length }
+import ./lengths { is_marker_size, is_name, is_number, is_run, length_end, starts_length }
 import ./opening
 import ./tokens {
   Token, ends_call, is_compass_word, is_figure, is_one_of, tokens_of, unit_at, word_at,
@@ -37,6 +37,7 @@ pub fn read_call(text: Str) -> Call? {
   direction = directions.first() else fail Problem.no_direction
   if directions.size > 1 { fail Problem.two_directions }
   if remnant_problem(tokens, direction) is some(problem) { fail problem }
+  if is_cut_short(tokens, direction) { fail Problem.part_direction }
   if direction.bearing.azimuth() is none { fail Problem.bad_angle }
   if is_under_way(tokens, direction) { fail Problem.two_distances }
   call =
@@ -120,6 +121,16 @@ fn remnant_problem(tokens: [Token], direction: Direction) -> Problem? {
   none
 }
 
+// The "due north" of "due north-east" is only the start of its direction. The "west" of "due north,
+// west of the barn" or of "due north by West Street" is no part of it.
+fn is_cut_short(tokens: [Token], direction: Direction) -> Bool {
+  if direction.bearing.toward is not none { return false }
+  var at = direction.end
+  while is_number(tokens, at) or is_one_of(tokens, at, "by deg degree degrees") { at += 1 }
+  is_compass_word(tokens, at)
+    and not is_one_of(tokens, at + 1, "of line side street st road rd avenue ave")
+}
+
 // A length before the direction may only place something, as in "from a pin 30 feet off the road".
 // But in "100 feet to a pin and on N 10° E 20 feet", it's part of the line.
 fn is_under_way(tokens: [Token], direction: Direction) -> Bool {
@@ -150,6 +161,7 @@ fn distance_in(tokens: [Token]) -> List<Amount> {
       Unit.feet
     }
 
+    if is_marker_size(tokens, at) { fail Problem.two_distances }
     if distance.last() is some(last) and (at != next_part or unit.size >= last.unit.size) {
       fail Problem.two_distances
     }
