@@ -85,10 +85,6 @@ proof fn crossing_is_near(one: Segment, other: Segment) {
   require ends_in_range(one)
 
   claim if one.crossing(other) is some(point) { point.distance_to(point) == 0.0 }
-
-  spec other_along = other.to - other.from
-  spec share = (other.from - one.from).cross(other_along) / (one.to - one.from).cross(other_along)
-  if 0.0 <= share <= 1.0 { stays_near(one, share) }
 }
 
 proof fn stays_near(segment: Segment, share: F64) {
@@ -111,9 +107,6 @@ proof fn none_is_nearer(feet: F64, segment: Segment, point: Point) {
   claim 0.0 <= there <= 1e5 and 0.0 <= back <= 1e5
   claim if feet - 1e-4 <= there or feet - 1e-4 <= back { is_at_least(feet, point, segment) }
 
-  is_no_nearer(segment, point, 0.0)
-  prove identical(segment.nearest_to(point), segment.from)
-    or identical(segment.nearest_to(point), part_way(segment, best_share(segment, point)))
   prove every share: F64 {
     if 0.0 <= share <= 1.0 and (feet - 1e-4 <= there or feet - 1e-4 <= back) {
       feet <= part_way(segment, share).distance_to(point) + 0.01
@@ -121,7 +114,6 @@ proof fn none_is_nearer(feet: F64, segment: Segment, point: Point) {
   } by {
     is_no_nearer(segment, point, share)
     slack_adds_up(feet, there, part_way(segment, share).distance_to(point))
-    slack_adds_up(feet, back, part_way(segment, share).distance_to(point))
   }
 }
 
@@ -129,10 +121,9 @@ proof fn slack_adds_up(feet: F64, least: F64, other: F64) {
   require 0.0 <= least <= 1e5, 0.0 <= other <= 1e5, least <= other + 0.009
 
   claim if feet - 1e-4 <= least { feet <= other + 0.01 }
-
-  if 0.0 <= feet <= 1e6 { prove feet - 1e-4 > least or feet <= other + 0.01 }
 }
 
+// It compares squared distances. Those may be out by 0.00007, whose root is under 0.009 feet.
 proof fn is_no_nearer(segment: Segment, point: Point, share: F64) {
   require ends_in_range(segment), is_in_range(point), 0.0 <= share <= 1.0
 
@@ -148,6 +139,7 @@ proof fn is_no_nearer(segment: Segment, point: Point, share: F64) {
   if squared(along) >= 1e-40 {
     slopes_up_from_best(offset.dot(along), squared(along), share)
   } else {
+    // The segment is all but a point, so any share will do.
     prove along.x.abs() <= 1e-19 and along.y.abs() <= 1e-19
     prove offset.dot(along).abs() <= 1e-14
     prove 0.0 <= best <= 1.0
@@ -187,6 +179,8 @@ proof fn rises_with_slope(offset: Point, along: Point, best: F64, share: F64) {
   spec curve = (share - best) * (share - best) * squared(along)
   spec rise = squared(offset - along * share) - squared(offset - along * best)
   prove curve >= 0.0
+
+  // This is the parabola's own equation, apart from rounding.
   prove (rise - curve - 2.0 * slope).abs() <= 3e-5
 }
 

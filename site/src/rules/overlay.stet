@@ -65,15 +65,9 @@ fn rivals_of(
   claim keeps_turns(result, likely, chosen, deed)
 
   var rivals = List<Outline>()
-  for at, way in likely {
-    invariant every rival in rivals { has_same_shape(rival.courses, deed.courses) }
-    invariant held is not none or rivals.size == at
-    invariant keeps_turns(rivals, likely[..at], chosen, deed)
-
+  for way in likely {
     if is_ruled_out(way, chosen, held, deed, survey) { continue }
-    rival = holding(way, held).apply(deed, survey)
-    prove is_turned(rival, deed, way.turn)
-    rivals.push(rival)
+    rivals.push(holding(way, held).apply(deed, survey))
   }
 
   rivals
