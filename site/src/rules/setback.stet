@@ -41,7 +41,7 @@ pub fn Siting.new(footprint: [Point], outline: Outline) -> Siting {
 }
 
 // No corner of the building is nearer to the line than the distance given, and neither end of the
-// line is nearer to a wall. Nor is it understated, since `reach` joins them and is no longer.
+// line is nearer to a wall. Nor is it understated, since `reach` joins them and is that long.
 spec fn is_true(clearance: Clearance, building: Ring, line: Segment) -> Bool {
   opaque
   if not ends_in_range(line) or not building.edges.all(wall => ends_in_range(wall)) { return true }
@@ -51,7 +51,7 @@ spec fn is_true(clearance: Clearance, building: Ring, line: Segment) -> Bool {
   (every wall in building.edges { are_apart(feet, wall, line) })
     and (every wall in building.edges { wall.crossing(line) is none or clearance.hundredths == 0 })
     and (any wall in building.edges { joins(clearance.reach, wall, line) })
-    and clearance.reach.length() < feet + 0.01
+    and feet - 1e-4 <= clearance.reach.length() < feet + 0.01
 }
 
 fn clearance_from(building: Ring, line: Segment) -> Clearance {
