@@ -67,14 +67,6 @@ rules/course: rules/outline
 - (F64(@azimuth) / F64(degree)).to_radians()
 + (F64(@azimuth / 60) / 60.0).to_radians()
 
-rules/call: rules/reading
-- amount.unit != :degrees and
-+ amount.unit == :minutes and
-
-rules/call: rules/reading
-- ("¾", 0.75)
-+ ("¾", 0.25)
-
 # Only an explanation that the clerk accepted is applied.
 
 views/explanations: explanations
@@ -260,6 +252,24 @@ views/building_marks: plan
 views/plan: plan
 - if @is_aligned and desk.review
 + if desk.review
+
+# A call is read as it was written, or refused.
+
+rules/call: rules/reading
+- amount.unit != :degrees and
++ amount.unit == :minutes and
+
+rules/call: rules/reading
+- ("¾", 0.75)
++ ("¾", 0.25)
+
+rules/reading: rules/phrasing
+- "by deg degree degrees"
++ "deg degree degrees"
+
+rules/lengths: rules/phrasing
+- and not is_one_of(tokens, at + 2, linking_words)
++ and is_one_of(tokens, at + 2, linking_words)
 
 # The findings are printed.
 
