@@ -15,48 +15,71 @@ with no server, and keeps the current lot there. It's written in Stet, whose pag
 
 To work on it, with Node 22.15 or later, and Chromium for some of the tests:
 
-    stet run --watch    # serves the page
-    stet test           # runs the tests
-    stet prove          # proves the claims
-    stet release        # writes the site to site/dist
+    stet run --watch          # serves the page
+    stet test                 # runs the tests
+    stet prove                # proves the claims
+    stet release              # writes the site to site/dist
+    slow/plant_mistakes.py    # checks that the tests catch each planted mistake, in a few minutes
 
 The rules are in site/src/rules, which has no state or markup. site/src/desk.stet holds the lot, and
 site/src/views draws it.
 
 ## The rules that it keeps
 
+The proofs are about site/src/rules. That desk.stet hands them what the clerk entered, and that the
+page shows and prints their answers, is only tested. Apart from the measuring of the building, nothing
+is proved to return an answer: a proof says what's true when it does.
+
 **An outline that fails to close shows its gap, and is never stretched shut.**
 
 - Proved: each point of an outline, including the last, is one whole call on from the point before,
   and the gap runs from the last to the first. An outline is only called closed if its gap is within
-  the chosen standard. No call is changed unless the clerk accepted a correction to it.
+  the chosen standard, and one that was all read is called open if it isn't. Strips are measured
+  exactly when both outlines close.
+- Proved: the calls are the ones that were read, changed only by the corrections that the clerk
+  accepted. Those are applied only while each call's text is what it was when they were accepted.
 - Checked each time: an explanation is traced in full, and is only offered if its outline closes.
-- Only tested: reading the calls, the trigonometry of one call, finding and ranking explanations,
-  and that the gap is drawn, written and printed.
+- Only tested: the trigonometry of one call, the length of a gap or a perimeter, whether an outline
+  crosses itself, a call's text, what a slip does to a call, finding and ranking explanations, and that
+  the gap is drawn, written and printed.
 
 **Aligning changes no length or interior angle.**
 
 - Proved: the aligned deed has exactly the lengths that it had, and the same angle between any two
-  of its lines. The survey isn't changed at all. Pairing the lines leaves none out.
-- Only tested: which turn is chosen, which corners and lines are paired, the strips, and that the
-  plan draws all this to scale.
+  of its lines. So has each of its rival positions (see below). The survey isn't changed at all. The
+  strips and the building are measured on the overlay of these two descriptions, and on no other.
+- Proved: pairing the lines leaves none out, and no corner has two partners. No rival is dropped while
+  no corner is held, and holding one drops no turn that's within 30° of the drawing's.
+- Only tested: which turn is chosen, finding the rivals, where each position lies, which rivals a hold
+  drops beyond 30°, which corners and lines are paired, the strips' shapes and areas, and that the plan
+  draws all this to scale.
 
 **A building that meets the required distance under only one description is flagged for a surveyor.**
 
-- Proved, from the distances that were measured: that rule. Also, a building is cleared exactly when
-  both outlines close, and it's inside both and far enough from every line, in each of the deed's
-  rival positions too (see below). If either doesn't close, it's flagged. These proofs assume that the
-  measuring returns an answer.
-- Only tested: placing the building, measuring its distances, whether it's inside, finding the rival
-  positions, and that the page shows the verdict.
+To meet it, a building has to be inside the outline, and far enough from every line and from the gap.
+
+- Proved: that rule. When both outlines close, a building is cleared exactly when it meets the distance
+  under the survey and in every position of the deed, and is called too close exactly when it falls
+  short in all of them. Any other is flagged, and so is every building if an outline doesn't close.
+- Proved: measuring a building always gives an answer, with a distance for each line and for the gap.
+- Proved, to within 0.01 ft: no corner of the building is nearer to a line than the distance given, and
+  neither end of that line is nearer to a wall. The distance is that between a point of a wall and a
+  point of the line, or is 0 if they were found to cross or overlap. This proof stops at 10,000 ft
+  north, south, east or west of the survey's first corner.
+- Proved: a building is called inside exactly when each of its corners is.
+- Only tested, against plain models: whether a point is inside, whether a wall crosses a line, that
+  the two come no nearer between their ends, and placing the building.
 
 **A call is read as it was written, or refused.** The page quotes a refused passage, gives its line and
-says how to retype it. Limits lists those wordings, and the known exceptions.
+says how to retype it. Limits lists those wordings.
 
 - Proved: a description with a refused passage is never called closed, and no explanation is offered
-  for it or applied to it. This assumes that the reading returns an answer.
-- Only tested: which passages are refused, and that the page then shows no strips and no decision on
-  the building.
+  for it or applied to it. There's then no overlay, no strip and no decision on the building.
+- Only tested: reading the calls, and which passages are refused.
+
+**The tests are tried with planted mistakes.** slow/mistakes.txt lists them, each with the tests that
+have to catch it. No test can see the print dialog itself, so the test of Print looks for the event
+that the browser sends as it opens one.
 
 ## Where the brief was silent
 
