@@ -20,18 +20,31 @@ test "a positive turn is clockwise, about the pivot" {
   expect is_at(lot.points[1], 10.0, 20.0) and is_at(lot.points[0], -140.0, 20.0)
 }
 
+// Adding each course rounds the last digit of a point. That only passes a millionth of a foot in an
+// outline that's thousands of miles long.
+fn keeps_distances(courses: [Course], turn: Turn) -> Bool {
+  before = Outline(courses)
+  after = before.aligned(turn, courses.size / 2, Point { x: 31.0, y: -7.0 })
+  rounding = max(1e-6, F64(courses.size) * before.perimeter() * F64.epsilon())
+  for i in 0..before.points.size {
+    for j in 0..i {
+      was = before.points[i].distance_to(before.points[j])
+      if not after.points[i].distance_to(after.points[j]).is_near(was, rounding) { return false }
+    }
+  }
+
+  true
+}
+
 test "aligning keeps the distance between any two drawn points, and so the gap" (
   courses: List<Course>,
   turn: Turn,
 ) {
-  before = Outline(courses)
-  after = before.aligned(turn, courses.size / 2, Point { x: 31.0, y: -7.0 })
-  for i in 0..before.points.size {
-    for j in 0..i {
-      was = before.points[i].distance_to(before.points[j])
-      expect after.points[i].distance_to(after.points[j]).is_near(was, 1e-6)
-    }
-  }
+  expect keeps_distances(courses, turn)
+}
+
+test "aligning keeps the distances of an outline that would go round the earth" {
+  expect keeps_distances(List.filled(500, Course { azimuth: 0, length: 725_135_916 }), 1)
 }
 
 test "the perimeter counts every thousandth of a foot" (courses: List<Course>) {
