@@ -167,3 +167,16 @@ test "there's no verdict from a description that can't be read, or a line that h
   expect tab.texts(css(".verdict h2")) == ["No decision yet"]
   expect tab.has_text(css(".building .alert"), "Choose one to measure from.")
 }
+
+// The survey is 4 feet wider, and its east line is 4 inches longer than the deed's.
+test "a few inches in one line don't settle which side the extra width is on" {
+  tab = open_with_house(narrow_lot, "N 150\nN 89°49'41\" E 100\nS 150.3\nW 100")
+  set(tab, "In from it, ft", "12")
+  expect tab.has_text(css(".verdict p"), "depends on which corner is held")
+  expect tab.count(css(".doubt")) == 1
+
+  tab.click("Hold corner D on 4")
+  expect tab.has_text(css(".verdict p"), "8.00 ft from the deed's nearest, and 12.00 ft from")
+  tab.click("Hold corner A on 1")
+  expect tab.texts(css(".verdict h2")) == ["Meets the required distance"]
+}
