@@ -1,6 +1,8 @@
+import ../wording
 import ./building { Building }
 import ./helpers { described }
 import ./pairing { CornerPair }
+import ./ring { Ring }
 
 const narrow = "N 150\nE 96\nS 150\nW 96"
 const wide = "N 150\nE 100\nS 150\nW 100"
@@ -31,6 +33,31 @@ test "a house isn't cleared just because the strip was drawn on its far side" {
 
 test "a position that fits nearly as well is a rival too" {
   expect verdict_on(12.0, narrow, "N 150\nE 100\nS 150.1\nW 100", none) == :needs_surveyor
+}
+
+// Each of its corners is up to 0.3 feet from the rectangle's, both east and north.
+fn roughly_rectangular(width: F64, errors: [i8]) -> Text {
+  var corners =
+    [(0.0, 0.0), (0.0, 150.0), (width, 150.0), (width, 0.0)].map(((x, y)) => { Point { x, y } })
+
+  for i, edit corner in corners {
+    corner += Point { x: F64(errors[2 * i]), y: F64(errors[2 * i + 1]) } * (0.3 / 128.0)
+  }
+
+  Ring(corners).edges.map(edge => wording.call_along(edge)).join("\n")
+}
+
+test "no errors of inches clear a house that's too close if either side has moved" (
+  errors: [i8; 8],
+  extra: u8,
+) {
+  moved_by = 3.0 + F64(extra) / 16.0
+  survey = roughly_rectangular(96.0 + moved_by, errors)
+
+  // The house is 8 feet from the deed's west line if that side moved, or else from its east line.
+  from_west = each(moved_by + 8.0, 96.0 - 8.0 - 30.0)
+  expect verdict_on(from_west, narrow, survey, none) == :needs_surveyor
+  expect verdict_on(40.0, narrow, survey, none) == :clear
 }
 
 test "a house isn't turned down just because the strip was drawn on its near side" {
