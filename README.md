@@ -89,9 +89,11 @@ that the browser sends as it opens one.
 - Strips are measured only when both outlines close. Those under 0.1 ft wide are totaled, not listed.
 - The deed is laid corner on corner with the survey. A least-squares fit would spread one moved line
   over every side. Where several positions fit about as well, they're rivals, and a building whose
-  result differs between them is flagged. Holding a corner settles where the deed lies, but not its
-  turn. So each rival keeps its turn and is moved onto that corner. One is dropped only if it's turned
-  over 30° from the drawing and doesn't pair those corners, like a rectangle that's upside down.
+  result differs between them is flagged. Corners within a foot of each other agree, so inches don't
+  decide which side of a lot has moved.
+- Holding a corner settles where the deed lies, but not its turn. So each rival keeps its turn and is
+  moved onto that corner. One is dropped only if it's turned over 30° from the drawing and doesn't pair
+  those corners, like a rectangle that's upside down.
 - An explanation is one slip, or two in different calls. It's set aside if any call is then changed,
   and while any passage is refused.
 - Distances to the building are rounded down to 0.01 ft, so the figure shown is the one that's judged.

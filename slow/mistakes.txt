@@ -140,8 +140,12 @@ rules/overlay: rules/overlay
 + survey).has(CornerPair { ..pair, deed: -1 })
 
 rules/fit: rules/fit rules/review
-- it.misfit <= least + close_call
-+ it.misfit <= least + close_call / 100.0
+- cutoff = least_misfit(fits) + close_call
++ cutoff = least_misfit(fits) + close_call / 100.0
+
+rules/fit: rules/review
+- likely: close + elsewhere
++ likely: close
 
 rules/fit: rules/fit
 - sorted_by(i => -deed.courses[i].length)

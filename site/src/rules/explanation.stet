@@ -2,7 +2,7 @@
 import ./call { Call }
 import ./closure { allowed_gap, closure_of }
 import ./description { Correction, Description, corrected }
-import ./fit { close_call, fit, same_corner }
+import ./fit { close_call, fit }
 import ./outline { Outline }
 import ./point { Point }
 import ./slip { slips_in }
@@ -105,9 +105,5 @@ fn closing(candidates: [Candidate], subject: Description, other: Description) ->
 fn support_for(outline: Outline, other: Description) -> Support? {
   if not other.is_comparable() { return none }
   best = fit(outline, other.outline).best
-  agreeing_corners = best.apply(outline, other.outline).corners().count(corner => {
-    other.outline.corners().any(it => it.distance_to(corner) <= same_corner)
-  })
-
-  Support { misfit: best.misfit, agreeing_corners }
+  Support { misfit: best.misfit, agreeing_corners: best.agreeing_corners }
 }

@@ -8,7 +8,8 @@ import ./outline { Outline }
 import ./point { Point }
 
 // The deed is turned until `deed_line` runs along `survey_line`, and slid until the two corners
-// meet. `misfit` is 0 if all the other corners then meet too.
+// meet. `misfit` is 0 if all the other corners then meet too. `rough_misfit` counts nothing for
+// those that agree.
 pub data Fit {
   turn: Turn,
   deed_line: Int,
@@ -16,6 +17,8 @@ pub data Fit {
   deed_corner: Int,
   survey_corner: Int,
   misfit: F64 = 0.0,
+  rough_misfit: F64 = 0.0,
+  agreeing_corners: Int = 0,
 }
 
 // `likely` has every fit that's about as good as the best. `is_in_doubt` says that they lay the
@@ -43,13 +46,27 @@ pub fn Fit.is_usual(self) -> Bool { @turn.abs() <= largest_usual_turn }
 pub fn fit(deed: Outline, survey: Outline) -> Fitting {
   require deed.courses.size > 0, survey.courses.size > 0
 
-  fits = likely_fits(all_fits(deed, survey))
-  closest = first_by(fits, it => ((it.misfit * 1000.0).round().to_int_clamped(), it.deed_corner))
-  is_in_doubt = any_strays(fits.map(it => it.apply(deed, survey)), closest.apply(deed, survey))
+  fits = plausible(all_fits(deed, survey))
+  cutoff = least_misfit(fits) + close_call
+  close = fits.filter(it => it.misfit <= cutoff)
+  closest = first_by(close, it => ((it.misfit * 1000.0).round().to_int_clamped(), it.deed_corner))
+  placing = closest.apply(deed, survey)
+  is_tied = any_strays(close.map(it => it.apply(deed, survey)), placing)
+
+  // A deed's figures are rounded, so inches at one corner can't settle a difference of feet.
+  elsewhere = fits.filter(it => {
+    it.misfit > cutoff
+      and it.is_roughly_as_good_as(closest)
+      and any_strays([it.apply(deed, survey)], placing)
+  })
 
   // If the figures can't decide, the deed's own point of beginning is the corner to hold.
-  best = if is_in_doubt { first_by(fits, it => (it.deed_corner, it.turn.abs())) } else { closest }
-  Fitting { best, likely: fits, is_in_doubt }
+  best = if is_tied { first_by(close, it => (it.deed_corner, it.turn.abs())) } else { closest }
+  Fitting { best, likely: close + elsewhere, is_in_doubt: is_tied or not elsewhere.is_empty() }
+}
+
+fn Fit.is_roughly_as_good_as(self, other: Fit) -> Bool {
+  @agreeing_corners >= other.agreeing_corners and @rough_misfit <= other.rough_misfit + close_call
 }
 
 fn first_by(fits: [Fit], rank: fn(Fit) -> (Int, Int)) -> Fit {
@@ -57,12 +74,12 @@ fn first_by(fits: [Fit], rank: fn(Fit) -> (Int, Int)) -> Fit {
 }
 
 // A rectangle fits as well upside down, so an unusual turn has to be far better to be chosen.
-fn likely_fits(fits: [Fit]) -> List<Fit> {
+fn plausible(fits: [Fit]) -> List<Fit> {
   usual = fits.filter(it => it.is_usual())
-  is_usual_enough = least_misfit(usual) <= 2.0 * least_misfit(fits) + close_call
-  pool = if is_usual_enough { usual[..] } else { fits }
-  least = least_misfit(pool)
-  pool.filter(it => it.misfit <= least + close_call)
+  closest = fits.min_by(it => it.misfit) else panic("there's always a fit")
+  is_usual_enough = least_misfit(usual) <= 2.0 * closest.misfit + close_call
+    or usual.any(it => it.is_roughly_as_good_as(closest))
+  if is_usual_enough { usual } else { fits }
 }
 
 fn least_misfit(fits: [Fit]) -> F64 { fits.min_by(it => it.misfit)?.misfit else F64.infinity() }
@@ -86,8 +103,7 @@ fn all_fits(deed: Outline, survey: Outline) -> List<Fit> {
   for deed_line in longest {
     for survey_line in 0..survey.courses.size {
       for way in ways_to_lay(deed, deed_line, survey, survey_line) {
-        misfit = misfit_of(way.apply(deed, survey).corners(), survey.corners())
-        fits.push(Fit { ..way, misfit })
+        fits.push(scored(way, way.apply(deed, survey).corners(), survey.corners()))
       }
     }
   }
@@ -112,15 +128,23 @@ fn ways_to_lay(deed: Outline, deed_line: Int, survey: Outline, survey_line: Int)
   })
 }
 
-// Each corner adds the logarithm of its distance from the other outline's nearest. So one corner
-// that's far out costs less than several that are a little out.
-fn misfit_of(these: [Point], those: [Point]) -> F64 {
-  cost = these.sum(point => cost_of(point, those)) + those.sum(point => cost_of(point, these))
-  cost / F64(these.size + those.size)
+fn scored(way: Fit, deed: [Point], survey: [Point]) -> Fit {
+  deed_misses = deed.map(corner => miss_of(corner, survey))
+  misses = deed_misses + survey.map(corner => miss_of(corner, deed))
+  Fit {
+    ..way,
+    misfit: misses.sum(cost_of) / F64(misses.size),
+    rough_misfit: misses.filter(miss => miss > same_corner).sum(cost_of) / F64(misses.size),
+    agreeing_corners: deed_misses.count(miss => miss <= same_corner),
+  }
 }
 
-fn cost_of(point: Point, others: [Point]) -> F64 {
+// How far a corner is from the nearest of the other outline's.
+fn miss_of(corner: Point, others: [Point]) -> F64 {
   var least = F64.infinity()
-  for other in others { least = min(least, (other - point).dot(other - point)) }
-  (2.0 * least.sqrt() / same_corner).log1p()
+  for other in others { least = min(least, (other - corner).dot(other - corner)) }
+  least.sqrt()
 }
+
+// It's a logarithm, so one corner that's far out costs less than several that are a little out.
+fn cost_of(miss: F64) -> F64 { (2.0 * miss / same_corner).log1p() }

@@ -63,3 +63,9 @@ test "a line can be held by either end, whichever way it was walked" {
 fn walked(outline: Outline, is_backward: Bool) -> Outline {
   if is_backward { Outline(outline.courses.reversed().map(it => it.reversed())) } else { outline }
 }
+
+test "inches don't turn a square on its side" {
+  deed = described("N 100\nE 100.6\nS 100\nW 100.6")
+  survey = described("N 100.6\nE 100\nS 100.6\nW 100")
+  expect fit(deed.outline, survey.outline).best.turn == 0
+}
