@@ -85,3 +85,10 @@ test "an accepted explanation is set aside while a passage is refused" {
   tab.type("Deed calls", miscopied)
   expect tab.is_visible("Accepted")
 }
+
+// With both long sides at 192 feet, the same half foot would be within the standard.
+test "slips that leave the gap as it was, and only make the lot bigger, aren't offered" {
+  tab = open_with("N 129\nE 80\nS 129\nW 80.5", "N 129\nE 80\nS 129\nW 80")
+  expect tab.texts(css(".gap.failing text")) == ["Deed gap 0.50 ft"]
+  expect tab.texts(css(".change")) == []
+}
