@@ -20,6 +20,13 @@ const most_offered = 3
 // among so many pairs, some close by chance.
 pub fn explanations_for(subject: Description, other: Description) -> List<Explanation> {
   claim result.all(it => is_sound(it, subject))
+
+  // None closes the outline just by making it longer, and so being allowed a wider gap.
+  claim every it in result {
+    it.outline.gap().length() <= subject.outline.perimeter() / F64(subject.standard)
+      or it.outline.gap().length() <= subject.outline.gap().length() / 2.0
+  }
+
   claim subject.condition == :open or result.is_empty()
   claim subject.unread is none or result.is_empty()
 
