@@ -39,6 +39,8 @@ is proved to return an answer: a proof says what's true when it does.
 - Proved: the calls are the ones that were read, changed only by the corrections that the clerk
   accepted. Those are applied only while each call's text is what it was when they were accepted.
 - Checked each time: an explanation is traced in full, and is only offered if its outline closes.
+  Making the lot bigger isn't enough: the gap has to be halved, or be within the standard for the lot
+  as it was written.
 - Only tested: the trigonometry of one call, the length of a gap or a perimeter, whether an outline
   crosses itself, a call's text, what a slip does to a call, finding and ranking explanations, and that
   the gap is drawn, written and printed.

@@ -93,6 +93,10 @@ rules/explanation: rules/explanation
 - candidates.sorted_by(it => it.gap)
 + candidates.sorted_by(it => -it.gap)
 
+rules/explanation: explanations
+- if narrows_gap(outline, subject) and closure_of
++ if (narrows_gap(outline, subject) or outline.perimeter() > 0.0) and closure_of
+
 desk: explanations
 - explanations_for(@survey, @deed)
 + explanations_for(@survey, @survey)

@@ -20,13 +20,6 @@ const most_offered = 3
 // among so many pairs, some close by chance.
 pub fn explanations_for(subject: Description, other: Description) -> List<Explanation> {
   claim result.all(it => is_sound(it, subject))
-
-  // None closes the outline just by making it longer, and so being allowed a wider gap.
-  claim every it in result {
-    it.outline.gap().length() <= subject.outline.perimeter() / F64(subject.standard)
-      or it.outline.gap().length() <= subject.outline.gap().length() / 2.0
-  }
-
   claim subject.condition == :open or result.is_empty()
   claim subject.unread is none or result.is_empty()
 
@@ -40,11 +33,14 @@ pub fn explanations_for(subject: Description, other: Description) -> List<Explan
   found
 }
 
-// Its outline comes from its corrections alone, and closes to the description's own standard.
+// Its outline comes from its corrections alone, and closes to the description's own standard. It
+// doesn't do so just by being longer, and so being allowed a wider gap.
 spec fn is_sound(explanation: Explanation, subject: Description) -> Bool {
   outline = explanation.outline
   outline.courses == corrected(subject.written, explanation.corrections).map(call => call.course)
     and outline.gap().length() <= outline.perimeter() / F64(subject.standard)
+    and (outline.gap().length() <= subject.outline.perimeter() / F64(subject.standard)
+      or outline.gap().length() <= subject.outline.gap().length() / 2.0)
 }
 
 // Whether the other description clearly favors the first of several explanations.
@@ -101,12 +97,19 @@ fn closing(candidates: [Candidate], subject: Description, other: Description) ->
     if found.size == most_checked { break }
     corrections = candidate.corrections
     outline = Outline(corrected(subject.written, corrections).map(call => call.course))
-    if closure_of(outline, subject.standard) == :closed {
+    if narrows_gap(outline, subject) and closure_of(outline, subject.standard) == :closed {
       found.push(Explanation { corrections, outline, support: support_for(outline, other) })
     }
   }
 
   found
+}
+
+// The same swap in two opposite sides leaves the gap as it was, however much it adds to the lot.
+fn narrows_gap(outline: Outline, subject: Description) -> Bool {
+  gap = outline.gap().length()
+  gap <= allowed_gap(subject.outline, subject.standard)
+    or gap <= subject.outline.gap().length() / 2.0
 }
 
 fn support_for(outline: Outline, other: Description) -> Support? {

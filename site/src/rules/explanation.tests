@@ -67,3 +67,8 @@ test "with no survey to go by, the slip that closes best comes first" {
   expect cures("N 0°30' E 121\nN 121\nE 80\nS 233\nW 81.06")
     == ["1: due north 112 ft", "0: N 0°30' E 112 ft"]
 }
+
+// Put right, it misses by 1.5 feet, which is more than the 1.27 that it's allowed as written.
+test "a slip that shortened the outline is found, though only the whole length would close" {
+  expect cures("N 912\nE 80\nS 192\nW 81.5")[0] == "2: due south 912 ft"
+}

@@ -23,7 +23,7 @@ pub view Explanations(source: Source) {
 fn introduction(source: Source, offered: [Explanation]) -> Text {
   if offered.is_empty() {
     missing = wording.call_along(desk.description(source).outline.gap())
-    return "No reversed direction or swapped digits, in one call or in two, would close it. "
+    return "No reversed direction or swapped digits, in one call or in two, would account for it. "
       + "Check for a call that was left out. It would be about {missing}."
   }
 
