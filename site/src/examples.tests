@@ -55,3 +55,14 @@ test "Undo brings back the lot and what was accepted for it, even after a second
   tab.click("Undo")
   expect tab.value("Lot or applicant") == "14 Orchard Lane" and tab.count(css(".accepted")) == 1
 }
+
+test "a deed that's pasted into a new lot isn't lost to a click on Undo" {
+  tab = open_tab("/")
+  tab.click("New lot")
+  tab.paste("Deed calls", "N 150; E 100; S 150; W 100")
+  tab.click("Undo")
+  expect tab.value("Lot or applicant") == "14 Orchard Lane"
+  expect tab.is_visible("Undo")
+  tab.click("Undo")
+  expect tab.value("Deed calls") == "N 150; E 100; S 150; W 100"
+}
