@@ -66,3 +66,31 @@ test "a deed that's pasted into a new lot isn't lost to a click on Undo" {
   tab.click("Undo")
   expect tab.value("Deed calls") == "N 150; E 100; S 150; W 100"
 }
+
+// Each step is taken on a lot that has just had work done on it.
+test "whatever replaces a lot, the newest Undo brings it back" {
+  tab = open_tab("/")
+  tab.click("New lot")
+  for name in ["Ruiz", "Okafor"] {
+    tab.type("Lot or applicant", name)
+    match each("new", "example", "undo") {
+      "new" => tab.click("New lot")
+      "undo" => undo_newest(tab)
+      else => {
+        tab.click("Examples")
+        tab.click("7 Mill Street")
+      }
+    }
+
+    expect tab.value("Lot or applicant") != name
+    undo_newest(tab)
+    expect tab.value("Lot or applicant") == name
+  }
+}
+
+// F8 takes the focus to the newest toast's button.
+fn undo_newest(tab: BrowserTab) {
+  tab.press("F8")
+  expect tab.count(css("button:focus", text: "Undo")) == 1
+  tab.press("enter")
+}
