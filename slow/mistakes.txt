@@ -279,6 +279,12 @@ rules/lengths: rules/phrasing
 - and not is_one_of(tokens, at + 2, linking_words)
 + and is_one_of(tokens, at + 2, linking_words)
 
+# A lot that's put away can be had back.
+
+views/masthead: examples
+- next = before
++ desk.replace(before); next = before
+
 # The findings are printed.
 
 views/masthead: printing

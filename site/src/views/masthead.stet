@@ -6,14 +6,19 @@ import ../desk
 import ../examples
 import ../rules/lot { Lot }
 
-// The page holds one lot at a time, so the one that's put away can be had back for a while.
+// The page holds one lot at a time, so the one that's put away can be had back for a while. That goes
+// for one that Undo puts away too, since work may have begun on it.
 action open(lot: Lot, notice: Text) {
   overlap if running
 
-  before = desk.lot
-  if lot == before { return }
-  desk.replace(lot)
-  if await toasts.show_with_button(notice, "Undo") { desk.replace(before) }
+  var next = lot, text = notice
+  while next != desk.lot {
+    before = desk.lot
+    desk.replace(next)
+    if not await toasts.show_with_button(text, "Undo") { return }
+    next = before
+    text = "Brought back the other lot."
+  }
 }
 
 // The required distance is the town's rule, so the next applicant is likely to have the same one.
