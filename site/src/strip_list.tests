@@ -54,3 +54,18 @@ test "a strip that the survey's own gap could account for says so" {
   tab.type("Deed calls", "N 150\nE 100.2\nS 150\nW 100.2")
   expect tab.texts(css(".within-gaps"))[0].starts_with("S1 is no wider than the outlines' own gaps")
 }
+
+test "a driveway that only the deed has is as wide as it is, and not as it's long" {
+  tab = open_with("N 350\nE 100\nS 150\nW 80\nS 200\nW 20", plain_lot)
+  expect tab.texts(css(".strip-list td")) == ["S1", "Deed", "4–1", "20.00 ft", "4,000 sq ft"]
+}
+
+test "a lane that the survey leaves out, right across the deed's land, isn't called a hairline" {
+  tab = open_with(
+    "S 100\nE 100\nN 100\nW 100",
+    "S 150\nE 100\nN 150\nW 40\nS 120\nW 20\nN 120\nW 40",
+  )
+  expect tab.texts(css(".strip-list td:nth-child(4)")).has("20.00 ft")
+  expect tab.texts(css(".strip-list p"))
+    == ["In all, 2,000 sq ft is only in the deed, and 4,600 sq ft only in the survey."]
+}
