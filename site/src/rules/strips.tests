@@ -1,4 +1,4 @@
-import ./course { degree }
+import ./course { Turn, degree }
 import ./helpers { outline_of, rectangle }
 
 fn summary(deed: Outline, survey: Outline) -> List<Text> {
@@ -37,6 +37,21 @@ test "a hairline isn't listed, but its area is kept" {
   expect wider.strips.size == 2 and wider.hairline_area == 0.0
 }
 
+// The lot is 300 feet square, and the rectangle is added to its north side or cut out of it.
+test "a rectangle of land is as wide as its shorter side, wherever it lies" (
+  across: u8,
+  deep: u8,
+  turn: Turn,
+) {
+  (width, depth) = (Int(across) % 200 + 1, Int(deep) + 1)
+  (out, back) = each((0, 180), (180, 0))
+  side = [(90, 50), (out, depth), (90, width), (back, depth), (90, 250 - width)]
+  changed = outline_of([(0, 300)][..] + side + [(180, 300), (270, 300)]).aligned(turn, 0, Point {})
+  plain = rectangle(300, 300).aligned(turn, 0, Point {})
+  found = if each(true, false) { differences(plain, changed) } else { differences(changed, plain) }
+  expect found.strips.size == 1 and found.strips[0].width.is_near(F64(min(width, depth)), 0.005)
+}
+
 // Any list of turns and lengths, closed by whatever gap is left.
 fn scribble(legs: [(u8, u8)]) -> Outline {
   outline_of(legs.map(((turn, feet)) => (Int(turn) % 24 * 15, Int(feet) + 1)))
@@ -67,4 +82,7 @@ test "the strips account for the difference in area" (turn: i16, x: i8, y: i8) {
   found = differences(deed, survey)
   gained = found.area_only_in(:survey) - found.area_only_in(:deed)
   expect gained.is_near(6550.0 - 7200.0, found.hairline_area + 0.001)
+
+  // Hairlines can't cover more than a band of their width along both boundaries.
+  expect found.hairline_area <= hairline * (deed.perimeter() + survey.perimeter())
 }
