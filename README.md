@@ -89,6 +89,8 @@ that the browser sends as it opens one.
   What's left of a gap is still given, and is never shared out among the lines. The building has to
   keep the required distance from it, as from a line.
 - Strips are measured only when both outlines close. Those under 0.1 ft wide are totaled, not listed.
+  A straight strip's width is measured across it. For one that bends or branches, it's how far apart
+  the two boundaries get, which can be more.
 - The deed is laid corner on corner with the survey. A least-squares fit would spread one moved line
   over every side. Where several positions fit about as well, they're rivals, and a building whose
   result differs between them is flagged. Corners within a foot of each other agree, so inches don't

@@ -175,6 +175,10 @@ rules/strips: rules/strips
 - strips: strips.filter(strip => strip.width >= hairline)
 + strips: strips.filter(strip => strip.width >= 5.0 * hairline)
 
+rules/strips: rules/strips
+- >= 0.75 * width * length
++ >= 1.75 * width * length
+
 views/strip_marks: strip_list
 - <Pin frame={frame} at={strip.heart}>
 + <Pin frame={frame} at={frame.center}>

@@ -2,12 +2,12 @@
 import ./closure { land_of }
 import ./lot { Source }
 import ./outline { Outline }
-import ./point { Point }
+import ./point { Point, Segment }
 import ./ring { Ring }
 import ./slicing { Trapezoid, unshared_land }
 
-// `width` is the farthest that its corners get from either boundary, in feet. `along` lists the
-// survey's lines that it mostly lies by, and `heart` is a point inside it.
+// `width` is in feet. `along` lists the survey's lines that it mostly lies by, and `heart` is a
+// point inside it.
 pub data Strip {
   owner: Source,
   pieces: List<Trapezoid>,
@@ -30,7 +30,7 @@ pub fn differences(deed: Outline, survey: Outline) -> Differences {
       owner: pieces[0].owner,
       pieces,
       area: pieces.sum(piece => piece.area()),
-      width: max(farthest_from(deed_land, pieces), farthest_from(survey_land, pieces)),
+      width: width_of(pieces, deed_land, survey_land),
       along: lines_beside(pieces, survey),
       heart: (pieces.max_by(piece => piece.area()) else panic("a strip has a piece")).center(),
     }
@@ -62,12 +62,32 @@ fn connected(pieces: [Trapezoid]) -> List<List<Trapezoid>> {
   groups
 }
 
-fn farthest_from(ring: Ring, pieces: [Trapezoid]) -> F64 {
-  var most = 0.0
-  for corner in pieces.flat_map(piece => piece.corners()) {
-    most = max(most, ring.distance_to(corner))
-  }
+// A strip that nearly fills its box is as wide as the box. Any other, such as one that runs round a
+// corner, is as wide as the two boundaries get apart, if its box leaves room for that.
+fn width_of(pieces: [Trapezoid], deed: Ring, survey: Ring) -> F64 {
+  points = pieces.flat_map(piece => piece.corners() + [piece.center()])
+  edges = (deed.edges + survey.edges).filter(edge => edge.length() > 0.0)
+  boxes = edges.map(edge => box_along(edge, points))
+  (width, length) = boxes.min_by(box => box.0) else panic("a strip lies between edges")
+  if pieces.sum(piece => piece.area()) >= 0.75 * width * length { return width }
+  min(width, max(farthest_from(deed, points), farthest_from(survey, points)))
+}
 
+// The width and length of the box round these points that's square to an edge.
+fn box_along(edge: Segment, points: [Point]) -> (F64, F64) {
+  along = (edge.to - edge.from) / edge.length()
+  (spread_of(points.map(it => along.cross(it))), spread_of(points.map(it => along.dot(it))))
+}
+
+fn spread_of(places: [F64]) -> F64 {
+  var low = F64.infinity(), high = -F64.infinity()
+  for place in places { (low, high) = (min(low, place), max(high, place)) }
+  high - low
+}
+
+fn farthest_from(ring: Ring, points: [Point]) -> F64 {
+  var most = 0.0
+  for point in points { most = max(most, ring.distance_to(point)) }
   most
 }
 
