@@ -1,5 +1,5 @@
 import test_tabs { css, open_tab }
-import ./page_helpers { crossed_lot }
+import ./page_helpers { crossed_lot, open_with }
 
 with test_tabs
 
@@ -55,4 +55,10 @@ test "what was entered is still there after a reload" {
   tab.type("Survey calls", "N 10")
   tab.reload()
   expect tab.value("Lot or applicant") == "Ruiz" and tab.value("Survey calls") == "N 10"
+}
+
+test "a gap that just misses the standard isn't written as meeting it" {
+  tab = open_with("N 149.9\nE 100.25\nS 149.9\nW 99.75", "")
+  expect tab.texts(css(".deed .closure"))
+    == ["Does not close: after 4 calls, the gap is 0.50 ft (1 in 999)."]
 }
