@@ -101,6 +101,7 @@ that the browser sends as it opens one.
 - An explanation is one slip, or two in different calls. It's set aside if any call is then changed,
   and while any passage is refused.
 - Distances to the building are rounded down to 0.01 ft, so the figure shown is the one that's judged.
+  The "1 in" figure for a gap is rounded down too.
 
 ## Limits
 

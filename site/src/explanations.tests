@@ -9,14 +9,14 @@ test "the clerk accepts an explanation, and can withdraw it" {
   expect tab.texts(css(".slip")) == ["Digits swapped in the distance, line C–D"]
   expect tab.texts(css(".change")) == ["S 84°15' E 192.3 ft → S 84°15' E 129.3 ft"]
   expect tab.texts(css(".evidence")) == [
-    "The gap would be 0.06 ft (1 in 11,622), with 3 of 6 corners within a foot of the survey's.",
+    "The gap would be 0.06 ft (1 in 11,621), with 3 of 6 corners within a foot of the survey's.",
   ]
 
   tab.click("Accept deed explanation 1")
   expect tab.is_focused("Withdraw the deed's explanation")
   tab.reload()
   expect tab.texts(css(".deed .closure"))
-    == ["Closes with a gap of 0.06 ft (1 in 11,622). Its 6 calls enclose 34,089 sq ft."]
+    == ["Closes with a gap of 0.06 ft (1 in 11,621). Its 6 calls enclose 34,089 sq ft."]
   expect tab.texts(css(".evidence")) == ["As written, the gap is 62.97 ft (1 in 12)."]
   expect tab.value("Deed calls") == written
 

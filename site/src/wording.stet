@@ -51,7 +51,11 @@ pub fn line(source: Source, outline: Outline, index: Int) -> Text {
 pub fn gap(outline: Outline) -> Text {
   length = outline.gap().length()
   if length < least_written { return "under 0.01 ft" }
-  "{feet(length)} (1 in {(outline.perimeter() / length).to_fixed(0).with_commas()})"
+
+  // It's rounded down, so that 999.6 doesn't pass for 1,000. The small amount that's added first
+  // keeps arithmetic from making an exact 1,000 into 999.
+  ratio = (outline.perimeter() / length + 1e-6).floor()
+  "{feet(length)} (1 in {ratio.to_fixed(0).with_commas()})"
 }
 
 pub fn strip(index: Int) -> Text { "S{index + 1}" }
