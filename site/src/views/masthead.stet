@@ -11,7 +11,7 @@ import ../rules/lot { Lot }
 action open(lot: Lot, notice: Text) {
   overlap if running
 
-  var next = lot, text = notice
+  var next = copy lot, text = notice
   while next != desk.lot {
     before = desk.lot
     desk.replace(next)
