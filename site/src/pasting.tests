@@ -104,3 +104,17 @@ test "a due heading can follow a compass word, and the last call can name the po
   expect_same_lot(tab)
   expect tab.has_text(css(".north-finding"), "The deed's north is 10°00' east of the survey's.")
 }
+
+test "a figure isn't read without its fraction, or without a letter that was typed for a digit" {
+  on_angle = "An angle has to be in figures such as 45°30' or 45½°. "
+    + "It can be 90° at most, with under 60 minutes and 60 seconds."
+  on_distance = "A distance has to be in figures such as 120.5 or 120½. "
+    + "It has to be more than zero, and no more than a million feet."
+  (call, advice) = each(
+    ("N 10° E 1⅞ chains", on_distance),
+    ("N 10° E l20 feet", on_distance),
+    ("N 10° 1/2 E 120 feet", on_angle),
+    ("N 10 5/8 E 120 feet", on_angle),
+  )
+  expect_refusal(open_with(deed_with([(2, "thence {call};")]), survey), call, 2, advice)
+}
