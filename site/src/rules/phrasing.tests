@@ -207,3 +207,63 @@ test "no order of a deed's words makes the reader panic" (choices: List<u16>) {
     none
   }
 }
+
+// Each is a way to write a part of something, with the share that it stands for.
+const fractions = [
+  ("½", 0.5),
+  (" 1/2", 0.5),
+  ("-3/4", 0.75),
+  ("\u{a0}1/4", 0.25),
+  (" 1\u{2044}2", 0.5),
+  ("⅓", 1.0 / 3.0),
+  (" ⅔", 2.0 / 3.0),
+  ("⅛", 0.125),
+  ("⅞", 0.875),
+  ("⅕", 0.2),
+  (" 5/8", 0.625),
+  (" 1/3", 1.0 / 3.0),
+  (" 25/100", 0.25),
+  (".25", 0.25),
+  ("²⁵", 0.25),
+  ("⁵⁰", 0.5),
+  ("⁰⁵", 0.05),
+]
+
+// It has to be refused, or else read as this many degrees east of north and this many feet.
+fn expect_true_or_refused(text: Str, degrees: F64, feet: F64) {
+  call = (read_call(text) catch _ { return }) else panic("it was read as a remark")
+  expect (F64(call.course.azimuth) / F64(degree)).is_near(degrees, 0.001)
+  expect call.course.feet().is_near(feet, 0.001)
+}
+
+test "a fraction counts for what it says, or its call is refused" (number: u8) {
+  (fraction, share) = each(fractions)
+  whole = number % 89 + 1
+  for angle in ["{whole}{fraction}°", "{whole}{fraction}", "{whole}°{fraction}"] {
+    expect_true_or_refused("N {angle} E 120 feet", F64(whole) + share, 120.0)
+  }
+
+  for distance in ["{whole}{fraction} chains", "{whole} chains{fraction}"] {
+    expect_true_or_refused("N 10 E {distance} to a stone", 10.0, (F64(whole) + share) * 66.0)
+  }
+}
+
+test "a figure is read whole or refused, whatever its first character is" {
+  (figure, feet) = each(
+    ("l20", 120.0),
+    ("I20", 120.0),
+    ("ll5", 115.0),
+    ("lO5", 105.0),
+    ("l.5", 1.5),
+    ("O.5", 0.5),
+    ("(.5", 0.5),
+    (",.5", 0.5),
+    ("=.5", 0.5),
+  )
+  expect_true_or_refused("N 10 E {figure} feet", 10.0, feet)
+}
+
+test "a fraction in a marker's size, and a raised zero for degrees, don't stop a call" {
+  call = each("N 10° E 120 ft to a ⅝\" rebar", "N 10⁰00' E 120 ft", "L1 N.10.E.120 ft to a 3/8 pin")
+  expect read_call(call)?.course == read_call("N 10 E 120")?.course
+}
