@@ -15,7 +15,7 @@ test "a call that can't be read is named, with advice" {
   tab = open_tab("/")
   tab.type("Deed calls", "N 150\nE 100\nS 95 E 150")
   expect tab.texts(css(".deed .closure")) == [
-    "Can't read “S 95 E 150” on line 3. An angle can be 90° at most, with under 60 minutes and 60 seconds.",
+    "Can't read “S 95 E 150” on line 3. An angle has to be in figures such as 45°30' or 45½°. It can be 90° at most, with under 60 minutes and 60 seconds.",
   ]
 }
 

@@ -10,10 +10,10 @@ pub table Problem | advice: Str {
   no_direction    | "It needs a direction, such as N 45°30' E or due north."
   part_direction  | "Its direction may be more than one word. Write the angle in figures, such as N 10° E, or put “due” before a plain north, south, east or west."
   two_directions  | "It has more than one direction. Give each call a line of its own."
-  bad_angle       | "An angle can be 90° at most, with under 60 minutes and 60 seconds."
+  bad_angle       | "An angle has to be in figures such as 45°30' or 45½°. It can be 90° at most, with under 60 minutes and 60 seconds."
   no_distance     | "It needs a distance after its direction, such as 120.5 ft or 3 chains 20 links."
   two_distances   | "It has a second length, or a figure that isn't part of its distance. Leave only the line's whole length."
-  bad_distance    | "A distance has to be more than zero, and no more than a million feet."
+  bad_distance    | "A distance has to be in figures such as 120.5 or 120½. It has to be more than zero, and no more than a million feet."
   curve           | "Curves can't be read. Enter it as several short, straight calls."
   remark_has_call | "It has a direction in it. Put “thence” before that if it's a call, or take it out."
   remark_has_run  | "It runs for a length. Put “thence” before that if it's a call, or take it out."
@@ -81,19 +81,25 @@ fn directions_in(tokens: [Token]) -> List<Direction> {
 // Reads a direction such as "N 45°30' E". An angle with no marks is in the order of its units.
 fn quadrant_at(tokens: [Token], start: Int) -> Direction? {
   from = try heading_at(tokens, start)
-  var angle = List<Amount>(), at = start + 1
+  var angle = List<Amount>(), at = start + 1, has_loose_fraction = false
   for unit in angle_units {
     some(:figure(figure)) = tokens.get(at) else break
     marked = unit_at(tokens, at + 1, angle_units)
     if marked is not none and marked != unit { return none }
+    if marked is none and unit != :degrees and is_fraction(figure) { has_loose_fraction = true }
     angle.push(Amount { figure, unit })
     at += if marked is none { 1 } else { 2 }
   }
 
   toward = try heading_at(tokens, at)
   if angle.is_empty() or from is :east | :west or toward is :north | :south { return none }
+
+  // The ½ of "N 45° ½ E" stands where the minutes do, but is more likely half a degree.
+  if has_loose_fraction { fail Problem.bad_angle }
   Direction { bearing: Bearing { from, angle, toward }, start, end: at + 1 }
 }
+
+fn is_fraction(figure: Str) -> Bool { figure is "¼" | "½" | "¾" or figure.starts_with("0.") }
 
 // Reads a direction such as "due north". Without "due", it has to be followed by its distance, so
 // that "the north side of the road" isn't one, and nor is the start of "N 45 120 ft".

@@ -1,11 +1,12 @@
 // Splits a call into figures and words, whatever punctuation a typist or a scribe has used.
 import ./call { Heading, Unit }
 
-// A word is in lower case. The marks for degrees, minutes and seconds are words too.
+// A word is in lower case. The marks for degrees, minutes and seconds are words too. A figure keeps
+// all that was written for its number, even if that leaves one that can't be read, such as "1⅞".
 pub type Token = figure(Text) | word(Text)
 
 const respellings = [
-  ("º", "°"), ("˚", "°"), ("′", "'"), ("’", "'"), ("‘", "'"), ("´", "'"),
+  ("º", "°"), ("˚", "°"), ("⁰", "°"), ("\u{2044}", "/"), ("′", "'"), ("’", "'"), ("‘", "'"), ("´", "'"),
   ("\u{2033}", "\""), ("”", "\""), ("“", "\""), ("''", "\""),
   (" 1/4", "¼"), (" 1/2", "½"), (" 3/4", "¾"), ("-1/4", "¼"), ("-1/2", "½"), ("-3/4", "¾"),
   (" ¼", "¼"), (" ½", "½"), (" ¾", "¾"), ("ft²", "sq ft"), ("m²", "sq m"),
@@ -72,18 +73,34 @@ pub fn is_compass_word(tokens: [Token], at: Int) -> Bool {
 }
 
 fn is_letter(char: Char) -> Bool { char is 'a'..='z' }
-fn is_numeral(char: Char) -> Bool { char is '0'..='9' | '¼' | '½' | '¾' }
+
+fn is_numeral(char: Char) -> Bool {
+  char is '0'..='9' | '¼'..='¾' | '⅐'..='⅞' | '¹' | '²' | '³' | '⁴'..='⁹'
+}
+
 fn has_digit_at(chars: [Char], at: Int) -> Bool { chars.get(at) is some('0'..='9') }
 
-// The point in ".5" begins a figure, but the one in "N.5" ends an abbreviation.
+// The point in ".5" begins a figure, but the one in "N.5" or "45°.30'" only parts two things.
 fn starts_figure(chars: [Char], at: Int) -> Bool {
-  if chars[at] != '.' { return is_numeral(chars[at]) }
-  has_digit_at(chars, at + 1) and (at == 0 or chars[at - 1].is_space())
+  if chars[at] != '.' { return is_numeral(chars[at]) or stands_for_digit(chars, at) }
+  if not has_digit_at(chars, at + 1) { return false }
+  match chars.get(at - 1) else ' ' {
+    '°' => chars[at + 1..].first_where(char => not is_numeral(char)) != '\''
+    '(' | '[' | ',' | ':' | '=' => true
+    before => before.is_space()
+  }
+}
+
+// A typewriter had no key for 1, and a scanner can't tell 0 from O, so "l20" and "O.5" are figures.
+fn stands_for_digit(chars: [Char], at: Int) -> Bool {
+  var end = at
+  while chars.get(end) is some('l' | 'i' | 'o') { end += 1 }
+  end > at and has_digit_at(chars, if chars.get(end) == '.' { end + 1 } else { end })
 }
 
 fn continues_figure(chars: [Char], at: Int) -> Bool {
   match chars[at] {
-    '.' => has_digit_at(chars, at + 1)
+    '.' | '/' => has_digit_at(chars, at + 1)
     ',' => is_thousands_comma(chars, at)
     else => is_numeral(chars[at])
   }
