@@ -118,3 +118,8 @@ test "a figure isn't read without its fraction, or without a letter that was typ
   )
   expect_refusal(open_with(deed_with([(2, "thence {call};")]), survey), call, 2, advice)
 }
+
+test "a distance isn't read without the part that's in words" {
+  call = "N 10° E {each("7 rods and a quarter to a stone", "one hundred and 20 feet")}"
+  expect_refusal(open_with(deed_with([(2, "thence {call};")]), survey), call, 2, on_lengths)
+}
