@@ -267,3 +267,22 @@ test "a fraction in a marker's size, and a raised zero for degrees, don't stop a
   call = each("N 10° E 120 ft to a ⅝\" rebar", "N 10⁰00' E 120 ft", "L1 N.10.E.120 ft to a 3/8 pin")
   expect read_call(call)?.course == read_call("N 10 E 120")?.course
 }
+
+const shares = [
+  "a half", "a quarter", "three quarters", "one-third", "two thirds", "three fourths", "an eighth",
+  "six tenths", "fifty hundredths", "twenty",
+]
+
+test "words that add to a distance aren't dropped" (phrasing: Phrasing) {
+  var parts = phrasing.parts()
+  parts.insert(3, "{each("and", ", plus")} {each(shares)}")
+  expect read_call(parts.join(" ")) fails Problem.two_distances
+}
+
+test "words before a figure are only passed over if they don't add to it" {
+  added = each("one hundred 20", "one hundred and 20", "a hundred and 5", "two thousand and 120")
+  expect read_call("N 10 E {added} feet") fails Problem.two_distances
+
+  spelled = each("one hundred (100)", "one thousand (1,000)", "one hundred and twenty (120)")
+  expect read_call("N 10 E {spelled} feet") is not none
+}
