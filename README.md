@@ -119,6 +119,7 @@ that the browser sends as it opens one.
   - A "due" heading that runs on into another, as in "due north-east" or "due north by east".
   - Inches after the distance that could be a marker's size, as in "120 feet, 2 inch pipe". Put "to a"
     before the marker, or write "inches" if they're part of the line.
+  - A distance that's partly in words, as in "7 rods and a quarter". Write it all in figures.
   - A fraction other than ¼, ½ or ¾, one after its unit as in "N 45° ½ E", raised figures, and a letter
     for a digit as in "l20". Write it as a decimal.
   - An opening remark with a bearing in it, a direction followed by its distance, or any length after

@@ -6,6 +6,8 @@ const number_words = "one two three four five six seven eight nine ten eleven tw
   + "fourteen fifteen sixteen seventeen eighteen nineteen twenty thirty forty fifty sixty seventy "
   + "eighty ninety hundred thousand half quarter quarters tenths hundredths"
 
+const share_words = "third thirds fourth fourths fifth fifths sixth sixths eighth eighths tenth"
+
 // No distance is read in these, but they're lengths all the same.
 const other_units = "mile miles furlong furlongs vara varas paces km"
 
@@ -33,20 +35,33 @@ pub fn starts_length(tokens: [Token], at: Int) -> Bool {
   not may_describe(tokens, at) or is_run(tokens, at) or says_how_far(tokens, at)
 }
 
-// No unit comes next in "20 more feet", "7 rods and a half" or "to a pin and 20 to the brook".
+// No unit comes next in "20 more feet" or "to a pin and 20 to the brook".
 fn implies_length(tokens: [Token], at: Int) -> Bool {
   if is_one_of(tokens, at + 1, "more additional lineal linear") and has_unit_at(tokens, at + 2) {
     return true
   }
 
-  if word_at(tokens, at) == "half" {
-    return is_number(tokens, at - 4)
-      and has_unit_at(tokens, at - 3)
-      and word_at(tokens, at - 2) == "and"
-  }
-
   is_added = word_at(tokens, at - 1) == "and" and not is_number(tokens, at - 2)
   is_figure(tokens, at) and (is_run(tokens, at) or (is_added and word_at(tokens, at + 1) == "to"))
+}
+
+// The length at `start..end` is only part of "one hundred and 20 feet" or "7 rods and a quarter".
+pub fn goes_on_in_words(tokens: [Token], start: Int, end: Int) -> Bool {
+  lead = if word_at(tokens, start - 1) == "and" { start - 2 } else { start - 1 }
+  spelled = match word_at(tokens, lead) {
+    some("hundred") => 100.0
+    some("thousand") => 1000.0
+    else => 0.0
+  }
+
+  if tokens[start] is :figure(figure) and figure.to_float() is some(number) and number < spelled {
+    return true
+  }
+
+  var next = end + 1
+  while is_one_of(tokens, next, "a an about") { next += 1 }
+  is_one_of(tokens, end, "and plus")
+    and (is_one_of(tokens, next, number_words) or is_one_of(tokens, next, share_words))
 }
 
 // It's just past the last of the length's parts, such as the inches of "2 feet 6 inches".

@@ -1,6 +1,8 @@
 // Reads one call. Where the words could mean two things, it refuses them, and never guesses.
 import ./call { Amount, Bearing, Call, Heading, Unit, angle_units, length_units }
-import ./lengths { is_marker_size, is_name, is_number, is_run, length_end, starts_length }
+import ./lengths {
+  goes_on_in_words, is_marker_size, is_name, is_number, is_run, length_end, starts_length,
+}
 import ./opening
 import ./tokens {
   Token, ends_call, is_compass_word, is_figure, is_one_of, tokens_of, unit_at, word_at,
@@ -155,7 +157,7 @@ fn is_under_way(tokens: [Token], direction: Direction) -> Bool {
 // "3 chains and 20 links", and a figure with no unit at all is in feet. No other length may follow
 // the direction, since it could be more of the line, or all of it.
 fn distance_in(tokens: [Token]) -> List<Amount> {
-  var distance = List<Amount>(), next_part = 0
+  var distance = List<Amount>(), start = 0, last_part = 0
   end = tokens.find(:word("to")) else tokens.size
   for at, token in tokens[..end] {
     :figure(figure) = token else continue
@@ -168,15 +170,24 @@ fn distance_in(tokens: [Token]) -> List<Amount> {
     }
 
     if is_marker_size(tokens, at) { fail Problem.two_distances }
-    if distance.last() is some(last) and (at != next_part or unit.size >= last.unit.size) {
-      fail Problem.two_distances
+    if distance.last() is some(last) {
+      next_part = if word_at(tokens, last_part + 2) == "and" {
+        last_part + 3
+      } else {
+        last_part + 2
+      }
+
+      if at != next_part or unit.size >= last.unit.size { fail Problem.two_distances }
+    } else {
+      start = at
     }
 
     distance.push(Amount { figure, unit })
-    next_part = if word_at(tokens, at + 2) == "and" { at + 3 } else { at + 2 }
+    last_part = at
   }
 
   if distance.is_empty() { fail Problem.no_distance }
+  if goes_on_in_words(tokens, start, length_end(tokens, last_part)) { fail Problem.two_distances }
   for at in 0..tokens.size {
     is_read = at < end and is_figure(tokens, at)
     if not is_read and starts_length(tokens, at) { fail Problem.two_distances }
