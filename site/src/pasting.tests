@@ -123,3 +123,17 @@ test "a distance isn't read without the part that's in words" {
   call = "N 10° E {each("7 rods and a quarter to a stone", "one hundred and 20 feet")}"
   expect_refusal(open_with(deed_with([(2, "thence {call};")]), survey), call, 2, on_lengths)
 }
+
+test "a call with no distance doesn't get an alley's width, or a street's name, for one" {
+  call = "N 80° W along {each("a 16 foot alley", "3rd Street")} to the beginning"
+  expect_refusal(open_with(deed_with([(5, "thence {call}")]), survey), call, 5, on_lengths)
+}
+
+// A surveyor writes (M) after a figure that was measured, and (R) after one from the record.
+test "a survey's measured distances aren't taken for meters" {
+  advice = "It needs a distance after its direction, such as 120.5 ft or 3 chains 20 links."
+  tab = open_with(sound_deed, "{survey}\n".replace("\n", " (M)\n"))
+  expect_refusal(tab, "N 10° E 120 (M)", 1, advice)
+  tab.type("Survey calls", "{survey}\n".replace("\n", "' (M)\n"))
+  expect_same_lot(tab)
+}
