@@ -286,3 +286,36 @@ test "words before a figure are only passed over if they don't add to it" {
   spelled = each("one hundred (100)", "one thousand (1,000)", "one hundred and twenty (120)")
   expect read_call("N 10 E {spelled} feet") is not none
 }
+
+// Each has a figure that isn't how far the line goes.
+const landmarks = [
+  "along a 16 foot alley",
+  "along the 50' right of way",
+  "by said 20 ft. lane",
+  "along 3rd Street",
+  "along a road 2 rods wide",
+  "along an alley 16 feet in width",
+  "along Tract 2",
+  "along Section 12",
+  "parallel with and 30 feet from the road",
+  "at a distance of 30 feet from the road",
+  "on a line 30 feet north of the wall",
+  "along the north 50 feet of Lot 7",
+  "along 33 foot easement",
+]
+
+test "a call that gives no distance is refused, whatever else it measures" (phrasing: Phrasing) {
+  var parts = phrasing.parts()
+  parts[2] = each(landmarks)
+  expect read_call(parts.join(" ")) fails _
+}
+
+test "a piece of land or a street isn't a call" {
+  expect read_call(each("the East 50 feet of Lot 7", "along East 3rd Street to a pin")) fails _
+}
+
+test "a note after a figure isn't its unit" {
+  note = each("(M)", "(R)", "(D)", "(C)", "m/l", "M/L")
+  expect read_call("N 10 E 120.00 {note} to a pin") fails Problem.no_distance
+  expect read_call("N 10 E 120.00' {note} to a pin")?.course.length == 120 * foot
+}
