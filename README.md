@@ -119,6 +119,9 @@ that the browser sends as it opens one.
   - A "due" heading that runs on into another, as in "due north-east" or "due north by east".
   - Inches after the distance that could be a marker's size, as in "120 feet, 2 inch pipe". Put "to a"
     before the marker, or write "inches" if they're part of the line.
+  - A call whose only figure sizes, places or names something else, as in "along a 16 foot alley" or
+    "along 3rd Street". Put the line's length after its direction, and take that figure out.
+  - "(M)" or "m/l" after a figure with no unit, since it may mean measured, or more or less. Add the unit.
   - A distance that's partly in words, as in "7 rods and a quarter". Write it all in figures.
   - A fraction other than ¼, ½ or ¾, one after its unit as in "N 45° ½ E", raised figures, and a letter
     for a digit as in "l20". Write it as a decimal.

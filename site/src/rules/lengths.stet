@@ -22,7 +22,7 @@ const placing_words = "to into from of off along beyond past short back inside o
 // These can follow a distance, and none of them begins the name of a marker.
 const linking_words =
   "to along by on with at across through over up down following crossing beside "
-    + "parallel more and or being containing"
+    + "parallel more and or being containing measured"
 
 pub fn starts_length(tokens: [Token], at: Int) -> Bool {
   if word_at(tokens, at) == "a" {
@@ -87,7 +87,7 @@ fn ends_run(tokens: [Token], at: Int) -> Bool {
 
 // "Lot 7 in Block 2" and "a No. 5 rod" have names, but "along the highway 20 feet" has a length.
 pub fn is_name(tokens: [Token], at: Int) -> Bool {
-  if not is_one_of(tokens, at - 1, "lot block parcel route highway no") { return false }
+  if not is_one_of(tokens, at - 1, "lot block parcel tract section route highway no") { return false }
   if word_at(tokens, at + 1) == "'" { return word_at(tokens, at + 2) == "s" }
   if is_one_of(tokens, at + 1, "rd rod pole chain link yard") {
     return tokens[at] is not :figure("1") | :word("one") and length_end(tokens, at) == at + 2
@@ -96,11 +96,23 @@ pub fn is_name(tokens: [Token], at: Int) -> Bool {
   word_at(tokens, at + 1) == "in" or not has_unit_at(tokens, at + 1)
 }
 
-// The inches of "120 feet, 2 inch pipe" are most likely the pipe's. Nobody writes "2 inches pipe".
-pub fn is_marker_size(tokens: [Token], at: Int) -> Bool {
-  is_one_of(tokens, at + 1, "inch in \"")
+// The figure most likely belongs to the word after it, as in "120 feet, 2 inch pipe", "16 foot alley"
+// or "3rd Street". Nobody writes "2 inches pipe".
+pub fn describes_next_word(tokens: [Token], at: Int) -> Bool {
+  is_one_of(tokens, at + 1, "inch in \" foot rd")
     and word_at(tokens, at + 2) is not none
     and not is_one_of(tokens, at + 2, linking_words)
+}
+
+// The length at `start..end` sizes or places something, as in "the 50' right of way", "30 feet from
+// the road" or "the east 50 feet of Lot 7". The tokens are those after a call's direction, and a
+// length that comes first among them is the line's own, wherever it's "from".
+pub fn measures_something_else(tokens: [Token], start: Int, end: Int) -> Bool {
+  if word_at(tokens, end) == "of" or is_one_of(tokens, start - 1, "a an the said") { return true }
+  is_width = word_at(tokens, end) == "wide" or word_at(tokens, end + 1) == "width"
+  is_offset = is_one_of(tokens, end, "from off distant")
+    or (is_compass_word(tokens, end) and is_one_of(tokens, end + 1, "of from"))
+  is_width or (start > 0 and is_offset)
 }
 
 // Old deeds leave out "square", as in "containing 35 rods" or "2 acres and 20 perches".

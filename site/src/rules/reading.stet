@@ -1,7 +1,8 @@
 // Reads one call. Where the words could mean two things, it refuses them, and never guesses.
 import ./call { Amount, Bearing, Call, Heading, Unit, angle_units, length_units }
 import ./lengths {
-  goes_on_in_words, is_marker_size, is_name, is_number, is_run, length_end, starts_length,
+  describes_next_word, goes_on_in_words, measures_something_else, is_name, is_number, is_run,
+  length_end, starts_length,
 }
 import ./opening
 import ./tokens {
@@ -169,7 +170,7 @@ fn distance_in(tokens: [Token]) -> List<Amount> {
       Unit.feet
     }
 
-    if is_marker_size(tokens, at) { fail Problem.two_distances }
+    if describes_next_word(tokens, at) { fail Problem.two_distances }
     if distance.last() is some(last) {
       next_part = if word_at(tokens, last_part + 2) == "and" {
         last_part + 3
@@ -187,7 +188,11 @@ fn distance_in(tokens: [Token]) -> List<Amount> {
   }
 
   if distance.is_empty() { fail Problem.no_distance }
-  if goes_on_in_words(tokens, start, length_end(tokens, last_part)) { fail Problem.two_distances }
+  after = length_end(tokens, last_part)
+  if goes_on_in_words(tokens, start, after) or measures_something_else(tokens, start, after) {
+    fail Problem.two_distances
+  }
+
   for at in 0..tokens.size {
     is_read = at < end and is_figure(tokens, at)
     if not is_read and starts_length(tokens, at) { fail Problem.two_distances }

@@ -9,7 +9,7 @@ const respellings = [
   ("º", "°"), ("˚", "°"), ("⁰", "°"), ("\u{2044}", "/"), ("′", "'"), ("’", "'"), ("‘", "'"), ("´", "'"),
   ("\u{2033}", "\""), ("”", "\""), ("“", "\""), ("''", "\""),
   (" 1/4", "¼"), (" 1/2", "½"), (" 3/4", "¾"), ("-1/4", "¼"), ("-1/2", "½"), ("-3/4", "¾"),
-  (" ¼", "¼"), (" ½", "½"), (" ¾", "¾"), ("ft²", "sq ft"), ("m²", "sq m"),
+  (" ¼", "¼"), (" ½", "½"), (" ¾", "¾"), ("ft²", "sq ft"), ("m²", "sq m"), ("(m)", " measured "), ("m/l", " more or less "),
 ]
 
 pub fn tokens_of(text: Str) -> List<Token> {
