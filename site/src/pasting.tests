@@ -137,3 +137,10 @@ test "a survey's measured distances aren't taken for meters" {
   tab.type("Survey calls", "{survey}\n".replace("\n", "' (M)\n"))
   expect_same_lot(tab)
 }
+
+test "a direction that's given from due north isn't drawn due north" {
+  call = "10° east of due north 120 feet"
+  advice = "Its direction may be more than one word. Write the angle in figures, such as N 10° E, "
+    + "or put “due” before a plain north, south, east or west."
+  expect_refusal(open_with(deed_with([(2, "thence {call};")]), survey), call, 2, advice)
+}
