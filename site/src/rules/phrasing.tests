@@ -319,3 +319,13 @@ test "a note after a figure isn't its unit" {
   expect read_call("N 10 E 120.00 {note} to a pin") fails Problem.no_distance
   expect read_call("N 10 E 120.00' {note} to a pin")?.course.length == 120 * foot
 }
+
+test "a due heading is read only if the line isn't turned from it" (word: u16) {
+  side = pick(compass_words, word)
+  swing = each("5° {side}", "ten degrees {side}", "a little {side}", "5°", "2°30'", "five degrees")
+  link = each("of", "from", "off", "of a")
+  expect read_call("{swing} {link} due north 120 feet") fails Problem.part_direction
+
+  aside = each("along the {side} line", "{side} of the barn,", "from a pin", "on a course of")
+  expect read_call("{aside} due north 120 feet")?.text() == "due north 120 ft"
+}
