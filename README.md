@@ -116,7 +116,8 @@ that the browser sends as it opens one.
   - A lone north, south, east or west, or its initial, after another compass word or an angle, as in
     "North ten degrees East", "N.E." or "along the north line east". Write the angle in figures, or
     "due east" if that's what is meant.
-  - A "due" heading that runs on into another, as in "due north-east" or "due north by east".
+  - A "due" heading that runs on into another, as in "due north-east" or "due north by east", or that
+    the line is turned from, as in "5° west of due north".
   - Inches after the distance that could be a marker's size, as in "120 feet, 2 inch pipe". Put "to a"
     before the marker, or write "inches" if they're part of the line.
   - A call whose only figure sizes, places or names something else, as in "along a 16 foot alley" or

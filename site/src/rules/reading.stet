@@ -119,7 +119,11 @@ fn due_at(tokens: [Token], at: Int) -> Direction? {
 // does the end of "N by E", or of "So. ten degrees East".
 fn remnant_problem(tokens: [Token], direction: Direction) -> Problem? {
   lead = tokens[..direction.start]
-  if direction.bearing.toward is not none or lead.last() is some(:word("due")) { return none }
+  if direction.bearing.toward is not none { return none }
+  if lead.strip_suffix([:word("due")]) is some(before) {
+    return if ends_in_swing(before) { Problem.part_direction } else { none }
+  }
+
   if lead.any(token => token is :figure(_)) { return Problem.no_direction }
   for at in 0..lead.size {
     if is_compass_word(lead, at) or is_one_of(lead, at, "deg degree degrees") {
@@ -128,6 +132,13 @@ fn remnant_problem(tokens: [Token], direction: Direction) -> Problem? {
   }
 
   none
+}
+
+// These words turn the line away from the heading that follows, as in "5° west of due north".
+fn ends_in_swing(lead: [Token]) -> Bool {
+  link = if word_at(lead, lead.size - 1) == "a" { lead.size - 2 } else { lead.size - 1 }
+  is_one_of(lead, link, "of from off")
+    and (is_compass_word(lead, link - 1) or unit_at(lead, link - 1, angle_units) is not none)
 }
 
 // The "due north" of "due north-east" is only the start of its direction. The "west" of "due north,
