@@ -144,3 +144,10 @@ test "a direction that's given from due north isn't drawn due north" {
     + "or put “due” before a plain north, south, east or west."
   expect_refusal(open_with(deed_with([(2, "thence {call};")]), survey), call, 2, advice)
 }
+
+test "a curve isn't drawn as its chord" {
+  call =
+    each("R=250.00' L=121.18' CH=N 10° E 120.00'", "by the curved road, chord N 10° E 120 feet")
+  advice = "Curves can't be read. Enter it as several short, straight calls."
+  expect_refusal(open_with(sound_deed, survey.replace("N 10° E 120", call)), call, 1, advice)
+}
