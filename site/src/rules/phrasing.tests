@@ -329,3 +329,31 @@ test "a due heading is read only if the line isn't turned from it" (word: u16) {
   aside = each("along the {side} line", "{side} of the barn,", "from a pin", "on a course of")
   expect read_call("{aside} due north 120 feet")?.text() == "due north 120 ft"
 }
+
+test "a call that tells of a curve in any of the usual ways is refused" (phrasing: Phrasing) {
+  var parts = phrasing.parts()
+  bend = each(
+    "along a curve",
+    "along two curves",
+    "by the curved wall",
+    "curving to the right",
+    "along a line concave to the east",
+    "on an arc",
+    "with a radius",
+    "by a chord of",
+    "R=250.00'",
+    "Rad = 250'",
+    "CH=",
+    "CB =",
+    "CHD=",
+    "(CH)",
+  )
+  parts.insert(each(0, 1, 3), bend)
+  expect read_call(parts.join(" ")) fails Problem.curve
+}
+
+test "a straight call isn't taken for a curve" {
+  call =
+    each("T 3 N, R 5, N 10 E 120 ft", "dir=N 10 E 120 ft", "N 10 E 120 ft to a point of curvature")
+  expect read_call(call)?.course.length == 120 * foot
+}
