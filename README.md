@@ -105,8 +105,8 @@ that the browser sends as it opens one.
 
 ## Limits
 
-- Directions are quadrant bearings, or due north, east, south or west. Curves are refused, and have
-  to be entered as short, straight calls.
+- Directions are quadrant bearings, or due north, east, south or west. A call that mentions a curve,
+  an arc, a radius or a chord, or has "R=" or "CH=", is refused. Enter it as short, straight calls.
 - It reads feet, inches, yards, chains, links, rods and meters, and reports in feet.
 - These wordings are refused, in a deed or a survey, and have to be retyped:
   - A second length after a call's direction, such as "and continuing 20 feet", "in all 120 feet" or

@@ -23,6 +23,10 @@ pub table Problem | advice: Str {
   early_beginning | "It mentions the point of beginning, and another call follows. Take out the calls that aren't this lot's boundary, or that mention if they all are."
 }
 
+const curve_words: List<Text> = [
+  "curve", "curves", "curved", "curving", "concave", "arc", "radius", "chord",
+]
+
 // Returns none for a remark that isn't a call, such as "Beginning at an iron pin".
 pub fn read_call(text: Str) -> Call? {
   tokens = tokens_of(text)
@@ -36,7 +40,7 @@ pub fn read_call(text: Str) -> Call? {
     return none
   }
 
-  if tokens.any(token => token is :word("curve" | "arc" | "radius")) { fail Problem.curve }
+  if tokens.any(token => token is :word(word) and curve_words.has(word)) { fail Problem.curve }
   direction = directions.first() else fail Problem.no_direction
   if directions.size > 1 { fail Problem.two_directions }
   if remnant_problem(tokens, direction) is some(problem) { fail problem }

@@ -9,7 +9,7 @@ const respellings = [
   ("º", "°"), ("˚", "°"), ("⁰", "°"), ("\u{2044}", "/"), ("′", "'"), ("’", "'"), ("‘", "'"), ("´", "'"),
   ("\u{2033}", "\""), ("”", "\""), ("“", "\""), ("''", "\""),
   (" 1/4", "¼"), (" 1/2", "½"), (" 3/4", "¾"), ("-1/4", "¼"), ("-1/2", "½"), ("-3/4", "¾"),
-  (" ¼", "¼"), (" ½", "½"), (" ¾", "¾"), ("ft²", "sq ft"), ("m²", "sq m"), ("(m)", " measured "), ("m/l", " more or less "),
+  (" ¼", "¼"), (" ½", "½"), (" ¾", "¾"), ("ft²", "sq ft"), ("m²", "sq m"), ("(m)", " measured "), ("(ch)", " chord "), ("m/l", " more or less "),
 ]
 
 pub fn tokens_of(text: Str) -> List<Token> {
@@ -32,6 +32,9 @@ pub fn tokens_of(text: Str) -> List<Token> {
       tokens.push(:word("{chars[start]}"))
     } else if chars[start] == '#' and has_digit_at(chars, at) {
       tokens.push(:word("no"))
+    } else if chars[start] == '=' and is_one_of(tokens, tokens.size - 1, "r rad ch chd cb") {
+      // A survey gives a curve's radius and chord as "R=250" and "CH=N 10° E".
+      tokens.push(:word("curve"))
     }
   }
 
