@@ -41,7 +41,9 @@ fn is_distance_of(tokens: [Token], at: Int, start: Int) -> Bool {
   end = length_end(tokens, start)
 
   // "The NE 1/4", "the N/2" and "the south 50 feet of Lot 7" are pieces of land.
-  is_share = tokens[start] is :figure("¼" | "½" | "1/4" | "1/2" | "2" | "4") and not has_unit_at(tokens, start + 1)
+  is_share = tokens[start] is :figure(figure)
+    and (figure is "¼" | "½" | "2" | "4" or figure.has('/'))
+    and not has_unit_at(tokens, start + 1)
   if is_share or word_at(tokens, end) == "of" { return false }
 
   // In "20 feet north, 30 feet east of the barn", each direction has its length before it.

@@ -170,6 +170,7 @@ const corners = [
   "a pin on West 42nd Street, 100 feet from the corner",
   "the corner of the NE 1/4",
   "the corner of the N 1/2",
+  "the corner of the N1/3",
   "a wall running by a 1/2 inch pipe",
 ]
 
