@@ -129,21 +129,30 @@ fn ways_to_lay(deed: Outline, deed_line: Int, survey: Outline, survey_line: Int)
 }
 
 fn scored(way: Fit, deed: [Point], survey: [Point]) -> Fit {
-  deed_misses = deed.map(corner => miss_of(corner, survey))
-  misses = deed_misses + survey.map(corner => miss_of(corner, deed))
+  misses = misses_between(deed, survey)
   Fit {
     ..way,
     misfit: misses.sum(cost_of) / F64(misses.size),
     rough_misfit: misses.filter(miss => miss > same_corner).sum(cost_of) / F64(misses.size),
-    agreeing_corners: deed_misses.count(miss => miss <= same_corner),
+    agreeing_corners: misses[..deed.size].count(miss => miss <= same_corner),
   }
 }
 
-// How far a corner is from the nearest of the other outline's.
-fn miss_of(corner: Point, others: [Point]) -> F64 {
-  var least = F64.infinity()
-  for other in others { least = min(least, (other - corner).dot(other - corner)) }
-  least.sqrt()
+// How far each corner is from the nearest of the other outline's, with the deed's first.
+fn misses_between(deed: [Point], survey: [Point]) -> List<F64> {
+  var of_deed = List<F64>(), of_survey = List.filled(survey.size, F64.infinity())
+  for corner in deed {
+    var least = F64.infinity()
+    for j, other in survey {
+      squared = (other - corner).dot(other - corner)
+      if squared < least { least = squared }
+      if squared < of_survey[j] { of_survey[j] = squared }
+    }
+
+    of_deed.push(least)
+  }
+
+  (of_deed + of_survey).map(squared => squared.sqrt())
 }
 
 // It's a logarithm, so one corner that's far out costs less than several that are a little out.
