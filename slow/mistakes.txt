@@ -283,6 +283,26 @@ rules/lengths: rules/phrasing
 - and not is_one_of(tokens, at + 2, linking_words)
 + and is_one_of(tokens, at + 2, linking_words)
 
+rules/tokens: rules/phrasing
+- '⅐'..='⅞'
++ '⅐'..='⅒'
+
+rules/reading: rules/phrasing
+- goes_on_in_words(tokens, start, after) or
++ goes_on_in_words(tokens, start, after + 1) or
+
+rules/lengths: rules/phrasing
+- is_width or (start > 0 and is_offset)
++ is_width or (start == 0 and is_offset)
+
+rules/reading: rules/phrasing
+- is_one_of(lead, link, "of from off")
++ is_one_of(lead, link, "from off")
+
+rules/tokens: rules/phrasing
+- "r rad ch chd cb"
++ "rad ch chd cb"
+
 # A lot that's put away can be had back.
 
 views/masthead: examples

@@ -87,7 +87,10 @@ fn ends_run(tokens: [Token], at: Int) -> Bool {
 
 // "Lot 7 in Block 2" and "a No. 5 rod" have names, but "along the highway 20 feet" has a length.
 pub fn is_name(tokens: [Token], at: Int) -> Bool {
-  if not is_one_of(tokens, at - 1, "lot block parcel tract section route highway no") { return false }
+  if not is_one_of(tokens, at - 1, "lot block parcel tract section route highway no") {
+    return false
+  }
+
   if word_at(tokens, at + 1) == "'" { return word_at(tokens, at + 2) == "s" }
   if is_one_of(tokens, at + 1, "rd rod pole chain link yard") {
     return tokens[at] is not :figure("1") | :word("one") and length_end(tokens, at) == at + 2
@@ -96,8 +99,8 @@ pub fn is_name(tokens: [Token], at: Int) -> Bool {
   word_at(tokens, at + 1) == "in" or not has_unit_at(tokens, at + 1)
 }
 
-// The figure most likely belongs to the word after it, as in "120 feet, 2 inch pipe", "16 foot alley"
-// or "3rd Street". Nobody writes "2 inches pipe".
+// The figure most likely belongs to the word after it, as in "120 feet, 2 inch pipe",
+// "16 foot alley" or "3rd Street". Nobody writes "2 inches pipe".
 pub fn describes_next_word(tokens: [Token], at: Int) -> Bool {
   is_one_of(tokens, at + 1, "inch in \" foot rd")
     and word_at(tokens, at + 2) is not none

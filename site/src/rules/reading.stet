@@ -187,13 +187,8 @@ fn distance_in(tokens: [Token]) -> List<Amount> {
 
     if describes_next_word(tokens, at) { fail Problem.two_distances }
     if distance.last() is some(last) {
-      next_part = if word_at(tokens, last_part + 2) == "and" {
-        last_part + 3
-      } else {
-        last_part + 2
-      }
-
-      if at != next_part or unit.size >= last.unit.size { fail Problem.two_distances }
+      step = if word_at(tokens, last_part + 2) == "and" { 3 } else { 2 }
+      if at != last_part + step or unit.size >= last.unit.size { fail Problem.two_distances }
     } else {
       start = at
     }

@@ -6,10 +6,12 @@ import ./call { Heading, Unit }
 pub type Token = figure(Text) | word(Text)
 
 const respellings = [
-  ("º", "°"), ("˚", "°"), ("⁰", "°"), ("\u{2044}", "/"), ("′", "'"), ("’", "'"), ("‘", "'"), ("´", "'"),
-  ("\u{2033}", "\""), ("”", "\""), ("“", "\""), ("''", "\""),
+  ("º", "°"), ("˚", "°"), ("⁰", "°"), ("′", "'"), ("’", "'"), ("‘", "'"), ("´", "'"),
+  ("\u{2033}", "\""), ("”", "\""), ("“", "\""), ("''", "\""), ("\u{2044}", "/"),
   (" 1/4", "¼"), (" 1/2", "½"), (" 3/4", "¾"), ("-1/4", "¼"), ("-1/2", "½"), ("-3/4", "¾"),
-  (" ¼", "¼"), (" ½", "½"), (" ¾", "¾"), ("ft²", "sq ft"), ("m²", "sq m"), ("(m)", " measured "), ("(ch)", " chord "), ("m/l", " more or less "),
+  (" ¼", "¼"), (" ½", "½"), (" ¾", "¾"), ("ft²", "sq ft"), ("m²", "sq m"),
+  // These notes would otherwise be read as meters and chains.
+  ("(m)", " measured "), ("(ch)", " chord "), ("m/l", " more or less "),
 ]
 
 pub fn tokens_of(text: Str) -> List<Token> {

@@ -6,8 +6,8 @@ import ../desk
 import ../examples
 import ../rules/lot { Lot }
 
-// The page holds one lot at a time, so the one that's put away can be had back for a while. That goes
-// for one that Undo puts away too, since work may have begun on it.
+// The page holds one lot at a time, so the one that's put away can be had back for a while. That
+// goes for one that Undo puts away too, since work may have begun on it.
 action open(lot: Lot, notice: Text) {
   overlap if running
 
