@@ -24,6 +24,32 @@ To work on it, with Node 22.15 or later, and Chromium for some of the tests:
 The rules are in site/src/rules, which has no state or markup. site/src/desk.stet holds the lot, and
 site/src/views draws it.
 
+## Questions for the owner
+
+Each of these has been tried, and the brief doesn't settle it. The first four can clear a building that
+a surveyor might not.
+
+1. **Should a building be placed again when the survey gains or loses a call?** It keeps its line's
+   number. So splitting an earlier line at a pin moves it to another side of the lot, and one that was
+   5 ft from a line was then cleared. Only the plan shows that it has moved.
+2. **Should a closed outline's gap be added to the required distance?** A mile-square deed closes with a
+   20 ft gap, which could be in any of its lines. A building 12 ft from the far line is cleared for
+   10 ft, and the page says that both describe the same land. Likewise, a copying error that leaves an
+   outline closed isn't looked for, and shows up as a strip.
+3. **Is a foot the right allowance for an old deed's corners?** If a lot is 4 ft wider than its deed,
+   and one side is also 1.2 ft longer, the page takes the other side to be the true one, without a
+   warning. An allowance of more would flag more buildings.
+4. **Should the clerk be able to hold any two corners?** Only one pair can be held, and only a pair that
+   the page has found. A 50 ft lot that's 20 ft wider can't be held by its far side, and a building in
+   doubt by its turn stays flagged. A hold doesn't look for a turn that fits better from that corner.
+5. **Should more than one lot be kept?** New lot and Examples replace it in every tab, and Undo lasts ten
+   seconds. An example also replaces the required distance, which the next new lot then keeps.
+6. **Should more wordings be refused?** Limits lists those that are known to be misread. Refusing them
+   would also refuse some that are read rightly now.
+7. **Should more copying errors be tried?** Two slips in one call aren't, and a chance pair in two calls
+   may be offered instead. Nor is a swap that makes an impossible angle, such as 91' for 19', which is
+   just refused.
+
 ## The rules that it keeps
 
 The proofs are about site/src/rules. That desk.stet hands them what the clerk entered, and that the
@@ -59,6 +85,7 @@ is proved to return an answer: a proof says what's true when it does.
 **A building that meets the required distance under only one description is flagged for a surveyor.**
 
 To meet it, a building has to be inside the outline, and far enough from every line and from the gap.
+The deed's positions are the one that's drawn and its rivals, and finding those is only tested.
 
 - Proved: that rule. When both outlines close, a building is cleared exactly when it meets the distance
   under the survey and in every position of the deed, and is called too close exactly when it falls
@@ -132,11 +159,15 @@ that the browser sends as it opens one.
   - A call that mentions the point or place of beginning, or "P.O.B.", when another call follows it.
     Take out the calls that aren't this lot's boundary, such as those that only lead to it.
 - The reader goes by the words round a number or a heading, and not by their sense, so check the plan
-  against the text.
+  against the text. These are known to be misread:
+  - "North 10° due East" and "along Avenue E 120 feet" are drawn due east, and "reversing N 10° E" isn't
+    reversed.
+  - "N 45,5 E" is 45°5', and "N 45.3015 E" is in decimal degrees. "Twenty (30) feet" is 30.
+  - A further leg with no length, such as "then easterly to the road", is left out.
+- While a passage is refused, the plan draws the calls before it, and the gap that it shows is theirs.
 - The building is one rectangle, and one required distance applies to every boundary.
-- An error that leaves an outline closed isn't looked for, and shows up as a strip.
-- Long descriptions are slow while they're open. With 40 calls an edit took half a second, and with
-  100 it took three seconds.
+- Long descriptions are slow while they're open. With 40 calls an edit takes about half a second, and
+  with 100 it can take nine seconds. Paste one whole, since each key is an edit.
 
 ## Stet's parts
 
