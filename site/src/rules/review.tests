@@ -32,7 +32,9 @@ test "a house isn't cleared just because the strip was drawn on its far side" {
 }
 
 test "a position that fits nearly as well is a rival too" {
-  expect verdict_on(12.0, narrow, "N 150\nE 100\nS 150.1\nW 100", none) == :needs_surveyor
+  survey = "N 150\nE 100\nS 150.1\nW 100"
+  expect verdict_on(12.0, narrow, survey, none) == :needs_surveyor
+  expect verdict_on(10.2, "N 150\nE 99.5\nS 150\nW 99.5", survey, none) == :needs_surveyor
 }
 
 // Each of its corners is up to 0.3 feet from the rectangle's, both east and north.
