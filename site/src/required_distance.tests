@@ -1,0 +1,37 @@
+// The required distance is the town's rule, so it passes from one lot to the next.
+import test_tabs { BrowserTab, css, open_tab }
+import ./page_helpers { plain_lot, set }
+
+with test_tabs
+
+const field = "Required distance from each boundary, ft"
+
+fn open_example(tab: BrowserTab, name: Str) {
+  tab.click("Examples")
+  tab.click(name)
+}
+
+// The field only shows once there's a building.
+fn start_lot(tab: BrowserTab) {
+  tab.click("New lot")
+  tab.type("Deed calls", plain_lot)
+  tab.type("Survey calls", plain_lot)
+  tab.click("Add a building")
+}
+
+test "looking at an example doesn't change the distance that the next lot is held to" {
+  tab = open_tab("/")
+  set(tab, field, "25")
+  open_example(tab, "7 Mill Street")
+  expect tab.value(field) == "10.00"
+
+  tab.reload()
+  start_lot(tab)
+  set(tab, "Along it, ft", "50")
+  set(tab, "In from it, ft", "12")
+  expect tab.texts(css(".verdict h2, .verdict p")) == [
+    "Too close under both descriptions",
+    "The building must be 25.00 ft from each line. It's 12.00 ft from the deed's nearest, "
+      + "and 12.00 ft from the survey's nearest.",
+  ]
+}
