@@ -1,16 +1,16 @@
 import test_tabs { BrowserTab, css, open_tab }
+import ./page_helpers { open_example, undo_newest }
 
 with test_tabs
 
-fn open_example(name: Str) -> BrowserTab {
+fn opened(name: Str) -> BrowserTab {
   tab = open_tab("/")
-  tab.click("Examples")
-  tab.click(name)
+  open_example(tab, name)
   tab
 }
 
 test "the farm's reversed call is found, and then its barn is cleared" {
-  tab = open_example("Hartley farm")
+  tab = opened("Hartley farm")
   expect tab.texts(css(".change ins"))[0] == "S 66°00' W 4.40 chains"
   tab.click("Accept deed explanation 1")
   expect tab.has_text(css(".north-finding"), "2°30' west")
@@ -19,7 +19,7 @@ test "the farm's reversed call is found, and then its barn is cleared" {
 }
 
 test "the town lot's verdict turns on which corner is held" {
-  tab = open_example("7 Mill Street")
+  tab = opened("7 Mill Street")
   expect tab.has_text(css(".verdict p"), "depends on which corner is held")
   tab.click("Hold corner A on 1")
   expect tab.texts(css(".verdict h2")) == ["Meets the required distance"]
@@ -28,7 +28,7 @@ test "the town lot's verdict turns on which corner is held" {
 }
 
 test "a call that was left out gets no explanation" {
-  tab = open_example("Quarry Road, lot 3")
+  tab = opened("Quarry Road, lot 3")
   expect tab.texts(css(".gap.failing text")) == ["Deed gap 40.00 ft"]
   expect tab.has_text(css(".verdict-on-slips"), "left out. It would be about S 65°08' E 40.00 ft.")
   expect tab.texts(css(".verdict h2")) == ["Flagged for a surveyor"]
@@ -76,21 +76,11 @@ test "whatever replaces a lot, the newest Undo brings it back" {
     match each("new", "example", "undo") {
       "new" => tab.click("New lot")
       "undo" => undo_newest(tab)
-      else => {
-        tab.click("Examples")
-        tab.click("7 Mill Street")
-      }
+      else => open_example(tab, "7 Mill Street")
     }
 
     expect tab.value("Lot or applicant") != name
     undo_newest(tab)
     expect tab.value("Lot or applicant") == name
   }
-}
-
-// F8 takes the focus to the newest toast's button.
-fn undo_newest(tab: BrowserTab) {
-  tab.press("F8")
-  expect tab.count(css("button:focus", text: "Undo")) == 1
-  tab.press("enter")
 }

@@ -58,3 +58,15 @@ pub fn open_with_house(deed: Str, survey: Str) -> BrowserTab {
   set(tab, "Required distance from each boundary, ft", "10")
   tab
 }
+
+pub fn open_example(tab: BrowserTab, name: Str) {
+  tab.click("Examples")
+  tab.click(name)
+}
+
+// F8 takes the focus to the newest toast's button.
+pub fn undo_newest(tab: BrowserTab) {
+  tab.press("F8")
+  expect tab.count(css("button:focus", text: "Undo")) == 1
+  tab.press("enter")
+}

@@ -1,15 +1,10 @@
 // The required distance is the town's rule, so it passes from one lot to the next.
 import test_tabs { BrowserTab, css, open_tab }
-import ./page_helpers { plain_lot, set }
+import ./page_helpers { open_example, plain_lot, set, undo_newest }
 
 with test_tabs
 
 const field = "Required distance from each boundary, ft"
-
-fn open_example(tab: BrowserTab, name: Str) {
-  tab.click("Examples")
-  tab.click(name)
-}
 
 // The field only shows once there's a building.
 fn start_lot(tab: BrowserTab) {
@@ -34,4 +29,28 @@ test "looking at an example doesn't change the distance that the next lot is hel
     "The building must be 25.00 ft from each line. It's 12.00 ft from the deed's nearest, "
       + "and 12.00 ft from the survey's nearest.",
   ]
+}
+
+test "whatever is done after a distance is typed, a new lot starts with the last one" {
+  set_time_limit(120s)
+  tab = open_tab("/")
+  start_lot(tab)
+  set(tab, field, "25")
+
+  var typed = "25.00"
+  for figure in ["7.50", "40.00"] {
+    match each("type", "example", "new", "undo", "reload") {
+      "type" => {
+        set(tab, field, figure)
+        typed = figure
+      }
+      "example" => open_example(tab, "7 Mill Street")
+      "new" => start_lot(tab)
+      "undo" => if tab.count(css("button", text: "Undo")) > 0 { undo_newest(tab) }
+      else => tab.reload()
+    }
+  }
+
+  start_lot(tab)
+  expect tab.value(field) == typed
 }
