@@ -43,7 +43,7 @@ a surveyor might not.
    the page has found. A 50 ft lot that's 20 ft wider can't be held by its far side, and a building in
    doubt by its turn stays flagged. A hold doesn't look for a turn that fits better from that corner.
 5. **Should more than one lot be kept?** New lot and Examples replace it in every tab, and Undo lasts ten
-   seconds. An example also replaces the required distance, which the next new lot then keeps.
+   seconds.
 6. **Should more wordings be refused?** Limits lists those that are known to be misread. Refusing them
    would also refuse some that are read rightly now.
 7. **Should more copying errors be tried?** Two slips in one call aren't, and a chance pair in two calls
@@ -98,6 +98,15 @@ The deed's positions are the one that's drawn and its rivals, and finding those 
 - Proved: a building is called inside exactly when each of its corners is.
 - Only tested, against plain models: whether a point is inside, whether a wall crosses a line, that
   the two come no nearer between their ends, and placing the building.
+
+**A new lot starts with the required distance that the clerk last typed.**
+
+That's so whatever has been opened or undone since, and after a reload. An example shows its own. The
+distance in a lot that an earlier version of the page saved counts as typed. Until one has been typed,
+a new lot has the distance of the lot that it replaces.
+
+- Proved: a typed distance is remembered, opening a lot doesn't change it, and a new lot has it.
+- Only tested: that the field reports what's typed, and saving and reading it back.
 
 **A call is read as it was written, or refused.** The page quotes a refused passage, gives its line and
 says how to retype it. Limits lists those wordings.

@@ -265,6 +265,24 @@ views/plan: plan
 - if @is_aligned and desk.review
 + if desk.review
 
+# A new lot starts with the distance that was last typed.
+
+desk: required_distance
+- it.open(next)
++ it = Counter(next)
+
+desk: required_distance
+- it.type_required(feet)
++ it.lot.required = feet
+
+rules/counter: required_distance
+- Counter { lot, last_typed: lot.required }
++ Counter { lot }
+
+views/building_form: required_distance
+- if @is_typed and figure
++ if figure
+
 # A call is read as it was written, or refused.
 
 rules/call: rules/reading

@@ -4,6 +4,7 @@ import ./examples
 import ./rules/building { Building, first_proposal }
 import ./rules/closure { Standard }
 import ./rules/comparison { Comparison }
+import ./rules/counter { Counter, read_saved }
 import ./rules/description { Correction, Description }
 import ./rules/explanation { Explanation, explanations_for }
 import ./rules/lot { Lot, RequiredFeet, Source }
@@ -11,9 +12,9 @@ import ./rules/pairing { CornerPair }
 import ./rules/point { Point }
 import ./rules/review { Review }
 
-live store = storage.slot("lot", examples.orchard_lane)
+live store = storage.slot("lot", Counter(examples.orchard_lane), from_text: read_saved)
 
-pub live lot = @store.value
+pub live lot = @store.value.lot
 
 // Each part has a value of its own, so that a change to another doesn't redo what follows from it.
 live deed_entry = @lot.deed
@@ -56,31 +57,33 @@ pub fn description(source: Source) -> Description {
   if source == :deed { @deed } else { @survey }
 }
 
-pub fn replace(next: Lot) { @store.set(next) }
-pub fn rename(name: Str) { @store.change(it => it.name = name) }
+pub fn blank_lot() -> Lot { @store.value.blank_lot() }
+
+pub fn replace(next: Lot) { @store.change(it => it.open(next)) }
+pub fn rename(name: Str) { @store.change(it => it.lot.name = name) }
 
 // The corner that was held is let go, since its letter or number may now be another corner's.
 pub fn set_text(source: Source, text: Str) {
   @store.change(it => {
-    it.entry(source).text = text
-    it.held = none
+    it.lot.entry(source).text = text
+    it.lot.held = none
   })
 }
 
 pub fn set_standard(source: Source, standard: Standard) {
-  @store.change(it => it.entry(source).standard = standard)
+  @store.change(it => it.lot.entry(source).standard = standard)
 }
 
 pub fn accept(source: Source, corrections: [Correction]) {
   acceptance = description(source).accepting(corrections)
-  @store.change(it => it.entry(source).accepted = acceptance)
+  @store.change(it => it.lot.entry(source).accepted = acceptance)
 }
 
-pub fn withdraw(source: Source) { @store.change(it => it.entry(source).accepted = none) }
+pub fn withdraw(source: Source) { @store.change(it => it.lot.entry(source).accepted = none) }
 
-pub fn hold(pair: CornerPair?) { @store.change(it => it.held = pair) }
-pub fn set_required(feet: RequiredFeet) { @store.change(it => it.required = feet) }
-pub fn set_building(proposed: Building?) { @store.change(it => it.building = proposed) }
+pub fn hold(pair: CornerPair?) { @store.change(it => it.lot.held = pair) }
+pub fn set_required(feet: RequiredFeet) { @store.change(it => it.type_required(feet)) }
+pub fn set_building(proposed: Building?) { @store.change(it => it.lot.building = proposed) }
 pub fn propose_building() { set_building(first_proposal(@survey.outline)) }
 pub fn move_building(by: Point) { set_building(@lot.building?.moved(by, @survey.outline)) }
 pub fn drag_building(by: Point?) { @drag = by }

@@ -7,6 +7,14 @@ pub const plain_lot = "N 150\nE 100\nS 150\nW 100"
 // It comes back to within 0.01 feet of its beginning, but crosses its own first line on the way.
 pub const crossed_lot = "N 150\nE 50\nS 50\nW 100\nS 100\nE 49.99"
 
+// The plain lot twice, once the survey's correction is made. Its house is 35 feet from each side.
+pub const saved_by_earlier_page = `{"name":"Ruiz",`
+  + `"deed":{"text":"N 150\nE 100\nS 150\nW 100","standard":1000},`
+  + `"survey":{"text":"N 150\nE 100\nS 105\nW 100","standard":10000,"accepted":{"calls":`
+  + `["due north 150 ft","due east 100 ft","due south 105 ft","due west 100 ft"],`
+  + `"corrections":[{"call":2,"slip":{"distance_digits":[0,1]}}]}},`
+  + `"building":{"width":40,"depth":30,"line":0,"along":55,"inward":35,"skew":0},"required":25.00}`
+
 pub fn open_with(deed: Str, survey: Str) -> BrowserTab {
   tab = open_tab("/")
   tab.type("Deed calls", deed)

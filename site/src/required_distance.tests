@@ -1,6 +1,6 @@
 // The required distance is the town's rule, so it passes from one lot to the next.
 import test_tabs { BrowserTab, css, open_tab }
-import ./page_helpers { open_example, plain_lot, set, undo_newest }
+import ./page_helpers { open_example, plain_lot, saved_by_earlier_page, set, undo_newest }
 
 with test_tabs
 
@@ -53,4 +53,49 @@ test "whatever is done after a distance is typed, a new lot starts with the last
 
   start_lot(tab)
   expect tab.value(field) == typed
+}
+
+test "until a distance is typed, a new lot has the last lot's" {
+  tab = open_tab("/")
+  open_example(tab, "Hartley farm")
+  tab.type("Lot or applicant", "Ruiz")
+  tab.reload()
+  open_example(tab, "7 Mill Street")
+  start_lot(tab)
+  expect tab.value(field) == "10.00"
+}
+
+test "a distance counts as typed though the field already showed it, but not for being visited" {
+  tab = open_tab("/")
+  set(tab, field, "7.5")
+  open_example(tab, "Hartley farm")
+  (figure, expected) = each(("30", "30.00"), ("30.00", "30.00"), ("3000", "7.50"), ("", "7.50"))
+  tab.focus(field)
+  if not figure.is_empty() { tab.type(field, figure) }
+  if each(true, false) {
+    tab.press("enter")
+    tab.reload()
+  }
+
+  start_lot(tab)
+  expect tab.value(field) == expected
+}
+
+test "a distance that's typed in one tab is kept when another opens an example" {
+  (first, second) = (open_tab("/"), open_tab("/"))
+  set(first, field, "25")
+  open_example(second, "7 Mill Street")
+  start_lot(second)
+  expect second.value(field) == "25.00"
+}
+
+test "the distance in a lot that an earlier page saved counts as typed" {
+  tab = open_tab("/")
+  tab.store(:local, "lot", saved_by_earlier_page)
+  tab.reload()
+  expect tab.value("Lot or applicant") == "Ruiz"
+  open_example(tab, "7 Mill Street")
+  tab.reload()
+  start_lot(tab)
+  expect tab.value(field) == "25.00"
 }

@@ -1,4 +1,4 @@
-// Everything that the clerk has entered about one lot. This is what the browser saves.
+// Everything that the clerk has entered about one lot.
 import json { Json }
 import ./building { Building }
 import ./description { Entry }

@@ -21,9 +21,8 @@ action open(lot: Lot, notice: Text) {
   }
 }
 
-// The required distance is the town's rule, so the next applicant is likely to have the same one.
 fn start_new() {
-  open(Lot { required: desk.lot.required }, "Started a new lot.")
+  open(desk.blank_lot(), "Started a new lot.")
   Window.focus("lot-name")
 }
 
