@@ -11,6 +11,7 @@ with no server, and keeps the current lot there. It's written in Stet, whose pag
 3. The deed is turned to the survey's north, its corners are paired, and the strips are shaded. If a
    corner has been found on the ground, **Hold** it.
 4. Enter the building and the required distance. Drag it on the plan, or move it with the arrow keys.
+   If the survey changes after that, check where the building is, and **Confirm its place**.
 5. **Print** the plan, the strips and the building's distance from each boundary.
 
 To work on it, with Node 22.15 or later, and Chromium for some of the tests:
@@ -26,27 +27,24 @@ site/src/views draws it.
 
 ## Questions for the owner
 
-Each of these has been tried, and the brief doesn't settle it. The first four can clear a building that
+Each of these has been tried, and the brief doesn't settle it. The first three can clear a building that
 a surveyor might not.
 
-1. **Should a building be placed again when the survey gains or loses a call?** It keeps its line's
-   number. So splitting an earlier line at a pin moves it to another side of the lot, and one that was
-   5 ft from a line was then cleared. Only the plan shows that it has moved.
-2. **Should a closed outline's gap be added to the required distance?** A mile-square deed closes with a
+1. **Should a closed outline's gap be added to the required distance?** A mile-square deed closes with a
    20 ft gap, which could be in any of its lines. A building 12 ft from the far line is cleared for
    10 ft, and the page says that both describe the same land. Likewise, a copying error that leaves an
    outline closed isn't looked for, and shows up as a strip.
-3. **Is a foot the right allowance for an old deed's corners?** If a lot is 4 ft wider than its deed,
+2. **Is a foot the right allowance for an old deed's corners?** If a lot is 4 ft wider than its deed,
    and one side is also 1.2 ft longer, the page takes the other side to be the true one, without a
    warning. An allowance of more would flag more buildings.
-4. **Should the clerk be able to hold any two corners?** Only one pair can be held, and only a pair that
+3. **Should the clerk be able to hold any two corners?** Only one pair can be held, and only a pair that
    the page has found. A 50 ft lot that's 20 ft wider can't be held by its far side, and a building in
    doubt by its turn stays flagged. A hold doesn't look for a turn that fits better from that corner.
-5. **Should more than one lot be kept?** New lot and Examples replace it in every tab, and Undo lasts ten
+4. **Should more than one lot be kept?** New lot and Examples replace it in every tab, and Undo lasts ten
    seconds.
-6. **Should more wordings be refused?** Limits lists those that are known to be misread. Refusing them
+5. **Should more wordings be refused?** Limits lists those that are known to be misread. Refusing them
    would also refuse some that are read rightly now.
-7. **Should more copying errors be tried?** Two slips in one call aren't, and a chance pair in two calls
+6. **Should more copying errors be tried?** Two slips in one call aren't, and a chance pair in two calls
    may be offered instead. Nor is a swap that makes an impossible angle, such as 91' for 19', which is
    just refused.
 
@@ -98,6 +96,19 @@ The deed's positions are the one that's drawn and its rivals, and finding those 
 - Proved: a building is called inside exactly when each of its corners is.
 - Only tested, against plain models: whether a point is inside, whether a wall crosses a line, that
   the two come no nearer between their ends, and placing the building.
+
+**No decision is given on a building whose place hasn't been confirmed on the survey's present calls.**
+
+A building is confirmed when it's added, and by **Confirm its place**, which is offered if the survey has
+its line. Editing or moving it doesn't confirm it. While the calls differ from those that it was
+confirmed on, it's drawn, and the figures that place it are shown. But it has no decision and no
+distances, and the screen and the printout say why. Calls differ if their number, order, directions or
+lengths do, after any accepted explanation. Rewording doesn't count, and nor does any change to the deed.
+Examples, and lots that an earlier version of the page saved, open as confirmed.
+
+- Proved: there's a decision, with its distances, exactly when the building was confirmed on these calls,
+  the survey has its line, and the two descriptions are overlaid. Moving it doesn't confirm it.
+- Only tested: that nothing else on the page confirms it, and that the question survives a reload.
 
 **A new lot starts with the required distance that the clerk last typed.**
 

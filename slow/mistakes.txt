@@ -265,6 +265,24 @@ views/plan: plan
 - if @is_aligned and desk.review
 + if desk.review
 
+# No decision is given until the building's place is confirmed.
+
+rules/building: confirming
+- @placed_on == survey.courses
++ @placed_on.size == survey.courses.size
+
+desk: confirming
+- set_building(@lot.building?.moved(by, @survey.outline))
++ set_building(@lot.building?.moved(by, @survey.outline).confirmed_on(@survey.outline))
+
+rules/lot: confirming
+- Description(@survey).outline
++ Description(@survey).written_outline()
+
+rules/counter: confirming
+- { return counter }
++ { return Counter { ..counter, lot: counter.lot.confirmed() } }
+
 # A new lot starts with the distance that was last typed.
 
 desk: required_distance
@@ -276,8 +294,8 @@ desk: required_distance
 + it.lot.required = feet
 
 rules/counter: required_distance
-- Counter { lot, last_typed: lot.required }
-+ Counter { lot }
+- last_typed: lot.required }
++ last_typed: none }
 
 views/building_form: required_distance
 - if @is_typed and figure

@@ -89,6 +89,7 @@ test "a description that encloses no lot is named, and leaves no strips, whichev
   expect tab.count(css("path.strip")) == 1
 
   tab.type(field, calls)
+  if name == "survey" { tab.click("Confirm its place") }
   expect tab.count(css("path.strip, .strip-list td")) == 0
   expect tab.texts(css(".verdict h2, .verdict p, .building .alert")) == [
     "Flagged for a surveyor",

@@ -1,7 +1,9 @@
 // A building's place has to be confirmed on the survey's present calls.
 import random
-import test_tabs { BrowserTab, css }
-import ./page_helpers { open_with_house, plain_lot, set }
+import test_tabs { BrowserTab, css, open_tab }
+import ./page_helpers {
+  drawn, open_example, open_with_house, plain_lot, saved_by_earlier_page, set,
+}
 
 with test_tabs
 
@@ -12,6 +14,9 @@ const too_close = [
   "The building must be 10.00 ft from each line. It's 5.00 ft from the deed's nearest, "
     + "and 5.00 ft from the survey's nearest.",
 ]
+
+const changed = "The survey has changed, so the building's place has to be checked."
+const waiting = ["No decision yet", "{changed} Confirm it under “Proposed building”."]
 
 fn banner(tab: BrowserTab) -> List<Text> { tab.texts(css(".verdict h2, .verdict p")) }
 
@@ -29,7 +34,95 @@ fn open_with_close_house() -> BrowserTab {
 test "splitting a line of the survey doesn't clear a house that was too close" {
   tab = open_with_close_house()
   tab.type("Survey calls", split_lot)
-  expect banner(tab)[0] == "No decision yet"
+  expect banner(tab) == waiting
+  tab.reload()
+  expect banner(tab) == waiting
+  tab.type("From survey line", "5–1")
+  expect banner(tab) == waiting
+  expect drawn(tab, ".footprint polygon", first_line: 70.0)
+    == [(35, 15), (5, 15), (5, 45), (35, 45)]
+
+  tab.click("Confirm its place")
+  expect banner(tab) == too_close and not tab.is_visible("Confirm its place")
+  expect tab.texts(css(".clearances td:last-child"))
+    == ["Too close: 5.00 ft", "25.49 ft", "105.00 ft", "65.00 ft", "15.00 ft"]
+}
+
+test "the printout has no distances until the place is confirmed, and says why" {
+  tab = open_with_close_house()
+  tab.type("Survey calls", split_lot)
+  tab.set_printing(true)
+  expect banner(tab) == waiting and tab.texts(css(".building .alert")) == [changed]
+  for part in [".verdict p", ".building .alert", ".footprint"] { expect tab.is_visible(css(part)) }
+  expect tab.count(css(".clearances, .dimension")) == 0 and not tab.is_visible(css("button"))
+}
+
+test "putting the calls back brings the decision back" {
+  tab = open_with_close_house()
+  tab.type("Survey calls", "E 100\nS 150\nW 100\nN 150")
+  expect banner(tab) == waiting
+  tab.type("Survey calls", plain_lot)
+  expect banner(tab) == too_close
+}
+
+test "rewording the survey, or changing the deed, asks nothing" {
+  tab = open_with_close_house()
+  tab.type("Survey calls", plain_lot.replace("N 150", "thence due north 150.00 feet to a pin"))
+  tab.type("Deed calls", split_lot)
+  expect banner(tab) == too_close and not tab.is_visible("Confirm its place")
+}
+
+test "a place can't be confirmed on a line that has gone" {
+  tab = open_with_close_house()
+  tab.type("Survey calls", "N 120\nE 50\nS 22°37'12\" W 130")
+  expect banner(tab) == waiting and not tab.is_visible("Confirm its place")
+  tab.type("From survey line", "3–1")
+  expect tab.is_visible("Confirm its place")
+}
+
+test "a survey that has changed and can't be read is said to be both" {
+  tab = open_with_close_house()
+  tab.type("Survey calls", "N 150\nE\nS 150\nW 100")
+  expect banner(tab)[1] == "{changed} Part of the survey can't be read."
+}
+
+test "a lot that an earlier page saved opens as confirmed, on its calls as they were corrected" {
+  tab = open_tab("/")
+  tab.store(:local, "lot", saved_by_earlier_page)
+  tab.reload()
+  expect banner(tab)[0] == "Meets the required distance"
+
+  tab.click("Withdraw the survey's explanation")
+  tab.reload()
+  expect banner(tab) == waiting
+  tab.click("Accept survey explanation 1")
+  expect banner(tab)[0] == "Meets the required distance"
+  tab.type("Survey calls", plain_lot)
+  expect banner(tab)[0] == "Meets the required distance"
+}
+
+test "an example opens as confirmed, and a lot that Undo brings back is still in question" {
+  tab = open_tab("/")
+  tab.type("Survey calls", split_lot)
+  expect banner(tab) == waiting
+  open_example(tab, each("14 Orchard Lane", "Hartley farm", "7 Mill Street", "Quarry Road, lot 3"))
+  expect banner(tab)[0] == "Flagged for a surveyor"
+  tab.click("Undo")
+  expect banner(tab) == waiting
+}
+
+test "a survey that's changed in one tab is asked about in both, even in the middle of a drag" {
+  (first, second) = (open_with_close_house(), open_tab("/"))
+  first.hover(css(".footprint polygon"))
+  first.pointer_down()
+  first.point_at(css("#drawing"), 400.0, 360.0)
+  second.type("Survey calls", split_lot)
+  first.pointer_up()
+  expect first.value("Along it, ft") != "65"
+  expect banner(first) == waiting and banner(second) == waiting
+
+  first.click("Confirm its place")
+  expect banner(second)[0] != "No decision yet"
 }
 
 // Surveys that have the same name have the same calls.

@@ -41,8 +41,10 @@ pub live building: Building? = match @drag {
 
 pub live footprint = @building?.footprint(@survey.outline)
 
-pub live review: Review? = match @footprint {
-  some(corners) => Review.of(corners, @lot.required.units, @comparison)
+pub live needs_confirming = @building?.is_confirmed_on(@survey.outline) == false
+
+pub live review: Review? = match @building {
+  some(proposed) => Review.of(proposed, @lot.required.units, @comparison)
   none => none
 }
 
@@ -85,6 +87,7 @@ pub fn hold(pair: CornerPair?) { @store.change(it => it.lot.held = pair) }
 pub fn set_required(feet: RequiredFeet) { @store.change(it => it.type_required(feet)) }
 pub fn set_building(proposed: Building?) { @store.change(it => it.lot.building = proposed) }
 pub fn propose_building() { set_building(first_proposal(@survey.outline)) }
+pub fn confirm_building() { set_building(@lot.building?.confirmed_on(@survey.outline)) }
 pub fn move_building(by: Point) { set_building(@lot.building?.moved(by, @survey.outline)) }
 pub fn drag_building(by: Point?) { @drag = by }
 

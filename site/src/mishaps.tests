@@ -43,6 +43,7 @@ test "a deed can be typed a letter at a time" {
 
 test "the longest lines and the shortest can be drawn together" {
   tab = open_with("N 1000000\nE 1000000\nS 1000000\nW 1000000", "N .001\nE .001\nS .001\nW .001")
+  tab.click("Confirm its place")
   expect tab.count(css(".outline")) == 2 and tab.count(css(".verdict.is-clear")) == 0
 }
 

@@ -24,6 +24,9 @@ fn deed_with(changes: [(Int, Str)]) -> Text {
 fn expect_refusal(tab: BrowserTab, passage: Str, line: Int, advice: Str) {
   expect tab.texts(css(".closure.is-unreadable"))
     == ["Can't read “{passage}” on line {line}. {advice}"]
+
+  // An unconfirmed building would have no decision either.
+  if tab.is_visible("Confirm its place") { tab.click("Confirm its place") }
   expect tab.texts(css(".verdict h2")) == ["No decision yet"]
   expect tab.count(css(".strip, .strip-list td, .explanation, .verdict-on-slips")) == 0
 }

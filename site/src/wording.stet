@@ -7,6 +7,8 @@ import ./rules/point { Segment }
 // A gap that's under this many feet would round to nothing.
 pub const least_written = 0.005
 
+pub const survey_changed = "The survey has changed, so the building's place has to be checked."
+
 pub fn feet(length: F64) -> Text { "{length.to_fixed(2).with_commas()} ft" }
 pub fn hundredths(count: Int) -> Text { feet(F64(count) / 100.0) }
 pub fn square_feet(area: F64) -> Text { "{area.to_fixed(0).with_commas()} sq ft" }

@@ -34,9 +34,9 @@ pub fn Counter.blank_lot(self) -> Lot {
   Lot { required: @last_typed else @lot.required }
 }
 
-// The page used to save a bare lot, whose distance counts as typed.
+// The page used to save a bare lot, whose distance counts as typed, and its building as confirmed.
 pub fn read_saved(text: Str) -> Counter? {
   if json.try_decode<Counter>(text) is some(counter) { return counter }
   lot = json.decode_saved<Lot>(text) catch _ { return none }
-  Counter { lot, last_typed: lot.required }
+  Counter { lot: lot.confirmed(), last_typed: lot.required }
 }

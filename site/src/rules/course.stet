@@ -1,4 +1,5 @@
 // Directions and lengths are whole numbers, so that turning an outline rounds nothing.
+import json { Json }
 import ./point { Point }
 
 // Angles are counted in seconds of arc.
@@ -20,6 +21,7 @@ pub type Length = Int where 1 <= it <= 1_000_000 * foot
 
 // One straight line of a boundary.
 pub data Course { azimuth: Azimuth, length: Length }
+pub Course is Json
 
 pub fn Course.feet(self) -> F64 { F64(@length) / F64(foot) }
 

@@ -1,7 +1,7 @@
 // Everything that the clerk has entered about one lot.
 import json { Json }
 import ./building { Building }
-import ./description { Entry }
+import ./description { Description, Entry }
 import ./pairing { CornerPair }
 
 pub table Source | title: Str {
@@ -27,6 +27,11 @@ pub data Lot {
 }
 
 pub Lot is Json
+
+// Takes its building to be in the right place on its survey, as that now reads.
+pub fn Lot.confirmed(self) -> Lot {
+  Lot { ..self, building: @building?.confirmed_on(Description(@survey).outline) }
+}
 
 pub fn Lot.entry(self, source: Source) -> edit Entry {
   if source == :deed { @deed } else { @survey }

@@ -1,8 +1,8 @@
 // The decision on a building, from everything that's known about its lot.
+import ./building { Building }
 import ./comparison { Comparison }
 import ./description { Description }
 import ./lot { Source }
-import ./point { Point }
 import ./setback { Required, Siting, Standing, Verdict, verdict_for }
 
 pub type Review {
@@ -26,13 +26,20 @@ pub type Review {
       }
   }
 
-pub fn Review.of(footprint: [Point], required: Required, comparison: Comparison) -> Review? {
-  // There's a decision whenever the two are overlaid, and none while a passage is refused.
-  claim (result is none) == (comparison.overlay is none)
+pub fn Review.of(building: Building, required: Required, comparison: Comparison) -> Review? {
+  // There's no decision on a building whose place wasn't confirmed on the survey's present calls.
+  // Otherwise there's one whenever the two are overlaid, and the survey has the building's line.
+  claim (result is not none)
+    == (building.placed_on == comparison.survey.calls.map(call => call.course)
+      and building.line < comparison.survey.calls.size
+      and comparison.overlay is not none)
+
+  // There's none while a passage is refused.
   claim if comparison.deed.unread is not none or comparison.survey.unread is not none {
     result is none
   }
 
+  spec footprint = building.footprint(comparison.survey.outline) else []
   claim if (result, comparison.overlay) is (some(review), some(overlay)) {
     review.required == required
       and identical(review.deed, Siting(footprint, overlay.deed))
@@ -62,10 +69,12 @@ pub fn Review.of(footprint: [Point], required: Required, comparison: Comparison)
         and every rival in overlay.rivals { not Siting(footprint, rival).meets(required) })
   }
 
+  if not building.is_confirmed_on(comparison.survey.outline) { return none }
+  corners = try building.footprint(comparison.survey.outline)
   overlay = try comparison.overlay
-  (by_deed, by_survey) = (Siting(footprint, overlay.deed), Siting(footprint, overlay.survey))
+  (by_deed, by_survey) = (Siting(corners, overlay.deed), Siting(corners, overlay.survey))
   meets_deed = by_deed.meets(required)
-  is_in_doubt = overlay.rivals.any(rival => Siting(footprint, rival).meets(required) != meets_deed)
+  is_in_doubt = overlay.rivals.any(rival => Siting(corners, rival).meets(required) != meets_deed)
   deed_standing = standing_of(comparison.deed, meets_deed, is_in_doubt)
   survey_standing = standing_of(comparison.survey, by_survey.meets(required), false)
   verdict = verdict_for(deed_standing, survey_standing)

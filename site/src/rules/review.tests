@@ -1,8 +1,8 @@
 import ../wording
-import ./building { Building }
 import ./helpers { described }
 import ./pairing { CornerPair }
 import ./ring { Ring }
+import ./point { Point }
 
 const narrow = "N 150\nE 96\nS 150\nW 96"
 const wide = "N 150\nE 100\nS 150\nW 100"
@@ -12,8 +12,8 @@ const southwest = CornerPair { deed: 0, survey: 0 }
 fn verdict_on(from_west: F64, deed_text: Str, survey_text: Str, held: CornerPair?) -> Verdict {
   (deed, survey) = (described(deed_text), described(survey_text))
   house = Building { width: 40.0, depth: 30.0, along: 50.0, inward: from_west }
-  footprint = house.footprint(survey.outline) else panic("it's placed from the first line")
-  Review.of(footprint, 1000, Comparison(deed, survey, held))?.verdict else panic("both can be read")
+  review = Review.of(house.confirmed_on(survey.outline), 1000, Comparison(deed, survey, held))
+  review?.verdict else panic("both can be read")
 }
 
 test "a house by the disputed strip goes to a surveyor, whichever description is the narrow one" {

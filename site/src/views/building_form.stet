@@ -7,7 +7,7 @@ import ../wording
 import ./clearance_table { ClearanceTable }
 
 pub view BuildingForm() {
-  <section class="building" aria-label="Proposed building">
+  <section class="building" aria-label="Proposed building" tabindex="-1">
     <header>
       <h2>"Proposed building"</h2>
       if desk.building is not none {
@@ -123,6 +123,12 @@ view Findings(building: Building) {
     "It must be {wording.hundredths(desk.lot.required.units)} from each boundary."
   </p>
   <p class="placing muted">{placing_text(building)}</p>
+  if desk.needs_confirming {
+    <p class="alert warning">{wording.survey_changed}</p>
+    <button class="confirm primary screen-only" on.click={desk.confirm_building()}>
+      "Confirm its place"
+    </button>
+  }
   if desk.review is some(review) and desk.overlay is some(overlay) {
     <ClearanceTable review={review} overlay={overlay}/>
     for source in Source.all {

@@ -29,6 +29,15 @@ pub view VerdictBanner() {
 }
 
 fn what_is_missing() -> Text {
+  calls = missing_calls()
+  if not desk.needs_confirming {
+    return calls else "Place the proposed building, to check its distance from each boundary."
+  }
+
+  "{wording.survey_changed} {calls else "Confirm it under “Proposed building”."}"
+}
+
+fn missing_calls() -> Text? {
   for source in Source.all {
     if desk.description(source).condition == :unreadable {
       return "Part of the {source.name} can't be read."
@@ -37,7 +46,7 @@ fn what_is_missing() -> Text {
     if not desk.description(source).is_comparable() { return "Enter the {source.name}'s calls." }
   }
 
-  "Place the proposed building, to check its distance from each boundary."
+  none
 }
 
 fn reason_for(review: Review) -> Text {
