@@ -60,6 +60,16 @@ pub fn Review.of(building: Building, required: Required, comparison: Comparison)
         and every rival in overlay.rivals { Siting(footprint, rival).meets(required) })
   }
 
+  // None is cleared that a gap of over a foot could put too close, whichever line the gap is in.
+  claim if (result, comparison.overlay) is (some(review), some(overlay))
+      and review.verdict == :clear {
+    has_room_for_gap(review.survey, required, comparison.survey)
+      and has_room_for_gap(review.deed, required, comparison.deed)
+      and every rival in overlay.rivals {
+        has_room_for_gap(Siting(footprint, rival), required, comparison.deed)
+      }
+  }
+
   // It's called too close exactly when it falls short under the survey, and under every alignment.
   claim if (result, comparison.overlay) is (some(review), some(overlay)) {
     (review.verdict == :too_close)
@@ -79,6 +89,16 @@ pub fn Review.of(building: Building, required: Required, comparison: Comparison)
   survey_standing = standing_of(comparison.survey, by_survey.meets(required), false)
   verdict = verdict_for(deed_standing, survey_standing)
   Review { required, deed: by_deed, survey: by_survey, deed_standing, survey_standing, verdict }
+}
+
+// A gap is shown to the nearest hundredth, so this allows just over half of one.
+spec fn has_room_for_gap(siting: Siting, required: Required, description: Description) -> Bool {
+  gap = description.outline.gap().length()
+  if 1.006 <= gap <= 1e9 {
+    every it in siting.clearances + [siting.gap] {
+      F64(it.hundredths - required) >= gap * 100.0 - 0.6
+    }
+  }
 }
 
 fn standing_of(description: Description, meets: Bool, is_in_doubt: Bool) -> Standing {

@@ -1,5 +1,7 @@
+import random
 import ../wording
 import ./helpers { described }
+import ./outline { Outline }
 import ./pairing { CornerPair }
 import ./ring { Ring }
 import ./point { Point }
@@ -80,4 +82,50 @@ test "holding a corner doesn't clear a house whose result depends on the deed's 
   held = each(none, southwest)
   expect verdict_on(78.0, square, skewed, held) == :needs_surveyor
   expect verdict_on(70.0, square, skewed, held) == :clear
+}
+
+// The outline with its gap taken up by one line, so that the corners after it move, or those
+// before.
+fn mended(outline: Outline, line: Int, moves_later: Bool) -> Ring {
+  step = outline.gap().to - outline.gap().from
+  Ring(List.filled_by(outline.courses.size, i => {
+    outline.points[i] + step * (F64(Int(i > line)) - F64(Int(not moves_later)))
+  }))
+}
+
+test "a house that's cleared stays clear, whichever line a gap of over a foot is really in" (
+  seed: u32,
+) {
+  var rng = random.new(seed), lengths = [1320.0; 4]
+  lengths[rng.below(4)] += F64(rng.between(101, 500))
+    / (if rng.chance(0.5) { 100.0 } else { -100.0 })
+  gapped = described("N {lengths[0]}\nE {lengths[1]}\nS {lengths[2]}\nW {lengths[3]}")
+  sound = described("N 1320\nE 1320\nS 1320\nW 1320")
+  is_deeds = rng.chance(0.5)
+  comparison = if is_deeds {
+    Comparison(gapped, sound, none)
+  } else {
+    Comparison(sound, gapped, none)
+  }
+
+  overlay = comparison.overlay else panic("both can be read")
+  positions = if is_deeds { overlay.rivals + [overlay.deed] } else { [overlay.survey] }
+
+  var house = Building { width: 40.0, depth: 30.0, line: rng.below(4), along: 500.0 }.confirmed_on(
+    overlay.survey
+  )
+
+  // It's moved in until it's only just cleared.
+  while Review.of(house, 1000, comparison)?.verdict != :clear {
+    house.inward += 0.5
+    expect house.inward <= 21.0
+  }
+
+  corners = house.footprint(overlay.survey) else panic("the survey has four lines")
+  for position in positions {
+    for way in 0..8 {
+      boundary = mended(position, way / 2, way % 2 == 0)
+      expect corners.all(corner => boundary.distance_to(corner) >= 9.999)
+    }
+  }
 }
