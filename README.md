@@ -27,24 +27,20 @@ site/src/views draws it.
 
 ## Questions for the owner
 
-Each of these has been tried, and the brief doesn't settle it. The first three can clear a building that
+Each of these has been tried, and the brief doesn't settle it. The first two can clear a building that
 a surveyor might not.
 
-1. **Should a closed outline's gap be added to the required distance?** A mile-square deed closes with a
-   20 ft gap, which could be in any of its lines. A building 12 ft from the far line is cleared for
-   10 ft, and the page says that both describe the same land. Likewise, a copying error that leaves an
-   outline closed isn't looked for, and shows up as a strip.
-2. **Is a foot the right allowance for an old deed's corners?** If a lot is 4 ft wider than its deed,
+1. **Is a foot the right allowance for an old deed's corners?** If a lot is 4 ft wider than its deed,
    and one side is also 1.2 ft longer, the page takes the other side to be the true one, without a
    warning. An allowance of more would flag more buildings.
-3. **Should the clerk be able to hold any two corners?** Only one pair can be held, and only a pair that
+2. **Should the clerk be able to hold any two corners?** Only one pair can be held, and only a pair that
    the page has found. A 50 ft lot that's 20 ft wider can't be held by its far side, and a building in
    doubt by its turn stays flagged. A hold doesn't look for a turn that fits better from that corner.
-4. **Should more than one lot be kept?** New lot and Examples replace it in every tab, and Undo lasts ten
+3. **Should more than one lot be kept?** New lot and Examples replace it in every tab, and Undo lasts ten
    seconds.
-5. **Should more wordings be refused?** Limits lists those that are known to be misread. Refusing them
+4. **Should more wordings be refused?** Limits lists those that are known to be misread. Refusing them
    would also refuse some that are read rightly now.
-6. **Should more copying errors be tried?** Two slips in one call aren't, and a chance pair in two calls
+5. **Should more copying errors be tried?** Two slips in one call aren't, and a chance pair in two calls
    may be offered instead. Nor is a swap that makes an impossible angle, such as 91' for 19', which is
    just refused.
 
@@ -85,9 +81,10 @@ is proved to return an answer: a proof says what's true when it does.
 To meet it, a building has to be inside the outline, and far enough from every line and from the gap.
 The deed's positions are the one that's drawn and its rivals, and finding those is only tested.
 
-- Proved: that rule. When both outlines close, a building is cleared exactly when it meets the distance
-  under the survey and in every position of the deed, and is called too close exactly when it falls
-  short in all of them. Any other is flagged, and so is every building if an outline doesn't close.
+- Proved: that rule. When both outlines close, a building with a decision is cleared exactly when it
+  meets the distance under the survey and in every position of the deed, with any wide gap added (see
+  below). It's called too close exactly when it falls short of the distance itself in all of them. Any
+  other is flagged, and so is every building if an outline doesn't close.
 - Proved: measuring a building always gives an answer, with a distance for each line and for the gap.
 - Proved, to within 0.01 ft: no corner of the building is nearer to a line than the distance given, and
   neither end of that line is nearer to a wall. The distance is that between a point of a wall and a
@@ -96,6 +93,17 @@ The deed's positions are the one that's drawn and its rivals, and finding those 
 - Proved: a building is called inside exactly when each of its corners is.
 - Only tested, against plain models: whether a point is inside, whether a wall crosses a line, that
   the two come no nearer between their ends, and placing the building.
+
+**No building is cleared that a closed outline's gap of over a foot could put too close.**
+
+A gap could be in any of its outline's lines. So where it's shown as over 1.00 ft, the building has to
+keep the required distance plus that gap from all of that outline, in each of its positions. The deed
+and the survey each have their own. A building that fails only this is flagged, and the reason names the
+gap and the distance that would clear it. The note that both describe the same land names the gap too.
+
+- Proved: that rule, with the gap rounded to the nearest 0.01 ft.
+- Only tested: that a cleared building stays clear when the gap is put into any one line, and that the
+  gap that's shown is the one that's judged.
 
 **No decision is given on a building whose place hasn't been confirmed on the survey's present calls.**
 
@@ -185,6 +193,7 @@ that the browser sends as it opens one.
   - "N 45,5 E" is 45°5', and "N 45.3015 E" is in decimal degrees. "Twenty (30) feet" is 30.
   - A further leg with no length, such as "then easterly to the road", is left out.
 - While a passage is refused, the plan draws the calls before it, and the gap that it shows is theirs.
+- A copying error isn't looked for in an outline that closes. It shows up as a strip, if at all.
 - The building is one rectangle, and one required distance applies to every boundary.
 - Long descriptions are slow while they're open. With 40 calls an edit takes about half a second, and
   with 100 it can take nine seconds. Paste one whole, since each key is an edit.

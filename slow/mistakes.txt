@@ -132,8 +132,8 @@ views/alignment: alignment
 + names.push(wording.corner(:survey, i))
 
 desk: alignment
-- it.held = none
-+ if source == :deed { it.held = none }
+- it.lot.held = none
++ if source == :deed { it.lot.held = none }
 
 rules/overlay: rules/overlay
 - holding(way, held).apply(deed, survey)
@@ -264,6 +264,28 @@ views/building_marks: plan
 views/plan: plan
 - if @is_aligned and desk.review
 + if desk.review
+
+# No building is cleared that a wide gap could put too close.
+
+rules/description: wide_gap
+- gap > 100
++ gap >= 100
+
+rules/outline: wide_gap
+- (@gap().length() * 100.0).round()
++ (@gap().length() * 100.0).floor()
+
+rules/review: wide_gap
+- rivals.all(it => it.meets(with_gap))
++ rivals.all(it => it.meets(required))
+
+views/plan: wide_gap
+- desk.description(source).outline.gap_hundredths()
++ outline.gap_hundredths()
+
+views/verdict: wide_gap
+- review.standing(source) == :falls_short
++ review.standing(source) == :in_doubt
 
 # No decision is given until the building's place is confirmed.
 

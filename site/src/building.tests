@@ -153,7 +153,14 @@ test "a building isn't cleared for standing by a closed outline's gap" {
   expect tab.texts(css(".dimension.short")) == ["5.00 ft"]
 
   set(tab, "In from it, ft", "20")
-  expect tab.count(css(".dimension.short")) == 0 and tab.count(css(".verdict.is-clear")) == 1
+  expect tab.count(css(".dimension.short")) == 0
+  expect tab.has_text(
+    css(".verdict p"),
+    "To be cleared, the building has to be 30.00 ft from them.",
+  )
+
+  set(tab, "In from it, ft", "40")
+  expect tab.count(css(".verdict.is-clear")) == 1
 }
 
 test "there's no verdict from a description that can't be read, or a line that has gone" {

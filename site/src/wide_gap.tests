@@ -4,6 +4,9 @@ import ./page_helpers { open_with_house, set }
 
 with test_tabs
 
+const cleared = "Meets the required distance"
+const flagged = "Flagged for a surveyor"
+
 // Its gap is what its last call lacks.
 fn square(side: Int, last_call: Str) -> Text { "N {side}\nE {side}\nS {side}\nW {last_call}" }
 
@@ -19,7 +22,96 @@ fn verdict_at(tab: BrowserTab, inward: Str) -> Text {
   tab.texts(css(".verdict h2"))[0]
 }
 
+fn reason(tab: BrowserTab) -> Text { tab.texts(css(".verdict p"))[0] }
+
 test "a house isn't cleared that the deed's gap could put too close to its far line" {
   tab = open_with_far_house(square(1320, "1315"), square(1320, "1320"))
-  expect verdict_at(tab, "12") == "Flagged for a surveyor"
+  for (inward, verdict) in [
+    ("15.00", cleared),
+    ("14.99", flagged),
+    ("12.00", flagged),
+    ("10.00", flagged),
+    ("9.00", "Too close under both descriptions"),
+  ] {
+    expect verdict_at(tab, inward) == verdict
+    distances = "The building must be 10.00 ft from each line. It's {inward} ft from the deed's "
+      + "nearest, and {inward} ft from the survey's nearest."
+    gap =
+      " The deed's gap of 5.00 ft could be in any of its lines. To be cleared, the building has "
+        + "to be 15.00 ft from them."
+    expect reason(tab) == (if verdict == flagged { distances + gap } else { distances })
+
+    cell = if inward == "9.00" { "Too close: 9.00 ft" } else { "{inward} ft" }
+    expect tab.texts(css(".clearances td"))[8..12] == ["C–D", cell, "3–4", cell]
+  }
+
+  expect tab.texts(css(".strip-list p, .strip-list td")) == [
+    "None. Both describe the same land, to within 0.10 ft. The deed's gap of 5.00 ft could be in any "
+      + "of its lines.",
+  ]
+}
+
+test "a gap only counts once it's shown as over a foot" {
+  tab = open_with_far_house(square(1320, each("1319", "1318.996")), square(1320, "1320"))
+  expect tab.texts(css(".gap text")) == ["Deed gap 1.00 ft"] and verdict_at(tab, "10") == cleared
+  expect tab.texts(css(".strip-list p"))
+    == ["None. Both describe the same land, to within 0.10 ft."]
+
+  tab.type("Deed calls", square(1320, each("1318.99", "1318.994")))
+  expect tab.texts(css(".gap text")) == ["Deed gap 1.01 ft"]
+  expect verdict_at(tab, "11") == flagged and verdict_at(tab, "11.01") == cleared
+}
+
+test "a gap that's halfway between two figures is shown and judged as the same one" {
+  tab = open_with_far_house(square(1320, "1320"), square(1320, "1320"))
+  set(tab, "In from it, ft", "10.5")
+  for turn in 1..=6 {
+    tab.type(
+      "Deed calls",
+      "N {turn} E 1320\nS {90 - turn} E 1320\nS {turn} W 1320\nN {90 - turn} W 1318.995",
+    )
+    shown = if tab.has_text(css(".verdict h2"), cleared) { "1.00 ft" } else { "1.01 ft" }
+    expect tab.texts(css(".gap text")) == ["Deed gap {shown}"]
+    expect tab.has_text(css(".deed .closure"), "Closes with a gap of {shown}")
+  }
+}
+
+test "a survey's gap counts too" {
+  tab = open_with_far_house(square(5280, "5280"), square(5280, "5278"))
+  expect verdict_at(tab, "11") == flagged
+  expect reason(tab).ends_with(
+    "nearest. The survey's gap of 2.00 ft could be in any of its lines. To be cleared, the "
+      + "building has to be 12.00 ft from them."
+  )
+  expect verdict_at(tab, "12") == cleared
+  expect tab.has_text(css(".strip-list p"), "The survey's gap of 2.00 ft")
+}
+
+test "each outline has its own gap, and the two aren't added together" {
+  tab = open_with_far_house(square(5280, "5275"), square(5280, "5278"))
+  expect verdict_at(tab, "11") == flagged
+  expect reason(tab).contains("be 15.00 ft from them")
+    and reason(tab).contains("be 12.00 ft from them")
+  expect verdict_at(tab, "12") == flagged and not reason(tab).contains("survey's gap")
+  expect verdict_at(tab, "15") == cleared
+}
+
+// The survey is 8 feet wider, so the deed's east line could be on its own, or 8 feet in.
+test "the gap counts in each of the deed's positions, and is only blamed if nothing else is" {
+  tab = open_with_far_house(square(1320, "1315"), "N 1320\nE 1328\nS 1320\nW 1328")
+  tab.type("From survey line", "1–2")
+  expect verdict_at(tab, "22.99") == flagged
+  expect reason(tab).ends_with("15.00 ft from them, in every position that fits.")
+  expect verdict_at(tab, "23") == cleared
+
+  tab.click("Hold corner A on 1")
+  expect verdict_at(tab, "15") == cleared
+
+  // Held by its east side, a deed that's 4 feet wider than the survey has room that the survey
+  // lacks.
+  tab.type("Deed calls", "N 1320\nE 1332\nS 1320\nW 1327")
+  tab.click("Hold corner C on 3")
+  expect verdict_at(tab, "9") == flagged
+  expect reason(tab)
+    .ends_with("13.00 ft from the deed's nearest, and 9.00 ft from the survey's nearest.")
 }

@@ -5,7 +5,7 @@ import ./rules/outline { Outline }
 import ./rules/point { Segment }
 
 // A gap that's under this many feet would round to nothing.
-pub const least_written = 0.005
+const least_written = 0.005
 
 pub const survey_changed = "The survey has changed, so the building's place has to be checked."
 
@@ -57,7 +57,11 @@ pub fn gap(outline: Outline) -> Text {
   // It's rounded down, so that 999.6 doesn't pass for 1,000. The small amount that's added first
   // keeps arithmetic from making an exact 1,000 into 999.
   ratio = (outline.perimeter() / length + 1e-6).floor()
-  "{feet(length)} (1 in {ratio.to_fixed(0).with_commas()})"
+  "{hundredths(outline.gap_hundredths())} (1 in {ratio.to_fixed(0).with_commas()})"
+}
+
+pub fn wide_gap(source: Source, size: Int) -> Text {
+  "The {source.name}'s gap of {hundredths(size)} could be in any of its lines."
 }
 
 pub fn strip(index: Int) -> Text { "S{index + 1}" }

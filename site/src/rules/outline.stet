@@ -40,6 +40,13 @@ pub fn Outline.gap(self) -> Segment {
   Segment { from: @points[@points.size - 1], to: @points[0] }
 }
 
+// The gap as it's shown, to the nearest hundredth of a foot.
+pub fn Outline.gap_hundredths(self) -> Int {
+  claim if @gap().length() <= 1e9 { (F64(result) - @gap().length() * 100.0).abs() <= 0.501 }
+
+  (@gap().length() * 100.0).round().to_int() else panic("no gap is that long")
+}
+
 pub fn Outline.perimeter(self) -> F64 { @courses.sum(course => course.feet()) }
 
 // The one-foot step that leaves the lot at right angles to a line.

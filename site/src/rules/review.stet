@@ -49,15 +49,18 @@ pub fn Review.of(building: Building, required: Required, comparison: Comparison)
   }
 
   // Nothing is decided from an outline that doesn't close. Otherwise, a building is cleared exactly
-  // when it meets the distance under the survey, and under every alignment of the deed.
+  // when it meets the distance under the survey, and under every alignment of the deed, with each
+  // one's own gap added if that's shown as over a foot.
   spec are_closed = comparison.deed.condition == :closed and comparison.survey.condition == :closed
   claim if result is some(review) { are_closed or review.verdict == :needs_surveyor }
   claim if (result, comparison.overlay) is (some(review), some(overlay)) {
     (review.verdict == :clear)
       == (are_closed
-        and review.survey.meets(required)
-        and review.deed.meets(required)
-        and every rival in overlay.rivals { Siting(footprint, rival).meets(required) })
+        and is_clear(review.survey, required, comparison.survey)
+        and is_clear(review.deed, required, comparison.deed)
+        and every rival in overlay.rivals {
+          is_clear(Siting(footprint, rival), required, comparison.deed)
+        })
   }
 
   // None is cleared that a gap of over a foot could put too close, whichever line the gap is in.
@@ -83,16 +86,26 @@ pub fn Review.of(building: Building, required: Required, comparison: Comparison)
   corners = try building.footprint(comparison.survey.outline)
   overlay = try comparison.overlay
   (by_deed, by_survey) = (Siting(corners, overlay.deed), Siting(corners, overlay.survey))
-  meets_deed = by_deed.meets(required)
-  is_in_doubt = overlay.rivals.any(rival => Siting(corners, rival).meets(required) != meets_deed)
-  deed_standing = standing_of(comparison.deed, meets_deed, is_in_doubt)
-  survey_standing = standing_of(comparison.survey, by_survey.meets(required), false)
+  by_rivals = overlay.rivals.map(rival => Siting(corners, rival))
+  deed_standing = standing_of(comparison.deed, required, by_deed, by_rivals)
+  survey_standing = standing_of(comparison.survey, required, by_survey, [])
   verdict = verdict_for(deed_standing, survey_standing)
   Review { required, deed: by_deed, survey: by_survey, deed_standing, survey_standing, verdict }
 }
 
+spec fn is_clear(siting: Siting, required: Required, description: Description) -> Bool {
+  gap = description.outline.gap_hundredths()
+  siting.is_inside and every it in siting.clearances + [siting.gap] {
+    it.hundredths >= required + (if gap > 100 { gap } else { 0 })
+  }
+}
+
 // A gap is shown to the nearest hundredth, so this allows just over half of one.
 spec fn has_room_for_gap(siting: Siting, required: Required, description: Description) -> Bool {
+  opaque
+
+  claim if is_clear(siting, required, description) { result }
+
   gap = description.outline.gap().length()
   if 1.006 <= gap <= 1e9 {
     every it in siting.clearances + [siting.gap] {
@@ -101,10 +114,19 @@ spec fn has_room_for_gap(siting: Siting, required: Required, description: Descri
   }
 }
 
-fn standing_of(description: Description, meets: Bool, is_in_doubt: Bool) -> Standing {
+fn standing_of(
+  description: Description,
+  required: Required,
+  drawn: Siting,
+  rivals: [Siting],
+) -> Standing {
   if description.condition != :closed { return :not_closed }
-  if is_in_doubt { return :in_doubt }
-  if meets { :meets } else { :falls_short }
+  meets = drawn.meets(required)
+  if rivals.any(it => it.meets(required) != meets) { return :in_doubt }
+  if not meets { return :falls_short }
+
+  with_gap = required + (description.wide_gap() else return :meets)
+  if drawn.meets(with_gap) and rivals.all(it => it.meets(with_gap)) { :meets } else { :within_gap }
 }
 
 pub fn Review.siting(self, source: Source) -> read Siting {

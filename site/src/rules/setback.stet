@@ -88,7 +88,7 @@ fn hundredths_in(feet: F64) -> Int {
   (feet * 100.0 + 1e-4).floor().to_int_clamped()
 }
 
-pub fn Siting.meets(self, required: Required) -> Bool {
+pub fn Siting.meets(self, required: Int) -> Bool {
   claim result == (@is_inside and every it in @clearances + [@gap] { it.hundredths >= required })
 
   @is_inside and not @clearances.any(it => it.hundredths < required) and @gap.hundredths >= required
@@ -106,8 +106,9 @@ pub fn Siting.nearest_line(self) -> Int {
   lines.min_by(i => @clearances[i].hundredths) else panic("the outline has no lines")
 }
 
-// It's `in_doubt` if the answer would change with another alignment that fits as well.
-pub type Standing = meets | falls_short | not_closed | in_doubt
+// It's `in_doubt` if the answer would change with another alignment that fits as well. It's
+// `within_gap` if it meets the distance, but by less than the outline's wide gap.
+pub type Standing = meets | within_gap | falls_short | not_closed | in_doubt
 
 pub type Verdict = clear | too_close | needs_surveyor
 

@@ -30,12 +30,18 @@ pub view OutlineMarks(frame: Frame, source: Source, outline: Outline, other: Out
 }
 
 // A gap of a few inches is shorter than a pen's width, so the loose end gets a ring and a figure.
-pub view GapMarks(frame: Frame, source: Source, outline: Outline, is_failing: Bool) {
+pub view GapMarks(
+  frame: Frame,
+  source: Source,
+  outline: Outline,
+  hundredths: Int,
+  is_failing: Bool,
+) {
   gap = outline.gap()
 
   <g class="gap {source.name}" class.failing={is_failing}>
     <polyline points={frame.points([gap.from, gap.to])}/>
-    if gap.length() >= wording.least_written {
+    if hundredths > 0 {
       <Pin frame={frame} at={gap.from}><circle r="8"/></Pin>
       <Pin frame={frame} at={gap.middle()}>
         inward = frame.center - gap.middle()
@@ -43,7 +49,7 @@ pub view GapMarks(frame: Frame, source: Source, outline: Outline, is_failing: Bo
           x={inward.x.sign() * 70.0}
           y={-inward.y.sign() * (if source == :deed { 40.0 } else { 62.0 })}
         >
-          "{source.title} gap {wording.feet(gap.length())}"
+          "{source.title} gap {wording.hundredths(hundredths)}"
         </text>
       </Pin>
     }

@@ -123,7 +123,17 @@ view Gap(source: Source, outline: Outline) {
 
   is_failing = desk.description(source).condition != :closed
 
-  <GapMarks frame={@frame} source={source} outline={outline} is_failing={is_failing}/>
+  // It's measured before the turn, which could round it the other way from the figure that's
+  // judged.
+  hundredths = desk.description(source).outline.gap_hundredths()
+
+  <GapMarks
+    frame={@frame}
+    source={source}
+    outline={outline}
+    hundredths={hundredths}
+    is_failing={is_failing}
+  />
 }
 
 view NorthSwitch() {

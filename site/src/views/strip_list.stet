@@ -2,6 +2,7 @@
 import fields
 import extra/data_table { column }
 import ../desk
+import ../rules/lot { Source }
 import ../rules/strips { Differences, hairline }
 import ../wording
 import ./figure_table { FigureTable }
@@ -22,7 +23,14 @@ pub view StripList() {
     <h2>"Land that differs"</h2>
     if desk.differences is some(found) {
       if found.strips.is_empty() {
-        <p>"None. Both describe the same land, to within {wording.feet(hairline)}."</p>
+        <p>
+          "None. Both describe the same land, to within {wording.feet(hairline)}."
+          for source in Source.all {
+            if desk.description(source).wide_gap() is some(gap) {
+              " {wording.wide_gap(source, gap)}"
+            }
+          }
+        </p>
       } else {
         <FigureTable
           label="Strips"

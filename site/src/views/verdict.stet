@@ -77,8 +77,19 @@ fn reason_for(review: Review) -> Text {
     return "Whether the building is {required} inside the deed's lines depends on {doubt}."
   }
 
-  "The building must be {required} from each line. It's {nearest(review, :deed)}, "
+  distances = "The building must be {required} from each line. It's {nearest(review, :deed)}, "
     + "and {nearest(review, :survey)}."
+  if Source.all.any(source => review.standing(source) == :falls_short) { return distances }
+  ([distances] + Source.all.filter_map(source => gap_reason(review, source))).join(" ")
+}
+
+fn gap_reason(review: Review, source: Source) -> Text? {
+  if review.standing(source) != :within_gap { return none }
+  gap = desk.description(source).wide_gap() else panic("only a wide gap gives this standing")
+  enough = review.required + gap
+  rivals = if review.siting(source).meets(enough) { ", in every position that fits" } else { "" }
+  "{wording.wide_gap(source, gap)} To be cleared, the building has to be "
+    + "{wording.hundredths(enough)} from them{rivals}."
 }
 
 fn nearest(review: Review, source: Source) -> Text {
