@@ -25,25 +25,6 @@ To work on it, with Node 22.15 or later, and Chromium for some of the tests:
 The rules are in site/src/rules, which has no state or markup. site/src/desk.stet holds the lot, and
 site/src/views draws it.
 
-## Questions for the owner
-
-Each of these has been tried, and the brief doesn't settle it. The first two can clear a building that
-a surveyor might not.
-
-1. **Is a foot the right allowance for an old deed's corners?** If a lot is 4 ft wider than its deed,
-   and one side is also 1.2 ft longer, the page takes the other side to be the true one, without a
-   warning. An allowance of more would flag more buildings.
-2. **Should the clerk be able to hold any two corners?** Only one pair can be held, and only a pair that
-   the page has found. A 50 ft lot that's 20 ft wider can't be held by its far side, and a building in
-   doubt by its turn stays flagged. A hold doesn't look for a turn that fits better from that corner.
-3. **Should more than one lot be kept?** New lot and Examples replace it in every tab, and Undo lasts ten
-   seconds.
-4. **Should more wordings be refused?** Limits lists those that are known to be misread. Refusing them
-   would also refuse some that are read rightly now.
-5. **Should more copying errors be tried?** Two slips in one call aren't, and a chance pair in two calls
-   may be offered instead. Nor is a swap that makes an impossible angle, such as 91' for 19', which is
-   just refused.
-
 ## The rules that it keeps
 
 The proofs are about site/src/rules. That desk.stet hands them what the clerk entered, and that the
@@ -149,12 +130,14 @@ that the browser sends as it opens one.
 - The deed is laid corner on corner with the survey. A least-squares fit would spread one moved line
   over every side. Where several positions fit about as well, they're rivals, and a building whose
   result differs between them is flagged. Corners within a foot of each other agree, so inches don't
-  decide which side of a lot has moved.
+  decide which side of a lot has moved. More than a foot can decide it, wrongly (see Limits).
+- The clerk can hold one pair of corners, among those that the page has found.
 - Holding a corner settles where the deed lies, but not its turn. So each rival keeps its turn and is
   moved onto that corner. One is dropped only if it's turned over 30° from the drawing and doesn't pair
   those corners, like a rectangle that's upside down.
 - An explanation is one slip, or two in different calls. It's set aside if any call is then changed,
   and while any passage is refused.
+- The page keeps one lot. New lot and Examples replace it in every tab, and Undo lasts ten seconds.
 - Distances to the building are rounded down to 0.01 ft, so the figure shown is the one that's judged.
   The "1 in" figure for a gap is rounded down too.
 
@@ -187,13 +170,23 @@ that the browser sends as it opens one.
   - A call that mentions the point or place of beginning, or "P.O.B.", when another call follows it.
     Take out the calls that aren't this lot's boundary, such as those that only lead to it.
 - The reader goes by the words round a number or a heading, and not by their sense, so check the plan
-  against the text. These are known to be misread:
+  against the text. These are known to be misread. They aren't refused, since that would also refuse
+  some that are read rightly:
   - "North 10° due East" and "along Avenue E 120 feet" are drawn due east, and "reversing N 10° E" isn't
     reversed.
   - "N 45,5 E" is 45°5', and "N 45.3015 E" is in decimal degrees. "Twenty (30) feet" is 30.
   - A further leg with no length, such as "then easterly to the road", is left out.
 - While a passage is refused, the plan draws the calls before it, and the gap that it shows is theirs.
-- A copying error isn't looked for in an outline that closes. It shows up as a strip, if at all.
+- **The page can pick the wrong side of a lot, without a warning.** If a lot is 4 ft wider than its deed,
+  and one side is also 1.2 ft longer, it takes the other side to be the true one. That can clear a
+  building that a surveyor might not.
+- Corners that the page hasn't paired can't be held, so a 50 ft lot that's 20 ft wider can't be held by
+  its far side. A hold doesn't look for a turn that fits better from that corner, and a building that's
+  in doubt by the deed's turn stays flagged.
+- **A copying error isn't looked for in an outline that closes.** It shows up as a strip, if at all.
+- Only reversed directions and swapped digits are tried. Two slips in one call aren't, and a chance pair
+  in two calls may be offered instead. A swap that makes an impossible angle, such as 91' for 19', is
+  just refused.
 - The building is one rectangle, and one required distance applies to every boundary.
 - Long descriptions are slow while they're open. With 40 calls an edit takes about half a second, and
   with 100 it can take nine seconds. Paste one whole, since each key is an edit.
