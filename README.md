@@ -5,14 +5,15 @@ different north and copying errors from strips of land that really differ. It ru
 with no server, and keeps the current lot there. It's written in Stet, whose pages are experimental.
 
 1. Type or paste each description's calls, such as `N 12°30' E 183.40` or
-   `thence due east 3 chains 20 links`. **Examples** has four made-up lots to try.
+   `thence due east 3 chains 20 links`. **Examples** has five made-up lots to try.
 2. If an outline doesn't close, the page offers the reversed directions or swapped digits that would
    close it. Check one against the original, and **Accept** it.
 3. The deed is turned to the survey's north, its corners are paired, and the strips are shaded. If a
    corner has been found on the ground, **Hold** it.
-4. Enter the building and the required distance. Drag it on the plan, or move it with the arrow keys.
-   If the survey changes after that, check where the building is, and **Confirm its place**.
-5. **Print** the plan, the strips and the building's distance from each boundary.
+4. Enter the front, side and rear distances. If they differ, mark each survey line as one of those.
+5. Enter the building. Drag it on the plan, or move it with the arrow keys. The hatched ground is where
+   it can go. If the survey changes after that, check where the building is, and **Confirm its place**.
+6. **Print** the plan, the strips and the building's distance from each boundary.
 
 To work on it, with Node 22.15 or later, and Chromium for some of the tests:
 
@@ -57,9 +58,33 @@ is proved to return an answer: a proof says what's true when it does.
   drops beyond 30°, which corners and lines are paired, the strips' shapes and areas, and that the plan
   draws all this to scale.
 
-**A building that meets the required distance under only one description is flagged for a surveyor.**
+**No building is cleared that's nearer to any line, of either description, than that line requires.**
 
-To meet it, a building has to be inside the outline, and far enough from every line and from the gap.
+A survey line needs the front, side or rear distance, as it's marked. A deed line needs that of the
+survey line that it's paired with, or the greatest of theirs if it's paired with several, or the greatest
+of the three if it's paired with none. Each of the deed's positions is paired afresh. An outline's gap
+needs the greater of its first and last lines' distances.
+
+Where the three differ, the reason names the line with the least to spare under each description, with
+its kind, its distance and what it needs. A tie goes to the earlier line. The table gives each line's
+kind and what it needs, and says where a deed line took the greatest. The plan labels each marked line.
+
+**While the distances differ, no decision rests on a missing mark, or on one made for other calls.**
+
+There's then no decision until every survey line is marked and at least one is a front, and the screen
+and the printout say what's missing. While the three are equal, no marks are needed. The page never
+guesses a mark, and a new lot has none. While the survey's calls differ from those that were marked, by
+the same test as for confirming a building, every line is unmarked. Putting the calls back brings the
+marks back, unless a line has been marked since. Nothing that's done to the building changes a mark.
+
+**A building is cleared exactly when all of it stands on the shaded ground.**
+
+That ground is hatched on the aligned plan, while there's a decision and both outlines close. It allows
+for both descriptions, every position of the deed and any wide gap.
+
+**A building that meets the required distances under only one description is flagged for a surveyor.**
+
+To meet them, a building has to be inside the outline, and keep each line's own distance, and the gap's.
 The deed's positions are the one that's drawn and its rivals, and finding those is only tested.
 
 - Proved: that rule. When both outlines close, a building with a decision is cleared exactly when it
@@ -78,7 +103,7 @@ The deed's positions are the one that's drawn and its rivals, and finding those 
 **No building is cleared that a closed outline's gap of over a foot could put too close.**
 
 A gap could be in any of its outline's lines. So where it's shown as over 1.00 ft, the building has to
-keep the required distance plus that gap from all of that outline, in each of its positions. The deed
+keep each line's own distance plus that gap, in each of that outline's positions. The deed
 and the survey each have their own. A building that fails only this is flagged, and the reason names the
 gap and the distance that would clear it. The note that both describe the same land names the gap too.
 
@@ -99,11 +124,12 @@ Examples, and lots that an earlier version of the page saved, open as confirmed.
   the survey has its line, and the two descriptions are overlaid. Moving it doesn't confirm it.
 - Only tested: that nothing else on the page confirms it, and that the question survives a reload.
 
-**A new lot starts with the required distance that the clerk last typed.**
+**A new lot starts with the front, side and rear distances that the clerk last typed.**
 
-That's so whatever has been opened or undone since, and after a reload. An example shows its own. The
-distance in a lot that an earlier version of the page saved counts as typed. Until one has been typed,
-a new lot has the distance of the lot that it replaces.
+That's so whatever has been opened or undone since, and after a reload. An example shows its own. Until
+one of the three has been typed, a new lot takes that one from the lot that it replaces. Where an earlier
+version of the page saved one distance, as a lot's or as the last typed, it serves for all three. The
+distance in a lot that the first version saved counts as typed.
 
 - Proved: a typed distance is remembered, opening a lot doesn't change it, and a new lot has it.
 - Only tested: that the field reports what's typed, and saving and reading it back.
@@ -187,7 +213,7 @@ that the browser sends as it opens one.
 - Only reversed directions and swapped digits are tried. Two slips in one call aren't, and a chance pair
   in two calls may be offered instead. A swap that makes an impossible angle, such as 91' for 19', is
   just refused.
-- The building is one rectangle, and one required distance applies to every boundary.
+- The building is one rectangle.
 - Long descriptions are slow while they're open. With 40 calls an edit takes about half a second, and
   with 100 it can take nine seconds. Paste one whole, since each key is an edit.
 
