@@ -29,6 +29,8 @@ p { margin: 0 }
 .worksheet > section + section { border-top: 1px solid var(--border) }
 .worksheet header { display: flex; align-items: center; justify-content: space-between; gap: 1rem }
 
+.worksheet .fields { display: grid; grid-template-columns: repeat(3, minmax(0, 1fr)); align-items: end; gap: 0.6rem 0.75rem }
+
 /* A short stroke of a description's own line. */
 .swatch { display: inline-block; width: 1.5rem; margin-right: 0.5rem; border-top: 3px solid var(--ink); vertical-align: middle }
 .deed .swatch, .swatch.deed { border-top-style: dashed }
@@ -66,7 +68,7 @@ p { margin: 0 }
   .worksheet { grid-template-columns: repeat(2, minmax(0, 1fr)); column-gap: 2rem; padding: 0 }
   .worksheet > section { align-content: start; gap: 0.4rem; padding: 0.75rem 0; break-inside: avoid }
   .worksheet > section + section { border-top: none }
-  .worksheet :is(.strip-list, .building, .sign-off) { order: -1 }
+  .worksheet :is(.strip-list, .required, .building, .sign-off) { order: -1 }
   .worksheet :is(.alignment, .sign-off) { grid-column: 1 / -1 }
   .worksheet > .alignment { break-inside: auto }
 }

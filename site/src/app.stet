@@ -4,6 +4,7 @@ import ./views/building_form { BuildingForm }
 import ./views/description_card { DescriptionCard }
 import ./views/masthead { Masthead }
 import ./views/plan { Plan }
+import ./views/required_form { RequiredForm }
 import ./views/sign_off { SignOff }
 import ./views/strip_list { StripList }
 import ./views/verdict { VerdictBanner }
@@ -22,6 +23,7 @@ view Page() {
         <DescriptionCard source={:survey}/>
         <Alignment/>
         <StripList/>
+        <RequiredForm/>
         <BuildingForm/>
         <SignOff/>
       </div>

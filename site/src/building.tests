@@ -1,5 +1,5 @@
 import test_tabs { css, open_tab }
-import ./page_helpers { crossed_lot, open_with_house, plain_lot, set }
+import ./page_helpers { crossed_lot, open_with_house, plain_lot, set, set_all_round }
 
 with test_tabs
 
@@ -37,7 +37,7 @@ test "each distance is listed, and the verdict follows the building across the s
   expect tab.texts(css(".verdict h2")) == ["Meets the required distance"]
   expect tab.count(css(".clearances .danger")) == 0
 
-  set(tab, "Required distance from each boundary, ft", "14.01")
+  set_all_round(tab, "14.01")
   expect tab.texts(css(".verdict h2")) == ["Too close under both descriptions"]
 }
 
@@ -58,11 +58,7 @@ test "each field changes its own measure" {
 test "a figure that makes no sense changes nothing" {
   tab = open_with_house(plain_lot, plain_lot)
   before = tab.texts(css(".clearances td, .verdict p"))
-  set(
-    tab,
-    each("Width, ft", "Required distance from each boundary, ft"),
-    each("0", "-3", "ten", ""),
-  )
+  set(tab, each("Width, ft", "Front, ft", "Side, ft", "Rear, ft"), each("0", "-3", "ten", ""))
   expect tab.texts(css(".clearances td, .verdict p")) == before
 }
 

@@ -6,8 +6,9 @@ import ./rules/closure { Standard }
 import ./rules/comparison { Comparison }
 import ./rules/counter { Counter, read_saved }
 import ./rules/description { Correction, Description }
+import ./rules/distances { Kind, RequiredFeet }
 import ./rules/explanation { Explanation, explanations_for }
-import ./rules/lot { Lot, RequiredFeet, Source }
+import ./rules/lot { Lot, Source }
 import ./rules/pairing { CornerPair }
 import ./rules/point { Point }
 import ./rules/review { Review }
@@ -20,6 +21,7 @@ pub live lot = @store.value.lot
 live deed_entry = @lot.deed
 live survey_entry = @lot.survey
 live held = @lot.held
+pub live required = @lot.required
 
 pub live deed = Description(@deed_entry)
 pub live survey = Description(@survey_entry)
@@ -44,8 +46,8 @@ pub live footprint = @building?.footprint(@survey.outline)
 pub live needs_confirming = @building?.is_confirmed_on(@survey.outline) == false
 
 pub live review: Review? = match @building {
-  some(proposed) => Review.of(proposed, @lot.required.units, @comparison)
-  none => none
+  some(proposed) if @required.are_equal() => Review.of(proposed, @required.side.units, @comparison)
+  else => none
 }
 
 live deed_explanations = explanations_for(@deed, @survey)
@@ -84,7 +86,11 @@ pub fn accept(source: Source, corrections: [Correction]) {
 pub fn withdraw(source: Source) { @store.change(it => it.lot.entry(source).accepted = none) }
 
 pub fn hold(pair: CornerPair?) { @store.change(it => it.lot.held = pair) }
-pub fn set_required(feet: RequiredFeet) { @store.change(it => it.type_required(feet)) }
+
+pub fn set_required(kind: Kind, feet: RequiredFeet) {
+  @store.change(it => it.type_required(kind, feet))
+}
+
 pub fn set_building(proposed: Building?) { @store.change(it => it.lot.building = proposed) }
 pub fn propose_building() { set_building(first_proposal(@survey.outline)) }
 pub fn confirm_building() { set_building(@lot.building?.confirmed_on(@survey.outline)) }

@@ -1,6 +1,7 @@
 // Made-up lots that show what the page does.
 import ./rules/building { Building }
 import ./rules/description { Entry }
+import ./rules/distances { all_round }
 import ./rules/lot { Lot }
 
 // The deed's north is 4°15' from the survey's, and its third distance should be 129.3.
@@ -30,7 +31,7 @@ pub const orchard_lane = Lot {
       """,
   },
   building: Building { width: 50.0, depth: 36.0, line: 2, along: 8.0, inward: 18.0 },
-  required: 15.00,
+  required: all_round(15.00),
 }.confirmed()
 
 // The deed is in chains and runs the other way round. Its fourth call should be S 66°00' W, and
@@ -60,7 +61,7 @@ const hartley_farm = Lot {
       """,
   },
   building: Building { width: 90.0, depth: 48.0, line: 4, along: 60.0, inward: 55.0 },
-  required: 30.00,
+  required: all_round(30.00),
 }.confirmed()
 
 // The survey is four feet wider, and the figures can't tell on which side.
@@ -86,7 +87,7 @@ const mill_street = Lot {
       """,
   },
   building: Building { width: 52.0, depth: 34.0, along: 30.0, inward: 12.0 },
-  required: 10.00,
+  required: all_round(10.00),
 }.confirmed()
 
 // The deed's copyist skipped a call of about 40 feet, across the northeast corner.
@@ -113,7 +114,7 @@ const quarry_road = Lot {
       """,
   },
   building: Building { width: 44.0, depth: 60.0, along: 40.0, inward: 45.0 },
-  required: 20.00,
+  required: all_round(20.00),
 }.confirmed()
 
 pub data Example { lot: Lot, lesson: Text }

@@ -1,5 +1,5 @@
 import test_tabs { BrowserTab, css, open_tab }
-import ./page_helpers { open_example, undo_newest }
+import ./page_helpers { open_example, required_in, undo_newest }
 
 with test_tabs
 
@@ -34,7 +34,7 @@ test "a call that was left out gets no explanation" {
   expect tab.texts(css(".verdict h2")) == ["Flagged for a surveyor"]
 }
 
-test "a new lot keeps only the required distance" {
+test "a new lot keeps only the required distances" {
   tab = open_tab("/")
   tab.click("New lot")
   expect tab.value("Deed calls") == "" and tab.is_focused("Lot or applicant")
@@ -44,7 +44,7 @@ test "a new lot keeps only the required distance" {
 
   tab.type("Survey calls", "N 150\nE 100\nS 150\nW 100")
   tab.click("Add a building")
-  expect tab.value("Required distance from each boundary, ft") == "15.00"
+  expect required_in(tab) == ["15.00", "15.00", "15.00"]
 }
 
 test "Undo brings back the lot and what was accepted for it, even after a second click on New" {

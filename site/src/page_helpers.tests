@@ -1,4 +1,5 @@
 import test_tabs { BrowserTab, css, open_tab }
+import ./rules/distances { Feet }
 import ./rules/point { Point }
 
 // Its lines run clockwise from the southwest corner, and it's 100 feet wide and 150 deep.
@@ -63,8 +64,22 @@ pub fn open_with_house(deed: Str, survey: Str) -> BrowserTab {
   tab.click("Remove building")
   tab.click("Add a building")
   set(tab, "Along it, ft", "45")
-  set(tab, "Required distance from each boundary, ft", "10")
+  set_all_round(tab, "10")
   tab
+}
+
+const required_fields = ["Front, ft", "Side, ft", "Rear, ft"]
+
+// The figures are for the front, the sides and the rear.
+pub fn set_required(tab: BrowserTab, figures: [Str]) {
+  for i, field in required_fields { set(tab, field, figures[i]) }
+}
+
+pub fn set_all_round(tab: BrowserTab, figure: Str) { set_required(tab, [figure, figure, figure]) }
+
+// A field goes on showing "25" if that's how it was typed, so each figure is given two places here.
+pub fn required_in(tab: BrowserTab) -> List<Text> {
+  required_fields.map(field => "{Feet.read(tab.value(field)) else panic("it isn't a figure")}")
 }
 
 pub fn open_example(tab: BrowserTab, name: Str) {

@@ -28,7 +28,9 @@ test "the printout has the findings, the calls and what was accepted, but no con
   expect not tab.is_visible(css(".sign-off"))
 
   tab.set_printing(true)
-  for part in [".verdict", "#drawing", ".strip-list", ".clearances", ".accepted", ".sign-off"] {
+  for part in [
+    ".verdict", "#drawing", ".strip-list", ".kinds", ".clearances", ".accepted", ".sign-off",
+  ] {
     expect tab.is_visible(css(part))
   }
 
@@ -38,7 +40,7 @@ test "the printout has the findings, the calls and what was accepted, but no con
   expect tab.texts(css(".printed-name")) == ["14 Orchard Lane"]
   expect tab.has_text(css(".deed .as-entered"), "thence S 84°15' E 192.3 feet to an iron pipe;")
   expect tab.texts(css(".standard .print-only")) == ["1 in 1,000", "1 in 10,000"]
-  expect tab.texts(css(".building .print-only")) == ["It must be 15.00 ft from each boundary."]
+  expect tab.texts(css(".kinds li")) == ["Front: 15.00 ft", "Side: 15.00 ft", "Rear: 15.00 ft"]
   expect not tab.is_visible(css("button, input, select, textarea"))
 }
 

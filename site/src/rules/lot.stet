@@ -2,6 +2,7 @@
 import json { Json }
 import ./building { Building }
 import ./description { Description, Entry }
+import ./distances { Distances, RequiredFeet, all_round }
 import ./pairing { CornerPair }
 
 pub table Source | title: Str {
@@ -13,11 +14,33 @@ pub fn Source.other(self) -> Source {
   if self == :deed { :survey } else { :deed }
 }
 
-pub type Feet = Decimal(2)
-pub type RequiredFeet = Feet where 0.01 <= it <= 1000.00, "Enter from 0.01 to 1,000 feet."
-
 // An old deed was run with a compass and a chain, so less is asked of it than of a survey.
 pub data Lot {
+  name: Text = "",
+  deed: Entry = Entry { standard: 1000 },
+  survey: Entry = Entry { standard: 10_000 },
+  held: CornerPair? = none,
+  building: Building? = none,
+  required: Distances = all_round(10.00),
+}
+
+pub Lot is Json {
+  is_saved = true
+  version = 2
+  fn upgrade(take old: LotV1) -> Lot {
+    Lot {
+      name: old.name,
+      deed: old.deed,
+      survey: old.survey,
+      held: old.held,
+      building: old.building,
+      required: all_round(old.required),
+    }
+  }
+}
+
+// This is how it was saved while the page had one distance.
+data LotV1 {
   name: Text = "",
   deed: Entry = Entry { standard: 1000 },
   survey: Entry = Entry { standard: 10_000 },
@@ -26,7 +49,7 @@ pub data Lot {
   required: RequiredFeet = 10.00,
 }
 
-pub Lot is Json
+pub LotV1 is Json
 
 // Takes its building to be in the right place on its survey, as that now reads.
 pub fn Lot.confirmed(self) -> Lot {

@@ -85,30 +85,7 @@ view Fields(building: Building) {
         on.change={desk.set_building(Building { ..building, inward: value })}
       />
     </label>
-    <RequiredField/>
   </div>
-}
-
-// A browser reports no change if a figure is typed over itself. It still counts as typed, since it
-// may be an example's, and not the one that's remembered.
-view RequiredField() {
-  var is_typed = false
-
-  fn finish(figure: Str) {
-    if @is_typed and figure == "{desk.lot.required}" { desk.set_required(desk.lot.required) }
-    @is_typed = false
-  }
-
-  <label class="required" on.input={@is_typed = true}>
-    <span>"Required distance from each boundary, ft"</span>
-    <input
-      inputmode="decimal"
-      value={desk.lot.required}
-      on.change={desk.set_required(value)}
-      on.blur={finish(value)}
-      on.keydown.enter={finish(value)}
-    />
-  </label>
 }
 
 view Findings(building: Building) {
@@ -119,9 +96,6 @@ view Findings(building: Building) {
     return
   }
 
-  <p class="print-only">
-    "It must be {wording.hundredths(desk.lot.required.units)} from each boundary."
-  </p>
   <p class="placing muted">{placing_text(building)}</p>
   if desk.needs_confirming {
     <p class="alert warning">{wording.survey_changed}</p>

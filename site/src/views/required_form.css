@@ -1,0 +1,2 @@
+.kinds { margin: 0; padding: 0; list-style: none }
+.kinds li { margin: 0 }
