@@ -2,7 +2,7 @@
 import random
 import test_tabs { BrowserTab, css, open_tab }
 import ./page_helpers {
-  drawn, open_example, open_with_house, plain_lot, saved_by_earlier_page, set,
+  banner, drawn, open_example, open_with_house, plain_lot, saved_by_earlier_page, set,
 }
 
 with test_tabs
@@ -17,8 +17,6 @@ const too_close = [
 
 const changed = "The survey has changed, so the building's place has to be checked."
 const waiting = ["No decision yet", "{changed} Confirm it under “Proposed building”."]
-
-fn banner(tab: BrowserTab) -> List<Text> { tab.texts(css(".verdict h2, .verdict p")) }
 
 // The house is placed from the south line, and stands 5 feet from the west one.
 fn open_with_close_house() -> BrowserTab {

@@ -21,6 +21,7 @@ pub live lot = @store.value.lot
 live deed_entry = @lot.deed
 live survey_entry = @lot.survey
 live held = @lot.held
+live marks = @lot.marks
 pub live required = @lot.required
 
 pub live deed = Description(@deed_entry)
@@ -30,6 +31,8 @@ live comparison = Comparison(@deed, @survey, @held)
 
 pub live overlay = @comparison.overlay
 pub live differences = @comparison.differences
+
+pub live kinds = @marks.on(@survey.outline)
 
 // How far the building has been dragged. That isn't saved until it's dropped.
 var drag: Point? = none
@@ -89,6 +92,16 @@ pub fn hold(pair: CornerPair?) { @store.change(it => it.lot.held = pair) }
 
 pub fn set_required(kind: Kind, feet: RequiredFeet) {
   @store.change(it => it.type_required(kind, feet))
+}
+
+pub fn mark(line: Int, kind: Kind) {
+  outline = @survey.outline
+  @store.change(it => it.lot.marks.mark(outline, line, kind))
+}
+
+pub fn mark_rest_as_sides() {
+  outline = @survey.outline
+  @store.change(it => it.lot.marks.mark_rest_as_sides(outline))
 }
 
 pub fn set_building(proposed: Building?) { @store.change(it => it.lot.building = proposed) }

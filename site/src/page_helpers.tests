@@ -82,6 +82,35 @@ pub fn required_in(tab: BrowserTab) -> List<Text> {
   required_fields.map(field => "{Feet.read(tab.value(field)) else panic("it isn't a figure")}")
 }
 
+// The plain lot twice, with its house 40 feet wide and 30 deep, 50 feet along the south line and
+// 25 feet in. The distances are 25 feet at the front, 10 at the sides and 30 at the rear, and no
+// line is marked.
+pub fn open_unmarked(
+  deed: Str = plain_lot,
+  survey: Str = plain_lot,
+  from: Str = "4–1",
+) -> BrowserTab {
+  tab = open_tab("/")
+  tab.click("New lot")
+  set_required(tab, ["25", "10", "30"])
+  tab.type("Deed calls", deed)
+  tab.type("Survey calls", survey)
+  tab.click("Add a building")
+  tab.type("From survey line", from)
+  set(tab, "Along it, ft", "50")
+  set(tab, "In from it, ft", "25")
+  tab
+}
+
+// The other lines are marked as sides.
+pub fn mark_lines(tab: BrowserTab, fronts: [Str] = ["4–1"], rear: Str = "2–3") {
+  for front in fronts { tab.click("Mark {front} as front") }
+  tab.click("Mark {rear} as rear")
+  tab.click("Mark the rest as sides")
+}
+
+pub fn banner(tab: BrowserTab) -> List<Text> { tab.texts(css(".verdict h2, .verdict p")) }
+
 pub fn open_example(tab: BrowserTab, name: Str) {
   tab.click("Examples")
   tab.click(name)

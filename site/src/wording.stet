@@ -49,6 +49,10 @@ pub fn line(source: Source, outline: Outline, index: Int) -> Text {
   "{corner(source, index)}–{corner(source, outline.corner_after(index))}"
 }
 
+pub fn survey_lines(survey: Outline, indexes: [Int]) -> Text {
+  indexes.map(i => line(:survey, survey, i)).join(", ")
+}
+
 // Every outline's gap is put into words, however small it is.
 pub fn gap(outline: Outline) -> Text {
   length = outline.gap().length()

@@ -52,6 +52,8 @@ pub fn Counter.blank_lot(self) -> Lot {
     result.required.from(kind) == (@last_typed.get(kind) else @lot.required.from(kind))
   }
 
+  claim result.marks.made_on.is_empty()
+
   var required = @lot.required
   for kind in Kind.all {
     if @last_typed.get(kind) is some(feet) { required.from(kind) = feet }

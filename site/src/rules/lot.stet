@@ -3,6 +3,7 @@ import json { Json }
 import ./building { Building }
 import ./description { Description, Entry }
 import ./distances { Distances, RequiredFeet, all_round }
+import ./marks { Marks, unmarked }
 import ./pairing { CornerPair }
 
 pub table Source | title: Str {
@@ -22,6 +23,7 @@ pub data Lot {
   held: CornerPair? = none,
   building: Building? = none,
   required: Distances = all_round(10.00),
+  marks: Marks = unmarked,
 }
 
 pub Lot is Json {
@@ -35,6 +37,7 @@ pub Lot is Json {
       held: old.held,
       building: old.building,
       required: all_round(old.required),
+      marks: unmarked,
     }
   }
 }

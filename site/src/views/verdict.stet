@@ -5,6 +5,7 @@ import ../rules/lot { Source }
 import ../rules/review { Review }
 import ../rules/setback { Verdict }
 import ../wording
+import ./required_form { missing_marks }
 
 table title_of(verdict: Verdict) -> Str {
   :clear          => "Meets the required distance"
@@ -29,12 +30,17 @@ pub view VerdictBanner() {
 }
 
 fn what_is_missing() -> Text {
+  [missing_place(), missing_marks()].filter_map(it => it).join(" ")
+}
+
+fn missing_place() -> Text? {
   calls = missing_calls()
-  if not desk.needs_confirming {
-    return calls else "Place the proposed building, to check its distance from each boundary."
+  if desk.needs_confirming {
+    return "{wording.survey_changed} {calls else "Confirm it under “Proposed building”."}"
   }
 
-  "{wording.survey_changed} {calls else "Confirm it under “Proposed building”."}"
+  if calls is not none or desk.footprint is not none { return calls }
+  "Place the proposed building, to check its distance from each boundary."
 }
 
 fn missing_calls() -> Text? {
