@@ -28,3 +28,4 @@ pub fn Distances.from(self, kind: Kind) -> edit RequiredFeet {
 }
 
 pub fn Distances.are_equal(self) -> Bool { @front == @side and @side == @rear }
+pub fn Distances.greatest(self) -> RequiredFeet { max(@front, max(@side, @rear)) }
