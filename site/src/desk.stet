@@ -12,6 +12,7 @@ import ./rules/lot { Lot, Source }
 import ./rules/pairing { CornerPair }
 import ./rules/point { Point }
 import ./rules/review { Review }
+import ./rules/zoning { Zoning }
 
 live store = storage.slot("lot", Counter(examples.orchard_lane), from_text: read_saved)
 
@@ -33,6 +34,7 @@ pub live overlay = @comparison.overlay
 pub live differences = @comparison.differences
 
 pub live kinds = @marks.on(@survey.outline)
+live zoning = Zoning.of(@comparison, @required, @marks)
 
 // How far the building has been dragged. That isn't saved until it's dropped.
 var drag: Point? = none
@@ -48,8 +50,8 @@ pub live footprint = @building?.footprint(@survey.outline)
 
 pub live needs_confirming = @building?.is_confirmed_on(@survey.outline) == false
 
-pub live review: Review? = match @building {
-  some(proposed) if @required.are_equal() => Review.of(proposed, @required.side.units, @comparison)
+pub live review: Review? = match (@building, @zoning) {
+  (some(proposed), some(zoned)) => Review.of(proposed, zoned)
   else => none
 }
 

@@ -45,12 +45,13 @@ pub fn marked_boundary(survey: Outline, kinds: [Kind?], required: Distances) -> 
 
 pub spec fn follows_marks(survey: Boundary, kinds: [Kind?], required: Distances) -> Bool {
   survey.needs.size == kinds.size and every j, marked in kinds {
-    survey.needs[j].kind == marked and survey.needs[j].hundredths == match marked {
-      some(:front) => required.front.units
-      some(:side) => required.side.units
-      some(:rear) => required.rear.units
-      none => most_of(required)
-    }
+    survey.needs[j].kind == marked
+      and survey.needs[j].hundredths == match marked {
+        some(:front) => required.front.units
+        some(:side) => required.side.units
+        some(:rear) => required.rear.units
+        none => most_of(required)
+      }
   }
 }
 
@@ -66,7 +67,9 @@ pub fn paired_boundary(deed: Outline, survey: Boundary, required: Distances) -> 
 
 pub spec fn follows_pairs(deed: Boundary, survey: Boundary, required: Distances) -> Bool {
   if pair_lines(deed.outline, survey.outline) returns pairs {
-    every i, need in deed.needs { is_greatest(need.hundredths, i, pairs, survey.needs, required) }
+    every i, need in deed.needs {
+      is_greatest(need.hundredths, i, pairs, survey.needs, required)
+    }
   }
 }
 
@@ -81,9 +84,10 @@ spec fn is_greatest(
   if any j in 0..survey.size { pairs.has(LinePair { deed: line, survey: j }) } {
     (every j, need in survey {
       if pairs.has(LinePair { deed: line, survey: j }) { need.hundredths <= hundredths }
-    }) and any j, need in survey {
-      pairs.has(LinePair { deed: line, survey: j }) and need.hundredths == hundredths
-    }
+    })
+      and any j, need in survey {
+        pairs.has(LinePair { deed: line, survey: j }) and need.hundredths == hundredths
+      }
   } else {
     hundredths == most_of(required)
   }
@@ -97,9 +101,8 @@ fn need_of(line: Int, pairs: [LinePair], survey: [Need], required: Distances) ->
   claim is_greatest(result.hundredths, line, pairs, survey, required)
 
   partners = pairs.filter(pair => pair.deed == line).filter_map(pair => pair.survey)
-  greatest = partners.min_by(j => -survey[j].hundredths) else {
-    return Need { hundredths: required.greatest().units, basis: :no_partner }
-  }
+  greatest = partners.min_by(j => -survey[j].hundredths)
+    else return Need { hundredths: required.greatest().units, basis: :no_partner }
 
   Need { ..survey[greatest], basis: if partners.size > 1 { :several_partners } else { :own } }
 }

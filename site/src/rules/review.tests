@@ -1,6 +1,9 @@
 import random
 import ../wording
+import ./comparison { Comparison }
+import ./distances { all_round }
 import ./helpers { described }
+import ./marks { unmarked }
 import ./outline { Outline }
 import ./pairing { CornerPair }
 import ./ring { Ring }
@@ -10,11 +13,16 @@ const narrow = "N 150\nE 96\nS 150\nW 96"
 const wide = "N 150\nE 100\nS 150\nW 100"
 const southwest = CornerPair { deed: 0, survey: 0 }
 
+fn at_ten_feet(comparison: Comparison) -> Zoning {
+  Zoning.of(comparison, all_round(10.00), unmarked) else panic("both can be read")
+}
+
 // The house is 30 feet across, and has to keep 10 feet from each line.
 fn verdict_on(from_west: F64, deed_text: Str, survey_text: Str, held: CornerPair?) -> Verdict {
   (deed, survey) = (described(deed_text), described(survey_text))
   house = Building { width: 40.0, depth: 30.0, along: 50.0, inward: from_west }
-  review = Review.of(house.confirmed_on(survey.outline), 1000, Comparison(deed, survey, held))
+  review =
+    Review.of(house.confirmed_on(survey.outline), at_ten_feet(Comparison(deed, survey, held)))
   review?.verdict else panic("both can be read")
 }
 
@@ -116,7 +124,8 @@ test "a house that's cleared stays clear, whichever line a gap of over a foot is
   )
 
   // It's moved in until it's only just cleared.
-  while Review.of(house, 1000, comparison)?.verdict != :clear {
+  zoning = at_ten_feet(comparison)
+  while Review.of(house, zoning)?.verdict != :clear {
     house.inward += 0.5
     expect house.inward <= 21.0
   }

@@ -1,24 +1,24 @@
-// Whether the building keeps the required distance from the boundary, under each description.
+// Whether the building keeps each line's own distance, under each description.
+import ./boundary { Boundary, Need }
 import ./closure { land_of }
 import ./nearness { are_apart, bridge_is_shortest, ends_in_range, is_shortest, joins }
-import ./outline { Outline }
 import ./point { Point, Segment, shortest }
 import ./ring { Ring }
 
-// Distances are judged in hundredths of a foot, which is how they're shown. So the figure that the
-// clerk reads is the very one that passed or failed.
-pub type Required = Int where 1 <= it <= 100_000
-
 // `reach` runs from the building to the nearest point of one line.
-pub data Clearance { reach: Segment, hundredths: Int }
+pub data Clearance { reach: Segment, hundredths: Int, need: Need }
+
+pub fn Clearance.spare(self) -> Int { @hundredths - @need.hundredths }
+pub fn Clearance.is_short(self) -> Bool { @hundredths < @need.hundredths }
 
 // Where the building stands within one outline. There's a clearance for each of its lines, and one
 // for its gap, which on a large lot can close to the standard and still be wide enough to stand in.
 pub data Siting { is_inside: Bool, clearances: List<Clearance>, gap: Clearance }
 
-pub fn Siting.new(footprint: [Point], outline: Outline) -> Siting {
+pub fn Siting.new(footprint: [Point], boundary: Boundary) -> Siting {
   require footprint.size > 0
 
+  spec outline = boundary.outline
   claim never panics
   claim terminates
   claim result.is_inside == every corner in footprint { Ring(outline.points).contains(corner) }
@@ -31,12 +31,17 @@ pub fn Siting.new(footprint: [Point], outline: Outline) -> Siting {
   }
 
   claim is_true(result.gap, Ring(footprint), outline.gap())
+  claim every i, clearance in result.clearances { clearance.need == boundary.needs[i] }
+  claim result.gap.need == boundary.gap
 
-  (building, land) = (Ring(footprint), land_of(outline))
+  (building, land) = (Ring(footprint), land_of(boundary.outline))
   Siting {
     is_inside: footprint.all(corner => land.contains(corner)),
-    clearances: outline.lines().map(line => clearance_from(building, line)),
-    gap: clearance_from(building, outline.gap()),
+    clearances: List.filled_by(
+      boundary.needs.size,
+      i => clearance_from(building, boundary.outline.line(i), boundary.needs[i]),
+    ),
+    gap: clearance_from(building, boundary.outline.gap(), boundary.gap),
   }
 }
 
@@ -54,10 +59,10 @@ spec fn is_true(clearance: Clearance, building: Ring, line: Segment) -> Bool {
     and feet - 1e-4 <= clearance.reach.length() < feet + 0.01
 }
 
-fn clearance_from(building: Ring, line: Segment) -> Clearance {
+fn clearance_from(building: Ring, line: Segment, need: Need) -> Clearance {
   require building.edges.size > 0
 
-  claim is_true(result, building, line)
+  claim is_true(result, building, line) and result.need == need
 
   reach = if building.contains(line.from) {
     Segment { from: line.from, to: line.from }
@@ -73,7 +78,7 @@ fn clearance_from(building: Ring, line: Segment) -> Clearance {
     bridge_is_shortest(feet, wall, line)
   }
 
-  Clearance { reach, hundredths }
+  Clearance { reach, hundredths, need }
 }
 
 // It's rounded down, so that 9.996 feet doesn't pass for 10. The small amount that's added first
@@ -88,15 +93,29 @@ fn hundredths_in(feet: F64) -> Int {
   (feet * 100.0 + 1e-4).floor().to_int_clamped()
 }
 
-pub fn Siting.meets(self, required: Int) -> Bool {
-  claim result == (@is_inside and every it in @clearances + [@gap] { it.hundredths >= required })
+// `extra` is added to what each line needs, and to what the gap does.
+pub fn Siting.meets(self, extra: Int = 0) -> Bool {
+  claim result
+    == (@is_inside
+      and every it in @clearances + [@gap] { it.hundredths >= it.need.hundredths + extra })
 
-  @is_inside and not @clearances.any(it => it.hundredths < required) and @gap.hundredths >= required
+  @is_inside and not @clearances.any(it => it.spare() < extra) and @gap.spare() >= extra
 }
 
-pub fn Siting.is_gap_nearest(self) -> Bool {
-  @clearances.all(it => @gap.hundredths < it.hundredths)
+// The line that has the least to spare. A tie goes to the earlier one.
+pub fn Siting.tightest_line(self) -> Int {
+  claim 0 <= result < @clearances.size
+  spec least = @clearances[result].hundredths - @clearances[result].need.hundredths
+  claim every it in @clearances { least <= it.hundredths - it.need.hundredths }
+  claim every it in @clearances[..result] { least < it.hundredths - it.need.hundredths }
+
+  lines = List.filled_by(@clearances.size, i => i)
+  lines.min_by(i => @clearances[i].spare()) else panic("the outline has no lines")
 }
+
+pub fn Siting.is_gap_tightest(self) -> Bool { @clearances.all(it => @gap.spare() < it.spare()) }
+
+pub fn Siting.least_spare(self) -> Int { min(@clearances[@tightest_line()].spare(), @gap.spare()) }
 
 pub fn Siting.nearest_line(self) -> Int {
   claim 0 <= result < @clearances.size
@@ -107,7 +126,7 @@ pub fn Siting.nearest_line(self) -> Int {
 }
 
 // It's `in_doubt` if the answer would change with another alignment that fits as well. It's
-// `within_gap` if it meets the distance, but by less than the outline's wide gap.
+// `within_gap` if it meets the distances, but by less than the outline's wide gap.
 pub type Standing = meets | within_gap | falls_short | not_closed | in_doubt
 
 pub type Verdict = clear | too_close | needs_surveyor

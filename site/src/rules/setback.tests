@@ -1,44 +1,52 @@
 import random { Rng }
+import ./boundary { marked_boundary }
+import ./distances { RequiredFeet, all_round }
 import ./helpers { outline_of, rectangle }
+import ./marks { unmarked }
+import ./outline { Outline }
 
 fn block(west: F64, south: F64, east: F64, north: F64) -> List<Point> {
   [(west, south), (east, south), (east, north), (west, north)].map(((x, y)) => Point { x, y })
 }
 
+fn sited(footprint: [Point], outline: Outline, feet: RequiredFeet = 0.01) -> Siting {
+  Siting(footprint, marked_boundary(outline, unmarked.on(outline), all_round(feet)))
+}
+
 fn distances(siting: Siting) -> List<Int> { siting.clearances.map(it => it.hundredths) }
 
 test "the required distance is met exactly, but not by rounding up" {
-  exact = Siting(block(10.0, 20.0, 70.0, 110.0), rectangle(100, 150))
-  expect distances(exact) == [1000, 4000, 3000, 2000] and exact.meets(1000)
+  exact = sited(block(10.0, 20.0, 70.0, 110.0), rectangle(100, 150), feet: 10.00)
+  expect distances(exact) == [1000, 4000, 3000, 2000] and exact.meets()
 
-  nearly = Siting(block(9.996, 20.0, 70.0, 110.0), rectangle(100, 150))
-  expect distances(nearly)[0] == 999 and not nearly.meets(1000)
+  nearly = sited(block(9.996, 20.0, 70.0, 110.0), rectangle(100, 150), feet: 10.00)
+  expect distances(nearly)[0] == 999 and not nearly.meets()
 }
 
 test "a corner of the lot can come nearest to the middle of a wall" {
   dented = outline_of([(0, 100), (135, 50), (45, 50), (180, 100), (270, 71)])
-  expect distances(Siting(block(15.0, 20.0, 55.0, 60.0), dented))[1..3] == [464, 464]
+  expect distances(sited(block(15.0, 20.0, 55.0, 60.0), dented))[1..3] == [464, 464]
 }
 
 test "being far from every line isn't enough" {
-  expect not Siting(block(200.0, 20.0, 240.0, 50.0), rectangle(100, 150)).meets(1000)
+  expect not sited(block(200.0, 20.0, 240.0, 50.0), rectangle(100, 150), feet: 10.00).meets()
 
-  covering = Siting(block(-50.0, -50.0, 200.0, 200.0), rectangle(100, 150))
-  expect distances(covering) == [0, 0, 0, 0] and not covering.meets(1)
+  covering = sited(block(-50.0, -50.0, 200.0, 200.0), rectangle(100, 150))
+  expect distances(covering) == [0, 0, 0, 0] and not covering.meets()
 }
 
 test "a building that spans a notch is too close, though all its corners are inside" {
   u_shape =
     outline_of([(0, 100), (90, 40), (180, 70), (90, 20), (0, 70), (90, 40), (180, 100), (270, 100)])
-  siting = Siting(block(20.0, 50.0, 80.0, 70.0), u_shape)
-  expect siting.is_inside and not siting.meets(1)
+  siting = sited(block(20.0, 50.0, 80.0, 70.0), u_shape)
+  expect siting.is_inside and not siting.meets()
 }
 
 test "a gap has to be kept away from, as a line does" {
   gapped = outline_of([(0, 50), (90, 100), (180, 150), (270, 100), (0, 50)])
-  siting = Siting(block(5.0, -35.0, 40.0, -15.0), gapped)
+  siting = sited(block(5.0, -35.0, 40.0, -15.0), gapped, feet: 5.00)
   expect distances(siting).min() == 1581 and siting.gap.hundredths == 500
-  expect siting.meets(500) and not siting.meets(501)
+  expect siting.meets() and not siting.meets(extra: 1)
 }
 
 // A building, as the model has it. `cosine` and `sine` give the way that its width runs.
@@ -110,7 +118,7 @@ fn Plot.corners(self) -> List<Point> {
 test "each distance is what a search along the whole line finds, rounded down" (seed: u32) {
   var rng = random.new(seed)
   (plot, outline) = any_site(edit rng)
-  siting = Siting(plot.corners(), outline)
+  siting = sited(plot.corners(), outline)
   for i, clearance in siting.clearances + [siting.gap] {
     feet = searched_distance(plot, outline.points[i], outline.points[(i + 1) % outline.points.size])
     expect F64(clearance.hundredths) - 0.001 <= feet * 100.0 < F64(clearance.hundredths) + 1.0
@@ -120,7 +128,7 @@ test "each distance is what a search along the whole line finds, rounded down" (
 test "no part of a building that meets the distance is off the lot" (seed: u32) {
   var rng = random.new(seed)
   (plot, outline) = any_site(edit rng)
-  if not Siting(plot.corners(), outline).meets(1) { return }
+  if not sited(plot.corners(), outline).meets() { return }
   for i in 0..121 {
     expect is_walked_round(plot.place(F64(i % 11) / 5.0 - 1.0, F64(i / 11) / 5.0 - 1.0), outline)
   }
@@ -132,6 +140,6 @@ test "a building is inside just if the boundary goes round each of its corners" 
 
   // A corner that's on the boundary could be called either.
   if plot.corners().any(corner => land_of(outline).distance_to(corner) < 1e-6) { return }
-  expect Siting(plot.corners(), outline).is_inside
+  expect sited(plot.corners(), outline).is_inside
     == plot.corners().all(corner => is_walked_round(corner, outline))
 }

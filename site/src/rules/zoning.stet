@@ -39,6 +39,12 @@ pub fn Zoning.of(comparison: Comparison, required: Distances, marks: Marks) -> Z
       and (required.front == required.side == required.rear
         or (marks.made_on == comparison.survey.calls.map(call => call.course)
           and is_complete(marks.on(comparison.survey.outline)))))
+
+  // There's none, and so no decision, while a passage is refused.
+  claim if comparison.deed.unread is not none or comparison.survey.unread is not none {
+    result is none
+  }
+
   claim if result is some(zoning) {
     identical(zoning.comparison, comparison)
       and zoning.required == required

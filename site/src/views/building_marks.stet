@@ -15,31 +15,30 @@ pub view Footprint(frame: Frame, corners: [Point], review: Review?) {
   </g>
 }
 
-// The nearest line of each closed outline is measured to, and so is any other that's too close, or
-// a gap that is.
+// The nearest line of each closed outline is measured to, and the one with the least to spare. So
+// is any other that's too close, or a gap that is.
 pub view Dimensions(frame: Frame, review: Review) {
   for source in Source.all {
     if review.standing(source) == :not_closed { continue }
     siting = review.siting(source)
-    nearest = siting.nearest_line()
+    (nearest, tightest) = (siting.nearest_line(), siting.tightest_line())
     for i, clearance in siting.clearances key i {
-      is_short = clearance.hundredths < review.required
-      if clearance.hundredths > 0 and (is_short or i == nearest) {
-        <Dimension frame={frame} source={source} clearance={clearance} is_short={is_short}/>
+      if clearance.hundredths > 0 and (clearance.is_short() or i == nearest or i == tightest) {
+        <Dimension frame={frame} source={source} clearance={clearance}/>
       }
     }
-    if siting.is_gap_nearest() and 0 < siting.gap.hundredths < review.required {
-      <Dimension frame={frame} source={source} clearance={siting.gap} is_short={true}/>
+    if siting.is_gap_tightest() and siting.gap.hundredths > 0 and siting.gap.is_short() {
+      <Dimension frame={frame} source={source} clearance={siting.gap}/>
     }
   }
 }
 
 // The two descriptions' lines often overlap, so the deed's figure goes above and the survey's
 // below.
-view Dimension(frame: Frame, source: Source, clearance: Clearance, is_short: Bool) {
+view Dimension(frame: Frame, source: Source, clearance: Clearance) {
   reach = clearance.reach
 
-  <g class="dimension {source.name}" class.short={is_short}>
+  <g class="dimension {source.name}" class.short={clearance.is_short()}>
     <polyline points={frame.points([reach.from, reach.to])}/>
     <Pin frame={frame} at={reach.to}><circle r="2.5"/></Pin>
     <Pin frame={frame} at={reach.middle()}>

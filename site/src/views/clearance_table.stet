@@ -4,10 +4,11 @@ import extra/data_table { column }
 import ../rules/lot { Source }
 import ../rules/overlay { Overlay }
 import ../rules/review { Review }
+import ../rules/setback { Clearance }
 import ../wording
 import ./figure_table { FigureTable }
 
-// The lines are named, and the distances are in hundredths of a foot.
+// Each line has its name and its place in its outline.
 data Row { deed_line: Text, deed: Int?, survey_line: Text, survey: Int? }
 Row is fields.Fields
 
@@ -20,9 +21,9 @@ const columns = [
 
 pub view ClearanceTable(review: Review, overlay: Overlay) {
   live rows = overlay.lines.map(pair => {
-    (deed_line, deed) = cells_for(review, overlay, :deed, pair.deed)
-    (survey_line, survey) = cells_for(review, overlay, :survey, pair.survey)
-    Row { deed_line, deed, survey_line, survey }
+    deed_line = name_of(overlay, :deed, pair.deed)
+    survey_line = name_of(overlay, :survey, pair.survey)
+    Row { deed_line, deed: pair.deed, survey_line, survey: pair.survey }
   })
 
   <FigureTable
@@ -34,26 +35,28 @@ pub view ClearanceTable(review: Review, overlay: Overlay) {
   >
     view content(row, field, text) {
       match field {
-        "deed" => <Distance hundredths={row.deed} required={review.required}/>
-        "survey" => <Distance hundredths={row.survey} required={review.required}/>
+        "deed" => <Distance clearance={clearance_of(review, :deed, row.deed)}/>
+        "survey" => <Distance clearance={clearance_of(review, :survey, row.survey)}/>
         else => "{text}"
       }
     }
   </FigureTable>
 }
 
-view Distance(hundredths: Int?, required: Int) {
-  match hundredths {
-    some(distance) if distance < required => {
-      <span class="danger">"Too close: {wording.hundredths(distance)}"</span>
+view Distance(clearance: Clearance?) {
+  match clearance {
+    some(it) if it.is_short() => {
+      <span class="danger">"Too close: {wording.hundredths(it.hundredths)}"</span>
     }
-    some(distance) => "{wording.hundredths(distance)}"
+    some(it) => "{wording.hundredths(it.hundredths)}"
     none => "—"
   }
 }
 
-fn cells_for(review: Review, overlay: Overlay, source: Source, line: Int?) -> (Text, Int?) {
-  index = line else return ("—", none)
-  name = wording.line(source, overlay.outline(source), index)
-  (name, review.siting(source).clearances[index].hundredths)
+fn name_of(overlay: Overlay, source: Source, line: Int?) -> Text {
+  wording.line(source, overlay.outline(source), line else return "—")
+}
+
+fn clearance_of(review: Review, source: Source, line: Int?) -> Clearance? {
+  review.siting(source).clearances[try line]
 }

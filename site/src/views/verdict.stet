@@ -1,16 +1,18 @@
 // The one sentence that the applicant came for.
 import icons { Icon }
 import ../desk
+import ../rules/boundary { Need }
 import ../rules/lot { Source }
 import ../rules/review { Review }
-import ../rules/setback { Verdict }
+import ../rules/setback { Clearance, Siting, Verdict }
 import ../wording
 import ./required_form { missing_marks }
 
-table title_of(verdict: Verdict) -> Str {
-  :clear          => "Meets the required distance"
-  :too_close      => "Too close under both descriptions"
-  :needs_surveyor => "Flagged for a surveyor"
+table title_of(verdict: Verdict, are_equal: Bool) -> Str {
+  :clear          | true  => "Meets the required distance"
+  :clear          | false => "Meets the required distances"
+  :too_close      | _     => "Too close under both descriptions"
+  :needs_surveyor | _     => "Flagged for a surveyor"
 }
 
 pub view VerdictBanner() {
@@ -21,7 +23,9 @@ pub view VerdictBanner() {
         :too_close => <Icon name={icons.circle_x}/>
         :needs_surveyor => <Icon name={icons.flag}/>
       }
-      <div><h2>{title_of(review.verdict)}</h2><p>{reason_for(review)}</p></div>
+      <div>
+        <h2>{title_of(review.verdict, desk.required.are_equal())}</h2><p>{reason_for(review)}</p>
+      </div>
     } else {
       <Icon name={icons.ruler}/>
       <div><h2>"No decision yet"</h2><p>{what_is_missing()}</p></div>
@@ -72,39 +76,92 @@ fn reason_for(review: Review) -> Text {
     }
   }
 
-  required = wording.hundredths(review.required)
-  if review.deed_standing == :in_doubt {
-    doubt = if desk.overlay?.held is none {
-      "which corner is held"
-    } else {
-      "how the deed is turned, which one corner can't settle"
-    }
-
-    return "Whether the building is {required} inside the deed's lines depends on {doubt}."
+  if review.deed_standing == :in_doubt { return doubt_reason() }
+  distances = if desk.required.are_equal() {
+    "The building must be {one_distance()} from each line. It's {nearest(review, :deed)}, "
+      + "and {nearest(review, :survey)}."
+  } else {
+    "The building is {tightest(review, :deed)}. It's {tightest(review, :survey)}."
   }
 
-  distances = "The building must be {required} from each line. It's {nearest(review, :deed)}, "
-    + "and {nearest(review, :survey)}."
   if Source.all.any(source => review.standing(source) == :falls_short) { return distances }
   ([distances] + Source.all.filter_map(source => gap_reason(review, source))).join(" ")
+}
+
+// It's only for while the three are equal.
+fn one_distance(extra: Int = 0) -> Text { wording.hundredths(desk.required.side.units + extra) }
+
+fn doubt_reason() -> Text {
+  doubt = if desk.overlay?.held is none {
+    "which corner is held"
+  } else {
+    "how the deed is turned, which one corner can't settle"
+  }
+
+  how_far = if desk.required.are_equal() { one_distance() } else { "far enough" }
+  "Whether the building is {how_far} inside the deed's lines depends on {doubt}."
 }
 
 fn gap_reason(review: Review, source: Source) -> Text? {
   if review.standing(source) != :within_gap { return none }
   gap = desk.description(source).wide_gap() else panic("only a wide gap gives this standing")
-  enough = review.required + gap
-  rivals = if review.siting(source).meets(enough) { ", in every position that fits" } else { "" }
-  "{wording.wide_gap(source, gap)} To be cleared, the building has to be "
-    + "{wording.hundredths(enough)} from them{rivals}."
+  enough = if desk.required.are_equal() {
+    "be {one_distance(extra: gap)} from them"
+  } else {
+    "keep that much more from each, which is {enough_for(review.tightest(source), source, gap)}"
+  }
+
+  rivals = if review.siting(source).meets(extra: gap) {
+    ", in every position that fits"
+  } else {
+    ""
+  }
+
+  "{wording.wide_gap(source, gap)} To be cleared, the building has to {enough}{rivals}."
+}
+
+fn enough_for(siting: Siting, source: Source, gap: Int) -> Text {
+  if siting.is_gap_tightest() {
+    return "{wording.hundredths(siting.gap.need.hundredths + gap)} from the gap itself"
+  }
+
+  line = siting.tightest_line()
+  need = siting.clearances[line].need
+  "{wording.hundredths(need.hundredths + gap)} from its {line_text(source, line, need)}"
 }
 
 fn nearest(review: Review, source: Source) -> Text {
   siting = review.siting(source)
-  least = siting.clearances[siting.nearest_line()].hundredths
-  if not siting.is_inside or least == 0 { return "not within the {source.name}'s lines" }
-  if siting.is_gap_nearest() {
+  if not is_within(siting) { return "not within the {source.name}'s lines" }
+  if siting.is_gap_tightest() {
     return "{wording.hundredths(siting.gap.hundredths)} from the gap in the {source.name}'s lines"
   }
 
+  least = siting.clearances[siting.nearest_line()].hundredths
   "{wording.hundredths(least)} from the {source.name}'s nearest"
+}
+
+// Names the line that has the least to spare, and then the gap if that has less still.
+fn tightest(review: Review, source: Source) -> Text {
+  siting = review.siting(source)
+  if not is_within(siting) { return "not within the {source.name}'s lines" }
+
+  line = siting.tightest_line()
+  clearance = siting.clearances[line]
+  text = measured(clearance, "the {source.name}'s {line_text(source, line, clearance.need)}")
+  if siting.is_gap_tightest() { "{text}, and {measured(siting.gap, "its gap")}" } else { text }
+}
+
+fn is_within(siting: Siting) -> Bool {
+  siting.is_inside and siting.clearances.all(it => it.hundredths > 0)
+}
+
+fn measured(clearance: Clearance, from: Str) -> Text {
+  "{wording.hundredths(clearance.hundredths)} from {from}, where "
+    + "{wording.hundredths(clearance.need.hundredths)} is needed"
+}
+
+// While the distances differ, a line only lacks a kind if it has no partner.
+fn line_text(source: Source, line: Int, need: Need) -> Text {
+  "{need.kind?.name else "unpaired"} line {wording.line(source, desk.description(source).outline, line)}"
 }
