@@ -1,5 +1,5 @@
 import test_tabs { css, open_tab }
-import ./page_helpers { crossed_lot, open_with_house, plain_lot, set, set_all_round }
+import ./page_helpers { crossed_lot, distances_in, open_with_house, plain_lot, set, set_all_round }
 
 with test_tabs
 
@@ -24,13 +24,14 @@ test "each distance is listed, and the verdict follows the building across the s
   tab = open_with_house(narrow_lot, plain_lot)
   tab.click("Hold corner A on 1")
   set(tab, "In from it, ft", "58")
-  expect tab.texts(css(".clearances td")) == [
+  expect distances_in(tab) == [
     "A–B", "58.00 ft", "1–2", "58.00 ft",
     "B–C", "65.00 ft", "2–3", "65.00 ft",
     "C–D", "Too close: 8.00 ft", "3–4", "12.00 ft",
     "D–A", "45.00 ft", "4–1", "45.00 ft",
   ]
   expect tab.texts(css(".clearances .danger")) == ["Too close: 8.00 ft"]
+  expect tab.texts(css(".need")) == List.filled(8, Text("Needs 10.00 ft"))
   expect tab.texts(css(".verdict h2")) == ["Flagged for a surveyor"]
 
   set(tab, "In from it, ft", "56")

@@ -109,6 +109,11 @@ pub fn mark_lines(tab: BrowserTab, fronts: [Str] = ["4–1"], rear: Str = "2–3
   tab.click("Mark the rest as sides")
 }
 
+// Each row's line and distance under the deed, and then under the survey.
+pub fn distances_in(tab: BrowserTab) -> List<Text> {
+  tab.texts(css(".clearances .line, .clearances td.numeric"))
+}
+
 pub fn banner(tab: BrowserTab) -> List<Text> { tab.texts(css(".verdict h2, .verdict p")) }
 
 pub fn open_example(tab: BrowserTab, name: Str) {

@@ -1,6 +1,8 @@
 // Each line is judged by its own distance: 25 feet at the front, 10 at a side and 30 at the rear.
 import test_tabs { BrowserTab, css }
-import ./page_helpers { banner, mark_lines, open_unmarked, plain_lot, set, set_required }
+import ./page_helpers {
+  banner, distances_in, mark_lines, open_unmarked, plain_lot, set, set_required,
+}
 
 with test_tabs
 
@@ -48,6 +50,20 @@ test "the reason names the line with the least to spare, and a tie goes to the e
     == "The building is not within the deed's lines. It's not within the survey's lines."
 }
 
+test "the table gives each line's kind and what it needs" {
+  tab = open_unmarked(deed: "S 88° E 100\nN 2° E 150\nN 88° W 100\nS 2° W 150")
+  mark_lines(tab)
+  set(tab, "In from it, ft", "24.99")
+  expect distances_in(tab) == [
+    "D–A side", "10.00 ft", "1–2 side", "10.00 ft",
+    "C–D rear", "95.01 ft", "2–3 rear", "95.01 ft",
+    "B–C side", "50.00 ft", "3–4 side", "50.00 ft",
+    "A–B front", "Too close: 24.99 ft", "4–1 front", "Too close: 24.99 ft",
+  ]
+
+  expect tab.texts(css(".need")) == [10, 10, 30, 30, 10, 10, 25, 25].map(it => "Needs {it}.00 ft")
+}
+
 test "a corner lot has two fronts" {
   tab = open_unmarked()
   tab.click("Mark the rest as sides")
@@ -90,7 +106,13 @@ test "a deed line that's paired with a front and a side is held to the front's d
       + "30.00 ft from the survey's rear line 3–4, where 30.00 ft is needed.",
   ]
 
-  expect tab.texts(css(".clearances td:last-child"))[..2] == ["28.28 ft", "20.00 ft"]
+  expect distances_in(tab)[..8] == [
+    "A–B front", "Too close: 20.00 ft", "1–2 front", "28.28 ft",
+    "A–B front", "Too close: 20.00 ft", "2–3 side", "20.00 ft",
+  ]
+
+  greatest = "Needs 25.00 ft (the greatest of its partners)"
+  expect tab.texts(css(".need"))[..4] == [greatest, "Needs 25.00 ft", greatest, "Needs 10.00 ft"]
   set(tab, "Along it, ft", "35")
   expect banner(tab)[0] == cleared
 }
@@ -102,6 +124,10 @@ test "a deed line with no partner is held to the greatest of the three" {
   set(tab, "Along it, ft", "40")
   expect banner_at(tab, "85")[0] == flagged
   expect banner(tab)[1].contains("24.74 ft from the deed's unpaired line B–C, where 30.00 ft is")
+  expect distances_in(tab)[16..] == ["B–C", "Too close: 24.74 ft", "—", "—"]
+  expect tab.texts(css(".need"))[8..]
+    == ["Needs 30.00 ft (no partner, so the greatest of the three)"]
+
   expect banner_at(tab, "75")[0] == cleared
   expect banner(tab)[1].contains("32.01 ft from the deed's unpaired line B–C, where 30.00 ft is")
 }
@@ -123,6 +149,10 @@ test "a wide gap is added to each line's own distance" {
     flagged,
     alike("29.99", "front", "C–D", "3–4", "25.00") + gap_reason("30.00 ft from its front line C–D"),
   ]
+
+  expect tab.texts(css(".need"))[4..6]
+    == ["Needs 25.00 ft, or 30.00 ft with the gap", "Needs 25.00 ft"]
+  expect tab.count(css(".clearances .danger")) == 0
 
   tab.type("From survey line", "2–3")
   expect banner_at(tab, "15")[0] == cleared and banner_at(tab, "14.99")[0] == flagged

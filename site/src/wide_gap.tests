@@ -1,6 +1,6 @@
 // A closed outline's gap of over a foot could be in any of its lines.
 import test_tabs { BrowserTab, css }
-import ./page_helpers { open_with_house, set }
+import ./page_helpers { distances_in, open_with_house, set }
 
 with test_tabs
 
@@ -42,7 +42,7 @@ test "a house isn't cleared that the deed's gap could put too close to its far l
     expect reason(tab) == (if verdict == flagged { distances + gap } else { distances })
 
     cell = if inward == "9.00" { "Too close: 9.00 ft" } else { "{inward} ft" }
-    expect tab.texts(css(".clearances td"))[8..12] == ["C–D", cell, "3–4", cell]
+    expect distances_in(tab)[8..12] == ["C–D", cell, "3–4", cell]
   }
 
   expect tab.texts(css(".strip-list p, .strip-list td")) == [

@@ -1,6 +1,8 @@
-// The building's distance from each boundary, under each description.
+// The building's distance from each line and what that line needs, under each description.
 import fields
 import extra/data_table { column }
+import ../desk
+import ../rules/boundary { Basis, Need }
 import ../rules/lot { Source }
 import ../rules/overlay { Overlay }
 import ../rules/review { Review }
@@ -37,10 +39,41 @@ pub view ClearanceTable(review: Review, overlay: Overlay) {
       match field {
         "deed" => <Distance clearance={clearance_of(review, :deed, row.deed)}/>
         "survey" => <Distance clearance={clearance_of(review, :survey, row.survey)}/>
-        else => "{text}"
+        "deed_line" => <Line
+          source={:deed}
+          name={text}
+          clearance={clearance_of(review, :deed, row.deed)}
+        />
+        else => <Line
+          source={:survey}
+          name={text}
+          clearance={clearance_of(review, :survey, row.survey)}
+        />
       }
     }
   </FigureTable>
+}
+
+view Line(source: Source, name: Str, clearance: Clearance?) {
+  <span class="line">
+    {name}
+    if clearance?.need.kind is some(kind) { " {kind.name}" }
+  </span>
+  if clearance is some(it) {
+    <small class="need">{need_text(it.need, desk.description(source).wide_gap())}</small>
+  }
+}
+
+fn need_text(need: Need, wide_gap: Int?) -> Text {
+  text = "Needs {wording.hundredths(need.hundredths)}{why(need.basis)}"
+  gap = wide_gap else return text
+  "{text}, or {wording.hundredths(need.hundredths + gap)} with the gap"
+}
+
+table why(basis: Basis) -> Str {
+  :own              => ""
+  :several_partners => " (the greatest of its partners)"
+  :no_partner       => " (no partner, so the greatest of the three)"
 }
 
 view Distance(clearance: Clearance?) {
