@@ -1,6 +1,6 @@
 // The clerk marks each survey line, and the marks belong to the calls that they were made on.
 import test_tabs { BrowserTab, css, open_tab }
-import ./page_helpers { banner, mark_lines, open_unmarked, plain_lot, set_all_round }
+import ./page_helpers { banner, mark_lines, open_unmarked, pinned, plain_lot, set_all_round }
 
 with test_tabs
 
@@ -36,6 +36,19 @@ test "marking the rest as sides leaves the others alone, and a mark can be chang
   expect marks_in(tab) == usual and tab.count(css(".required .alert")) == 0
 }
 
+test "the plan labels each marked line, however short, on a phone and on paper too" {
+  tab = open_unmarked(survey: "N 150\nE 100\nS 150\nW 98\nW 2", from: "4–5")
+  expect tab.count(css(".kind-label")) == 0
+  tab.click("Mark 2–3 as rear")
+  expect tab.texts(css(".kind-label")) == ["Rear"] and pinned(tab, ".kind-label") == (50, 150)
+
+  tab.click("Mark 5–1 as front")
+  tab.click("Mark the rest as sides")
+  if each(true, false) { tab.resize(360, 800) } else { tab.set_printing(true) }
+  expect tab.texts(css(".kind-label")) == ["Side", "Rear", "Side", "Side", "Front"]
+  expect tab.is_visible(css(".kind-label text", text: "Front"))
+}
+
 test "no mark is asked for while the three distances are equal" {
   tab = open_unmarked()
   set_all_round(tab, "10")
@@ -50,6 +63,7 @@ test "the marks outlast rewording, and come back with their calls" {
 
   tab.type("Survey calls", reordered)
   expect marks_in(tab).is_empty() and banner(tab)[1].ends_with("“Proposed building”. {none_marked}")
+  expect tab.count(css(".kind-label")) == 0
   tab.reload()
   tab.type("Survey calls", plain_lot)
   expect marks_in(tab) == usual

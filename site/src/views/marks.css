@@ -19,6 +19,7 @@ text {
 .corner { fill: var(--paper); stroke: var(--ink); stroke-width: 2px }
 .corner-name { font: bold 17px var(--font-heading) }
 .line-label text { font: italic 14px var(--font-heading) }
+.kind-label text { font-size: 12px; font-weight: bold; letter-spacing: 0.08em; text-transform: uppercase }
 
 .gap { --ink: var(--destructive); pointer-events: none }
 .gap polyline { stroke-width: calc(3px * var(--mark)); stroke-dasharray: 0 calc(6px * var(--mark)) }

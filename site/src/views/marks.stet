@@ -1,10 +1,15 @@
 // The pieces that the plan is drawn from.
 import ../rules/closure { land_of }
+import ../rules/distances { Kind }
 import ../rules/lot { Source }
 import ../rules/outline { Outline }
 import ../rules/point { Point, Segment }
 import ../wording
 import ./frame { Frame }
+
+// A line has to be this long on the plan for its call, or its kind, to be written along it.
+const room_for_call = 190.0
+const room_for_kind = 80.0
 
 // Draws its children round a place on the ground, at a size that zooming doesn't change.
 pub view Pin(frame: Frame, at: Point, children: view(), ...g) {
@@ -59,13 +64,8 @@ pub view GapMarks(
 // Writes each line's bearing and length along its outside, as on a plat, where there's room.
 pub view LineLabels(frame: Frame, source: Source, outline: Outline, other: Outline) {
   for i, course in outline.courses key i {
-    if course.feet() * frame.scale < 190.0 { continue }
-    (middle, outward) = (outline.line(i).middle(), outline.outward_of(i))
-
-    // If the other outline runs just outside this one, the label goes beyond both.
-    depth = max(depth_in(other, middle), 0.0)
-    anchor = if depth * frame.scale < 40.0 { middle + outward * depth } else { middle }
-    offset = outward * 20.0
+    if course.feet() * frame.scale < room_for_call { continue }
+    (anchor, offset) = (label_anchor(frame, outline, i, other), outline.outward_of(i) * 20.0)
     slant = readable_slant(outline.line(i))
     <Pin frame={frame} at={anchor} class="line-label {source.name}">
       <text transform="translate({offset.x} {-offset.y}) rotate({slant})">
@@ -73,6 +73,33 @@ pub view LineLabels(frame: Frame, source: Source, outline: Outline, other: Outli
       </text>
     </Pin>
   }
+}
+
+// Every marked line has its kind beside it, beyond its call. A short line's is set across it, on
+// the inside, so that it's clear of its neighbors' and of the corners' numbers.
+pub view KindLabels(frame: Frame, survey: Outline, kinds: [Kind?], deed: Outline) {
+  for i, marked in kinds key i {
+    kind = marked else continue
+    (line, outward) = (survey.line(i), survey.outward_of(i))
+    length = line.length() * frame.scale
+    (anchor, offset, slant) = if length < room_for_kind {
+      (line.middle(), outward * -32.0, readable_slant(Segment { from: Point {}, to: outward }))
+    } else {
+      beyond = if length < room_for_call { 16.0 } else { 37.0 }
+      (label_anchor(frame, survey, i, deed), outward * beyond, readable_slant(line))
+    }
+
+    <Pin frame={frame} at={anchor} class="kind-label survey">
+      <text transform="translate({offset.x} {-offset.y}) rotate({slant})">{kind.title}</text>
+    </Pin>
+  }
+}
+
+// If the other outline runs just outside this line, its labels go beyond both.
+fn label_anchor(frame: Frame, outline: Outline, line: Int, other: Outline) -> Point {
+  middle = outline.line(line).middle()
+  depth = max(depth_in(other, middle), 0.0)
+  if depth * frame.scale < 40.0 { middle + outline.outward_of(line) * depth } else { middle }
 }
 
 // The degrees to turn text by, so that it lies along a segment and isn't upside down.

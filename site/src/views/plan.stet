@@ -8,7 +8,7 @@ import ../rules/outline { Outline }
 import ./building_marks { Dimensions, Footprint }
 import ./frame { Frame }
 import ./legend { Legend }
-import ./marks { GapMarks, LineLabels, NorthArrow, OutlineMarks, ScaleBar }
+import ./marks { GapMarks, KindLabels, LineLabels, NorthArrow, OutlineMarks, ScaleBar }
 import ./movable { Movable }
 import ./strip_marks { StripFills, StripTags }
 
@@ -80,6 +80,7 @@ pub view Plan() {
         <StripFills frame={@frame} strips={@strips}/>
         <Drawn source={:survey} outline={desk.survey.outline} other={@drawn_deed}/>
         <Drawn source={:deed} outline={@drawn_deed} other={desk.survey.outline}/>
+        <KindLabels frame={@frame} survey={desk.survey.outline} kinds={desk.kinds} deed={@drawn_deed}/>
         if desk.footprint is some(corners) {
           <Movable frame={@frame} drawing="#drawing">
             <Footprint frame={@frame} corners={corners} review={desk.review}/>
