@@ -7,6 +7,7 @@
 :root {
   --deed: light-dark(#a35a0c, #f0b062);
   --survey: light-dark(#17609a, #7cbdf2);
+  --ground: light-dark(#2f7d4a, #74c993);
   --paper: light-dark(#fbf7ec, #1d1c19);
   --font-heading: "Iowan Old Style", "Palatino Linotype", Palatino, Georgia, "Liberation Serif", serif;
   --font-figures: ui-monospace, "SF Mono", Menlo, Consolas, "Liberation Mono", monospace;
@@ -65,10 +66,11 @@ p { margin: 0 }
 
   .board { padding: 0.75rem 0 0 }
 
-  .worksheet { grid-template-columns: repeat(2, minmax(0, 1fr)); column-gap: 2rem; padding: 0 }
+  .worksheet { grid-template: auto 1fr / repeat(2, minmax(0, 1fr)); column-gap: 2rem; padding: 0 }
   .worksheet > section { align-content: start; gap: 0.4rem; padding: 0.75rem 0; break-inside: avoid }
   .worksheet > section + section { border-top: none }
   .worksheet :is(.strip-list, .required, .building, .sign-off) { order: -1 }
+  .worksheet > .building { grid-area: 1 / 2 / 3 }
   .worksheet :is(.alignment, .sign-off) { grid-column: 1 / -1 }
   .worksheet > .alignment { break-inside: auto }
 }

@@ -8,6 +8,7 @@ import ./rules/counter { Counter, read_saved }
 import ./rules/description { Correction, Description }
 import ./rules/distances { Kind, RequiredFeet }
 import ./rules/explanation { Explanation, explanations_for }
+import ./rules/ground { Enclosure, ground_of }
 import ./rules/lot { Lot, Source }
 import ./rules/pairing { CornerPair }
 import ./rules/point { Point }
@@ -52,6 +53,14 @@ pub live needs_confirming = @building?.is_confirmed_on(@survey.outline) == false
 
 pub live review: Review? = match (@building, @zoning) {
   (some(proposed), some(zoned)) => Review.of(proposed, zoned)
+  else => none
+}
+
+// Moving the building changes its review but not this, so the ground isn't redone under a drag.
+live has_decision = @review is not none
+
+pub live ground: List<Enclosure>? = match @zoning {
+  some(zoned) if @has_decision => ground_of(zoned)
   else => none
 }
 

@@ -1,7 +1,7 @@
 // Made-up lots that show what the page does.
 import ./rules/building { Building }
 import ./rules/description { Entry }
-import ./rules/distances { all_round }
+import ./rules/distances { Distances, all_round }
 import ./rules/lot { Lot }
 
 // The deed's north is 4°15' from the survey's, and its third distance should be 129.3.
@@ -117,6 +117,37 @@ const quarry_road = Lot {
   required: all_round(20.00),
 }.confirmed()
 
+// It fronts on two streets. A neighbor has the northeast corner, and the survey puts the east line
+// three feet farther out than the deed does.
+const elm_and_vine = Lot {
+  name: "Elm and Vine Streets",
+  deed: Entry {
+    standard: 1000,
+    text: """
+      Beginning at the corner of Elm and Vine;
+      thence N 5° E 160 feet along Vine Street;
+      thence S 85° E 80 feet;
+      thence S 5° W 40 feet;
+      thence S 85° E 50 feet;
+      thence S 5° W 120 feet to Elm Street;
+      thence N 85° W 130 feet to the beginning.
+      """,
+  },
+  survey: Entry {
+    standard: 10_000,
+    text: """
+      N 8°00' E 160.00
+      S 82°00' E 80.00
+      S 8°00' W 40.00
+      S 82°00' E 53.00
+      S 8°00' W 120.00
+      N 82°00' W 133.00
+      """,
+  },
+  building: Building { width: 50.0, depth: 36.0, line: 5, along: 24.0, inward: 34.0 },
+  required: Distances { front: 25.00, side: 10.00, rear: 30.00 },
+}.confirmed().marked([:front, :rear, :side, :rear, :side, :front])
+
 pub data Example { lot: Lot, lesson: Text }
 
 pub const all = [
@@ -124,4 +155,5 @@ pub const all = [
   Example { lot: hartley_farm, lesson: "A reversed call, in chains and links" },
   Example { lot: mill_street, lesson: "Four feet wider, but on which side?" },
   Example { lot: quarry_road, lesson: "A gap that no slip explains" },
+  Example { lot: elm_and_vine, lesson: "A corner lot, with two fronts" },
 ]

@@ -34,6 +34,13 @@ test "a call that was left out gets no explanation" {
   expect tab.texts(css(".verdict h2")) == ["Flagged for a surveyor"]
 }
 
+test "the corner lot has two fronts, and its house meets the distances" {
+  tab = opened("Elm and Vine Streets")
+  expect required_in(tab) == ["25.00", "10.00", "30.00"]
+  expect tab.texts(css(".kind-label")) == ["Front", "Rear", "Side", "Rear", "Side", "Front"]
+  expect tab.texts(css(".verdict h2")) == ["Meets the required distances"]
+}
+
 test "a new lot keeps only the required distances" {
   tab = open_tab("/")
   tab.click("New lot")

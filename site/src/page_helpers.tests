@@ -43,9 +43,10 @@ fn on_ground(tab: BrowserTab, point: Point, first_line: F64) -> (Int, Int) {
 
 // These are in the plan's own units.
 pub fn points_of(tab: BrowserTab, selector: Str) -> List<Point> {
-  text = tab.attribute(css(selector), "points") else panic("it has no points")
-  text.split_text(" ").map(pair => point_of(pair))
+  points_in(tab.attribute(css(selector), "points") else panic("it has no points"))
 }
+
+pub fn points_in(text: Str) -> List<Point> { text.split_text(" ").map(pair => point_of(pair)) }
 
 fn point_of(pair: Str) -> Point {
   numbers = pair.split_text(",").filter_map(number => number.to_float())

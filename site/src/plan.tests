@@ -79,8 +79,13 @@ test "the nearest line of each description is measured to, and any other that's 
 
 test "the key lists what's drawn" {
   tab = open_with_house("N 150\nE 96\nS 150\nW 96", plain_lot)
-  expect tab.texts(css(".legend > span"))
-    == ["Deed", "Survey", "Only in the survey", "Building (drag to move)"]
+  expect tab.texts(css(".legend > span")) == [
+    "Deed",
+    "Survey",
+    "Only in the survey",
+    "Where a building can go",
+    "Building (drag to move)",
+  ]
 }
 
 // The lot is 568 units tall and centered at (400, 360), which makes a foot 3.7867 units.

@@ -2,7 +2,7 @@
 import json { Json }
 import ./building { Building }
 import ./description { Description, Entry }
-import ./distances { Distances, RequiredFeet, all_round }
+import ./distances { Distances, Kind, RequiredFeet, all_round }
 import ./marks { Marks, unmarked }
 import ./pairing { CornerPair }
 
@@ -57,6 +57,13 @@ pub LotV1 is Json
 // Takes its building to be in the right place on its survey, as that now reads.
 pub fn Lot.confirmed(self) -> Lot {
   Lot { ..self, building: @building?.confirmed_on(Description(@survey).outline) }
+}
+
+pub fn Lot.marked(self, kinds: [Kind]) -> Lot {
+  survey = Description(@survey).outline
+  var marks = unmarked
+  for line, kind in kinds { marks.mark(survey, line, kind) }
+  Lot { ..self, marks }
 }
 
 pub fn Lot.entry(self, source: Source) -> edit Entry {

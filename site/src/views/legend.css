@@ -17,3 +17,8 @@
 }
 
 .walls { border: 1.5px solid currentColor; background: color-mix(in oklab, currentColor 16%, transparent) }
+
+.hatched {
+  border: 1px solid var(--ground);
+  background: repeating-linear-gradient(135deg, var(--ground) 0 1px, color-mix(in oklab, var(--ground) 10%, var(--paper)) 1px 4px);
+}

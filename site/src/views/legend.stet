@@ -12,6 +12,9 @@ pub view Legend() {
         <span class={source.name}><span class="patch"></span>"Only in the {source.name}"</span>
       }
     }
+    if desk.ground is not none {
+      <span><span class="patch hatched"></span>"Where a building can go"</span>
+    }
     if desk.footprint is not none {
       <span>
         <span class="patch walls"></span>

@@ -31,6 +31,6 @@
 .foot { display: flex; flex-wrap: wrap; align-items: center; gap: 0.5rem; padding: 0.4rem 0.9rem; border-top: 1px solid var(--border) }
 
 @media print {
-  .plan { --pen: 1.2; height: 13.5cm; break-inside: avoid }
+  .plan { --pen: 1.2; height: 12.5cm; break-inside: avoid }
   .plan :global(button) { display: none }
 }

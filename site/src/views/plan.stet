@@ -7,6 +7,7 @@ import ../rules/lot { Source }
 import ../rules/outline { Outline }
 import ./building_marks { Dimensions, Footprint }
 import ./frame { Frame }
+import ./ground_marks { GroundFill }
 import ./legend { Legend }
 import ./marks { GapMarks, KindLabels, LineLabels, NorthArrow, OutlineMarks, ScaleBar }
 import ./movable { Movable }
@@ -77,10 +78,18 @@ pub view Plan() {
         aria-label="Both outlines"
         style.--zoom={@zoom.scale}
       >
+        if @is_aligned and desk.ground is some(ground) {
+          <GroundFill frame={@frame} ground={ground}/>
+        }
         <StripFills frame={@frame} strips={@strips}/>
         <Drawn source={:survey} outline={desk.survey.outline} other={@drawn_deed}/>
         <Drawn source={:deed} outline={@drawn_deed} other={desk.survey.outline}/>
-        <KindLabels frame={@frame} survey={desk.survey.outline} kinds={desk.kinds} deed={@drawn_deed}/>
+        <KindLabels
+          frame={@frame}
+          survey={desk.survey.outline}
+          kinds={desk.kinds}
+          deed={@drawn_deed}
+        />
         if desk.footprint is some(corners) {
           <Movable frame={@frame} drawing="#drawing">
             <Footprint frame={@frame} corners={corners} review={desk.review}/>
