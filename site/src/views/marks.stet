@@ -75,21 +75,21 @@ pub view LineLabels(frame: Frame, source: Source, outline: Outline, other: Outli
   }
 }
 
-// Every marked line has its kind beside it, beyond its call. A short line's is set across it, on
-// the inside, so that it's clear of its neighbors' and of the corners' numbers.
+// Every marked line has its kind beside it, beyond its call. A short line's points away from it, so
+// that it's clear of its neighbors'.
 pub view KindLabels(frame: Frame, survey: Outline, kinds: [Kind?], deed: Outline) {
   for i, marked in kinds key i {
     kind = marked else continue
     (line, outward) = (survey.line(i), survey.outward_of(i))
     length = line.length() * frame.scale
-    (anchor, offset, slant) = if length < room_for_kind {
-      (line.middle(), outward * -32.0, readable_slant(Segment { from: Point {}, to: outward }))
+    (beyond, way) = if length < room_for_kind {
+      (30.0, Segment { from: Point {}, to: outward })
     } else {
-      beyond = if length < room_for_call { 16.0 } else { 37.0 }
-      (label_anchor(frame, survey, i, deed), outward * beyond, readable_slant(line))
+      (if length < room_for_call { 16.0 } else { 37.0 }, line)
     }
 
-    <Pin frame={frame} at={anchor} class="kind-label survey">
+    (offset, slant) = (outward * beyond, readable_slant(way))
+    <Pin frame={frame} at={label_anchor(frame, survey, i, deed)} class="kind-label survey">
       <text transform="translate({offset.x} {-offset.y}) rotate({slant})">{kind.title}</text>
     </Pin>
   }
