@@ -4,8 +4,12 @@
 // which is where clipping goes wrong, and its arcs would have to be cut into chords. So it's given
 // as what a building has to keep within and keep off, and the plan paints out the rest.
 import ./boundary { Boundary }
+import ./building { Building }
 import ./description { Description }
 import ./point { Point, Segment }
+import ./review { Review, is_clear }
+import ./ring { Ring }
+import ./setback { Siting, hundredths_between }
 import ./zoning { Zoning }
 
 // All that's nearer to the line than this many hundredths of a foot. So its ends are round.
@@ -16,6 +20,18 @@ pub data Enclosure { land: List<Point>, margins: List<Margin> }
 
 // The ground is what's in all of these lands, and in none of their margins.
 pub fn ground_of(zoning: Zoning) -> List<Enclosure>? {
+  claim (result is not none)
+    == (zoning.comparison.deed.condition == :closed
+      and zoning.comparison.survey.condition == :closed)
+  claim if result is some(ground) {
+    ground.size == zoning.rivals.size + 2
+      and is_enclosure_of(ground[0], zoning.survey, zoning.comparison.survey)
+      and is_enclosure_of(ground[1], zoning.deed, zoning.comparison.deed)
+      and every i, rival in zoning.rivals {
+        is_enclosure_of(ground[i + 2], rival, zoning.comparison.deed)
+      }
+  }
+
   (deed, survey) = (zoning.comparison.deed, zoning.comparison.survey)
   if deed.condition != :closed or survey.condition != :closed { return none }
 
@@ -24,6 +40,8 @@ pub fn ground_of(zoning: Zoning) -> List<Enclosure>? {
 }
 
 fn enclosure_of(boundary: Boundary, description: Description) -> Enclosure {
+  claim description.condition != :closed or is_enclosure_of(result, boundary, description)
+
   extra = description.wide_gap() else 0
   var margins = List.filled_by(boundary.needs.size, i => {
     Margin { line: boundary.outline.line(i), hundredths: boundary.needs[i].hundredths + extra }
@@ -31,4 +49,79 @@ fn enclosure_of(boundary: Boundary, description: Description) -> Enclosure {
 
   margins.push(Margin { line: boundary.outline.gap(), hundredths: boundary.gap.hundredths + extra })
   Enclosure { land: boundary.outline.points, margins }
+}
+
+// A building that has a decision is cleared exactly when all of it stands on the ground.
+pub proof fn is_cleared_just_on_the_ground(building: Building, zoning: Zoning) {
+  spec footprint = building.footprint(zoning.survey.outline) else []
+  claim if Review.of(building, zoning) returns decision
+      and decision is some(review)
+      and ground_of(zoning) returns found {
+    (review.verdict == :clear)
+      == (found is some(ground) and every it in ground { stands_in(footprint, it) })
+  }
+
+  spec deed = zoning.comparison.deed
+  if footprint.size > 0 and ground_of(zoning) returns found and found is some(ground) {
+    stands_just_if_clear(footprint, ground[0], zoning.survey, zoning.comparison.survey)
+    stands_just_if_clear(footprint, ground[1], zoning.deed, deed)
+    prove every i, rival in zoning.rivals {
+      stands_in(footprint, ground[i + 2]) == is_clear(Siting(footprint, rival), deed)
+    } by {
+      stands_just_if_clear(footprint, ground[i + 2], rival, deed)
+    }
+  }
+}
+
+spec fn stands_in(footprint: [Point], enclosure: Enclosure) -> Bool {
+  opaque
+  (every corner in footprint { Ring(enclosure.land).contains(corner) })
+    and every margin in enclosure.margins {
+      hundredths_between(Ring(footprint), margin.line) >= margin.hundredths
+    }
+}
+
+proof fn stands_just_if_clear(
+  footprint: [Point],
+  enclosure: Enclosure,
+  boundary: Boundary,
+  description: Description,
+) {
+  require footprint.size > 0, is_enclosure_of(enclosure, boundary, description)
+
+  claim if description.outline.gap_hundredths() returns _ {
+    stands_in(footprint, enclosure) == is_clear(Siting(footprint, boundary), description)
+  }
+
+  // The margins are in the order of the clearances, with the gap's last.
+  spec siting = Siting(footprint, boundary)
+  spec measured = siting.clearances + [siting.gap]
+  if description.outline.gap_hundredths() returns gap {
+    prove measured.size == enclosure.margins.size
+    prove siting.is_inside == every corner in footprint { Ring(enclosure.land).contains(corner) }
+    prove every i, margin in enclosure.margins {
+      measured[i].hundredths == hundredths_between(Ring(footprint), margin.line)
+        and margin.hundredths == measured[i].need.hundredths + (if gap > 100 { gap } else { 0 })
+    }
+  }
+}
+
+spec fn is_enclosure_of(
+  enclosure: Enclosure,
+  boundary: Boundary,
+  description: Description,
+) -> Bool {
+  opaque
+  if description.outline.gap_hundredths() returns gap {
+    extra = if gap > 100 { gap } else { 0 }
+    last = boundary.needs.size
+    identical(enclosure.land, boundary.outline.points)
+      and enclosure.margins.size == last + 1
+      and (every i, need in boundary.needs {
+        identical(enclosure.margins[i].line, boundary.outline.line(i))
+          and enclosure.margins[i].hundredths == need.hundredths + extra
+      })
+      and identical(enclosure.margins[last].line, boundary.outline.gap())
+      and enclosure.margins[last].hundredths == boundary.gap.hundredths + extra
+  }
 }

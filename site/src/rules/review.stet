@@ -1,7 +1,10 @@
 // The decision on a building, from everything that's known about its lot.
 import ./building { Building }
 import ./description { Description }
+import ./distances { Distances, Kind }
 import ./lot { Source }
+import ./outline { Outline }
+import ./pairing { LinePair, pair_lines }
 import ./setback { Siting, Standing, Verdict, verdict_for }
 import ./zoning { Zoning }
 
@@ -94,7 +97,43 @@ pub fn Review.of(building: Building, zoning: Zoning) -> Review? {
   }
 }
 
-spec fn is_clear(siting: Siting, description: Description) -> Bool {
+// No building is cleared that's nearer to any line than the town requires of it. A deed line has to
+// satisfy every survey line that it's paired with, or all three distances if there's none.
+pub proof fn none_is_cleared_too_near(building: Building, zoning: Zoning) {
+  spec footprint = building.footprint(zoning.survey.outline) else []
+  claim if Review.of(building, zoning) returns result and result?.verdict == :clear {
+    (every j, it in Siting(footprint, zoning.survey).clearances {
+      is_far_enough(it.hundredths, zoning.kinds[j], zoning.required)
+    })
+      and is_far_enough_from(Siting(footprint, zoning.deed), zoning.deed.outline, zoning)
+      and every rival in zoning.rivals {
+        is_far_enough_from(Siting(footprint, rival), rival.outline, zoning)
+      }
+  }
+}
+
+spec fn is_far_enough_from(siting: Siting, deed: Outline, zoning: Zoning) -> Bool {
+  if pair_lines(deed, zoning.survey.outline) returns pairs {
+    every i, it in siting.clearances {
+      (every j, kind in zoning.kinds {
+        if pairs.has(LinePair { deed: i, survey: j }) {
+          is_far_enough(it.hundredths, kind, zoning.required)
+        }
+      })
+        and (is_far_enough(it.hundredths, none, zoning.required)
+          or any j in 0..zoning.kinds.size { pairs.has(LinePair { deed: i, survey: j }) })
+    }
+  }
+}
+
+// A line of no known kind could be of any.
+spec fn is_far_enough(hundredths: Int, marked: Kind?, required: Distances) -> Bool {
+  every kind: Kind {
+    if marked is none or marked == kind { hundredths >= required.from(kind).units }
+  }
+}
+
+pub spec fn is_clear(siting: Siting, description: Description) -> Bool {
   gap = description.outline.gap_hundredths()
   siting.is_inside and every it in siting.clearances + [siting.gap] {
     it.hundredths >= it.need.hundredths + (if gap > 100 { gap } else { 0 })

@@ -9,7 +9,7 @@ import ./ring { Ring }
 pub data Clearance { reach: Segment, hundredths: Int, need: Need }
 
 pub fn Clearance.spare(self) -> Int { @hundredths - @need.hundredths }
-pub fn Clearance.is_short(self) -> Bool { @hundredths < @need.hundredths }
+pub fn Clearance.is_short(self, extra: Int = 0) -> Bool { @hundredths < @need.hundredths + extra }
 
 // Where the building stands within one outline. There's a clearance for each of its lines, and one
 // for its gap, which on a large lot can close to the standard and still be wide enough to stand in.
@@ -33,6 +33,11 @@ pub fn Siting.new(footprint: [Point], boundary: Boundary) -> Siting {
   claim is_true(result.gap, Ring(footprint), outline.gap())
   claim every i, clearance in result.clearances { clearance.need == boundary.needs[i] }
   claim result.gap.need == boundary.gap
+  claim every i, clearance in result.clearances {
+    clearance.hundredths == hundredths_between(Ring(footprint), outline.line(i))
+  }
+
+  claim result.gap.hundredths == hundredths_between(Ring(footprint), outline.gap())
 
   (building, land) = (Ring(footprint), land_of(boundary.outline))
   Siting {
@@ -57,6 +62,13 @@ spec fn is_true(clearance: Clearance, building: Ring, line: Segment) -> Bool {
     and (every wall in building.edges { wall.crossing(line) is none or clearance.hundredths == 0 })
     and (any wall in building.edges { joins(clearance.reach, wall, line) })
     and feet - 1e-4 <= clearance.reach.length() < feet + 0.01
+}
+
+// The distance that's judged, which doesn't depend on what the line needs.
+pub spec fn hundredths_between(building: Ring, line: Segment) -> Int {
+  opaque
+  if building.edges.is_empty() { return 0 }
+  clearance_from(building, line, Need { hundredths: 1 }).hundredths
 }
 
 fn clearance_from(building: Ring, line: Segment, need: Need) -> Clearance {
@@ -99,7 +111,9 @@ pub fn Siting.meets(self, extra: Int = 0) -> Bool {
     == (@is_inside
       and every it in @clearances + [@gap] { it.hundredths >= it.need.hundredths + extra })
 
-  @is_inside and not @clearances.any(it => it.spare() < extra) and @gap.spare() >= extra
+  @is_inside
+    and not @clearances.any(it => it.is_short(extra: extra))
+    and not @gap.is_short(extra: extra)
 }
 
 // The line that has the least to spare. A tie goes to the earlier one.
