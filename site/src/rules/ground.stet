@@ -61,6 +61,7 @@ pub proof fn is_cleared_just_on_the_ground(building: Building, zoning: Zoning) {
       == (found is some(ground) and every it in ground { stands_in(footprint, it) })
   }
 
+  // Each enclosure stands for one of the positions that the review judges.
   spec deed = zoning.comparison.deed
   if footprint.size > 0 and ground_of(zoning) returns found and found is some(ground) {
     stands_just_if_clear(footprint, ground[0], zoning.survey, zoning.comparison.survey)
@@ -97,8 +98,6 @@ proof fn stands_just_if_clear(
   spec siting = Siting(footprint, boundary)
   spec measured = siting.clearances + [siting.gap]
   if description.outline.gap_hundredths() returns gap {
-    prove measured.size == enclosure.margins.size
-    prove siting.is_inside == every corner in footprint { Ring(enclosure.land).contains(corner) }
     prove every i, margin in enclosure.margins {
       measured[i].hundredths == hundredths_between(Ring(footprint), margin.line)
         and margin.hundredths == measured[i].need.hundredths + (if gap > 100 { gap } else { 0 })

@@ -161,7 +161,7 @@ fn standing_of(description: Description, drawn: Siting, rivals: [Siting]) -> Sta
   if not meets { return :falls_short }
 
   gap = description.wide_gap() else return :meets
-  if drawn.meets(extra: gap) and rivals.all(it => it.meets(extra: gap)) {
+  if drawn.has_room_for(gap) and rivals.all(it => it.has_room_for(gap)) {
     :meets
   } else {
     :within_gap

@@ -9,7 +9,7 @@ import ./ring { Ring }
 pub data Clearance { reach: Segment, hundredths: Int, need: Need }
 
 pub fn Clearance.spare(self) -> Int { @hundredths - @need.hundredths }
-pub fn Clearance.is_short(self, extra: Int = 0) -> Bool { @hundredths < @need.hundredths + extra }
+pub fn Clearance.is_short(self) -> Bool { @hundredths < @need.hundredths }
 
 // Where the building stands within one outline. There's a clearance for each of its lines, and one
 // for its gap, which on a large lot can close to the standard and still be wide enough to stand in.
@@ -105,15 +105,16 @@ fn hundredths_in(feet: F64) -> Int {
   (feet * 100.0 + 1e-4).floor().to_int_clamped()
 }
 
-// `extra` is added to what each line needs, and to what the gap does.
-pub fn Siting.meets(self, extra: Int = 0) -> Bool {
+pub fn Siting.meets(self) -> Bool {
   claim result
-    == (@is_inside
-      and every it in @clearances + [@gap] { it.hundredths >= it.need.hundredths + extra })
+    == (@is_inside and every it in @clearances + [@gap] { it.hundredths >= it.need.hundredths })
 
-  @is_inside
-    and not @clearances.any(it => it.is_short(extra: extra))
-    and not @gap.is_short(extra: extra)
+  @is_inside and not @clearances.any(it => it.is_short()) and not @gap.is_short()
+}
+
+// Whether it has this many hundredths to spare at every line, and at the gap.
+pub fn Siting.has_room_for(self, extra: Int) -> Bool {
+  @clearances.all(it => it.spare() >= extra) and @gap.spare() >= extra
 }
 
 // The line that has the least to spare. A tie goes to the earlier one.

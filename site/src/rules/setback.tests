@@ -46,7 +46,8 @@ test "a gap has to be kept away from, as a line does" {
   gapped = outline_of([(0, 50), (90, 100), (180, 150), (270, 100), (0, 50)])
   siting = sited(block(5.0, -35.0, 40.0, -15.0), gapped, feet: 5.00)
   expect distances(siting).min() == 1581 and siting.gap.hundredths == 500
-  expect siting.meets() and not siting.meets(extra: 1)
+  expect siting.meets() and not siting.has_room_for(1)
+  expect not sited(block(5.0, -35.0, 40.0, -15.0), gapped, feet: 5.01).meets()
 }
 
 // A building, as the model has it. `cosine` and `sine` give the way that its width runs.

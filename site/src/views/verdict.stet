@@ -111,7 +111,7 @@ fn gap_reason(review: Review, source: Source) -> Text? {
     "keep that much more from each, which is {enough_for(review.tightest(source), source, gap)}"
   }
 
-  rivals = if review.siting(source).meets(extra: gap) {
+  rivals = if review.siting(source).has_room_for(gap) {
     ", in every position that fits"
   } else {
     ""
