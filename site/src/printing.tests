@@ -59,6 +59,16 @@ test "the whole plan is printed, aligned, however it was being looked at" {
   expect drawing.width <= plan.width and tab.attribute(css("#drawing"), "style") == "--zoom: 1;"
 }
 
+// A letter-size sheet has room for about 740 by 980 pixels.
+test "a lot of six lines has its findings and the place to sign on one sheet" {
+  tab = open_tab("/")
+  tab.click("Accept deed explanation 1")
+  tab.resize(740, 980)
+  tab.set_printing(true)
+  (top, foot) = (tab.bounding_box(css(".masthead")), tab.bounding_box(css(".sign-off")))
+  expect foot.y + foot.height - top.y <= 980.0
+}
+
 test "a gap is printed, and an explanation that wasn't accepted says so" {
   tab = open_tab("/")
   tab.set_printing(true)

@@ -135,7 +135,7 @@ test "the shading is printed, with its key, though the deed had been turned back
   wait(1s)
   tab.set_printing(true)
   expect runs(tab, [10.0, 90.0], [25.0, 120.0])
-  for part in [".ground polygon", ".margins", ".beyond", ".legend .hatched", ".need"] {
+  for part in [".ground polygon", ".hatching", ".margins", ".beyond", ".legend .hatched", ".need"] {
     expect tab.is_visible(css(part))
   }
 }

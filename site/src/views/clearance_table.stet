@@ -2,7 +2,7 @@
 import fields
 import extra/data_table { column }
 import ../desk
-import ../rules/boundary { Basis, Need }
+import ../rules/boundary { Basis }
 import ../rules/lot { Source }
 import ../rules/overlay { Overlay }
 import ../rules/review { Review }
@@ -60,14 +60,14 @@ view Line(source: Source, name: Str, clearance: Clearance?) {
     if clearance?.need.kind is some(kind) { " {kind.name}" }
   </span>
   if clearance is some(it) {
-    <small class="need">{need_text(it.need, desk.description(source).wide_gap())}</small>
+    <small class="need">
+      <span class="whole">"Needs {wording.hundredths(it.need.hundredths)}"</span>
+      {why(it.need.basis)}
+      if desk.description(source).wide_gap() is some(gap) {
+        ", or "<span class="whole">{wording.hundredths(it.need.hundredths + gap)}</span>" with the gap"
+      }
+    </small>
   }
-}
-
-fn need_text(need: Need, wide_gap: Int?) -> Text {
-  text = "Needs {wording.hundredths(need.hundredths)}{why(need.basis)}"
-  gap = wide_gap else return text
-  "{text}, or {wording.hundredths(need.hundredths + gap)} with the gap"
 }
 
 table why(basis: Basis) -> Str {
@@ -79,7 +79,7 @@ table why(basis: Basis) -> Str {
 view Distance(clearance: Clearance?) {
   match clearance {
     some(it) if it.is_short() => {
-      <span class="danger">"Too close: {wording.hundredths(it.hundredths)}"</span>
+      <span class="danger">"Too close: "<span class="whole">{wording.hundredths(it.hundredths)}</span></span>
     }
     some(it) => "{wording.hundredths(it.hundredths)}"
     none => "—"

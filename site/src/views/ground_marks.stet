@@ -1,10 +1,13 @@
-// The ground where a building can go. The survey's land is hatched, and then whatever a building
+// The ground where a building can go. The plan is hatched, and then whatever a building
 // has to keep off is painted over in the paper's color. So this has to be drawn before all else.
 import ../rules/ground { Enclosure }
 import ./frame { Frame }
 
 // This is far enough out, in the plan's units, to cover all that a window of any shape shows.
 const whole_sheet = "M-8000,-8000 8000,-8000 8000,8000 -8000,8000Z"
+
+// These slant across the whole plan. A pattern would be blurred on paper, and when it's zoomed.
+const hatching = List.filled_by(120, i => "M{13 * i} 0l-720 720").join("")
 
 // A round pen that's twice as wide as a margin covers just that margin.
 data Stroke { path: Text, width: F64 }
@@ -16,17 +19,8 @@ pub view GroundFill(frame: Frame, ground: [Enclosure]) {
   live lands = Set.of(ground.map(it => frame.points(it.land))).keys()
 
   <g class="ground" stroke-linecap="round" fill-rule="evenodd">
-    <pattern
-      id="hatching"
-      width="9"
-      height="9"
-      patternUnits="userSpaceOnUse"
-      patternTransform="rotate(45)"
-    >
-      <rect width="9" height="9"/>
-      <path d="M4.5 0V9"/>
-    </pattern>
-    <polygon fill="url(#hatching)" points={@lands[0]}/>
+    <polygon points={@lands[0]}/>
+    <path class="hatching" d={hatching}/>
     // What shows of a slightly wider pen is the ground's edge.
     for i, stroke in @strokes key i {
       <path class="edge" d={stroke.path} style.--width="{stroke.width}px"/>

@@ -28,7 +28,7 @@
 
 .waiting { position: absolute; inset: 45% 1rem auto; text-align: center; pointer-events: none }
 
-.foot { display: flex; flex-wrap: wrap; align-items: center; gap: 0.5rem; padding: 0.4rem 0.9rem; border-top: 1px solid var(--border) }
+.foot { position: relative; display: flex; flex-wrap: wrap; align-items: center; gap: 0.5rem; padding: 0.4rem 0.9rem; border-top: 1px solid var(--border) }
 
 @media print {
   .plan { --pen: 1.2; height: 12.5cm; break-inside: avoid }
