@@ -202,7 +202,7 @@ rules/setback: rules/setback
 + (feet * 100.0).floor()
 
 rules/setback: rules/setback
-- and @gap.hundredths >= required
+- and not @gap.is_short()
 + and @gap.hundredths >= 0
 
 rules/point: rules/setback
@@ -218,16 +218,16 @@ rules/building: rules/building
 + axes.inward * @depth
 
 desk: building
-- @lot.required.units
-+ 1000
+- Zoning.of(@comparison, @required, @marks)
++ Zoning.of(@comparison, Lot {}.required, @marks)
 
 desk: building
 - @building?.footprint(@survey.outline)
 + @building?.footprint(@deed.outline)
 
 views/verdict: building
-- if not siting.is_inside or least == 0
-+ if not siting.is_inside
+- siting.clearances.all(it => it.hundredths > 0)
++ siting.clearances.any(it => it.hundredths > 0)
 
 views/verdict: building
 - "The {source.name} crosses itself,
@@ -238,12 +238,12 @@ views/verdict: building
 + :needs_surveyor => <Icon name={icons.circle_check}/>
 
 views/clearance_table: building
-- distance < required
-+ distance <= required
+- some(it) if it.is_short()
++ some(it) if it.spare() <= 0
 
 views/clearance_table: building
-- cells_for(review, overlay, :deed, pair.deed)
-+ cells_for(review, overlay, :deed, pair.survey)
+- Row { deed_line, deed: pair.deed,
++ Row { deed_line, deed: pair.survey,
 
 views/building_form: building
 - "The {source.name} encloses no lot
@@ -258,12 +258,94 @@ views/building_marks: plan
 + at={corners[1]}
 
 views/building_marks: plan
-- is_short = clearance.hundredths < review.required
-+ is_short = clearance.hundredths <= review.required
+- class.short={clearance.is_short()}
++ class.short={clearance.spare() <= 0}
 
 views/plan: plan
 - if @is_aligned and desk.review
 + if desk.review
+
+# No building is cleared that's nearer to a line than that line requires.
+
+rules/boundary: rules/zoning
+- partners.min_by(j => -survey[j].hundredths)
++ partners.min_by(j => survey[j].hundredths)
+
+rules/boundary: rules/zoning
+- partners.size > 1
++ partners.size > 2
+
+rules/zoning: rules/zoning
+- paired_boundary(rival, survey, required)
++ marked_boundary(rival, deed.needs.map(it => it.kind), required)
+
+rules/review: three_distances
+- ([by_deed] + by_rivals).min_by
++ [by_deed].min_by
+
+views/verdict: three_distances
+- measured(clearance, "the {source.name}'s {line_text(source, line,
++ measured(clearance, "the {source.name}'s {line_text(:survey, line,
+
+views/verdict: three_distances
+- wording.hundredths(need.hundredths + gap)
++ wording.hundredths(need.hundredths)
+
+views/clearance_table: three_distances
+- desk.description(source).wide_gap()
++ desk.description(source.other()).wide_gap()
+
+views/building_marks: three_distances
+- i == nearest or i == tightest
++ i == nearest or i == tightest + 9
+
+# No decision rests on a missing mark, or on one made for other calls.
+
+rules/marks: marking
+- if @made_on == survey.courses { @kinds }
++ if @made_on.size == survey.courses.size { @kinds }
+
+rules/zoning: marking
+- unmarked_lines(kinds).is_empty() and has_front(kinds)
++ unmarked_lines(kinds).is_empty() or has_front(kinds)
+
+desk: marking
+- @marks.on(@survey.outline)
++ @marks.on(@survey.written_outline())
+
+views/required_form: marking
+- desk.kinds[i] == kind
++ desk.kinds[i] is not none
+
+views/marks: marking
+- label_anchor(frame, survey, i, deed)
++ label_anchor(frame, survey, 0, deed)
+
+# A building is cleared exactly when it stands on the shaded ground.
+
+rules/ground: rules/ground
+- enclosure_of(zoning.deed, deed)] + rivals
++ enclosure_of(zoning.deed, deed)] + rivals[..0]
+
+rules/ground: shading
+- enclosure_of(zoning.survey, survey)
++ enclosure_of(zoning.survey, deed)
+
+views/ground_marks: shading
+- 2.0 * F64(hundredths)
++ 1.99 * F64(hundredths)
+
+views/ground_marks: shading
+- for land in @lands {
++ for land in @lands[..1] {
+
+views/plan: shading
+- if @is_aligned and desk.ground
++ if desk.ground
+
+desk: shading
+- some(zoned) if @has_decision
++ some(zoned) if @has_decision or @building is none
 
 # No building is cleared that a wide gap could put too close.
 
@@ -276,8 +358,8 @@ rules/outline: wide_gap
 + (@gap().length() * 100.0).floor()
 
 rules/review: wide_gap
-- rivals.all(it => it.meets(with_gap))
-+ rivals.all(it => it.meets(required))
+- rivals.all(it => it.has_room_for(gap))
++ rivals.all(it => it.has_room_for(0))
 
 views/plan: wide_gap
 - desk.description(source).outline.gap_hundredths()
@@ -298,28 +380,32 @@ desk: confirming
 + set_building(@lot.building?.moved(by, @survey.outline).confirmed_on(@survey.outline))
 
 rules/lot: confirming
-- Description(@survey).outline
-+ Description(@survey).written_outline()
+- confirmed_on(Description(@survey).outline)
++ confirmed_on(Description(@survey).written_outline())
 
 rules/counter: confirming
 - { return counter }
 + { return Counter { ..counter, lot: counter.lot.confirmed() } }
 
-# A new lot starts with the distance that was last typed.
+# A new lot starts with the distances that were last typed.
 
 desk: required_distance
 - it.open(next)
 + it = Counter(next)
 
 desk: required_distance
-- it.type_required(feet)
-+ it.lot.required = feet
+- it.type_required(kind, feet)
++ it.lot.required.from(kind) = feet
 
 rules/counter: required_distance
-- last_typed: lot.required }
-+ last_typed: none }
+- typed_for_all(lot.confirmed(), lot.required.side)
++ Counter(lot.confirmed())
 
-views/building_form: required_distance
+rules/counter: required_distance
+- typed_for_all(old.lot, old.last_typed)
++ typed_for_all(old.lot, old.lot.required.side)
+
+views/required_form: required_distance
 - if @is_typed and figure
 + if figure
 

@@ -59,8 +59,11 @@ test "each field changes its own measure" {
 test "a figure that makes no sense changes nothing" {
   tab = open_with_house(plain_lot, plain_lot)
   before = tab.texts(css(".clearances td, .verdict p"))
-  set(tab, each("Width, ft", "Front, ft", "Side, ft", "Rear, ft"), each("0", "-3", "ten", ""))
-  expect tab.texts(css(".clearances td, .verdict p")) == before
+  field = each("Width, ft", "Front, ft", "Side, ft", "Rear, ft")
+  for figure in ["0", "-3", "ten", ""] {
+    set(tab, field, figure)
+    expect tab.texts(css(".clearances td, .verdict p")) == before
+  }
 }
 
 test "a building off the lot isn't cleared, however far it is from the lines" {

@@ -102,6 +102,7 @@ test "the marks are for the calls as they were corrected" {
   tab = open_unmarked(survey: "N 150\nE 100\nS 105\nW 100")
   tab.click("Accept survey explanation 1")
   mark_lines(tab)
+  expect marks_in(tab) == usual
   tab.click("Withdraw the survey's explanation")
   expect marks_in(tab).is_empty()
   tab.type("Survey calls", plain_lot)

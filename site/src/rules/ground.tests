@@ -53,12 +53,15 @@ fn any_corners(edit rng: Rng) -> List<Point> {
   )
 }
 
-// The deed may have one side moved, which gives it rivals, or a corner cut off, which has no
+// The deed may have two sides moved, which gives it rivals, or a corner cut off, which has no
 // partner. It may begin at any corner.
 fn any_deed(edit rng: Rng, survey: [Point]) -> Text {
   var corners = survey.map(it => it)
-  shift = F64(rng.between(-6, 6))
-  for i in 4..6 { corners[i].x += shift }
+  for first in [2, 4] {
+    shift = F64(rng.between(-6, 6))
+    for i in first..first + 2 { corners[i].x += shift }
+  }
+
   if rng.chance(0.3) {
     corners.insert(2, corners[1] + Point { x: 20.0 })
     corners[1].y -= 20.0

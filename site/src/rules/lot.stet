@@ -16,10 +16,13 @@ pub fn Source.other(self) -> Source {
 }
 
 // An old deed was run with a compass and a chain, so less is asked of it than of a survey.
+const blank_deed = Entry { standard: 1000 }
+const blank_survey = Entry { standard: 10_000 }
+
 pub data Lot {
   name: Text = "",
-  deed: Entry = Entry { standard: 1000 },
-  survey: Entry = Entry { standard: 10_000 },
+  deed: Entry = blank_deed,
+  survey: Entry = blank_survey,
   held: CornerPair? = none,
   building: Building? = none,
   required: Distances = all_round(10.00),
@@ -45,8 +48,8 @@ pub Lot is Json {
 // This is how it was saved while the page had one distance.
 data LotV1 {
   name: Text = "",
-  deed: Entry = Entry { standard: 1000 },
-  survey: Entry = Entry { standard: 10_000 },
+  deed: Entry = blank_deed,
+  survey: Entry = blank_survey,
   held: CornerPair? = none,
   building: Building? = none,
   required: RequiredFeet = 10.00,

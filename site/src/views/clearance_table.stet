@@ -64,7 +64,9 @@ view Line(source: Source, name: Str, clearance: Clearance?) {
       <span class="whole">"Needs {wording.hundredths(it.need.hundredths)}"</span>
       {why(it.need.basis)}
       if desk.description(source).wide_gap() is some(gap) {
-        ", or "<span class="whole">{wording.hundredths(it.need.hundredths + gap)}</span>" with the gap"
+        ", or "
+        <span class="whole">{wording.hundredths(it.need.hundredths + gap)}</span>
+        " with the gap"
       }
     </small>
   }
@@ -79,7 +81,9 @@ table why(basis: Basis) -> Str {
 view Distance(clearance: Clearance?) {
   match clearance {
     some(it) if it.is_short() => {
-      <span class="danger">"Too close: "<span class="whole">{wording.hundredths(it.hundredths)}</span></span>
+      <span class="danger">
+        "Too close: "<span class="whole">{wording.hundredths(it.hundredths)}</span>
+      </span>
     }
     some(it) => "{wording.hundredths(it.hundredths)}"
     none => "—"
