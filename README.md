@@ -69,6 +69,13 @@ Where the three differ, the reason names the line with the least to spare under 
 its kind, its distance and what it needs. A tie goes to the earlier line. The table gives each line's
 kind and what it needs, and says where a deed line took the greatest. The plan labels each marked line.
 
+- Proved: each line and gap needs just that, given which lines are paired, and a cleared building's
+  measured distance from every line is at least that, in the survey and in each position of the deed.
+  While the three are equal, every line and gap needs that one distance, however it's marked.
+- Proved: which of an outline's lines has the least to spare, with a tie going to the earlier.
+- Only tested: which lines are paired, the kind that's given for a deed line, and what the reason, the
+  table and the plan say.
+
 **While the distances differ, no decision rests on a missing mark, or on one made for other calls.**
 
 There's then no decision until every survey line is marked and at least one is a front, and the screen
@@ -77,10 +84,22 @@ guesses a mark, and a new lot has none. While the survey's calls differ from tho
 the same test as for confirming a building, every line is unmarked. Putting the calls back brings the
 marks back, unless a line has been marked since. Nothing that's done to the building changes a mark.
 
+- Proved: while the distances differ, there's no decision unless the marks were made for the survey's
+  present calls, cover every line and include a front. Marking one line changes no other's present mark,
+  and **Mark the rest as sides** changes only the unmarked. A new lot has no marks.
+- Only tested: that nothing else on the page changes a mark, saving them, and naming what's missing.
+
 **A building is cleared exactly when all of it stands on the shaded ground.**
 
 That ground is hatched on the aligned plan, while there's a decision and both outlines close. It allows
-for both descriptions, every position of the deed and any wide gap.
+for both descriptions, every position of the deed and any wide gap. The plan hatches the whole sheet,
+and paints out what's beyond any outline or within any line's margin.
+
+- Proved: a building with a decision is cleared exactly when both outlines close, its corners are inside
+  every outline that's handed to the plan, and its measured distance from each of their lines and gaps is
+  at least the margin that's handed with it. How far the measuring is proved is given below.
+- Only tested: that this agrees with checking points all along the walls, and that the plan draws those
+  outlines and margins to scale. No test can see the paint itself, so its colors were checked by eye.
 
 **A building that meets the required distances under only one description is flagged for a surveyor.**
 
@@ -88,9 +107,9 @@ To meet them, a building has to be inside the outline, and keep each line's own 
 The deed's positions are the one that's drawn and its rivals, and finding those is only tested.
 
 - Proved: that rule. When both outlines close, a building with a decision is cleared exactly when it
-  meets the distance under the survey and in every position of the deed, with any wide gap added (see
-  below). It's called too close exactly when it falls short of the distance itself in all of them. Any
-  other is flagged, and so is every building if an outline doesn't close.
+  meets the distances under the survey and in every position of the deed, with any wide gap added (see
+  below). It's called too close exactly when it falls short of the distances themselves in all of them.
+  Any other is flagged, and so is every building if an outline doesn't close.
 - Proved: measuring a building always gives an answer, with a distance for each line and for the gap.
 - Proved, to within 0.01 ft: no corner of the building is nearer to a line than the distance given, and
   neither end of that line is nearer to a wall. The distance is that between a point of a wall and a
@@ -103,9 +122,9 @@ The deed's positions are the one that's drawn and its rivals, and finding those 
 **No building is cleared that a closed outline's gap of over a foot could put too close.**
 
 A gap could be in any of its outline's lines. So where it's shown as over 1.00 ft, the building has to
-keep each line's own distance plus that gap, in each of that outline's positions. The deed
-and the survey each have their own. A building that fails only this is flagged, and the reason names the
-gap and the distance that would clear it. The note that both describe the same land names the gap too.
+keep each line's own distance plus that gap, in each of that outline's positions. The deed and the survey
+each have their own. A building that fails only this is flagged, and the reason names the gap and the
+distance that would clear it. The note that both describe the same land names the gap too.
 
 - Proved: that rule, with the gap rounded to the nearest 0.01 ft.
 - Only tested: that a cleared building stays clear when the gap is put into any one line, and that the
@@ -118,10 +137,11 @@ its line. Editing or moving it doesn't confirm it. While the calls differ from t
 confirmed on, it's drawn, and the figures that place it are shown. But it has no decision and no
 distances, and the screen and the printout say why. Calls differ if their number, order, directions or
 lengths do, after any accepted explanation. Rewording doesn't count, and nor does any change to the deed.
-Examples, and lots that an earlier version of the page saved, open as confirmed.
+Examples, and lots that the first version of the page saved, open as confirmed.
 
 - Proved: there's a decision, with its distances, exactly when the building was confirmed on these calls,
-  the survey has its line, and the two descriptions are overlaid. Moving it doesn't confirm it.
+  the survey has its line, the two descriptions are overlaid, and no mark that's needed is missing.
+  Moving it doesn't confirm it.
 - Only tested: that nothing else on the page confirms it, and that the question survives a reload.
 
 **A new lot starts with the front, side and rear distances that the clerk last typed.**
@@ -131,8 +151,9 @@ one of the three has been typed, a new lot takes that one from the lot that it r
 version of the page saved one distance, as a lot's or as the last typed, it serves for all three. The
 distance in a lot that the first version saved counts as typed.
 
-- Proved: a typed distance is remembered, opening a lot doesn't change it, and a new lot has it.
-- Only tested: that the field reports what's typed, and saving and reading it back.
+- Proved: a typed distance is remembered, neither opening a lot nor typing another of the three changes
+  it, and a new lot has it.
+- Only tested: that the fields report what's typed, saving and reading it back, and reading earlier saves.
 
 **A call is read as it was written, or refused.** The page quotes a refused passage, gives its line and
 says how to retype it. Limits lists those wordings.
@@ -163,6 +184,14 @@ that the browser sends as it opens one.
   those corners, like a rectangle that's upside down.
 - An explanation is one slip, or two in different calls. It's set aside if any call is then changed,
   and while any passage is refused.
+- A mark can be changed, but not taken off. Lines can be marked once the survey has three calls and all
+  of it can be read.
+- A deed line with several partners has the kind of the one whose distance it took. One with none has no
+  kind, and the reason calls it unpaired.
+- If an outline's gap has less to spare than any of its lines, the reason names it too. For a wide gap,
+  the distance that would clear the building is given for the line, in any position, that has least to
+  spare. The table doesn't call a line too close for the wide gap alone, but gives both figures.
+- The plan measures to the line with the least to spare, as well as to the nearest.
 - The page keeps one lot. New lot and Examples replace it in every tab, and Undo lasts ten seconds.
 - Distances to the building are rounded down to 0.01 ft, so the figure shown is the one that's judged.
   The "1 in" figure for a gap is rounded down too.
@@ -214,6 +243,9 @@ that the browser sends as it opens one.
   in two calls may be offered instead. A swap that makes an impossible angle, such as 91' for 19', is
   just refused.
 - The building is one rectangle.
+- A deed line with no partner takes the greatest distance however short it is, so a small jog in a side
+  can push the shading well in.
+- If the distances leave no ground at all, nothing is shaded, but the key still lists it.
 - Long descriptions are slow while they're open. With 40 calls an edit takes about half a second, and
   with 100 it can take nine seconds. Paste one whole, since each key is an edit.
 
