@@ -9,7 +9,7 @@ with no server, and keeps the current lot there. It's written in Stet, whose pag
 2. If an outline doesn't close, the page offers the reversed directions or swapped digits that would
    close it. Check one against the original, and **Accept** it.
 3. The deed is turned to the survey's north, its corners are paired, and the strips are shaded. If a
-   corner has been found on the ground, **Hold** it.
+   corner has been found on the ground, **Hold** it. Holding a second settles the turn too.
 4. Enter the front, side and rear distances. If they differ, mark each survey line as one of those.
 5. Enter the building. Drag it on the plan, or move it with the arrow keys. The hatched ground is where
    it can go. If the survey changes after that, check where the building is, and **Confirm its place**.
@@ -57,6 +57,15 @@ is proved to return an answer: a proof says what's true when it does.
 - Only tested: which turn is chosen, finding the rivals, where each position lies, which rivals a hold
   drops beyond 30°, which corners and lines are paired, the strips' shapes and areas, and that the plan
   draws all this to scale.
+
+**While two corners are held, no decision rests on any turn but the one that they give.**
+
+The deed is turned so that the straight line between them lies along the survey's, with its middle on
+that line's middle, so neither counts for more. It then has no other position. The order in which they
+were held changes nothing, and holding changes neither the list of pairs, the marks nor the building.
+Pressing a held corner lets just that one go, and no third can be held. Both survive a reload, and both
+are let go when either description's text is edited. With one held, or none, the deed is laid as it was
+before a second could be held.
 
 **No building is cleared that's nearer to any line, of either description, than that line requires.**
 
@@ -178,8 +187,14 @@ that the browser sends as it opens one.
   over every side. Where several positions fit about as well, they're rivals, and a building whose
   result differs between them is flagged. Corners within a foot of each other agree, so inches don't
   decide which side of a lot has moved. More than a foot can decide it, wrongly (see Limits).
-- The clerk can hold one pair of corners, among those that the page has found.
-- Holding a corner settles where the deed lies, but not its turn. So each rival keeps its turn and is
+- The clerk can hold one or two pairs of corners, among those that the page has found. The plan marks
+  each on the survey's corner, and its key names them.
+- Accepting or withdrawing an explanation can unpair a held corner. That hold is then set aside, and
+  doesn't count as one of the two. It comes back with its pair, unless a corner has been held or let go
+  since.
+- The turn that two corners give is rounded to a second of arc, as every bearing is. If they're farther
+  apart in one description, each is off by half the difference, and the finding on north says so.
+- Holding one corner settles where the deed lies, but not its turn. So each rival keeps its turn and is
   moved onto that corner. One is dropped only if it's turned over 30° from the drawing and doesn't pair
   those corners, like a rectangle that's upside down.
 - An explanation is one slip, or two in different calls. It's set aside if any call is then changed,
@@ -236,8 +251,8 @@ that the browser sends as it opens one.
   and one side is also 1.2 ft longer, it takes the other side to be the true one. That can clear a
   building that a surveyor might not.
 - Corners that the page hasn't paired can't be held, so a 50 ft lot that's 20 ft wider can't be held by
-  its far side. A hold doesn't look for a turn that fits better from that corner, and a building that's
-  in doubt by the deed's turn stays flagged.
+  its far side. One hold doesn't look for a turn that fits better from that corner, and a building that's
+  in doubt by the deed's turn stays flagged until a second corner is held.
 - **A copying error isn't looked for in an outline that closes.** It shows up as a strip, if at all.
 - Only reversed directions and swapped digits are tried. Two slips in one call aren't, and a chance pair
   in two calls may be offered instead. A swap that makes an impossible angle, such as 91' for 19', is
