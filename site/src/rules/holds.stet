@@ -1,0 +1,39 @@
+// The pairs of corners that the clerk has held, as being the same spot on the ground.
+import json { Json }
+import ./pairing { CornerPair }
+import ./pins { Pins }
+
+// They're kept in the deed's order, so nothing can tell which was held first.
+pub type Holds { pub readonly pairs: List<CornerPair> = [] }
+  claim @pairs.size <= 2
+  claim if @pairs.size == 2 { @pairs[0].deed < @pairs[1].deed }
+
+pub Holds is Json
+
+pub const nothing_held = Holds {}
+
+pub fn Holds.of(pair: CornerPair?) -> Holds { Holds { pairs: [pair else return nothing_held] } }
+
+pub fn Holds.pins(self) -> Pins? {
+  [first, second] = @pairs else return none
+  Pins { first, second }
+}
+
+pub fn Holds.can_hold(self, pair: CornerPair) -> Bool {
+  @pairs.size < 2 and @pairs.all(it => it.deed != pair.deed)
+}
+
+pub fn Holds.holding(self, pair: CornerPair) -> Holds {
+  if not @can_hold(pair) { return self }
+  other = @pairs.first() else return Holds.of(pair)
+  Holds { pairs: if other.deed < pair.deed { [other, pair] } else { [pair, other] } }
+}
+
+pub fn Holds.without(self, pair: CornerPair) -> Holds {
+  Holds { pairs: @pairs.filter(it => it != pair) }
+}
+
+// Accepting an explanation can unpair corners that were held.
+pub fn Holds.among(self, paired: [CornerPair]) -> Holds {
+  Holds { pairs: @pairs.filter(it => paired.has(it)) }
+}
