@@ -9,6 +9,7 @@ import ./rules/description { Correction, Description }
 import ./rules/distances { Kind, RequiredFeet }
 import ./rules/explanation { Explanation, explanations_for }
 import ./rules/ground { Enclosure, ground_of }
+import ./rules/holds { Holds, nothing_held }
 import ./rules/lot { Lot, Source }
 import ./rules/pairing { CornerPair }
 import ./rules/point { Point }
@@ -80,11 +81,11 @@ pub fn blank_lot() -> Lot { @store.value.blank_lot() }
 pub fn replace(next: Lot) { @store.change(it => it.open(next)) }
 pub fn rename(name: Str) { @store.change(it => it.lot.name = name) }
 
-// The corner that was held is let go, since its letter or number may now be another corner's.
+// The corners that were held are let go, since their letters or numbers may now be other corners'.
 pub fn set_text(source: Source, text: Str) {
   @store.change(it => {
     it.lot.entry(source).text = text
-    it.lot.held = none
+    it.lot.held = nothing_held
   })
 }
 
@@ -99,7 +100,7 @@ pub fn accept(source: Source, corrections: [Correction]) {
 
 pub fn withdraw(source: Source) { @store.change(it => it.lot.entry(source).accepted = none) }
 
-pub fn hold(pair: CornerPair?) { @store.change(it => it.lot.held = pair) }
+pub fn hold(pair: CornerPair?) { @store.change(it => it.lot.held = Holds.of(pair)) }
 
 pub fn set_required(kind: Kind, feet: RequiredFeet) {
   @store.change(it => it.type_required(kind, feet))

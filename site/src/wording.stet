@@ -1,5 +1,6 @@
 // How figures, corners and lines are written, on the page and on the plan.
 import ./rules/course { Azimuth, degree, full_turn, half_turn, quarter_turn }
+import ./rules/holds { Holds }
 import ./rules/lot { Source }
 import ./rules/outline { Outline }
 import ./rules/point { Segment }
@@ -43,6 +44,12 @@ pub fn corner(source: Source, index: Int) -> Text {
 fn letters(index: Int) -> Text {
   letter = "ABCDEFGHIJKLMNOPQRSTUVWXYZ"[index % 26..index % 26 + 1]
   if index < 26 { letter } else { "{letters(index / 26 - 1)}{letter}" }
+}
+
+pub fn held(holds: Holds) -> Text {
+  holds.pairs
+    .map(pair => "{corner(:deed, pair.deed)} on {corner(:survey, pair.survey)}")
+    .join(" and ")
 }
 
 pub fn line(source: Source, outline: Outline, index: Int) -> Text {

@@ -1,8 +1,8 @@
 // A deed and a survey, and as much as can be said about the two together.
 import ./description { Description }
+import ./holds { Holds }
 import ./outline { has_same_shape }
 import ./overlay { Overlay }
-import ./pairing { CornerPair }
 import ./strips { Differences, differences }
 
 // Only this file can make one, so an overlay can't be handed on with another lot's descriptions.
@@ -30,10 +30,10 @@ pub type Comparison {
   // A refused passage leaves no strips.
   claim if @deed.unread is not none or @survey.unread is not none { @differences is none }
 
-pub fn Comparison.new(deed: Description, survey: Description, held: CornerPair?) -> Comparison {
+pub fn Comparison.new(deed: Description, survey: Description, held: Holds) -> Comparison {
   claim identical(result.deed, deed) and identical(result.survey, survey)
 
-  // The corner that's held reaches the overlay, and the strips are measured on that overlay.
+  // The corners that are held reach the overlay, and the strips are measured on that overlay.
   claim if result.overlay is some(laid)
       and Overlay(deed.outline, survey.outline, held: held) returns made {
     identical(laid, made)

@@ -1,15 +1,15 @@
-import ./helpers { described }
+import ./helpers { described, holds_at }
+import ./holds { nothing_held }
 
 const narrow = "N 150\nE 96\nS 150\nW 96"
 const wide = "N 150\nE 100\nS 150\nW 100"
 
-fn compared(deed: Str, survey: Str, held: CornerPair? = none) -> Comparison {
+fn compared(deed: Str, survey: Str, held: Holds = nothing_held) -> Comparison {
   Comparison(described(deed), described(survey), held)
 }
 
 test "a strip belongs to the description that takes it in, on the side away from the held corner" {
-  strips =
-    compared(narrow, wide, held: CornerPair { deed: 3, survey: 3 }).differences?.strips else []
+  strips = compared(narrow, wide, held: holds_at([3])).differences?.strips else []
   expect strips.map(strip => (strip.owner.name, strip.along)) == [("survey", [0])]
   expect compared(wide, narrow).differences?.strips.map(strip => strip.owner.name) == ["deed"]
 }

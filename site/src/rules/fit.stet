@@ -41,7 +41,7 @@ pub fn Fit.apply(self, deed: Outline, survey: Outline) -> Outline {
   deed.aligned(@turn, @deed_corner, survey.points[@survey_corner])
 }
 
-pub fn Fit.is_usual(self) -> Bool { @turn.abs() <= largest_usual_turn }
+fn Fit.is_usual(self) -> Bool { @turn.abs() <= largest_usual_turn }
 
 pub fn fit(deed: Outline, survey: Outline) -> Fitting {
   require deed.courses.size > 0, survey.courses.size > 0

@@ -2,6 +2,7 @@ import ./comparison { Comparison }
 import ./course { Course, degree, foot }
 import ./description { Description, Entry }
 import ./distances { Distances, Kind }
+import ./holds { Holds, nothing_held }
 import ./marks { unmarked }
 import ./outline { Outline }
 import ./pairing { CornerPair }
@@ -24,12 +25,19 @@ pub fn is_at(point: Point, x: F64, y: F64) -> Bool { point.distance_to(Point { x
 
 pub fn described(text: Str) -> Description { Description(Entry { text, standard: 1000 }) }
 
+// Holds each of these corners of the deed on the survey's corner of the same index.
+pub fn holds_at(corners: [Int]) -> Holds {
+  var held = nothing_held
+  for i in corners { held = held.holding(CornerPair { deed: i, survey: i }) }
+  held
+}
+
 // `kinds` has the initial of each survey line's kind.
 pub fn zoned(
   deed: Str,
   survey: Str,
   kinds: Str,
-  held: CornerPair? = none,
+  held: Holds = nothing_held,
   required: Distances = Distances { front: 25.00, side: 10.00, rear: 30.00 },
 ) -> Zoning {
   comparison = Comparison(described(deed), described(survey), held)

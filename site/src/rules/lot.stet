@@ -3,6 +3,7 @@ import json { Json }
 import ./building { Building }
 import ./description { Description, Entry }
 import ./distances { Distances, Kind, RequiredFeet, all_round }
+import ./holds { Holds, nothing_held }
 import ./marks { Marks, unmarked }
 import ./pairing { CornerPair }
 
@@ -23,7 +24,7 @@ pub data Lot {
   name: Text = "",
   deed: Entry = blank_deed,
   survey: Entry = blank_survey,
-  held: CornerPair? = none,
+  held: Holds = nothing_held,
   building: Building? = none,
   required: Distances = all_round(10.00),
   marks: Marks = unmarked,
@@ -31,9 +32,35 @@ pub data Lot {
 
 pub Lot is Json {
   is_saved = true
-  version = 2
-  fn upgrade(take old: LotV1) -> Lot {
+  version = 3
+  fn upgrade(take old: LotV2) -> Lot {
     Lot {
+      name: old.name,
+      deed: old.deed,
+      survey: old.survey,
+      held: Holds.of(old.held),
+      building: old.building,
+      required: old.required,
+      marks: old.marks,
+    }
+  }
+}
+
+// This is how it was saved while only one corner could be held.
+data LotV2 {
+  name: Text = "",
+  deed: Entry = blank_deed,
+  survey: Entry = blank_survey,
+  held: CornerPair? = none,
+  building: Building? = none,
+  required: Distances = all_round(10.00),
+  marks: Marks = unmarked,
+}
+
+pub LotV2 is Json {
+  version = 2
+  fn upgrade(take old: LotV1) -> LotV2 {
+    LotV2 {
       name: old.name,
       deed: old.deed,
       survey: old.survey,

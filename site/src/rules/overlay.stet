@@ -1,26 +1,40 @@
 // The deed, turned to the survey's north and laid over it.
 import ./course { Turn, degree, full_turn, half_turn }
 import ./fit { Fit, any_strays, fit, largest_usual_turn }
+import ./holds { Holds, nothing_held }
 import ./lot { Source }
 import ./outline { Outline, has_same_shape }
 import ./pairing { CornerPair, LinePair, pair_corners, pair_lines }
+import ./pins { Pins }
+
+// What the deed is laid by: a line and a corner, or two corners that are held.
+pub type Guide = fit(Fit) | pins(Pins)
+
+// The turn is the caller's, so that the plan can show the deed before it was turned.
+pub fn Guide.lay(self, deed: Outline, survey: Outline, turn: Turn) -> Outline {
+  match self {
+    :fit(way) => Fit { ..way, turn }.apply(deed, survey)
+    :pins(pins) => pins.lay(deed, survey, turn)
+  }
+}
 
 // `rivals` has the deed in each position that fits about as well, and `is_in_doubt` says that some
-// are far enough off to see. A corner that's `held` settles where the deed lies, but not its turn.
+// are far enough off to see. One corner that's `held` settles where the deed lies, and a second
+// settles its turn.
 pub type Overlay {
   pub readonly deed: Outline,
   pub readonly survey: Outline,
-  pub readonly fit: Fit,
-  pub readonly held: CornerPair?,
+  pub readonly guide: Guide,
+  pub readonly turn: Turn,
+  pub readonly held: Holds,
   pub readonly rivals: List<Outline>,
   pub readonly is_in_doubt: Bool,
   pub readonly corners: List<CornerPair>,
   pub readonly lines: List<LinePair>,
 }
 
-// `held` is two corners that are known to be the same spot on the ground. It's ignored unless
-// they're a pair.
-pub fn Overlay.new(deed: Outline, survey: Outline, held: CornerPair? = none) -> Overlay {
+// A hold is ignored unless its two corners are a pair.
+pub fn Overlay.new(deed: Outline, survey: Outline, held: Holds = nothing_held) -> Overlay {
   require deed.courses.size > 0, survey.courses.size > 0
 
   // Aligning changes no length or angle of the deed, and nothing at all of the survey.
@@ -30,24 +44,42 @@ pub fn Overlay.new(deed: Outline, survey: Outline, held: CornerPair? = none) -> 
 
   // No likely fit is dropped while no corner is held. Holding one drops no turn that's within 30°
   // of the one that's drawn.
-  claim if fit(deed, survey) returns fitting {
-    (result.held is not none or result.rivals.size == fitting.likely.size)
-      and keeps_turns(result.rivals, fitting.likely, result.fit, deed)
+  claim if fit(deed, survey) returns fitting and result.held.pairs.size < 2 {
+    (result.held.pairs.size == 1 or result.rivals.size == fitting.likely.size)
+      and keeps_turns(result.rivals, fitting.likely, result.turn, deed)
   }
 
   fitting = fit(deed, survey)
   corners = pair_corners(fitting.best.apply(deed, survey), survey)
-  known = corners.first_where(pair => pair == held)
-  chosen = holding(fitting.best, known)
+  known = held.among(corners)
+  if known.pins() is some(pins) {
+    turn = pins.turn(deed, survey)
+    pinned = pins.lay(deed, survey, turn)
+    return Overlay {
+      deed: pinned,
+      survey,
+      guide: :pins(pins),
+      turn,
+      held: known,
+      rivals: [],
+      is_in_doubt: false,
+      corners,
+      lines: pair_lines(pinned, survey),
+    }
+  }
+
+  pivot = known.pairs.first()
+  chosen = holding(fitting.best, pivot)
   aligned = chosen.apply(deed, survey)
-  rivals = rivals_of(chosen, fitting.likely, known, deed, survey)
+  rivals = rivals_of(chosen, fitting.likely, pivot, deed, survey)
   Overlay {
     deed: aligned,
     survey,
-    fit: chosen,
+    guide: :fit(chosen),
+    turn: chosen.turn,
     held: known,
     rivals,
-    is_in_doubt: if known is none { fitting.is_in_doubt } else { any_strays(rivals, aligned) },
+    is_in_doubt: if pivot is none { fitting.is_in_doubt } else { any_strays(rivals, aligned) },
     corners,
     lines: pair_lines(aligned, survey),
   }
@@ -62,7 +94,7 @@ fn rivals_of(
 ) -> List<Outline> {
   claim every rival in result { has_same_shape(rival.courses, deed.courses) }
   claim held is not none or result.size == likely.size
-  claim keeps_turns(result, likely, chosen, deed)
+  claim keeps_turns(result, likely, chosen.turn, deed)
 
   var rivals = List<Outline>()
   for way in likely {
@@ -73,9 +105,9 @@ fn rivals_of(
   rivals
 }
 
-spec fn keeps_turns(rivals: [Outline], likely: [Fit], chosen: Fit, deed: Outline) -> Bool {
+spec fn keeps_turns(rivals: [Outline], likely: [Fit], drawn: Turn, deed: Outline) -> Bool {
   every way in likely {
-    if swing_between(way.turn, chosen.turn) <= 30 * degree {
+    if swing_between(way.turn, drawn) <= 30 * degree {
       any rival in rivals { is_turned(rival, deed, way.turn) }
     }
   }

@@ -2,23 +2,23 @@ import random
 import ../wording
 import ./comparison { Comparison }
 import ./distances { all_round }
-import ./helpers { described }
+import ./helpers { described, holds_at }
+import ./holds { Holds, nothing_held }
 import ./marks { unmarked }
 import ./outline { Outline }
-import ./pairing { CornerPair }
 import ./ring { Ring }
 import ./point { Point }
 
 const narrow = "N 150\nE 96\nS 150\nW 96"
 const wide = "N 150\nE 100\nS 150\nW 100"
-const southwest = CornerPair { deed: 0, survey: 0 }
+const southwest = holds_at([0])
 
 fn at_ten_feet(comparison: Comparison) -> Zoning {
   Zoning.of(comparison, all_round(10.00), unmarked) else panic("both can be read")
 }
 
 // The house is 30 feet across, and has to keep 10 feet from each line.
-fn verdict_on(from_west: F64, deed_text: Str, survey_text: Str, held: CornerPair?) -> Verdict {
+fn verdict_on(from_west: F64, deed_text: Str, survey_text: Str, held: Holds) -> Verdict {
   (deed, survey) = (described(deed_text), described(survey_text))
   house = Building { width: 40.0, depth: 30.0, along: 50.0, inward: from_west }
   review =
@@ -35,16 +35,16 @@ test "a house by the disputed strip goes to a surveyor, whichever description is
 }
 
 test "a house isn't cleared just because the strip was drawn on its far side" {
-  expect verdict_on(12.0, narrow, wide, none) == :needs_surveyor
+  expect verdict_on(12.0, narrow, wide, nothing_held) == :needs_surveyor
   expect verdict_on(12.0, narrow, wide, southwest) == :clear
-  expect verdict_on(14.0, narrow, wide, none) == :clear
-  expect verdict_on(10.2, "N 150\nE 99.5\nS 150\nW 99.5", wide, none) == :needs_surveyor
+  expect verdict_on(14.0, narrow, wide, nothing_held) == :clear
+  expect verdict_on(10.2, "N 150\nE 99.5\nS 150\nW 99.5", wide, nothing_held) == :needs_surveyor
 }
 
 test "a position that fits nearly as well is a rival too" {
   survey = "N 150\nE 100\nS 150.1\nW 100"
-  expect verdict_on(12.0, narrow, survey, none) == :needs_surveyor
-  expect verdict_on(10.2, "N 150\nE 99.5\nS 150\nW 99.5", survey, none) == :needs_surveyor
+  expect verdict_on(12.0, narrow, survey, nothing_held) == :needs_surveyor
+  expect verdict_on(10.2, "N 150\nE 99.5\nS 150\nW 99.5", survey, nothing_held) == :needs_surveyor
 }
 
 // Each of its corners is up to 0.3 feet from the rectangle's, both east and north.
@@ -68,26 +68,26 @@ test "no errors of inches clear a house that's too close if either side has move
 
   // The house is 8 feet from the deed's west line if that side moved, or else from its east line.
   from_west = each(moved_by + 8.0, 96.0 - 8.0 - 30.0)
-  expect verdict_on(from_west, narrow, survey, none) == :needs_surveyor
-  expect verdict_on(40.0, narrow, survey, none) == :clear
+  expect verdict_on(from_west, narrow, survey, nothing_held) == :needs_surveyor
+  expect verdict_on(40.0, narrow, survey, nothing_held) == :clear
 }
 
 test "a house isn't turned down just because the strip was drawn on its near side" {
-  expect verdict_on(8.0, wide, narrow, none) == :needs_surveyor
+  expect verdict_on(8.0, wide, narrow, nothing_held) == :needs_surveyor
   expect verdict_on(8.0, wide, narrow, southwest) == :too_close
-  expect verdict_on(5.0, wide, narrow, none) == :too_close
+  expect verdict_on(5.0, wide, narrow, nothing_held) == :too_close
 }
 
 test "nothing is decided from an outline that doesn't close" {
-  expect verdict_on(35.0, "N 150\nE 100\nS 143\nW 100", wide, none) == :needs_surveyor
-  expect verdict_on(1.0, wide, "N 150\nE 100\nS 143\nW 100", none) == :needs_surveyor
+  expect verdict_on(35.0, "N 150\nE 100\nS 143\nW 100", wide, nothing_held) == :needs_surveyor
+  expect verdict_on(1.0, wide, "N 150\nE 100\nS 143\nW 100", nothing_held) == :needs_surveyor
 }
 
 // The survey's north and south lines are 2° out of square, so the deed could be laid along those or
 // along its sides. Turned the second way, its east line comes about 3 feet nearer to the house.
 test "holding a corner doesn't clear a house whose result depends on the deed's turn" {
   (square, skewed) = ("N 120\nE 120\nS 120\nW 120", "N 120\nN 88 E 120\nS 120\nS 88 W 120")
-  held = each(none, southwest)
+  held = each(nothing_held, southwest)
   expect verdict_on(78.0, square, skewed, held) == :needs_surveyor
   expect verdict_on(70.0, square, skewed, held) == :clear
 }
@@ -111,9 +111,9 @@ test "a house that's cleared stays clear, whichever line a gap of over a foot is
   sound = described("N 1320\nE 1320\nS 1320\nW 1320")
   is_deeds = rng.chance(0.5)
   comparison = if is_deeds {
-    Comparison(gapped, sound, none)
+    Comparison(gapped, sound, nothing_held)
   } else {
-    Comparison(sound, gapped, none)
+    Comparison(sound, gapped, nothing_held)
   }
 
   overlay = comparison.overlay else panic("both can be read")

@@ -1,8 +1,8 @@
 import ./boundary { Need }
 import ./distances { all_round }
-import ./helpers { described, zoned }
+import ./helpers { described, holds_at, zoned }
+import ./holds { nothing_held }
 import ./marks { unmarked }
-import ./pairing { CornerPair }
 
 const small = "N 150\nE 100\nS 150\nW 100"
 
@@ -27,7 +27,7 @@ test "a deed line with several partners needs the greatest of theirs, and not of
 
 test "a deed line with no partner needs the greatest of the three, though no line is of that kind" {
   clipped = "N 130\nN 45° E 28.28\nE 80\nS 150\nW 100"
-  zoning = zoned(clipped, small, "sssf", held: CornerPair { deed: 0, survey: 0 })
+  zoning = zoned(clipped, small, "sssf", held: holds_at([0]))
   expect zoning.deed.needs[1] == Need { hundredths: 3000, basis: :no_partner }
   expect feet_of(zoning.deed) == [10, 30, 10, 10, 25]
 }
@@ -49,7 +49,7 @@ test "a gap needs the greater of its first and last lines' distances" {
 }
 
 test "marks are needed if any one distance differs from the others" {
-  comparison = Comparison(described(small), described(small), none)
+  comparison = Comparison(described(small), described(small), nothing_held)
   var required = all_round(10.00)
   expect Zoning.of(comparison, required, unmarked) is not none
   required.from(each(Kind.front, Kind.side, Kind.rear)) = 10.01

@@ -1,6 +1,8 @@
 // How the deed was laid over the survey, and how their corners and lines then compare.
 import ../desk
+import ../rules/fit { Fit, largest_usual_turn }
 import ../rules/overlay { Overlay }
+import ../rules/pins { Pins }
 import ../wording
 import ./line_table { LineTable }
 
@@ -9,7 +11,7 @@ pub view Alignment() {
     <h2>"North and corners"</h2>
     if desk.overlay is some(overlay) {
       <p class="north-finding">{north_text(overlay)}</p>
-      if not overlay.fit.is_usual() {
+      if overlay.turn.abs() > largest_usual_turn {
         <p class="alert warning">
           "That's more than a compass would explain. Check that both describe the same lot."
         </p>
@@ -26,7 +28,7 @@ pub view Alignment() {
 }
 
 fn doubt_text(overlay: Overlay) -> Text {
-  if overlay.held is none {
+  if overlay.held.pairs.is_empty() {
     return "The deed fits about as well in another position, which would move the strips to another "
       + "side. If a corner has been found on the ground, hold it."
   }
@@ -36,22 +38,40 @@ fn doubt_text(overlay: Overlay) -> Text {
 }
 
 fn north_text(overlay: Overlay) -> Text {
-  fit = overlay.fit
+  basis = match overlay.guide {
+    :fit(fit) => fit_text(overlay, fit)
+    :pins(pins) => pins_text(overlay, pins)
+  }
+
+  if overlay.turn == 0 { return "Both use the same north. The deed's {basis}" }
+
+  "The deed's north is {wording.north(overlay.turn)} of the survey's. It has been turned by that much, "
+    + "with no length or angle changed, so that its {basis}"
+}
+
+fn fit_text(overlay: Overlay, fit: Fit) -> Text {
   deed_line = wording.line(:deed, overlay.deed, fit.deed_line)
   survey_line = wording.line(:survey, overlay.survey, fit.survey_line)
-  basis = "line {deed_line} runs the way of {survey_line}, and corner "
+  "line {deed_line} runs the way of {survey_line}, and corner "
     + "{wording.corner(:deed, fit.deed_corner)} is on {wording.corner(:survey, fit.survey_corner)}."
-  if fit.turn == 0 { return "Both use the same north. The deed's {basis}" }
+}
 
-  "The deed's north is {wording.north(fit.turn)} of the survey's. It has been turned by that much, "
-    + "with no length or angle changed, so that its {basis}"
+fn pins_text(overlay: Overlay, pins: Pins) -> Text {
+  text =
+    "straight line between the held corners, {wording.held(overlay.held)}, lies along the survey's."
+  by_deed = wording.feet(pins.in_deed(overlay.deed).length())
+  by_survey = wording.feet(pins.in_survey(overlay.survey).length())
+  if by_deed == by_survey { return text }
+
+  "{text} It's {by_deed} in the deed and {by_survey} in the survey, so each corner is off by half "
+    + "the difference."
 }
 
 view Corners(overlay: Overlay) {
   <ul class="corners" aria-label="Paired corners">
     for pair in overlay.corners key pair.deed {
       (letter, number) = (wording.corner(:deed, pair.deed), wording.corner(:survey, pair.survey))
-      is_held = overlay.held == pair
+      is_held = overlay.held.pairs.has(pair)
       <li>
         <span class="pair"><b class="deed">{letter}</b>" and "<b class="survey">{number}</b></span>
         <small>"{wording.feet(overlay.apart(pair))} apart"</small>

@@ -2,7 +2,6 @@
 import extra/zoomable { Zoom, Zoomable }
 import ../desk
 import ../rules/course { degree }
-import ../rules/fit { Fit }
 import ../rules/lot { Source }
 import ../rules/outline { Outline }
 import ./building_marks { Dimensions, Footprint }
@@ -20,16 +19,17 @@ var shows_own_north = false
 // How much of the deed's turn is drawn, from none of it to all of it.
 var turned_share = 1.0
 
-live drawn_turn = (F64(desk.overlay?.fit.turn else 0) * @turned_share).round().to_int_clamped()
+live drawn_turn = (F64(desk.overlay?.turn else 0) * @turned_share).round().to_int_clamped()
 
-// Every frame of the swing is the same rigid outline, turned about the corner that's held.
+// Every frame of the swing is the same rigid outline, turned about the corner that's held, or
+// midway between two.
 live drawn_deed = match desk.overlay {
-  some(overlay) => Fit { ..overlay.fit, turn: @drawn_turn }.apply(desk.deed.outline, overlay.survey)
+  some(overlay) => overlay.guide.lay(desk.deed.outline, overlay.survey, @drawn_turn)
   none => desk.deed.outline
 }
 
 // What was measured from the aligned deed would be out of place on one that's turned back.
-live is_aligned = @drawn_turn == (desk.overlay?.fit.turn else 0)
+live is_aligned = @drawn_turn == (desk.overlay?.turn else 0)
 live strips = if @is_aligned { desk.differences?.strips else [] } else { [] }
 
 // It's fitted to where the building was last dropped, so that the ground stays still under a drag.
@@ -114,7 +114,7 @@ pub view Plan() {
     }
     <div class="foot">
       <Legend/>
-      if (desk.overlay?.fit.turn else 0) != 0 { <NorthSwitch/> }
+      if (desk.overlay?.turn else 0) != 0 { <NorthSwitch/> }
     </div>
   </figure>
 }

@@ -2,6 +2,7 @@
 import icons { Icon }
 import ../desk
 import ../rules/boundary { Need }
+import ../rules/holds { nothing_held }
 import ../rules/lot { Source }
 import ../rules/review { Review }
 import ../rules/setback { Clearance, Siting, Verdict }
@@ -92,7 +93,7 @@ fn reason_for(review: Review) -> Text {
 fn one_distance(extra: Int = 0) -> Text { wording.hundredths(desk.required.side.units + extra) }
 
 fn doubt_reason() -> Text {
-  doubt = if desk.overlay?.held is none {
+  doubt = if desk.overlay?.held == nothing_held {
     "which corner is held"
   } else {
     "how the deed is turned, which one corner can't settle"
