@@ -130,7 +130,7 @@ test "a verdict that rests on the deed's turn is still flagged when a corner is 
     "Whether the building is 10.00 ft inside the deed's lines depends on how the deed is turned, "
       + "which one corner can't settle.",
     "The deed fits about as well at another turn, which would move the strips. One corner can't "
-      + "settle that.",
+      + "settle that, but a second corner would. If another has been found on the ground, hold it too.",
   ]
 }
 
@@ -185,6 +185,7 @@ test "a few inches in one line don't settle which side the extra width is on" {
 
   tab.click("Hold corner D on 4")
   expect tab.has_text(css(".verdict p"), "8.00 ft from the deed's nearest, and 12.00 ft from")
+  tab.click("Hold corner D on 4")
   tab.click("Hold corner A on 1")
   expect tab.texts(css(".verdict h2")) == ["Meets the required distance"]
 }

@@ -9,7 +9,7 @@ import ./rules/description { Correction, Description }
 import ./rules/distances { Kind, RequiredFeet }
 import ./rules/explanation { Explanation, explanations_for }
 import ./rules/ground { Enclosure, ground_of }
-import ./rules/holds { Holds, nothing_held }
+import ./rules/holds { nothing_held }
 import ./rules/lot { Lot, Source }
 import ./rules/pairing { CornerPair }
 import ./rules/point { Point }
@@ -100,7 +100,16 @@ pub fn accept(source: Source, corrections: [Correction]) {
 
 pub fn withdraw(source: Source) { @store.change(it => it.lot.entry(source).accepted = none) }
 
-pub fn hold(pair: CornerPair?) { @store.change(it => it.lot.held = Holds.of(pair)) }
+// A hold whose corners aren't now a pair is forgotten, since the clerk has no way to let it go.
+pub fn hold(pair: CornerPair) {
+  paired = @overlay?.corners else []
+  @store.change(it => it.lot.held = it.lot.held.among(paired).holding(pair))
+}
+
+pub fn let_go(pair: CornerPair) {
+  paired = @overlay?.corners else []
+  @store.change(it => it.lot.held = it.lot.held.among(paired).without(pair))
+}
 
 pub fn set_required(kind: Kind, feet: RequiredFeet) {
   @store.change(it => it.type_required(kind, feet))

@@ -23,6 +23,7 @@ test "the town lot's verdict turns on which corner is held" {
   expect tab.has_text(css(".verdict p"), "depends on which corner is held")
   tab.click("Hold corner A on 1")
   expect tab.texts(css(".verdict h2")) == ["Meets the required distance"]
+  tab.click("Hold corner A on 1")
   tab.click("Hold corner D on 4")
   expect tab.has_text(css(".verdict p"), "8.00 ft from the deed's nearest, and 12.00 ft from")
 }

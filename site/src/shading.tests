@@ -72,6 +72,7 @@ test "the shading allows for each of the deed's positions, until a corner is hel
   expect runs(tab, [10.0, 90.0], [29.0, 116.0])
   tab.click("Hold corner A on 1")
   expect runs(tab, [10.0, 90.0], [25.0, 116.0])
+  tab.click("Hold corner A on 1")
   tab.click("Hold corner B on 2")
   expect runs(tab, [10.0, 90.0], [29.0, 120.0])
 }

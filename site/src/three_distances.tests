@@ -88,6 +88,7 @@ test "the deed's front has its distance in each of its positions" {
 
   tab.click("Hold corner A on 1")
   expect banner(tab)[0] == cleared
+  tab.click("Hold corner A on 1")
   tab.click("Hold corner B on 2")
   expect banner(tab) == [
     flagged,

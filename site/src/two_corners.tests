@@ -1,11 +1,145 @@
 // The clerk can hold two corners, which settles how the deed is turned.
 import test_tabs { BrowserTab, css, open_tab }
-import ./page_helpers { banner }
+import ./page_helpers { banner, mark_lines, open_unmarked, plain_lot, set, set_all_round }
 
 with test_tabs
 
 fn held_in(tab: BrowserTab) -> List<Text> {
   tab.texts(css(".corners li:has([aria-pressed=true]) .pair"))
+}
+
+const cleared = "Meets the required distance"
+const flagged = "Flagged for a surveyor"
+
+const leaning_lot = "N 2° E 150\nE 100\nS 2° W 150\nW 100"
+const square = "N 120\nE 120\nS 120\nW 120"
+const leaning_square = "N 2° E 120\nE 120\nS 2° W 120\nW 120"
+
+// The house is 40 feet wide and 30 deep, and all three distances are 10 feet.
+fn open_lot(deed: Str, survey: Str, from: Str, along: Str, inward: Str) -> BrowserTab {
+  tab = open_unmarked(deed: deed, survey: survey, from: from)
+  set_all_round(tab, "10")
+  set(tab, "Along it, ft", along)
+  set(tab, "In from it, ft", inward)
+  tab
+}
+
+fn open_leaning_lot() -> BrowserTab { open_lot(plain_lot, leaning_lot, "1–2", "90", "57") }
+
+// Each press holds a pair, such as "A on 1", or lets it go.
+fn press(tab: BrowserTab, pairs: [Str]) {
+  for pair in pairs { tab.click("Hold corner {pair}") }
+}
+
+fn north_in(tab: BrowserTab) -> Text { tab.texts(css(".north-finding"))[0] }
+
+fn apart_in(tab: BrowserTab) -> List<Text> {
+  tab.texts(css(".corners small")).map(text => text.replace(" ft apart", ""))
+}
+
+fn decision(title: Str, by_deed: Str, by_survey: Str) -> List<Text> {
+  [
+    title,
+    "The building must be 10.00 ft from each line. It's {by_deed} ft from the deed's nearest, and "
+      + "{by_survey} ft from the survey's nearest.",
+  ]
+}
+
+test "two pins at the street flag a house that one had cleared, whichever is held first" {
+  tab = open_leaning_lot()
+  press(tab, ["A on 1"])
+  expect north_in(tab).starts_with("The deed's north is 2°00' east")
+  expect banner(tab) == decision(cleared, "13.00", "12.93")
+
+  press(tab, ["D on 4"])
+  expect north_in(tab)
+    == "Both use the same north. The deed's straight line between the held "
+      + "corners, A on 1 and D on 4, lies along the survey's."
+  expect apart_in(tab) == ["0.00", "5.24", "5.24", "0.00"]
+  expect tab.texts(css(".totals"))
+    == ["In all, 402 sq ft is only in the deed, and 392 sq ft only in the survey."]
+  expect banner(tab) == decision(flagged, "8.51", "12.93")
+
+  (screen, saved) = (tab.screen(), tab.stored(:local, "lot"))
+  press(tab, ["A on 1", "D on 4", "D on 4", "A on 1"])
+  expect tab.screen() == screen and tab.stored(:local, "lot") == saved
+}
+
+test "two pins at the back of that lot clear the house" {
+  tab = open_leaning_lot()
+  press(tab, ["B on 2", "C on 3"])
+  expect north_in(tab).starts_with("Both use the same north.") and apart_in(tab)[0] == "5.24"
+  expect banner(tab) == decision(cleared, "13.75", "12.93")
+}
+
+test "a second corner settles a house that depended on the turn, and letting it go unsettles it" {
+  tab = open_lot(square, leaning_square, "4–1", "9", "70")
+  press(tab, ["A on 1"])
+  expect banner(tab)[0] == flagged and banner(tab)[1].contains("depends on how the deed is turned")
+  expect tab.has_text(css(".doubt"), "a second corner would")
+  with_one = tab.screen()
+
+  press(tab, ["B on 2"])
+  expect north_in(tab)
+    == "The deed's north is 2°00' east of the survey's. It has been turned by "
+      + "that much, with no length or angle changed, so that its straight line between the held "
+      + "corners, A on 1 and B on 2, lies along the survey's."
+  expect tab.count(css(".doubt")) == 0 and banner(tab) == decision(cleared, "11.51", "11.43")
+
+  press(tab, ["B on 2"])
+  expect tab.screen() == with_one
+
+  press(tab, ["D on 4"])
+  expect tab.count(css(".doubt")) == 0 and banner(tab) == decision(flagged, "9.00", "11.43")
+}
+
+test "holding two changes neither the pairs, the marks nor the building's place" {
+  tab = open_unmarked(deed: square, survey: leaning_square)
+  mark_lines(tab)
+  set(tab, "Along it, ft", "40")
+  kept = ".corners .pair, .kind-label, .placing"
+  before = tab.texts(css(kept))
+
+  press(tab, ["A on 1", "D on 4"])
+  expect banner(tab)[0] == "Meets the required distances" and tab.texts(css(kept)) == before
+
+  press(tab, ["D on 4", "B on 2"])
+  expect banner(tab)[0] == "Meets the required distances" and tab.texts(css(kept)) == before
+  expect banner(tab)[1].starts_with("The building is 26.38 ft from the deed's front line D–A,")
+}
+
+test "two pins across the lot set the turn by its diagonal" {
+  deed = "N 3° W 150\nN 87° E 100\nS 3° E 150\nS 87° W 100"
+  survey = "N 1°51' W 154.88\nS 87°23' E 105.11\nS 1°51' E 154.88\nN 87°23' W 105.11"
+  tab = open_lot(deed, survey, "1–2", "90", "12")
+  press(tab, ["A on 1"])
+  expect banner(tab)[0] == cleared
+
+  press(tab, ["C on 3"])
+  expect north_in(tab).starts_with("The deed's north is 3°00' east") and apart_in(tab)[1] == "6.93"
+  expect tab.texts(css(".totals"))
+    == ["In all, 0 sq ft is only in the deed, and 1,230 sq ft only in the survey."]
+  expect banner(tab) == decision(flagged, "7.79", "12.00")
+}
+
+test "no third corner can be held, and both holds last until a description is edited" {
+  tab = open_leaning_lot()
+  press(tab, ["A on 1", "D on 4"])
+  expect tab.is_disabled("Hold corner B on 2") and tab.is_disabled("Hold corner C on 3")
+
+  tab.reload()
+  expect held_in(tab) == ["A and 1", "D and 4"] and banner(tab)[0] == flagged
+
+  press(tab, ["A on 1"])
+  expect held_in(tab) == ["D and 4"] and not tab.is_disabled("Hold corner B on 2")
+  expect north_in(tab).starts_with("The deed's north is 2°00' east")
+  expect north_in(tab).ends_with("corner D is on 4.")
+  expect banner(tab) == decision(cleared, "12.93", "12.93")
+
+  press(tab, ["A on 1"])
+  (field, calls) = each(("Deed calls", plain_lot), ("Survey calls", leaning_lot))
+  tab.type(field, calls.replace("150\nE", "150 feet\nE"))
+  expect held_in(tab).is_empty() and tab.count(css(".corners li")) == 4
 }
 
 const saved_calls = `[{"azimuth":7200,"length":120000},{"azimuth":324000,"length":120000},`

@@ -34,7 +34,7 @@ fn doubt_text(overlay: Overlay) -> Text {
   }
 
   "The deed fits about as well at another turn, which would move the strips. One corner can't "
-    + "settle that."
+    + "settle that, but a second corner would. If another has been found on the ground, hold it too."
 }
 
 fn north_text(overlay: Overlay) -> Text {
@@ -79,7 +79,8 @@ view Corners(overlay: Overlay) {
           class="small"
           aria-label="Hold corner {letter} on {number}"
           aria-pressed={is_held}
-          on.click={desk.hold(if is_held { none } else { pair })}
+          disabled={not is_held and not overlay.held.can_hold(pair)}
+          on.click={if is_held { desk.let_go(pair) } else { desk.hold(pair) }}
         >
           if is_held { "Held" } else { "Hold" }
         </button>
