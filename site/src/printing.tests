@@ -63,6 +63,11 @@ test "the whole plan is printed, aligned, however it was being looked at" {
 test "a lot of six lines has its findings and the place to sign on one sheet" {
   tab = open_tab("/")
   tab.click("Accept deed explanation 1")
+  if each(false, true) {
+    tab.click("Hold corner A on 5")
+    tab.click("Hold corner C on 1")
+  }
+
   tab.resize(740, 980)
   tab.set_printing(true)
   (top, foot) = (tab.bounding_box(css(".masthead")), tab.bounding_box(css(".sign-off")))

@@ -1,6 +1,8 @@
 // The clerk can hold two corners, which settles how the deed is turned.
 import test_tabs { BrowserTab, css, open_tab }
-import ./page_helpers { banner, mark_lines, open_unmarked, plain_lot, set, set_all_round }
+import ./page_helpers {
+  banner, mark_lines, open_unmarked, open_with, pinned, plain_lot, set, set_all_round,
+}
 
 with test_tabs
 
@@ -140,6 +142,35 @@ test "no third corner can be held, and both holds last until a description is ed
   (field, calls) = each(("Deed calls", plain_lot), ("Survey calls", leaning_lot))
   tab.type(field, calls.replace("150\nE", "150 feet\nE"))
   expect held_in(tab).is_empty() and tab.count(css(".corners li")) == 4
+}
+
+// The deed begins at the northeast corner, so its letters aren't in step with the survey's numbers.
+test "the plan marks each held corner on the survey, and its key names them" {
+  tab = open_with("S 150\nW 96\nN 150\nE 96", plain_lot)
+  expect tab.count(css(".held-corner, .legend .diamond")) == 0
+
+  press(tab, ["D on 2", "B on 4"])
+  expect tab.count(css(".held-corner")) == 2
+  expect pinned(tab, ".held-corner:has(+ .held-corner)") == (100, 0)
+  expect pinned(tab, ".held-corner + .held-corner") == (0, 150)
+  expect tab.texts(css(".legend > :has(.diamond)")) == ["Held: B on 4 and D on 2"]
+
+  press(tab, ["B on 4"])
+  expect pinned(tab, ".held-corner") == (0, 150)
+  expect tab.texts(css(".legend > :has(.diamond)")) == ["Held: D on 2"]
+}
+
+test "the printed sheet marks and names both pairs" {
+  tab = open_leaning_lot()
+  press(tab, ["A on 1", "D on 4"])
+  tab.reload()
+  tab.set_printing(true)
+  for part in [".held-corner:has(+ .held-corner)", ".held-corner + .held-corner", ".diamond"] {
+    expect tab.is_visible(css(part))
+  }
+
+  expect tab.is_visible("Held: A on 1 and D on 4") and tab.is_visible(css(".north-finding"))
+  expect north_in(tab).contains("A on 1 and D on 4")
 }
 
 const saved_calls = `[{"azimuth":7200,"length":120000},{"azimuth":324000,"length":120000},`

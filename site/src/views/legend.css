@@ -16,6 +16,15 @@
   vertical-align: middle;
 }
 
+.diamond {
+  display: inline-block;
+  width: 0.6rem;
+  height: 0.6rem;
+  margin: 0 0.6rem 0 0.15rem;
+  border: 1.5px solid var(--foreground);
+  rotate: 45deg;
+}
+
 .walls { border: 1.5px solid currentColor; background: color-mix(in oklab, currentColor 16%, transparent) }
 
 .hatched {

@@ -1,6 +1,7 @@
 // The key to the plan. It lists only what's drawn.
 import ../desk
 import ../rules/lot { Source }
+import ../wording
 
 pub view Legend() {
   <div class="legend">
@@ -11,6 +12,9 @@ pub view Legend() {
       if desk.differences?.strips.any(strip => strip.owner == source) == true {
         <span class={source.name}><span class="patch"></span>"Only in the {source.name}"</span>
       }
+    }
+    if desk.overlay?.held is some(held) and not held.pairs.is_empty() {
+      <span><span class="diamond"></span>"Held: {wording.held(held)}"</span>
     }
     if desk.ground is not none {
       <span><span class="patch hatched"></span>"Where a building can go"</span>

@@ -21,6 +21,9 @@ text {
 .line-label text { font: italic 14px var(--font-heading) }
 .kind-label text { font-size: 12px; font-weight: bold; letter-spacing: 0.08em; text-transform: uppercase }
 
+.held-corner { --ink: var(--foreground) }
+.held-corner path { stroke-width: 2px }
+
 .gap { --ink: var(--destructive); pointer-events: none }
 .gap polyline { stroke-width: calc(3px * var(--mark)); stroke-dasharray: 0 calc(6px * var(--mark)) }
 .gap circle { fill: none; stroke: var(--ink); stroke-width: 1.5px }

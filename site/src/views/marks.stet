@@ -1,6 +1,7 @@
 // The pieces that the plan is drawn from.
 import ../rules/closure { land_of }
 import ../rules/distances { Kind }
+import ../rules/holds { Holds }
 import ../rules/lot { Source }
 import ../rules/outline { Outline }
 import ../rules/point { Point, Segment }
@@ -32,6 +33,16 @@ pub view OutlineMarks(frame: Frame, source: Source, outline: Outline, other: Out
       </Pin>
     }
   </g>
+}
+
+// A held corner is a spot on the ground, so it's marked where the survey has it. A gap's ring fits
+// inside the mark.
+pub view HeldMarks(frame: Frame, survey: Outline, held: Holds) {
+  for pair in held.pairs key pair.deed {
+    <Pin frame={frame} at={survey.points[pair.survey]} class="held-corner">
+      <path d="M0 -13L13 0L0 13L-13 0Z"/>
+    </Pin>
+  }
 }
 
 // A gap of a few inches is shorter than a pen's width, so the loose end gets a ring and a figure.

@@ -8,7 +8,7 @@ import ./building_marks { Dimensions, Footprint }
 import ./frame { Frame }
 import ./ground_marks { GroundFill }
 import ./legend { Legend }
-import ./marks { GapMarks, KindLabels, LineLabels, NorthArrow, OutlineMarks, ScaleBar }
+import ./marks { GapMarks, HeldMarks, KindLabels, LineLabels, NorthArrow, OutlineMarks, ScaleBar }
 import ./movable { Movable }
 import ./strip_marks { StripFills, StripTags }
 
@@ -84,6 +84,9 @@ pub view Plan() {
         <StripFills frame={@frame} strips={@strips}/>
         <Drawn source={:survey} outline={desk.survey.outline} other={@drawn_deed}/>
         <Drawn source={:deed} outline={@drawn_deed} other={desk.survey.outline}/>
+        if desk.overlay is some(overlay) {
+          <HeldMarks frame={@frame} survey={overlay.survey} held={overlay.held}/>
+        }
         <KindLabels
           frame={@frame}
           survey={desk.survey.outline}
