@@ -77,6 +77,32 @@ test "the shading allows for each of the deed's positions, until a corner is hel
   expect runs(tab, [10.0, 90.0], [29.0, 120.0])
 }
 
+const upright_square = "N 120\nE 120\nS 120\nW 120"
+const leaning_square = "N 2° E 120\nE 120\nS 2° W 120\nW 120"
+
+test "with both pins at the street held, the shading stops 25 feet in all along the front" {
+  tab = open_unmarked(deed: upright_square, survey: leaning_square)
+  mark_lines(tab)
+  tab.click("Hold corner A on 1")
+  tab.click("Hold corner D on 4")
+  drawing = drawing_in(tab, 120.0)
+  for east in [11.0, 40.0, 80.0, 109.9] {
+    expect drawing.is_shaded(east, 25.05) and not drawing.is_shaded(east, 24.95)
+  }
+}
+
+test "a house that a second corner clears then stands wholly on the shaded ground" {
+  tab = open_unmarked(deed: upright_square, survey: leaning_square)
+  set_all_round(tab, "10")
+  set(tab, "Along it, ft", "9")
+  set(tab, "In from it, ft", "70")
+  house = [(111.0, 70.0), (71.0, 70.0), (71.0, 100.0), (111.0, 100.0)]
+  tab.click("Hold corner A on 1")
+  expect not house.all(it => drawing_in(tab, 120.0).is_shaded(it.0, it.1))
+  tab.click("Hold corner B on 2")
+  expect house.all(it => drawing_in(tab, 120.0).is_shaded(it.0, it.1))
+}
+
 test "the shading allows for a wide gap, in either description" {
   (square, gapped) = ("N 1320\nE 1320\nS 1320\nW 1320", "N 1320\nE 1320\nS 1320\nW 1315")
   (deed, survey) = each((gapped, square), (square, gapped))

@@ -1,7 +1,7 @@
 // The clerk can hold two corners, which settles how the deed is turned.
-import test_tabs { BrowserTab, css, open_tab }
+import test_tabs { BrowserTab, css, open_tab, wait }
 import ./page_helpers {
-  banner, mark_lines, open_unmarked, open_with, pinned, plain_lot, set, set_all_round,
+  banner, drawn, mark_lines, open_unmarked, open_with, pinned, plain_lot, set, set_all_round,
 }
 
 with test_tabs
@@ -142,6 +142,53 @@ test "no third corner can be held, and both holds last until a description is ed
   (field, calls) = each(("Deed calls", plain_lot), ("Survey calls", leaning_lot))
   tab.type(field, calls.replace("150\nE", "150 feet\nE"))
   expect held_in(tab).is_empty() and tab.count(css(".corners li")) == 4
+}
+
+test "pins that are farther apart in the survey share the difference, on the plan and in strips" {
+  tab = open_lot("N 150\nE 96\nS 150\nW 96", plain_lot, "1–2", "90", "11")
+  press(tab, each(["A on 1", "D on 4"], ["D on 4", "A on 1"]))
+  expect north_in(tab).ends_with(
+    "It's 96.00 ft in the deed and 100.00 ft in the survey, so each corner is off by half the "
+      + "difference."
+  )
+
+  expect apart_in(tab) == ["2.00", "2.00", "2.00", "2.00"]
+  expect drawn(tab, ".outline.deed polyline") == [(2, 0), (2, 150), (98, 150), (98, 0), (2, 0)]
+  expect tab.texts(css(".strip-list td:last-child")) == ["300 sq ft", "300 sq ft"]
+  expect banner(tab) == decision(flagged, "9.00", "11.00")
+}
+
+test "the deed is drawn at the turn that its pins give, and turned back about their middle" {
+  tab = open_with(plain_lot, leaning_lot)
+  press(tab, ["C on 3", "D on 4"])
+  expect drawn(tab, ".outline.deed polyline")[..4] == [(0, 3), (5, 153), (105, 150), (100, 0)]
+  tab.click("Before turning")
+  wait(1s)
+  expect drawn(tab, ".outline.deed polyline")[..4] == [(3, 0), (3, 150), (103, 150), (103, 0)]
+}
+
+// As it's copied, the deed's corners D, E and F are 63 feet out, and have no partners.
+test "a hold that's unpaired is set aside, and doesn't keep the clerk from holding another" {
+  tab = open_tab("/")
+  tab.click("Accept deed explanation 1")
+  press(tab, ["A on 5", "E on 3"])
+  tab.click("Withdraw the deed's explanation")
+  expect held_in(tab) == ["A and 5"] and north_in(tab).ends_with("corner A is on 5.")
+
+  (pressed, left) = each(("", "A and 5, E and 3"), ("C on 1", "A and 5, C and 1"), ("A on 5", ""))
+  if pressed != "" { press(tab, [pressed]) }
+  tab.click("Accept deed explanation 1")
+  expect held_in(tab).join(", ") == left
+}
+
+test "two tabs can each hold a corner, and neither can then hold a third" {
+  first = open_with(plain_lot, leaning_lot)
+  second = open_tab("/")
+  press(first, ["D on 4"])
+  press(second, ["A on 1"])
+  for tab in [first, second] {
+    expect held_in(tab) == ["A and 1", "D and 4"] and tab.is_disabled("Hold corner B on 2")
+  }
 }
 
 // The deed begins at the northeast corner, so its letters aren't in step with the survey's numbers.

@@ -1,5 +1,9 @@
+import ../wording
+import ./closure { land_of }
 import ./helpers { described, holds_at }
 import ./holds { nothing_held }
+import ./point { Point }
+import ./ring { Ring }
 
 const narrow = "N 150\nE 96\nS 150\nW 96"
 const wide = "N 150\nE 100\nS 150\nW 100"
@@ -24,4 +28,37 @@ test "a refused passage leaves nothing to compare, though the calls before it cl
   refused = "{narrow}\nN.E. 20 feet"
   comparison = each(compared(refused, wide), compared(wide, refused))
   expect comparison.overlay is none and comparison.differences is none
+}
+
+// Each of its corners is up to 3 feet from the rectangle's, both east and north.
+fn roughly_wide(errors: [i8]) -> Text {
+  var corners =
+    [(0.0, 0.0), (0.0, 150.0), (100.0, 150.0), (100.0, 0.0)].map(((x, y)) => Point { x, y })
+
+  for i, edit corner in corners {
+    corner += Point { x: F64(errors[2 * i]), y: F64(errors[2 * i + 1]) } * (3.0 / 128.0)
+  }
+
+  Ring(corners).edges.map(edge => wording.call_along(edge)).join("\n")
+}
+
+test "any two listed pairs can be held, and the strips then account for the lots' areas" (
+  errors: [i8; 8],
+) {
+  (deed, survey) = ("S 80 W 100\nS 10 E 150\nN 80 E 100\nN 10 W 150", roughly_wide(errors))
+  pairs = compared(deed, survey).overlay?.corners else []
+  expect pairs.size == 4
+  for i, first in pairs {
+    for second in pairs[..i] {
+      comparison = compared(deed, survey, held: Holds.of(first).holding(second))
+      laid = comparison.overlay else panic("both can be read")
+      expect laid.held.pairs == [second, first] and laid.corners == pairs
+      expect (laid.apart(first) - laid.apart(second)).abs() < 1e-6
+
+      found = comparison.differences else panic("both close")
+      extra = found.area_only_in(:survey) - found.area_only_in(:deed)
+      expected = land_of(laid.survey).area() - 15_000.0
+      expect (extra - expected).abs() <= found.hairline_area + 0.01
+    }
+  }
 }
