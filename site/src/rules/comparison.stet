@@ -2,7 +2,7 @@
 import ./description { Description }
 import ./holds { Holds }
 import ./outline { has_same_shape }
-import ./overlay { Overlay }
+import ./overlay { Overlay, follows_pins }
 import ./strips { Differences, differences }
 
 // Only this file can make one, so an overlay can't be handed on with another lot's descriptions.
@@ -25,6 +25,7 @@ pub type Comparison {
       and (every rival in laid.rivals { has_same_shape(rival.courses, @deed.outline.courses) })
       and identical(laid.survey, @survey.outline)
   }
+  claim if @overlay is some(laid) { follows_pins(laid, @deed.outline) }
   // An outline that doesn't close has no inside, so land is measured exactly when both do.
   claim (@differences is not none) == (@deed.condition == :closed and @survey.condition == :closed)
   // A refused passage leaves no strips.

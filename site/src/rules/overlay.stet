@@ -49,6 +49,26 @@ pub fn Overlay.new(deed: Outline, survey: Outline, held: Holds = nothing_held) -
       and keeps_turns(result.rivals, fitting.likely, result.turn, deed)
   }
 
+  // Holding doesn't change which corners are paired, and every hold on one of those pairs counts.
+  claim if fit(deed, survey) returns fitting
+      and pair_corners(fitting.best.apply(deed, survey), survey) returns pairs {
+    result.corners == pairs and result.held == held.among(pairs)
+  }
+
+  // The turn that's reported is the one that's drawn, and the lines are paired as they then lie.
+  claim is_turned(result.deed, deed, result.turn)
+  claim if pair_lines(result.deed, survey) returns pairs { result.lines == pairs }
+  claim follows_pins(result, deed)
+
+  // Short of two holds, the deed has the best fit's turn, and lies on the corner that's held or
+  // else on the fit's own.
+  claim if fit(deed, survey) returns fitting and result.held.pairs.size < 2 {
+    best = fitting.best
+    pivot = result.held.pairs.first()
+      else CornerPair { deed: best.deed_corner, survey: best.survey_corner }
+    identical(result.deed, deed.aligned(best.turn, pivot.deed, survey.points[pivot.survey]))
+  }
+
   fitting = fit(deed, survey)
   corners = pair_corners(fitting.best.apply(deed, survey), survey)
   known = held.among(corners)
@@ -82,6 +102,17 @@ pub fn Overlay.new(deed: Outline, survey: Outline, held: Holds = nothing_held) -
     is_in_doubt: if pivot is none { fitting.is_in_doubt } else { any_strays(rivals, aligned) },
     corners,
     lines: pair_lines(aligned, survey),
+  }
+}
+
+// While two corners are held, the deed has the turn that they give, and no other position.
+pub spec fn follows_pins(overlay: Overlay, deed: Outline) -> Bool {
+  if overlay.held.pairs is [first, second] {
+    overlay.rivals.is_empty()
+      and not overlay.is_in_doubt
+      and if Pins { first, second }.turn(deed, overlay.survey) returns turn {
+        is_turned(overlay.deed, deed, turn)
+      }
   }
 }
 

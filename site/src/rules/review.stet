@@ -133,6 +133,21 @@ spec fn is_far_enough(hundredths: Int, marked: Kind?, required: Distances) -> Bo
   }
 }
 
+// While two corners are held, a building is judged by the deed as they lay it, and by no other
+// turn.
+pub proof fn two_holds_settle_the_turn(building: Building, zoning: Zoning) {
+  spec comparison = zoning.comparison
+  claim if comparison.overlay is some(laid)
+      and laid.held.pairs.size == 2
+      and Review.of(building, zoning) returns decision
+      and decision is some(review) {
+    identical(zoning.deed.outline, laid.deed)
+      and zoning.rivals.is_empty()
+      and review.deed_standing != :in_doubt
+      and identical(review.tightest_deed, review.deed)
+  }
+}
+
 pub spec fn is_clear(siting: Siting, description: Description) -> Bool {
   gap = description.outline.gap_hundredths()
   siting.is_inside and every it in siting.clearances + [siting.gap] {
