@@ -132,8 +132,8 @@ views/alignment: alignment
 + names.push(wording.corner(:survey, i))
 
 desk: alignment
-- it.lot.held = none
-+ if source == :deed { it.lot.held = none }
+- it.lot.held = nothing_held
++ if source == :deed { it.lot.held = nothing_held }
 
 rules/overlay: rules/overlay
 - holding(way, held).apply(deed, survey)
@@ -474,3 +474,57 @@ views/alignment: printing
 views/description_card: printing
 - <p class="closure is-
 + <p class="screen-only closure is-
+
+# While two corners are held, no decision rests on any turn but the one that they give.
+
+rules/pins: rules/pins
+- wanted.cross(along)
++ along.cross(wanted)
+
+rules/pins: rules/pins
+- F64(degree)).round()
++ F64(degree)).floor()
+
+rules/pins: two_corners
+- @in_survey(survey).middle() - @in_deed(turned).middle()
++ @in_survey(survey).from - @in_deed(turned).from
+
+rules/pins: rules/pins
+- to: survey.points[@second.survey]
++ to: survey.points[@second.deed]
+
+rules/overlay: two_corners
+- rivals: [],
++ rivals: fitting.likely.map(it => it.apply(deed, survey)),
+
+rules/overlay: two_corners
+- is_in_doubt: false,
++ is_in_doubt: fitting.is_in_doubt,
+
+rules/overlay: two_corners
+- :pins(pins) => pins.lay(deed, survey, turn)
++ :pins(pins) => pins.lay(deed, survey, pins.turn(deed, survey))
+
+rules/lot: two_corners
+- held: Holds.of(old.held),
++ held: Holds.of(old.held).among([]),
+
+desk: two_corners
+- .among(paired).holding(pair)
++ .holding(pair).among(paired)
+
+desk: two_corners
+- .among(paired).without(pair)
++ .among(paired[..0]).without(pair)
+
+views/alignment: two_corners
+- disabled={not is_held and not overlay.held.can_hold(pair)}
++ disabled={false}
+
+views/marks: two_corners
+- survey.points[pair.survey]
++ survey.points[pair.deed]
+
+wording: two_corners
+- corner(:survey, pair.survey)
++ corner(:survey, pair.deed)
