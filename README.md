@@ -53,7 +53,7 @@ is proved to return an answer: a proof says what's true when it does.
   of its lines. So has each of its rival positions (see below). The survey isn't changed at all. The
   strips and the building are measured on the overlay of these two descriptions, and on no other.
 - Proved: pairing the lines leaves none out, and no corner has two partners. No rival is dropped while
-  no corner is held, and holding one drops no turn that's within 30° of the drawing's.
+  no corner is held, and holding just one drops no turn that's within 30° of the drawing's.
 - Only tested: which turn is chosen, finding the rivals, where each position lies, which rivals a hold
   drops beyond 30°, which corners and lines are paired, the strips' shapes and areas, and that the plan
   draws all this to scale.
@@ -66,6 +66,16 @@ were held changes nothing, and holding changes neither the list of pairs, the ma
 Pressing a held corner lets just that one go, and no third can be held. Both survive a reload, and both
 are let go when either description's text is edited. With one held, or none, the deed is laid as it was
 before a second could be held.
+
+- Proved: while two listed pairs are held, the deed has the turn that was worked out from them and no
+  rival position, and the building is judged on that alone. Its lines are paired as it then lies.
+- Proved: holding two corners in either order gives the same holds, and letting one go gives what holding
+  only the other would. No hold replaces another, no third is taken, and none changes the list of pairs.
+- Proved: with one held, or none, the deed has the best fit's turn, and lies on the held corner or else
+  on the fit's own.
+- Only tested: working out that turn, that the middles meet, that the buttons hold and let go of their own
+  pairs and change nothing else, saving the holds, letting them go on an edit, and what's drawn, written
+  and printed.
 
 **No building is cleared that's nearer to any line, of either description, than that line requires.**
 
@@ -253,6 +263,12 @@ that the browser sends as it opens one.
 - Corners that the page hasn't paired can't be held, so a 50 ft lot that's 20 ft wider can't be held by
   its far side. One hold doesn't look for a turn that fits better from that corner, and a building that's
   in doubt by the deed's turn stays flagged until a second corner is held.
+- **Two held corners are trusted, however near each other they are.** A small error between two that are
+  close moves the far side of the lot by much more. That includes an outline's gap, which could be
+  between them: 2 ft across a 100 ft front swings the back of a 1,000 ft lot by 20 ft. The building has
+  to keep a wide gap's own width, as always, but isn't tried at the turn that it might hide.
+- Two held corners that are farther apart in one description share the difference, though only one may
+  have moved. That can clear a building that holding either alone would flag.
 - **A copying error isn't looked for in an outline that closes.** It shows up as a strip, if at all.
 - Only reversed directions and swapped digits are tried. Two slips in one call aren't, and a chance pair
   in two calls may be offered instead. A swap that makes an impossible angle, such as 91' for 19', is
