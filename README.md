@@ -71,11 +71,11 @@ before a second could be held.
   rival position, and the building is judged on that alone. Its lines are paired as it then lies.
 - Proved: holding two corners in either order gives the same holds, and letting one go gives what holding
   only the other would. No hold replaces another, no third is taken, and none changes the list of pairs.
-- Proved: with one held, or none, the deed has the best fit's turn, and lies on the held corner or else
-  on the fit's own.
-- Only tested: working out that turn, that the middles meet, that the buttons hold and let go of their own
-  pairs and change nothing else, saving the holds, letting them go on an edit, and what's drawn, written
-  and printed.
+- Proved: with one held, or none, the deed has the best fit's turn, and is laid by the held corner or else
+  by the fit's own.
+- Only tested: working out that turn, where the deed then lies, that the buttons hold and let go of their
+  own pairs and change nothing else, saving the holds, letting them go on an edit, and what's drawn,
+  written and printed.
 
 **No building is cleared that's nearer to any line, of either description, than that line requires.**
 
