@@ -28,35 +28,43 @@ site/src/views draws it.
 
 ## The rules that it keeps
 
-The proofs are about site/src/rules. That desk.stet hands them what the clerk entered, and that the
-page shows and prints their answers, is only tested. Apart from the measuring of the building, nothing
-is proved to return an answer: a proof says what's true when it does.
+An outline's *gap* is how far its last call ends from where its first began. The deed may fit over the
+survey in several *positions* about equally well. One is drawn, and the others are its *rivals*.
+
+**A cleared building isn't proved to be in the right place on the ground.** The rules below rest on
+these steps, which are only tested. REVIEWS.md has cases in which the first three go wrong.
+
+- Reading the calls from the text.
+- Choosing how the deed is turned and where it lies, and finding its rivals.
+- Choosing which corners and lines are paired.
+- Placing the building from its figures.
+- Passing on what the clerk entered, saving it, and drawing, writing and printing the answers.
+
+The proofs are about site/src/rules. They say what's true of an answer, but not that there always is one,
+except for measuring the building.
 
 **An outline that fails to close shows its gap, and is never stretched shut.**
 
-- Proved: each point of an outline, including the last, is one whole call on from the point before,
-  and the gap runs from the last to the first. An outline is only called closed if its gap is within
-  the chosen standard, and one that was all read is called open if it isn't. Strips are measured
-  exactly when both outlines close.
+- Proved: every call is laid out at its full length, including the last, and the gap runs from there to
+  the beginning. If the gap is wider than the chosen standard allows, the outline is never called closed,
+  and is called open if all of it was read. Strips are measured exactly when both outlines close.
 - Proved: the calls are the ones that were read, changed only by the corrections that the clerk
   accepted. Those are applied only while each call's text is what it was when they were accepted.
 - Checked each time: an explanation is traced in full, and is only offered if its outline closes.
   Making the lot bigger isn't enough: the gap has to be halved, or be within the standard for the lot
   as it was written.
 - Only tested: the trigonometry of one call, the length of a gap or a perimeter, whether an outline
-  crosses itself, a call's text, what a slip does to a call, finding and ranking explanations, and that
-  the gap is drawn, written and printed.
+  crosses itself, a call's text, what a slip does to a call, and finding and ranking explanations.
 
 **Aligning changes no length or interior angle.**
 
 - Proved: the aligned deed has exactly the lengths that it had, and the same angle between any two
-  of its lines. So has each of its rival positions (see below). The survey isn't changed at all. The
-  strips and the building are measured on the overlay of these two descriptions, and on no other.
-- Proved: pairing the lines leaves none out, and no corner has two partners. No rival is dropped while
-  no corner is held, and holding just one drops no turn that's within 30° of the drawing's.
-- Only tested: which turn is chosen, finding the rivals, where each position lies, which rivals a hold
-  drops beyond 30°, which corners and lines are paired, the strips' shapes and areas, and that the plan
-  draws all this to scale.
+  of its lines. So has each rival. The survey isn't changed at all. The strips and the building are
+  measured on these two outlines, and on no others.
+- Proved: every line is listed, either with a partner or as having none, and no corner has two partners.
+- Proved: while no corner is held, there's a rival for each good fit that was found. With one held, every
+  such fit's turn is still tried if it's within 30° of the drawing's.
+- Only tested: which rivals a hold drops beyond 30°, and the strips' shapes and areas.
 
 **While two corners are held, no decision rests on any turn but the one that they give.**
 
@@ -64,18 +72,16 @@ The deed is turned so that the straight line between them lies along the survey'
 that line's middle, so neither counts for more. It then has no other position. The order in which they
 were held changes nothing, and holding changes neither the list of pairs, the marks nor the building.
 Pressing a held corner lets just that one go, and no third can be held. Both survive a reload, and both
-are let go when either description's text is edited. With one held, or none, the deed is laid as it was
-before a second could be held.
+are let go when either description's text is edited.
 
 - Proved: while two listed pairs are held, the deed has the turn that was worked out from them and no
-  rival position, and the building is judged on that alone. Its lines are paired as it then lies.
+  rival, and the building is judged on that alone. Its lines are paired as it then lies.
 - Proved: holding two corners in either order gives the same holds, and letting one go gives what holding
   only the other would. No hold replaces another, no third is taken, and none changes the list of pairs.
-- Proved: with one held, or none, the deed has the best fit's turn, and is laid by the held corner or else
-  by the fit's own.
-- Only tested: working out that turn, where the deed then lies, that the buttons hold and let go of their
-  own pairs and change nothing else, saving the holds, letting them go on an edit, and what's drawn,
-  written and printed.
+- Proved: with one held, or none, the deed has the turn that the page found to fit best. It's laid by the
+  held corner, or else by the corner that the page chose.
+- Only tested: working out the turn from two corners, that holding leaves the marks and the building
+  alone, and letting go on an edit.
 
 **No building is cleared that's nearer to any line, of either description, than that line requires.**
 
@@ -88,12 +94,12 @@ Where the three differ, the reason names the line with the least to spare under 
 its kind, its distance and what it needs. A tie goes to the earlier line. The table gives each line's
 kind and what it needs, and says where a deed line took the greatest. The plan labels each marked line.
 
-- Proved: each line and gap needs just that, given which lines are paired, and a cleared building's
-  measured distance from every line is at least that, in the survey and in each position of the deed.
-  While the three are equal, every line and gap needs that one distance, however it's marked.
+- Proved: a cleared building keeps each survey line's marked distance. In every position of the deed, it
+  keeps the distance that each deed line gets from its partners. It keeps each gap's distance too.
+- Proved: while the three are equal, every line and gap needs that one distance, however it's marked.
 - Proved: which of an outline's lines has the least to spare, with a tie going to the earlier.
-- Only tested: which lines are paired, the kind that's given for a deed line, and what the reason, the
-  table and the plan say.
+- Only tested: the kind that's given for a deed line, and that it has the right partners. One that runs
+  along both a front and a side can get only the side's distance (bug 1 in REVIEWS.md).
 
 **While the distances differ, no decision rests on a missing mark, or on one made for other calls.**
 
@@ -106,7 +112,7 @@ marks back, unless a line has been marked since. Nothing that's done to the buil
 - Proved: while the distances differ, there's no decision unless the marks were made for the survey's
   present calls, cover every line and include a front. Marking one line changes no other's present mark,
   and **Mark the rest as sides** changes only the unmarked. A new lot has no marks.
-- Only tested: that nothing else on the page changes a mark, saving them, and naming what's missing.
+- Only tested: that nothing else on the page changes a mark.
 
 **A building is cleared exactly when all of it stands on the shaded ground.**
 
@@ -114,29 +120,30 @@ That ground is hatched on the aligned plan, while there's a decision and both ou
 for both descriptions, every position of the deed and any wide gap. The plan hatches the whole sheet,
 and paints out what's beyond any outline or within any line's margin.
 
-- Proved: a building with a decision is cleared exactly when both outlines close, its corners are inside
-  every outline that's handed to the plan, and its measured distance from each of their lines and gaps is
-  at least the margin that's handed with it. How far the measuring is proved is given below.
-- Only tested: that this agrees with checking points all along the walls, and that the plan draws those
-  outlines and margins to scale. No test can see the paint itself, so its colors were checked by eye.
+- Proved: the plan is given the same outlines and margins that the decision uses. A building with a
+  decision is cleared exactly when both outlines close, its corners are inside all of those outlines, and
+  it keeps all of those margins.
+- Only tested: that this agrees with checking points all along the walls. No test can see the paint
+  itself, so its colors were checked by eye.
 
 **A building that meets the required distances under only one description is flagged for a surveyor.**
 
 To meet them, a building has to be inside the outline, and keep each line's own distance, and the gap's.
-The deed's positions are the one that's drawn and its rivals, and finding those is only tested.
 
-- Proved: that rule. When both outlines close, a building with a decision is cleared exactly when it
-  meets the distances under the survey and in every position of the deed, with any wide gap added (see
-  below). It's called too close exactly when it falls short of the distances themselves in all of them.
-  Any other is flagged, and so is every building if an outline doesn't close.
+- Proved: that rule, for the deed as the page has laid it. When both outlines close, a decision is:
+  - *cleared*, exactly when the building meets the distances under the survey and in every position of
+    the deed, with any wide gap added (see below);
+  - *too close*, exactly when it falls short in all of those, even with no gap added;
+  - *flagged*, otherwise.
+- Proved: if an outline doesn't close, the only decision is to flag the building.
 - Proved: measuring a building always gives an answer, with a distance for each line and for the gap.
 - Proved, to within 0.01 ft: no corner of the building is nearer to a line than the distance given, and
   neither end of that line is nearer to a wall. The distance is that between a point of a wall and a
   point of the line, or is 0 if they were found to cross or overlap. This proof stops at 10,000 ft
   north, south, east or west of the survey's first corner.
 - Proved: a building is called inside exactly when each of its corners is.
-- Only tested, against plain models: whether a point is inside, whether a wall crosses a line, that
-  the two come no nearer between their ends, and placing the building.
+- Only tested, against plain models: whether a point is inside, whether a wall crosses a line, and that
+  the two come no nearer between their ends.
 
 **No building is cleared that a closed outline's gap of over a foot could put too close.**
 
@@ -145,9 +152,12 @@ keep each line's own distance plus that gap, in each of that outline's positions
 each have their own. A building that fails only this is flagged, and the reason names the gap and the
 distance that would clear it. The note that both describe the same land names the gap too.
 
-- Proved: that rule, with the gap rounded to the nearest 0.01 ft.
-- Only tested: that a cleared building stays clear when the gap is put into any one line, and that the
-  gap that's shown is the one that's judged.
+- Proved: a cleared building keeps each line's distance plus the wide gap of that line's own outline. The
+  gap is rounded to the nearest 0.01 ft.
+- Only tested, on a square lot with no corner held: that it then stays clear of that outline, whichever
+  line the gap is really in.
+- The rule doesn't always hold. The deed's gap can change the turn that two held corners give, and the
+  survey's can move the building toward a line of the deed. REVIEWS.md has a case of each.
 
 **No decision is given on a building whose place hasn't been confirmed on the survey's present calls.**
 
@@ -161,7 +171,7 @@ Examples, and lots that the first version of the page saved, open as confirmed.
 - Proved: there's a decision, with its distances, exactly when the building was confirmed on these calls,
   the survey has its line, the two descriptions are overlaid, and no mark that's needed is missing.
   Moving it doesn't confirm it.
-- Only tested: that nothing else on the page confirms it, and that the question survives a reload.
+- Only tested: that nothing else on the page confirms it.
 
 **A new lot starts with the front, side and rear distances that the clerk last typed.**
 
@@ -172,14 +182,15 @@ distance in a lot that the first version saved counts as typed.
 
 - Proved: a typed distance is remembered, neither opening a lot nor typing another of the three changes
   it, and a new lot has it.
-- Only tested: that the fields report what's typed, saving and reading it back, and reading earlier saves.
+- Only tested: that it survives a reload, and reading earlier saves.
 
 **A call is read as it was written, or refused.** The page quotes a refused passage, gives its line and
 says how to retype it. Limits lists those wordings.
 
 - Proved: a description with a refused passage is never called closed, and no explanation is offered
   for it or applied to it. There's then no overlay, no strip and no decision on the building.
-- Only tested: reading the calls, and which passages are refused.
+- Only tested: the rule itself. Some wordings are misread or skipped with no warning, so check the plan
+  against the text. Limits and REVIEWS.md list those that are known.
 
 **The tests are tried with planted mistakes.** slow/mistakes.txt lists them, each with the tests that
 have to catch it. No test can see the print dialog itself, so the test of Print looks for the event
