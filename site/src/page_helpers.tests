@@ -103,6 +103,22 @@ pub fn open_unmarked(
   tab
 }
 
+// The house is 40 feet wide and 30 deep, and all three distances are 10 feet.
+pub fn open_lot(deed: Str, survey: Str, from: Str, along: Str, inward: Str) -> BrowserTab {
+  tab = open_unmarked(deed: deed, survey: survey, from: from)
+  set_all_round(tab, "10")
+  set(tab, "Along it, ft", along)
+  set(tab, "In from it, ft", inward)
+  tab
+}
+
+// Each press holds a pair, such as "A on 1", or lets it go.
+pub fn press(tab: BrowserTab, pairs: [Str]) {
+  for pair in pairs { tab.click("Hold corner {pair}") }
+}
+
+pub fn north_in(tab: BrowserTab) -> Text { tab.texts(css(".north-finding"))[0] }
+
 // The other lines are marked as sides.
 pub fn mark_lines(tab: BrowserTab, fronts: [Str] = ["4–1"], rear: Str = "2–3") {
   for front in fronts { tab.click("Mark {front} as front") }

@@ -1,7 +1,8 @@
 // The clerk can hold two corners, which settles how the deed is turned.
 import test_tabs { BrowserTab, css, open_tab, wait }
 import ./page_helpers {
-  banner, drawn, mark_lines, open_unmarked, open_with, pinned, plain_lot, set, set_all_round,
+  banner, drawn, mark_lines, north_in, open_lot, open_unmarked, open_with, pinned, plain_lot, press,
+  set,
 }
 
 with test_tabs
@@ -17,23 +18,7 @@ const leaning_lot = "N 2° E 150\nE 100\nS 2° W 150\nW 100"
 const square = "N 120\nE 120\nS 120\nW 120"
 const leaning_square = "N 2° E 120\nE 120\nS 2° W 120\nW 120"
 
-// The house is 40 feet wide and 30 deep, and all three distances are 10 feet.
-fn open_lot(deed: Str, survey: Str, from: Str, along: Str, inward: Str) -> BrowserTab {
-  tab = open_unmarked(deed: deed, survey: survey, from: from)
-  set_all_round(tab, "10")
-  set(tab, "Along it, ft", along)
-  set(tab, "In from it, ft", inward)
-  tab
-}
-
 fn open_leaning_lot() -> BrowserTab { open_lot(plain_lot, leaning_lot, "1–2", "90", "57") }
-
-// Each press holds a pair, such as "A on 1", or lets it go.
-fn press(tab: BrowserTab, pairs: [Str]) {
-  for pair in pairs { tab.click("Hold corner {pair}") }
-}
-
-fn north_in(tab: BrowserTab) -> Text { tab.texts(css(".north-finding"))[0] }
 
 fn apart_in(tab: BrowserTab) -> List<Text> {
   tab.texts(css(".corners small")).map(text => text.replace(" ft apart", ""))
