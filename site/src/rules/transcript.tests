@@ -54,3 +54,55 @@ test "the way to the lot is refused when its line breaks before “beginning”"
   transcript = read_transcript("S 2 E 660 feet to the point of\nbeginning; thence N 5 E 50")
   expect transcript.unread?.problem == :early_beginning
 }
+
+// Each of these leaves land out, or only looks as if it might.
+table Aside   | words: Str                        | leaves_land_out: Bool {
+  except      | "except"                          | true
+  excepting   | "(Excepting the west 10 feet)"    | true
+  excluding   | ", EXCLUDING the lane,"           | true
+  reserving   | "saving/reserving a right of way" | true
+  less        | "less the mill lot"               | true
+  quoted      | "‘less’ the mill lot"             | true
+  second_less | "more or less, less 2 acres"      | true
+  or_less     | "or less"                         | true
+  by_slash    | "by the farm/less the mill lot"   | true
+  about       | "more or less"                    | false
+  about_loud  | "(MORE, OR LESS)"                 | false
+  lookalikes  | "by the lessee's preserving shed" | false
+  unless      | "unless flooded, regardless"      | false
+}
+
+const whole_deed = [
+  "Beginning at a stone",
+  "N 10 E 120 feet to a pin",
+  "S 80 E 80 feet",
+  "S 10 W 120 feet",
+  "N 80 W 80 feet to the point of beginning",
+  "containing 9,600 square feet",
+]
+
+test "words that leave land out are refused wherever they stand, and no others are" {
+  (aside, at) = (Aside.all[each(0..Aside.all.size)], each(0..whole_deed.size))
+  words = whole_deed[at].split_text(" ")
+  for place in 0..=words.size {
+    // An aside that's harmless can still break up a call, so it only goes at the end.
+    if not aside.leaves_land_out and place < words.size { continue }
+
+    var passages = whole_deed.map(it => Text(it))
+    passages[at] = (words[..place] + [aside.words] + words[place..]).join(" ")
+    for between in ["\n", "; ", " thence "] {
+      transcript = read_transcript(passages.join(between))
+      if aside.leaves_land_out {
+        expect transcript.unread?.words == passages[at]
+        expect transcript.unread?.line == (if between == "\n" { at + 1 } else { 1 })
+      } else {
+        expect transcript.unread is none and transcript.calls.size == 4
+      }
+    }
+  }
+}
+
+test "it's the exception that's refused, though its own calls follow the point of beginning" {
+  text = whole_deed.join("\n") + "\nexcepting this parcel:\nBeginning at a pipe\nN 10 E 20 feet"
+  expect read_transcript(text).unread?.words == "excepting this parcel:"
+}
