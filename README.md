@@ -192,6 +192,15 @@ says how to retype it. Limits lists those wordings.
 - Only tested: the rule itself. Some wordings are misread or skipped with no warning, so check the plan
   against the text. Limits and REVIEWS.md list those that are known.
 
+**A description that excepts any land never gives a decision.**
+
+A passage is refused if it has "except", "excepting", "excluding", "reserving", or "less" other than in
+"more or less". That's in either description, wherever the passage stands, with or without a figure. The
+page tells the clerk to enter the calls of the land that's left.
+
+- Proved: a description is refused if one of those words is found in any of its passages.
+- Only tested: splitting the text into passages, and finding the words.
+
 **The tests are tried with planted mistakes.** slow/mistakes.txt lists them, each with the tests that
 have to catch it. No test can see the print dialog itself, so the test of Print looks for the event
 that the browser sends as it opens one.
@@ -238,6 +247,7 @@ that the browser sends as it opens one.
   an arc, a radius or a chord, or has "R=" or "CH=", is refused. Enter it as short, straight calls.
 - It reads feet, inches, yards, chains, links, rods and meters, and reports in feet.
 - These wordings are refused, in a deed or a survey, and have to be retyped:
+  - A word of exception, as above, even if it takes no land, as in "reserving a right of way".
   - A second length after a call's direction, such as "and continuing 20 feet", "in all 120 feet" or
     "to a point 30 feet from the road". Leave only the line's whole length. The parts of one distance,
     a marker's size in inches and an area can stay. So can a length before the direction, unless the
@@ -266,6 +276,7 @@ that the browser sends as it opens one.
   - "North 10° due East" and "along Avenue E 120 feet" are drawn due east, and "reversing N 10° E" isn't
     reversed.
   - "N 45,5 E" is 45°5', and "N 45.3015 E" is in decimal degrees. "Twenty (30) feet" is 30.
+  - An exception in other words, such as "save the west half" or "the west half excepted", is passed over.
   - A further leg with no length, such as "then easterly to the road", is left out.
 - While a passage is refused, the plan draws the calls before it, and the gap that it shows is theirs.
 - **The page can pick the wrong side of a lot, without a warning.** If a lot is 4 ft wider than its deed,

@@ -1,5 +1,6 @@
 // Reads one call. Where the words could mean two things, it refuses them, and never guesses.
 import ./call { Amount, Bearing, Call, Heading, Unit, angle_units, length_units }
+import ./exception { has_exception }
 import ./lengths {
   describes_next_word, goes_on_in_words, measures_something_else, is_name, is_number, is_run,
   length_end, starts_length,
@@ -21,6 +22,7 @@ pub table Problem | advice: Str {
   remark_has_call | "It has a direction in it. Put “thence” before that if it's a call, or take it out."
   remark_has_run  | "It runs for a length. Put “thence” before that if it's a call, or take it out."
   early_beginning | "It mentions the point of beginning, and another call follows. Take out the calls that aren't this lot's boundary, or that mention if they all are."
+  exception       | "It leaves some land out. Enter the calls of the land that's left."
 }
 
 const curve_words: List<Text> = [
@@ -29,6 +31,9 @@ const curve_words: List<Text> = [
 
 // Returns none for a remark that isn't a call, such as "Beginning at an iron pin".
 pub fn read_call(text: Str) -> Call? {
+  claim if has_exception(text) { fails }
+
+  if has_exception(text) { fail Problem.exception }
   tokens = tokens_of(text)
   directions = directions_in(tokens)
   if tokens.is_empty() { return none }
