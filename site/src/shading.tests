@@ -77,6 +77,14 @@ test "the shading allows for each of the deed's positions, until a corner is hel
   expect runs(tab, [10.0, 90.0], [29.0, 120.0])
 }
 
+test "with two corners held, the shading allows for either one's having moved" {
+  tab = open_unmarked(deed: "N 146\nE 100\nS 146\nW 100")
+  mark_lines(tab)
+  tab.click("Hold corner A on 1")
+  tab.click("Hold corner B on 2")
+  expect runs(tab, [10.0, 90.0], [29.0, 116.0])
+}
+
 const upright_square = "N 120\nE 120\nS 120\nW 120"
 const leaning_square = "N 2° E 120\nE 120\nS 2° W 120\nW 120"
 
