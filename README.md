@@ -66,16 +66,20 @@ except for measuring the building.
   such fit's turn is still tried if it's within 30° of the drawing's.
 - Only tested: which rivals a hold drops beyond 30°, and the strips' shapes and areas.
 
-**While two corners are held, no decision rests on any turn but the one that they give.**
+**Two held corners clear no building that's too close with the deed laid on either one.**
 
 The deed is turned so that the straight line between them lies along the survey's, with its middle on
-that line's middle, so neither counts for more. It then has no other position. The order in which they
-were held changes nothing, and holding changes neither the list of pairs, the marks nor the building.
-Pressing a held corner lets just that one go, and no third can be held. Both survive a reload, and both
-are let go when either description's text is edited.
+that line's middle, so neither counts for more. The drawing, the strips and the table's distances come
+from that. The order in which they were held changes nothing, and holding changes neither the list of
+pairs, the marks nor the building. Pressing a held corner lets just that one go, and no third can be
+held. Both survive a reload, and both are let go when either description's text is edited.
 
-- Proved: while two listed pairs are held, the deed has the turn that was worked out from them and no
-  rival, and the building is judged on that alone. Its lines are paired as it then lies.
+Only one of the two may have moved. So the deed has a rival that's laid exactly on each, at the same turn.
+When those flag a building, the reason says that the held corners are farther apart in one description.
+
+- Proved: while two listed pairs are held, the deed and each rival have the turn that was worked out from
+  them. Its lines are paired as it then lies.
+- Proved: a cleared building meets the distances with the deed laid on each held corner.
 - Proved: holding two corners in either order gives the same holds, and letting one go gives what holding
   only the other would. No hold replaces another, no third is taken, and none changes the list of pairs.
 - Proved: with one held, or none, the deed has the turn that the page found to fit best. It's laid by the
@@ -289,8 +293,6 @@ that the browser sends as it opens one.
   close moves the far side of the lot by much more. That includes an outline's gap, which could be
   between them: 2 ft across a 100 ft front swings the back of a 1,000 ft lot by 20 ft. The building has
   to keep a wide gap's own width, as always, but isn't tried at the turn that it might hide.
-- Two held corners that are farther apart in one description share the difference, though only one may
-  have moved. That can clear a building that holding either alone would flag.
 - **A copying error isn't looked for in an outline that closes.** It shows up as a strip, if at all.
 - Only reversed directions and swapped digits are tried. Two slips in one call aren't, and a chance pair
   in two calls may be offered instead. A swap that makes an impossible angle, such as 91' for 19', is

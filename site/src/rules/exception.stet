@@ -14,6 +14,7 @@ pub fn has_exception(text: Str) -> Bool {
 
 // A call's tokens won't do, since they keep a closing quote in its word, and respell "m/l".
 fn words_of(text: Str) -> List<Text> {
-  letters = text.lower_ascii().char_list().map(char => if char is 'a'..='z' { "{char}" } else { " " })
+  letters =
+    text.lower_ascii().char_list().map(char => if char is 'a'..='z' { "{char}" } else { " " })
   letters.join("").split_text(" ").filter(word => word != "").map(word => Text(word))
 }

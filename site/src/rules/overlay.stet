@@ -19,8 +19,8 @@ pub fn Guide.lay(self, deed: Outline, survey: Outline, turn: Turn) -> Outline {
 }
 
 // `rivals` has the deed in each position that fits about as well, and `is_in_doubt` says that some
-// are far enough off to see. One corner that's `held` settles where the deed lies, and a second
-// settles its turn.
+// are far enough off to see, and that another hold could settle it. One corner that's `held`
+// settles where the deed lies. A second settles its turn, but either of the two may have moved.
 pub type Overlay {
   pub readonly deed: Outline,
   pub readonly survey: Outline,
@@ -81,7 +81,7 @@ pub fn Overlay.new(deed: Outline, survey: Outline, held: Holds = nothing_held) -
       guide: :pins(pins),
       turn,
       held: known,
-      rivals: [],
+      rivals: known.pairs.map(pair => laid_on(pair, deed, survey, turn)),
       is_in_doubt: false,
       corners,
       lines: pair_lines(pinned, survey),
@@ -105,15 +105,39 @@ pub fn Overlay.new(deed: Outline, survey: Outline, held: Holds = nothing_held) -
   }
 }
 
-// While two corners are held, the deed has the turn that they give, and no other position.
+// While two corners are held, the deed has the turn that they give, and no other. It's tried
+// exactly on each of them.
 pub spec fn follows_pins(overlay: Overlay, deed: Outline) -> Bool {
   if overlay.held.pairs is [first, second] {
-    overlay.rivals.is_empty()
-      and not overlay.is_in_doubt
+    not overlay.is_in_doubt
       and if Pins { first, second }.turn(deed, overlay.survey) returns turn {
         is_turned(overlay.deed, deed, turn)
+          and (every rival in overlay.rivals { is_turned(rival, deed, turn) })
+          and every pair in overlay.held.pairs {
+            any rival in overlay.rivals { is_laid_on(rival, pair, deed, overlay.survey, turn) }
+          }
       }
   }
+}
+
+pub spec fn is_laid_on(
+  placing: Outline,
+  pair: CornerPair,
+  deed: Outline,
+  survey: Outline,
+  turn: Turn,
+) -> Bool {
+  opaque
+  if deed.aligned(turn, pair.deed, survey.points[pair.survey]) returns laid {
+    identical(placing, laid)
+  }
+}
+
+fn laid_on(pair: CornerPair, deed: Outline, survey: Outline, turn: Turn) -> Outline {
+  claim is_laid_on(result, pair, deed, survey, turn) and is_turned(result, deed, turn)
+  claim has_same_shape(result.courses, deed.courses)
+
+  deed.aligned(turn, pair.deed, survey.points[pair.survey])
 }
 
 fn rivals_of(

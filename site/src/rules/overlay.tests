@@ -73,11 +73,12 @@ test "a turn that's far from the one drawn outlasts a hold, if it too pairs thos
 
 fn leaning_square() -> Outline { outline_of([(2, 120), (90, 120), (182, 120), (270, 120)]) }
 
-test "a second hold settles the turn, and leaves no rival" {
+test "a second hold settles the turn, and leaves no rival at another" {
   (corners, degrees) = each(([0, 1], 2), ([2, 0], 1), ([0, 3], 0))
   overlay = Overlay(rectangle(120, 120), leaning_square(), held: holds_at(corners))
   expect overlay.turn == degrees * degree and overlay.deed.courses[0].azimuth == overlay.turn
-  expect overlay.rivals.is_empty() and not overlay.is_in_doubt
+  expect overlay.rivals.map(rival => rival.courses) == [overlay.deed.courses, overlay.deed.courses]
+  expect not overlay.is_in_doubt
 }
 
 test "if one of two holds isn't a pair, it's as if only the other were held" {

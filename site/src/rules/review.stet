@@ -4,17 +4,21 @@ import ./description { Description }
 import ./distances { Distances, Kind }
 import ./lot { Source }
 import ./outline { Outline }
+import ./overlay { is_laid_on }
 import ./pairing { LinePair, pair_lines }
+import ./pins { Pins }
 import ./setback { Siting, Standing, Verdict, verdict_for }
 import ./zoning { Zoning }
 
 // `deed` is for the position that's drawn, and `tightest_deed` for the one with the least to spare.
+// `is_swayed` says that another of the deed's positions keeps the drawn one from deciding.
 pub type Review {
   pub readonly deed: Siting,
   pub readonly tightest_deed: Siting,
   pub readonly survey: Siting,
   pub readonly deed_standing: Standing,
   pub readonly survey_standing: Standing,
+  pub readonly is_swayed: Bool,
   pub readonly verdict: Verdict,
 }
   // A building that meets the required distances under only one description goes to a surveyor.
@@ -93,6 +97,7 @@ pub fn Review.of(building: Building, zoning: Zoning) -> Review? {
     survey: by_survey,
     deed_standing,
     survey_standing,
+    is_swayed: by_rivals.any(rival => sways(rival, by_deed, deed.wide_gap() else 0)),
     verdict,
   }
 }
@@ -133,18 +138,27 @@ spec fn is_far_enough(hundredths: Int, marked: Kind?, required: Distances) -> Bo
   }
 }
 
-// While two corners are held, a building is judged by the deed as they lay it, and by no other
-// turn.
-pub proof fn two_holds_settle_the_turn(building: Building, zoning: Zoning) {
+// Two held corners clear no building that's too close with the deed laid on either one.
+pub proof fn two_holds_clear_nothing_too_close(building: Building, zoning: Zoning) {
   spec comparison = zoning.comparison
+  spec deed = comparison.deed.outline
+  spec footprint = building.footprint(comparison.survey.outline) else []
   claim if comparison.overlay is some(laid)
-      and laid.held.pairs.size == 2
+      and laid.held.pairs is [first, second]
+      and Pins { first, second }.turn(deed, laid.survey) returns turn
       and Review.of(building, zoning) returns decision
-      and decision is some(review) {
-    identical(zoning.deed.outline, laid.deed)
-      and zoning.rivals.is_empty()
-      and review.deed_standing != :in_doubt
-      and identical(review.tightest_deed, review.deed)
+      and decision?.verdict == :clear {
+    every pair in laid.held.pairs {
+      any rival in zoning.rivals {
+        is_laid_on(rival.outline, pair, deed, laid.survey, turn)
+          and Siting(footprint, rival).meets()
+      }
+    }
+  }
+
+  if comparison.overlay is some(laid) {
+    prove every i, it in laid.rivals { identical(zoning.rivals[i].outline, it) }
+    prove every it in laid.rivals { any rival in zoning.rivals { identical(rival.outline, it) } }
   }
 }
 
@@ -181,6 +195,11 @@ fn standing_of(description: Description, drawn: Siting, rivals: [Siting]) -> Sta
   } else {
     :within_gap
   }
+}
+
+fn sways(rival: Siting, drawn: Siting, gap: Int) -> Bool {
+  if rival.meets() != drawn.meets() { return true }
+  drawn.meets() and drawn.has_room_for(gap) and not rival.has_room_for(gap)
 }
 
 pub fn Review.siting(self, source: Source) -> read Siting {

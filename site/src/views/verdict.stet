@@ -77,7 +77,8 @@ fn reason_for(review: Review) -> Text {
     }
   }
 
-  if review.deed_standing == :in_doubt { return doubt_reason() }
+  has_two_holds = desk.overlay?.held.pins() is not none
+  if review.deed_standing == :in_doubt and not has_two_holds { return doubt_reason() }
   distances = if desk.required.are_equal() {
     "The building must be {one_distance()} from each line. It's {nearest(review, :deed)}, "
       + "and {nearest(review, :survey)}."
@@ -85,8 +86,17 @@ fn reason_for(review: Review) -> Text {
     "The building is {tightest(review, :deed)}. It's {tightest(review, :survey)}."
   }
 
-  if Source.all.any(source => review.standing(source) == :falls_short) { return distances }
-  ([distances] + Source.all.filter_map(source => gap_reason(review, source))).join(" ")
+  if review.deed.meets() != review.survey.meets() { return distances }
+  doubts = if has_two_holds { pin_reasons(review) } else { [] }
+  ([distances] + doubts + Source.all.filter_map(source => gap_reason(review, source))).join(" ")
+}
+
+fn pin_reasons(review: Review) -> List<Text> {
+  if not review.is_swayed { return [] }
+  [
+    "The held corners are farther apart in one description, and only one may have moved. The "
+      + "result isn't the same with the deed laid exactly on each.",
+  ]
 }
 
 // It's only for while the three are equal.
@@ -104,20 +114,18 @@ fn doubt_reason() -> Text {
 }
 
 fn gap_reason(review: Review, source: Source) -> Text? {
-  if review.standing(source) != :within_gap { return none }
-  gap = desk.description(source).wide_gap() else panic("only a wide gap gives this standing")
+  gap = try desk.description(source).wide_gap()
+  drawn = review.siting(source)
+  is_tight = drawn.meets() and not drawn.has_room_for(gap)
+  if not is_tight and review.standing(source) != :within_gap { return none }
+
   enough = if desk.required.are_equal() {
     "be {one_distance(extra: gap)} from them"
   } else {
     "keep that much more from each, which is {enough_for(review.tightest(source), source, gap)}"
   }
 
-  rivals = if review.siting(source).has_room_for(gap) {
-    ", in every position that fits"
-  } else {
-    ""
-  }
-
+  rivals = if is_tight { "" } else { ", in every position that fits" }
   "{wording.wide_gap(source, gap)} To be cleared, the building has to {enough}{rivals}."
 }
 
