@@ -87,6 +87,25 @@ test "a survey's gap counts too" {
   expect tab.has_text(css(".strip-list p"), "The survey's gap of 2.00 ft")
 }
 
+// The house is placed from the survey's east line, which may really be 2 feet farther east.
+test "the survey's gap counts at the deed's lines too" {
+  tab = open_with_far_house("N 5280\nE 5276\nS 5280\nW 5276", "N 5280\nE 5278\nS 5280\nW 5280")
+  tab.click("Hold corner A on 1")
+  expect verdict_at(tab, "12") == flagged
+  expect reason(tab)
+    == "The building must be 10.00 ft from each line. It's 10.00 ft from the deed's nearest, and "
+      + "12.00 ft from the survey's nearest. The survey's gap of 2.00 ft could move the building, "
+      + "which is placed from the survey. To be cleared, the building has to be 12.00 ft from the "
+      + "deed's lines."
+
+  expect tab.texts(css(".need"))[4..6] == [
+    "Needs 10.00 ft, or 12.00 ft with the survey's gap",
+    "Needs 10.00 ft, or 12.00 ft with the gap",
+  ]
+
+  expect verdict_at(tab, "13.99") == flagged and verdict_at(tab, "14") == cleared
+}
+
 test "each outline has its own gap, and the two aren't added together" {
   tab = open_with_far_house(square(5280, "5275"), square(5280, "5278"))
   expect verdict_at(tab, "11") == flagged
