@@ -1,8 +1,8 @@
-// Checks the decision on two held corners against a model, which lays the deed by its own geometry.
+// Checks the decision on held corners against a model, which lays the deed by its own geometry.
 import random { Rng }
 import ./building { Building }
 import ./distances { all_round }
-import ./helpers { holds_at, zoned }
+import ./helpers { described, holds_at, zoned }
 import ./outline { Outline }
 import ./point { Point }
 import ./review { Review }
@@ -65,4 +65,41 @@ test "two held corners clear a house just if it has room with the deed laid on e
     room = room_for(house, survey, lands)
     expect if is_cleared { room > 9.998 } else { room < 10.002 }
   }
+}
+
+// A long lot as it really is, and as it was written. One call may be 2 feet out, which still
+// closes.
+data Telling { truth: Outline, written: Text }
+
+fn any_telling(edit rng: Rng, lean: Int) -> Telling {
+  (depth, width) = (rng.between(997, 1003), rng.between(197, 203))
+  var lengths = [depth, width, depth, width]
+  truth = described(calls_of(lengths, lean)).outline
+  lengths[rng.below(4)] += 2 * rng.between(-1, 1)
+  Telling { truth, written: calls_of(lengths, lean) }
+}
+
+// Moves a house in from any line until it's only just cleared.
+fn just_cleared(edit rng: Rng, deed: Telling, survey: Telling, held: [Int]) -> Building {
+  zoning = zoned(deed.written, survey.written, "", held: holds_at(held), required: all_round(10.00))
+  line = rng.below(4)
+  along = F64(if line % 2 == 0 { rng.between(60, 900) } else { 80 })
+  var house = Building { width: 40.0, depth: 30.0, line, along }.confirmed_on(zoning.survey.outline)
+  while Review.of(house, zoning)?.verdict != :clear {
+    house.inward += 1.0
+    expect house.inward <= 70.0
+  }
+
+  house
+}
+
+test "a house that one held corner clears has room on the true lot, wherever its gaps are" (
+  seed: u32,
+) {
+  var rng = random.new(seed)
+  (deed, survey, on) = (any_telling(edit rng, 0), any_telling(edit rng, 0), rng.below(4))
+  house = just_cleared(edit rng, deed, survey, [on])
+  slide = survey.truth.points[on] - deed.truth.points[on]
+  lands = [Ring(survey.truth.corners()), Ring(deed.truth.corners().map(corner => corner + slide))]
+  expect room_for(house, survey.truth, lands) > 9.998
 }
