@@ -152,16 +152,16 @@ To meet them, a building has to be inside the outline, and keep each line's own 
 **No building is cleared that a closed outline's gap of over a foot could put too close.**
 
 A gap could be in any of its outline's lines. So where it's shown as over 1.00 ft, the building has to
-keep each line's own distance plus that gap, in each of that outline's positions. The deed and the survey
-each have their own. A building that fails only this is flagged, and the reason names the gap and the
-distance that would clear it. The note that both describe the same land names the gap too.
+keep each line's own distance plus that gap, in each of that outline's positions. The building is placed
+from the survey, so the survey's gap is added at the deed's lines too, on top of the deed's own. A building
+that fails only this is flagged, and the reason names the gap and the distance that would clear it. The
+note that both describe the same land names the gap too.
 
-- Proved: a cleared building keeps each line's distance plus the wide gap of that line's own outline. The
-  gap is rounded to the nearest 0.01 ft.
-- Only tested, on a square lot with no corner held: that it then stays clear of that outline, whichever
-  line the gap is really in.
-- The rule doesn't always hold. The deed's gap can change the turn that two held corners give, and the
-  survey's can move the building toward a line of the deed. REVIEWS.md has a case of each.
+- Proved: a cleared building keeps each survey line's distance plus the survey's wide gap, and each deed
+  line's plus both wide gaps. Each gap is rounded to the nearest 0.01 ft.
+- Only tested, on lots of four sides: that it then stays clear of the true outlines, whichever line each
+  gap is really in.
+- The rule doesn't always hold. A gap can change the turn that two held corners give.
 
 **No decision is given on a building whose place hasn't been confirmed on the survey's present calls.**
 

@@ -76,6 +76,8 @@ pub fn description(source: Source) -> Description {
   if source == :deed { @deed } else { @survey }
 }
 
+pub fn gap_allowance(source: Source) -> Int { @comparison.gap_allowance(source) }
+
 pub fn blank_lot() -> Lot { @store.value.blank_lot() }
 
 pub fn replace(next: Lot) { @store.change(it => it.open(next)) }

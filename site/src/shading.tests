@@ -120,6 +120,17 @@ test "the shading allows for a wide gap, in either description" {
   expect runs(tab, [35.0, 1290.0], [15.0, 1305.0], first_line: 1320.0)
 }
 
+test "the shading keeps both gaps from the deed's lines, and just the survey's from its own" {
+  tab = open_unmarked(
+    deed: "N 1320\nE 1330\nS 1320\nW 1327",
+    survey: "N 1320\nE 1320\nS 1320\nW 1318",
+  )
+  tab.type("Survey must close to", "1 in 1,000")
+  set_all_round(tab, "10")
+  tab.click("Hold corner A on 1")
+  expect runs(tab, [15.0, 1308.0], [15.0, 1305.0], first_line: 1320.0)
+}
+
 test "there's shading just while there's a decision, both outlines close and the deed is aligned" {
   tab = open_unmarked(deed: "S 88° E 100\nN 2° E 150\nN 88° W 100\nS 2° W 150")
   expect tab.count(css(".ground")) == 0 and not tab.has_text(css(".legend"), key)

@@ -160,6 +160,20 @@ test "a wide gap is added to each line's own distance" {
   expect banner(tab)[1].ends_with(gap_reason("15.00 ft from its side line B–C"))
 }
 
+test "the survey's wide gap is added to each deed line's own distance too" {
+  tab = open_unmarked(deed: "N 1320\nE 1316\nS 1320\nW 1316", survey: gapped, from: "3–4")
+  tab.type("Survey must close to", "1 in 1,000")
+  mark_lines(tab, fronts: ["3–4"], rear: "1–2")
+  tab.click("Hold corner A on 1")
+  set(tab, "Along it, ft", "500")
+  expect banner_at(tab, "34")[0] == cleared and banner_at(tab, "33.99")[0] == flagged
+  expect banner(tab)[1].ends_with(
+    "The survey's gap of 5.00 ft could move the building, which is placed from the survey. To be "
+      + "cleared, the building has to keep that much more from each of the deed's lines, which is "
+      + "30.00 ft from its front line C–D."
+  )
+}
+
 // The survey is 8 feet wider. As the deed is drawn, its north side has the least to spare, and has
 // enough. It's the rear, in the other position, that holds the house back.
 test "the distance that would clear a house is given for the position that holds it back" {

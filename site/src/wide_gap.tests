@@ -80,8 +80,9 @@ test "a survey's gap counts too" {
   tab = open_with_far_house(square(5280, "5280"), square(5280, "5278"))
   expect verdict_at(tab, "11") == flagged
   expect reason(tab).ends_with(
-    "nearest. The survey's gap of 2.00 ft could be in any of its lines. To be cleared, the "
-      + "building has to be 12.00 ft from them."
+    "nearest. The survey's gap of 2.00 ft could move the building, which is placed from the survey. "
+      + "To be cleared, the building has to be 12.00 ft from the deed's lines. The survey's gap of "
+      + "2.00 ft could be in any of its lines. To be cleared, the building has to be 12.00 ft from them."
   )
   expect verdict_at(tab, "12") == cleared
   expect tab.has_text(css(".strip-list p"), "The survey's gap of 2.00 ft")
@@ -106,13 +107,22 @@ test "the survey's gap counts at the deed's lines too" {
   expect verdict_at(tab, "13.99") == flagged and verdict_at(tab, "14") == cleared
 }
 
-test "each outline has its own gap, and the two aren't added together" {
+test "the two gaps are added together at the deed's lines, but not at the survey's" {
   tab = open_with_far_house(square(5280, "5275"), square(5280, "5278"))
   expect verdict_at(tab, "11") == flagged
-  expect reason(tab).contains("be 15.00 ft from them")
+  expect reason(tab).contains("be 17.00 ft from the deed's lines")
     and reason(tab).contains("be 12.00 ft from them")
-  expect verdict_at(tab, "12") == flagged and not reason(tab).contains("survey's gap")
-  expect verdict_at(tab, "15") == cleared
+  expect tab.texts(css(".need"))[4..6]
+    == ["Needs 10.00 ft, or 17.00 ft with both gaps", "Needs 10.00 ft, or 12.00 ft with the gap"]
+
+  expect verdict_at(tab, "16.99") == flagged
+  expect reason(tab).ends_with(
+    "nearest. The deed's gap of 5.00 ft could be in any of its lines. The survey's gap of 2.00 ft "
+      + "could move the building, which is placed from the survey. To be cleared, the building has "
+      + "to be 17.00 ft from the deed's lines."
+  )
+
+  expect verdict_at(tab, "17") == cleared
 }
 
 // The survey is 8 feet wider, so the deed's east line could be on its own, or 8 feet in.

@@ -1,6 +1,7 @@
 // A deed and a survey, and as much as can be said about the two together.
 import ./description { Description }
 import ./holds { Holds }
+import ./lot { Source }
 import ./outline { has_same_shape }
 import ./overlay { Overlay, follows_pins }
 import ./strips { Differences, differences }
@@ -53,4 +54,22 @@ pub fn Comparison.new(deed: Description, survey: Description, held: Holds) -> Co
   are_closed = deed.condition == :closed and survey.condition == :closed
   found = if are_closed { differences(overlay.deed, overlay.survey) } else { none }
   Comparison { deed, survey, overlay, differences: found }
+}
+
+// What's added for wide gaps to the distance from each line of one description, in hundredths of a
+// foot. The building is placed from the survey, so that one's gap counts at the deed's lines too.
+pub fn Comparison.gap_allowance(self, source: Source) -> Int {
+  claim if @deed.outline.gap_hundredths() returns in_deed
+      and @survey.outline.gap_hundredths() returns in_survey {
+    result
+      == (if @survey.condition == :closed and in_survey > 100 { in_survey } else { 0 })
+        + (if source == :deed and @deed.condition == :closed and in_deed > 100 {
+          in_deed
+        } else {
+          0
+        })
+  }
+
+  (of_deed, of_survey) = (@deed.wide_gap() else 0, @survey.wide_gap() else 0)
+  if source == :deed { of_deed + of_survey } else { of_survey }
 }

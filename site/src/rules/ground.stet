@@ -5,7 +5,6 @@
 // as what a building has to keep within and keep off, and the plan paints out the rest.
 import ./boundary { Boundary }
 import ./building { Building }
-import ./description { Description }
 import ./point { Point, Segment }
 import ./review { Review, is_clear }
 import ./ring { Ring }
@@ -23,26 +22,26 @@ pub fn ground_of(zoning: Zoning) -> List<Enclosure>? {
   claim (result is not none)
     == (zoning.comparison.deed.condition == :closed
       and zoning.comparison.survey.condition == :closed)
-  claim if result is some(ground) {
+  claim if result is some(ground)
+      and zoning.comparison.gap_allowance(:deed) returns at_deed
+      and zoning.comparison.gap_allowance(:survey) returns at_survey {
     ground.size == zoning.rivals.size + 2
-      and is_enclosure_of(ground[0], zoning.survey, zoning.comparison.survey)
-      and is_enclosure_of(ground[1], zoning.deed, zoning.comparison.deed)
-      and every i, rival in zoning.rivals {
-        is_enclosure_of(ground[i + 2], rival, zoning.comparison.deed)
-      }
+      and is_enclosure_of(ground[0], zoning.survey, at_survey)
+      and is_enclosure_of(ground[1], zoning.deed, at_deed)
+      and every i, rival in zoning.rivals { is_enclosure_of(ground[i + 2], rival, at_deed) }
   }
 
-  (deed, survey) = (zoning.comparison.deed, zoning.comparison.survey)
-  if deed.condition != :closed or survey.condition != :closed { return none }
+  comparison = zoning.comparison
+  if comparison.deed.condition != :closed or comparison.survey.condition != :closed { return none }
 
-  rivals = zoning.rivals.map(rival => enclosure_of(rival, deed))
-  [enclosure_of(zoning.survey, survey), enclosure_of(zoning.deed, deed)] + rivals
+  (at_deed, at_survey) = (comparison.gap_allowance(:deed), comparison.gap_allowance(:survey))
+  rivals = zoning.rivals.map(rival => enclosure_of(rival, at_deed))
+  [enclosure_of(zoning.survey, at_survey), enclosure_of(zoning.deed, at_deed)] + rivals
 }
 
-fn enclosure_of(boundary: Boundary, description: Description) -> Enclosure {
-  claim description.condition != :closed or is_enclosure_of(result, boundary, description)
+fn enclosure_of(boundary: Boundary, extra: Int) -> Enclosure {
+  claim is_enclosure_of(result, boundary, extra)
 
-  extra = description.wide_gap() else 0
   var margins = List.filled_by(boundary.needs.size, i => {
     Margin { line: boundary.outline.line(i), hundredths: boundary.needs[i].hundredths + extra }
   })
@@ -62,14 +61,17 @@ pub proof fn is_cleared_just_on_the_ground(building: Building, zoning: Zoning) {
   }
 
   // Each enclosure stands for one of the positions that the review judges.
-  spec deed = zoning.comparison.deed
-  if footprint.size > 0 and ground_of(zoning) returns found and found is some(ground) {
-    stands_just_if_clear(footprint, ground[0], zoning.survey, zoning.comparison.survey)
-    stands_just_if_clear(footprint, ground[1], zoning.deed, deed)
+  if footprint.size > 0
+      and ground_of(zoning) returns found
+      and found is some(ground)
+      and zoning.comparison.gap_allowance(:deed) returns at_deed
+      and zoning.comparison.gap_allowance(:survey) returns at_survey {
+    stands_just_if_clear(footprint, ground[0], zoning.survey, at_survey)
+    stands_just_if_clear(footprint, ground[1], zoning.deed, at_deed)
     prove every i, rival in zoning.rivals {
-      stands_in(footprint, ground[i + 2]) == is_clear(Siting(footprint, rival), deed)
+      stands_in(footprint, ground[i + 2]) == is_clear(Siting(footprint, rival), at_deed)
     } by {
-      stands_just_if_clear(footprint, ground[i + 2], rival, deed)
+      stands_just_if_clear(footprint, ground[i + 2], rival, at_deed)
     }
   }
 }
@@ -86,41 +88,30 @@ proof fn stands_just_if_clear(
   footprint: [Point],
   enclosure: Enclosure,
   boundary: Boundary,
-  description: Description,
+  extra: Int,
 ) {
-  require footprint.size > 0, is_enclosure_of(enclosure, boundary, description)
+  require footprint.size > 0, is_enclosure_of(enclosure, boundary, extra)
 
-  claim if description.outline.gap_hundredths() returns _ {
-    stands_in(footprint, enclosure) == is_clear(Siting(footprint, boundary), description)
-  }
+  claim stands_in(footprint, enclosure) == is_clear(Siting(footprint, boundary), extra)
 
   // The margins are in the order of the clearances, with the gap's last.
   spec siting = Siting(footprint, boundary)
   spec measured = siting.clearances + [siting.gap]
-  if description.outline.gap_hundredths() returns gap {
-    prove every i, margin in enclosure.margins {
-      measured[i].hundredths == hundredths_between(Ring(footprint), margin.line)
-        and margin.hundredths == measured[i].need.hundredths + (if gap > 100 { gap } else { 0 })
-    }
+  prove every i, margin in enclosure.margins {
+    measured[i].hundredths == hundredths_between(Ring(footprint), margin.line)
+      and margin.hundredths == measured[i].need.hundredths + extra
   }
 }
 
-spec fn is_enclosure_of(
-  enclosure: Enclosure,
-  boundary: Boundary,
-  description: Description,
-) -> Bool {
+spec fn is_enclosure_of(enclosure: Enclosure, boundary: Boundary, extra: Int) -> Bool {
   opaque
-  if description.outline.gap_hundredths() returns gap {
-    extra = if gap > 100 { gap } else { 0 }
-    last = boundary.needs.size
-    identical(enclosure.land, boundary.outline.points)
-      and enclosure.margins.size == last + 1
-      and (every i, need in boundary.needs {
-        identical(enclosure.margins[i].line, boundary.outline.line(i))
-          and enclosure.margins[i].hundredths == need.hundredths + extra
-      })
-      and identical(enclosure.margins[last].line, boundary.outline.gap())
-      and enclosure.margins[last].hundredths == boundary.gap.hundredths + extra
-  }
+  last = boundary.needs.size
+  identical(enclosure.land, boundary.outline.points)
+    and enclosure.margins.size == last + 1
+    and (every i, need in boundary.needs {
+      identical(enclosure.margins[i].line, boundary.outline.line(i))
+        and enclosure.margins[i].hundredths == need.hundredths + extra
+    })
+    and identical(enclosure.margins[last].line, boundary.outline.gap())
+    and enclosure.margins[last].hundredths == boundary.gap.hundredths + extra
 }

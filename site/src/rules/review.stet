@@ -52,25 +52,18 @@ pub fn Review.of(building: Building, zoning: Zoning) -> Review? {
   }
 
   // Nothing is decided from an outline that doesn't close. Otherwise, a building is cleared exactly
-  // when it meets the distances under the survey, and under every alignment of the deed, with each
-  // one's own gap added if that's shown as over a foot.
+  // when it meets the distances under the survey, and under every alignment of the deed, with the
+  // allowance for wide gaps added.
   spec are_closed = comparison.deed.condition == :closed and comparison.survey.condition == :closed
   claim if result is some(review) { are_closed or review.verdict == :needs_surveyor }
-  claim if result is some(review) {
+  claim if result is some(review)
+      and comparison.gap_allowance(:deed) returns at_deed
+      and comparison.gap_allowance(:survey) returns at_survey {
     (review.verdict == :clear)
       == (are_closed
-        and is_clear(review.survey, comparison.survey)
-        and is_clear(review.deed, comparison.deed)
-        and every rival in zoning.rivals { is_clear(Siting(footprint, rival), comparison.deed) })
-  }
-
-  // None is cleared that a gap of over a foot could put too close, whichever line the gap is in.
-  claim if result is some(review) and review.verdict == :clear {
-    has_room_for_gap(review.survey, comparison.survey)
-      and has_room_for_gap(review.deed, comparison.deed)
-      and every rival in zoning.rivals {
-        has_room_for_gap(Siting(footprint, rival), comparison.deed)
-      }
+        and is_clear(review.survey, at_survey)
+        and is_clear(review.deed, at_deed)
+        and every rival in zoning.rivals { is_clear(Siting(footprint, rival), at_deed) })
   }
 
   // It's called too close exactly when it falls short under the survey, and under every alignment.
@@ -87,8 +80,9 @@ pub fn Review.of(building: Building, zoning: Zoning) -> Review? {
   corners = try building.footprint(survey.outline)
   (by_deed, by_survey) = (Siting(corners, zoning.deed), Siting(corners, zoning.survey))
   by_rivals = zoning.rivals.map(rival => Siting(corners, rival))
-  deed_standing = standing_of(deed, by_deed, by_rivals)
-  survey_standing = standing_of(survey, by_survey, [])
+  allowance = zoning.comparison.gap_allowance(:deed)
+  deed_standing = standing_of(deed, by_deed, by_rivals, allowance)
+  survey_standing = standing_of(survey, by_survey, [], zoning.comparison.gap_allowance(:survey))
   verdict = verdict_for(deed_standing, survey_standing)
   tightest_deed = ([by_deed] + by_rivals).min_by(it => it.least_spare()) else by_deed
   Review {
@@ -97,7 +91,7 @@ pub fn Review.of(building: Building, zoning: Zoning) -> Review? {
     survey: by_survey,
     deed_standing,
     survey_standing,
-    is_swayed: by_rivals.any(rival => sways(rival, by_deed, deed.wide_gap() else 0)),
+    is_swayed: by_rivals.any(rival => sways(rival, by_deed, allowance)),
     verdict,
   }
 }
@@ -138,6 +132,41 @@ spec fn is_far_enough(hundredths: Int, marked: Kind?, required: Distances) -> Bo
   }
 }
 
+// None is cleared that a gap of over a foot could put too close, whichever line the gap is in. The
+// survey's can move the building toward a line of the deed, while the deed's moves that line.
+pub proof fn none_is_cleared_within_a_gap(building: Building, zoning: Zoning) {
+  spec comparison = zoning.comparison
+  spec footprint = building.footprint(comparison.survey.outline) else []
+  claim if Review.of(building, zoning) returns decision
+      and decision?.verdict == :clear
+      and comparison.deed.outline.gap_hundredths() returns _
+      and comparison.survey.outline.gap_hundredths() returns _
+      and comparison.gap_allowance(:deed) returns at_deed
+      and comparison.gap_allowance(:survey) returns at_survey {
+    covers_gap(at_survey, comparison.survey.outline)
+      and covers_gap(at_deed - at_survey, comparison.deed.outline)
+      and is_clear(Siting(footprint, zoning.survey), at_survey)
+      and is_clear(Siting(footprint, zoning.deed), at_deed)
+      and every rival in zoning.rivals { is_clear(Siting(footprint, rival), at_deed) }
+  }
+
+  shown_gap_covers(comparison.deed.outline)
+  shown_gap_covers(comparison.survey.outline)
+}
+
+proof fn shown_gap_covers(outline: Outline) {
+  claim if outline.gap_hundredths() returns gap {
+    covers_gap(if gap > 100 { gap } else { 0 }, outline)
+  }
+}
+
+// A gap is shown to the nearest hundredth, so this allows just over half of one.
+spec fn covers_gap(hundredths: Int, outline: Outline) -> Bool {
+  opaque
+  gap = outline.gap().length()
+  hundredths >= 0 and if 1.006 <= gap <= 1e9 { F64(hundredths) >= gap * 100.0 - 0.6 }
+}
+
 // Two held corners clear no building that's too close with the deed laid on either one.
 pub proof fn two_holds_clear_nothing_too_close(building: Building, zoning: Zoning) {
   spec comparison = zoning.comparison
@@ -158,48 +187,39 @@ pub proof fn two_holds_clear_nothing_too_close(building: Building, zoning: Zonin
 
   if comparison.overlay is some(laid) {
     prove every i, it in laid.rivals { identical(zoning.rivals[i].outline, it) }
-    prove every it in laid.rivals { any rival in zoning.rivals { identical(rival.outline, it) } }
-  }
-}
-
-pub spec fn is_clear(siting: Siting, description: Description) -> Bool {
-  gap = description.outline.gap_hundredths()
-  siting.is_inside and every it in siting.clearances + [siting.gap] {
-    it.hundredths >= it.need.hundredths + (if gap > 100 { gap } else { 0 })
-  }
-}
-
-// A gap is shown to the nearest hundredth, so this allows just over half of one.
-spec fn has_room_for_gap(siting: Siting, description: Description) -> Bool {
-  opaque
-
-  claim if is_clear(siting, description) { result }
-
-  gap = description.outline.gap().length()
-  if 1.006 <= gap <= 1e9 {
-    every it in siting.clearances + [siting.gap] {
-      F64(it.hundredths - it.need.hundredths) >= gap * 100.0 - 0.6
+    prove every it in laid.rivals {
+      any rival in zoning.rivals { identical(rival.outline, it) }
     }
   }
 }
 
-fn standing_of(description: Description, drawn: Siting, rivals: [Siting]) -> Standing {
+pub spec fn is_clear(siting: Siting, allowance: Int) -> Bool {
+  siting.is_inside and every it in siting.clearances + [siting.gap] {
+    it.hundredths >= it.need.hundredths + allowance
+  }
+}
+
+fn standing_of(
+  description: Description,
+  drawn: Siting,
+  rivals: [Siting],
+  allowance: Int,
+) -> Standing {
   if description.condition != :closed { return :not_closed }
   meets = drawn.meets()
   if rivals.any(it => it.meets() != meets) { return :in_doubt }
   if not meets { return :falls_short }
 
-  gap = description.wide_gap() else return :meets
-  if drawn.has_room_for(gap) and rivals.all(it => it.has_room_for(gap)) {
+  if drawn.has_room_for(allowance) and rivals.all(it => it.has_room_for(allowance)) {
     :meets
   } else {
     :within_gap
   }
 }
 
-fn sways(rival: Siting, drawn: Siting, gap: Int) -> Bool {
+fn sways(rival: Siting, drawn: Siting, allowance: Int) -> Bool {
   if rival.meets() != drawn.meets() { return true }
-  drawn.meets() and drawn.has_room_for(gap) and not rival.has_room_for(gap)
+  drawn.meets() and drawn.has_room_for(allowance) and not rival.has_room_for(allowance)
 }
 
 pub fn Review.siting(self, source: Source) -> read Siting {

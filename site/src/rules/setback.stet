@@ -141,7 +141,7 @@ pub fn Siting.nearest_line(self) -> Int {
 }
 
 // It's `in_doubt` if the answer would change with another alignment that fits as well. It's
-// `within_gap` if it meets the distances, but by less than the outline's wide gap.
+// `within_gap` if it meets the distances, but by less than the allowance for wide gaps.
 pub type Standing = meets | within_gap | falls_short | not_closed | in_doubt
 
 pub type Verdict = clear | too_close | needs_surveyor

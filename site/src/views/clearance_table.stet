@@ -63,13 +63,20 @@ view Line(source: Source, name: Str, clearance: Clearance?) {
     <small class="need">
       <span class="whole">"Needs {wording.hundredths(it.need.hundredths)}"</span>
       {why(it.need.basis)}
-      if desk.description(source).wide_gap() is some(gap) {
+      if desk.gap_allowance(source) > 0 {
         ", or "
-        <span class="whole">{wording.hundredths(it.need.hundredths + gap)}</span>
-        " with the gap"
+        <span class="whole">
+          {wording.hundredths(it.need.hundredths + desk.gap_allowance(source))}
+        </span>
+        " with {gaps_at(source)}"
       }
     </small>
   }
+}
+
+fn gaps_at(source: Source) -> Text {
+  if source == :survey or desk.survey.wide_gap() is none { return "the gap" }
+  if desk.deed.wide_gap() is none { "the survey's gap" } else { "both gaps" }
 }
 
 table why(basis: Basis) -> Str {

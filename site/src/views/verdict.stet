@@ -114,29 +114,47 @@ fn doubt_reason() -> Text {
 }
 
 fn gap_reason(review: Review, source: Source) -> Text? {
-  gap = try desk.description(source).wide_gap()
-  drawn = review.siting(source)
-  is_tight = drawn.meets() and not drawn.has_room_for(gap)
+  (drawn, extra) = (review.siting(source), desk.gap_allowance(source))
+  is_tight = drawn.meets() and not drawn.has_room_for(extra)
   if not is_tight and review.standing(source) != :within_gap { return none }
 
-  enough = if desk.required.are_equal() {
-    "be {one_distance(extra: gap)} from them"
+  own = desk.description(source).wide_gap().map(gap => wording.wide_gap(source, gap))
+  placing = if source == :deed {
+    desk.survey.wide_gap().map(gap => placing_text(gap))
   } else {
-    "keep that much more from each, which is {enough_for(review.tightest(source), source, gap)}"
+    none
   }
 
+  (lines, each_line) = if placing is none {
+    ("them", "each")
+  } else {
+    ("the deed's lines", "each of the deed's lines")
+  }
+
+  enough = if desk.required.are_equal() {
+    "be {one_distance(extra: extra)} from {lines}"
+  } else {
+    "keep that much more from {each_line}, which is {enough_for(review.tightest(source), source, extra)}"
+  }
+
+  causes = [own, placing].filter_map(it => it).join(" ")
   rivals = if is_tight { "" } else { ", in every position that fits" }
-  "{wording.wide_gap(source, gap)} To be cleared, the building has to {enough}{rivals}."
+  "{causes} To be cleared, the building has to {enough}{rivals}."
 }
 
-fn enough_for(siting: Siting, source: Source, gap: Int) -> Text {
+fn placing_text(gap: Int) -> Text {
+  "The survey's gap of {wording.hundredths(gap)} could move the building, which is placed from the "
+    + "survey."
+}
+
+fn enough_for(siting: Siting, source: Source, extra: Int) -> Text {
   if siting.is_gap_tightest() {
-    return "{wording.hundredths(siting.gap.need.hundredths + gap)} from the gap itself"
+    return "{wording.hundredths(siting.gap.need.hundredths + extra)} from the gap itself"
   }
 
   line = siting.tightest_line()
   need = siting.clearances[line].need
-  "{wording.hundredths(need.hundredths + gap)} from its {line_text(source, line, need)}"
+  "{wording.hundredths(need.hundredths + extra)} from its {line_text(source, line, need)}"
 }
 
 fn nearest(review: Review, source: Source) -> Text {
