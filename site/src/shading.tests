@@ -131,6 +131,19 @@ test "the shading keeps both gaps from the deed's lines, and just the survey's f
   expect runs(tab, [15.0, 1308.0], [15.0, 1305.0], first_line: 1320.0)
 }
 
+// The survey's west line is 18.06 feet east at the house's front, and 18.87 at its back.
+test "the shading allows for the turn that a wide gap between the held corners would give" {
+  survey = "N 1°09' E 1000\nE 100\nS 1°09' W 1000\nW 100"
+  tab = open_unmarked(deed: "N 1000\nE 100\nS 998\nW 100", survey: survey)
+  set_all_round(tab, "10")
+  tab.click("Hold corner A on 1")
+  tab.click("Hold corner D on 4")
+  drawing = drawing_in(tab, 1000.0)
+  house_at_35 = [(53.06, 899.12), (83.05, 898.51), (83.85, 938.51), (53.86, 939.11)]
+  expect house_at_35.all(it => drawing.is_shaded(it.0, it.1))
+  expect drawing.is_shaded(87.9, 900.0) and not drawing.is_shaded(88.1, 900.0)
+}
+
 test "there's shading just while there's a decision, both outlines close and the deed is aligned" {
   tab = open_unmarked(deed: "S 88° E 100\nN 2° E 150\nN 88° W 100\nS 2° W 150")
   expect tab.count(css(".ground")) == 0 and not tab.has_text(css(".legend"), key)

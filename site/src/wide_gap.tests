@@ -1,6 +1,6 @@
 // A closed outline's gap of over a foot could be in any of its lines.
 import test_tabs { BrowserTab, css }
-import ./page_helpers { distances_in, open_with_house, set }
+import ./page_helpers { distances_in, north_in, open_lot, open_with_house, press, set }
 
 with test_tabs
 
@@ -152,4 +152,36 @@ test "the gap still counts while two corners are held" {
   expect verdict_at(tab, "14.99") == flagged
   expect reason(tab).ends_with("the building has to be 15.00 ft from them.")
   expect verdict_at(tab, "15") == cleared
+}
+
+const on_turn = "may lie between the held corners, which would turn the deed. The result isn't the "
+  + "same at that turn."
+
+// The deed isn't turned at all if its third call should be S 1000. The house then crosses C–D at 55
+// feet in, and is 9.15 feet from it at 42.
+test "a house isn't cleared that's too close if the deed's gap is between the held corners" {
+  survey = "N 1°09' E 1000\nE 100\nS 1°09' W 1000\nW 100"
+  tab = open_lot("N 1000\nE 100\nS 998\nW 100", survey, "1–2", "900", "55")
+  press(tab, ["A on 1", "D on 4"])
+  expect north_in(tab).starts_with("The deed's north is 1°08'45\" east")
+  for inward in ["55", "42"] {
+    expect verdict_at(tab, inward) == flagged
+    expect reason(tab).ends_with("nearest. The deed's gap of 2.00 ft {on_turn}")
+  }
+
+  expect verdict_at(tab, "39.16") == flagged
+  expect reason(tab).contains(on_turn)
+    and reason(tab).ends_with("12.00 ft from them, in every position that fits.")
+  expect verdict_at(tab, "39.14") == cleared and verdict_at(tab, "35") == cleared
+}
+
+// If the survey's third call should be S 1000, the deed lies 1°09' to the east of where it's drawn.
+test "nor is one that's too close if the survey's gap is between them" {
+  deed = "N 1°09' E 1000\nE 100\nS 1°09' W 1000\nW 100"
+  tab = open_lot(deed, "N 1000\nE 100\nS 998\nW 100", "1–2", "900", "20")
+  tab.type("Survey must close to", "1 in 1,000")
+  press(tab, ["A on 1", "D on 4"])
+  expect verdict_at(tab, "20") == flagged
+  expect reason(tab).ends_with("nearest. The survey's gap of 2.00 ft {on_turn}")
+  expect verdict_at(tab, "32") == cleared
 }
