@@ -79,18 +79,18 @@ fn any_telling(edit rng: Rng, lean: Int) -> Telling {
   Telling { truth, written: calls_of(lengths, lean) }
 }
 
-// Moves a house in from any line until it's only just cleared.
-fn just_cleared(edit rng: Rng, deed: Telling, survey: Telling, held: [Int]) -> Building {
+// A house by each end of the lot, and by both ends of each side. Each is only just cleared.
+fn just_cleared(deed: Telling, survey: Telling, held: [Int]) -> List<Building> {
   zoning = zoned(deed.written, survey.written, "", held: holds_at(held), required: all_round(10.00))
-  line = rng.below(4)
-  along = F64(if line % 2 == 0 { rng.between(60, 900) } else { 80 })
-  var house = Building { width: 40.0, depth: 30.0, line, along }.confirmed_on(zoning.survey.outline)
-  while Review.of(house, zoning)?.verdict != :clear {
-    house.inward += 1.0
-    expect house.inward <= 70.0
-  }
+  [(1, 80.0), (3, 80.0), (0, 60.0), (0, 900.0), (2, 60.0), (2, 900.0)].map(((line, along)) => {
+    var house = Building { width: 40.0, depth: 30.0, line, along, inward: 10.0 }
+    while Review.of(house.confirmed_on(zoning.survey.outline), zoning)?.verdict != :clear {
+      house.inward += 1.0
+      expect house.inward <= 70.0
+    }
 
-  house
+    house
+  })
 }
 
 test "a house that one held corner clears has room on the true lot, wherever its gaps are" (
@@ -98,8 +98,27 @@ test "a house that one held corner clears has room on the true lot, wherever its
 ) {
   var rng = random.new(seed)
   (deed, survey, on) = (any_telling(edit rng, 0), any_telling(edit rng, 0), rng.below(4))
-  house = just_cleared(edit rng, deed, survey, [on])
   slide = survey.truth.points[on] - deed.truth.points[on]
   lands = [Ring(survey.truth.corners()), Ring(deed.truth.corners().map(corner => corner + slide))]
-  expect room_for(house, survey.truth, lands) > 9.998
+  for house in just_cleared(deed, survey, [on]) {
+    expect room_for(house, survey.truth, lands) > 9.998
+  }
+}
+
+test "a house that two held corners clear has room on the true lot, wherever its gaps are" (
+  seed: u32,
+) {
+  var rng = random.new(seed)
+  (deed, survey) = (any_telling(edit rng, rng.below(2)), any_telling(edit rng, rng.below(2)))
+  (one, other) = any_pins(edit rng)
+  lands = [
+    Ring(survey.truth.corners()),
+    laid(deed.truth, survey.truth, one, other),
+    laid(deed.truth, survey.truth, other, one),
+  ]
+
+  // The turn is rounded to a second of arc, which moves no corner by 0.003 feet.
+  for house in just_cleared(deed, survey, [one, other]) {
+    expect room_for(house, survey.truth, lands) > 9.997
+  }
 }
