@@ -66,7 +66,8 @@ except for measuring the building.
   such fit's turn is still tried if it's within 30° of the drawing's.
 - Only tested: which rivals a hold drops beyond 30°, and the strips' shapes and areas.
 
-**Two held corners clear no building that's too close with the deed laid on either one.**
+**Two held corners clear no building that's too close with the deed laid on either one, at any turn that
+they could give.**
 
 The deed is turned so that the straight line between them lies along the survey's, with its middle on
 that line's middle, so neither counts for more. The drawing, the strips and the table's distances come
@@ -77,15 +78,20 @@ held. Both survive a reload, and both are let go when either description's text 
 Only one of the two may have moved. So the deed has a rival that's laid exactly on each, at the same turn.
 When those flag a building, the reason says that the held corners are farther apart in one description.
 
-- Proved: while two listed pairs are held, the deed and each rival have the turn that was worked out from
-  them. Its lines are paired as it then lies.
-- Proved: a cleared building meets the distances with the deed laid on each held corner.
+A wide gap, in either outline, may or may not lie between the two, and each way gives a turn. The deed has
+a rival on each held corner at each of those turns too, so up to eight in all. When those flag a building,
+the reason names each wide gap. With no wide gap, there's only one turn.
+
+- Proved: while two listed pairs are held, the deed is drawn at the turn that was worked out from them, and
+  its lines are paired as it then lies. With no wide gap, no rival has another turn.
+- Proved: a cleared building meets the distances with the deed laid on each held corner, at the turn that
+  was worked out for each choice of the wide gaps that lie between them.
 - Proved: holding two corners in either order gives the same holds, and letting one go gives what holding
   only the other would. No hold replaces another, no third is taken, and none changes the list of pairs.
 - Proved: with one held, or none, the deed has the turn that the page found to fit best. It's laid by the
   held corner, or else by the corner that the page chose.
-- Only tested: working out the turn from two corners, that holding leaves the marks and the building
-  alone, and letting go on an edit.
+- Only tested: working out each turn from two corners, which reason is given, that holding leaves the marks
+  and the building alone, and letting go on an edit.
 
 **No building is cleared that's nearer to any line, of either description, than that line requires.**
 
@@ -159,9 +165,8 @@ note that both describe the same land names the gap too.
 
 - Proved: a cleared building keeps each survey line's distance plus the survey's wide gap, and each deed
   line's plus both wide gaps. Each gap is rounded to the nearest 0.01 ft.
-- Only tested, on lots of four sides: that it then stays clear of the true outlines, whichever line each
-  gap is really in.
-- The rule doesn't always hold. A gap can change the turn that two held corners give.
+- Only tested, on lots of four sides: that it then stays clear of the true outlines, whichever line's
+  length each gap is really in, with one corner held or two. With none held, that's only tested on a square.
 
 **No decision is given on a building whose place hasn't been confirmed on the survey's present calls.**
 
@@ -290,9 +295,8 @@ that the browser sends as it opens one.
   its far side. One hold doesn't look for a turn that fits better from that corner, and a building that's
   in doubt by the deed's turn stays flagged until a second corner is held.
 - **Two held corners are trusted, however near each other they are.** A small error between two that are
-  close moves the far side of the lot by much more. That includes an outline's gap, which could be
-  between them: 2 ft across a 100 ft front swings the back of a 1,000 ft lot by 20 ft. The building has
-  to keep a wide gap's own width, as always, but isn't tried at the turn that it might hide.
+  close moves the far side of the lot by much more. That includes a gap of a foot or less, which isn't
+  tried between them: 1 ft across a 100 ft front swings the back of a 1,000 ft lot by 10 ft.
 - **A copying error isn't looked for in an outline that closes.** It shows up as a strip, if at all.
 - Only reversed directions and swapped digits are tried. Two slips in one call aren't, and a chance pair
   in two calls may be offered instead. A swap that makes an impossible angle, such as 91' for 19', is

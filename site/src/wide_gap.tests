@@ -145,13 +145,14 @@ test "the gap counts in each of the deed's positions, and is only blamed if noth
     .ends_with("13.00 ft from the deed's nearest, and 9.00 ft from the survey's nearest.")
 }
 
+// If the gap is between the pins, the deed turns about D and its east line comes 1.56 feet nearer.
 test "the gap still counts while two corners are held" {
   tab = open_with_far_house(square(1320, "1315"), square(1320, "1320"))
   tab.click("Hold corner B on 2")
   tab.click("Hold corner D on 4")
   expect verdict_at(tab, "14.99") == flagged
   expect reason(tab).ends_with("the building has to be 15.00 ft from them.")
-  expect verdict_at(tab, "15") == cleared
+  expect verdict_at(tab, "16.55") == flagged and verdict_at(tab, "16.56") == cleared
 }
 
 const on_turn = "may lie between the held corners, which would turn the deed. The result isn't the "

@@ -4,6 +4,7 @@ import ./holds { Holds }
 import ./lot { Source }
 import ./outline { has_same_shape }
 import ./overlay { Overlay, follows_pins }
+import ./pins { Gaps }
 import ./strips { Differences, differences }
 
 // Only this file can make one, so an overlay can't be handed on with another lot's descriptions.
@@ -35,10 +36,17 @@ pub type Comparison {
 pub fn Comparison.new(deed: Description, survey: Description, held: Holds) -> Comparison {
   claim identical(result.deed, deed) and identical(result.survey, survey)
 
-  // The corners that are held reach the overlay, and the strips are measured on that overlay.
+  // The corners that are held and the gaps that are wide reach the overlay, and the strips are
+  // measured on that overlay.
   claim if result.overlay is some(laid)
-      and Overlay(deed.outline, survey.outline, held: held) returns made {
+      and Overlay(deed.outline, survey.outline, held: held, wide: laid.wide) returns made {
     identical(laid, made)
+  }
+
+  claim if result.overlay is some(laid)
+      and deed.wide_gap() returns in_deed
+      and survey.wide_gap() returns in_survey {
+    laid.wide.deed == (in_deed is not none) and laid.wide.survey == (in_survey is not none)
   }
 
   claim if (result.overlay, result.differences) is (some(laid), some(found))
@@ -50,7 +58,8 @@ pub fn Comparison.new(deed: Description, survey: Description, held: Holds) -> Co
     return Comparison { deed, survey, overlay: none, differences: none }
   }
 
-  overlay = Overlay(deed.outline, survey.outline, held: held)
+  wide = Gaps { deed: deed.wide_gap() is not none, survey: survey.wide_gap() is not none }
+  overlay = Overlay(deed.outline, survey.outline, held: held, wide: wide)
   are_closed = deed.condition == :closed and survey.condition == :closed
   found = if are_closed { differences(overlay.deed, overlay.survey) } else { none }
   Comparison { deed, survey, overlay, differences: found }

@@ -62,3 +62,11 @@ test "any two listed pairs can be held, and the strips then account for the lots
     }
   }
 }
+
+test "two held corners allow another turn only if a gap is over a foot" {
+  (third_call, turns) = each(("1000", 1), ("999", 1), ("998.99", 2))
+  (gapped, sound) = ("N 1000\nE 100\nS {third_call}\nW 100", "N 1000\nE 100\nS 1000\nW 100")
+  (deed, survey) = each((gapped, sound), (sound, gapped))
+  laid = compared(deed, survey, held: holds_at([0, 3])).overlay else panic("both can be read")
+  expect Set.of(([laid.deed] + laid.rivals).map(it => it.courses)).size == turns
+}

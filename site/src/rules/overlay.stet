@@ -5,7 +5,7 @@ import ./holds { Holds, nothing_held }
 import ./lot { Source }
 import ./outline { Outline, has_same_shape }
 import ./pairing { CornerPair, LinePair, pair_corners, pair_lines }
-import ./pins { Pins }
+import ./pins { Gaps, Pins, no_gaps }
 
 // What the deed is laid by: a line and a corner, or two corners that are held.
 pub type Guide = fit(Fit) | pins(Pins)
@@ -27,14 +27,21 @@ pub type Overlay {
   pub readonly guide: Guide,
   pub readonly turn: Turn,
   pub readonly held: Holds,
+  pub readonly wide: Gaps,
   pub readonly rivals: List<Outline>,
   pub readonly is_in_doubt: Bool,
   pub readonly corners: List<CornerPair>,
   pub readonly lines: List<LinePair>,
 }
 
-// A hold is ignored unless its two corners are a pair.
-pub fn Overlay.new(deed: Outline, survey: Outline, held: Holds = nothing_held) -> Overlay {
+// A hold is ignored unless its two corners are a pair. A gap that's `wide` could change the turn
+// that two holds give.
+pub fn Overlay.new(
+  deed: Outline,
+  survey: Outline,
+  held: Holds = nothing_held,
+  wide: Gaps = no_gaps,
+) -> Overlay {
   require deed.courses.size > 0, survey.courses.size > 0
 
   // Aligning changes no length or angle of the deed, and nothing at all of the survey.
@@ -58,7 +65,7 @@ pub fn Overlay.new(deed: Outline, survey: Outline, held: Holds = nothing_held) -
   // The turn that's reported is the one that's drawn, and the lines are paired as they then lie.
   claim is_turned(result.deed, deed, result.turn)
   claim if pair_lines(result.deed, survey) returns pairs { result.lines == pairs }
-  claim follows_pins(result, deed)
+  claim result.wide == wide and follows_pins(result, deed)
 
   // Short of two holds, the deed has the best fit's turn, and lies on the corner that's held or
   // else on the fit's own.
@@ -81,7 +88,8 @@ pub fn Overlay.new(deed: Outline, survey: Outline, held: Holds = nothing_held) -
       guide: :pins(pins),
       turn,
       held: known,
-      rivals: known.pairs.map(pair => laid_on(pair, deed, survey, turn)),
+      wide,
+      rivals: rivals_on(pins, deed, survey, wide),
       is_in_doubt: false,
       corners,
       lines: pair_lines(pinned, survey),
@@ -98,6 +106,7 @@ pub fn Overlay.new(deed: Outline, survey: Outline, held: Holds = nothing_held) -
     guide: :fit(chosen),
     turn: chosen.turn,
     held: known,
+    wide,
     rivals,
     is_in_doubt: if pivot is none { fitting.is_in_doubt } else { any_strays(rivals, aligned) },
     corners,
@@ -105,18 +114,43 @@ pub fn Overlay.new(deed: Outline, survey: Outline, held: Holds = nothing_held) -
   }
 }
 
-// While two corners are held, the deed has the turn that they give, and no other. It's tried
-// exactly on each of them.
+// While two corners are held, the deed is drawn at the turn that they give.
 pub spec fn follows_pins(overlay: Overlay, deed: Outline) -> Bool {
   if overlay.held.pairs is [first, second] {
+    pins = Pins { first, second }
     not overlay.is_in_doubt
-      and if Pins { first, second }.turn(deed, overlay.survey) returns turn {
-        is_turned(overlay.deed, deed, turn)
-          and (every rival in overlay.rivals { is_turned(rival, deed, turn) })
-          and every pair in overlay.held.pairs {
-            any rival in overlay.rivals { is_laid_on(rival, pair, deed, overlay.survey, turn) }
-          }
-      }
+      and (if pins.turn(deed, overlay.survey) returns turn { is_turned(overlay.deed, deed, turn) })
+      and tries_each_turn(overlay.rivals, pins, deed, overlay.survey, overlay.wide)
+      and tries_no_other_turn(overlay.rivals, pins, deed, overlay.survey, overlay.wide)
+  }
+}
+
+// The deed is laid on each pin, at each turn that they could give.
+spec fn tries_each_turn(
+  rivals: [Outline],
+  pins: Pins,
+  deed: Outline,
+  survey: Outline,
+  wide: Gaps,
+) -> Bool {
+  every between: Gaps {
+    if between.is_among(wide) and pins.turn(deed, survey, between) returns turn {
+      (any rival in rivals { is_laid_on(rival, pins.first, deed, survey, turn) })
+        and any rival in rivals { is_laid_on(rival, pins.second, deed, survey, turn) }
+    }
+  }
+}
+
+// With no wide gap, the pins allow only one turn.
+spec fn tries_no_other_turn(
+  rivals: [Outline],
+  pins: Pins,
+  deed: Outline,
+  survey: Outline,
+  wide: Gaps,
+) -> Bool {
+  if wide == no_gaps and pins.turn(deed, survey) returns turn {
+    every rival in rivals { is_turned(rival, deed, turn) }
   }
 }
 
@@ -131,6 +165,21 @@ pub spec fn is_laid_on(
   if deed.aligned(turn, pair.deed, survey.points[pair.survey]) returns laid {
     identical(placing, laid)
   }
+}
+
+fn rivals_on(pins: Pins, deed: Outline, survey: Outline, wide: Gaps) -> List<Outline> {
+  claim every rival in result { has_same_shape(rival.courses, deed.courses) }
+  claim tries_each_turn(result, pins, deed, survey, wide)
+  claim tries_no_other_turn(result, pins, deed, survey, wide)
+
+  var rivals = List<Outline>()
+  for between in wide.choices() {
+    turn = pins.turn(deed, survey, between)
+    rivals.push(laid_on(pins.first, deed, survey, turn))
+    rivals.push(laid_on(pins.second, deed, survey, turn))
+  }
+
+  rivals
 }
 
 fn laid_on(pair: CornerPair, deed: Outline, survey: Outline, turn: Turn) -> Outline {

@@ -2,9 +2,27 @@
 import ./course { Turn, degree, full_turn, half_turn }
 import ./outline { Outline }
 import ./pairing { CornerPair }
-import ./point { Segment }
+import ./point { Point, Segment }
 
 pub data Pins { first: CornerPair, second: CornerPair }
+
+// Picks out the deed's gap, the survey's, both or neither.
+pub data Gaps { deed: Bool = false, survey: Bool = false }
+
+pub const no_gaps = Gaps {}
+
+pub fn Gaps.is_among(self, others: Gaps) -> Bool {
+  (others.deed or not @deed) and (others.survey or not @survey)
+}
+
+// Each of these gaps may lie between two pins, or may not.
+pub fn Gaps.choices(self) -> List<Gaps> {
+  claim every it: Gaps { result.has(it) == it.is_among(self) }
+
+  [no_gaps, Gaps { deed: true }, Gaps { survey: true }, Gaps { deed: true, survey: true }].filter(
+    it => it.is_among(self)
+  )
+}
 
 // The straight line between them, which may cross the lot.
 pub fn Pins.in_deed(self, deed: Outline) -> Segment {
@@ -15,13 +33,22 @@ pub fn Pins.in_survey(self, survey: Outline) -> Segment {
   Segment { from: survey.points[@first.survey], to: survey.points[@second.survey] }
 }
 
-// The turn that points the deed's line the way of the survey's, to the nearest second.
-pub fn Pins.turn(self, deed: Outline, survey: Outline) -> Turn {
-  (line, target) = (@in_deed(deed), @in_survey(survey))
-  (along, wanted) = (line.to - line.from, target.to - target.from)
+// The turn that points the deed's line the way of the survey's, to the nearest second. The gaps
+// that are `between` the pins are taken to be in the calls that lead from one to the other.
+pub fn Pins.turn(self, deed: Outline, survey: Outline, between: Gaps = no_gaps) -> Turn {
+  along = step_across(deed, @first.deed, @second.deed, between.deed)
+  wanted = step_across(survey, @first.survey, @second.survey, between.survey)
   degrees = wanted.cross(along).atan2(wanted.dot(along)).to_degrees()
   seconds = (degrees * F64(degree)).round().to_int() else panic("every corner is somewhere")
   (seconds + half_turn).floor_mod(full_turn) - half_turn
+}
+
+// Mending a call moves every corner after it by the whole gap.
+fn step_across(outline: Outline, from: Int, to: Int, has_gap: Bool) -> Point {
+  step = outline.points[to] - outline.points[from]
+  if not has_gap { return step }
+  gap = outline.gap().to - outline.gap().from
+  if from < to { step + gap } else { step - gap }
 }
 
 // The two lines may differ in length. Their middles meet, so that neither pin counts for more.

@@ -59,3 +59,15 @@ test "whatever the outlines, the deed's pins lie along the survey's, and are equ
     expect points[second.deed].distance_to(to - step) < 0.002
   }
 }
+
+// The third call is 2 feet short, which tilts the 100 foot line between the pins by 1°08'45".
+test "a gap between the pins is taken up there, whichever outline has it and whichever pin is first" {
+  (gapped, sound) =
+    (outline_of([(0, 1000), (90, 100), (180, 998), (270, 100)]), rectangle(100, 1000))
+  pins = each(pins_at(0, 3), pins_at(3, 0))
+  expect pins.turn(gapped, sound) == 4125 and pins.turn(sound, gapped) == -4125
+  expect pins.turn(gapped, sound, Gaps { deed: true }) == 0
+  expect pins.turn(sound, gapped, Gaps { survey: true }) == 0
+  expect pins.turn(gapped, gapped, Gaps { deed: true }) == -4125
+  expect pins.turn(gapped, gapped, Gaps { deed: true, survey: true }) == 0
+}

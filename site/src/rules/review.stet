@@ -6,19 +6,21 @@ import ./lot { Source }
 import ./outline { Outline }
 import ./overlay { is_laid_on }
 import ./pairing { LinePair, pair_lines }
-import ./pins { Pins }
+import ./pins { Gaps, Pins }
 import ./setback { Siting, Standing, Verdict, verdict_for }
 import ./zoning { Zoning }
 
 // `deed` is for the position that's drawn, and `tightest_deed` for the one with the least to spare.
-// `is_swayed` says that another of the deed's positions keeps the drawn one from deciding.
+// Another position *sways* the decision if it keeps the drawn one from deciding. It may be at the
+// same turn, in another place, or at another turn.
 pub type Review {
   pub readonly deed: Siting,
   pub readonly tightest_deed: Siting,
   pub readonly survey: Siting,
   pub readonly deed_standing: Standing,
   pub readonly survey_standing: Standing,
-  pub readonly is_swayed: Bool,
+  pub readonly is_swayed_by_place: Bool,
+  pub readonly is_swayed_by_turn: Bool,
   pub readonly verdict: Verdict,
 }
   // A building that meets the required distances under only one description goes to a surveyor.
@@ -85,13 +87,18 @@ pub fn Review.of(building: Building, zoning: Zoning) -> Review? {
   survey_standing = standing_of(survey, by_survey, [], zoning.comparison.gap_allowance(:survey))
   verdict = verdict_for(deed_standing, survey_standing)
   tightest_deed = ([by_deed] + by_rivals).min_by(it => it.least_spare()) else by_deed
+  swaying = List
+    .filled_by(by_rivals.size, i => i)
+    .filter(i => sways(by_rivals[i], by_deed, allowance))
+    .map(i => zoning.rivals[i].outline)
   Review {
     deed: by_deed,
     tightest_deed,
     survey: by_survey,
     deed_standing,
     survey_standing,
-    is_swayed: by_rivals.any(rival => sways(rival, by_deed, allowance)),
+    is_swayed_by_place: swaying.any(it => it.courses == zoning.deed.outline.courses),
+    is_swayed_by_turn: swaying.any(it => it.courses != zoning.deed.outline.courses),
     verdict,
   }
 }
@@ -167,29 +174,37 @@ spec fn covers_gap(hundredths: Int, outline: Outline) -> Bool {
   hundredths >= 0 and if 1.006 <= gap <= 1e9 { F64(hundredths) >= gap * 100.0 - 0.6 }
 }
 
-// Two held corners clear no building that's too close with the deed laid on either one.
-pub proof fn two_holds_clear_nothing_too_close(building: Building, zoning: Zoning) {
+// Two held corners clear no building that's too close with the deed laid on either one, whichever
+// wide gaps are between them.
+pub proof fn two_holds_clear_nothing_too_close(building: Building, zoning: Zoning, between: Gaps) {
   spec comparison = zoning.comparison
   spec deed = comparison.deed.outline
   spec footprint = building.footprint(comparison.survey.outline) else []
   claim if comparison.overlay is some(laid)
       and laid.held.pairs is [first, second]
-      and Pins { first, second }.turn(deed, laid.survey) returns turn
+      and between.is_among(laid.wide)
+      and Pins { first, second }.turn(deed, laid.survey, between) returns turn
       and Review.of(building, zoning) returns decision
       and decision?.verdict == :clear {
-    every pair in laid.held.pairs {
-      any rival in zoning.rivals {
-        is_laid_on(rival.outline, pair, deed, laid.survey, turn)
-          and Siting(footprint, rival).meets()
+    every pair in [first, second] {
+      any i, rival in laid.rivals {
+        is_laid_on(rival, pair, deed, laid.survey, turn)
+          and identical(zoning.rivals[i].outline, rival)
+          and Siting(footprint, zoning.rivals[i]).meets()
       }
     }
   }
 
-  if comparison.overlay is some(laid) {
-    prove every i, it in laid.rivals { identical(zoning.rivals[i].outline, it) }
-    prove every it in laid.rivals {
-      any rival in zoning.rivals { identical(rival.outline, it) }
-    }
+  if Review.of(building, zoning) returns decision and decision?.verdict == :clear {
+    prove every rival in zoning.rivals { Siting(footprint, rival).meets() }
+  }
+
+  if comparison.overlay is some(laid)
+      and laid.held.pairs is [first, second]
+      and between.is_among(laid.wide)
+      and Pins { first, second }.turn(deed, laid.survey, between) returns turn {
+    prove any rival in laid.rivals { is_laid_on(rival, first, deed, laid.survey, turn) }
+    prove any rival in laid.rivals { is_laid_on(rival, second, deed, laid.survey, turn) }
   }
 }
 

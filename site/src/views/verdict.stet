@@ -87,16 +87,29 @@ fn reason_for(review: Review) -> Text {
   }
 
   if review.deed.meets() != review.survey.meets() { return distances }
-  doubts = if has_two_holds { pin_reasons(review) } else { [] }
-  ([distances] + doubts + Source.all.filter_map(source => gap_reason(review, source))).join(" ")
+  var reasons = Source.all.map(source => gap_reason(review, source))
+  if has_two_holds {
+    reasons = [moved_pin_reason(review), turn_reason(review)] + reasons
+  }
+
+  ([distances] + reasons.filter_map(it => it)).join(" ")
 }
 
-fn pin_reasons(review: Review) -> List<Text> {
-  if not review.is_swayed { return [] }
-  [
-    "The held corners are farther apart in one description, and only one may have moved. The "
-      + "result isn't the same with the deed laid exactly on each.",
-  ]
+fn moved_pin_reason(review: Review) -> Text? {
+  if not review.is_swayed_by_place { return none }
+  "The held corners are farther apart in one description, and only one may have moved. The result "
+    + "isn't the same with the deed laid exactly on each."
+}
+
+// Only a wide gap lets two held corners give another turn.
+fn turn_reason(review: Review) -> Text? {
+  if not review.is_swayed_by_turn { return none }
+  gaps = Source.all.filter_map(source => {
+    "{source.name}'s gap of {wording.hundredths(try desk.description(source).wide_gap())}"
+  })
+
+  "The {gaps.join(" or the ")} may lie between the held corners, which would turn the deed. The "
+    + "result isn't the same at that turn."
 }
 
 // It's only for while the three are equal.
