@@ -1,7 +1,7 @@
 // Each line is judged by its own distance: 25 feet at the front, 10 at a side and 30 at the rear.
 import test_tabs { BrowserTab, css }
 import ./page_helpers {
-  banner, distances_in, mark_lines, open_unmarked, plain_lot, set, set_required,
+  banner, distances_in, mark_lines, open_unmarked, plain_lot, press, set, set_required,
 }
 
 with test_tabs
@@ -116,6 +116,36 @@ test "a deed line that's paired with a front and a side is held to the front's d
   expect tab.texts(css(".need"))[..4] == [greatest, "Needs 25.00 ft", greatest, "Needs 10.00 ft"]
   set(tab, "Along it, ft", "35")
   expect banner(tab)[0] == cleared
+}
+
+// The survey's street line is a side for 50 feet, and then a front. The deed is 3 feet shallower.
+fn open_staked_street(street: Str) -> BrowserTab {
+  survey = "N 150\nE 200\nS 150\nW 50\nW 150"
+  tab = open_unmarked(deed: "N 147\nE 200\nS 147\n{street}", survey: survey, from: "5–1")
+  mark_lines(tab, fronts: ["5–1"])
+  set(tab, "Along it, ft", "10")
+  tab
+}
+
+test "a deed line that runs along a side and a front is a front, wherever its stake is" {
+  tab = open_staked_street("W 120\nW 80")
+  expect banner(tab)[0] == flagged
+
+  press(tab, ["B on 2", "C on 3"])
+  expect banner(tab)[0] == flagged
+  expect banner(tab)[1].starts_with(
+    "The building is 22.00 ft from the deed's front line D–E, where 25.00 ft is needed."
+  )
+  expect distances_in(tab)[12..15] == ["D–E front", "Too close: 22.00 ft", "4–5 side"]
+  expect tab.texts(css(".need"))[6]
+    == "Needs 25.00 ft (the greatest of the lines that it runs along)"
+  expect banner_at(tab, "28")[0] == cleared
+}
+
+test "a deed line that runs along a front for only a foot, or not at all, is still a side" {
+  tab = open_staked_street(each("W 50\nW 150", "W 51\nW 149"))
+  press(tab, ["B on 2", "C on 3"])
+  expect distances_in(tab)[12] == "D–E side" and tab.texts(css(".need"))[6] == "Needs 10.00 ft"
 }
 
 test "a deed line with no partner is held to the greatest of the three" {
