@@ -95,21 +95,23 @@ the reason names each wide gap. With no wide gap, there's only one turn.
 
 **No building is cleared that's nearer to any line, of either description, than that line requires.**
 
-A survey line needs the front, side or rear distance, as it's marked. A deed line needs that of the
-survey line that it's paired with, or the greatest of theirs if it's paired with several, or the greatest
-of the three if it's paired with none. Each of the deed's positions is paired afresh. An outline's gap
-needs the greater of its first and last lines' distances.
+A survey line needs the front, side or rear distance, as it's marked. A deed line needs the greatest
+distance of the survey lines that it's paired with, and of all those that it runs along for more than a
+foot, wherever either description has a stake. If it's paired with none, it needs the greatest of the
+three. Each of the deed's positions is paired afresh. An outline's gap needs the greater of its first and
+last lines' distances.
 
 Where the three differ, the reason names the line with the least to spare under each description, with
 its kind, its distance and what it needs. A tie goes to the earlier line. The table gives each line's
 kind and what it needs, and says where a deed line took the greatest. The plan labels each marked line.
 
 - Proved: a cleared building keeps each survey line's marked distance. In every position of the deed, it
-  keeps the distance that each deed line gets from its partners. It keeps each gap's distance too.
+  keeps the distance that each deed line gets from its partners, and from the lines that it was found to
+  run along. It keeps each gap's distance too.
 - Proved: while the three are equal, every line and gap needs that one distance, however it's marked.
 - Proved: which of an outline's lines has the least to spare, with a tie going to the earlier.
-- Only tested: the kind that's given for a deed line, and that it has the right partners. One that runs
-  along both a front and a side can get only the side's distance (bug 1 in REVIEWS.md).
+- Only tested: the kind that's given for a deed line, and finding its partners and the lines that it runs
+  along.
 
 **While the distances differ, no decision rests on a missing mark, or on one made for other calls.**
 
@@ -242,6 +244,10 @@ that the browser sends as it opens one.
   of it can be read.
 - A deed line with several partners has the kind of the one whose distance it took. One with none has no
   kind, and the reason calls it unpaired.
+- A deed line runs along a survey line where it's straight across from it, faces the same way to within
+  30°, comes within a twentieth of the survey's perimeter, and has no nearer such line. That only ever
+  raises its distance, and adds no row to the tables. So a line with no partner, whose middle is far from
+  the survey's lines, keeps the greatest of the three even if one end of it runs along a side.
 - If an outline's gap has less to spare than any of its lines, the reason names it too. For a wide gap,
   the distance that would clear the building is given for the line, in any position, that has least to
   spare. The table doesn't call a line too close for the wide gap alone, but gives both figures.

@@ -1,15 +1,15 @@
 // An outline, with the distance that each of its lines needs.
 import ./distances { Distances, Kind }
 import ./outline { Outline }
-import ./pairing { LinePair, pair_lines }
+import ./pairing { LinePair, lines_along, pair_lines }
 
 // Distances are judged in hundredths of a foot, which is how they're shown. So the figure that the
 // clerk reads is the very one that passed or failed.
 pub type Required = Int where 1 <= it <= 100_000
 
 // A deed line with `several_partners`, or `no_partner`, took the greatest distance that it could
-// need.
-pub type Basis = own | several_partners | no_partner
+// need. So did one that runs along an `other_line`, which needs more than its partners do.
+pub type Basis = own | several_partners | other_line | no_partner
 
 // A line has no kind if it's unmarked, or has no partner.
 pub data Need { hundredths: Required, kind: Kind? = none, basis: Basis = :own }
@@ -61,48 +61,75 @@ pub fn paired_boundary(deed: Outline, survey: Boundary, required: Distances) -> 
 
   claim identical(result.outline, deed) and follows_pairs(result, survey, required)
 
-  pairs = pair_lines(deed, survey.outline)
-  Boundary(deed, List.filled_by(deed.courses.size, i => need_of(i, pairs, survey.needs, required)))
+  (pairs, along) = (pair_lines(deed, survey.outline), lines_along(deed, survey.outline))
+  needs = List.filled_by(deed.courses.size, i => need_of(i, pairs, along, survey.needs, required))
+  Boundary(deed, needs)
 }
 
 pub spec fn follows_pairs(deed: Boundary, survey: Boundary, required: Distances) -> Bool {
-  if pair_lines(deed.outline, survey.outline) returns pairs {
+  if pair_lines(deed.outline, survey.outline) returns pairs
+      and lines_along(deed.outline, survey.outline) returns along {
     every i, need in deed.needs {
-      is_greatest(need.hundredths, i, pairs, survey.needs, required)
+      is_greatest(need.hundredths, i, pairs, along, survey.needs, required)
     }
   }
 }
 
-// It's the greatest that any of the line's partners needs, or of the three if it has none.
+// It's the greatest that's needed by any of the line's partners, or by any line that it runs along.
+// If it has no partner, it's the greatest of the three.
 spec fn is_greatest(
   hundredths: Int,
   line: Int,
   pairs: [LinePair],
+  along: [LinePair],
   survey: [Need],
   required: Distances,
 ) -> Bool {
   if any j in 0..survey.size { pairs.has(LinePair { deed: line, survey: j }) } {
     (every j, need in survey {
-      if pairs.has(LinePair { deed: line, survey: j }) { need.hundredths <= hundredths }
+      if is_beside(line, j, pairs, along) { need.hundredths <= hundredths }
     })
       and any j, need in survey {
-        pairs.has(LinePair { deed: line, survey: j }) and need.hundredths == hundredths
+        is_beside(line, j, pairs, along) and need.hundredths == hundredths
       }
   } else {
     hundredths == most_of(required)
   }
 }
 
+pub spec fn is_beside(deed: Int, survey: Int, pairs: [LinePair], along: [LinePair]) -> Bool {
+  pairs.has(LinePair { deed, survey }) or along.has(LinePair { deed, survey })
+}
+
 spec fn most_of(required: Distances) -> Int {
   max(required.front.units, max(required.side.units, required.rear.units))
 }
 
-fn need_of(line: Int, pairs: [LinePair], survey: [Need], required: Distances) -> Need {
-  claim is_greatest(result.hundredths, line, pairs, survey, required)
+fn need_of(
+  line: Int,
+  pairs: [LinePair],
+  along: [LinePair],
+  survey: [Need],
+  required: Distances,
+) -> Need {
+  claim is_greatest(result.hundredths, line, pairs, along, survey, required)
 
-  partners = pairs.filter(pair => pair.deed == line).filter_map(pair => pair.survey)
+  partners = survey_lines_of(line, pairs)
   greatest = partners.min_by(j => -survey[j].hundredths)
     else return Need { hundredths: required.greatest().units, basis: :no_partner }
 
+  if survey_lines_of(line, along).min_by(j => -survey[j].hundredths) is some(other)
+      and survey[other].hundredths > survey[greatest].hundredths {
+    return Need { ..survey[other], basis: :other_line }
+  }
+
   Need { ..survey[greatest], basis: if partners.size > 1 { :several_partners } else { :own } }
+}
+
+fn survey_lines_of(line: Int, pairs: [LinePair]) -> List<Int> {
+  claim every j: Int {
+    result.has(j) == pairs.has(LinePair { deed: line, survey: j })
+  }
+
+  pairs.filter(pair => pair.deed == line).filter_map(pair => pair.survey)
 }

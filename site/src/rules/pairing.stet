@@ -3,6 +3,7 @@ import json { Json }
 import ./course { Course, Turn, degree, quarter_turn }
 import ./outline { Outline }
 import ./point { Point, Segment }
+import ./ring { Ring }
 
 pub data CornerPair { deed: Int, survey: Int }
 pub CornerPair is Json
@@ -14,6 +15,10 @@ pub data LinePair { deed: Int?, survey: Int? }
 const reach = 0.05
 
 const widest_paired_angle = 30 * degree
+
+// Two lines run along each other if they do so for more than a foot. Lengths are in thousandths, so
+// the extra half of one keeps arithmetic from making an exact foot into more.
+const least_stretch = 1.0005
 
 // Two corners are a pair if each is the other's nearest, so none is in two pairs.
 pub fn pair_corners(deed: Outline, survey: Outline) -> List<CornerPair> {
@@ -57,6 +62,51 @@ pub fn pair_lines(deed: Outline, survey: Outline) -> List<LinePair> {
   }
 
   pairs
+}
+
+// The part of a deed line that's straight across from one of the survey's.
+data Stretch { survey_line: Int, part: Segment }
+
+// Pairs each deed line with every survey line that it runs along. `pair_lines` goes by each line's
+// middle, so it misses some of these where both descriptions have stakes.
+pub fn lines_along(deed: Outline, survey: Outline) -> List<LinePair> {
+  is_backward = Ring(deed.points).is_clockwise() != Ring(survey.points).is_clockwise()
+  var pairs = List<LinePair>()
+  for i, course in deed.courses {
+    stretches =
+      stretches_of(deed.line(i), if is_backward { course.reversed() } else { course }, survey)
+    for stretch in stretches {
+      if not stretches.any(other => is_behind(stretch, other, survey)) {
+        pairs.push(LinePair { deed: i, survey: stretch.survey_line })
+      }
+    }
+  }
+
+  pairs
+}
+
+// `course` goes round the lot the way that the survey does, so a narrow lot's far side is left out.
+fn stretches_of(line: Segment, course: Course, survey: Outline) -> List<Stretch> {
+  farthest = reach * survey.perimeter()
+  var stretches = List<Stretch>()
+  for j, other_course in survey.courses {
+    if course.turn_to(other_course).abs() > widest_paired_angle { continue }
+    other = survey.line(j)
+    part = Segment { from: line.nearest_to(other.from), to: line.nearest_to(other.to) }
+    if part.length() > least_stretch and part.bridge_to(other).length() < farthest {
+      stretches.push(Stretch { survey_line: j, part })
+    }
+  }
+
+  stretches
+}
+
+// A U-shaped lot has two lines that face the same way, and a deed line only runs along the nearer.
+fn is_behind(stretch: Stretch, other: Stretch, survey: Outline) -> Bool {
+  middle = stretch.part.middle()
+  other.part.distance_to(middle) < 1e-6
+    and survey.line(other.survey_line).distance_to(middle)
+      < survey.line(stretch.survey_line).distance_to(middle)
 }
 
 // The angle between two lines, whichever way each of them was walked.

@@ -1,11 +1,12 @@
 // The decision on a building, from everything that's known about its lot.
+import ./boundary { is_beside }
 import ./building { Building }
 import ./description { Description }
 import ./distances { Distances, Kind }
 import ./lot { Source }
 import ./outline { Outline }
 import ./overlay { is_laid_on }
-import ./pairing { LinePair, pair_lines }
+import ./pairing { LinePair, lines_along, pair_lines }
 import ./pins { Gaps, Pins }
 import ./setback { Siting, Standing, Verdict, verdict_for }
 import ./zoning { Zoning }
@@ -104,7 +105,8 @@ pub fn Review.of(building: Building, zoning: Zoning) -> Review? {
 }
 
 // No building is cleared that's nearer to any line than the town requires of it. A deed line has to
-// satisfy every survey line that it's paired with, or all three distances if there's none.
+// satisfy every survey line that it's paired with or runs along, and all three distances if it's
+// paired with none.
 pub proof fn none_is_cleared_too_near(building: Building, zoning: Zoning) {
   spec footprint = building.footprint(zoning.survey.outline) else []
   claim if Review.of(building, zoning) returns result and result?.verdict == :clear {
@@ -119,12 +121,11 @@ pub proof fn none_is_cleared_too_near(building: Building, zoning: Zoning) {
 }
 
 spec fn is_far_enough_from(siting: Siting, deed: Outline, zoning: Zoning) -> Bool {
-  if pair_lines(deed, zoning.survey.outline) returns pairs {
+  if pair_lines(deed, zoning.survey.outline) returns pairs
+      and lines_along(deed, zoning.survey.outline) returns along {
     every i, it in siting.clearances {
       (every j, kind in zoning.kinds {
-        if pairs.has(LinePair { deed: i, survey: j }) {
-          is_far_enough(it.hundredths, kind, zoning.required)
-        }
+        if is_beside(i, j, pairs, along) { is_far_enough(it.hundredths, kind, zoning.required) }
       })
         and (is_far_enough(it.hundredths, none, zoning.required)
           or any j in 0..zoning.kinds.size { pairs.has(LinePair { deed: i, survey: j }) })

@@ -3,7 +3,7 @@ import ./boundary { Boundary, follows_marks, follows_pairs, marked_boundary, pai
 import ./comparison { Comparison }
 import ./distances { Distances, Kind }
 import ./marks { Marks, has_front, unmarked_lines }
-import ./pairing { pair_lines }
+import ./pairing { lines_along, pair_lines }
 
 // `deed` is the position that's drawn. Only this file can make a Zoning, and every decision needs
 // one, so these claims hold for every decision.
@@ -68,7 +68,8 @@ pub proof fn marks_change_nothing_if_equal(zoning: Zoning) {
   require zoning.required.front == zoning.required.side == zoning.required.rear
 
   claim every boundary in [zoning.survey, zoning.deed] + zoning.rivals {
-    if pair_lines(boundary.outline, zoning.survey.outline) returns _ {
+    if pair_lines(boundary.outline, zoning.survey.outline) returns _
+        and lines_along(boundary.outline, zoning.survey.outline) returns _ {
       every need in boundary.needs + [boundary.gap] {
         need.hundredths == zoning.required.side.units
       }

@@ -55,3 +55,16 @@ test "marks are needed if any one distance differs from the others" {
   required.from(each(Kind.front, Kind.side, Kind.rear)) = 10.01
   expect Zoning.of(comparison, required, unmarked) is none
 }
+
+// Its arms are 20 feet wide and 10 apart, and the west side of each faces west.
+test "a deed line doesn't take the distance of a line that's behind the one it runs along" {
+  u_shape = "N 300\nE 20\nS 250\nE 10\nN 250\nE 20\nS 300\nW 50"
+  zoning = zoned(u_shape, u_shape, "fsssssss")
+  expect feet_of(zoning.deed) == feet_of(zoning.survey)
+}
+
+test "a deed line runs along a front that's set back from the side before it" {
+  survey = "N 147\nE 100\nS 150\nW 60\nN 3\nW 40"
+  zoning = zoned("N 150\nE 100\nS 150\nW 62\nW 38", survey, "sssssf", held: holds_at([1]))
+  expect zoning.deed.needs[3] == Need { hundredths: 2500, kind: :front, basis: :other_line }
+}

@@ -82,6 +82,7 @@ fn gaps_at(source: Source) -> Text {
 table why(basis: Basis) -> Str {
   :own              => ""
   :several_partners => " (the greatest of its partners)"
+  :other_line       => " (the greatest of the lines that it runs along)"
   :no_partner       => " (no partner, so the greatest of the three)"
 }
 
