@@ -228,6 +228,12 @@ that the browser sends as it opens one.
   over every side. Where several positions fit about as well, they're rivals, and a building whose
   result differs between them is flagged. Corners within a foot of each other agree, so inches don't
   decide which side of a lot has moved. More than a foot can decide it, wrongly (see Limits).
+- Which way round the deed lies is chosen first, with the stakes in each straight line left out. A stake is
+  a corner that bends by 2° or less. Turns within 30° of each other are one way round. If both outlines
+  close to 1 in 200, a way is given up that leaves three times as much land in strips as another, unless
+  those strips come to under six inches all round. Of the rest, a turn of up to 30° is drawn unless
+  another fits the corners far better. Of larger turns that fit about as well, the smallest is drawn, and
+  the others are rivals.
 - The clerk can hold one or two pairs of corners, among those that the page has found. The plan marks
   each on the survey's corner, and its key names them.
 - Accepting or withdrawing an explanation can unpair a held corner. That hold is then set aside, and
@@ -297,6 +303,12 @@ that the browser sends as it opens one.
 - **The page can pick the wrong side of a lot, without a warning.** If a lot is 4 ft wider than its deed,
   and one side is also 1.2 ft longer, it takes the other side to be the true one. That can clear a
   building that a surveyor might not.
+- **Which way round the deed lies is still a guess where the shape doesn't settle it,** and the clerk can't
+  choose another. A lot that's nearly a rectangle, or a square, is drawn at its smaller turn unless the
+  other leaves under a third of the strips or fits the corners far better. So one whose north is really
+  far out can be laid upside down or sideways, with no warning if the turn that's drawn is under 30°. By
+  the same rule, a nearly square lot with the right north is turned if that happens to leave a third of
+  the strips, though the page then warns of the turn. Either can clear a building wrongly.
 - Corners that the page hasn't paired can't be held, so a 50 ft lot that's 20 ft wider can't be held by
   its far side. One hold doesn't look for a turn that fits better from that corner, and a building that's
   in doubt by the deed's turn stays flagged until a second corner is held.

@@ -48,6 +48,19 @@ pub fn Course.turn_to(self, other: Course) -> Turn {
   (other.azimuth - @azimuth + half_turn).floor_mod(full_turn) - half_turn
 }
 
+// The rotation that points one step the same way as another, to the nearest second.
+pub fn turn_between(along: Point, wanted: Point) -> Turn {
+  degrees = wanted.cross(along).atan2(wanted.dot(along)).to_degrees()
+  seconds = (degrees * F64(degree)).round().to_int() else panic("every step has a direction")
+  (seconds + half_turn).floor_mod(full_turn) - half_turn
+}
+
+pub fn swing_between(one: Turn, other: Turn) -> Int {
+  claim result == min((one - other).abs(), full_turn - (one - other).abs())
+
+  ((one - other + half_turn).floor_mod(full_turn) - half_turn).abs()
+}
+
 // The angle on your right as you walk out of one course and into the next. That's the interior
 // angle of a clockwise outline, and a full turn less the interior angle of any other.
 pub fn corner_angle(arriving: Course, leaving: Course) -> Int {

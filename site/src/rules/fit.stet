@@ -3,9 +3,11 @@
 // A least-squares fit would share one moved line out among all the sides, and so invent strips
 // where there are none. This does what a surveyor does: it lays one line of the deed along one of
 // the survey, corner on corner, and keeps the choice that lands the most other corners together.
-import ./course { Turn, degree }
+import ./course { Turn, degree, turn_between }
 import ./outline { Outline }
 import ./point { Point }
+import ./sides { Side, each_line, without_stakes }
+import ./way_round { likely_ways_round }
 
 // The deed is turned until `deed_line` runs along `survey_line`, and slid until the two corners
 // meet. `misfit` is 0 if all the other corners then meet too. `rough_misfit` counts nothing for
@@ -41,15 +43,36 @@ pub fn Fit.apply(self, deed: Outline, survey: Outline) -> Outline {
   deed.aligned(@turn, @deed_corner, survey.points[@survey_corner])
 }
 
-fn Fit.is_usual(self) -> Bool { @turn.abs() <= largest_usual_turn }
-
 pub fn fit(deed: Outline, survey: Outline) -> Fitting {
   require deed.courses.size > 0, survey.courses.size > 0
 
-  fits = plausible(all_fits(deed, survey))
-  cutoff = least_misfit(fits) + close_call
-  close = fits.filter(it => it.misfit <= cutoff)
-  closest = first_by(close, it => ((it.misfit * 1000.0).round().to_int_clamped(), it.deed_corner))
+  // Stakes have no say in which way round the deed lies, since one side's may match another's.
+  bare = Match {
+    deed,
+    survey,
+    deed_sides: without_stakes(deed),
+    survey_sides: without_stakes(survey),
+  }
+
+  whole = Match { deed, survey, deed_sides: each_line(deed), survey_sides: each_line(survey) }
+  ways = likely_ways_round(bare.scored(bare.tries()), deed, survey)
+
+  // They do help to place it, unless they've cut up every line that could lay it that way.
+  has_stakes = bare.deed_sides != whole.deed_sides or bare.survey_sides != whole.survey_sides
+  fits = ways.map(way => {
+    tries = if has_stakes { whole.tries().filter(it => way.takes(it.turn)) } else { [] }
+    if tries.is_empty() { way.fits } else { whole.scored(tries) }
+  })
+
+  best_among(fits[0], deed, survey, others: fits[1..].flat_map(it => it))
+}
+
+// The best is one of `own`, which all lie the same way round. The `others` can only be its rivals.
+pub fn best_among(own: [Fit], deed: Outline, survey: Outline, others: [Fit] = []) -> Fitting {
+  fits = own + others
+  cutoff = closest_of(own).misfit + close_call
+  (close, choices) = (fits.filter(it => it.misfit <= cutoff), own.filter(it => it.misfit <= cutoff))
+  closest = first_by(choices, it => ((it.misfit * 1000.0).round().to_int_clamped(), it.deed_corner))
   placing = closest.apply(deed, survey)
   is_tied = any_strays(close.map(it => it.apply(deed, survey)), placing)
 
@@ -61,11 +84,11 @@ pub fn fit(deed: Outline, survey: Outline) -> Fitting {
   })
 
   // If the figures can't decide, the deed's own point of beginning is the corner to hold.
-  best = if is_tied { first_by(close, it => (it.deed_corner, it.turn.abs())) } else { closest }
+  best = if is_tied { first_by(choices, it => (it.deed_corner, it.turn.abs())) } else { closest }
   Fitting { best, likely: close + elsewhere, is_in_doubt: is_tied or not elsewhere.is_empty() }
 }
 
-fn Fit.is_roughly_as_good_as(self, other: Fit) -> Bool {
+pub fn Fit.is_roughly_as_good_as(self, other: Fit) -> Bool {
   @agreeing_corners >= other.agreeing_corners and @rough_misfit <= other.rough_misfit + close_call
 }
 
@@ -73,16 +96,9 @@ fn first_by(fits: [Fit], rank: fn(Fit) -> (Int, Int)) -> Fit {
   fits.min_by(rank) else panic("there's always a fit")
 }
 
-// A rectangle fits as well upside down, so an unusual turn has to be far better to be chosen.
-fn plausible(fits: [Fit]) -> List<Fit> {
-  usual = fits.filter(it => it.is_usual())
-  closest = fits.min_by(it => it.misfit) else panic("there's always a fit")
-  is_usual_enough = least_misfit(usual) <= 2.0 * closest.misfit + close_call
-    or usual.any(it => it.is_roughly_as_good_as(closest))
-  if is_usual_enough { usual } else { fits }
+pub fn closest_of(fits: [Fit]) -> Fit {
+  fits.min_by(it => it.misfit) else panic("there's always a fit")
 }
-
-fn least_misfit(fits: [Fit]) -> F64 { fits.min_by(it => it.misfit)?.misfit else F64.infinity() }
 
 // Whether one of these placings of a deed is far enough from `chosen` to see.
 pub fn any_strays(placings: [Outline], chosen: Outline) -> Bool {
@@ -95,40 +111,39 @@ fn shift_between(one: Outline, other: Outline) -> F64 {
   most
 }
 
-fn all_fits(deed: Outline, survey: Outline) -> List<Fit> {
-  var longest = List.filled_by(deed.courses.size, i => i).sorted_by(i => -deed.courses[i].length)
+// The two outlines, and the sides that they're to be fitted by.
+data Match { deed: Outline, survey: Outline, deed_sides: List<Side>, survey_sides: List<Side> }
+
+fn Match.tries(self) -> List<Fit> {
+  var longest = @deed_sides.sorted_by(side => -side.length)
   longest.truncate(lines_to_try)
-
-  var fits = List<Fit>()
-  for deed_line in longest {
-    for survey_line in 0..survey.courses.size {
-      for way in ways_to_lay(deed, deed_line, survey, survey_line) {
-        fits.push(scored(way, way.apply(deed, survey).corners(), survey.corners()))
-      }
-    }
-  }
-
-  fits
+  longest.flat_map(side => @survey_sides.flat_map(target => ways_to_lay(side, target)))
 }
 
-// The two lines may run the same way or opposite ways, and either end may be the one that's held.
-fn ways_to_lay(deed: Outline, deed_line: Int, survey: Outline, survey_line: Int) -> List<Fit> {
-  (course, target) = (deed.courses[deed_line], survey.courses[survey_line])
-  (along, against) = (course.turn_to(target), course.turn_to(target.reversed()))
-  (deed_end, survey_end) = (deed.corner_after(deed_line), survey.corner_after(survey_line))
+// The two sides may run the same way or opposite ways, and either end may be the one that's held.
+fn ways_to_lay(side: Side, target: Side) -> List<Fit> {
+  (along, against) = (turn_between(side.step, target.step), turn_between(side.step, -target.step))
   ways = [
-    (along, deed_line, survey_line),
-    (along, deed_end, survey_end),
-    (against, deed_line, survey_end),
-    (against, deed_end, survey_line),
+    (along, side.start, target.start),
+    (along, side.end, target.end),
+    (against, side.start, target.end),
+    (against, side.end, target.start),
   ]
 
   ways.map(((turn, deed_corner, survey_corner)) => {
-    Fit { turn, deed_line, survey_line, deed_corner, survey_corner }
+    Fit { turn, deed_line: side.start, survey_line: target.start, deed_corner, survey_corner }
   })
 }
 
-fn scored(way: Fit, deed: [Point], survey: [Point]) -> Fit {
+fn Match.scored(self, tries: [Fit]) -> List<Fit> {
+  targets = @survey_sides.map(side => @survey.points[side.start])
+  tries.map(it => {
+    laid = it.apply(@deed, @survey)
+    with_misfit(it, @deed_sides.map(side => laid.points[side.start]), targets)
+  })
+}
+
+fn with_misfit(way: Fit, deed: [Point], survey: [Point]) -> Fit {
   misses = misses_between(deed, survey)
   Fit {
     ..way,

@@ -1,5 +1,5 @@
 // The deed, turned to the survey's north and laid over it.
-import ./course { Turn, degree, full_turn, half_turn }
+import ./course { Turn, degree, swing_between }
 import ./fit { Fit, any_strays, fit, largest_usual_turn }
 import ./holds { Holds, nothing_held }
 import ./lot { Source }
@@ -240,12 +240,6 @@ fn is_ruled_out(
   pair = held else return false
   swing_between(rival.turn, chosen.turn) > largest_usual_turn
     and not pair_corners(rival.apply(deed, survey), survey).has(pair)
-}
-
-fn swing_between(one: Turn, other: Turn) -> Int {
-  claim result == min((one - other).abs(), full_turn - (one - other).abs())
-
-  ((one - other + half_turn).floor_mod(full_turn) - half_turn).abs()
 }
 
 pub fn Overlay.apart(self, pair: CornerPair) -> F64 {

@@ -1,5 +1,5 @@
 // Lays a deed by two corners that have both been found on the ground.
-import ./course { Turn, degree, full_turn, half_turn }
+import ./course { Turn, turn_between }
 import ./outline { Outline }
 import ./pairing { CornerPair }
 import ./point { Point, Segment }
@@ -38,9 +38,7 @@ pub fn Pins.in_survey(self, survey: Outline) -> Segment {
 pub fn Pins.turn(self, deed: Outline, survey: Outline, between: Gaps = no_gaps) -> Turn {
   along = step_across(deed, @first.deed, @second.deed, between.deed)
   wanted = step_across(survey, @first.survey, @second.survey, between.survey)
-  degrees = wanted.cross(along).atan2(wanted.dot(along)).to_degrees()
-  seconds = (degrees * F64(degree)).round().to_int() else panic("every corner is somewhere")
-  (seconds + half_turn).floor_mod(full_turn) - half_turn
+  turn_between(along, wanted)
 }
 
 // Mending a call moves every corner after it by the whole gap.

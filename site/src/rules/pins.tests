@@ -1,5 +1,5 @@
 import random { Rng }
-import ./course { Course, foot }
+import ./course { Course, degree, foot, full_turn, half_turn }
 import ./helpers { is_at, outline_of, rectangle }
 
 fn pins_at(first: Int, second: Int) -> Pins {

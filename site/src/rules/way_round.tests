@@ -71,7 +71,7 @@ test "an oblong lot is never laid sideways, and has the smaller of its two turns
   expect found.abs() <= 96 * degree
 }
 
-fn land_in_strips(deed: Outline, survey: Outline) -> F64 {
+fn unshared_area(deed: Outline, survey: Outline) -> F64 {
   unshared_land(land_of(deed), land_of(survey)).sum(piece => piece.area())
 }
 
@@ -80,8 +80,34 @@ test "no deed is laid with several times the strips that its true turn would lea
   corners = shaken(edit rng, corners_of(rng.between(100, 130), rng.between(100, 130)), 15)
   turn = any_turn(edit rng)
   (deed, survey) = (written(shaken(edit rng, corners, 3), turn), written(corners, 0))
-  drawn = land_in_strips(fit(deed, survey).best.apply(deed, survey), survey)
+  drawn = unshared_area(fit(deed, survey).best.apply(deed, survey), survey)
   true_strips =
-    List.filled_by(4, i => land_in_strips(deed.aligned(turn, i, survey.points[i]), survey))
+    List.filled_by(4, i => unshared_area(deed.aligned(turn, i, survey.points[i]), survey))
   expect true_strips.any(it => drawn < 3.0 * it)
+}
+
+// Turned a quarter, this deed leaves 404 square feet in strips. Upright, it leaves 1,616.
+test "a large turn is chosen for leaving a quarter of the strips, but not for leaving half" {
+  deed = written(corners_of(100, 110), 0)
+  expect fit(deed, written(corners_of(108, 102), 0)).best.turn.abs() == 90 * degree
+  expect fit(deed, written(corners_of(107, 104), 0)).best.turn == 0
+}
+
+test "strips don't turn a deed that doesn't close, since its slip would look like land" {
+  var courses = written(corners_of(100, 110), 0).courses
+  courses[3].length -= 3 * foot
+  expect fit(Outline(courses), written(corners_of(108, 102), 0)).best.turn == 0
+}
+
+test "a rectangle that's drawn at the smaller of two large turns has the other as a rival" {
+  (deed, survey) =
+    (written(corners_of(95, 146), each(70, -110) * degree), written(corners_of(100, 150), 0))
+  found = fit(deed, survey)
+  expect found.best.turn == 70 * degree and found.is_in_doubt
+  expect Set.of(found.likely.map(it => it.turn / degree)).keys().sorted() == [-110, 70]
+}
+
+test "calls that are all in one straight line can still be laid" {
+  line = written([Point {}, Point { y: 50.0 }], 0).courses[0]
+  expect fit(Outline([line, line, line]), written(corners_of(100, 150), 0)).best.turn == 0
 }
