@@ -32,7 +32,7 @@ An outline's *gap* is how far its last call ends from where its first began. The
 survey in several *positions* about equally well. One is drawn, and the others are its *rivals*.
 
 **A cleared building isn't proved to be in the right place on the ground.** The rules below rest on
-these steps, which are only tested. REVIEWS.md has cases in which the first three go wrong.
+these steps, which are only tested. Limits has cases in which the first three go wrong.
 
 - Reading the calls from the text.
 - Choosing how the deed is turned and where it lies, and finding its rivals.
@@ -64,7 +64,8 @@ except for measuring the building.
 - Proved: every line is listed, either with a partner or as having none, and no corner has two partners.
 - Proved: while no corner is held, there's a rival for each good fit that was found. With one held, every
   such fit's turn is still tried if it's within 30° of the drawing's.
-- Only tested: which rivals a hold drops beyond 30°, and the strips' shapes and areas.
+- Only tested: which way round the deed is laid, which rivals a hold drops beyond 30°, and the strips'
+  shapes and areas.
 
 **Two held corners clear no building that's too close with the deed laid on either one, at any turn that
 they could give.**
@@ -201,7 +202,7 @@ says how to retype it. Limits lists those wordings.
 - Proved: a description with a refused passage is never called closed, and no explanation is offered
   for it or applied to it. There's then no overlay, no strip and no decision on the building.
 - Only tested: the rule itself. Some wordings are misread or skipped with no warning, so check the plan
-  against the text. Limits and REVIEWS.md list those that are known.
+  against the text. Limits lists those that are known.
 
 **A description that excepts any land never gives a decision.**
 
@@ -268,7 +269,8 @@ that the browser sends as it opens one.
   an arc, a radius or a chord, or has "R=" or "CH=", is refused. Enter it as short, straight calls.
 - It reads feet, inches, yards, chains, links, rods and meters, and reports in feet.
 - These wordings are refused, in a deed or a survey, and have to be retyped:
-  - A word of exception, as above, even if it takes no land, as in "reserving a right of way".
+  - A word of exception, as above, even if it takes no land, as in "reserving a right of way", or a
+    "more or less" that's broken between two lines.
   - A second length after a call's direction, such as "and continuing 20 feet", "in all 120 feet" or
     "to a point 30 feet from the road". Leave only the line's whole length. The parts of one distance,
     a marker's size in inches and an area can stay. So can a length before the direction, unless the
@@ -297,6 +299,14 @@ that the browser sends as it opens one.
   - "North 10° due East" and "along Avenue E 120 feet" are drawn due east, and "reversing N 10° E" isn't
     reversed.
   - "N 45,5 E" is 45°5', and "N 45.3015 E" is in decimal degrees. "Twenty (30) feet" is 30.
+  - Some distances lose the part that's in words: "100 feet six inches" is 100 ft, and likewise "one mile
+    and 20 chains", "a chain and 20 links", "6 rods and a foot" and "12 rods & a half".
+  - "(M&R)" or "m.o.l." after a figure with no unit is read as meters.
+  - "Crossing a creek at 40 poles to a white oak" is read as 40 poles long.
+  - "Beginning at a stone and going 150 feet north" loses its call.
+  - "On the north 100 feet by Smith" names a side, but is drawn due north.
+  - A bearing to a witness tree or a tie is drawn as a line of the lot, if it follows a semicolon or a line
+    break, as in "to a stone; from which an oak bears N 45° E 20 links".
   - An exception in other words, such as "save the west half" or "the west half excepted", is passed over.
   - A further leg with no length, such as "then easterly to the road", is left out.
 - While a passage is refused, the plan draws the calls before it, and the gap that it shows is theirs.
@@ -319,12 +329,23 @@ that the browser sends as it opens one.
 - Only reversed directions and swapped digits are tried. Two slips in one call aren't, and a chance pair
   in two calls may be offered instead. A swap that makes an impossible angle, such as 91' for 19', is
   just refused.
+- Only neighboring digits count as swapped, so 251 for 152 isn't found.
+- A long deed with a call left out is often offered chance slips, and not told that a call may be missing.
+  That was so for 19 of 80 deeds of 20 calls, and 53 of 80 with 30.
+- A deed that closes to exactly the standard can be called open, and be offered an explanation that leaves
+  the same gap.
+- A deed that overshoots a short first call is taken to cross itself, though its gap is within the standard.
+- A straight strip that a hairline touches can be listed as far wider than it is.
+- A strip that runs north and south can be listed by only one of the lines that it lies along.
 - The building is one rectangle.
+- An arrow key rounds both of the building's figures to 0.1 ft, so it can move it sideways too. That can
+  take it from 9.96 ft to 10.00, and clear it.
 - A deed line with no partner takes the greatest distance however short it is, so a small jog in a side
   can push the shading well in.
 - If the distances leave no ground at all, nothing is shaded, but the key still lists it.
 - Long descriptions are slow while they're open. With 40 calls an edit takes about half a second, and
-  with 100 it can take nine seconds. Paste one whole, since each key is an edit.
+  with 100 it can take nine seconds. Paste one whole, since each key is an edit. There's no limit on
+  calls, and 199 have frozen the page for 41 s, and again after a reload.
 
 ## Stet's parts
 

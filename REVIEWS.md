@@ -1,5 +1,8 @@
 # Reviews
 
+Bugs 1, 2, 3, 7 and 8 have since been fixed, and questions 1 to 3 settled. The rest stand, and are under
+Limits in README.md.
+
 ## 2027-01-09, at 605207a
 
 Six bugs were found, and nothing was changed. The first three clear a building that shouldn't be.
