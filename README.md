@@ -231,10 +231,10 @@ that the browser sends as it opens one.
   decide which side of a lot has moved. More than a foot can decide it, wrongly (see Limits).
 - Which way round the deed lies is chosen first, with the stakes in each straight line left out. A stake is
   a corner that bends by 2° or less. Turns within 30° of each other are one way round. If both outlines
-  close to 1 in 200, a way is given up that leaves three times as much land in strips as another, unless
-  those strips come to under six inches all round. Of the rest, a turn of up to 30° is drawn unless
-  another fits the corners far better. Of larger turns that fit about as well, the smallest is drawn, and
-  the others are rivals.
+  close to 1 in 200, a way is given up that leaves three times as much land in strips as another, each at
+  its closest fit, unless those strips come to under six inches all round. Of the rest, a turn of up to
+  30° is drawn unless another fits the corners far better. Of larger turns that fit about as well, the
+  smallest is drawn, and the others are rivals.
 - The clerk can hold one or two pairs of corners, among those that the page has found. The plan marks
   each on the survey's corner, and its key names them.
 - Accepting or withdrawing an explanation can unpair a held corner. That hold is then set aside, and

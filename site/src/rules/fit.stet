@@ -64,11 +64,11 @@ pub fn fit(deed: Outline, survey: Outline) -> Fitting {
     if tries.is_empty() { way.fits } else { whole.scored(tries) }
   })
 
-  best_among(fits[0], deed, survey, others: fits[1..].flat_map(it => it))
+  best_among(fits[0], fits[1..].flat_map(it => it), deed, survey)
 }
 
 // The best is one of `own`, which all lie the same way round. The `others` can only be its rivals.
-pub fn best_among(own: [Fit], deed: Outline, survey: Outline, others: [Fit] = []) -> Fitting {
+fn best_among(own: [Fit], others: [Fit], deed: Outline, survey: Outline) -> Fitting {
   fits = own + others
   cutoff = closest_of(own).misfit + close_call
   (close, choices) = (fits.filter(it => it.misfit <= cutoff), own.filter(it => it.misfit <= cutoff))

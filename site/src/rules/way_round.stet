@@ -1,7 +1,7 @@
 // Chooses which way round a deed lies on a survey: upright, sideways, upside down or any other.
 import ./closure { closure_of, land_of }
 import ./course { Turn, swing_between }
-import ./fit { Fit, best_among, close_call, closest_of, largest_usual_turn }
+import ./fit { Fit, close_call, closest_of, largest_usual_turn }
 import ./outline { Outline }
 import ./slicing { unshared_land }
 
@@ -65,8 +65,9 @@ fn ways_among(fits: [Fit]) -> List<WayRound> {
 fn with_little_in_strips(ways: [WayRound], deed: Outline, survey: Outline) -> List<WayRound> {
   if [deed, survey].any(it => closure_of(it, loosest_standard) != :closed) { return ways }
 
+  // The fit that would be drawn won't do, since it can depend on which corner the deed begins at.
   areas = ways.map(way => {
-    laid = best_among(way.fits, deed, survey).best.apply(deed, survey)
+    laid = closest_of(way.fits).apply(deed, survey)
     unshared_land(land_of(laid), land_of(survey)).sum(piece => piece.area())
   })
 

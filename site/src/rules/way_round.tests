@@ -2,6 +2,7 @@ import random { Rng }
 import ./closure { land_of }
 import ./course { Course, Turn, degree, foot, full_turn, half_turn }
 import ./fit { fit }
+import ./helpers { described }
 import ./outline { Outline }
 import ./point { Point }
 import ./ring { Ring }
@@ -28,20 +29,18 @@ fn written(corners: [Point], turn: Turn) -> Outline {
   }))
 }
 
-// Stakes go at each quarter, so that one side's often match the other side's upside down. A pin may
-// be a few minutes out of line, and the outline may begin at a stake.
+// Stakes go at each quarter, so that one side's often match the other side's upside down. The
+// outline may then begin at a stake, or at another corner.
 fn staked(edit rng: Rng, outline: Outline) -> Outline {
   var courses = List<Course>()
   for course in outline.courses {
-    (first, bend) = (course.length * rng.below(4) / 4, 60 * rng.between(-2, 2))
-    if first > 0 {
-      courses.push(Course { ..course, length: first }.turned(bend))
-    }
+    first = course.length * rng.below(4) / 4
+    if first > 0 { courses.push(Course { ..course, length: first }) }
 
     courses.push(Course { ..course, length: course.length - first })
   }
 
-  start = rng.below(2)
+  start = rng.below(courses.size)
   Outline(courses[start..] + courses[..start])
 }
 
@@ -71,8 +70,11 @@ test "an oblong lot is never laid sideways, and has the smaller of its two turns
   expect found.abs() <= 96 * degree
 }
 
+// What's left in strips by the closest fit at the way round that's drawn.
 fn unshared_area(deed: Outline, survey: Outline) -> F64 {
-  unshared_land(land_of(deed), land_of(survey)).sum(piece => piece.area())
+  found = fit(deed, survey)
+  closest = closest_of(found.likely.filter(it => degrees_between(it.turn, found.best.turn) < 30))
+  unshared_land(land_of(closest.apply(deed, survey)), land_of(survey)).sum(piece => piece.area())
 }
 
 test "no deed is laid with several times the strips that its true turn would leave" (seed: u32) {
@@ -80,10 +82,11 @@ test "no deed is laid with several times the strips that its true turn would lea
   corners = shaken(edit rng, corners_of(rng.between(100, 130), rng.between(100, 130)), 15)
   turn = any_turn(edit rng)
   (deed, survey) = (written(shaken(edit rng, corners, 3), turn), written(corners, 0))
-  drawn = unshared_area(fit(deed, survey).best.apply(deed, survey), survey)
-  true_strips =
-    List.filled_by(4, i => unshared_area(deed.aligned(turn, i, survey.points[i]), survey))
-  expect true_strips.any(it => drawn < 3.0 * it)
+
+  // It's set beside the same deed, as if that had been written on the survey's north.
+  upright = Outline(deed.courses.map(it => it.turned(turn)))
+  expect unshared_area(deed, survey)
+    < max(3.0 * unshared_area(upright, survey), survey.perimeter() / 2.0)
 }
 
 // Turned a quarter, this deed leaves 404 square feet in strips. Upright, it leaves 1,616.
@@ -107,7 +110,20 @@ test "a rectangle that's drawn at the smaller of two large turns has the other a
   expect Set.of(found.likely.map(it => it.turn / degree)).keys().sorted() == [-110, 70]
 }
 
+// Its fits tie, and those that hold A leave over three times the strips upright as upside down.
+test "a rectangle isn't turned upside down by the corner that it begins at" {
+  corners = [(-2.42, 1.81), (2.38, 159.48), (62.52, 158.48), (58.73, 2.07)]
+  survey = written(corners.map(((x, y)) => Point { x, y }), 0)
+  expect degrees_between(fit(written(corners_of(61, 161), 0), survey).best.turn, 0) < 5
+}
+
 test "calls that are all in one straight line can still be laid" {
   line = written([Point {}, Point { y: 50.0 }], 0).courses[0]
   expect fit(Outline([line, line, line]), written(corners_of(100, 150), 0)).best.turn == 0
+}
+
+test "a pin that's a few inches out of line is still only a stake" {
+  deed = described("N 0°10' E 75\nN 0°10' W 75\nE 100\nS 150\nW 100")
+  survey = described("N 150\nE 100\nS 0°10' W 75\nS 0°10' E 75\nW 100")
+  expect fit(deed.outline, survey.outline).best.turn == 0
 }
