@@ -158,6 +158,7 @@ pub proof fn none_is_cleared_within_a_gap(building: Building, zoning: Zoning) {
       and every rival in zoning.rivals { is_clear(Siting(footprint, rival), at_deed) }
   }
 
+  // The allowance is made of the two gaps as they're shown.
   shown_gap_covers(comparison.deed.outline)
   shown_gap_covers(comparison.survey.outline)
 }

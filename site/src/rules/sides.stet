@@ -24,10 +24,10 @@ pub fn without_stakes(outline: Outline) -> List<Side> {
 }
 
 fn sides_between(corners: [Int], outline: Outline) -> List<Side> {
+  twice_round = outline.courses + outline.courses
   List.filled_by(corners.size, i => {
     (start, end) = (corners[i], corners[(i + 1) % corners.size])
-    courses = outline.courses
-    run = if start < end { courses[start..end] + [] } else { courses[start..] + courses[..end] }
+    run = twice_round[start..if start < end { end } else { end + outline.courses.size }]
     var step = Point {}
     for course in run { step += course.step() }
     Side { start, end, step, length: run.sum(course => course.length) }

@@ -50,8 +50,9 @@ pub fn likely_ways_round(fits: [Fit], deed: Outline, survey: Outline) -> List<Wa
 }
 
 // The usual turns are the first way round. Each later one is about the closest fit that's left.
-fn ways_among(fits: [Fit]) -> List<WayRound> {
-  var ways = List<WayRound>(), earlier = List<Turn>(), left = fits.filter(_ => true), turn: Turn = 0
+fn ways_among(take fits: List<Fit>) -> List<WayRound> {
+  var ways = List<WayRound>(), earlier = List<Turn>(), turn: Turn = 0
+  var left = fits
   loop {
     taken = left.filter(it => is_near(it.turn, turn))
     if not taken.is_empty() { ways.push(WayRound { turn, earlier, fits: taken }) }
