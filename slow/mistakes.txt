@@ -144,20 +144,20 @@ rules/overlay: rules/overlay
 + survey).has(CornerPair { ..pair, deed: -1 })
 
 rules/fit: rules/fit rules/review
-- cutoff = least_misfit(fits) + close_call
-+ cutoff = least_misfit(fits) + close_call / 100.0
+- cutoff = closest_of(own).misfit + close_call
++ cutoff = closest_of(own).misfit + close_call / 100.0
 
 rules/fit: rules/review
 - likely: close + elsewhere
 + likely: close
 
 rules/fit: rules/fit
-- sorted_by(i => -deed.courses[i].length)
-+ sorted_by(i => deed.courses[i].length)
+- sorted_by(side => -side.length)
++ sorted_by(side => side.length)
 
 rules/fit: rules/fit
-- (along, deed_end, survey_end),
-+ (along, deed_line, survey_line),
+- (along, side.end, target.end),
++ (along, side.start, target.start),
 
 rules/pairing: rules/overlay
 - and nearest(deed.corners(), survey.points[j]) == i
@@ -288,12 +288,12 @@ views/verdict: three_distances
 + measured(clearance, "the {source.name}'s {line_text(:survey, line,
 
 views/verdict: three_distances
-- wording.hundredths(need.hundredths + gap)
+- wording.hundredths(need.hundredths + extra)
 + wording.hundredths(need.hundredths)
 
 views/clearance_table: three_distances
-- desk.description(source).wide_gap()
-+ desk.description(source.other()).wide_gap()
+- if desk.gap_allowance(source) > 0
++ if desk.gap_allowance(source.other()) > 0
 
 views/building_marks: three_distances
 - i == nearest or i == tightest
@@ -324,12 +324,12 @@ views/marks: marking
 # A building is cleared exactly when it stands on the shaded ground.
 
 rules/ground: rules/ground
-- enclosure_of(zoning.deed, deed)] + rivals
-+ enclosure_of(zoning.deed, deed)] + rivals[..0]
+- enclosure_of(zoning.deed, at_deed)] + rivals
++ enclosure_of(zoning.deed, at_deed)] + rivals[..0]
 
 rules/ground: shading
-- enclosure_of(zoning.survey, survey)
-+ enclosure_of(zoning.survey, deed)
+- [enclosure_of(zoning.survey, at_survey)
++ [enclosure_of(zoning.survey, max(at_survey, at_deed))
 
 views/ground_marks: shading
 - 2.0 * F64(hundredths)
@@ -358,7 +358,7 @@ rules/outline: wide_gap
 + (@gap().length() * 100.0).floor()
 
 rules/review: wide_gap
-- rivals.all(it => it.has_room_for(gap))
+- rivals.all(it => it.has_room_for(allowance))
 + rivals.all(it => it.has_room_for(0))
 
 views/plan: wide_gap
@@ -366,8 +366,8 @@ views/plan: wide_gap
 + outline.gap_hundredths()
 
 views/verdict: wide_gap
-- review.standing(source) == :falls_short
-+ review.standing(source) == :in_doubt
+- review.deed.meets() != review.survey.meets()
++ review.deed_standing == :falls_short
 
 # No decision is given until the building's place is confirmed.
 
@@ -475,13 +475,13 @@ views/description_card: printing
 - <p class="closure is-
 + <p class="screen-only closure is-
 
-# While two corners are held, no decision rests on any turn but the one that they give.
+# Two held corners settle the turn.
 
-rules/pins: rules/pins
+rules/course: rules/pins
 - wanted.cross(along)
 + along.cross(wanted)
 
-rules/pins: rules/pins
+rules/course: rules/pins
 - F64(degree)).round()
 + F64(degree)).floor()
 
@@ -494,8 +494,8 @@ rules/pins: rules/pins
 + to: survey.points[@second.deed]
 
 rules/overlay: two_corners
-- rivals: [],
-+ rivals: fitting.likely.map(it => it.apply(deed, survey)),
+- rivals: rivals_on(pins, deed, survey, wide),
++ rivals: rivals_on(pins, deed, survey, wide) + fitting.likely.map(it => it.apply(deed, survey)),
 
 rules/overlay: two_corners
 - is_in_doubt: false,
@@ -528,3 +528,79 @@ views/marks: two_corners
 wording: two_corners
 - corner(:survey, pair.survey)
 + corner(:survey, pair.deed)
+
+# Two held corners clear no building that's too close on either one, at any turn that they could give.
+
+rules/overlay: rules/held_corners
+- laid_on(pins.second, deed, survey, turn)
++ laid_on(pins.first, deed, survey, turn)
+
+rules/pins: rules/held_corners
+- if from < to { step + gap } else { step - gap }
++ if from < to { step - gap } else { step + gap }
+
+rules/comparison: rules/held_corners
+- survey: survey.wide_gap() is not none
++ survey: false
+
+rules/comparison: rules/held_corners
+- { of_deed + of_survey }
++ { max(of_deed, of_survey) }
+
+rules/review: moved_pin
+- it.courses == zoning.deed.outline.courses
++ it.courses != zoning.deed.outline.courses
+
+rules/review: wide_gap
+- and not rival.has_room_for(allowance)
++ and not rival.has_room_for(0)
+
+# A deed line needs the greatest distance of the lines that it runs along.
+
+rules/pairing: rules/boundary
+- least_stretch = 1.0005
++ least_stretch = 0.9995
+
+rules/pairing: rules/boundary
+- if is_backward { course.reversed() } else { course }
++ if is_backward { course } else { course }
+
+rules/pairing: rules/zoning
+- other.part.distance_to(middle) < 1e-6
++ other.part.distance_to(middle) < -1.0
+
+# The deed isn't laid upside down or sideways.
+
+rules/fit: rules/way_round
+- deed_sides: without_stakes(deed)
++ deed_sides: each_line(deed) + without_stakes(deed)[..0]
+
+rules/sides: rules/way_round
+- widest_stake_bend = 2 * degree
++ widest_stake_bend = 0 * degree
+
+rules/way_round: rules/way_round
+- several_times = 3.0
++ several_times = 5.0
+
+rules/way_round: rules/way_round
+- loosest_standard = 200
++ loosest_standard = 2
+
+rules/way_round: rules/fit
+- inches = 0.5
++ inches = 0.01
+
+rules/way_round: rules/way_round
+- (it.turn.abs(), it.deed_corner)
++ (it.deed_corner, it.turn.abs())
+
+# A description that excepts any land never gives a decision.
+
+rules/exception: rules/transcript
+- words[at - 2..at + 1] == ["more", "or", "less"]
++ words[at - 1..at + 1] == ["or", "less"]
+
+rules/transcript: rules/transcript
+- if has_exception(words) { return false }
++ if has_exception(words) { return true }

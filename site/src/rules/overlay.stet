@@ -20,8 +20,8 @@ pub fn Guide.lay(self, deed: Outline, survey: Outline, turn: Turn) -> Outline {
 
 // `rivals` has the deed in each position that fits about as well, and `is_in_doubt` says that some
 // are far enough off to see, and that another hold could settle it. One corner that's `held`
-// settles where the deed lies. A second settles its turn, but either of the two may have moved, and a
-// `wide` gap may lie between them.
+// settles where the deed lies. A second settles its turn, but either of the two may have moved, and
+// a `wide` gap may lie between them.
 pub type Overlay {
   pub readonly deed: Outline,
   pub readonly survey: Outline,

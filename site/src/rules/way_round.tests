@@ -127,3 +127,10 @@ test "a pin that's a few inches out of line is still only a stake" {
   survey = described("N 150\nE 100\nS 0°10' W 75\nS 0°10' E 75\nW 100")
   expect fit(deed.outline, survey.outline).best.turn == 0
 }
+
+// Upside down, the two stakes would be at the ends of the line that clips the northeast corner.
+test "stakes in just one description aren't laid on the other's true corners" {
+  with_stakes = described("N 20\nN 130\nE 100\nS 150\nW 80\nW 20").outline
+  clipped = described("N 150\nE 80\nS 45° E 28.28\nS 130\nW 100").outline
+  expect fit(with_stakes, clipped).best.turn == 0 and fit(clipped, with_stakes).best.turn == 0
+}
