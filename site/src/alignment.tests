@@ -1,5 +1,6 @@
 import test_tabs { css, open_tab, wait }
-import ./page_helpers { drawn, open_with, plain_lot }
+import ./page_helpers { drawn, open_with }
+import ./rules/sample_lots { narrow_lot, plain_lot }
 
 with test_tabs
 
@@ -45,7 +46,7 @@ test "the example's corners and lines are compared" {
 }
 
 test "holding a corner moves the deed, until a call is changed" {
-  tab = open_with("N 150\nE 96\nS 150\nW 96", plain_lot)
+  tab = open_with(narrow_lot, plain_lot)
   expect tab.count(css(".doubt")) == 1
   tab.click("Hold corner C on 3")
   expect tab.count(css(".doubt")) == 0

@@ -1,5 +1,6 @@
 import test_tabs { css, open_tab }
-import ./page_helpers { crossed_lot, open_with }
+import ./page_helpers { open_with }
+import ./rules/sample_lots { crossed_lot }
 
 with test_tabs
 

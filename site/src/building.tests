@@ -1,9 +1,8 @@
 import test_tabs { css, open_tab }
-import ./page_helpers { crossed_lot, distances_in, open_with_house, plain_lot, set, set_all_round }
+import ./page_helpers { distances_in, open_with_house, set, set_all_round }
+import ./rules/sample_lots { crossed_lot, narrow_lot, plain_lot, unclosed_lot, upright_square }
 
 with test_tabs
-
-const narrow_lot = "N 150\nE 96\nS 150\nW 96"
 
 test "the example's building is flagged, first for the gap and then for the strip" {
   tab = open_tab("/")
@@ -83,8 +82,7 @@ test "a building across a notch isn't said to be within the lines, though its co
 
 test "a description that encloses no lot is named, and leaves no strips, whichever it is" {
   (field, name) = each(("Deed calls", "deed"), ("Survey calls", "survey"))
-  (calls, fault) =
-    each((crossed_lot, "crosses itself"), ("N 150\nE 100\nS 143\nW 100", "does not close"))
+  (calls, fault) = each((crossed_lot, "crosses itself"), (unclosed_lot, "does not close"))
   tab = open_with_house(narrow_lot, plain_lot)
   expect tab.count(css("path.strip")) == 1
 
@@ -120,7 +118,7 @@ test "a verdict that rests on which corner is held says so" {
 }
 
 test "a verdict that rests on the deed's turn is still flagged when a corner is held" {
-  tab = open_with_house("N 120\nE 120\nS 120\nW 120", "N 120\nN 88 E 120\nS 120\nS 88 W 120")
+  tab = open_with_house(upright_square, "N 120\nN 88 E 120\nS 120\nS 88 W 120")
   set(tab, "In from it, ft", "78")
   expect tab.has_text(css(".doubt"), "If a corner has been found on the ground, hold it.")
 

@@ -1,9 +1,8 @@
 // A building's place has to be confirmed on the survey's present calls.
 import random
 import test_tabs { BrowserTab, css, open_tab }
-import ./page_helpers {
-  banner, drawn, open_example, open_with_house, plain_lot, saved_by_earlier_page, set,
-}
+import ./page_helpers { banner, drawn, open_example, open_with_house, saved_by_earlier_page, set }
+import ./rules/sample_lots { plain_lot }
 
 with test_tabs
 

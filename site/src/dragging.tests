@@ -1,5 +1,6 @@
 import test_tabs { BrowserTab, css, wait }
-import ./page_helpers { open_with_house, plain_lot, set }
+import ./page_helpers { open_with_house, set }
+import ./rules/sample_lots { plain_lot }
 
 with test_tabs
 

@@ -1,5 +1,6 @@
 import test_tabs { BrowserTab, css, open_tab }
 import ./page_helpers { open_example, required_in, undo_newest }
+import ./rules/sample_lots { plain_lot }
 
 with test_tabs
 
@@ -50,7 +51,7 @@ test "a new lot keeps only the required distances" {
   expect tab.count(css(".outline, .footprint")) == 0 and tab.is_disabled("Add a building")
   expect tab.has_text(css(".plan"), "Each call is drawn here")
 
-  tab.type("Survey calls", "N 150\nE 100\nS 150\nW 100")
+  tab.type("Survey calls", plain_lot)
   tab.click("Add a building")
   expect required_in(tab) == ["15.00", "15.00", "15.00"]
 }

@@ -1,6 +1,7 @@
 // The page can't take land out of an outline, so a description that does is refused.
 import test_tabs { BrowserTab, css }
-import ./page_helpers { banner, open_lot, plain_lot }
+import ./page_helpers { banner, open_lot }
+import ./rules/sample_lots { plain_lot }
 
 with test_tabs
 

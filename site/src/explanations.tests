@@ -1,5 +1,6 @@
 import test_tabs { css, open_tab }
-import ./page_helpers { drawn, open_with, plain_lot }
+import ./page_helpers { drawn, open_with }
+import ./rules/sample_lots { plain_lot, unclosed_lot }
 
 with test_tabs
 
@@ -71,7 +72,7 @@ test "changing a call sets its accepted explanation aside" {
   tab = open_with("N 150\nE 100\nS 105\nW 100", plain_lot)
   tab.click("Accept deed explanation 1")
   expect tab.is_visible("Accepted")
-  tab.type("Deed calls", "N 150\nE 100\nS 143\nW 100")
+  tab.type("Deed calls", unclosed_lot)
   expect not tab.is_visible("Accepted")
   expect tab.has_text(css(".verdict-on-slips"), "Check for a call that was left out.")
 }

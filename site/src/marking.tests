@@ -1,6 +1,7 @@
 // The clerk marks each survey line, and the marks belong to the calls that they were made on.
 import test_tabs { BrowserTab, css, open_tab }
-import ./page_helpers { banner, mark_lines, open_unmarked, pinned, plain_lot, set_all_round }
+import ./page_helpers { banner, mark_lines, open_unmarked, pinned, set_all_round }
+import ./rules/sample_lots { plain_lot }
 
 with test_tabs
 

@@ -1,6 +1,7 @@
 import random { Rng }
 import test_tabs { css, open_tab }
-import ./page_helpers { open_with, open_with_house, plain_lot }
+import ./page_helpers { open_with, open_with_house }
+import ./rules/sample_lots { plain_lot }
 
 with test_tabs
 

@@ -1,6 +1,7 @@
 // Two held corners that are farther apart in one description can't both be where they were.
 import test_tabs { BrowserTab, css }
 import ./page_helpers { banner, distances_in, mark_lines, open_unmarked, press, set }
+import ./rules/sample_lots { shallow_lot }
 
 with test_tabs
 
@@ -12,7 +13,7 @@ const on_moved_pin =
 
 // The deed is 4 feet shallower than the survey, and both ends of its west line are held.
 fn open_shallow_lot(pairs: [Str]) -> BrowserTab {
-  tab = open_unmarked(deed: "N 146\nE 100\nS 146\nW 100")
+  tab = open_unmarked(deed: shallow_lot)
   mark_lines(tab)
   set(tab, "Along it, ft", "30")
   press(tab, pairs)

@@ -1,12 +1,7 @@
 import test_tabs { BrowserTab, css, open_tab }
 import ./rules/distances { Feet }
 import ./rules/point { Point }
-
-// Its lines run clockwise from the southwest corner, and it's 100 feet wide and 150 deep.
-pub const plain_lot = "N 150\nE 100\nS 150\nW 100"
-
-// It comes back to within 0.01 feet of its beginning, but crosses its own first line on the way.
-pub const crossed_lot = "N 150\nE 50\nS 50\nW 100\nS 100\nE 49.99"
+import ./rules/sample_lots { plain_lot }
 
 // The plain lot twice, once the survey's correction is made. Its house is 35 feet from each side.
 pub const saved_by_earlier_page = `{"name":"Ruiz",`

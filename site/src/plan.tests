@@ -1,7 +1,6 @@
 import test_tabs { css, open_tab, wait }
-import ./page_helpers {
-  crossed_lot, drawn, open_with, open_with_house, pinned, plain_lot, points_of, set,
-}
+import ./page_helpers { drawn, open_with, open_with_house, pinned, points_of, set }
+import ./rules/sample_lots { crossed_lot, narrow_lot, plain_lot }
 
 with test_tabs
 
@@ -62,7 +61,7 @@ test "the building is drawn where its figures put it" {
 }
 
 test "the nearest line of each description is measured to, and any other that's too close" {
-  tab = open_with_house("N 150\nE 96\nS 150\nW 96", plain_lot)
+  tab = open_with_house(narrow_lot, plain_lot)
   tab.click("Hold corner A on 1")
   set(tab, "In from it, ft", "58")
   expect tab.texts(css(".dimension.deed.short")) == ["8.00 ft"]
@@ -78,7 +77,7 @@ test "the nearest line of each description is measured to, and any other that's 
 }
 
 test "the key lists what's drawn" {
-  tab = open_with_house("N 150\nE 96\nS 150\nW 96", plain_lot)
+  tab = open_with_house(narrow_lot, plain_lot)
   expect tab.texts(css(".legend > span")) == [
     "Deed",
     "Survey",

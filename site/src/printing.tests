@@ -1,5 +1,6 @@
 import test_tabs { css, open_tab, wait }
-import ./page_helpers { drawn, open_with, plain_lot }
+import ./page_helpers { drawn, open_with }
+import ./rules/sample_lots { plain_lot }
 
 with test_tabs
 

@@ -1,9 +1,9 @@
 // The required distances are the town's rule, so they pass from one lot to the next.
 import test_tabs { BrowserTab, css, open_tab }
 import ./page_helpers {
-  open_example, plain_lot, required_in, saved_by_earlier_page, set, set_all_round, set_required,
-  undo_newest,
+  open_example, required_in, saved_by_earlier_page, set, set_all_round, set_required, undo_newest,
 }
+import ./rules/sample_lots { plain_lot }
 
 with test_tabs
 

@@ -1,11 +1,13 @@
 // The plan shades the ground on which a building would be cleared.
 import test_tabs { BrowserTab, css, wait }
 import ./page_helpers {
-  banner, mark_lines, open_unmarked, plain_lot, points_in, points_of, set, set_all_round,
-  set_required,
+  banner, mark_lines, open_unmarked, points_in, points_of, set, set_all_round, set_required,
 }
 import ./rules/point { Point, Segment }
 import ./rules/ring { Ring }
+import ./rules/sample_lots {
+  gapped_square, large_square, leaning_square, plain_lot, shallow_lot, unclosed_lot, upright_square,
+}
 
 with test_tabs
 
@@ -67,7 +69,7 @@ test "the shading keeps each line's own distance, however the deed is written" {
 }
 
 test "the shading allows for each of the deed's positions, until a corner is held" {
-  tab = open_unmarked(deed: "N 146\nE 100\nS 146\nW 100")
+  tab = open_unmarked(deed: shallow_lot)
   mark_lines(tab)
   expect runs(tab, [10.0, 90.0], [29.0, 116.0])
   tab.click("Hold corner A on 1")
@@ -78,15 +80,12 @@ test "the shading allows for each of the deed's positions, until a corner is hel
 }
 
 test "with two corners held, the shading allows for either one's having moved" {
-  tab = open_unmarked(deed: "N 146\nE 100\nS 146\nW 100")
+  tab = open_unmarked(deed: shallow_lot)
   mark_lines(tab)
   tab.click("Hold corner A on 1")
   tab.click("Hold corner B on 2")
   expect runs(tab, [10.0, 90.0], [29.0, 116.0])
 }
-
-const upright_square = "N 120\nE 120\nS 120\nW 120"
-const leaning_square = "N 2° E 120\nE 120\nS 2° W 120\nW 120"
 
 test "with both pins at the street held, the shading stops 25 feet in all along the front" {
   tab = open_unmarked(deed: upright_square, survey: leaning_square)
@@ -112,8 +111,7 @@ test "a house that a second corner clears then stands wholly on the shaded groun
 }
 
 test "the shading allows for a wide gap, in either description" {
-  (square, gapped) = ("N 1320\nE 1320\nS 1320\nW 1320", "N 1320\nE 1320\nS 1320\nW 1315")
-  (deed, survey) = each((gapped, square), (square, gapped))
+  (deed, survey) = each((gapped_square, large_square), (large_square, gapped_square))
   tab = open_unmarked(deed: deed, survey: survey)
   tab.type("Survey must close to", "1 in 1,000")
   mark_lines(tab, fronts: ["3–4"], rear: "1–2")
@@ -153,7 +151,7 @@ test "there's shading just while there's a decision, both outlines close and the
 
   match each("open", "unconfirmed", "removed", "turned") {
     "open" => {
-      tab.type("Deed calls", "N 150\nE 100\nS 143\nW 100")
+      tab.type("Deed calls", unclosed_lot)
       expect banner(tab)[0] == "Flagged for a surveyor"
     }
     "unconfirmed" => {

@@ -1,5 +1,6 @@
 import test_tabs { css, open_tab, wait }
-import ./page_helpers { open_with, pinned, plain_lot }
+import ./page_helpers { open_with, pinned }
+import ./rules/sample_lots { narrow_lot, plain_lot }
 
 with test_tabs
 
@@ -32,7 +33,7 @@ test "a different north alone is no difference in land" {
 
 test "a strip is drawn where it lies, and changes sides with the corner that's held" {
   // The lot is 568 units tall on the plan, so 4 feet is 15.15 units.
-  tab = open_with("N 150\nE 96\nS 150\nW 96", plain_lot)
+  tab = open_with(narrow_lot, plain_lot)
   expect tab.texts(css(".strip-list td")) == ["S1", "Survey", "3–4", "4.00 ft", "600 sq ft"]
   expect tab.attribute(css("path.strip.survey"), "d")
     == "M574.19,644.00 589.33,644.00 589.33,76.00 574.19,76.00Z"

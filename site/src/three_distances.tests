@@ -1,8 +1,7 @@
 // Each line is judged by its own distance: 25 feet at the front, 10 at a side and 30 at the rear.
 import test_tabs { BrowserTab, css }
-import ./page_helpers {
-  banner, distances_in, mark_lines, open_unmarked, plain_lot, press, set, set_required,
-}
+import ./page_helpers { banner, distances_in, mark_lines, open_unmarked, press, set, set_required }
+import ./rules/sample_lots { gapped_square, large_square, plain_lot, shallow_lot }
 
 with test_tabs
 
@@ -77,7 +76,7 @@ test "a corner lot has two fronts" {
 }
 
 test "the deed's front has its distance in each of its positions" {
-  tab = open_unmarked(deed: "N 146\nE 100\nS 146\nW 100")
+  tab = open_unmarked(deed: shallow_lot)
   mark_lines(tab)
   set(tab, "Along it, ft", "30")
   expect banner_at(tab, "29")[0] == cleared
@@ -163,16 +162,13 @@ test "a deed line with no partner is held to the greatest of the three" {
   expect banner(tab)[1].contains("32.01 ft from the deed's unpaired line B–C, where 30.00 ft is")
 }
 
-const square = "N 1320\nE 1320\nS 1320\nW 1320"
-const gapped = "N 1320\nE 1320\nS 1320\nW 1315"
-
 fn gap_reason(enough: Str) -> Text {
   " The deed's gap of 5.00 ft could be in any of its lines. To be cleared, the building has to keep "
     + "that much more from each, which is {enough}."
 }
 
 test "a wide gap is added to each line's own distance" {
-  tab = open_unmarked(deed: gapped, survey: square, from: "3–4")
+  tab = open_unmarked(deed: gapped_square, survey: large_square, from: "3–4")
   mark_lines(tab, fronts: ["3–4"], rear: "1–2")
   set(tab, "Along it, ft", "500")
   expect banner_at(tab, "30")[0] == cleared and banner_at(tab, "24.99")[0] == too_close
@@ -191,7 +187,7 @@ test "a wide gap is added to each line's own distance" {
 }
 
 test "the survey's wide gap is added to each deed line's own distance too" {
-  tab = open_unmarked(deed: "N 1320\nE 1316\nS 1320\nW 1316", survey: gapped, from: "3–4")
+  tab = open_unmarked(deed: "N 1320\nE 1316\nS 1320\nW 1316", survey: gapped_square, from: "3–4")
   tab.type("Survey must close to", "1 in 1,000")
   mark_lines(tab, fronts: ["3–4"], rear: "1–2")
   tab.click("Hold corner A on 1")
@@ -207,7 +203,7 @@ test "the survey's wide gap is added to each deed line's own distance too" {
 // The survey is 8 feet wider. As the deed is drawn, its north side has the least to spare, and has
 // enough. It's the rear, in the other position, that holds the house back.
 test "the distance that would clear a house is given for the position that holds it back" {
-  tab = open_unmarked(deed: gapped, survey: "N 1320\nE 1328\nS 1320\nW 1328", from: "1–2")
+  tab = open_unmarked(deed: gapped_square, survey: "N 1320\nE 1328\nS 1320\nW 1328", from: "1–2")
   mark_lines(tab, fronts: ["3–4"], rear: "1–2")
   set(tab, "Along it, ft", "1264")
   expect banner_at(tab, "42.99")[1].starts_with("The building is 16.00 ft from the deed's side")

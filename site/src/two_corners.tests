@@ -1,9 +1,9 @@
 // The clerk can hold two corners, which settles how the deed is turned.
 import test_tabs { BrowserTab, css, open_tab, wait }
 import ./page_helpers {
-  banner, drawn, mark_lines, north_in, open_lot, open_unmarked, open_with, pinned, plain_lot, press,
-  set,
+  banner, drawn, mark_lines, north_in, open_lot, open_unmarked, open_with, pinned, press, set,
 }
+import ./rules/sample_lots { leaning_square, narrow_lot, plain_lot, upright_square }
 
 with test_tabs
 
@@ -15,8 +15,6 @@ const cleared = "Meets the required distance"
 const flagged = "Flagged for a surveyor"
 
 const leaning_lot = "N 2° E 150\nE 100\nS 2° W 150\nW 100"
-const square = "N 120\nE 120\nS 120\nW 120"
-const leaning_square = "N 2° E 120\nE 120\nS 2° W 120\nW 120"
 
 fn open_leaning_lot() -> BrowserTab { open_lot(plain_lot, leaning_lot, "1–2", "90", "57") }
 
@@ -60,7 +58,7 @@ test "two pins at the back of that lot clear the house" {
 }
 
 test "a second corner settles a house that depended on the turn, and letting it go unsettles it" {
-  tab = open_lot(square, leaning_square, "4–1", "9", "70")
+  tab = open_lot(upright_square, leaning_square, "4–1", "9", "70")
   press(tab, ["A on 1"])
   expect banner(tab)[0] == flagged and banner(tab)[1].contains("depends on how the deed is turned")
   expect tab.has_text(css(".doubt"), "a second corner would")
@@ -81,7 +79,7 @@ test "a second corner settles a house that depended on the turn, and letting it 
 }
 
 test "holding two changes neither the pairs, the marks nor the building's place" {
-  tab = open_unmarked(deed: square, survey: leaning_square)
+  tab = open_unmarked(deed: upright_square, survey: leaning_square)
   mark_lines(tab)
   set(tab, "Along it, ft", "40")
   kept = ".corners .pair, .kind-label, .placing"
@@ -130,7 +128,7 @@ test "no third corner can be held, and both holds last until a description is ed
 }
 
 test "pins that are farther apart in the survey share the difference, on the plan and in strips" {
-  tab = open_lot("N 150\nE 96\nS 150\nW 96", plain_lot, "1–2", "90", "11")
+  tab = open_lot(narrow_lot, plain_lot, "1–2", "90", "11")
   press(tab, each(["A on 1", "D on 4"], ["D on 4", "A on 1"]))
   expect north_in(tab).ends_with(
     "It's 96.00 ft in the deed and 100.00 ft in the survey, so each corner is off by half the "

@@ -1,6 +1,7 @@
 // A closed outline's gap of over a foot could be in any of its lines.
 import test_tabs { BrowserTab, css }
 import ./page_helpers { distances_in, north_in, open_lot, open_with_house, press, set }
+import ./rules/sample_lots { gapped_square, large_square }
 
 with test_tabs
 
@@ -25,7 +26,7 @@ fn verdict_at(tab: BrowserTab, inward: Str) -> Text {
 fn reason(tab: BrowserTab) -> Text { tab.texts(css(".verdict p"))[0] }
 
 test "a house isn't cleared that the deed's gap could put too close to its far line" {
-  tab = open_with_far_house(square(1320, "1315"), square(1320, "1320"))
+  tab = open_with_far_house(gapped_square, large_square)
   for (inward, verdict) in [
     ("15.00", cleared),
     ("14.99", flagged),
@@ -52,7 +53,7 @@ test "a house isn't cleared that the deed's gap could put too close to its far l
 }
 
 test "a gap only counts once it's shown as over a foot" {
-  tab = open_with_far_house(square(1320, each("1319", "1318.996")), square(1320, "1320"))
+  tab = open_with_far_house(square(1320, each("1319", "1318.996")), large_square)
   expect tab.texts(css(".gap text")) == ["Deed gap 1.00 ft"] and verdict_at(tab, "10") == cleared
   expect tab.texts(css(".strip-list p"))
     == ["None. Both describe the same land, to within 0.10 ft."]
@@ -63,7 +64,7 @@ test "a gap only counts once it's shown as over a foot" {
 }
 
 test "a gap that's halfway between two figures is shown and judged as the same one" {
-  tab = open_with_far_house(square(1320, "1320"), square(1320, "1320"))
+  tab = open_with_far_house(large_square, large_square)
   set(tab, "In from it, ft", "10.5")
   for turn in 1..=6 {
     tab.type(
@@ -127,7 +128,7 @@ test "the two gaps are added together at the deed's lines, but not at the survey
 
 // The survey is 8 feet wider, so the deed's east line could be on its own, or 8 feet in.
 test "the gap counts in each of the deed's positions, and is only blamed if nothing else is" {
-  tab = open_with_far_house(square(1320, "1315"), "N 1320\nE 1328\nS 1320\nW 1328")
+  tab = open_with_far_house(gapped_square, "N 1320\nE 1328\nS 1320\nW 1328")
   tab.type("From survey line", "1–2")
   expect verdict_at(tab, "22.99") == flagged
   expect reason(tab).ends_with("15.00 ft from them, in every position that fits.")
@@ -147,7 +148,7 @@ test "the gap counts in each of the deed's positions, and is only blamed if noth
 
 // If the gap is between the pins, the deed turns about D and its east line comes 1.56 feet nearer.
 test "the gap still counts while two corners are held" {
-  tab = open_with_far_house(square(1320, "1315"), square(1320, "1320"))
+  tab = open_with_far_house(gapped_square, large_square)
   tab.click("Hold corner B on 2")
   tab.click("Hold corner D on 4")
   expect verdict_at(tab, "14.99") == flagged

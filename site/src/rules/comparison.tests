@@ -1,51 +1,36 @@
-import ../wording
 import ./closure { land_of }
 import ./helpers { described, holds_at }
 import ./holds { nothing_held }
-import ./point { Point }
-import ./ring { Ring }
-
-const narrow = "N 150\nE 96\nS 150\nW 96"
-const wide = "N 150\nE 100\nS 150\nW 100"
+import ./sample_lots { narrow_lot, plain_lot, rough_rectangle, unclosed_lot }
 
 fn compared(deed: Str, survey: Str, held: Holds = nothing_held) -> Comparison {
   Comparison(described(deed), described(survey), held)
 }
 
 test "a strip belongs to the description that takes it in, on the side away from the held corner" {
-  strips = compared(narrow, wide, held: holds_at([3])).differences?.strips else []
+  strips = compared(narrow_lot, plain_lot, held: holds_at([3])).differences?.strips else []
   expect strips.map(strip => (strip.owner.name, strip.along)) == [("survey", [0])]
-  expect compared(wide, narrow).differences?.strips.map(strip => strip.owner.name) == ["deed"]
+  expect compared(plain_lot, narrow_lot).differences?.strips.map(strip => strip.owner.name)
+    == ["deed"]
 }
 
 test "an outline that's open or crosses itself is overlaid, but has no strips" {
-  faulty = each("N 150\nE 100\nS 143\nW 100", "N 100\nE 50\nS 50\nW 100\nS 50\nE 50")
-  comparison = each(compared(faulty, wide), compared(wide, faulty))
+  faulty = each(unclosed_lot, "N 100\nE 50\nS 50\nW 100\nS 50\nE 50")
+  comparison = each(compared(faulty, plain_lot), compared(plain_lot, faulty))
   expect comparison.overlay is not none and comparison.differences is none
 }
 
 test "a refused passage leaves nothing to compare, though the calls before it close" {
-  refused = "{narrow}\nN.E. 20 feet"
-  comparison = each(compared(refused, wide), compared(wide, refused))
+  refused = "{narrow_lot}\nN.E. 20 feet"
+  comparison = each(compared(refused, plain_lot), compared(plain_lot, refused))
   expect comparison.overlay is none and comparison.differences is none
-}
-
-// Each of its corners is up to 3 feet from the rectangle's, both east and north.
-fn roughly_wide(errors: [i8]) -> Text {
-  var corners =
-    [(0.0, 0.0), (0.0, 150.0), (100.0, 150.0), (100.0, 0.0)].map(((x, y)) => Point { x, y })
-
-  for i, edit corner in corners {
-    corner += Point { x: F64(errors[2 * i]), y: F64(errors[2 * i + 1]) } * (3.0 / 128.0)
-  }
-
-  Ring(corners).edges.map(edge => wording.call_along(edge)).join("\n")
 }
 
 test "any two listed pairs can be held, and the strips then account for the lots' areas" (
   errors: [i8; 8],
 ) {
-  (deed, survey) = ("S 80 W 100\nS 10 E 150\nN 80 E 100\nN 10 W 150", roughly_wide(errors))
+  (deed, survey) =
+    ("S 80 W 100\nS 10 E 150\nN 80 E 100\nN 10 W 150", rough_rectangle(100.0, errors, 3.0))
   pairs = compared(deed, survey).overlay?.corners else []
   expect pairs.size == 4
   for i, first in pairs {

@@ -1,4 +1,5 @@
 import ./helpers { described }
+import ./sample_lots { unclosed_lot }
 
 // Worked out apart from this program, these close to within 0.03 ft.
 const true_calls = [
@@ -48,9 +49,7 @@ test "two slips are found together" {
   expect cures(deed, miscopied([]))[0] == "0: N 12°30' E 183.40 ft, 3: S 31°10' W 112.50 ft"
 }
 
-test "a gap that no slip accounts for gets no explanation" {
-  expect cures("N 150\nE 100\nS 143\nW 100") == []
-}
+test "a gap that no slip accounts for gets no explanation" { expect cures(unclosed_lot) == [] }
 
 test "only the survey can say which side of a rectangle was miscopied" {
   deed = "N 132\nE 80\nS 123\nW 80"

@@ -1,10 +1,10 @@
 import random { Rng }
-import ../wording
 import ./building { Building }
 import ./distances { Distances, Feet, RequiredFeet, all_round }
 import ./helpers { zoned }
 import ./review { Review }
 import ./ring { Ring }
+import ./sample_lots { calls_round, plain_lot, unclosed_lot }
 
 // How far inside the ground a point is, in feet. It's negative if the point is off it.
 fn depth_of(point: Point, ground: [Enclosure]) -> F64 {
@@ -23,12 +23,13 @@ fn depth_at(zoning: Zoning, x: F64, y: F64) -> F64 {
   depth_of(Point { x, y }, ground_of(zoning) else panic("both close")).round_to(2)
 }
 
-const small = "N 150\nE 100\nS 150\nW 100"
-
 test "there's no ground unless both outlines close" {
-  faulty = each("N 150\nE 100\nS 143\nW 100", "N 100\nE 50\nS 50\nW 100\nS 50\nE 50")
+  faulty = each(unclosed_lot, "N 100\nE 50\nS 50\nW 100\nS 50\nE 50")
   expect ground_of(
-    each(zoned(faulty, small, "srsf"), zoned(small, faulty, "srsf", required: all_round(10.00)))
+    each(
+      zoned(faulty, plain_lot, "srsf"),
+      zoned(plain_lot, faulty, "srsf", required: all_round(10.00)),
+    )
   ) is none
 }
 
@@ -69,10 +70,6 @@ fn any_deed(edit rng: Rng, survey: [Point]) -> Text {
 
   start = rng.below(corners.size)
   calls_round(corners[start..] + corners[..start])
-}
-
-fn calls_round(corners: [Point]) -> Text {
-  Ring(corners).edges.map(edge => wording.call_along(edge)).join("\n")
 }
 
 fn any_feet(edit rng: Rng) -> RequiredFeet { Feet.units(rng.between(1, 2500)) }

@@ -1,5 +1,4 @@
 import random
-import ../wording
 import ./comparison { Comparison }
 import ./distances { all_round }
 import ./helpers { described, holds_at }
@@ -7,10 +6,10 @@ import ./holds { Holds, nothing_held }
 import ./marks { unmarked }
 import ./outline { Outline }
 import ./ring { Ring }
-import ./point { Point }
+import ./sample_lots {
+  large_square, narrow_lot, plain_lot, rough_rectangle, unclosed_lot, upright_square,
+}
 
-const narrow = "N 150\nE 96\nS 150\nW 96"
-const wide = "N 150\nE 100\nS 150\nW 100"
 const southwest = holds_at([0])
 
 fn at_ten_feet(comparison: Comparison) -> Zoning {
@@ -27,7 +26,7 @@ fn verdict_on(from_west: F64, deed_text: Str, survey_text: Str, held: Holds) -> 
 }
 
 test "a house by the disputed strip goes to a surveyor, whichever description is the narrow one" {
-  (deed, survey) = each((narrow, wide), (wide, narrow))
+  (deed, survey) = each((narrow_lot, plain_lot), (plain_lot, narrow_lot))
   expect verdict_on(56.0, deed, survey, southwest) == :clear
   expect verdict_on(56.1, deed, survey, southwest) == :needs_surveyor
   expect verdict_on(60.0, deed, survey, southwest) == :needs_surveyor
@@ -35,28 +34,17 @@ test "a house by the disputed strip goes to a surveyor, whichever description is
 }
 
 test "a house isn't cleared just because the strip was drawn on its far side" {
-  expect verdict_on(12.0, narrow, wide, nothing_held) == :needs_surveyor
-  expect verdict_on(12.0, narrow, wide, southwest) == :clear
-  expect verdict_on(14.0, narrow, wide, nothing_held) == :clear
-  expect verdict_on(10.2, "N 150\nE 99.5\nS 150\nW 99.5", wide, nothing_held) == :needs_surveyor
+  expect verdict_on(12.0, narrow_lot, plain_lot, nothing_held) == :needs_surveyor
+  expect verdict_on(12.0, narrow_lot, plain_lot, southwest) == :clear
+  expect verdict_on(14.0, narrow_lot, plain_lot, nothing_held) == :clear
+  expect verdict_on(10.2, "N 150\nE 99.5\nS 150\nW 99.5", plain_lot, nothing_held)
+    == :needs_surveyor
 }
 
 test "a position that fits nearly as well is a rival too" {
   survey = "N 150\nE 100\nS 150.1\nW 100"
-  expect verdict_on(12.0, narrow, survey, nothing_held) == :needs_surveyor
+  expect verdict_on(12.0, narrow_lot, survey, nothing_held) == :needs_surveyor
   expect verdict_on(10.2, "N 150\nE 99.5\nS 150\nW 99.5", survey, nothing_held) == :needs_surveyor
-}
-
-// Each of its corners is up to 0.3 feet from the rectangle's, both east and north.
-fn roughly_rectangular(width: F64, errors: [i8]) -> Text {
-  var corners =
-    [(0.0, 0.0), (0.0, 150.0), (width, 150.0), (width, 0.0)].map(((x, y)) => { Point { x, y } })
-
-  for i, edit corner in corners {
-    corner += Point { x: F64(errors[2 * i]), y: F64(errors[2 * i + 1]) } * (0.3 / 128.0)
-  }
-
-  Ring(corners).edges.map(edge => wording.call_along(edge)).join("\n")
 }
 
 test "no errors of inches clear a house that's too close if either side has moved" (
@@ -64,32 +52,32 @@ test "no errors of inches clear a house that's too close if either side has move
   extra: u8,
 ) {
   moved_by = 3.0 + F64(extra) / 16.0
-  survey = roughly_rectangular(96.0 + moved_by, errors)
+  survey = rough_rectangle(96.0 + moved_by, errors, 0.3)
 
   // The house is 8 feet from the deed's west line if that side moved, or else from its east line.
   from_west = each(moved_by + 8.0, 96.0 - 8.0 - 30.0)
-  expect verdict_on(from_west, narrow, survey, nothing_held) == :needs_surveyor
-  expect verdict_on(40.0, narrow, survey, nothing_held) == :clear
+  expect verdict_on(from_west, narrow_lot, survey, nothing_held) == :needs_surveyor
+  expect verdict_on(40.0, narrow_lot, survey, nothing_held) == :clear
 }
 
 test "a house isn't turned down just because the strip was drawn on its near side" {
-  expect verdict_on(8.0, wide, narrow, nothing_held) == :needs_surveyor
-  expect verdict_on(8.0, wide, narrow, southwest) == :too_close
-  expect verdict_on(5.0, wide, narrow, nothing_held) == :too_close
+  expect verdict_on(8.0, plain_lot, narrow_lot, nothing_held) == :needs_surveyor
+  expect verdict_on(8.0, plain_lot, narrow_lot, southwest) == :too_close
+  expect verdict_on(5.0, plain_lot, narrow_lot, nothing_held) == :too_close
 }
 
 test "nothing is decided from an outline that doesn't close" {
-  expect verdict_on(35.0, "N 150\nE 100\nS 143\nW 100", wide, nothing_held) == :needs_surveyor
-  expect verdict_on(1.0, wide, "N 150\nE 100\nS 143\nW 100", nothing_held) == :needs_surveyor
+  expect verdict_on(35.0, unclosed_lot, plain_lot, nothing_held) == :needs_surveyor
+  expect verdict_on(1.0, plain_lot, unclosed_lot, nothing_held) == :needs_surveyor
 }
 
 // The survey's north and south lines are 2° out of square, so the deed could be laid along those or
 // along its sides. Turned the second way, its east line comes about 3 feet nearer to the house.
 test "holding a corner doesn't clear a house whose result depends on the deed's turn" {
-  (square, skewed) = ("N 120\nE 120\nS 120\nW 120", "N 120\nN 88 E 120\nS 120\nS 88 W 120")
+  skewed = "N 120\nN 88 E 120\nS 120\nS 88 W 120"
   held = each(nothing_held, southwest)
-  expect verdict_on(78.0, square, skewed, held) == :needs_surveyor
-  expect verdict_on(70.0, square, skewed, held) == :clear
+  expect verdict_on(78.0, upright_square, skewed, held) == :needs_surveyor
+  expect verdict_on(70.0, upright_square, skewed, held) == :clear
 }
 
 // The outline with its gap taken up by one line, so that the corners after it move, or those
@@ -108,7 +96,7 @@ test "a house that's cleared stays clear, whichever line a gap of over a foot is
   lengths[rng.below(4)] += F64(rng.between(101, 500))
     / (if rng.chance(0.5) { 100.0 } else { -100.0 })
   gapped = described("N {lengths[0]}\nE {lengths[1]}\nS {lengths[2]}\nW {lengths[3]}")
-  sound = described("N 1320\nE 1320\nS 1320\nW 1320")
+  sound = described(large_square)
   is_deeds = rng.chance(0.5)
   comparison = if is_deeds {
     Comparison(gapped, sound, nothing_held)

@@ -3,37 +3,36 @@ import ./distances { all_round }
 import ./helpers { described, holds_at, zoned }
 import ./holds { nothing_held }
 import ./marks { unmarked }
-
-const small = "N 150\nE 100\nS 150\nW 100"
+import ./sample_lots { plain_lot }
 
 fn feet_of(boundary: Boundary) -> List<Int> { boundary.needs.map(need => need.hundredths / 100) }
 
 test "a deed line needs what its partner does, wherever the deed begins and whichever way it runs" {
-  same = zoned(small, small, "srsf")
+  same = zoned(plain_lot, plain_lot, "srsf")
   expect feet_of(same.survey) == [10, 30, 10, 25] and feet_of(same.deed) == [10, 30, 10, 25]
 
-  backward = zoned("S 88° E 100\nN 2° E 150\nN 88° W 100\nS 2° W 150", small, "srsf")
+  backward = zoned("S 88° E 100\nN 2° E 150\nN 88° W 100\nS 2° W 150", plain_lot, "srsf")
   expect feet_of(backward.deed) == [25, 10, 30, 10]
 
-  split = zoned("S 150\nW 40\nW 60\nN 150\nE 100", small, "srsf")
+  split = zoned("S 150\nW 40\nW 60\nN 150\nE 100", plain_lot, "srsf")
   expect feet_of(split.deed) == [10, 25, 25, 10, 30]
   expect split.deed.needs.all(need => need.basis == :own)
 }
 
 test "a deed line with several partners needs the greatest of theirs, and not of the three" {
-  zoning = zoned(small, "N 70\nN 80\nE 100\nS 150\nW 100", each("fsrsf", "sfrsf"))
+  zoning = zoned(plain_lot, "N 70\nN 80\nE 100\nS 150\nW 100", each("fsrsf", "sfrsf"))
   expect zoning.deed.needs[0] == Need { hundredths: 2500, kind: :front, basis: :several_partners }
 }
 
 test "a deed line with no partner needs the greatest of the three, though no line is of that kind" {
   clipped = "N 130\nN 45° E 28.28\nE 80\nS 150\nW 100"
-  zoning = zoned(clipped, small, "sssf", held: holds_at([0]))
+  zoning = zoned(clipped, plain_lot, "sssf", held: holds_at([0]))
   expect zoning.deed.needs[1] == Need { hundredths: 3000, basis: :no_partner }
   expect feet_of(zoning.deed) == [10, 30, 10, 10, 25]
 }
 
 test "a position that's upside down has its front at the street too" {
-  zoning = zoned("N 100\nE 150\nS 100\nW 150", small, "srsf")
+  zoning = zoned("N 100\nE 150\nS 100\nW 150", plain_lot, "srsf")
   expect Set.of(zoning.rivals.map(feet_of)).size == 2
   for position in zoning.rivals {
     for i, line in position.outline.lines() {
@@ -44,12 +43,12 @@ test "a position that's upside down has its front at the street too" {
 
 test "a gap needs the greater of its first and last lines' distances" {
   (kinds, feet) = each(("srsf", 25), ("fsrs", 25), ("rsfs", 30), ("sfrs", 10))
-  zoning = zoned(small, small, kinds)
+  zoning = zoned(plain_lot, plain_lot, kinds)
   expect zoning.survey.gap.hundredths == feet * 100 and zoning.deed.gap.hundredths == feet * 100
 }
 
 test "marks are needed if any one distance differs from the others" {
-  comparison = Comparison(described(small), described(small), nothing_held)
+  comparison = Comparison(described(plain_lot), described(plain_lot), nothing_held)
   var required = all_round(10.00)
   expect Zoning.of(comparison, required, unmarked) is not none
   required.from(each(Kind.front, Kind.side, Kind.rear)) = 10.01
