@@ -1,19 +1,21 @@
 import test_tabs { css, open_tab }
-import ./page_helpers { distances_in, open_with_house, set, set_all_round }
+import ./page_helpers {
+  banner, cleared, distances_in, flagged, open_with_house, set, set_all_round, too_close, undecided,
+}
 import ./rules/sample_lots { crossed_lot, narrow_lot, plain_lot, unclosed_lot, upright_square }
 
 with test_tabs
 
 test "the example's building is flagged, first for the gap and then for the strip" {
   tab = open_tab("/")
-  expect tab.texts(css(".verdict h2")) == ["Flagged for a surveyor"]
+  expect tab.texts(css(".verdict h2")) == [flagged]
   expect tab.has_text(css(".verdict p"), "The deed does not close")
   expect tab.has_text(css(".building .alert"), "The deed encloses no lot")
   expect tab.texts(css(".dimension")) == ["18.00 ft"]
 
   tab.click("Accept deed explanation 1")
-  expect tab.texts(css(".verdict h2, .verdict p")) == [
-    "Flagged for a surveyor",
+  expect banner(tab) == [
+    flagged,
     "The building must be 15.00 ft from each line. It's 11.84 ft from the deed's nearest, "
       + "and 18.00 ft from the survey's nearest.",
   ]
@@ -31,14 +33,14 @@ test "each distance is listed, and the verdict follows the building across the s
   ]
   expect tab.texts(css(".clearances .danger")) == ["Too close: 8.00 ft"]
   expect tab.texts(css(".need")) == List.filled(8, Text("Needs 10.00 ft"))
-  expect tab.texts(css(".verdict h2")) == ["Flagged for a surveyor"]
+  expect tab.texts(css(".verdict h2")) == [flagged]
 
   set(tab, "In from it, ft", "56")
-  expect tab.texts(css(".verdict h2")) == ["Meets the required distance"]
+  expect tab.texts(css(".verdict h2")) == [cleared]
   expect tab.count(css(".clearances .danger")) == 0
 
   set_all_round(tab, "14.01")
-  expect tab.texts(css(".verdict h2")) == ["Too close under both descriptions"]
+  expect tab.texts(css(".verdict h2")) == [too_close]
 }
 
 test "each field changes its own measure" {
@@ -68,7 +70,7 @@ test "a figure that makes no sense changes nothing" {
 test "a building off the lot isn't cleared, however far it is from the lines" {
   tab = open_with_house(plain_lot, plain_lot)
   set(tab, "In from it, ft", "-200")
-  expect tab.texts(css(".verdict h2")) == ["Too close under both descriptions"]
+  expect tab.texts(css(".verdict h2")) == [too_close]
   expect tab.has_text(css(".verdict p"), "not within the deed's lines, and not within the survey's")
 }
 
@@ -76,7 +78,7 @@ test "a building across a notch isn't said to be within the lines, though its co
   notched = "N 150\nE 45\nS 120\nE 10\nN 120\nE 45\nS 150\nW 100"
   tab = open_with_house(plain_lot, plain_lot)
   tab.type("Deed calls", notched)
-  expect tab.texts(css(".verdict h2")) == ["Flagged for a surveyor"]
+  expect tab.texts(css(".verdict h2")) == [flagged]
   expect tab.has_text(css(".verdict p"), "It's not within the deed's lines, and 35.00 ft from")
 }
 
@@ -90,7 +92,7 @@ test "a description that encloses no lot is named, and leaves no strips, whichev
   if name == "survey" { tab.click("Confirm its place") }
   expect tab.count(css("path.strip, .strip-list td")) == 0
   expect tab.texts(css(".verdict h2, .verdict p, .building .alert")) == [
-    "Flagged for a surveyor",
+    flagged,
     "The {name} {fault}, so the building can't be checked against it.",
     "The {name} encloses no lot, so don't rely on its distances.",
   ]
@@ -114,7 +116,7 @@ test "a verdict that rests on which corner is held says so" {
   set(tab, "In from it, ft", "12")
   expect tab.has_text(css(".verdict p"), "depends on which corner is held")
   tab.click("Hold corner A on 1")
-  expect tab.texts(css(".verdict h2")) == ["Meets the required distance"]
+  expect tab.texts(css(".verdict h2")) == [cleared]
 }
 
 test "a verdict that rests on the deed's turn is still flagged when a corner is held" {
@@ -124,7 +126,7 @@ test "a verdict that rests on the deed's turn is still flagged when a corner is 
 
   tab.click("Hold corner A on 1")
   expect tab.texts(css(".verdict h2, .verdict p, .doubt")) == [
-    "Flagged for a surveyor",
+    flagged,
     "Whether the building is 10.00 ft inside the deed's lines depends on how the deed is turned, "
       + "which one corner can't settle.",
     "The deed fits about as well at another turn, which would move the strips. One corner can't "
@@ -143,8 +145,8 @@ test "a building isn't cleared for standing by a closed outline's gap" {
   set(tab, "Along it, ft", "2640")
   set(tab, "In from it, ft", "15")
   expect tab.count(css(".clearances .danger")) == 0
-  expect tab.texts(css(".verdict h2, .verdict p")) == [
-    "Flagged for a surveyor",
+  expect banner(tab) == [
+    flagged,
     "The building must be 10.00 ft from each line. It's 5.00 ft from the gap in the deed's lines, "
       + "and 15.00 ft from the survey's nearest.",
   ]
@@ -165,12 +167,11 @@ test "there's no verdict from a description that can't be read, or a line that h
   tab = open_with_house(plain_lot, plain_lot)
   tab.type("From survey line", "4–1")
   tab.type("Deed calls", "{plain_lot}\nN")
-  expect tab.texts(css(".verdict h2, .verdict p"))
-    == ["No decision yet", "Part of the deed can't be read."]
+  expect banner(tab) == [undecided, "Part of the deed can't be read."]
 
   tab.type("Deed calls", plain_lot)
   tab.type("Survey calls", "N 120\nE 50\nS 22°37'12\" W 130")
-  expect tab.texts(css(".verdict h2")) == ["No decision yet"]
+  expect tab.texts(css(".verdict h2")) == [undecided]
   expect tab.has_text(css(".building .alert"), "Choose one to measure from.")
 }
 
@@ -185,5 +186,5 @@ test "a few inches in one line don't settle which side the extra width is on" {
   expect tab.has_text(css(".verdict p"), "8.00 ft from the deed's nearest, and 12.00 ft from")
   tab.click("Hold corner D on 4")
   tab.click("Hold corner A on 1")
-  expect tab.texts(css(".verdict h2")) == ["Meets the required distance"]
+  expect tab.texts(css(".verdict h2")) == [cleared]
 }

@@ -1,21 +1,24 @@
 // A building's place has to be confirmed on the survey's present calls.
 import random
 import test_tabs { BrowserTab, css, open_tab }
-import ./page_helpers { banner, drawn, open_example, open_with_house, saved_by_earlier_page, set }
+import ./page_helpers {
+  banner, cleared, drawn, flagged, open_example, open_with_house, saved_by_earlier_page, set,
+  too_close, undecided,
+}
 import ./rules/sample_lots { plain_lot }
 
 with test_tabs
 
 const split_lot = "N 70\nN 80\nE 100\nS 150\nW 100"
 
-const too_close = [
-  "Too close under both descriptions",
+const five_feet_off: List<Text> = [
+  too_close,
   "The building must be 10.00 ft from each line. It's 5.00 ft from the deed's nearest, "
     + "and 5.00 ft from the survey's nearest.",
 ]
 
 const changed = "The survey has changed, so the building's place has to be checked."
-const waiting = ["No decision yet", "{changed} Confirm it under “Proposed building”."]
+const waiting: List<Text> = [undecided, "{changed} Confirm it under “Proposed building”."]
 
 // The house is placed from the south line, and stands 5 feet from the west one.
 fn open_with_close_house() -> BrowserTab {
@@ -24,7 +27,7 @@ fn open_with_close_house() -> BrowserTab {
   set(tab, "Width, ft", "30")
   set(tab, "Along it, ft", "65")
   set(tab, "In from it, ft", "15")
-  expect banner(tab) == too_close
+  expect banner(tab) == five_feet_off
   tab
 }
 
@@ -40,7 +43,7 @@ test "splitting a line of the survey doesn't clear a house that was too close" {
     == [(35, 15), (5, 15), (5, 45), (35, 45)]
 
   tab.click("Confirm its place")
-  expect banner(tab) == too_close and not tab.is_visible("Confirm its place")
+  expect banner(tab) == five_feet_off and not tab.is_visible("Confirm its place")
   expect tab.texts(css(".clearances td:last-child"))
     == ["Too close: 5.00 ft", "25.49 ft", "105.00 ft", "65.00 ft", "15.00 ft"]
 }
@@ -59,14 +62,14 @@ test "putting the calls back brings the decision back" {
   tab.type("Survey calls", "E 100\nS 150\nW 100\nN 150")
   expect banner(tab) == waiting
   tab.type("Survey calls", plain_lot)
-  expect banner(tab) == too_close
+  expect banner(tab) == five_feet_off
 }
 
 test "rewording the survey, or changing the deed, asks nothing" {
   tab = open_with_close_house()
   tab.type("Survey calls", plain_lot.replace("N 150", "thence due north 150.00 feet to a pin"))
   tab.type("Deed calls", split_lot)
-  expect banner(tab) == too_close and not tab.is_visible("Confirm its place")
+  expect banner(tab) == five_feet_off and not tab.is_visible("Confirm its place")
 }
 
 test "a place can't be confirmed on a line that has gone" {
@@ -87,15 +90,15 @@ test "a lot that an earlier page saved opens as confirmed, on its calls as they 
   tab = open_tab("/")
   tab.store(:local, "lot", saved_by_earlier_page)
   tab.reload()
-  expect banner(tab)[0] == "Meets the required distance"
+  expect banner(tab)[0] == cleared
 
   tab.click("Withdraw the survey's explanation")
   tab.reload()
   expect banner(tab) == waiting
   tab.click("Accept survey explanation 1")
-  expect banner(tab)[0] == "Meets the required distance"
+  expect banner(tab)[0] == cleared
   tab.type("Survey calls", plain_lot)
-  expect banner(tab)[0] == "Meets the required distance"
+  expect banner(tab)[0] == cleared
 }
 
 test "an example opens as confirmed, and a lot that Undo brings back is still in question" {
@@ -103,7 +106,7 @@ test "an example opens as confirmed, and a lot that Undo brings back is still in
   tab.type("Survey calls", split_lot)
   expect banner(tab) == waiting
   open_example(tab, each("14 Orchard Lane", "Hartley farm", "7 Mill Street", "Quarry Road, lot 3"))
-  expect banner(tab)[0] == "Flagged for a surveyor"
+  expect banner(tab)[0] == flagged
   tab.click("Undo")
   expect banner(tab) == waiting
 }
@@ -119,7 +122,7 @@ test "a survey that's changed in one tab is asked about in both, even in the mid
   expect banner(first) == waiting and banner(second) == waiting
 
   first.click("Confirm its place")
-  expect banner(second)[0] != "No decision yet"
+  expect banner(second)[0] != undecided
 }
 
 // Surveys that have the same name have the same calls.
@@ -161,7 +164,7 @@ test "whatever is done, there's a decision just while the calls are those that w
     }
 
     is_confirmed = present == confirmed
-    expect (banner(tab)[0] != "No decision yet") == is_confirmed
+    expect (banner(tab)[0] != undecided) == is_confirmed
     expect (tab.count(css(".clearances, .dimension")) > 0) == is_confirmed
     expect tab.count(css(".footprint")) == 1
   }

@@ -1,5 +1,5 @@
 import test_tabs { BrowserTab, css, wait }
-import ./page_helpers { open_with_house, set }
+import ./page_helpers { open_with_house, set, too_close }
 import ./rules/sample_lots { plain_lot }
 
 with test_tabs
@@ -27,7 +27,7 @@ fn start_drag() -> BrowserTab {
 
 test "the verdict follows a drag, and the building stays where it's dropped" {
   tab = start_drag()
-  expect tab.texts(css(".verdict h2")) == ["Too close under both descriptions"]
+  expect tab.texts(css(".verdict h2")) == [too_close]
   tab.pointer_up()
   point_to(tab, 20.0, 20.0)
   expect position(tab) == [65.0, 65.0]

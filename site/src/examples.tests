@@ -1,5 +1,7 @@
 import test_tabs { BrowserTab, css, open_tab }
-import ./page_helpers { open_example, required_in, undo_newest }
+import ./page_helpers {
+  cleared, cleared_for_three, flagged, open_example, required_in, undo_newest,
+}
 import ./rules/sample_lots { plain_lot }
 
 with test_tabs
@@ -16,14 +18,14 @@ test "the farm's reversed call is found, and then its barn is cleared" {
   tab.click("Accept deed explanation 1")
   expect tab.has_text(css(".north-finding"), "2°30' west")
   expect tab.has_text(css(".within-gaps"), "S2 is no wider than the outlines' own gaps")
-  expect tab.texts(css(".verdict h2")) == ["Meets the required distance"]
+  expect tab.texts(css(".verdict h2")) == [cleared]
 }
 
 test "the town lot's verdict turns on which corner is held" {
   tab = opened("7 Mill Street")
   expect tab.has_text(css(".verdict p"), "depends on which corner is held")
   tab.click("Hold corner A on 1")
-  expect tab.texts(css(".verdict h2")) == ["Meets the required distance"]
+  expect tab.texts(css(".verdict h2")) == [cleared]
   tab.click("Hold corner A on 1")
   tab.click("Hold corner D on 4")
   expect tab.has_text(css(".verdict p"), "8.00 ft from the deed's nearest, and 12.00 ft from")
@@ -33,14 +35,14 @@ test "a call that was left out gets no explanation" {
   tab = opened("Quarry Road, lot 3")
   expect tab.texts(css(".gap.failing text")) == ["Deed gap 40.00 ft"]
   expect tab.has_text(css(".verdict-on-slips"), "left out. It would be about S 65°08' E 40.00 ft.")
-  expect tab.texts(css(".verdict h2")) == ["Flagged for a surveyor"]
+  expect tab.texts(css(".verdict h2")) == [flagged]
 }
 
 test "the corner lot has two fronts, and its house meets the distances" {
   tab = opened("Elm and Vine Streets")
   expect required_in(tab) == ["25.00", "10.00", "30.00"]
   expect tab.texts(css(".kind-label")) == ["Front", "Rear", "Side", "Rear", "Side", "Front"]
-  expect tab.texts(css(".verdict h2")) == ["Meets the required distances"]
+  expect tab.texts(css(".verdict h2")) == [cleared_for_three]
 }
 
 test "a new lot keeps only the required distances" {

@@ -1,6 +1,6 @@
 // The page can't take land out of an outline, so a description that does is refused.
 import test_tabs { BrowserTab, css }
-import ./page_helpers { banner, open_lot }
+import ./page_helpers { banner, cleared, open_lot, undecided }
 import ./rules/sample_lots { plain_lot }
 
 with test_tabs
@@ -28,7 +28,7 @@ test "a passage that excepts land is refused at its own line, in the deed or in 
       + "that's left.",
   ]
 
-  expect banner(tab)[0] == "No decision yet"
+  expect banner(tab)[0] == undecided
   expect tab.count(css(".strip, .strip-list td, .ground")) == 0
   expect not tab.has_text(css(".strip-list"), "the same land")
 }
@@ -37,5 +37,5 @@ test "“more or less” and an easement leave no land out" {
   calls = three_calls.replace("north 150 feet", "north 150 feet, more or less")
   tab = open_with_text("Deed calls", "{calls}\n{last_call}, subject to an easement for drains")
   expect tab.has_text(css(".strip-list p"), "Both describe the same land")
-  expect banner(tab)[0] == "Meets the required distance"
+  expect banner(tab)[0] == cleared
 }

@@ -1,6 +1,8 @@
 // The clerk marks each survey line, and the marks belong to the calls that they were made on.
 import test_tabs { BrowserTab, css, open_tab }
-import ./page_helpers { banner, mark_lines, open_unmarked, pinned, set_all_round }
+import ./page_helpers {
+  banner, cleared, mark_lines, open_unmarked, pinned, set_all_round, undecided,
+}
 import ./rules/sample_lots { plain_lot }
 
 with test_tabs
@@ -15,12 +17,12 @@ fn marks_in(tab: BrowserTab) -> List<Text> { tab.texts(css(".line-kinds [aria-pr
 
 test "what isn't marked is named, on the screen and on paper" {
   tab = open_unmarked()
-  expect marks_in(tab).is_empty() and banner(tab) == ["No decision yet", none_marked]
+  expect marks_in(tab).is_empty() and banner(tab) == [undecided, none_marked]
   expect tab.texts(css(".required .alert")) == [none_marked]
 
   tab.click("Mark 2–3 as front")
   tab.set_printing(true)
-  expect banner(tab) == ["No decision yet", "Not yet marked as front, side or rear: 1–2, 3–4, 4–1."]
+  expect banner(tab) == [undecided, "Not yet marked as front, side or rear: 1–2, 3–4, 4–1."]
   expect tab.is_visible(css(".verdict p")) and tab.count(css(".clearances, .dimension")) == 0
   expect tab.texts(css(".kinds li"))
     == ["Front: 25.00 ft, from 2–3", "Side: 10.00 ft", "Rear: 30.00 ft"]
@@ -31,7 +33,7 @@ test "marking the rest as sides leaves the others alone, and a mark can be chang
   tab.click("Mark 2–3 as rear")
   tab.click("Mark the rest as sides")
   expect marks_in(tab) == ["Side", "Rear", "Side", "Side"]
-  expect banner(tab) == ["No decision yet", no_front] and tab.is_disabled("Mark the rest as sides")
+  expect banner(tab) == [undecided, no_front] and tab.is_disabled("Mark the rest as sides")
 
   tab.click("Mark 4–1 as front")
   expect marks_in(tab) == usual and tab.count(css(".required .alert")) == 0
@@ -53,7 +55,7 @@ test "the plan labels each marked line, however short, on a phone and on paper t
 test "no mark is asked for while the three distances are equal" {
   tab = open_unmarked()
   set_all_round(tab, "10")
-  expect banner(tab)[0] == "Meets the required distance" and tab.count(css(".required .alert")) == 0
+  expect banner(tab)[0] == cleared and tab.count(css(".required .alert")) == 0
 }
 
 test "the marks outlast rewording, and come back with their calls" {
@@ -78,7 +80,7 @@ test "marks don't come back once a line of other calls has been marked" {
   tab.click(button)
   expect marks_in(tab).size == count
   tab.type("Survey calls", plain_lot)
-  expect marks_in(tab).is_empty() and banner(tab) == ["No decision yet", none_marked]
+  expect marks_in(tab).is_empty() and banner(tab) == [undecided, none_marked]
 }
 
 test "nothing that's done to the building, nor a reload, marks other calls or loses a mark" {
@@ -86,12 +88,12 @@ test "nothing that's done to the building, nor a reload, marks other calls or lo
   mark_lines(tab)
   tab.type("Survey calls", reordered)
   tab.click("Confirm its place")
-  expect banner(tab) == ["No decision yet", none_marked]
+  expect banner(tab) == [undecided, none_marked]
   tab.click("Remove building")
   tab.click("Add a building")
-  expect banner(tab) == ["No decision yet", none_marked]
+  expect banner(tab) == [undecided, none_marked]
   tab.reload()
-  expect banner(tab) == ["No decision yet", none_marked]
+  expect banner(tab) == [undecided, none_marked]
 
   tab.type("Survey calls", plain_lot)
   tab.click("Confirm its place")

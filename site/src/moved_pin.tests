@@ -1,11 +1,12 @@
 // Two held corners that are farther apart in one description can't both be where they were.
 import test_tabs { BrowserTab, css }
-import ./page_helpers { banner, distances_in, mark_lines, open_unmarked, press, set }
+import ./page_helpers {
+  banner, banner_at, cleared_for_three, distances_in, flagged, mark_lines, open_unmarked, set,
+  toggle_holds, too_close,
+}
 import ./rules/sample_lots { shallow_lot }
 
 with test_tabs
-
-const flagged = "Flagged for a surveyor"
 
 const on_moved_pin =
   " The held corners are farther apart in one description, and only one may have "
@@ -16,13 +17,8 @@ fn open_shallow_lot(pairs: [Str]) -> BrowserTab {
   tab = open_unmarked(deed: shallow_lot)
   mark_lines(tab)
   set(tab, "Along it, ft", "30")
-  press(tab, pairs)
+  toggle_holds(tab, pairs)
   tab
-}
-
-fn banner_at(tab: BrowserTab, inward: Str) -> List<Text> {
-  set(tab, "In from it, ft", inward)
-  banner(tab)
 }
 
 test "two pins don't clear a house that one of them flags" {
@@ -38,15 +34,15 @@ test "two pins don't clear a house that one of them flags" {
   expect tab.count(css(".doubt")) == 0
 
   expect banner_at(tab, "28.99")[0] == flagged
-  expect banner_at(tab, "29")[0] == "Meets the required distances"
-  expect banner_at(tab, "24.99")[0] == "Too close under both descriptions"
+  expect banner_at(tab, "29")[0] == cleared_for_three
+  expect banner_at(tab, "24.99")[0] == too_close
 }
 
 // The deed is 4 feet deeper. Laid on its rear pin, its front line is 26 feet from the house.
 test "nor do they turn down a house that one of them would send to a surveyor" {
   tab = open_unmarked(deed: "N 154\nE 100\nS 154\nW 100")
   mark_lines(tab)
-  press(tab, ["A on 1", "B on 2"])
+  toggle_holds(tab, ["A on 1", "B on 2"])
   expect banner_at(tab, "22")[0] == flagged and banner(tab)[1].ends_with(on_moved_pin)
-  expect banner_at(tab, "20.99")[0] == "Too close under both descriptions"
+  expect banner_at(tab, "20.99")[0] == too_close
 }

@@ -3,6 +3,13 @@ import ./rules/distances { Feet }
 import ./rules/point { Point }
 import ./rules/sample_lots { plain_lot }
 
+// The banner's titles. The second is for when the three distances differ.
+pub const cleared = "Meets the required distance"
+pub const cleared_for_three = "Meets the required distances"
+pub const flagged = "Flagged for a surveyor"
+pub const too_close = "Too close under both descriptions"
+pub const undecided = "No decision yet"
+
 // The plain lot twice, once the survey's correction is made. Its house is 35 feet from each side.
 pub const saved_by_earlier_page = `{"name":"Ruiz",`
   + `"deed":{"text":"N 150\nE 100\nS 150\nW 100","standard":1000},`
@@ -107,8 +114,8 @@ pub fn open_lot(deed: Str, survey: Str, from: Str, along: Str, inward: Str) -> B
   tab
 }
 
-// Each press holds a pair, such as "A on 1", or lets it go.
-pub fn press(tab: BrowserTab, pairs: [Str]) {
+// Holds each pair, such as "A on 1", or lets it go if it's held.
+pub fn toggle_holds(tab: BrowserTab, pairs: [Str]) {
   for pair in pairs { tab.click("Hold corner {pair}") }
 }
 
@@ -126,7 +133,14 @@ pub fn distances_in(tab: BrowserTab) -> List<Text> {
   tab.texts(css(".clearances .line, .clearances td.numeric"))
 }
 
+// The decision's title, and then its reason.
 pub fn banner(tab: BrowserTab) -> List<Text> { tab.texts(css(".verdict h2, .verdict p")) }
+
+// The banner once the house has been moved to this many feet in from its line.
+pub fn banner_at(tab: BrowserTab, inward: Str) -> List<Text> {
+  set(tab, "In from it, ft", inward)
+  banner(tab)
+}
 
 pub fn open_example(tab: BrowserTab, name: Str) {
   tab.click("Examples")

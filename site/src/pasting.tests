@@ -1,6 +1,6 @@
 // A pasted deed is read as it was written, or else refused.
 import test_tabs { BrowserTab, css }
-import ./page_helpers { open_with }
+import ./page_helpers { open_with, undecided }
 
 with test_tabs
 
@@ -27,7 +27,7 @@ fn expect_refusal(tab: BrowserTab, passage: Str, line: Int, advice: Str) {
 
   // An unconfirmed building would have no decision either.
   if tab.is_visible("Confirm its place") { tab.click("Confirm its place") }
-  expect tab.texts(css(".verdict h2")) == ["No decision yet"]
+  expect tab.texts(css(".verdict h2")) == [undecided]
   expect tab.count(css(".strip, .strip-list td, .explanation, .verdict-on-slips")) == 0
 }
 

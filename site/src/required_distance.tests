@@ -1,7 +1,8 @@
 // The required distances are the town's rule, so they pass from one lot to the next.
 import test_tabs { BrowserTab, css, open_tab }
 import ./page_helpers {
-  open_example, required_in, saved_by_earlier_page, set, set_all_round, set_required, undo_newest,
+  banner, cleared, open_example, required_in, saved_by_earlier_page, set, set_all_round,
+  set_required, too_close, undo_newest,
 }
 import ./rules/sample_lots { plain_lot }
 
@@ -24,8 +25,8 @@ test "looking at an example doesn't change the distance that the next lot is hel
   start_lot(tab)
   set(tab, "Along it, ft", "50")
   set(tab, "In from it, ft", "12")
-  expect tab.texts(css(".verdict h2, .verdict p")) == [
-    "Too close under both descriptions",
+  expect banner(tab) == [
+    too_close,
     "The building must be 25.00 ft from each line. It's 12.00 ft from the deed's nearest, "
       + "and 12.00 ft from the survey's nearest.",
   ]
@@ -132,9 +133,9 @@ fn saved_with_one_distance(required: Str, last_typed: Str) -> Text {
 
 test "one distance that was saved serves for all three, in its lot and as the last typed" {
   (required, last_typed, verdict, next) = each(
-    ("25.00", `,"last_typed":25.00`, "Too close under both descriptions", "25.00"),
-    ("20.00", `,"last_typed":25.00`, "Meets the required distance", "25.00"),
-    ("20.00", "", "Meets the required distance", "10.00"),
+    ("25.00", `,"last_typed":25.00`, too_close, "25.00"),
+    ("20.00", `,"last_typed":25.00`, cleared, "25.00"),
+    ("20.00", "", cleared, "10.00"),
   )
 
   tab = open_tab("/")

@@ -1,7 +1,8 @@
 // The plan shades the ground on which a building would be cleared.
 import test_tabs { BrowserTab, css, wait }
 import ./page_helpers {
-  banner, mark_lines, open_unmarked, points_in, points_of, set, set_all_round, set_required,
+  banner, flagged, mark_lines, open_unmarked, points_in, points_of, set, set_all_round,
+  set_required,
 }
 import ./rules/point { Point, Segment }
 import ./rules/ring { Ring }
@@ -152,7 +153,7 @@ test "there's shading just while there's a decision, both outlines close and the
   match each("open", "unconfirmed", "removed", "turned") {
     "open" => {
       tab.type("Deed calls", unclosed_lot)
-      expect banner(tab)[0] == "Flagged for a surveyor"
+      expect banner(tab)[0] == flagged
     }
     "unconfirmed" => {
       set_all_round(tab, "10")

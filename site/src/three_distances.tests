@@ -1,18 +1,12 @@
 // Each line is judged by its own distance: 25 feet at the front, 10 at a side and 30 at the rear.
 import test_tabs { BrowserTab, css }
-import ./page_helpers { banner, distances_in, mark_lines, open_unmarked, press, set, set_required }
+import ./page_helpers {
+  banner, banner_at, cleared_for_three, distances_in, flagged, mark_lines, open_unmarked, set,
+  set_required, toggle_holds, too_close, undecided,
+}
 import ./rules/sample_lots { gapped_square, large_square, plain_lot, shallow_lot }
 
 with test_tabs
-
-const cleared = "Meets the required distances"
-const flagged = "Flagged for a surveyor"
-const too_close = "Too close under both descriptions"
-
-fn banner_at(tab: BrowserTab, inward: Str) -> List<Text> {
-  set(tab, "In from it, ft", inward)
-  banner(tab)
-}
 
 // The reason, when the building is as far from a line of the deed as from one of the survey.
 fn alike(feet: Str, kind: Str, deed_line: Str, survey_line: Str, needed: Str) -> Text {
@@ -28,7 +22,8 @@ test "a house is held to the front's distance and the rear's, however the deed i
 
   tab = open_unmarked(deed: deed)
   mark_lines(tab)
-  expect banner_at(tab, "25")[0] == cleared and banner_at(tab, "90")[0] == cleared
+  expect banner_at(tab, "25")[0] == cleared_for_three
+    and banner_at(tab, "90")[0] == cleared_for_three
   expect banner_at(tab, "90.01") == [too_close, alike("29.99", "rear", rear, "2–3", "30.00")]
   expect banner_at(tab, "24.99") == [too_close, alike("24.99", "front", front, "4–1", "25.00")]
   expect tab.texts(css(".clearances td:last-child"))
@@ -40,10 +35,10 @@ test "a house is held to the front's distance and the rear's, however the deed i
 test "the reason names the line with the least to spare, and a tie goes to the earlier" {
   tab = open_unmarked()
   mark_lines(tab)
-  expect banner(tab) == [cleared, alike("10.00", "side", "A–B", "1–2", "10.00")]
+  expect banner(tab) == [cleared_for_three, alike("10.00", "side", "A–B", "1–2", "10.00")]
 
   set(tab, "Along it, ft", "49.99")
-  expect banner(tab) == [cleared, alike("25.00", "front", "D–A", "4–1", "25.00")]
+  expect banner(tab) == [cleared_for_three, alike("25.00", "front", "D–A", "4–1", "25.00")]
   expect tab.texts(css(".dimension.survey")) == ["10.01 ft", "25.00 ft"]
   expect banner_at(tab, "-5")[1]
     == "The building is not within the deed's lines. It's not within the survey's lines."
@@ -68,25 +63,25 @@ test "a corner lot has two fronts" {
   tab.click("Mark the rest as sides")
   tab.click("Mark 4–1 as front")
   tab.click("Mark 2–3 as rear")
-  expect banner(tab)[0] == cleared
+  expect banner(tab)[0] == cleared_for_three
   tab.click("Mark 1–2 as front")
   expect banner(tab) == [too_close, alike("10.00", "front", "A–B", "1–2", "25.00")]
   set(tab, "Along it, ft", "35")
-  expect banner(tab)[0] == cleared
+  expect banner(tab)[0] == cleared_for_three
 }
 
 test "the deed's front has its distance in each of its positions" {
   tab = open_unmarked(deed: shallow_lot)
   mark_lines(tab)
   set(tab, "Along it, ft", "30")
-  expect banner_at(tab, "29")[0] == cleared
+  expect banner_at(tab, "29")[0] == cleared_for_three
   expect banner_at(tab, "27") == [
     flagged,
     "Whether the building is far enough inside the deed's lines depends on which corner is held.",
   ]
 
   tab.click("Hold corner A on 1")
-  expect banner(tab)[0] == cleared
+  expect banner(tab)[0] == cleared_for_three
   tab.click("Hold corner A on 1")
   tab.click("Hold corner B on 2")
   expect banner(tab) == [
@@ -114,7 +109,7 @@ test "a deed line that's paired with a front and a side is held to the front's d
   greatest = "Needs 25.00 ft (the greatest of its partners)"
   expect tab.texts(css(".need"))[..4] == [greatest, "Needs 25.00 ft", greatest, "Needs 10.00 ft"]
   set(tab, "Along it, ft", "35")
-  expect banner(tab)[0] == cleared
+  expect banner(tab)[0] == cleared_for_three
 }
 
 // The survey's street line is a side for 50 feet, and then a front. The deed is 3 feet shallower.
@@ -130,7 +125,7 @@ test "a deed line that runs along a side and a front is a front, wherever its st
   tab = open_staked_street("W 120\nW 80")
   expect banner(tab)[0] == flagged
 
-  press(tab, ["B on 2", "C on 3"])
+  toggle_holds(tab, ["B on 2", "C on 3"])
   expect banner(tab)[0] == flagged
   expect banner(tab)[1].starts_with(
     "The building is 22.00 ft from the deed's front line D–E, where 25.00 ft is needed."
@@ -138,12 +133,12 @@ test "a deed line that runs along a side and a front is a front, wherever its st
   expect distances_in(tab)[12..15] == ["D–E front", "Too close: 22.00 ft", "4–5 side"]
   expect tab.texts(css(".need"))[6]
     == "Needs 25.00 ft (the greatest of the lines that it runs along)"
-  expect banner_at(tab, "28")[0] == cleared
+  expect banner_at(tab, "28")[0] == cleared_for_three
 }
 
 test "a deed line that runs along a front for only a foot, or not at all, is still a side" {
   tab = open_staked_street(each("W 50\nW 150", "W 51\nW 149"))
-  press(tab, ["B on 2", "C on 3"])
+  toggle_holds(tab, ["B on 2", "C on 3"])
   expect distances_in(tab)[12] == "D–E side" and tab.texts(css(".need"))[6] == "Needs 10.00 ft"
 }
 
@@ -158,7 +153,7 @@ test "a deed line with no partner is held to the greatest of the three" {
   expect tab.texts(css(".need"))[8..]
     == ["Needs 30.00 ft (no partner, so the greatest of the three)"]
 
-  expect banner_at(tab, "75")[0] == cleared
+  expect banner_at(tab, "75")[0] == cleared_for_three
   expect banner(tab)[1].contains("32.01 ft from the deed's unpaired line B–C, where 30.00 ft is")
 }
 
@@ -171,7 +166,7 @@ test "a wide gap is added to each line's own distance" {
   tab = open_unmarked(deed: gapped_square, survey: large_square, from: "3–4")
   mark_lines(tab, fronts: ["3–4"], rear: "1–2")
   set(tab, "Along it, ft", "500")
-  expect banner_at(tab, "30")[0] == cleared and banner_at(tab, "24.99")[0] == too_close
+  expect banner_at(tab, "30")[0] == cleared_for_three and banner_at(tab, "24.99")[0] == too_close
   expect banner_at(tab, "29.99") == [
     flagged,
     alike("29.99", "front", "C–D", "3–4", "25.00") + gap_reason("30.00 ft from its front line C–D"),
@@ -182,7 +177,7 @@ test "a wide gap is added to each line's own distance" {
   expect tab.count(css(".clearances .danger")) == 0
 
   tab.type("From survey line", "2–3")
-  expect banner_at(tab, "15")[0] == cleared and banner_at(tab, "14.99")[0] == flagged
+  expect banner_at(tab, "15")[0] == cleared_for_three and banner_at(tab, "14.99")[0] == flagged
   expect banner(tab)[1].ends_with(gap_reason("15.00 ft from its side line B–C"))
 }
 
@@ -192,7 +187,7 @@ test "the survey's wide gap is added to each deed line's own distance too" {
   mark_lines(tab, fronts: ["3–4"], rear: "1–2")
   tab.click("Hold corner A on 1")
   set(tab, "Along it, ft", "500")
-  expect banner_at(tab, "34")[0] == cleared and banner_at(tab, "33.99")[0] == flagged
+  expect banner_at(tab, "34")[0] == cleared_for_three and banner_at(tab, "33.99")[0] == flagged
   expect banner(tab)[1].ends_with(
     "The survey's gap of 5.00 ft could move the building, which is placed from the survey. To be "
       + "cleared, the building has to keep that much more from each of the deed's lines, which is "
@@ -209,7 +204,7 @@ test "the distance that would clear a house is given for the position that holds
   expect banner_at(tab, "42.99")[1].starts_with("The building is 16.00 ft from the deed's side")
   expect banner(tab)[1]
     .ends_with(gap_reason("35.00 ft from its rear line A–B, in every position that fits"))
-  expect banner_at(tab, "43")[0] == cleared
+  expect banner_at(tab, "43")[0] == cleared_for_three
 }
 
 // One corner of the house points into the deed's gap of 20 feet, which is in its west side.
@@ -233,7 +228,7 @@ test "the decision comes back with the calls that were marked" {
   tab = open_unmarked()
   mark_lines(tab)
   tab.type("Survey calls", "E 100\nS 150\nW 100\nN 150")
-  expect banner(tab)[0] == "No decision yet"
+  expect banner(tab)[0] == undecided
   tab.type("Survey calls", plain_lot)
-  expect banner(tab)[0] == cleared
+  expect banner(tab)[0] == cleared_for_three
 }

@@ -1,7 +1,8 @@
 // The clerk can hold two corners, which settles how the deed is turned.
 import test_tabs { BrowserTab, css, open_tab, wait }
 import ./page_helpers {
-  banner, drawn, mark_lines, north_in, open_lot, open_unmarked, open_with, pinned, press, set,
+  banner, cleared, cleared_for_three, drawn, flagged, mark_lines, north_in, open_lot, open_unmarked,
+  open_with, pinned, set, toggle_holds,
 }
 import ./rules/sample_lots { leaning_square, narrow_lot, plain_lot, upright_square }
 
@@ -10,9 +11,6 @@ with test_tabs
 fn held_in(tab: BrowserTab) -> List<Text> {
   tab.texts(css(".corners li:has([aria-pressed=true]) .pair"))
 }
-
-const cleared = "Meets the required distance"
-const flagged = "Flagged for a surveyor"
 
 const leaning_lot = "N 2° E 150\nE 100\nS 2° W 150\nW 100"
 
@@ -32,11 +30,11 @@ fn decision(title: Str, by_deed: Str, by_survey: Str) -> List<Text> {
 
 test "two pins at the street flag a house that one had cleared, whichever is held first" {
   tab = open_leaning_lot()
-  press(tab, ["A on 1"])
+  toggle_holds(tab, ["A on 1"])
   expect north_in(tab).starts_with("The deed's north is 2°00' east")
   expect banner(tab) == decision(cleared, "13.00", "12.93")
 
-  press(tab, ["D on 4"])
+  toggle_holds(tab, ["D on 4"])
   expect north_in(tab)
     == "Both use the same north. The deed's straight line between the held "
       + "corners, A on 1 and D on 4, lies along the survey's."
@@ -46,35 +44,35 @@ test "two pins at the street flag a house that one had cleared, whichever is hel
   expect banner(tab) == decision(flagged, "8.51", "12.93")
 
   (screen, saved) = (tab.screen(), tab.stored(:local, "lot"))
-  press(tab, ["A on 1", "D on 4", "D on 4", "A on 1"])
+  toggle_holds(tab, ["A on 1", "D on 4", "D on 4", "A on 1"])
   expect tab.screen() == screen and tab.stored(:local, "lot") == saved
 }
 
 test "two pins at the back of that lot clear the house" {
   tab = open_leaning_lot()
-  press(tab, ["B on 2", "C on 3"])
+  toggle_holds(tab, ["B on 2", "C on 3"])
   expect north_in(tab).starts_with("Both use the same north.") and apart_in(tab)[0] == "5.24"
   expect banner(tab) == decision(cleared, "13.75", "12.93")
 }
 
 test "a second corner settles a house that depended on the turn, and letting it go unsettles it" {
   tab = open_lot(upright_square, leaning_square, "4–1", "9", "70")
-  press(tab, ["A on 1"])
+  toggle_holds(tab, ["A on 1"])
   expect banner(tab)[0] == flagged and banner(tab)[1].contains("depends on how the deed is turned")
   expect tab.has_text(css(".doubt"), "a second corner would")
   with_one = tab.screen()
 
-  press(tab, ["B on 2"])
+  toggle_holds(tab, ["B on 2"])
   expect north_in(tab)
     == "The deed's north is 2°00' east of the survey's. It has been turned by "
       + "that much, with no length or angle changed, so that its straight line between the held "
       + "corners, A on 1 and B on 2, lies along the survey's."
   expect tab.count(css(".doubt")) == 0 and banner(tab) == decision(cleared, "11.51", "11.43")
 
-  press(tab, ["B on 2"])
+  toggle_holds(tab, ["B on 2"])
   expect tab.screen() == with_one
 
-  press(tab, ["D on 4"])
+  toggle_holds(tab, ["D on 4"])
   expect tab.count(css(".doubt")) == 0 and banner(tab) == decision(flagged, "9.00", "11.43")
 }
 
@@ -85,11 +83,11 @@ test "holding two changes neither the pairs, the marks nor the building's place"
   kept = ".corners .pair, .kind-label, .placing"
   before = tab.texts(css(kept))
 
-  press(tab, ["A on 1", "D on 4"])
-  expect banner(tab)[0] == "Meets the required distances" and tab.texts(css(kept)) == before
+  toggle_holds(tab, ["A on 1", "D on 4"])
+  expect banner(tab)[0] == cleared_for_three and tab.texts(css(kept)) == before
 
-  press(tab, ["D on 4", "B on 2"])
-  expect banner(tab)[0] == "Meets the required distances" and tab.texts(css(kept)) == before
+  toggle_holds(tab, ["D on 4", "B on 2"])
+  expect banner(tab)[0] == cleared_for_three and tab.texts(css(kept)) == before
   expect banner(tab)[1].starts_with("The building is 26.38 ft from the deed's front line D–A,")
 }
 
@@ -97,10 +95,10 @@ test "two pins across the lot set the turn by its diagonal" {
   deed = "N 3° W 150\nN 87° E 100\nS 3° E 150\nS 87° W 100"
   survey = "N 1°51' W 154.88\nS 87°23' E 105.11\nS 1°51' E 154.88\nN 87°23' W 105.11"
   tab = open_lot(deed, survey, "1–2", "90", "12")
-  press(tab, ["A on 1"])
+  toggle_holds(tab, ["A on 1"])
   expect banner(tab)[0] == cleared
 
-  press(tab, ["C on 3"])
+  toggle_holds(tab, ["C on 3"])
   expect north_in(tab).starts_with("The deed's north is 3°00' east") and apart_in(tab)[1] == "6.93"
   expect tab.texts(css(".totals"))
     == ["In all, 0 sq ft is only in the deed, and 1,230 sq ft only in the survey."]
@@ -109,19 +107,19 @@ test "two pins across the lot set the turn by its diagonal" {
 
 test "no third corner can be held, and both holds last until a description is edited" {
   tab = open_leaning_lot()
-  press(tab, ["A on 1", "D on 4"])
+  toggle_holds(tab, ["A on 1", "D on 4"])
   expect tab.is_disabled("Hold corner B on 2") and tab.is_disabled("Hold corner C on 3")
 
   tab.reload()
   expect held_in(tab) == ["A and 1", "D and 4"] and banner(tab)[0] == flagged
 
-  press(tab, ["A on 1"])
+  toggle_holds(tab, ["A on 1"])
   expect held_in(tab) == ["D and 4"] and not tab.is_disabled("Hold corner B on 2")
   expect north_in(tab).starts_with("The deed's north is 2°00' east")
   expect north_in(tab).ends_with("corner D is on 4.")
   expect banner(tab) == decision(cleared, "12.93", "12.93")
 
-  press(tab, ["A on 1"])
+  toggle_holds(tab, ["A on 1"])
   (field, calls) = each(("Deed calls", plain_lot), ("Survey calls", leaning_lot))
   tab.type(field, calls.replace("150\nE", "150 feet\nE"))
   expect held_in(tab).is_empty() and tab.count(css(".corners li")) == 4
@@ -129,7 +127,7 @@ test "no third corner can be held, and both holds last until a description is ed
 
 test "pins that are farther apart in the survey share the difference, on the plan and in strips" {
   tab = open_lot(narrow_lot, plain_lot, "1–2", "90", "11")
-  press(tab, each(["A on 1", "D on 4"], ["D on 4", "A on 1"]))
+  toggle_holds(tab, each(["A on 1", "D on 4"], ["D on 4", "A on 1"]))
   expect north_in(tab).ends_with(
     "It's 96.00 ft in the deed and 100.00 ft in the survey, so each corner is off by half the "
       + "difference."
@@ -143,7 +141,7 @@ test "pins that are farther apart in the survey share the difference, on the pla
 
 test "the deed is drawn at the turn that its pins give, and turned back about their middle" {
   tab = open_with(plain_lot, leaning_lot)
-  press(tab, ["C on 3", "D on 4"])
+  toggle_holds(tab, ["C on 3", "D on 4"])
   expect drawn(tab, ".outline.deed polyline")[..4] == [(0, 3), (5, 153), (105, 150), (100, 0)]
   tab.click("Before turning")
   wait(1s)
@@ -154,12 +152,12 @@ test "the deed is drawn at the turn that its pins give, and turned back about th
 test "a hold that's unpaired is set aside, and doesn't keep the clerk from holding another" {
   tab = open_tab("/")
   tab.click("Accept deed explanation 1")
-  press(tab, ["A on 5", "E on 3"])
+  toggle_holds(tab, ["A on 5", "E on 3"])
   tab.click("Withdraw the deed's explanation")
   expect held_in(tab) == ["A and 5"] and north_in(tab).ends_with("corner A is on 5.")
 
   (pressed, left) = each(("", "A and 5, E and 3"), ("C on 1", "A and 5, C and 1"), ("A on 5", ""))
-  if pressed != "" { press(tab, [pressed]) }
+  if pressed != "" { toggle_holds(tab, [pressed]) }
   tab.click("Accept deed explanation 1")
   expect held_in(tab).join(", ") == left
 }
@@ -167,8 +165,8 @@ test "a hold that's unpaired is set aside, and doesn't keep the clerk from holdi
 test "two tabs can each hold a corner, and neither can then hold a third" {
   first = open_with(plain_lot, leaning_lot)
   second = open_tab("/")
-  press(first, ["D on 4"])
-  press(second, ["A on 1"])
+  toggle_holds(first, ["D on 4"])
+  toggle_holds(second, ["A on 1"])
   for tab in [first, second] {
     expect held_in(tab) == ["A and 1", "D and 4"] and tab.is_disabled("Hold corner B on 2")
   }
@@ -179,20 +177,20 @@ test "the plan marks each held corner on the survey, and its key names them" {
   tab = open_with("S 150\nW 96\nN 150\nE 96", plain_lot)
   expect tab.count(css(".held-corner, .legend .diamond")) == 0
 
-  press(tab, ["D on 2", "B on 4"])
+  toggle_holds(tab, ["D on 2", "B on 4"])
   expect tab.count(css(".held-corner")) == 2
   expect pinned(tab, ".held-corner:has(+ .held-corner)") == (100, 0)
   expect pinned(tab, ".held-corner + .held-corner") == (0, 150)
   expect tab.texts(css(".legend > :has(.diamond)")) == ["Held: B on 4 and D on 2"]
 
-  press(tab, ["B on 4"])
+  toggle_holds(tab, ["B on 4"])
   expect pinned(tab, ".held-corner") == (0, 150)
   expect tab.texts(css(".legend > :has(.diamond)")) == ["Held: D on 2"]
 }
 
 test "the printed sheet marks and names both pairs" {
   tab = open_leaning_lot()
-  press(tab, ["A on 1", "D on 4"])
+  toggle_holds(tab, ["A on 1", "D on 4"])
   tab.reload()
   tab.set_printing(true)
   for part in [".held-corner:has(+ .held-corner)", ".held-corner + .held-corner", ".diamond"] {
@@ -226,7 +224,7 @@ test "a lot that was saved with one corner held opens as it did" {
   expect tab.texts(css(".north-finding"))
     == ["Both use the same north. The deed's line D–A runs the way of 4–1, and corner B is on 2."]
   expect banner(tab) == [
-    "Meets the required distances",
+    cleared_for_three,
     "The building is 39.44 ft from the deed's rear line B–C, where 30.00 ft is needed. It's "
       + "39.44 ft from the survey's rear line 2–3, where 30.00 ft is needed.",
   ]

@@ -1,10 +1,8 @@
 // The deed isn't laid upside down or sideways.
 import test_tabs { css }
-import ./page_helpers { banner, north_in, open_lot, open_with, press, set }
+import ./page_helpers { banner, flagged, north_in, open_lot, open_with, set, toggle_holds }
 
 with test_tabs
-
-const flagged = "Flagged for a surveyor"
 
 const pinned_on_east = "N 150\nE 100\nS 75\nS 75\nW 100"
 
@@ -33,7 +31,7 @@ test "a deed whose north just means away from the street isn't laid sideways" {
     == ["In all, 0 sq ft is only in the deed, and 1,130 sq ft only in the survey."]
   expect banner(tab)[0] == flagged
 
-  press(tab, ["A on 1"])
+  toggle_holds(tab, ["A on 1"])
   expect north_in(tab).starts_with("The deed's north is 70°00' east")
 }
 

@@ -1,12 +1,12 @@
 // A closed outline's gap of over a foot could be in any of its lines.
 import test_tabs { BrowserTab, css }
-import ./page_helpers { distances_in, north_in, open_lot, open_with_house, press, set }
+import ./page_helpers {
+  banner, banner_at, cleared, distances_in, flagged, north_in, open_lot, open_with_house, set,
+  toggle_holds, too_close,
+}
 import ./rules/sample_lots { gapped_square, large_square }
 
 with test_tabs
-
-const cleared = "Meets the required distance"
-const flagged = "Flagged for a surveyor"
 
 // Its gap is what its last call lacks.
 fn square(side: Int, last_call: Str) -> Text { "N {side}\nE {side}\nS {side}\nW {last_call}" }
@@ -18,13 +18,6 @@ fn open_with_far_house(deed: Str, survey: Str) -> BrowserTab {
   tab
 }
 
-fn verdict_at(tab: BrowserTab, inward: Str) -> Text {
-  set(tab, "In from it, ft", inward)
-  tab.texts(css(".verdict h2"))[0]
-}
-
-fn reason(tab: BrowserTab) -> Text { tab.texts(css(".verdict p"))[0] }
-
 test "a house isn't cleared that the deed's gap could put too close to its far line" {
   tab = open_with_far_house(gapped_square, large_square)
   for (inward, verdict) in [
@@ -32,15 +25,15 @@ test "a house isn't cleared that the deed's gap could put too close to its far l
     ("14.99", flagged),
     ("12.00", flagged),
     ("10.00", flagged),
-    ("9.00", "Too close under both descriptions"),
+    ("9.00", too_close),
   ] {
-    expect verdict_at(tab, inward) == verdict
+    expect banner_at(tab, inward)[0] == verdict
     distances = "The building must be 10.00 ft from each line. It's {inward} ft from the deed's "
       + "nearest, and {inward} ft from the survey's nearest."
     gap =
       " The deed's gap of 5.00 ft could be in any of its lines. To be cleared, the building has "
         + "to be 15.00 ft from them."
-    expect reason(tab) == (if verdict == flagged { distances + gap } else { distances })
+    expect banner(tab)[1] == (if verdict == flagged { distances + gap } else { distances })
 
     cell = if inward == "9.00" { "Too close: 9.00 ft" } else { "{inward} ft" }
     expect distances_in(tab)[8..12] == ["C–D", cell, "3–4", cell]
@@ -54,13 +47,13 @@ test "a house isn't cleared that the deed's gap could put too close to its far l
 
 test "a gap only counts once it's shown as over a foot" {
   tab = open_with_far_house(square(1320, each("1319", "1318.996")), large_square)
-  expect tab.texts(css(".gap text")) == ["Deed gap 1.00 ft"] and verdict_at(tab, "10") == cleared
+  expect tab.texts(css(".gap text")) == ["Deed gap 1.00 ft"] and banner_at(tab, "10")[0] == cleared
   expect tab.texts(css(".strip-list p"))
     == ["None. Both describe the same land, to within 0.10 ft."]
 
   tab.type("Deed calls", square(1320, each("1318.99", "1318.994")))
   expect tab.texts(css(".gap text")) == ["Deed gap 1.01 ft"]
-  expect verdict_at(tab, "11") == flagged and verdict_at(tab, "11.01") == cleared
+  expect banner_at(tab, "11")[0] == flagged and banner_at(tab, "11.01")[0] == cleared
 }
 
 test "a gap that's halfway between two figures is shown and judged as the same one" {
@@ -79,13 +72,13 @@ test "a gap that's halfway between two figures is shown and judged as the same o
 
 test "a survey's gap counts too" {
   tab = open_with_far_house(square(5280, "5280"), square(5280, "5278"))
-  expect verdict_at(tab, "11") == flagged
-  expect reason(tab).ends_with(
+  expect banner_at(tab, "11")[0] == flagged
+  expect banner(tab)[1].ends_with(
     "nearest. The survey's gap of 2.00 ft could move the building, which is placed from the survey. "
       + "To be cleared, the building has to be 12.00 ft from the deed's lines. The survey's gap of "
       + "2.00 ft could be in any of its lines. To be cleared, the building has to be 12.00 ft from them."
   )
-  expect verdict_at(tab, "12") == cleared
+  expect banner_at(tab, "12")[0] == cleared
   expect tab.has_text(css(".strip-list p"), "The survey's gap of 2.00 ft")
 }
 
@@ -93,8 +86,8 @@ test "a survey's gap counts too" {
 test "the survey's gap counts at the deed's lines too" {
   tab = open_with_far_house("N 5280\nE 5276\nS 5280\nW 5276", "N 5280\nE 5278\nS 5280\nW 5280")
   tab.click("Hold corner A on 1")
-  expect verdict_at(tab, "12") == flagged
-  expect reason(tab)
+  expect banner_at(tab, "12")[0] == flagged
+  expect banner(tab)[1]
     == "The building must be 10.00 ft from each line. It's 10.00 ft from the deed's nearest, and "
       + "12.00 ft from the survey's nearest. The survey's gap of 2.00 ft could move the building, "
       + "which is placed from the survey. To be cleared, the building has to be 12.00 ft from the "
@@ -105,44 +98,44 @@ test "the survey's gap counts at the deed's lines too" {
     "Needs 10.00 ft, or 12.00 ft with the gap",
   ]
 
-  expect verdict_at(tab, "13.99") == flagged and verdict_at(tab, "14") == cleared
+  expect banner_at(tab, "13.99")[0] == flagged and banner_at(tab, "14")[0] == cleared
 }
 
 test "the two gaps are added together at the deed's lines, but not at the survey's" {
   tab = open_with_far_house(square(5280, "5275"), square(5280, "5278"))
-  expect verdict_at(tab, "11") == flagged
-  expect reason(tab).contains("be 17.00 ft from the deed's lines")
-    and reason(tab).contains("be 12.00 ft from them")
+  expect banner_at(tab, "11")[0] == flagged
+  expect banner(tab)[1].contains("be 17.00 ft from the deed's lines")
+    and banner(tab)[1].contains("be 12.00 ft from them")
   expect tab.texts(css(".need"))[4..6]
     == ["Needs 10.00 ft, or 17.00 ft with both gaps", "Needs 10.00 ft, or 12.00 ft with the gap"]
 
-  expect verdict_at(tab, "16.99") == flagged
-  expect reason(tab).ends_with(
+  expect banner_at(tab, "16.99")[0] == flagged
+  expect banner(tab)[1].ends_with(
     "nearest. The deed's gap of 5.00 ft could be in any of its lines. The survey's gap of 2.00 ft "
       + "could move the building, which is placed from the survey. To be cleared, the building has "
       + "to be 17.00 ft from the deed's lines."
   )
 
-  expect verdict_at(tab, "17") == cleared
+  expect banner_at(tab, "17")[0] == cleared
 }
 
 // The survey is 8 feet wider, so the deed's east line could be on its own, or 8 feet in.
 test "the gap counts in each of the deed's positions, and is only blamed if nothing else is" {
   tab = open_with_far_house(gapped_square, "N 1320\nE 1328\nS 1320\nW 1328")
   tab.type("From survey line", "1–2")
-  expect verdict_at(tab, "22.99") == flagged
-  expect reason(tab).ends_with("15.00 ft from them, in every position that fits.")
-  expect verdict_at(tab, "23") == cleared
+  expect banner_at(tab, "22.99")[0] == flagged
+  expect banner(tab)[1].ends_with("15.00 ft from them, in every position that fits.")
+  expect banner_at(tab, "23")[0] == cleared
 
   tab.click("Hold corner A on 1")
-  expect verdict_at(tab, "15") == cleared
+  expect banner_at(tab, "15")[0] == cleared
 
   // Held by its east side, a deed that's 4 feet wider than the survey has room that the survey
   // lacks.
   tab.type("Deed calls", "N 1320\nE 1332\nS 1320\nW 1327")
   tab.click("Hold corner C on 3")
-  expect verdict_at(tab, "9") == flagged
-  expect reason(tab)
+  expect banner_at(tab, "9")[0] == flagged
+  expect banner(tab)[1]
     .ends_with("13.00 ft from the deed's nearest, and 9.00 ft from the survey's nearest.")
 }
 
@@ -151,9 +144,9 @@ test "the gap still counts while two corners are held" {
   tab = open_with_far_house(gapped_square, large_square)
   tab.click("Hold corner B on 2")
   tab.click("Hold corner D on 4")
-  expect verdict_at(tab, "14.99") == flagged
-  expect reason(tab).ends_with("the building has to be 15.00 ft from them.")
-  expect verdict_at(tab, "16.55") == flagged and verdict_at(tab, "16.56") == cleared
+  expect banner_at(tab, "14.99")[0] == flagged
+  expect banner(tab)[1].ends_with("the building has to be 15.00 ft from them.")
+  expect banner_at(tab, "16.55")[0] == flagged and banner_at(tab, "16.56")[0] == cleared
 }
 
 const on_turn = "may lie between the held corners, which would turn the deed. The result isn't the "
@@ -164,17 +157,17 @@ const on_turn = "may lie between the held corners, which would turn the deed. Th
 test "a house isn't cleared that's too close if the deed's gap is between the held corners" {
   survey = "N 1°09' E 1000\nE 100\nS 1°09' W 1000\nW 100"
   tab = open_lot("N 1000\nE 100\nS 998\nW 100", survey, "1–2", "900", "55")
-  press(tab, ["A on 1", "D on 4"])
+  toggle_holds(tab, ["A on 1", "D on 4"])
   expect north_in(tab).starts_with("The deed's north is 1°08'45\" east")
   for inward in ["55", "42"] {
-    expect verdict_at(tab, inward) == flagged
-    expect reason(tab).ends_with("nearest. The deed's gap of 2.00 ft {on_turn}")
+    expect banner_at(tab, inward)[0] == flagged
+    expect banner(tab)[1].ends_with("nearest. The deed's gap of 2.00 ft {on_turn}")
   }
 
-  expect verdict_at(tab, "39.16") == flagged
-  expect reason(tab).contains(on_turn)
-    and reason(tab).ends_with("12.00 ft from them, in every position that fits.")
-  expect verdict_at(tab, "39.14") == cleared and verdict_at(tab, "35") == cleared
+  expect banner_at(tab, "39.16")[0] == flagged
+  expect banner(tab)[1].contains(on_turn)
+    and banner(tab)[1].ends_with("12.00 ft from them, in every position that fits.")
+  expect banner_at(tab, "39.14")[0] == cleared and banner_at(tab, "35")[0] == cleared
 }
 
 // If the survey's third call should be S 1000, the deed lies 1°09' to the east of where it's drawn.
@@ -182,8 +175,8 @@ test "nor is one that's too close if the survey's gap is between them" {
   deed = "N 1°09' E 1000\nE 100\nS 1°09' W 1000\nW 100"
   tab = open_lot(deed, "N 1000\nE 100\nS 998\nW 100", "1–2", "900", "20")
   tab.type("Survey must close to", "1 in 1,000")
-  press(tab, ["A on 1", "D on 4"])
-  expect verdict_at(tab, "20") == flagged
-  expect reason(tab).ends_with("nearest. The survey's gap of 2.00 ft {on_turn}")
-  expect verdict_at(tab, "32") == cleared
+  toggle_holds(tab, ["A on 1", "D on 4"])
+  expect banner_at(tab, "20")[0] == flagged
+  expect banner(tab)[1].ends_with("nearest. The survey's gap of 2.00 ft {on_turn}")
+  expect banner_at(tab, "32")[0] == cleared
 }
