@@ -1,5 +1,5 @@
 import test_tabs { css, open_tab, wait }
-import ./page_helpers { drawn, open_with }
+import ./page_helpers { drawn, open_with_calls }
 import ./rules/sample_lots { narrow_lot, plain_lot }
 
 with test_tabs
@@ -8,7 +8,7 @@ with test_tabs
 const by_compass = "S 10 E 150\nS 80 W 100\nN 10 W 150\nN 80 E 100"
 
 test "a different north is found, and the deed is drawn on the survey" {
-  tab = open_with(by_compass, plain_lot)
+  tab = open_with_calls(by_compass, plain_lot)
   expect tab.texts(css(".north-finding")) == [
     "The deed's north is 10°00' east of the survey's. It has been turned by that much, with no "
       + "length or angle changed, so that its line A–B runs the way of 3–4, and corner A is on 3.",
@@ -19,7 +19,7 @@ test "a different north is found, and the deed is drawn on the survey" {
 }
 
 test "the plan can show the deed before it was turned, and a change of mind midway" {
-  tab = open_with(by_compass, plain_lot)
+  tab = open_with_calls(by_compass, plain_lot)
   tab.click("Before turning")
   wait(1s)
   expect drawn(tab, ".outline.deed polyline")[..2] == [(100, 150), (126, 2)]
@@ -46,7 +46,7 @@ test "the example's corners and lines are compared" {
 }
 
 test "holding a corner moves the deed, until a call is changed" {
-  tab = open_with(narrow_lot, plain_lot)
+  tab = open_with_calls(narrow_lot, plain_lot)
   expect tab.count(css(".doubt")) == 1
   tab.click("Hold corner C on 3")
   expect tab.count(css(".doubt")) == 0
@@ -66,7 +66,7 @@ test "holding a corner moves the deed, until a call is changed" {
 }
 
 test "an extra pin has no partner, and the line that it splits isn't called short" {
-  tab = open_with(plain_lot, "N 60\nN 90\nE 100\nS 150\nW 100")
+  tab = open_with_calls(plain_lot, "N 60\nN 90\nE 100\nS 150\nW 100")
   expect tab.texts(css(".unpaired")) == ["With no partner: 2."]
   expect tab.texts(css(".lines td:last-child")) == ["—", "—", "0.00 ft", "0.00 ft", "0.00 ft"]
 
@@ -75,7 +75,7 @@ test "an extra pin has no partner, and the line that it splits isn't called shor
 }
 
 test "a turn that no compass explains is pointed out" {
-  tab = open_with("E 120\nS 50\nN 67°22'48\" W 130", "N 120\nE 50\nS 22°37'12\" W 130")
+  tab = open_with_calls("E 120\nS 50\nN 67°22'48\" W 130", "N 120\nE 50\nS 22°37'12\" W 130")
   expect tab.has_text(css(".north-finding"), "90°00' west")
   expect tab.has_text(css(".alert"), "more than a compass would explain")
 }

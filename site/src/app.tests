@@ -1,5 +1,5 @@
 import test_tabs { css, open_tab }
-import ./page_helpers { open_with }
+import ./page_helpers { open_with_calls }
 import ./rules/sample_lots { crossed_lot }
 
 with test_tabs
@@ -59,7 +59,7 @@ test "what was entered is still there after a reload" {
 }
 
 test "a gap that just misses the standard isn't written as meeting it" {
-  tab = open_with("N 149.9\nE 100.25\nS 149.9\nW 99.75", "")
+  tab = open_with_calls("N 149.9\nE 100.25\nS 149.9\nW 99.75", "")
   expect tab.texts(css(".deed .closure"))
     == ["Does not close: after 4 calls, the gap is 0.50 ft (1 in 999)."]
 }

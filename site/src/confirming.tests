@@ -22,11 +22,8 @@ const waiting: List<Text> = [undecided, "{changed} Confirm it under “Proposed 
 
 // The house is placed from the south line, and stands 5 feet from the west one.
 fn open_with_close_house() -> BrowserTab {
-  tab = open_with_house(plain_lot, plain_lot)
-  tab.type("From survey line", "4–1")
+  tab = open_with_house(plain_lot, plain_lot, from: "4–1", along: "65", inward: "15")
   set(tab, "Width, ft", "30")
-  set(tab, "Along it, ft", "65")
-  set(tab, "In from it, ft", "15")
   expect banner(tab) == five_feet_off
   tab
 }

@@ -1,6 +1,6 @@
 // The page can't take land out of an outline, so a description that does is refused.
 import test_tabs { BrowserTab, css }
-import ./page_helpers { banner, cleared, open_lot, undecided }
+import ./page_helpers { banner, cleared, open_with_house, undecided }
 import ./rules/sample_lots { plain_lot }
 
 with test_tabs
@@ -9,7 +9,7 @@ const three_calls = "due north 150 feet\ndue east 100 feet\ndue south 150 feet"
 const last_call = "due west 100 feet to the point of beginning"
 
 fn open_with_text(field: Str, text: Str) -> BrowserTab {
-  tab = open_lot(plain_lot, plain_lot, "1–2", "50", "12")
+  tab = open_with_house(plain_lot, plain_lot, along: "50", inward: "12")
   tab.type(field, text)
   tab
 }

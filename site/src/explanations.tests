@@ -1,5 +1,5 @@
 import test_tabs { css, open_tab }
-import ./page_helpers { drawn, open_with }
+import ./page_helpers { drawn, open_with_calls }
 import ./rules/sample_lots { plain_lot, unclosed_lot }
 
 with test_tabs
@@ -26,7 +26,7 @@ test "the clerk accepts an explanation, and can withdraw it" {
 }
 
 test "the second explanation can be the one that's accepted" {
-  tab = open_with("N 150\nE 100\nS 105\nW 100", plain_lot)
+  tab = open_with_calls("N 150\nE 100\nS 105\nW 100", plain_lot)
   expect tab.texts(css(".verdict-on-slips"))
     == ["Any of these would close it, and the first agrees best with the survey."]
   tab.click("Accept deed explanation 2")
@@ -34,7 +34,7 @@ test "the second explanation can be the one that's accepted" {
 }
 
 test "a survey is tested too, and no explanation is favored without a deed" {
-  tab = open_with("", "N 150\nE 100\nS 150\nE 100")
+  tab = open_with_calls("", "N 150\nE 100\nS 150\nE 100")
   expect tab.texts(css(".verdict-on-slips"))
     == ["Any of these would close it, and the figures can't tell which is right."]
   expect tab.texts(css(".survey .slip")).sorted()
@@ -42,7 +42,7 @@ test "a survey is tested too, and no explanation is favored without a deed" {
 }
 
 test "a survey's explanation is ranked by the deed, and is accepted and withdrawn by itself" {
-  tab = open_with("N 105\nE 100\nS 105\nW 100", "N 150\nE 100\nS 105\nW 100")
+  tab = open_with_calls("N 105\nE 100\nS 105\nW 100", "N 150\nE 100\nS 105\nW 100")
   expect tab.texts(css(".survey .evidence")) == [
     "The gap would be under 0.01 ft, with 4 of 4 corners within a foot of the deed's.",
     "The gap would be under 0.01 ft, with 2 of 4 corners within a foot of the deed's.",
@@ -65,11 +65,11 @@ test "each kind of slip is called by its own name" {
   )
 
   rest = "S 71°15' E 124.70\nS 24°45' E 96.20\nS 31°10' W 112.50\nN 72°17' W 146.79"
-  expect open_with("{first_call}\n{rest}", "").texts(css(".slip")) == ["{name}, line A–B"]
+  expect open_with_calls("{first_call}\n{rest}", "").texts(css(".slip")) == ["{name}, line A–B"]
 }
 
 test "changing a call sets its accepted explanation aside" {
-  tab = open_with("N 150\nE 100\nS 105\nW 100", plain_lot)
+  tab = open_with_calls("N 150\nE 100\nS 105\nW 100", plain_lot)
   tab.click("Accept deed explanation 1")
   expect tab.is_visible("Accepted")
   tab.type("Deed calls", unclosed_lot)
@@ -79,7 +79,7 @@ test "changing a call sets its accepted explanation aside" {
 
 test "an accepted explanation is set aside while a passage is refused" {
   miscopied = "N 150\nE 100\nS 105\nW 100"
-  tab = open_with(miscopied, plain_lot)
+  tab = open_with_calls(miscopied, plain_lot)
   tab.click("Accept deed explanation 1")
   tab.type("Deed calls", "{miscopied}\nN.E. 20 feet")
   expect tab.count(css(".explanation, .caveat")) == 0
@@ -89,7 +89,7 @@ test "an accepted explanation is set aside while a passage is refused" {
 
 // With both long sides at 192 feet, the same half foot would be within the standard.
 test "slips that leave the gap as it was, and only make the lot bigger, aren't offered" {
-  tab = open_with("N 129\nE 80\nS 129\nW 80.5", "N 129\nE 80\nS 129\nW 80")
+  tab = open_with_calls("N 129\nE 80\nS 129\nW 80.5", "N 129\nE 80\nS 129\nW 80")
   expect tab.texts(css(".gap.failing text")) == ["Deed gap 0.50 ft"]
   expect tab.texts(css(".change")) == []
 }

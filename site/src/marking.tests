@@ -1,7 +1,7 @@
 // The clerk marks each survey line, and the marks belong to the calls that they were made on.
 import test_tabs { BrowserTab, css, open_tab }
 import ./page_helpers {
-  banner, cleared, mark_lines, open_unmarked, pinned, set_all_round, undecided,
+  banner, cleared, mark_lines, open_with_three_distances, pinned, set_all_round, undecided,
 }
 import ./rules/sample_lots { plain_lot }
 
@@ -16,7 +16,7 @@ const none_marked = "Not yet marked as front, side or rear: 1–2, 2–3, 3–4,
 fn marks_in(tab: BrowserTab) -> List<Text> { tab.texts(css(".line-kinds [aria-pressed=true]")) }
 
 test "what isn't marked is named, on the screen and on paper" {
-  tab = open_unmarked()
+  tab = open_with_three_distances()
   expect marks_in(tab).is_empty() and banner(tab) == [undecided, none_marked]
   expect tab.texts(css(".required .alert")) == [none_marked]
 
@@ -29,7 +29,7 @@ test "what isn't marked is named, on the screen and on paper" {
 }
 
 test "marking the rest as sides leaves the others alone, and a mark can be changed" {
-  tab = open_unmarked()
+  tab = open_with_three_distances()
   tab.click("Mark 2–3 as rear")
   tab.click("Mark the rest as sides")
   expect marks_in(tab) == ["Side", "Rear", "Side", "Side"]
@@ -40,7 +40,7 @@ test "marking the rest as sides leaves the others alone, and a mark can be chang
 }
 
 test "the plan labels each marked line, however short, on a phone and on paper too" {
-  tab = open_unmarked(survey: "N 150\nE 100\nS 150\nW 98\nW 2", from: "4–5")
+  tab = open_with_three_distances(survey: "N 150\nE 100\nS 150\nW 98\nW 2", from: "4–5")
   expect tab.count(css(".kind-label")) == 0
   tab.click("Mark 2–3 as rear")
   expect tab.texts(css(".kind-label")) == ["Rear"] and pinned(tab, ".kind-label") == (50, 150)
@@ -53,13 +53,13 @@ test "the plan labels each marked line, however short, on a phone and on paper t
 }
 
 test "no mark is asked for while the three distances are equal" {
-  tab = open_unmarked()
+  tab = open_with_three_distances()
   set_all_round(tab, "10")
   expect banner(tab)[0] == cleared and tab.count(css(".required .alert")) == 0
 }
 
 test "the marks outlast rewording, and come back with their calls" {
-  tab = open_unmarked()
+  tab = open_with_three_distances()
   mark_lines(tab)
   tab.type("Survey calls", plain_lot.replace("N 150", "thence due north 150.00 feet to a pin"))
   expect marks_in(tab) == usual
@@ -73,7 +73,7 @@ test "the marks outlast rewording, and come back with their calls" {
 }
 
 test "marks don't come back once a line of other calls has been marked" {
-  tab = open_unmarked()
+  tab = open_with_three_distances()
   mark_lines(tab)
   tab.type("Survey calls", reordered)
   (button, count) = each(("Mark 3–4 as front", 1), ("Mark the rest as sides", 4))
@@ -84,7 +84,7 @@ test "marks don't come back once a line of other calls has been marked" {
 }
 
 test "nothing that's done to the building, nor a reload, marks other calls or loses a mark" {
-  tab = open_unmarked()
+  tab = open_with_three_distances()
   mark_lines(tab)
   tab.type("Survey calls", reordered)
   tab.click("Confirm its place")
@@ -102,7 +102,7 @@ test "nothing that's done to the building, nor a reload, marks other calls or lo
 }
 
 test "the marks are for the calls as they were corrected" {
-  tab = open_unmarked(survey: "N 150\nE 100\nS 105\nW 100")
+  tab = open_with_three_distances(survey: "N 150\nE 100\nS 105\nW 100")
   tab.click("Accept survey explanation 1")
   mark_lines(tab)
   expect marks_in(tab) == usual
@@ -113,7 +113,7 @@ test "the marks are for the calls as they were corrected" {
 }
 
 test "a new lot has no marks, even for the same calls" {
-  tab = open_unmarked()
+  tab = open_with_three_distances()
   mark_lines(tab)
   tab.click("New lot")
   tab.type("Survey calls", plain_lot)
@@ -121,7 +121,7 @@ test "a new lot has no marks, even for the same calls" {
 }
 
 test "two tabs keep each other's marks, and lose them together" {
-  (first, second) = (open_unmarked(), open_tab("/"))
+  (first, second) = (open_with_three_distances(), open_tab("/"))
   first.click("Mark 4–1 as front")
   second.click("Mark 2–3 as rear")
   first.click("Mark the rest as sides")

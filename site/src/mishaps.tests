@@ -1,6 +1,6 @@
 import random { Rng }
 import test_tabs { css, open_tab }
-import ./page_helpers { open_with, open_with_house }
+import ./page_helpers { open_with_calls, open_with_house }
 import ./rules/sample_lots { plain_lot }
 
 with test_tabs
@@ -36,14 +36,17 @@ test "whatever its calls, a deed's gap is on the plan, and no building is cleare
 }
 
 test "a deed can be typed a letter at a time" {
-  tab = open_with("", plain_lot)
+  tab = open_with_calls("", plain_lot)
   text = "N 5 30 W 150.5;E 100;S 150;W 86 ft"
   for end in 1..text.size + 1 { tab.type("Deed calls", text[..end]) }
   expect tab.has_text(css(".deed .closure"), "Closes with a gap of 0.47 ft")
 }
 
 test "the longest lines and the shortest can be drawn together" {
-  tab = open_with("N 1000000\nE 1000000\nS 1000000\nW 1000000", "N .001\nE .001\nS .001\nW .001")
+  tab = open_with_calls(
+    "N 1000000\nE 1000000\nS 1000000\nW 1000000",
+    "N .001\nE .001\nS .001\nW .001",
+  )
   tab.click("Confirm its place")
   expect tab.count(css(".outline")) == 2 and tab.count(css(".verdict.is-clear")) == 0
 }

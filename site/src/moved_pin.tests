@@ -1,8 +1,8 @@
 // Two held corners that are farther apart in one description can't both be where they were.
 import test_tabs { BrowserTab, css }
 import ./page_helpers {
-  banner, banner_at, cleared_for_three, distances_in, flagged, mark_lines, open_unmarked, set,
-  toggle_holds, too_close,
+  banner, banner_at, cleared_for_three, distances_in, flagged, mark_lines,
+  open_with_three_distances, set, toggle_holds, too_close,
 }
 import ./rules/sample_lots { shallow_lot }
 
@@ -14,7 +14,7 @@ const on_moved_pin =
 
 // The deed is 4 feet shallower than the survey, and both ends of its west line are held.
 fn open_shallow_lot(pairs: [Str]) -> BrowserTab {
-  tab = open_unmarked(deed: shallow_lot)
+  tab = open_with_three_distances(deed: shallow_lot)
   mark_lines(tab)
   set(tab, "Along it, ft", "30")
   toggle_holds(tab, pairs)
@@ -40,7 +40,7 @@ test "two pins don't clear a house that one of them flags" {
 
 // The deed is 4 feet deeper. Laid on its rear pin, its front line is 26 feet from the house.
 test "nor do they turn down a house that one of them would send to a surveyor" {
-  tab = open_unmarked(deed: "N 154\nE 100\nS 154\nW 100")
+  tab = open_with_three_distances(deed: "N 154\nE 100\nS 154\nW 100")
   mark_lines(tab)
   toggle_holds(tab, ["A on 1", "B on 2"])
   expect banner_at(tab, "22")[0] == flagged and banner(tab)[1].ends_with(on_moved_pin)

@@ -18,11 +18,46 @@ pub const saved_by_earlier_page = `{"name":"Ruiz",`
   + `"corrections":[{"call":2,"slip":{"distance_digits":[0,1]}}]}},`
   + `"building":{"width":40,"depth":30,"line":0,"along":55,"inward":35,"skew":0},"required":25.00}`
 
-pub fn open_with(deed: Str, survey: Str) -> BrowserTab {
+// There are three ways to open a lot, and each adds to the one before. This one only types the
+// calls over the first example's, so that example's house is left waiting to be confirmed.
+pub fn open_with_calls(deed: Str, survey: Str) -> BrowserTab {
   tab = open_tab("/")
   tab.type("Deed calls", deed)
   tab.type("Survey calls", survey)
   tab
+}
+
+// The house is 40 feet wide and 30 deep. On the plain lot, the usual figures have it cover 35 to 65
+// feet east and 45 to 85 feet north.
+pub fn open_with_house(
+  deed: Str,
+  survey: Str,
+  from: Str = "1–2",
+  along: Str = "45",
+  inward: Str = "35",
+  required: [Str] = ["10", "10", "10"],
+) -> BrowserTab {
+  tab = open_with_calls(deed, survey)
+  tab.click("Remove building")
+  set_required(tab, required)
+  tab.click("Add a building")
+  tab.type("From survey line", from)
+  set(tab, "Along it, ft", along)
+  set(tab, "In from it, ft", inward)
+  tab
+}
+
+// The distances are 25 feet at the front, 10 at the sides and 30 at the rear. No line is marked
+// yet, so there's no decision.
+pub fn open_with_three_distances(
+  deed: Str = plain_lot,
+  survey: Str = plain_lot,
+  from: Str = "4–1",
+  along: Str = "50",
+  inward: Str = "25",
+) -> BrowserTab {
+  required = ["25", "10", "30"]
+  open_with_house(deed, survey, from: from, along: along, inward: inward, required: required)
 }
 
 // Reads a drawn shape back in feet east and north of the survey's first corner, as someone with a
@@ -61,16 +96,6 @@ pub fn set(tab: BrowserTab, field: Str, figure: Str) {
   tab.press("enter")
 }
 
-// On the plain lot, the house covers 35 to 65 feet east and 45 to 85 feet north.
-pub fn open_with_house(deed: Str, survey: Str) -> BrowserTab {
-  tab = open_with(deed, survey)
-  tab.click("Remove building")
-  tab.click("Add a building")
-  set(tab, "Along it, ft", "45")
-  set_all_round(tab, "10")
-  tab
-}
-
 const required_fields = ["Front, ft", "Side, ft", "Rear, ft"]
 
 // The figures are for the front, the sides and the rear.
@@ -83,35 +108,6 @@ pub fn set_all_round(tab: BrowserTab, figure: Str) { set_required(tab, [figure, 
 // A field goes on showing "25" if that's how it was typed, so each figure is given two places here.
 pub fn required_in(tab: BrowserTab) -> List<Text> {
   required_fields.map(field => "{Feet.read(tab.value(field)) else panic("it isn't a figure")}")
-}
-
-// The plain lot twice, with its house 40 feet wide and 30 deep, 50 feet along the south line and
-// 25 feet in. The distances are 25 feet at the front, 10 at the sides and 30 at the rear, and no
-// line is marked.
-pub fn open_unmarked(
-  deed: Str = plain_lot,
-  survey: Str = plain_lot,
-  from: Str = "4–1",
-) -> BrowserTab {
-  tab = open_tab("/")
-  tab.click("New lot")
-  set_required(tab, ["25", "10", "30"])
-  tab.type("Deed calls", deed)
-  tab.type("Survey calls", survey)
-  tab.click("Add a building")
-  tab.type("From survey line", from)
-  set(tab, "Along it, ft", "50")
-  set(tab, "In from it, ft", "25")
-  tab
-}
-
-// The house is 40 feet wide and 30 deep, and all three distances are 10 feet.
-pub fn open_lot(deed: Str, survey: Str, from: Str, along: Str, inward: Str) -> BrowserTab {
-  tab = open_unmarked(deed: deed, survey: survey, from: from)
-  set_all_round(tab, "10")
-  set(tab, "Along it, ft", along)
-  set(tab, "In from it, ft", inward)
-  tab
 }
 
 // Holds each pair, such as "A on 1", or lets it go if it's held.

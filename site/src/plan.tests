@@ -1,11 +1,11 @@
 import test_tabs { css, open_tab, wait }
-import ./page_helpers { drawn, open_with, open_with_house, pinned, points_of, set }
+import ./page_helpers { drawn, open_with_calls, open_with_house, pinned, points_of, set }
 import ./rules/sample_lots { crossed_lot, narrow_lot, plain_lot }
 
 with test_tabs
 
 test "an open outline is drawn open, with its gap marked" {
-  tab = open_with("N 150\nE 100\nS 105\nW 100", plain_lot)
+  tab = open_with_calls("N 150\nE 100\nS 105\nW 100", plain_lot)
   expect drawn(tab, ".outline.survey polyline") == [(0, 0), (0, 150), (100, 150), (100, 0), (0, 0)]
   expect drawn(tab, ".outline.deed polyline") == [(0, 0), (0, 150), (100, 150), (100, 45), (0, 45)]
   expect drawn(tab, ".gap.deed polyline") == [(0, 45), (0, 0)]
@@ -13,40 +13,47 @@ test "an open outline is drawn open, with its gap marked" {
 }
 
 test "a survey's gap is marked too, with a ring on its loose end" {
-  tab = open_with(plain_lot, "N 150\nE 100\nS 105\nW 100")
+  tab = open_with_calls(plain_lot, "N 150\nE 100\nS 105\nW 100")
   expect drawn(tab, ".gap.survey polyline") == [(0, 45), (0, 0)]
   expect pinned(tab, ".gap.survey > g:first-of-type") == (0, 45)
   expect tab.texts(css(".gap.failing text")) == ["Survey gap 45.00 ft"]
 }
 
 test "a deed's gap is turned and slid with it" {
-  tab = open_with("S 10 E 150\nS 80 W 100\nN 10 W 105\nN 80 E 100", plain_lot)
+  tab = open_with_calls("S 10 E 150\nS 80 W 100\nN 10 W 105\nN 80 E 100", plain_lot)
   expect drawn(tab, ".gap.deed polyline") == [(100, 105), (100, 150)]
 }
 
 test "a loose end is on the plan, however far it has strayed" {
   stray = "N 150\nE 100\nS 150\nE 900"
   (deed, survey) = each((stray, plain_lot), (plain_lot, stray))
-  tab = open_with(deed, survey)
+  tab = open_with_calls(deed, survey)
   for point in points_of(tab, ".gap.failing polyline") {
     expect 0.0 < point.x < 800.0 and 0.0 < point.y < 720.0
   }
 }
 
 test "an outline that crosses itself is marked as failing, however small its gap" {
-  tab = open_with(crossed_lot, plain_lot)
+  tab = open_with_calls(crossed_lot, plain_lot)
   expect tab.texts(css(".gap.failing text")) == ["Deed gap 0.01 ft"]
 }
 
 test "a gap that's within the standard is still marked" {
-  tab = open_with("N 150\nE 100\nS 150\nW 99.9", plain_lot)
+  tab = open_with_calls("N 150\nE 100\nS 150\nW 99.9", plain_lot)
   expect tab.texts(css(".gap text")) == ["Deed gap 0.10 ft"] and tab.count(css(".failing")) == 0
 }
 
 test "the corners and the survey's lines are labeled" {
-  tab = open_with(plain_lot, plain_lot)
+  tab = open_with_calls(plain_lot, plain_lot)
   expect tab.texts(css(".corner-name")) == ["1", "2", "3", "4", "A", "B", "C", "D"]
   expect tab.texts(css(".line-label"))[2] == "S 0°00' E · 150.00 ft"
+}
+
+test "a building that's added stands in the middle of the lot" {
+  tab = open_with_calls(plain_lot, plain_lot)
+  tab.click("Remove building")
+  tab.click("Add a building")
+  expect drawn(tab, ".footprint polygon") == [(35, 55), (35, 95), (65, 95), (65, 55)]
 }
 
 test "the building is drawn where its figures put it" {

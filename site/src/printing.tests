@@ -1,5 +1,5 @@
 import test_tabs { css, open_tab, wait }
-import ./page_helpers { drawn, open_with }
+import ./page_helpers { drawn, open_with_calls }
 import ./rules/sample_lots { plain_lot }
 
 with test_tabs
@@ -84,7 +84,7 @@ test "a gap is printed, and an explanation that wasn't accepted says so" {
 }
 
 test "the printout says which description was corrected" {
-  tab = open_with(plain_lot, "N 150\nE 100\nS 105\nW 100")
+  tab = open_with_calls(plain_lot, "N 150\nE 100\nS 105\nW 100")
   tab.click("Accept survey explanation 1")
   tab.set_printing(true)
   expect tab.texts(css(".caveat"))

@@ -1,8 +1,8 @@
 // The plan shades the ground on which a building would be cleared.
 import test_tabs { BrowserTab, css, wait }
 import ./page_helpers {
-  banner, flagged, mark_lines, open_unmarked, points_in, points_of, set, set_all_round,
-  set_required,
+  banner, flagged, mark_lines, open_with_house, open_with_three_distances, points_in, points_of,
+  set, set_all_round, set_required,
 }
 import ./rules/point { Point, Segment }
 import ./rules/ring { Ring }
@@ -62,7 +62,9 @@ fn runs(tab: BrowserTab, east: [F64; 2], north: [F64; 2], first_line: F64 = 150.
 }
 
 test "the shading keeps each line's own distance, however the deed is written" {
-  tab = open_unmarked(deed: each(plain_lot, "S 88° E 100\nN 2° E 150\nN 88° W 100\nS 2° W 150"))
+  tab = open_with_three_distances(
+    deed: each(plain_lot, "S 88° E 100\nN 2° E 150\nN 88° W 100\nS 2° W 150")
+  )
   mark_lines(tab)
   expect runs(tab, [10.0, 90.0], [25.0, 120.0])
   set_all_round(tab, "12")
@@ -70,7 +72,7 @@ test "the shading keeps each line's own distance, however the deed is written" {
 }
 
 test "the shading allows for each of the deed's positions, until a corner is held" {
-  tab = open_unmarked(deed: shallow_lot)
+  tab = open_with_three_distances(deed: shallow_lot)
   mark_lines(tab)
   expect runs(tab, [10.0, 90.0], [29.0, 116.0])
   tab.click("Hold corner A on 1")
@@ -81,7 +83,7 @@ test "the shading allows for each of the deed's positions, until a corner is hel
 }
 
 test "with two corners held, the shading allows for either one's having moved" {
-  tab = open_unmarked(deed: shallow_lot)
+  tab = open_with_three_distances(deed: shallow_lot)
   mark_lines(tab)
   tab.click("Hold corner A on 1")
   tab.click("Hold corner B on 2")
@@ -89,7 +91,7 @@ test "with two corners held, the shading allows for either one's having moved" {
 }
 
 test "with both pins at the street held, the shading stops 25 feet in all along the front" {
-  tab = open_unmarked(deed: upright_square, survey: leaning_square)
+  tab = open_with_three_distances(deed: upright_square, survey: leaning_square)
   mark_lines(tab)
   tab.click("Hold corner A on 1")
   tab.click("Hold corner D on 4")
@@ -100,10 +102,7 @@ test "with both pins at the street held, the shading stops 25 feet in all along 
 }
 
 test "a house that a second corner clears then stands wholly on the shaded ground" {
-  tab = open_unmarked(deed: upright_square, survey: leaning_square)
-  set_all_round(tab, "10")
-  set(tab, "Along it, ft", "9")
-  set(tab, "In from it, ft", "70")
+  tab = open_with_house(upright_square, leaning_square, from: "4–1", along: "9", inward: "70")
   house = [(111.0, 70.0), (71.0, 70.0), (71.0, 100.0), (111.0, 100.0)]
   tab.click("Hold corner A on 1")
   expect not house.all(it => drawing_in(tab, 120.0).is_shaded(it.0, it.1))
@@ -113,19 +112,15 @@ test "a house that a second corner clears then stands wholly on the shaded groun
 
 test "the shading allows for a wide gap, in either description" {
   (deed, survey) = each((gapped_square, large_square), (large_square, gapped_square))
-  tab = open_unmarked(deed: deed, survey: survey)
+  tab = open_with_three_distances(deed: deed, survey: survey)
   tab.type("Survey must close to", "1 in 1,000")
   mark_lines(tab, fronts: ["3–4"], rear: "1–2")
   expect runs(tab, [35.0, 1290.0], [15.0, 1305.0], first_line: 1320.0)
 }
 
 test "the shading keeps both gaps from the deed's lines, and just the survey's from its own" {
-  tab = open_unmarked(
-    deed: "N 1320\nE 1330\nS 1320\nW 1327",
-    survey: "N 1320\nE 1320\nS 1320\nW 1318",
-  )
+  tab = open_with_house("N 1320\nE 1330\nS 1320\nW 1327", "N 1320\nE 1320\nS 1320\nW 1318")
   tab.type("Survey must close to", "1 in 1,000")
-  set_all_round(tab, "10")
   tab.click("Hold corner A on 1")
   expect runs(tab, [15.0, 1308.0], [15.0, 1305.0], first_line: 1320.0)
 }
@@ -133,8 +128,7 @@ test "the shading keeps both gaps from the deed's lines, and just the survey's f
 // The survey's west line is 18.06 feet east at the house's front, and 18.87 at its back.
 test "the shading allows for the turn that a wide gap between the held corners would give" {
   survey = "N 1°09' E 1000\nE 100\nS 1°09' W 1000\nW 100"
-  tab = open_unmarked(deed: "N 1000\nE 100\nS 998\nW 100", survey: survey)
-  set_all_round(tab, "10")
+  tab = open_with_house("N 1000\nE 100\nS 998\nW 100", survey)
   tab.click("Hold corner A on 1")
   tab.click("Hold corner D on 4")
   drawing = drawing_in(tab, 1000.0)
@@ -144,7 +138,7 @@ test "the shading allows for the turn that a wide gap between the held corners w
 }
 
 test "there's shading just while there's a decision, both outlines close and the deed is aligned" {
-  tab = open_unmarked(deed: "S 88° E 100\nN 2° E 150\nN 88° W 100\nS 2° W 150")
+  tab = open_with_three_distances(deed: "S 88° E 100\nN 2° E 150\nN 88° W 100\nS 2° W 150")
   expect tab.count(css(".ground")) == 0 and not tab.has_text(css(".legend"), key)
   mark_lines(tab)
   set(tab, "In from it, ft", "5")
@@ -172,7 +166,7 @@ test "there's shading just while there's a decision, both outlines close and the
 // Only the survey has the northeast corner, and the deed's corner D juts in at (60, 110). Its lines
 // there have no partners, so they need the greatest distance.
 test "the shading is rounded about a corner that juts in, and stops at the deed's lines" {
-  tab = open_unmarked(deed: "N 150\nE 60\nS 40\nE 40\nS 110\nW 100")
+  tab = open_with_three_distances(deed: "N 150\nE 60\nS 40\nE 40\nS 110\nW 100")
   mark_lines(tab)
   set_required(tab, ["12", "10", "15"])
   drawing = drawing_in(tab, 150.0)
@@ -186,9 +180,8 @@ test "the shading is rounded about a corner that juts in, and stops at the deed'
 }
 
 test "the shading is printed, with its key, though the deed had been turned back" {
-  tab = open_unmarked(deed: "S 88° E 100\nN 2° E 150\nN 88° W 100\nS 2° W 150")
+  tab = open_with_three_distances(deed: "S 88° E 100\nN 2° E 150\nN 88° W 100\nS 2° W 150")
   mark_lines(tab)
-  wait(11s)  // The new lot's toast covers the switch until then.
   tab.click("Before turning")
   wait(1s)
   tab.set_printing(true)

@@ -1,8 +1,8 @@
 // Each line is judged by its own distance: 25 feet at the front, 10 at a side and 30 at the rear.
 import test_tabs { BrowserTab, css }
 import ./page_helpers {
-  banner, banner_at, cleared_for_three, distances_in, flagged, mark_lines, open_unmarked, set,
-  set_required, toggle_holds, too_close, undecided,
+  banner, banner_at, cleared_for_three, distances_in, flagged, mark_lines,
+  open_with_three_distances, set, set_required, toggle_holds, too_close, undecided,
 }
 import ./rules/sample_lots { gapped_square, large_square, plain_lot, shallow_lot }
 
@@ -20,7 +20,7 @@ test "a house is held to the front's distance and the rear's, however the deed i
     ("S 88° E 100\nN 2° E 150\nN 88° W 100\nS 2° W 150", "A–B", "C–D"),
   )
 
-  tab = open_unmarked(deed: deed)
+  tab = open_with_three_distances(deed: deed)
   mark_lines(tab)
   expect banner_at(tab, "25")[0] == cleared_for_three
     and banner_at(tab, "90")[0] == cleared_for_three
@@ -33,7 +33,7 @@ test "a house is held to the front's distance and the rear's, however the deed i
 }
 
 test "the reason names the line with the least to spare, and a tie goes to the earlier" {
-  tab = open_unmarked()
+  tab = open_with_three_distances()
   mark_lines(tab)
   expect banner(tab) == [cleared_for_three, alike("10.00", "side", "A–B", "1–2", "10.00")]
 
@@ -45,7 +45,7 @@ test "the reason names the line with the least to spare, and a tie goes to the e
 }
 
 test "the table gives each line's kind and what it needs" {
-  tab = open_unmarked(deed: "S 88° E 100\nN 2° E 150\nN 88° W 100\nS 2° W 150")
+  tab = open_with_three_distances(deed: "S 88° E 100\nN 2° E 150\nN 88° W 100\nS 2° W 150")
   mark_lines(tab)
   set(tab, "In from it, ft", "24.99")
   expect distances_in(tab) == [
@@ -59,7 +59,7 @@ test "the table gives each line's kind and what it needs" {
 }
 
 test "a corner lot has two fronts" {
-  tab = open_unmarked()
+  tab = open_with_three_distances()
   tab.click("Mark the rest as sides")
   tab.click("Mark 4–1 as front")
   tab.click("Mark 2–3 as rear")
@@ -71,7 +71,7 @@ test "a corner lot has two fronts" {
 }
 
 test "the deed's front has its distance in each of its positions" {
-  tab = open_unmarked(deed: shallow_lot)
+  tab = open_with_three_distances(deed: shallow_lot)
   mark_lines(tab)
   set(tab, "Along it, ft", "30")
   expect banner_at(tab, "29")[0] == cleared_for_three
@@ -92,7 +92,7 @@ test "the deed's front has its distance in each of its positions" {
 }
 
 test "a deed line that's paired with a front and a side is held to the front's distance" {
-  tab = open_unmarked(survey: "N 70\nN 80\nE 100\nS 150\nW 100", from: "5–1")
+  tab = open_with_three_distances(survey: "N 70\nN 80\nE 100\nS 150\nW 100", from: "5–1")
   mark_lines(tab, fronts: ["5–1", "1–2"], rear: "3–4")
   set(tab, "Along it, ft", "40")
   expect banner_at(tab, "90") == [
@@ -115,7 +115,11 @@ test "a deed line that's paired with a front and a side is held to the front's d
 // The survey's street line is a side for 50 feet, and then a front. The deed is 3 feet shallower.
 fn open_staked_street(street: Str) -> BrowserTab {
   survey = "N 150\nE 200\nS 150\nW 50\nW 150"
-  tab = open_unmarked(deed: "N 147\nE 200\nS 147\n{street}", survey: survey, from: "5–1")
+  tab = open_with_three_distances(
+    deed: "N 147\nE 200\nS 147\n{street}",
+    survey: survey,
+    from: "5–1",
+  )
   mark_lines(tab, fronts: ["5–1"])
   set(tab, "Along it, ft", "10")
   tab
@@ -143,7 +147,7 @@ test "a deed line that runs along a front for only a foot, or not at all, is sti
 }
 
 test "a deed line with no partner is held to the greatest of the three" {
-  tab = open_unmarked(deed: "N 130\nN 45° E 28.28\nE 80\nS 150\nW 100")
+  tab = open_with_three_distances(deed: "N 130\nN 45° E 28.28\nE 80\nS 150\nW 100")
   mark_lines(tab)
   tab.click("Hold corner A on 1")
   set(tab, "Along it, ft", "40")
@@ -163,7 +167,7 @@ fn gap_reason(enough: Str) -> Text {
 }
 
 test "a wide gap is added to each line's own distance" {
-  tab = open_unmarked(deed: gapped_square, survey: large_square, from: "3–4")
+  tab = open_with_three_distances(deed: gapped_square, survey: large_square, from: "3–4")
   mark_lines(tab, fronts: ["3–4"], rear: "1–2")
   set(tab, "Along it, ft", "500")
   expect banner_at(tab, "30")[0] == cleared_for_three and banner_at(tab, "24.99")[0] == too_close
@@ -182,7 +186,11 @@ test "a wide gap is added to each line's own distance" {
 }
 
 test "the survey's wide gap is added to each deed line's own distance too" {
-  tab = open_unmarked(deed: "N 1320\nE 1316\nS 1320\nW 1316", survey: gapped_square, from: "3–4")
+  tab = open_with_three_distances(
+    deed: "N 1320\nE 1316\nS 1320\nW 1316",
+    survey: gapped_square,
+    from: "3–4",
+  )
   tab.type("Survey must close to", "1 in 1,000")
   mark_lines(tab, fronts: ["3–4"], rear: "1–2")
   tab.click("Hold corner A on 1")
@@ -198,7 +206,11 @@ test "the survey's wide gap is added to each deed line's own distance too" {
 // The survey is 8 feet wider. As the deed is drawn, its north side has the least to spare, and has
 // enough. It's the rear, in the other position, that holds the house back.
 test "the distance that would clear a house is given for the position that holds it back" {
-  tab = open_unmarked(deed: gapped_square, survey: "N 1320\nE 1328\nS 1320\nW 1328", from: "1–2")
+  tab = open_with_three_distances(
+    deed: gapped_square,
+    survey: "N 1320\nE 1328\nS 1320\nW 1328",
+    from: "1–2",
+  )
   mark_lines(tab, fronts: ["3–4"], rear: "1–2")
   set(tab, "Along it, ft", "1264")
   expect banner_at(tab, "42.99")[1].starts_with("The building is 16.00 ft from the deed's side")
@@ -210,7 +222,7 @@ test "the distance that would clear a house is given for the position that holds
 // One corner of the house points into the deed's gap of 20 feet, which is in its west side.
 test "a gap that has less to spare than any line is named too" {
   deed = "N 2630\nE 5280\nS 5280\nW 5280\nN 2630"
-  tab = open_unmarked(deed: deed, survey: "N 5280\nE 5280\nS 5280\nW 5280", from: "1–2")
+  tab = open_with_three_distances(deed: deed, survey: "N 5280\nE 5280\nS 5280\nW 5280", from: "1–2")
   mark_lines(tab, fronts: ["1–2"], rear: "3–4")
   tab.click("Hold corner C on 3")
   set_required(tab, ["10", "5", "30"])
@@ -225,7 +237,7 @@ test "a gap that has less to spare than any line is named too" {
 }
 
 test "the decision comes back with the calls that were marked" {
-  tab = open_unmarked()
+  tab = open_with_three_distances()
   mark_lines(tab)
   tab.type("Survey calls", "E 100\nS 150\nW 100\nN 150")
   expect banner(tab)[0] == undecided

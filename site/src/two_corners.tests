@@ -1,8 +1,8 @@
 // The clerk can hold two corners, which settles how the deed is turned.
 import test_tabs { BrowserTab, css, open_tab, wait }
 import ./page_helpers {
-  banner, cleared, cleared_for_three, drawn, flagged, mark_lines, north_in, open_lot, open_unmarked,
-  open_with, pinned, set, toggle_holds,
+  banner, cleared, cleared_for_three, drawn, flagged, mark_lines, north_in, open_with_calls,
+  open_with_house, open_with_three_distances, pinned, set, toggle_holds,
 }
 import ./rules/sample_lots { leaning_square, narrow_lot, plain_lot, upright_square }
 
@@ -14,7 +14,9 @@ fn held_in(tab: BrowserTab) -> List<Text> {
 
 const leaning_lot = "N 2° E 150\nE 100\nS 2° W 150\nW 100"
 
-fn open_leaning_lot() -> BrowserTab { open_lot(plain_lot, leaning_lot, "1–2", "90", "57") }
+fn open_leaning_lot() -> BrowserTab {
+  open_with_house(plain_lot, leaning_lot, along: "90", inward: "57")
+}
 
 fn apart_in(tab: BrowserTab) -> List<Text> {
   tab.texts(css(".corners small")).map(text => text.replace(" ft apart", ""))
@@ -56,7 +58,7 @@ test "two pins at the back of that lot clear the house" {
 }
 
 test "a second corner settles a house that depended on the turn, and letting it go unsettles it" {
-  tab = open_lot(upright_square, leaning_square, "4–1", "9", "70")
+  tab = open_with_house(upright_square, leaning_square, from: "4–1", along: "9", inward: "70")
   toggle_holds(tab, ["A on 1"])
   expect banner(tab)[0] == flagged and banner(tab)[1].contains("depends on how the deed is turned")
   expect tab.has_text(css(".doubt"), "a second corner would")
@@ -77,7 +79,7 @@ test "a second corner settles a house that depended on the turn, and letting it 
 }
 
 test "holding two changes neither the pairs, the marks nor the building's place" {
-  tab = open_unmarked(deed: upright_square, survey: leaning_square)
+  tab = open_with_three_distances(deed: upright_square, survey: leaning_square)
   mark_lines(tab)
   set(tab, "Along it, ft", "40")
   kept = ".corners .pair, .kind-label, .placing"
@@ -94,7 +96,7 @@ test "holding two changes neither the pairs, the marks nor the building's place"
 test "two pins across the lot set the turn by its diagonal" {
   deed = "N 3° W 150\nN 87° E 100\nS 3° E 150\nS 87° W 100"
   survey = "N 1°51' W 154.88\nS 87°23' E 105.11\nS 1°51' E 154.88\nN 87°23' W 105.11"
-  tab = open_lot(deed, survey, "1–2", "90", "12")
+  tab = open_with_house(deed, survey, along: "90", inward: "12")
   toggle_holds(tab, ["A on 1"])
   expect banner(tab)[0] == cleared
 
@@ -126,7 +128,7 @@ test "no third corner can be held, and both holds last until a description is ed
 }
 
 test "pins that are farther apart in the survey share the difference, on the plan and in strips" {
-  tab = open_lot(narrow_lot, plain_lot, "1–2", "90", "11")
+  tab = open_with_house(narrow_lot, plain_lot, along: "90", inward: "11")
   toggle_holds(tab, each(["A on 1", "D on 4"], ["D on 4", "A on 1"]))
   expect north_in(tab).ends_with(
     "It's 96.00 ft in the deed and 100.00 ft in the survey, so each corner is off by half the "
@@ -140,7 +142,7 @@ test "pins that are farther apart in the survey share the difference, on the pla
 }
 
 test "the deed is drawn at the turn that its pins give, and turned back about their middle" {
-  tab = open_with(plain_lot, leaning_lot)
+  tab = open_with_calls(plain_lot, leaning_lot)
   toggle_holds(tab, ["C on 3", "D on 4"])
   expect drawn(tab, ".outline.deed polyline")[..4] == [(0, 3), (5, 153), (105, 150), (100, 0)]
   tab.click("Before turning")
@@ -163,7 +165,7 @@ test "a hold that's unpaired is set aside, and doesn't keep the clerk from holdi
 }
 
 test "two tabs can each hold a corner, and neither can then hold a third" {
-  first = open_with(plain_lot, leaning_lot)
+  first = open_with_calls(plain_lot, leaning_lot)
   second = open_tab("/")
   toggle_holds(first, ["D on 4"])
   toggle_holds(second, ["A on 1"])
@@ -174,7 +176,7 @@ test "two tabs can each hold a corner, and neither can then hold a third" {
 
 // The deed begins at the northeast corner, so its letters aren't in step with the survey's numbers.
 test "the plan marks each held corner on the survey, and its key names them" {
-  tab = open_with("S 150\nW 96\nN 150\nE 96", plain_lot)
+  tab = open_with_calls("S 150\nW 96\nN 150\nE 96", plain_lot)
   expect tab.count(css(".held-corner, .legend .diamond")) == 0
 
   toggle_holds(tab, ["D on 2", "B on 4"])

@@ -1,8 +1,8 @@
 // A closed outline's gap of over a foot could be in any of its lines.
 import test_tabs { BrowserTab, css }
 import ./page_helpers {
-  banner, banner_at, cleared, distances_in, flagged, north_in, open_lot, open_with_house, set,
-  toggle_holds, too_close,
+  banner, banner_at, cleared, distances_in, flagged, north_in, open_with_house, set, toggle_holds,
+  too_close,
 }
 import ./rules/sample_lots { gapped_square, large_square }
 
@@ -12,10 +12,7 @@ with test_tabs
 fn square(side: Int, last_call: Str) -> Text { "N {side}\nE {side}\nS {side}\nW {last_call}" }
 
 fn open_with_far_house(deed: Str, survey: Str) -> BrowserTab {
-  tab = open_with_house(deed, survey)
-  tab.type("From survey line", "3–4")
-  set(tab, "Along it, ft", "500")
-  tab
+  open_with_house(deed, survey, from: "3–4", along: "500")
 }
 
 test "a house isn't cleared that the deed's gap could put too close to its far line" {
@@ -156,7 +153,7 @@ const on_turn = "may lie between the held corners, which would turn the deed. Th
 // feet in, and is 9.15 feet from it at 42.
 test "a house isn't cleared that's too close if the deed's gap is between the held corners" {
   survey = "N 1°09' E 1000\nE 100\nS 1°09' W 1000\nW 100"
-  tab = open_lot("N 1000\nE 100\nS 998\nW 100", survey, "1–2", "900", "55")
+  tab = open_with_house("N 1000\nE 100\nS 998\nW 100", survey, along: "900", inward: "55")
   toggle_holds(tab, ["A on 1", "D on 4"])
   expect north_in(tab).starts_with("The deed's north is 1°08'45\" east")
   for inward in ["55", "42"] {
@@ -173,7 +170,7 @@ test "a house isn't cleared that's too close if the deed's gap is between the he
 // If the survey's third call should be S 1000, the deed lies 1°09' to the east of where it's drawn.
 test "nor is one that's too close if the survey's gap is between them" {
   deed = "N 1°09' E 1000\nE 100\nS 1°09' W 1000\nW 100"
-  tab = open_lot(deed, "N 1000\nE 100\nS 998\nW 100", "1–2", "900", "20")
+  tab = open_with_house(deed, "N 1000\nE 100\nS 998\nW 100", along: "900", inward: "20")
   tab.type("Survey must close to", "1 in 1,000")
   toggle_holds(tab, ["A on 1", "D on 4"])
   expect banner_at(tab, "20")[0] == flagged
