@@ -123,7 +123,7 @@ views/line_table: alignment
 - survey.feet() - deed.feet()
 + deed.feet() - survey.feet()
 
-views/alignment: alignment
+views/alignment: holding
 - aria-pressed={is_held}
 + aria-pressed={not is_held}
 
@@ -131,7 +131,7 @@ views/alignment: alignment
 - names.push(wording.corner(:deed, i))
 + names.push(wording.corner(:survey, i))
 
-desk: alignment
+desk: holding
 - it.lot.held = nothing_held
 + if source == :deed { it.lot.held = nothing_held }
 
@@ -485,7 +485,7 @@ rules/course: rules/pins
 - F64(degree)).round()
 + F64(degree)).floor()
 
-rules/pins: two_corners
+rules/pins: holding
 - @in_survey(survey).middle() - @in_deed(turned).middle()
 + @in_survey(survey).from - @in_deed(turned).from
 
@@ -493,39 +493,39 @@ rules/pins: rules/pins
 - to: survey.points[@second.survey]
 + to: survey.points[@second.deed]
 
-rules/overlay: two_corners
+rules/overlay: holding
 - rivals: rivals_on(pins, deed, survey, wide),
 + rivals: rivals_on(pins, deed, survey, wide) + fitting.likely.map(it => it.apply(deed, survey)),
 
-rules/overlay: two_corners
+rules/overlay: holding
 - is_in_doubt: false,
 + is_in_doubt: fitting.is_in_doubt,
 
-rules/overlay: two_corners
+rules/overlay: holding
 - :pins(pins) => pins.lay(deed, survey, turn)
 + :pins(pins) => pins.lay(deed, survey, pins.turn(deed, survey))
 
-rules/lot: two_corners
+rules/lot: holding
 - held: Holds.of(old.held),
 + held: Holds.of(old.held).among([]),
 
-desk: two_corners
+desk: holding
 - .among(paired).holding(pair)
 + .holding(pair).among(paired)
 
-desk: two_corners
+desk: holding
 - .among(paired).without(pair)
 + .among(paired[..0]).without(pair)
 
-views/alignment: two_corners
+views/alignment: holding
 - disabled={not is_held and not overlay.held.can_hold(pair)}
 + disabled={false}
 
-views/marks: two_corners
+views/marks: holding
 - survey.points[pair.survey]
 + survey.points[pair.deed]
 
-wording: two_corners
+wording: holding
 - corner(:survey, pair.survey)
 + corner(:survey, pair.deed)
 
@@ -547,11 +547,11 @@ rules/comparison: rules/held_corners
 - { of_deed + of_survey }
 + { max(of_deed, of_survey) }
 
-rules/review: moved_pin
+rules/review: holding
 - it.courses == zoning.deed.outline.courses
 + it.courses != zoning.deed.outline.courses
 
-rules/review: wide_gap
+rules/review: holding
 - and not rival.has_room_for(allowance)
 + and not rival.has_room_for(0)
 

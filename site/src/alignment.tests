@@ -1,6 +1,6 @@
 import test_tabs { css, open_tab, wait }
 import ./page_helpers { drawn, open_with_calls }
-import ./rules/sample_lots { narrow_lot, plain_lot }
+import ./rules/sample_lots { plain_lot }
 
 with test_tabs
 
@@ -43,26 +43,6 @@ test "the example's corners and lines are compared" {
     "D–E: 100.70 ft S 19°00' E", "2–3: 109.70 ft S 19°00' E", "0°00'", "+9.00 ft",
     "E–F: 93.30 ft S 23°45' W", "3–4: 84.66 ft S 23°42'24\" W", "0°02'36\"", "−8.64 ft",
   ]
-}
-
-test "holding a corner moves the deed, until a call is changed" {
-  tab = open_with_calls(narrow_lot, plain_lot)
-  expect tab.count(css(".doubt")) == 1
-  tab.click("Hold corner C on 3")
-  expect tab.count(css(".doubt")) == 0
-  expect tab.texts(css(".corners li:has([aria-pressed=true]) .pair")) == ["C and 3"]
-  expect drawn(tab, ".outline.deed polyline")[0] == (4, 0)
-
-  tab.click("Hold corner C on 3")
-  expect drawn(tab, ".outline.deed polyline")[0] == (0, 0)
-
-  tab.click("Hold corner C on 3")
-  tab.type("Deed calls", "N 150\nE 97\nS 150\nW 97")
-  expect tab.count(css(".doubt")) == 1
-
-  tab.click("Hold corner C on 3")
-  tab.type("Survey calls", "N 150\nE 101\nS 150\nW 101")
-  expect tab.count(css(".doubt")) == 1
 }
 
 test "an extra pin has no partner, and the line that it splits isn't called short" {

@@ -1,8 +1,7 @@
 // A closed outline's gap of over a foot could be in any of its lines.
 import test_tabs { BrowserTab, css }
 import ./page_helpers {
-  banner, banner_at, cleared, distances_in, flagged, north_in, open_with_house, set, toggle_holds,
-  too_close,
+  banner, banner_at, cleared, distances_in, flagged, open_with_house, set, too_close,
 }
 import ./rules/sample_lots { gapped_square, large_square }
 
@@ -134,46 +133,4 @@ test "the gap counts in each of the deed's positions, and is only blamed if noth
   expect banner_at(tab, "9")[0] == flagged
   expect banner(tab)[1]
     .ends_with("13.00 ft from the deed's nearest, and 9.00 ft from the survey's nearest.")
-}
-
-// If the gap is between the pins, the deed turns about D and its east line comes 1.56 feet nearer.
-test "the gap still counts while two corners are held" {
-  tab = open_with_far_house(gapped_square, large_square)
-  tab.click("Hold corner B on 2")
-  tab.click("Hold corner D on 4")
-  expect banner_at(tab, "14.99")[0] == flagged
-  expect banner(tab)[1].ends_with("the building has to be 15.00 ft from them.")
-  expect banner_at(tab, "16.55")[0] == flagged and banner_at(tab, "16.56")[0] == cleared
-}
-
-const on_turn = "may lie between the held corners, which would turn the deed. The result isn't the "
-  + "same at that turn."
-
-// The deed isn't turned at all if its third call should be S 1000. The house then crosses C–D at 55
-// feet in, and is 9.15 feet from it at 42.
-test "a house isn't cleared that's too close if the deed's gap is between the held corners" {
-  survey = "N 1°09' E 1000\nE 100\nS 1°09' W 1000\nW 100"
-  tab = open_with_house("N 1000\nE 100\nS 998\nW 100", survey, along: "900", inward: "55")
-  toggle_holds(tab, ["A on 1", "D on 4"])
-  expect north_in(tab).starts_with("The deed's north is 1°08'45\" east")
-  for inward in ["55", "42"] {
-    expect banner_at(tab, inward)[0] == flagged
-    expect banner(tab)[1].ends_with("nearest. The deed's gap of 2.00 ft {on_turn}")
-  }
-
-  expect banner_at(tab, "39.16")[0] == flagged
-  expect banner(tab)[1].contains(on_turn)
-    and banner(tab)[1].ends_with("12.00 ft from them, in every position that fits.")
-  expect banner_at(tab, "39.14")[0] == cleared and banner_at(tab, "35")[0] == cleared
-}
-
-// If the survey's third call should be S 1000, the deed lies 1°09' to the east of where it's drawn.
-test "nor is one that's too close if the survey's gap is between them" {
-  deed = "N 1°09' E 1000\nE 100\nS 1°09' W 1000\nW 100"
-  tab = open_with_house(deed, "N 1000\nE 100\nS 998\nW 100", along: "900", inward: "20")
-  tab.type("Survey must close to", "1 in 1,000")
-  toggle_holds(tab, ["A on 1", "D on 4"])
-  expect banner_at(tab, "20")[0] == flagged
-  expect banner(tab)[1].ends_with("nearest. The survey's gap of 2.00 ft {on_turn}")
-  expect banner_at(tab, "32")[0] == cleared
 }

@@ -1,10 +1,13 @@
-// The clerk can hold two corners, which settles how the deed is turned.
+// The clerk can hold a corner, which settles where the deed lies, and a second, which settles its
+// turn.
 import test_tabs { BrowserTab, css, open_tab, wait }
 import ./page_helpers {
-  banner, cleared, cleared_for_three, drawn, flagged, mark_lines, north_in, open_with_calls,
-  open_with_house, open_with_three_distances, pinned, set, toggle_holds,
+  banner, banner_at, cleared, cleared_for_three, distances_in, drawn, flagged, mark_lines, north_in,
+  open_with_calls, open_with_house, open_with_three_distances, pinned, set, toggle_holds, too_close,
 }
-import ./rules/sample_lots { leaning_square, narrow_lot, plain_lot, upright_square }
+import ./rules/sample_lots {
+  gapped_square, large_square, leaning_square, narrow_lot, plain_lot, shallow_lot, upright_square,
+}
 
 with test_tabs
 
@@ -28,6 +31,26 @@ fn decision(title: Str, by_deed: Str, by_survey: Str) -> List<Text> {
     "The building must be 10.00 ft from each line. It's {by_deed} ft from the deed's nearest, and "
       + "{by_survey} ft from the survey's nearest.",
   ]
+}
+
+test "holding a corner moves the deed, until a call is changed" {
+  tab = open_with_calls(narrow_lot, plain_lot)
+  expect tab.count(css(".doubt")) == 1
+  toggle_holds(tab, ["C on 3"])
+  expect tab.count(css(".doubt")) == 0
+  expect held_in(tab) == ["C and 3"]
+  expect drawn(tab, ".outline.deed polyline")[0] == (4, 0)
+
+  toggle_holds(tab, ["C on 3"])
+  expect drawn(tab, ".outline.deed polyline")[0] == (0, 0)
+
+  toggle_holds(tab, ["C on 3"])
+  tab.type("Deed calls", "N 150\nE 97\nS 150\nW 97")
+  expect tab.count(css(".doubt")) == 1
+
+  toggle_holds(tab, ["C on 3"])
+  tab.type("Survey calls", "N 150\nE 101\nS 150\nW 101")
+  expect tab.count(css(".doubt")) == 1
 }
 
 test "two pins at the street flag a house that one had cleared, whichever is held first" {
@@ -139,6 +162,87 @@ test "pins that are farther apart in the survey share the difference, on the pla
   expect drawn(tab, ".outline.deed polyline") == [(2, 0), (2, 150), (98, 150), (98, 0), (2, 0)]
   expect tab.texts(css(".strip-list td:last-child")) == ["300 sq ft", "300 sq ft"]
   expect banner(tab) == decision(flagged, "9.00", "11.00")
+}
+
+// Two held corners that are farther apart in one description can't both be where they were.
+const on_moved_corner =
+  " The held corners are farther apart in one description, and only one may have "
+    + "moved. The result isn't the same with the deed laid exactly on each."
+
+// The deed is 4 feet shallower than the survey, and both ends of its west line are held.
+fn open_shallow_lot(pairs: [Str]) -> BrowserTab {
+  tab = open_with_three_distances(deed: shallow_lot)
+  mark_lines(tab)
+  set(tab, "Along it, ft", "30")
+  toggle_holds(tab, pairs)
+  tab
+}
+
+test "two pins don't clear a house that one of them flags" {
+  tab = open_shallow_lot(each(["A on 1", "B on 2"], ["B on 2", "A on 1"]))
+  expect banner_at(tab, "27") == [
+    flagged,
+    "The building is 25.00 ft from the deed's front line D–A, where 25.00 ft is needed. It's "
+      + "27.00 ft from the survey's front line 4–1, where 25.00 ft is needed.{on_moved_corner}",
+  ]
+
+  expect distances_in(tab)[12..14] == ["D–A front", "25.00 ft"]
+  expect tab.texts(css(".strip-list td:last-child")) == ["200 sq ft", "200 sq ft"]
+  expect tab.count(css(".doubt")) == 0
+
+  expect banner_at(tab, "28.99")[0] == flagged
+  expect banner_at(tab, "29")[0] == cleared_for_three
+  expect banner_at(tab, "24.99")[0] == too_close
+}
+
+// The deed is 4 feet deeper. Laid on its rear pin, its front line is 26 feet from the house.
+test "nor do they turn down a house that one of them would send to a surveyor" {
+  tab = open_with_three_distances(deed: "N 154\nE 100\nS 154\nW 100")
+  mark_lines(tab)
+  toggle_holds(tab, ["A on 1", "B on 2"])
+  expect banner_at(tab, "22")[0] == flagged and banner(tab)[1].ends_with(on_moved_corner)
+  expect banner_at(tab, "20.99")[0] == too_close
+}
+
+// If the gap is between the pins, the deed turns about D and its east line comes 1.56 feet nearer.
+test "the gap still counts while two corners are held" {
+  tab = open_with_house(gapped_square, large_square, from: "3–4", along: "500")
+  toggle_holds(tab, ["B on 2", "D on 4"])
+  expect banner_at(tab, "14.99")[0] == flagged
+  expect banner(tab)[1].ends_with("the building has to be 15.00 ft from them.")
+  expect banner_at(tab, "16.55")[0] == flagged and banner_at(tab, "16.56")[0] == cleared
+}
+
+const on_turn = "may lie between the held corners, which would turn the deed. The result isn't the "
+  + "same at that turn."
+
+// The deed isn't turned at all if its third call should be S 1000. The house then crosses C–D at 55
+// feet in, and is 9.15 feet from it at 42.
+test "a house isn't cleared that's too close if the deed's gap is between the held corners" {
+  survey = "N 1°09' E 1000\nE 100\nS 1°09' W 1000\nW 100"
+  tab = open_with_house("N 1000\nE 100\nS 998\nW 100", survey, along: "900", inward: "55")
+  toggle_holds(tab, ["A on 1", "D on 4"])
+  expect north_in(tab).starts_with("The deed's north is 1°08'45\" east")
+  for inward in ["55", "42"] {
+    expect banner_at(tab, inward)[0] == flagged
+    expect banner(tab)[1].ends_with("nearest. The deed's gap of 2.00 ft {on_turn}")
+  }
+
+  expect banner_at(tab, "39.16")[0] == flagged
+  expect banner(tab)[1].contains(on_turn)
+    and banner(tab)[1].ends_with("12.00 ft from them, in every position that fits.")
+  expect banner_at(tab, "39.14")[0] == cleared and banner_at(tab, "35")[0] == cleared
+}
+
+// If the survey's third call should be S 1000, the deed lies 1°09' to the east of where it's drawn.
+test "nor is one that's too close if the survey's gap is between them" {
+  deed = "N 1°09' E 1000\nE 100\nS 1°09' W 1000\nW 100"
+  tab = open_with_house(deed, "N 1000\nE 100\nS 998\nW 100", along: "900", inward: "20")
+  tab.type("Survey must close to", "1 in 1,000")
+  toggle_holds(tab, ["A on 1", "D on 4"])
+  expect banner_at(tab, "20")[0] == flagged
+  expect banner(tab)[1].ends_with("nearest. The survey's gap of 2.00 ft {on_turn}")
+  expect banner_at(tab, "32")[0] == cleared
 }
 
 test "the deed is drawn at the turn that its pins give, and turned back about their middle" {
