@@ -6,7 +6,8 @@ import ./page_helpers {
   open_with_calls, open_with_house, open_with_three_distances, pinned, set, toggle_holds, too_close,
 }
 import ./rules/sample_lots {
-  gapped_square, large_square, leaning_square, narrow_lot, plain_lot, shallow_lot, upright_square,
+  gapped_square, large_square, leaning_square, narrow_lot, plain_lot, shallow_lot, unclosed_lot,
+  upright_square,
 }
 
 with test_tabs
@@ -25,11 +26,11 @@ fn apart_in(tab: BrowserTab) -> List<Text> {
   tab.texts(css(".corners small")).map(text => text.replace(" ft apart", ""))
 }
 
-fn decision(title: Str, by_deed: Str, by_survey: Str) -> List<Text> {
+fn decision(title: Str, by_deed: Str, by_survey: Str, then: Str = "") -> List<Text> {
   [
     title,
     "The building must be 10.00 ft from each line. It's {by_deed} ft from the deed's nearest, and "
-      + "{by_survey} ft from the survey's nearest.",
+      + "{by_survey} ft from the survey's nearest.{then}",
   ]
 }
 
@@ -195,6 +196,17 @@ test "two pins don't clear a house that one of them flags" {
   expect banner_at(tab, "24.99")[0] == too_close
 }
 
+test "either pin may have moved, though the deed runs the other way round and has a stake" {
+  deed = "S 70° E 96\nN 20° E 75\nN 20° E 75\nN 70° W 96\nS 20° W 150"
+  tab = open_with_house(deed, plain_lot, along: "50")
+  toggle_holds(tab, ["A on 1", "B on 4"])
+  expect north_in(tab).starts_with("The deed's north is 20°00' west of the survey's.")
+  expect tab.texts(css(".strip-list td:nth-child(2), .strip-list td:last-child"))
+    == ["Survey", "300 sq ft", "Survey", "300 sq ft"]
+  expect banner_at(tab, "9.99")[0] == too_close and banner_at(tab, "14")[0] == cleared
+  expect banner_at(tab, "13.99") == decision(flagged, "11.99", "13.99", then: on_moved_corner)
+}
+
 // The deed is 4 feet deeper. Laid on its rear pin, its front line is 26 feet from the house.
 test "nor do they turn down a house that one of them would send to a surveyor" {
   tab = open_with_three_distances(deed: "N 154\nE 100\nS 154\nW 100")
@@ -243,6 +255,40 @@ test "nor is one that's too close if the survey's gap is between them" {
   expect banner_at(tab, "20")[0] == flagged
   expect banner(tab)[1].ends_with("nearest. The survey's gap of 2.00 ft {on_turn}")
   expect banner_at(tab, "32")[0] == cleared
+}
+
+test "the reason names both wide gaps, since either may be between the held corners" {
+  (deed, survey) = ("N 5280\nE 1320\nS 5275\nW 1320", "N 5280\nE 1320\nS 5281.2\nW 1320")
+  tab = open_with_house(deed, survey, from: "3–4", along: "200")
+  toggle_holds(tab, ["A on 1", "D on 4"])
+  expect banner_at(tab, "16.2")[0] == cleared
+
+  gaps = " The deed's gap of 5.00 ft or the survey's gap of 1.20 ft {on_turn} The deed's gap of "
+    + "5.00 ft could be in any of its lines. The survey's gap of 1.20 ft could move the building, "
+    + "which is placed from the survey. To be cleared, the building has to be 16.20 ft from the "
+    + "deed's lines, in every position that fits."
+  expect banner_at(tab, "16.19") == decision(flagged, "39.87", "16.19", then: gaps)
+}
+
+test "a moved corner and a wide gap both count" {
+  tab = open_with_house("N 1320\nE 1314\nS 1320\nW 1310", large_square, along: "500")
+  toggle_holds(tab, ["A on 1", "C on 3"])
+  expect banner_at(tab, "18.22")[0] == cleared
+
+  gap = " The deed's gap of 4.00 ft could be in any of its lines. To be cleared, the building has "
+    + "to be 14.00 ft from them, in every position that fits."
+  expect banner_at(tab, "18.21") == decision(flagged, "15.48", "18.21", then: on_moved_corner + gap)
+}
+
+test "two corners can be held on a deed that doesn't close, but that decides nothing" {
+  tab = open_with_house(unclosed_lot, leaning_lot, along: "50", inward: "35")
+  toggle_holds(tab, ["B on 2", "C on 3"])
+  expect north_in(tab).starts_with("Both use the same north.")
+  expect tab.texts(css(".gap.deed text")) == ["Deed gap 7.00 ft"]
+  expect tab.texts(css(".legend > :has(.diamond)")) == ["Held: B on 2 and C on 3"]
+  expect tab.count(css(".strip, .strip-list td, .ground")) == 0
+  expect banner(tab)
+    == [flagged, "The deed does not close, so the building can't be checked against it."]
 }
 
 test "the deed is drawn at the turn that its pins give, and turned back about their middle" {

@@ -146,6 +146,22 @@ test "a deed line that runs along a front for only a foot, or not at all, is sti
   expect distances_in(tab)[12] == "D–E side" and tab.texts(css(".need"))[6] == "Needs 10.00 ft"
 }
 
+test "a deed line that runs 6 feet past a shallow bend takes the distance of the line beyond it" {
+  tab = open_with_three_distances(
+    deed: "N 100\nN 20° E 94\nE 100\nS 188.33\nW 132.15",
+    survey: "N 94\nN 20° E 100.39\nE 97.81\nS 188.33\nW 132.15",
+    from: "1–2",
+    along: "20",
+  )
+
+  mark_lines(tab, fronts: ["2–3"], rear: "3–4")
+  expect banner_at(tab, "15") == [
+    flagged,
+    "The building is 15.00 ft from the deed's front line A–B, where 25.00 ft is needed. It's "
+      + "15.00 ft from the survey's side line 1–2, where 10.00 ft is needed.",
+  ]
+}
+
 test "a deed line with no partner is held to the greatest of the three" {
   tab = open_with_three_distances(deed: "N 130\nN 45° E 28.28\nE 80\nS 150\nW 100")
   mark_lines(tab)
@@ -183,6 +199,23 @@ test "a wide gap is added to each line's own distance" {
   tab.type("From survey line", "2–3")
   expect banner_at(tab, "15")[0] == cleared_for_three and banner_at(tab, "14.99")[0] == flagged
   expect banner(tab)[1].ends_with(gap_reason("15.00 ft from its side line B–C"))
+}
+
+test "a wide gap is added to the greatest distance of the lines that a deed line runs along" {
+  tab = open_with_three_distances(
+    deed: "N 1320\nE 700\nE 620\nS 1320\nW 1317",
+    survey: "N 1320\nE 600\nE 720\nS 1320\nW 1320",
+    from: "2–3",
+    along: "100",
+  )
+
+  mark_lines(tab, fronts: ["5–1"], rear: "3–4")
+  toggle_holds(tab, ["B on 2"])
+  expect distances_in(tab)[4] == "B–C rear"
+  expect tab.texts(css(".need"))[2]
+    == "Needs 30.00 ft (the greatest of the lines that it runs along), or 33.00 ft with the gap"
+  expect banner_at(tab, "33")[0] == cleared_for_three and banner_at(tab, "32.99")[0] == flagged
+  expect banner(tab)[1].ends_with("which is 33.00 ft from its rear line B–C.")
 }
 
 test "the survey's wide gap is added to each deed line's own distance too" {
