@@ -10,10 +10,11 @@ import ./rules/distances { Kind, RequiredFeet }
 import ./rules/explanation { Explanation, explanations_for }
 import ./rules/ground { Enclosure, ground_of }
 import ./rules/holds { nothing_held }
-import ./rules/lot { Lot, Source }
+import ./rules/lot { Lot }
 import ./rules/pairing { CornerPair }
 import ./rules/point { Point }
 import ./rules/review { Review }
+import ./rules/source { Source }
 import ./rules/zoning { Zoning }
 
 live store = storage.slot("lot", Counter(examples.orchard_lane), from_text: read_saved)

@@ -1,9 +1,9 @@
 // How figures, corners and lines are written, on the page and on the plan.
 import ./rules/course { Azimuth, degree, full_turn, half_turn, quarter_turn }
 import ./rules/holds { Holds }
-import ./rules/lot { Source }
 import ./rules/outline { Outline }
 import ./rules/point { Segment }
+import ./rules/source { Source }
 
 // A gap that's under this many feet would round to nothing.
 const least_written = 0.005

@@ -1,10 +1,10 @@
 // A deed and a survey, and as much as can be said about the two together.
 import ./description { Description }
 import ./holds { Holds }
-import ./lot { Source }
 import ./outline { has_same_shape }
 import ./overlay { Overlay, follows_pins }
 import ./pins { Gaps }
+import ./source { Source }
 import ./strips { Differences, differences }
 
 // Only this file can make one, so an overlay can't be handed on with another lot's descriptions.

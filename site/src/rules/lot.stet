@@ -6,15 +6,7 @@ import ./distances { Distances, Kind, RequiredFeet, all_round }
 import ./holds { Holds, nothing_held }
 import ./marks { Marks, unmarked }
 import ./pairing { CornerPair }
-
-pub table Source | title: Str {
-  deed           | "Deed"
-  survey         | "Survey"
-}
-
-pub fn Source.other(self) -> Source {
-  if self == :deed { :survey } else { :deed }
-}
+import ./source { Source }
 
 // An old deed was run with a compass and a chain, so less is asked of it than of a survey.
 const blank_deed = Entry { standard: 1000 }

@@ -2,10 +2,10 @@
 import ./course { Turn, degree, swing_between }
 import ./fit { Fit, any_strays, fit, largest_usual_turn }
 import ./holds { Holds, nothing_held }
-import ./lot { Source }
 import ./outline { Outline, has_same_shape }
 import ./pairing { CornerPair, LinePair, pair_corners, pair_lines }
 import ./pins { Gaps, Pins, no_gaps }
+import ./source { Source }
 
 // What the deed is laid by: a line and a corner, or two corners that are held.
 pub type Guide = fit(Fit) | pins(Pins)

@@ -3,12 +3,12 @@ import ./boundary { is_beside }
 import ./building { Building }
 import ./description { Description }
 import ./distances { Distances, Kind }
-import ./lot { Source }
 import ./outline { Outline }
 import ./overlay { is_laid_on }
 import ./pairing { LinePair, lines_along, pair_lines }
 import ./pins { Gaps, Pins }
 import ./setback { Siting, Standing, Verdict, verdict_for }
+import ./source { Source }
 import ./zoning { Zoning }
 
 // `deed` is for the position that's drawn, and `tightest_deed` for the one with the least to spare.

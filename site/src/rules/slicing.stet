@@ -4,9 +4,9 @@
 // clipping polygons go wrong. So this slices the map from north to south at every corner and
 // crossing. No two edges cross inside a slice, so counting them from the south says whose land it
 // is.
-import ./lot { Source }
 import ./point { Point, Segment }
 import ./ring { Ring }
+import ./source { Source }
 
 // Anything thinner than this many feet is only rounding.
 const nothing = 1e-6

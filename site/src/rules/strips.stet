@@ -1,10 +1,10 @@
 // The strips of land that one description takes in and the other leaves out.
 import ./closure { land_of }
-import ./lot { Source }
 import ./outline { Outline }
 import ./point { Point, Segment }
 import ./ring { Ring }
 import ./slicing { Trapezoid, unshared_land }
+import ./source { Source }
 
 // `width` is in feet. `along` lists the survey's lines that it mostly lies by, and `heart` is a
 // point inside it.

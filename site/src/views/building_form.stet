@@ -2,7 +2,7 @@
 import icons { Icon }
 import ../desk
 import ../rules/building { Building }
-import ../rules/lot { Source }
+import ../rules/source { Source }
 import ../wording
 import ./clearance_table { ClearanceTable }
 

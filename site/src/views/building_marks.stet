@@ -1,8 +1,8 @@
 // The proposed building on the plan, and the distances that decide its verdict.
-import ../rules/lot { Source }
 import ../rules/point { Point }
 import ../rules/review { Review }
 import ../rules/setback { Clearance }
+import ../rules/source { Source }
 import ../wording
 import ./frame { Frame }
 import ./marks { Pin, readable_slant }

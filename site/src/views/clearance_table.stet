@@ -3,10 +3,10 @@ import fields
 import extra/data_table { column }
 import ../desk
 import ../rules/boundary { Basis }
-import ../rules/lot { Source }
 import ../rules/overlay { Overlay }
 import ../rules/review { Review }
 import ../rules/setback { Clearance }
+import ../rules/source { Source }
 import ../wording
 import ./figure_table { FigureTable }
 

@@ -2,7 +2,7 @@
 import ../desk
 import ../rules/closure { Standard, land_of }
 import ../rules/description { Description }
-import ../rules/lot { Source }
+import ../rules/source { Source }
 import ../wording
 import ./explanations { Explanations }
 

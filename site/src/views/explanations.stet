@@ -2,7 +2,7 @@
 import ../desk
 import ../rules/description { Correction, Description }
 import ../rules/explanation { Explanation, has_favorite }
-import ../rules/lot { Source }
+import ../rules/source { Source }
 import ../wording
 import ./frame { Frame }
 

@@ -1,6 +1,6 @@
 // The key to the plan. It lists only what's drawn.
 import ../desk
-import ../rules/lot { Source }
+import ../rules/source { Source }
 import ../wording
 
 pub view Legend() {

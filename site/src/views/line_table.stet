@@ -1,10 +1,10 @@
 // Sets each line of the turned deed beside the survey's.
 import fields
 import extra/data_table { column }
-import ../rules/lot { Source }
 import ../rules/outline { Outline }
 import ../rules/overlay { Overlay }
 import ../rules/pairing { LinePair, angle_between }
+import ../rules/source { Source }
 import ../wording
 import ./figure_table { FigureTable }
 

@@ -2,9 +2,9 @@
 import ../rules/closure { land_of }
 import ../rules/distances { Kind }
 import ../rules/holds { Holds }
-import ../rules/lot { Source }
 import ../rules/outline { Outline }
 import ../rules/point { Point, Segment }
+import ../rules/source { Source }
 import ../wording
 import ./frame { Frame }
 

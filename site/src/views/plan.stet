@@ -2,8 +2,8 @@
 import extra/zoomable { Zoom, Zoomable }
 import ../desk
 import ../rules/course { degree }
-import ../rules/lot { Source }
 import ../rules/outline { Outline }
+import ../rules/source { Source }
 import ./building_marks { Dimensions, Footprint }
 import ./frame { Frame }
 import ./ground_marks { GroundFill }

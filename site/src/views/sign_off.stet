@@ -1,7 +1,7 @@
 // The foot of the printed findings.
 import locale
 import ../desk
-import ../rules/lot { Source }
+import ../rules/source { Source }
 
 pub view SignOff() {
   var printed_at = Clock.now()

@@ -2,7 +2,7 @@
 import fields
 import extra/data_table { column }
 import ../desk
-import ../rules/lot { Source }
+import ../rules/source { Source }
 import ../rules/strips { Differences, hairline }
 import ../wording
 import ./figure_table { FigureTable }

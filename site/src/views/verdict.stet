@@ -3,9 +3,9 @@ import icons { Icon }
 import ../desk
 import ../rules/boundary { Need }
 import ../rules/holds { nothing_held }
-import ../rules/lot { Source }
 import ../rules/review { Review }
 import ../rules/setback { Clearance, Siting, Verdict }
+import ../rules/source { Source }
 import ../wording
 import ./required_form { missing_marks }
 
