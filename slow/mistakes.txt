@@ -3,19 +3,19 @@
 
 # An outline that fails to close shows its gap.
 
-views/marks: plan
+views/plan_parts: plan
 - <polyline points={frame.points(outline.points)}/>
 + <polygon points={frame.points(outline.points)}/>
 
-views/marks: plan
+views/plan_parts: plan
 - <polyline points={frame.points([gap.from, gap.to])}/>
 + <polyline points={frame.points([gap.from, gap.from])}/>
 
-views/marks: plan
-- <Pin frame={frame} at={gap.from}>
-+ <Pin frame={frame} at={gap.to}>
+views/plan_parts: plan
+- <Anchor frame={frame} at={gap.from}>
++ <Anchor frame={frame} at={gap.to}>
 
-views/marks: plan
+views/plan_parts: plan
 - "{source.title} gap
 + "{Source.deed.title} gap
 
@@ -111,7 +111,7 @@ views/frame: plan
 - height / 2.0 - offset.y }
 + height / 2.0 - offset.y * 0.98 }
 
-views/marks: plan
+views/plan_parts: plan
 - length = F64(frame.bar_feet()) * frame.scale
 + length = F64(frame.bar_feet()) * frame.scale * 2.0
 
@@ -179,9 +179,9 @@ rules/strips: rules/strips
 - >= 0.75 * width * length
 + >= 1.75 * width * length
 
-views/strip_marks: strip_list
-- <Pin frame={frame} at={strip.heart}>
-+ <Pin frame={frame} at={frame.center}>
+views/plan_strips: strip_list
+- <Anchor frame={frame} at={strip.heart}>
++ <Anchor frame={frame} at={frame.center}>
 
 views/strip_list: strip_list examples
 - + desk.survey.outline.gap().length()
@@ -249,15 +249,15 @@ views/building_form: building
 - "The {source.name} encloses no lot
 + "The deed encloses no lot
 
-views/building_marks: building
+views/plan_building: building
 - review?.verdict.name else "waiting"
 + review?.deed_standing.name else "waiting"
 
-views/building_marks: plan
+views/plan_building: plan
 - at={corners[0]}
 + at={corners[1]}
 
-views/building_marks: plan
+views/plan_building: plan
 - class.short={clearance.is_short()}
 + class.short={clearance.spare() <= 0}
 
@@ -295,7 +295,7 @@ views/clearance_table: three_distances
 - if desk.gap_allowance(source) > 0
 + if desk.gap_allowance(source.other()) > 0
 
-views/building_marks: three_distances
+views/plan_building: three_distances
 - i == nearest or i == tightest
 + i == nearest or i == tightest + 9
 
@@ -317,9 +317,9 @@ views/required_form: marking
 - desk.kinds[i] == kind
 + desk.kinds[i] is not none
 
-views/marks: marking
-- label_anchor(frame, survey, i, deed)
-+ label_anchor(frame, survey, 0, deed)
+views/plan_parts: marking
+- label_place(frame, survey, i, deed)
++ label_place(frame, survey, 0, deed)
 
 # A building is cleared exactly when it stands on the shaded ground.
 
@@ -331,11 +331,11 @@ rules/ground: shading
 - [enclosure_of(zoning.survey, at_survey)
 + [enclosure_of(zoning.survey, max(at_survey, at_deed))
 
-views/ground_marks: shading
+views/plan_ground: shading
 - 2.0 * F64(hundredths)
 + 1.99 * F64(hundredths)
 
-views/ground_marks: shading
+views/plan_ground: shading
 - for land in @lands {
 + for land in @lands[..1] {
 
@@ -521,7 +521,7 @@ views/alignment: holding
 - disabled={not is_held and not overlay.held.can_hold(pair)}
 + disabled={false}
 
-views/marks: holding
+views/plan_parts: holding
 - survey.points[pair.survey]
 + survey.points[pair.deed]
 

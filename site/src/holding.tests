@@ -2,8 +2,9 @@
 // turn.
 import test_tabs { BrowserTab, css, open_tab, wait }
 import ./page_helpers {
-  banner, banner_at, cleared, cleared_for_three, distances_in, drawn, flagged, mark_lines, north_in,
-  open_with_calls, open_with_house, open_with_three_distances, pinned, set, toggle_holds, too_close,
+  anchored, banner, banner_at, cleared, cleared_for_three, distances_in, drawn, flagged, mark_lines,
+  north_in, open_with_calls, open_with_house, open_with_three_distances, set, toggle_holds,
+  too_close,
 }
 import ./rules/sample_lots {
   gapped_square, large_square, leaning_square, narrow_lot, plain_lot, shallow_lot, unclosed_lot,
@@ -331,12 +332,12 @@ test "the plan marks each held corner on the survey, and its key names them" {
 
   toggle_holds(tab, ["D on 2", "B on 4"])
   expect tab.count(css(".held-corner")) == 2
-  expect pinned(tab, ".held-corner:has(+ .held-corner)") == (100, 0)
-  expect pinned(tab, ".held-corner + .held-corner") == (0, 150)
+  expect anchored(tab, ".held-corner:has(+ .held-corner)") == (100, 0)
+  expect anchored(tab, ".held-corner + .held-corner") == (0, 150)
   expect tab.texts(css(".legend > :has(.diamond)")) == ["Held: B on 4 and D on 2"]
 
   toggle_holds(tab, ["B on 4"])
-  expect pinned(tab, ".held-corner") == (0, 150)
+  expect anchored(tab, ".held-corner") == (0, 150)
   expect tab.texts(css(".legend > :has(.diamond)")) == ["Held: D on 2"]
 }
 

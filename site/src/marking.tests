@@ -1,7 +1,7 @@
 // The clerk marks each survey line, and the marks belong to the calls that they were made on.
 import test_tabs { BrowserTab, css, open_tab }
 import ./page_helpers {
-  banner, cleared, mark_lines, open_with_three_distances, pinned, set_all_round, undecided,
+  anchored, banner, cleared, mark_lines, open_with_three_distances, set_all_round, undecided,
 }
 import ./rules/sample_lots { plain_lot }
 
@@ -43,7 +43,7 @@ test "the plan labels each marked line, however short, on a phone and on paper t
   tab = open_with_three_distances(survey: "N 150\nE 100\nS 150\nW 98\nW 2", from: "4–5")
   expect tab.count(css(".kind-label")) == 0
   tab.click("Mark 2–3 as rear")
-  expect tab.texts(css(".kind-label")) == ["Rear"] and pinned(tab, ".kind-label") == (50, 150)
+  expect tab.texts(css(".kind-label")) == ["Rear"] and anchored(tab, ".kind-label") == (50, 150)
 
   tab.click("Mark 5–1 as front")
   tab.click("Mark the rest as sides")

@@ -66,9 +66,9 @@ pub fn drawn(tab: BrowserTab, selector: Str, first_line: F64 = 150.0) -> List<(I
   points_of(tab, selector).map(point => on_ground(tab, point, first_line))
 }
 
-// The same, for a mark that's pinned to one place.
-pub fn pinned(tab: BrowserTab, selector: Str) -> (Int, Int) {
-  text = tab.attribute(css(selector), "transform") else panic("it isn't pinned")
+// The same, for a label or a sign that's anchored to one place.
+pub fn anchored(tab: BrowserTab, selector: Str) -> (Int, Int) {
+  text = tab.attribute(css(selector), "transform") else panic("it isn't anchored")
   on_ground(tab, point_of(text.replace("translate(", "").replace(")", "")), 150.0)
 }
 

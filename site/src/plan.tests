@@ -1,5 +1,5 @@
 import test_tabs { css, open_tab, wait }
-import ./page_helpers { drawn, open_with_calls, open_with_house, pinned, points_of, set }
+import ./page_helpers { anchored, drawn, open_with_calls, open_with_house, points_of, set }
 import ./rules/sample_lots { crossed_lot, narrow_lot, plain_lot }
 
 with test_tabs
@@ -15,7 +15,7 @@ test "an open outline is drawn open, with its gap marked" {
 test "a survey's gap is marked too, with a ring on its loose end" {
   tab = open_with_calls(plain_lot, "N 150\nE 100\nS 105\nW 100")
   expect drawn(tab, ".gap.survey polyline") == [(0, 45), (0, 0)]
-  expect pinned(tab, ".gap.survey > g:first-of-type") == (0, 45)
+  expect anchored(tab, ".gap.survey > g:first-of-type") == (0, 45)
   expect tab.texts(css(".gap.failing text")) == ["Survey gap 45.00 ft"]
 }
 

@@ -1,5 +1,5 @@
 import test_tabs { css, open_tab, wait }
-import ./page_helpers { open_with_calls, pinned }
+import ./page_helpers { anchored, open_with_calls }
 import ./rules/sample_lots { narrow_lot, plain_lot }
 
 with test_tabs
@@ -37,7 +37,7 @@ test "a strip is drawn where it lies, and changes sides with the corner that's h
   expect tab.texts(css(".strip-list td")) == ["S1", "Survey", "3–4", "4.00 ft", "600 sq ft"]
   expect tab.attribute(css("path.strip.survey"), "d")
     == "M574.19,644.00 589.33,644.00 589.33,76.00 574.19,76.00Z"
-  expect pinned(tab, "#drawing > g:has(.tag)") == (98, 75)
+  expect anchored(tab, "#drawing > g:has(.tag)") == (98, 75)
 
   tab.click("Hold corner D on 4")
   expect tab.texts(css(".strip-list td"))[2] == "1–2"

@@ -11,7 +11,7 @@
   background: var(--paper);
 }
 
-.plan svg[role="group"] { --mark: calc(var(--pen) / var(--zoom)); display: block; margin-inline: auto; user-select: none }
+.plan svg[role="group"] { --nib: calc(var(--pen) / var(--zoom)); display: block; margin-inline: auto; user-select: none }
 
 /* A wide screen gives the plan the height of the window, and a narrower one has to be told. */
 @media screen and (width < 64rem) {

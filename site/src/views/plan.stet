@@ -4,13 +4,15 @@ import ../desk
 import ../rules/course { degree }
 import ../rules/outline { Outline }
 import ../rules/source { Source }
-import ./building_marks { Dimensions, Footprint }
 import ./frame { Frame }
-import ./ground_marks { GroundFill }
 import ./legend { Legend }
-import ./marks { GapMarks, HeldMarks, KindLabels, LineLabels, NorthArrow, OutlineMarks, ScaleBar }
 import ./movable { Movable }
-import ./strip_marks { StripFills, StripTags }
+import ./plan_building { Dimensions, Footprint }
+import ./plan_ground { GroundFill }
+import ./plan_parts {
+  GapLine, HeldCorners, KindLabels, LineLabels, NorthArrow, OutlineAndCorners, ScaleBar,
+}
+import ./plan_strips { StripFills, StripTags }
 
 const swing_ms = 600.0
 
@@ -85,7 +87,7 @@ pub view Plan() {
         <Drawn source={:survey} outline={desk.survey.outline} other={@drawn_deed}/>
         <Drawn source={:deed} outline={@drawn_deed} other={desk.survey.outline}/>
         if desk.overlay is some(overlay) {
-          <HeldMarks frame={@frame} survey={overlay.survey} held={overlay.held}/>
+          <HeldCorners frame={@frame} survey={overlay.survey} held={overlay.held}/>
         }
         <KindLabels
           frame={@frame}
@@ -125,7 +127,7 @@ pub view Plan() {
 view Drawn(source: Source, outline: Outline, other: Outline) {
   if outline.courses.is_empty() { return }
 
-  <OutlineMarks frame={@frame} source={source} outline={outline} other={other}/>
+  <OutlineAndCorners frame={@frame} source={source} outline={outline} other={other}/>
   if source == :survey or other.courses.is_empty() {
     <LineLabels frame={@frame} source={source} outline={outline} other={other}/>
   }
@@ -140,7 +142,7 @@ view Gap(source: Source, outline: Outline) {
   // judged.
   hundredths = desk.description(source).outline.gap_hundredths()
 
-  <GapMarks
+  <GapLine
     frame={@frame}
     source={source}
     outline={outline}

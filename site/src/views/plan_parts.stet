@@ -13,12 +13,12 @@ const room_for_call = 190.0
 const room_for_kind = 80.0
 
 // Draws its children round a place on the ground, at a size that zooming doesn't change.
-pub view Pin(frame: Frame, at: Point, children: view(), ...g) {
-  <g transform="translate({frame.points([at])})" ...><g class="pinned">children()</g></g>
+pub view Anchor(frame: Frame, at: Point, children: view(), ...g) {
+  <g transform="translate({frame.points([at])})" ...><g class="anchored">children()</g></g>
 }
 
 // The lines are a polyline and not a polygon, which would join the two ends by itself.
-pub view OutlineMarks(frame: Frame, source: Source, outline: Outline, other: Outline) {
+pub view OutlineAndCorners(frame: Frame, source: Source, outline: Outline, other: Outline) {
   <g class="outline {source.name}">
     <polyline points={frame.points(outline.points)}/>
     for i, corner in outline.corners() key i {
@@ -27,26 +27,26 @@ pub view OutlineMarks(frame: Frame, source: Source, outline: Outline, other: Out
       is_outside =
         depth_in(other, corner) * frame.scale < (if source == :deed { -3.0 } else { 3.0 })
       offset = outward_at(outline, i) * (if is_outside { 20.0 } else { -20.0 })
-      <Pin frame={frame} at={corner}>
+      <Anchor frame={frame} at={corner}>
         <circle class="corner" r="3.5"/>
         <text class="corner-name" x={offset.x} y={-offset.y}>{wording.corner(source, i)}</text>
-      </Pin>
+      </Anchor>
     }
   </g>
 }
 
-// A held corner is a spot on the ground, so it's marked where the survey has it. A gap's ring fits
-// inside the mark.
-pub view HeldMarks(frame: Frame, survey: Outline, held: Holds) {
+// A held corner is a spot on the ground, so it's drawn where the survey has it. A gap's ring fits
+// inside its diamond.
+pub view HeldCorners(frame: Frame, survey: Outline, held: Holds) {
   for pair in held.pairs key pair.deed {
-    <Pin frame={frame} at={survey.points[pair.survey]} class="held-corner">
+    <Anchor frame={frame} at={survey.points[pair.survey]} class="held-corner">
       <path d="M0 -13L13 0L0 13L-13 0Z"/>
-    </Pin>
+    </Anchor>
   }
 }
 
 // A gap of a few inches is shorter than a pen's width, so the loose end gets a ring and a figure.
-pub view GapMarks(
+pub view GapLine(
   frame: Frame,
   source: Source,
   outline: Outline,
@@ -58,8 +58,8 @@ pub view GapMarks(
   <g class="gap {source.name}" class.failing={is_failing}>
     <polyline points={frame.points([gap.from, gap.to])}/>
     if hundredths > 0 {
-      <Pin frame={frame} at={gap.from}><circle r="8"/></Pin>
-      <Pin frame={frame} at={gap.middle()}>
+      <Anchor frame={frame} at={gap.from}><circle r="8"/></Anchor>
+      <Anchor frame={frame} at={gap.middle()}>
         inward = frame.center - gap.middle()
         <text
           x={inward.x.sign() * 70.0}
@@ -67,7 +67,7 @@ pub view GapMarks(
         >
           "{source.title} gap {wording.hundredths(hundredths)}"
         </text>
-      </Pin>
+      </Anchor>
     }
   </g>
 }
@@ -76,13 +76,13 @@ pub view GapMarks(
 pub view LineLabels(frame: Frame, source: Source, outline: Outline, other: Outline) {
   for i, course in outline.courses key i {
     if course.feet() * frame.scale < room_for_call { continue }
-    (anchor, offset) = (label_anchor(frame, outline, i, other), outline.outward_of(i) * 20.0)
+    (place, offset) = (label_place(frame, outline, i, other), outline.outward_of(i) * 20.0)
     slant = readable_slant(outline.line(i))
-    <Pin frame={frame} at={anchor} class="line-label {source.name}">
+    <Anchor frame={frame} at={place} class="line-label {source.name}">
       <text transform="translate({offset.x} {-offset.y}) rotate({slant})">
         "{wording.bearing(course.azimuth)} · {wording.feet(course.feet())}"
       </text>
-    </Pin>
+    </Anchor>
   }
 }
 
@@ -93,21 +93,21 @@ pub view KindLabels(frame: Frame, survey: Outline, kinds: [Kind?], deed: Outline
     kind = marked else continue
     (line, outward) = (survey.line(i), survey.outward_of(i))
     length = line.length() * frame.scale
-    (beyond, way) = if length < room_for_kind {
+    (beyond, slope) = if length < room_for_kind {
       (30.0, Segment { from: Point {}, to: outward })
     } else {
       (if length < room_for_call { 16.0 } else { 37.0 }, line)
     }
 
-    (offset, slant) = (outward * beyond, readable_slant(way))
-    <Pin frame={frame} at={label_anchor(frame, survey, i, deed)} class="kind-label survey">
+    (offset, slant) = (outward * beyond, readable_slant(slope))
+    <Anchor frame={frame} at={label_place(frame, survey, i, deed)} class="kind-label survey">
       <text transform="translate({offset.x} {-offset.y}) rotate({slant})">{kind.title}</text>
-    </Pin>
+    </Anchor>
   }
 }
 
 // If the other outline runs just outside this line, its labels go beyond both.
-fn label_anchor(frame: Frame, outline: Outline, line: Int, other: Outline) -> Point {
+fn label_place(frame: Frame, outline: Outline, line: Int, other: Outline) -> Point {
   middle = outline.line(line).middle()
   depth = max(depth_in(other, middle), 0.0)
   if depth * frame.scale < 40.0 { middle + outline.outward_of(line) * depth } else { middle }

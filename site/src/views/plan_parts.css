@@ -1,5 +1,5 @@
-/* The plan sets --mark, which is how large a pen and its lettering are at the present zoom. */
-.pinned { transform: scale(var(--mark)) }
+/* The plan sets --nib, which is how large a pen and its lettering are at the present zoom. */
+.anchored { transform: scale(var(--nib)) }
 
 polyline, path { fill: none; stroke: var(--ink); stroke-linejoin: round; stroke-linecap: round }
 
@@ -14,8 +14,8 @@ text {
   stroke-linejoin: round;
 }
 
-.outline polyline { stroke-width: calc(2.2px * var(--mark)) }
-.outline.deed polyline { stroke-dasharray: calc(9px * var(--mark)) calc(7px * var(--mark)) }
+.outline polyline { stroke-width: calc(2.2px * var(--nib)) }
+.outline.deed polyline { stroke-dasharray: calc(9px * var(--nib)) calc(7px * var(--nib)) }
 .corner { fill: var(--paper); stroke: var(--ink); stroke-width: 2px }
 .corner-name { font: bold 17px var(--font-heading) }
 .line-label text { font: italic 14px var(--font-heading) }
@@ -25,7 +25,7 @@ text {
 .held-corner path { stroke-width: 2px }
 
 .gap { --ink: var(--destructive); pointer-events: none }
-.gap polyline { stroke-width: calc(3px * var(--mark)); stroke-dasharray: 0 calc(6px * var(--mark)) }
+.gap polyline { stroke-width: calc(3px * var(--nib)); stroke-dasharray: 0 calc(6px * var(--nib)) }
 .gap circle { fill: none; stroke: var(--ink); stroke-width: 1.5px }
 .gap.failing circle { stroke-width: 3px }
 .gap.failing text { font-size: 16px; font-weight: bold }

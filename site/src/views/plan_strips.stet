@@ -3,7 +3,7 @@ import ../rules/point { Point }
 import ../rules/strips { Strip }
 import ../wording
 import ./frame { Frame }
-import ./marks { Pin }
+import ./plan_parts { Anchor }
 
 pub view StripFills(frame: Frame, strips: [Strip]) {
   for i, strip in strips key i {
@@ -18,12 +18,12 @@ pub view StripTags(frame: Frame, strips: [Strip]) {
   for i, strip in strips key i {
     inward = frame.center - strip.heart
     tip = if inward.length() > 0.0 { inward * (44.0 / inward.length()) } else { Point {} }
-    <Pin frame={frame} at={strip.heart}>
+    <Anchor frame={frame} at={strip.heart}>
       <g class="tag {strip.owner.name}">
         <line x2={tip.x} y2={-tip.y}/>
         <circle cx={tip.x} cy={-tip.y} r="13"/>
         <text x={tip.x} y={-tip.y}>{wording.strip(i)}</text>
       </g>
-    </Pin>
+    </Anchor>
   }
 }

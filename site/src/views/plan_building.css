@@ -6,7 +6,7 @@
 polygon {
   fill: color-mix(in oklab, var(--ink) 16%, transparent);
   stroke: var(--ink);
-  stroke-width: calc(2px * var(--mark));
+  stroke-width: calc(2px * var(--nib));
   stroke-linejoin: round;
 }
 
@@ -14,7 +14,7 @@ circle { fill: var(--ink) }
 
 .dimension { pointer-events: none }
 .dimension.short { --ink: var(--destructive) }
-polyline { stroke: var(--ink); stroke-width: calc(1.5px * var(--mark)) }
+polyline { stroke: var(--ink); stroke-width: calc(1.5px * var(--nib)) }
 
 text {
   fill: var(--ink);

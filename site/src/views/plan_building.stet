@@ -5,13 +5,13 @@ import ../rules/setback { Clearance }
 import ../rules/source { Source }
 import ../wording
 import ./frame { Frame }
-import ./marks { Pin, readable_slant }
+import ./plan_parts { Anchor, readable_slant }
 
-// The dot marks the corner that the building is placed by.
+// The dot is on the corner that the building is placed by.
 pub view Footprint(frame: Frame, corners: [Point], review: Review?) {
   <g class="footprint is-{review?.verdict.name else "waiting"}">
     <polygon points={frame.points(corners)}/>
-    <Pin frame={frame} at={corners[0]}><circle r="4.5"/></Pin>
+    <Anchor frame={frame} at={corners[0]}><circle r="4.5"/></Anchor>
   </g>
 }
 
@@ -40,11 +40,11 @@ view Dimension(frame: Frame, source: Source, clearance: Clearance) {
 
   <g class="dimension {source.name}" class.short={clearance.is_short()}>
     <polyline points={frame.points([reach.from, reach.to])}/>
-    <Pin frame={frame} at={reach.to}><circle r="2.5"/></Pin>
-    <Pin frame={frame} at={reach.middle()}>
+    <Anchor frame={frame} at={reach.to}><circle r="2.5"/></Anchor>
+    <Anchor frame={frame} at={reach.middle()}>
       <text transform="rotate({readable_slant(reach)})" y={if source == :deed { -12 } else { 13 }}>
         {wording.hundredths(clearance.hundredths)}
       </text>
-    </Pin>
+    </Anchor>
   </g>
 }
