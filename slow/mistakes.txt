@@ -152,12 +152,12 @@ rules/fit: rules/review
 + likely: close
 
 rules/fit: rules/fit
-- sorted_by(side => -side.length)
-+ sorted_by(side => side.length)
+- sorted_by(run => -run.length)
++ sorted_by(run => run.length)
 
 rules/fit: rules/fit
-- (along, side.end, target.end),
-+ (along, side.start, target.start),
+- (along, run.end, target.end),
++ (along, run.start, target.start),
 
 rules/pairing: rules/overlay
 - and nearest(deed.corners(), survey.points[j]) == i
@@ -477,33 +477,33 @@ views/description_card: printing
 
 # Two held corners settle the turn.
 
-rules/course: rules/pins
+rules/course: rules/baseline
 - wanted.cross(along)
 + along.cross(wanted)
 
-rules/course: rules/pins
+rules/course: rules/baseline
 - F64(degree)).round()
 + F64(degree)).floor()
 
-rules/pins: holding
+rules/baseline: holding
 - @in_survey(survey).middle() - @in_deed(turned).middle()
 + @in_survey(survey).from - @in_deed(turned).from
 
-rules/pins: rules/pins
+rules/baseline: rules/baseline
 - to: survey.points[@second.survey]
 + to: survey.points[@second.deed]
 
 rules/overlay: holding
-- rivals: rivals_on(pins, deed, survey, wide),
-+ rivals: rivals_on(pins, deed, survey, wide) + fitting.likely.map(it => it.apply(deed, survey)),
+- rivals: rivals_on(baseline, deed, survey, wide),
++ rivals: rivals_on(baseline, deed, survey, wide) + fitting.likely.map(it => it.apply(deed, survey)),
 
 rules/overlay: holding
 - is_in_doubt: false,
 + is_in_doubt: fitting.is_in_doubt,
 
 rules/overlay: holding
-- :pins(pins) => pins.lay(deed, survey, turn)
-+ :pins(pins) => pins.lay(deed, survey, pins.turn(deed, survey))
+- :baseline(baseline) => baseline.lay(deed, survey, turn)
++ :baseline(baseline) => baseline.lay(deed, survey, baseline.turn(deed, survey))
 
 rules/lot: holding
 - held: Holds.of(old.held),
@@ -532,10 +532,10 @@ wording: holding
 # Two held corners clear no building that's too close on either one, at any turn that they could give.
 
 rules/overlay: rules/held_corners
-- laid_on(pins.second, deed, survey, turn)
-+ laid_on(pins.first, deed, survey, turn)
+- laid_on(baseline.second, deed, survey, turn)
++ laid_on(baseline.first, deed, survey, turn)
 
-rules/pins: rules/held_corners
+rules/baseline: rules/held_corners
 - if from < to { step + gap } else { step - gap }
 + if from < to { step - gap } else { step + gap }
 
@@ -572,10 +572,10 @@ rules/pairing: rules/zoning
 # The deed isn't laid upside down or sideways.
 
 rules/fit: rules/way_round
-- deed_sides: without_stakes(deed)
-+ deed_sides: each_line(deed) + without_stakes(deed)[..0]
+- deed_runs: without_stakes(deed)
++ deed_runs: each_line(deed) + without_stakes(deed)[..0]
 
-rules/sides: rules/way_round
+rules/runs: rules/way_round
 - widest_stake_bend = 2 * degree
 + widest_stake_bend = 0 * degree
 

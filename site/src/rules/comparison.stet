@@ -1,9 +1,9 @@
 // A deed and a survey, and as much as can be said about the two together.
+import ./baseline { Gaps }
 import ./description { Description }
 import ./holds { Holds }
 import ./outline { has_same_shape }
-import ./overlay { Overlay, follows_pins }
-import ./pins { Gaps }
+import ./overlay { Overlay, follows_baseline }
 import ./source { Source }
 import ./strips { Differences, differences }
 
@@ -27,7 +27,7 @@ pub type Comparison {
       and (every rival in laid.rivals { has_same_shape(rival.courses, @deed.outline.courses) })
       and identical(laid.survey, @survey.outline)
   }
-  claim if @overlay is some(laid) { follows_pins(laid, @deed.outline) }
+  claim if @overlay is some(laid) { follows_baseline(laid, @deed.outline) }
   // An outline that doesn't close has no inside, so land is measured exactly when both do.
   claim (@differences is not none) == (@deed.condition == :closed and @survey.condition == :closed)
   // A refused passage leaves no strips.

@@ -6,7 +6,7 @@
 import ./course { Turn, degree, turn_between }
 import ./outline { Outline }
 import ./point { Point }
-import ./sides { Side, each_line, without_stakes }
+import ./runs { Run, each_line, without_stakes }
 import ./way_round { likely_ways_round }
 
 // The deed is turned until `deed_line` runs along `survey_line`, and slid until the two corners
@@ -50,15 +50,15 @@ pub fn fit(deed: Outline, survey: Outline) -> Fitting {
   bare = Match {
     deed,
     survey,
-    deed_sides: without_stakes(deed),
-    survey_sides: without_stakes(survey),
+    deed_runs: without_stakes(deed),
+    survey_runs: without_stakes(survey),
   }
 
-  whole = Match { deed, survey, deed_sides: each_line(deed), survey_sides: each_line(survey) }
+  whole = Match { deed, survey, deed_runs: each_line(deed), survey_runs: each_line(survey) }
   ways = likely_ways_round(bare.scored(bare.tries()), deed, survey)
 
   // They do help to place it, unless they've cut up every line that could lay it that way.
-  has_stakes = bare.deed_sides != whole.deed_sides or bare.survey_sides != whole.survey_sides
+  has_stakes = bare.deed_runs != whole.deed_runs or bare.survey_runs != whole.survey_runs
   fits = ways.map(way => {
     tries = if has_stakes { whole.tries().filter(it => way.takes(it.turn)) } else { [] }
     if tries.is_empty() { way.fits } else { whole.scored(tries) }
@@ -111,35 +111,35 @@ fn shift_between(one: Outline, other: Outline) -> F64 {
   most
 }
 
-// The two outlines, and the sides that they're to be fitted by.
-data Match { deed: Outline, survey: Outline, deed_sides: List<Side>, survey_sides: List<Side> }
+// The two outlines, and the runs that they're to be fitted by.
+data Match { deed: Outline, survey: Outline, deed_runs: List<Run>, survey_runs: List<Run> }
 
 fn Match.tries(self) -> List<Fit> {
-  var longest = @deed_sides.sorted_by(side => -side.length)
+  var longest = @deed_runs.sorted_by(run => -run.length)
   longest.truncate(lines_to_try)
-  longest.flat_map(side => @survey_sides.flat_map(target => ways_to_lay(side, target)))
+  longest.flat_map(run => @survey_runs.flat_map(target => ways_to_lay(run, target)))
 }
 
-// The two sides may run the same way or opposite ways, and either end may be the one that's held.
-fn ways_to_lay(side: Side, target: Side) -> List<Fit> {
-  (along, against) = (turn_between(side.step, target.step), turn_between(side.step, -target.step))
+// The two runs may go the same way or opposite ways, and either end may be the one that's held.
+fn ways_to_lay(run: Run, target: Run) -> List<Fit> {
+  (along, against) = (turn_between(run.step, target.step), turn_between(run.step, -target.step))
   ways = [
-    (along, side.start, target.start),
-    (along, side.end, target.end),
-    (against, side.start, target.end),
-    (against, side.end, target.start),
+    (along, run.start, target.start),
+    (along, run.end, target.end),
+    (against, run.start, target.end),
+    (against, run.end, target.start),
   ]
 
   ways.map(((turn, deed_corner, survey_corner)) => {
-    Fit { turn, deed_line: side.start, survey_line: target.start, deed_corner, survey_corner }
+    Fit { turn, deed_line: run.start, survey_line: target.start, deed_corner, survey_corner }
   })
 }
 
 fn Match.scored(self, tries: [Fit]) -> List<Fit> {
-  targets = @survey_sides.map(side => @survey.points[side.start])
+  targets = @survey_runs.map(run => @survey.points[run.start])
   tries.map(it => {
     laid = it.apply(@deed, @survey)
-    with_misfit(it, @deed_sides.map(side => laid.points[side.start]), targets)
+    with_misfit(it, @deed_runs.map(run => laid.points[run.start]), targets)
   })
 }
 

@@ -36,7 +36,7 @@ fn room_for(house: Building, survey: Outline, lands: [Ring]) -> F64 {
   least
 }
 
-fn any_pins(edit rng: Rng) -> (Int, Int) {
+fn any_two_corners(edit rng: Rng) -> (Int, Int) {
   one = rng.below(4)
   (one, (one + rng.between(1, 3)) % 4)
 }
@@ -45,7 +45,7 @@ test "two held corners clear a house just if it has room with the deed laid on e
   var rng = random.new(seed)
   (depth, width) = (rng.between(180, 220), rng.between(120, 140))
   (deeper, wider) = (depth + rng.between(-4, 4), width + rng.between(-4, 4))
-  (one, other) = any_pins(edit rng)
+  (one, other) = any_two_corners(edit rng)
   zoning = zoned(
     calls_of([deeper, wider, deeper, wider], rng.below(2)),
     calls_of([depth, width, depth, width], rng.below(2)),
@@ -110,7 +110,7 @@ test "a house that two held corners clear has room on the true lot, wherever its
 ) {
   var rng = random.new(seed)
   (deed, survey) = (any_telling(edit rng, rng.below(2)), any_telling(edit rng, rng.below(2)))
-  (one, other) = any_pins(edit rng)
+  (one, other) = any_two_corners(edit rng)
   lands = [
     Ring(survey.truth.corners()),
     laid(deed.truth, survey.truth, one, other),

@@ -1,7 +1,7 @@
 // The pairs of corners that the clerk has held, as being the same spot on the ground.
 import json { Json }
+import ./baseline { Baseline }
 import ./pairing { CornerPair }
-import ./pins { Pins }
 
 // They're kept in the deed's order, so nothing can tell which was held first.
 pub type Holds { pub readonly pairs: List<CornerPair> = [] }
@@ -14,9 +14,9 @@ pub const nothing_held = Holds {}
 
 pub fn Holds.of(pair: CornerPair?) -> Holds { Holds { pairs: [pair else return nothing_held] } }
 
-pub fn Holds.pins(self) -> Pins? {
+pub fn Holds.baseline(self) -> Baseline? {
   [first, second] = @pairs else return none
-  Pins { first, second }
+  Baseline { first, second }
 }
 
 pub fn Holds.can_hold(self, pair: CornerPair) -> Bool {
@@ -50,7 +50,7 @@ pub proof fn order_changes_nothing(one: CornerPair, other: CornerPair) {
   require one.deed != other.deed
 
   spec both = nothing_held.holding(one).holding(other)
-  claim both.pairs.has(one) and both.pairs.has(other) and both.pins() is not none
+  claim both.pairs.has(one) and both.pairs.has(other) and both.baseline() is not none
   claim both == nothing_held.holding(other).holding(one)
   claim both.without(one) == nothing_held.holding(other)
   claim both.without(other) == nothing_held.holding(one)

@@ -1,20 +1,20 @@
 // The deed, turned to the survey's north and laid over it.
+import ./baseline { Baseline, Gaps, no_gaps }
 import ./course { Turn, degree, swing_between }
 import ./fit { Fit, any_strays, fit, largest_usual_turn }
 import ./holds { Holds, nothing_held }
 import ./outline { Outline, has_same_shape }
 import ./pairing { CornerPair, LinePair, pair_corners, pair_lines }
-import ./pins { Gaps, Pins, no_gaps }
 import ./source { Source }
 
-// What the deed is laid by: a line and a corner, or two corners that are held.
-pub type Guide = fit(Fit) | pins(Pins)
+// What the deed is laid by: a line and a corner, or the line between two held corners.
+pub type Guide = fit(Fit) | baseline(Baseline)
 
 // The turn is the caller's, so that the plan can show the deed before it was turned.
 pub fn Guide.lay(self, deed: Outline, survey: Outline, turn: Turn) -> Outline {
   match self {
     :fit(way) => Fit { ..way, turn }.apply(deed, survey)
-    :pins(pins) => pins.lay(deed, survey, turn)
+    :baseline(baseline) => baseline.lay(deed, survey, turn)
   }
 }
 
@@ -66,7 +66,7 @@ pub fn Overlay.new(
   // The turn that's reported is the one that's drawn, and the lines are paired as they then lie.
   claim is_turned(result.deed, deed, result.turn)
   claim if pair_lines(result.deed, survey) returns pairs { result.lines == pairs }
-  claim result.wide == wide and follows_pins(result, deed)
+  claim result.wide == wide and follows_baseline(result, deed)
 
   // Short of two holds, the deed has the best fit's turn, and lies on the corner that's held or
   // else on the fit's own.
@@ -80,20 +80,20 @@ pub fn Overlay.new(
   fitting = fit(deed, survey)
   corners = pair_corners(fitting.best.apply(deed, survey), survey)
   known = held.among(corners)
-  if known.pins() is some(pins) {
-    turn = pins.turn(deed, survey)
-    pinned = pins.lay(deed, survey, turn)
+  if known.baseline() is some(baseline) {
+    turn = baseline.turn(deed, survey)
+    laid = baseline.lay(deed, survey, turn)
     return Overlay {
-      deed: pinned,
+      deed: laid,
       survey,
-      guide: :pins(pins),
+      guide: :baseline(baseline),
       turn,
       held: known,
       wide,
-      rivals: rivals_on(pins, deed, survey, wide),
+      rivals: rivals_on(baseline, deed, survey, wide),
       is_in_doubt: false,
       corners,
-      lines: pair_lines(pinned, survey),
+      lines: pair_lines(laid, survey),
     }
   }
 
@@ -116,41 +116,43 @@ pub fn Overlay.new(
 }
 
 // While two corners are held, the deed is drawn at the turn that they give.
-pub spec fn follows_pins(overlay: Overlay, deed: Outline) -> Bool {
+pub spec fn follows_baseline(overlay: Overlay, deed: Outline) -> Bool {
   if overlay.held.pairs is [first, second] {
-    pins = Pins { first, second }
+    baseline = Baseline { first, second }
     not overlay.is_in_doubt
-      and (if pins.turn(deed, overlay.survey) returns turn { is_turned(overlay.deed, deed, turn) })
-      and tries_each_turn(overlay.rivals, pins, deed, overlay.survey, overlay.wide)
-      and tries_no_other_turn(overlay.rivals, pins, deed, overlay.survey, overlay.wide)
+      and (if baseline.turn(deed, overlay.survey) returns turn {
+        is_turned(overlay.deed, deed, turn)
+      })
+      and tries_each_turn(overlay.rivals, baseline, deed, overlay.survey, overlay.wide)
+      and tries_no_other_turn(overlay.rivals, baseline, deed, overlay.survey, overlay.wide)
   }
 }
 
-// The deed is laid on each pin, at each turn that they could give.
+// The deed is laid on each held corner, at each turn that they could give.
 spec fn tries_each_turn(
   rivals: [Outline],
-  pins: Pins,
+  baseline: Baseline,
   deed: Outline,
   survey: Outline,
   wide: Gaps,
 ) -> Bool {
   every between: Gaps {
-    if between.is_among(wide) and pins.turn(deed, survey, between) returns turn {
-      (any rival in rivals { is_laid_on(rival, pins.first, deed, survey, turn) })
-        and any rival in rivals { is_laid_on(rival, pins.second, deed, survey, turn) }
+    if between.is_among(wide) and baseline.turn(deed, survey, between) returns turn {
+      (any rival in rivals { is_laid_on(rival, baseline.first, deed, survey, turn) })
+        and any rival in rivals { is_laid_on(rival, baseline.second, deed, survey, turn) }
     }
   }
 }
 
-// With no wide gap, the pins allow only one turn.
+// With no wide gap, they allow only one turn.
 spec fn tries_no_other_turn(
   rivals: [Outline],
-  pins: Pins,
+  baseline: Baseline,
   deed: Outline,
   survey: Outline,
   wide: Gaps,
 ) -> Bool {
-  if wide == no_gaps and pins.turn(deed, survey) returns turn {
+  if wide == no_gaps and baseline.turn(deed, survey) returns turn {
     every rival in rivals { is_turned(rival, deed, turn) }
   }
 }
@@ -168,16 +170,16 @@ pub spec fn is_laid_on(
   }
 }
 
-fn rivals_on(pins: Pins, deed: Outline, survey: Outline, wide: Gaps) -> List<Outline> {
+fn rivals_on(baseline: Baseline, deed: Outline, survey: Outline, wide: Gaps) -> List<Outline> {
   claim every rival in result { has_same_shape(rival.courses, deed.courses) }
-  claim tries_each_turn(result, pins, deed, survey, wide)
-  claim tries_no_other_turn(result, pins, deed, survey, wide)
+  claim tries_each_turn(result, baseline, deed, survey, wide)
+  claim tries_no_other_turn(result, baseline, deed, survey, wide)
 
   var rivals = List<Outline>()
   for between in wide.choices() {
-    turn = pins.turn(deed, survey, between)
-    rivals.push(laid_on(pins.first, deed, survey, turn))
-    rivals.push(laid_on(pins.second, deed, survey, turn))
+    turn = baseline.turn(deed, survey, between)
+    rivals.push(laid_on(baseline.first, deed, survey, turn))
+    rivals.push(laid_on(baseline.second, deed, survey, turn))
   }
 
   rivals

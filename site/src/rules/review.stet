@@ -1,4 +1,5 @@
 // The decision on a building, from everything that's known about its lot.
+import ./baseline { Baseline, Gaps }
 import ./boundary { is_beside }
 import ./building { Building }
 import ./description { Description }
@@ -6,7 +7,6 @@ import ./distances { Distances, Kind }
 import ./outline { Outline }
 import ./overlay { is_laid_on }
 import ./pairing { LinePair, lines_along, pair_lines }
-import ./pins { Gaps, Pins }
 import ./setback { Siting, Standing, Verdict, verdict_for }
 import ./source { Source }
 import ./zoning { Zoning }
@@ -185,7 +185,7 @@ pub proof fn two_holds_clear_nothing_too_close(building: Building, zoning: Zonin
   claim if comparison.overlay is some(laid)
       and laid.held.pairs is [first, second]
       and between.is_among(laid.wide)
-      and Pins { first, second }.turn(deed, laid.survey, between) returns turn
+      and Baseline { first, second }.turn(deed, laid.survey, between) returns turn
       and Review.of(building, zoning) returns decision
       and decision?.verdict == :clear {
     every pair in [first, second] {
@@ -204,7 +204,7 @@ pub proof fn two_holds_clear_nothing_too_close(building: Building, zoning: Zonin
   if comparison.overlay is some(laid)
       and laid.held.pairs is [first, second]
       and between.is_among(laid.wide)
-      and Pins { first, second }.turn(deed, laid.survey, between) returns turn {
+      and Baseline { first, second }.turn(deed, laid.survey, between) returns turn {
     prove any rival in laid.rivals { is_laid_on(rival, first, deed, laid.survey, turn) }
     prove any rival in laid.rivals { is_laid_on(rival, second, deed, laid.survey, turn) }
   }

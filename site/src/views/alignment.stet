@@ -1,8 +1,8 @@
 // How the deed was laid over the survey, and how their corners and lines then compare.
 import ../desk
+import ../rules/baseline { Baseline }
 import ../rules/fit { Fit, largest_usual_turn }
 import ../rules/overlay { Overlay }
-import ../rules/pins { Pins }
 import ../wording
 import ./line_table { LineTable }
 
@@ -40,7 +40,7 @@ fn doubt_text(overlay: Overlay) -> Text {
 fn north_text(overlay: Overlay) -> Text {
   basis = match overlay.guide {
     :fit(fit) => fit_text(overlay, fit)
-    :pins(pins) => pins_text(overlay, pins)
+    :baseline(baseline) => baseline_text(overlay, baseline)
   }
 
   if overlay.turn == 0 { return "Both use the same north. The deed's {basis}" }
@@ -56,11 +56,11 @@ fn fit_text(overlay: Overlay, fit: Fit) -> Text {
     + "{wording.corner(:deed, fit.deed_corner)} is on {wording.corner(:survey, fit.survey_corner)}."
 }
 
-fn pins_text(overlay: Overlay, pins: Pins) -> Text {
+fn baseline_text(overlay: Overlay, baseline: Baseline) -> Text {
   text =
     "straight line between the held corners, {wording.held(overlay.held)}, lies along the survey's."
-  by_deed = wording.feet(pins.in_deed(overlay.deed).length())
-  by_survey = wording.feet(pins.in_survey(overlay.survey).length())
+  by_deed = wording.feet(baseline.in_deed(overlay.deed).length())
+  by_survey = wording.feet(baseline.in_survey(overlay.survey).length())
   if by_deed == by_survey { return text }
 
   "{text} It's {by_deed} in the deed and {by_survey} in the survey, so each corner is off by half "

@@ -77,7 +77,7 @@ fn reason_for(review: Review) -> Text {
     }
   }
 
-  has_two_holds = desk.overlay?.held.pins() is not none
+  has_two_holds = desk.overlay?.held.baseline() is not none
   if review.deed_standing == :in_doubt and not has_two_holds { return doubt_reason() }
   distances = if desk.required.are_equal() {
     "The building must be {one_distance()} from each line. It's {nearest(review, :deed)}, "

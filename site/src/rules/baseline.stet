@@ -1,10 +1,10 @@
-// Lays a deed by two corners that have both been found on the ground.
+// The straight line between two held corners, which the deed is laid by. It may cross the lot.
 import ./course { Turn, turn_between }
 import ./outline { Outline }
 import ./pairing { CornerPair }
 import ./point { Point, Segment }
 
-pub data Pins { first: CornerPair, second: CornerPair }
+pub data Baseline { first: CornerPair, second: CornerPair }
 
 // Picks out the deed's gap, the survey's, both or neither.
 pub data Gaps { deed: Bool = false, survey: Bool = false }
@@ -15,7 +15,7 @@ pub fn Gaps.is_among(self, others: Gaps) -> Bool {
   (others.deed or not @deed) and (others.survey or not @survey)
 }
 
-// Each of these gaps may lie between two pins, or may not.
+// Each of these gaps may lie between the two corners, or may not.
 pub fn Gaps.choices(self) -> List<Gaps> {
   claim every it: Gaps { result.has(it) == it.is_among(self) }
 
@@ -24,18 +24,17 @@ pub fn Gaps.choices(self) -> List<Gaps> {
   )
 }
 
-// The straight line between them, which may cross the lot.
-pub fn Pins.in_deed(self, deed: Outline) -> Segment {
+pub fn Baseline.in_deed(self, deed: Outline) -> Segment {
   Segment { from: deed.points[@first.deed], to: deed.points[@second.deed] }
 }
 
-pub fn Pins.in_survey(self, survey: Outline) -> Segment {
+pub fn Baseline.in_survey(self, survey: Outline) -> Segment {
   Segment { from: survey.points[@first.survey], to: survey.points[@second.survey] }
 }
 
 // The turn that points the deed's line the way of the survey's, to the nearest second. The gaps
-// that are `between` the pins are taken to be in the calls that lead from one to the other.
-pub fn Pins.turn(self, deed: Outline, survey: Outline, between: Gaps = no_gaps) -> Turn {
+// that are `between` its ends are taken to be in the calls that lead from one to the other.
+pub fn Baseline.turn(self, deed: Outline, survey: Outline, between: Gaps = no_gaps) -> Turn {
   along = step_across(deed, @first.deed, @second.deed, between.deed)
   wanted = step_across(survey, @first.survey, @second.survey, between.survey)
   turn_between(along, wanted)
@@ -49,8 +48,8 @@ fn step_across(outline: Outline, from: Int, to: Int, has_gap: Bool) -> Point {
   if from < to { step + gap } else { step - gap }
 }
 
-// The two lines may differ in length. Their middles meet, so that neither pin counts for more.
-pub fn Pins.lay(self, deed: Outline, survey: Outline, turn: Turn) -> Outline {
+// The two lines may differ in length. Their middles meet, so that neither end counts for more.
+pub fn Baseline.lay(self, deed: Outline, survey: Outline, turn: Turn) -> Outline {
   turned = deed.aligned(turn, 0, deed.points[0])
   slide = @in_survey(survey).middle() - @in_deed(turned).middle()
   deed.aligned(turn, 0, turned.points[0] + slide)
