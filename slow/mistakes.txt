@@ -136,26 +136,26 @@ desk: holding
 + if source == :deed { it.lot.held = nothing_held }
 
 rules/overlay: rules/overlay
-- holding(way, held).apply(deed, survey)
-+ way.apply(deed, survey)
+- holding(fit, held).apply(deed, survey)
++ fit.apply(deed, survey)
 
 rules/overlay: rules/overlay
 - survey).has(pair)
 + survey).has(CornerPair { ..pair, deed: -1 })
 
-rules/fit: rules/fit rules/review
-- cutoff = closest_of(own).misfit + close_call
-+ cutoff = closest_of(own).misfit + close_call / 100.0
+rules/fit: rules/fitting rules/review
+- @misfit <= handicap * other.misfit + close_call
++ @misfit <= handicap * other.misfit + close_call / 100.0
 
-rules/fit: rules/review
-- likely: close + elsewhere
-+ likely: close
+rules/fitting: rules/review
+- rivals: (close + lost_by_inches)
++ rivals: (close + lost_by_inches[..0])
 
-rules/fit: rules/fit
+rules/fit: rules/fitting
 - sorted_by(run => -run.length)
 + sorted_by(run => run.length)
 
-rules/fit: rules/fit
+rules/fit: rules/fitting
 - (along, run.end, target.end),
 + (along, run.start, target.start),
 
@@ -495,7 +495,7 @@ rules/baseline: rules/baseline
 
 rules/overlay: holding
 - rivals: rivals_on(baseline, deed, survey, wide),
-+ rivals: rivals_on(baseline, deed, survey, wide) + fitting.likely.map(it => it.apply(deed, survey)),
++ rivals: rivals_on(baseline, deed, survey, wide) + fitting.rivals.map(it => it.apply(deed, survey)),
 
 rules/overlay: holding
 - is_in_doubt: false,
@@ -571,7 +571,7 @@ rules/pairing: rules/zoning
 
 # The deed isn't laid upside down or sideways.
 
-rules/fit: rules/way_round
+rules/fitting: rules/way_round
 - deed_runs: without_stakes(deed)
 + deed_runs: each_line(deed) + without_stakes(deed)[..0]
 
@@ -587,9 +587,9 @@ rules/way_round: rules/way_round
 - loosest_standard = 200
 + loosest_standard = 2
 
-rules/way_round: rules/fit
-- inches = 0.5
-+ inches = 0.01
+rules/way_round: rules/fitting
+- rounding_feet = 0.5
++ rounding_feet = 0.01
 
 rules/way_round: rules/way_round
 - (it.turn.abs(), it.deed_corner)

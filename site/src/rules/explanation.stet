@@ -2,7 +2,8 @@
 import ./call { Call }
 import ./closure { allowed_gap, closure_of }
 import ./description { Correction, Description, corrected }
-import ./fit { close_call, fit }
+import ./fit { close_call }
+import ./fitting { Fitting }
 import ./outline { Outline }
 import ./point { Point }
 import ./slip { slips_in }
@@ -114,6 +115,6 @@ fn narrows_gap(outline: Outline, subject: Description) -> Bool {
 
 fn support_for(outline: Outline, other: Description) -> Support? {
   if not other.is_comparable() { return none }
-  best = fit(outline, other.outline).best
+  best = Fitting(outline, other.outline).best
   Support { misfit: best.misfit, agreeing_corners: best.agreeing_corners }
 }

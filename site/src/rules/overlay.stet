@@ -1,7 +1,8 @@
 // The deed, turned to the survey's north and laid over it.
 import ./baseline { Baseline, Gaps, no_gaps }
 import ./course { Turn, degree, swing_between }
-import ./fit { Fit, any_strays, fit, largest_usual_turn }
+import ./fit { Fit, largest_usual_turn, strays_from }
+import ./fitting { Fitting }
 import ./holds { Holds, nothing_held }
 import ./outline { Outline, has_same_shape }
 import ./pairing { CornerPair, LinePair, pair_corners, pair_lines }
@@ -13,13 +14,13 @@ pub type Guide = fit(Fit) | baseline(Baseline)
 // The turn is the caller's, so that the plan can show the deed before it was turned.
 pub fn Guide.lay(self, deed: Outline, survey: Outline, turn: Turn) -> Outline {
   match self {
-    :fit(way) => Fit { ..way, turn }.apply(deed, survey)
+    :fit(fit) => Fit { ..fit, turn }.apply(deed, survey)
     :baseline(baseline) => baseline.lay(deed, survey, turn)
   }
 }
 
-// `rivals` has the deed in each position that fits about as well, and `is_in_doubt` says that some
-// are far enough off to see, and that another hold could settle it. One corner that's `held`
+// `rivals` has the deed in each other position that fits about as well, and `is_in_doubt` says that
+// some are far enough off to see, and that another hold could settle it. One corner that's `held`
 // settles where the deed lies. A second settles its turn, but either of the two may have moved, and
 // a `wide` gap may lie between them.
 pub type Overlay {
@@ -52,13 +53,13 @@ pub fn Overlay.new(
 
   // No likely fit is dropped while no corner is held. Holding one drops no turn that's within 30°
   // of the one that's drawn.
-  claim if fit(deed, survey) returns fitting and result.held.pairs.size < 2 {
-    (result.held.pairs.size == 1 or result.rivals.size == fitting.likely.size)
-      and keeps_turns(result.rivals, fitting.likely, result.turn, deed)
+  claim if Fitting(deed, survey) returns fitting and result.held.pairs.size < 2 {
+    (result.held.pairs.size == 1 or result.rivals.size == fitting.rivals.size)
+      and keeps_turns(result.rivals, fitting.rivals, result.turn, deed)
   }
 
   // Holding doesn't change which corners are paired, and every hold on one of those pairs counts.
-  claim if fit(deed, survey) returns fitting
+  claim if Fitting(deed, survey) returns fitting
       and pair_corners(fitting.best.apply(deed, survey), survey) returns pairs {
     result.corners == pairs and result.held == held.among(pairs)
   }
@@ -70,14 +71,14 @@ pub fn Overlay.new(
 
   // Short of two holds, the deed has the best fit's turn, and lies on the corner that's held or
   // else on the fit's own.
-  claim if fit(deed, survey) returns fitting and result.held.pairs.size < 2 {
+  claim if Fitting(deed, survey) returns fitting and result.held.pairs.size < 2 {
     best = fitting.best
     pivot = result.held.pairs.first()
       else CornerPair { deed: best.deed_corner, survey: best.survey_corner }
     identical(result.deed, deed.aligned(best.turn, pivot.deed, survey.points[pivot.survey]))
   }
 
-  fitting = fit(deed, survey)
+  fitting = Fitting(deed, survey)
   corners = pair_corners(fitting.best.apply(deed, survey), survey)
   known = held.among(corners)
   if known.baseline() is some(baseline) {
@@ -100,7 +101,7 @@ pub fn Overlay.new(
   pivot = known.pairs.first()
   chosen = holding(fitting.best, pivot)
   aligned = chosen.apply(deed, survey)
-  rivals = rivals_of(chosen, fitting.likely, pivot, deed, survey)
+  rivals = rivals_of(chosen, fitting.rivals, pivot, deed, survey)
   Overlay {
     deed: aligned,
     survey,
@@ -109,7 +110,11 @@ pub fn Overlay.new(
     held: known,
     wide,
     rivals,
-    is_in_doubt: if pivot is none { fitting.is_in_doubt } else { any_strays(rivals, aligned) },
+    is_in_doubt: if pivot is none {
+      fitting.is_in_doubt
+    } else {
+      rivals.any(it => strays_from(it, aligned))
+    },
     corners,
     lines: pair_lines(aligned, survey),
   }
@@ -204,18 +209,18 @@ fn rivals_of(
   claim keeps_turns(result, likely, chosen.turn, deed)
 
   var rivals = List<Outline>()
-  for way in likely {
-    if is_ruled_out(way, chosen, held, deed, survey) { continue }
-    rivals.push(holding(way, held).apply(deed, survey))
+  for fit in likely {
+    if is_ruled_out(fit, chosen, held, deed, survey) { continue }
+    rivals.push(holding(fit, held).apply(deed, survey))
   }
 
   rivals
 }
 
 spec fn keeps_turns(rivals: [Outline], likely: [Fit], drawn: Turn, deed: Outline) -> Bool {
-  every way in likely {
-    if swing_between(way.turn, drawn) <= 30 * degree {
-      any rival in rivals { is_turned(rival, deed, way.turn) }
+  every fit in likely {
+    if swing_between(fit.turn, drawn) <= 30 * degree {
+      any rival in rivals { is_turned(rival, deed, fit.turn) }
     }
   }
 }
@@ -226,9 +231,9 @@ spec fn is_turned(placing: Outline, deed: Outline, turn: Turn) -> Bool {
     and every i, course in deed.courses { placing.courses[i] == course.turned(turn) }
 }
 
-fn holding(way: Fit, held: CornerPair?) -> Fit {
-  pair = held else return way
-  Fit { ..way, deed_corner: pair.deed, survey_corner: pair.survey }
+fn holding(fit: Fit, held: CornerPair?) -> Fit {
+  pair = held else return fit
+  Fit { ..fit, deed_corner: pair.deed, survey_corner: pair.survey }
 }
 
 // The deed can still swing about a held corner. So that only rules out a fit that matches the

@@ -120,8 +120,8 @@ test "a house that's cleared stays clear, whichever line a gap of over a foot is
 
   corners = house.footprint(overlay.survey) else panic("the survey has four lines")
   for position in positions {
-    for way in 0..8 {
-      boundary = mended(position, way / 2, way % 2 == 0)
+    for choice in 0..8 {
+      boundary = mended(position, choice / 2, choice % 2 == 0)
       expect corners.all(corner => boundary.distance_to(corner) >= 9.999)
     }
   }

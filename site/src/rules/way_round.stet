@@ -1,7 +1,7 @@
 // Chooses which way round a deed lies on a survey: upright, sideways, upside down or any other.
 import ./closure { closure_of, land_of }
 import ./course { Turn, swing_between }
-import ./fit { Fit, close_call, closest_of, largest_usual_turn }
+import ./fit { Fit, closest_of, largest_usual_turn }
 import ./outline { Outline }
 import ./slicing { unshared_land }
 
@@ -12,10 +12,15 @@ pub type WayRound { turn: Turn, earlier: List<Turn>, pub readonly fits: List<Fit
 const several_times = 3.0
 
 // A deed's figures are rounded, so strips that are this many feet wide all round count for nothing.
-const inches = 0.5
+const rounding_feet = 0.5
 
 // A copying error would look like land, so strips only count if both outlines close to this.
 const loosest_standard = 200
+
+// A rectangle fits as well upside down, so an unusual turn has to be far better to be chosen. A
+// misfit is a logarithm, so at twice another's, every corner can miss by 4 feet where the other's
+// miss by 1.
+const usual_handicap = 2.0
 
 pub fn WayRound.takes(self, turn: Turn) -> Bool {
   is_near(turn, @turn) and not @earlier.any(it => is_near(turn, it))
@@ -28,17 +33,10 @@ pub fn likely_ways_round(fits: [Fit], deed: Outline, survey: Outline) -> List<Wa
   ways = with_little_in_strips(ways_among(fits), deed, survey)
   kept = fits.filter(fit => ways.any(way => way.takes(fit.turn)))
   closest = closest_of(kept)
+  usual = kept.filter(it => is_near(it.turn, 0))
+  if usual.any(it => it.is_about_as_good_as(closest, handicap: usual_handicap)) { return [ways[0]] }
 
-  // A rectangle fits as well upside down, so an unusual turn has to be far better to be chosen.
-  is_usual_enough = kept.any(it => {
-    is_near(it.turn, 0)
-      and (it.misfit <= 2.0 * closest.misfit + close_call or it.is_roughly_as_good_as(closest))
-  })
-
-  if is_usual_enough { return [ways[0]] }
-
-  good =
-    kept.filter(it => it.misfit <= closest.misfit + close_call or it.is_roughly_as_good_as(closest))
+  good = kept.filter(it => it.is_about_as_good_as(closest))
   var likely = List<WayRound>()
   for fit in good.sorted_by(it => (it.turn.abs(), it.deed_corner)) {
     if not likely.any(way => way.takes(fit.turn)) {
@@ -73,6 +71,6 @@ fn with_little_in_strips(ways: [WayRound], deed: Outline, survey: Outline) -> Li
   })
 
   least = areas.min_by(area => area) else panic("there's always a fit")
-  too_much = max(several_times * least, inches * survey.perimeter())
+  too_much = max(several_times * least, rounding_feet * survey.perimeter())
   List.filled_by(ways.size, i => i).filter(i => areas[i] < too_much).map(i => ways[i])
 }
