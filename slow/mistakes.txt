@@ -292,8 +292,8 @@ views/verdict: three_distances
 + wording.hundredths(need.hundredths)
 
 views/clearance_table: three_distances
-- if desk.gap_allowance(source) > 0
-+ if desk.gap_allowance(source.other()) > 0
+- if gaps != no_gaps
++ if desk.wide_gaps.at_lines_of(source.other()) != no_gaps
 
 views/plan_building: three_distances
 - i == nearest or i == tightest
@@ -349,7 +349,7 @@ desk: shading
 
 # No building is cleared that a wide gap could put too close.
 
-rules/description: wide_gap
+rules/wide_gaps: wide_gap
 - gap > 100
 + gap >= 100
 
@@ -540,12 +540,12 @@ rules/baseline: rules/held_corners
 + if from < to { step - gap } else { step + gap }
 
 rules/comparison: rules/held_corners
-- survey: survey.wide_gap() is not none
-+ survey: false
+- held: held, wide: wide)
++ held: held, wide: WideGaps { deed: wide.deed })
 
-rules/comparison: rules/held_corners
-- { of_deed + of_survey }
-+ { max(of_deed, of_survey) }
+rules/wide_gaps: rules/held_corners
+- (@deed else 0) + (@survey else 0)
++ max(@deed else 0, @survey else 0)
 
 rules/review: holding
 - it.courses == zoning.deed.outline.courses

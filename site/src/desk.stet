@@ -33,6 +33,7 @@ pub live survey = Description(@survey_entry)
 
 live comparison = Comparison(@deed, @survey, @held)
 
+pub live wide_gaps = @comparison.wide
 pub live overlay = @comparison.overlay
 pub live differences = @comparison.differences
 
@@ -76,8 +77,6 @@ pub fn explanations(source: Source) -> List<Explanation> {
 pub fn description(source: Source) -> Description {
   if source == :deed { @deed } else { @survey }
 }
-
-pub fn gap_allowance(source: Source) -> Int { @comparison.gap_allowance(source) }
 
 pub fn blank_lot() -> Lot { @store.value.blank_lot() }
 

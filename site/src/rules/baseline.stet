@@ -3,26 +3,9 @@ import ./course { Turn, turn_between }
 import ./outline { Outline }
 import ./pairing { CornerPair }
 import ./point { Point, Segment }
+import ./wide_gaps { WideGaps, no_gaps }
 
 pub data Baseline { first: CornerPair, second: CornerPair }
-
-// Picks out the deed's gap, the survey's, both or neither.
-pub data Gaps { deed: Bool = false, survey: Bool = false }
-
-pub const no_gaps = Gaps {}
-
-pub fn Gaps.is_among(self, others: Gaps) -> Bool {
-  (others.deed or not @deed) and (others.survey or not @survey)
-}
-
-// Each of these gaps may lie between the two corners, or may not.
-pub fn Gaps.choices(self) -> List<Gaps> {
-  claim every it: Gaps { result.has(it) == it.is_among(self) }
-
-  [no_gaps, Gaps { deed: true }, Gaps { survey: true }, Gaps { deed: true, survey: true }].filter(
-    it => it.is_among(self)
-  )
-}
 
 pub fn Baseline.in_deed(self, deed: Outline) -> Segment {
   Segment { from: deed.points[@first.deed], to: deed.points[@second.deed] }
@@ -34,9 +17,9 @@ pub fn Baseline.in_survey(self, survey: Outline) -> Segment {
 
 // The turn that points the deed's line the way of the survey's, to the nearest second. The gaps
 // that are `between` its ends are taken to be in the calls that lead from one to the other.
-pub fn Baseline.turn(self, deed: Outline, survey: Outline, between: Gaps = no_gaps) -> Turn {
-  along = step_across(deed, @first.deed, @second.deed, between.deed)
-  wanted = step_across(survey, @first.survey, @second.survey, between.survey)
+pub fn Baseline.turn(self, deed: Outline, survey: Outline, between: WideGaps = no_gaps) -> Turn {
+  along = step_across(deed, @first.deed, @second.deed, between.deed is not none)
+  wanted = step_across(survey, @first.survey, @second.survey, between.survey is not none)
   turn_between(along, wanted)
 }
 

@@ -66,8 +66,8 @@ test "a gap between the pins is taken up there, whichever outline has it and whi
     (outline_of([(0, 1000), (90, 100), (180, 998), (270, 100)]), rectangle(100, 1000))
   baseline = each(baseline_at(0, 3), baseline_at(3, 0))
   expect baseline.turn(gapped, sound) == 4125 and baseline.turn(sound, gapped) == -4125
-  expect baseline.turn(gapped, sound, Gaps { deed: true }) == 0
-  expect baseline.turn(sound, gapped, Gaps { survey: true }) == 0
-  expect baseline.turn(gapped, gapped, Gaps { deed: true }) == -4125
-  expect baseline.turn(gapped, gapped, Gaps { deed: true, survey: true }) == 0
+  expect baseline.turn(gapped, sound, WideGaps { deed: 200 }) == 0
+  expect baseline.turn(sound, gapped, WideGaps { survey: 200 }) == 0
+  expect baseline.turn(gapped, gapped, WideGaps { deed: 200 }) == -4125
+  expect baseline.turn(gapped, gapped, WideGaps { deed: 200, survey: 200 }) == 0
 }

@@ -83,13 +83,6 @@ pub fn Description.new(entry: Entry) -> Description {
 // There's enough of it to draw against another, even if it doesn't close.
 pub fn Description.is_comparable(self) -> Bool { @unread is none and @calls.size >= 3 }
 
-// A closed outline's gap could be in any of its lines. This is that gap, in hundredths of a foot,
-// if it's shown as over a foot.
-pub fn Description.wide_gap(self) -> Int? {
-  gap = @outline.gap_hundredths()
-  if @condition == :closed and gap > 100 { gap } else { none }
-}
-
 pub fn Description.written_outline(self) -> Outline { Outline(@written.map(call => call.course)) }
 
 pub fn Description.accepting(self, corrections: [Correction]) -> Acceptance {

@@ -23,8 +23,8 @@ pub fn ground_of(zoning: Zoning) -> List<Enclosure>? {
     == (zoning.comparison.deed.condition == :closed
       and zoning.comparison.survey.condition == :closed)
   claim if result is some(ground)
-      and zoning.comparison.gap_allowance(:deed) returns at_deed
-      and zoning.comparison.gap_allowance(:survey) returns at_survey {
+      and zoning.comparison.allowance(:deed) returns at_deed
+      and zoning.comparison.allowance(:survey) returns at_survey {
     ground.size == zoning.rivals.size + 2
       and is_enclosure_of(ground[0], zoning.survey, at_survey)
       and is_enclosure_of(ground[1], zoning.deed, at_deed)
@@ -34,7 +34,7 @@ pub fn ground_of(zoning: Zoning) -> List<Enclosure>? {
   comparison = zoning.comparison
   if comparison.deed.condition != :closed or comparison.survey.condition != :closed { return none }
 
-  (at_deed, at_survey) = (comparison.gap_allowance(:deed), comparison.gap_allowance(:survey))
+  (at_deed, at_survey) = (comparison.allowance(:deed), comparison.allowance(:survey))
   rivals = zoning.rivals.map(rival => enclosure_of(rival, at_deed))
   [enclosure_of(zoning.survey, at_survey), enclosure_of(zoning.deed, at_deed)] + rivals
 }
@@ -64,8 +64,8 @@ pub proof fn is_cleared_just_on_the_ground(building: Building, zoning: Zoning) {
   if footprint.size > 0
       and ground_of(zoning) returns found
       and found is some(ground)
-      and zoning.comparison.gap_allowance(:deed) returns at_deed
-      and zoning.comparison.gap_allowance(:survey) returns at_survey {
+      and zoning.comparison.allowance(:deed) returns at_deed
+      and zoning.comparison.allowance(:survey) returns at_survey {
     stands_just_if_clear(footprint, ground[0], zoning.survey, at_survey)
     stands_just_if_clear(footprint, ground[1], zoning.deed, at_deed)
     prove every i, rival in zoning.rivals {

@@ -1,5 +1,5 @@
 // The deed, turned to the survey's north and laid over it.
-import ./baseline { Baseline, Gaps, no_gaps }
+import ./baseline { Baseline }
 import ./course { Turn, degree, swing_between }
 import ./fit { Fit, largest_usual_turn, strays_from }
 import ./fitting { Fitting }
@@ -7,6 +7,7 @@ import ./holds { Holds, nothing_held }
 import ./outline { Outline, has_same_shape }
 import ./pairing { CornerPair, LinePair, pair_corners, pair_lines }
 import ./source { Source }
+import ./wide_gaps { WideGaps, no_gaps }
 
 // What the deed is laid by: a line and a corner, or the line between two held corners.
 pub type Guide = fit(Fit) | baseline(Baseline)
@@ -22,14 +23,13 @@ pub fn Guide.lay(self, deed: Outline, survey: Outline, turn: Turn) -> Outline {
 // `rivals` has the deed in each other position that fits about as well, and `is_in_doubt` says that
 // some are far enough off to see, and that another hold could settle it. One corner that's `held`
 // settles where the deed lies. A second settles its turn, but either of the two may have moved, and
-// a `wide` gap may lie between them.
+// a wide gap may lie between them.
 pub type Overlay {
   pub readonly deed: Outline,
   pub readonly survey: Outline,
   pub readonly guide: Guide,
   pub readonly turn: Turn,
   pub readonly held: Holds,
-  pub readonly wide: Gaps,
   pub readonly rivals: List<Outline>,
   pub readonly is_in_doubt: Bool,
   pub readonly corners: List<CornerPair>,
@@ -42,7 +42,7 @@ pub fn Overlay.new(
   deed: Outline,
   survey: Outline,
   held: Holds = nothing_held,
-  wide: Gaps = no_gaps,
+  wide: WideGaps = no_gaps,
 ) -> Overlay {
   require deed.courses.size > 0, survey.courses.size > 0
 
@@ -67,7 +67,7 @@ pub fn Overlay.new(
   // The turn that's reported is the one that's drawn, and the lines are paired as they then lie.
   claim is_turned(result.deed, deed, result.turn)
   claim if pair_lines(result.deed, survey) returns pairs { result.lines == pairs }
-  claim result.wide == wide and follows_baseline(result, deed)
+  claim follows_baseline(result, deed, wide)
 
   // Short of two holds, the deed has the best fit's turn, and lies on the corner that's held or
   // else on the fit's own.
@@ -90,7 +90,6 @@ pub fn Overlay.new(
       guide: :baseline(baseline),
       turn,
       held: known,
-      wide,
       rivals: rivals_on(baseline, deed, survey, wide),
       is_in_doubt: false,
       corners,
@@ -108,7 +107,6 @@ pub fn Overlay.new(
     guide: :fit(chosen),
     turn: chosen.turn,
     held: known,
-    wide,
     rivals,
     is_in_doubt: if pivot is none {
       fitting.is_in_doubt
@@ -121,15 +119,15 @@ pub fn Overlay.new(
 }
 
 // While two corners are held, the deed is drawn at the turn that they give.
-pub spec fn follows_baseline(overlay: Overlay, deed: Outline) -> Bool {
+pub spec fn follows_baseline(overlay: Overlay, deed: Outline, wide: WideGaps) -> Bool {
   if overlay.held.pairs is [first, second] {
     baseline = Baseline { first, second }
     not overlay.is_in_doubt
       and (if baseline.turn(deed, overlay.survey) returns turn {
         is_turned(overlay.deed, deed, turn)
       })
-      and tries_each_turn(overlay.rivals, baseline, deed, overlay.survey, overlay.wide)
-      and tries_no_other_turn(overlay.rivals, baseline, deed, overlay.survey, overlay.wide)
+      and tries_each_turn(overlay.rivals, baseline, deed, overlay.survey, wide)
+      and tries_no_other_turn(overlay.rivals, baseline, deed, overlay.survey, wide)
   }
 }
 
@@ -139,9 +137,9 @@ spec fn tries_each_turn(
   baseline: Baseline,
   deed: Outline,
   survey: Outline,
-  wide: Gaps,
+  wide: WideGaps,
 ) -> Bool {
-  every between: Gaps {
+  every between: WideGaps {
     if between.is_among(wide) and baseline.turn(deed, survey, between) returns turn {
       (any rival in rivals { is_laid_on(rival, baseline.first, deed, survey, turn) })
         and any rival in rivals { is_laid_on(rival, baseline.second, deed, survey, turn) }
@@ -155,7 +153,7 @@ spec fn tries_no_other_turn(
   baseline: Baseline,
   deed: Outline,
   survey: Outline,
-  wide: Gaps,
+  wide: WideGaps,
 ) -> Bool {
   if wide == no_gaps and baseline.turn(deed, survey) returns turn {
     every rival in rivals { is_turned(rival, deed, turn) }
@@ -175,7 +173,7 @@ pub spec fn is_laid_on(
   }
 }
 
-fn rivals_on(baseline: Baseline, deed: Outline, survey: Outline, wide: Gaps) -> List<Outline> {
+fn rivals_on(baseline: Baseline, deed: Outline, survey: Outline, wide: WideGaps) -> List<Outline> {
   claim every rival in result { has_same_shape(rival.courses, deed.courses) }
   claim tries_each_turn(result, baseline, deed, survey, wide)
   claim tries_no_other_turn(result, baseline, deed, survey, wide)

@@ -1,5 +1,5 @@
 // The decision on a building, from everything that's known about its lot.
-import ./baseline { Baseline, Gaps }
+import ./baseline { Baseline }
 import ./boundary { is_beside }
 import ./building { Building }
 import ./description { Description }
@@ -9,6 +9,7 @@ import ./overlay { is_laid_on }
 import ./pairing { LinePair, lines_along, pair_lines }
 import ./setback { Siting, Standing, Verdict, verdict_for }
 import ./source { Source }
+import ./wide_gaps { WideGaps }
 import ./zoning { Zoning }
 
 // `deed` is for the position that's drawn, and `tightest_deed` for the one with the least to spare.
@@ -60,8 +61,8 @@ pub fn Review.of(building: Building, zoning: Zoning) -> Review? {
   spec are_closed = comparison.deed.condition == :closed and comparison.survey.condition == :closed
   claim if result is some(review) { are_closed or review.verdict == :needs_surveyor }
   claim if result is some(review)
-      and comparison.gap_allowance(:deed) returns at_deed
-      and comparison.gap_allowance(:survey) returns at_survey {
+      and comparison.allowance(:deed) returns at_deed
+      and comparison.allowance(:survey) returns at_survey {
     (review.verdict == :clear)
       == (are_closed
         and is_clear(review.survey, at_survey)
@@ -83,9 +84,9 @@ pub fn Review.of(building: Building, zoning: Zoning) -> Review? {
   corners = try building.footprint(survey.outline)
   (by_deed, by_survey) = (Siting(corners, zoning.deed), Siting(corners, zoning.survey))
   by_rivals = zoning.rivals.map(rival => Siting(corners, rival))
-  allowance = zoning.comparison.gap_allowance(:deed)
+  allowance = zoning.comparison.allowance(:deed)
   deed_standing = standing_of(deed, by_deed, by_rivals, allowance)
-  survey_standing = standing_of(survey, by_survey, [], zoning.comparison.gap_allowance(:survey))
+  survey_standing = standing_of(survey, by_survey, [], zoning.comparison.allowance(:survey))
   verdict = verdict_for(deed_standing, survey_standing)
   tightest_deed = ([by_deed] + by_rivals).min_by(it => it.least_spare()) else by_deed
   swaying = List
@@ -149,8 +150,8 @@ pub proof fn none_is_cleared_within_a_gap(building: Building, zoning: Zoning) {
       and decision?.verdict == :clear
       and comparison.deed.outline.gap_hundredths() returns _
       and comparison.survey.outline.gap_hundredths() returns _
-      and comparison.gap_allowance(:deed) returns at_deed
-      and comparison.gap_allowance(:survey) returns at_survey {
+      and comparison.allowance(:deed) returns at_deed
+      and comparison.allowance(:survey) returns at_survey {
     covers_gap(at_survey, comparison.survey.outline)
       and covers_gap(at_deed - at_survey, comparison.deed.outline)
       and is_clear(Siting(footprint, zoning.survey), at_survey)
@@ -178,13 +179,17 @@ spec fn covers_gap(hundredths: Int, outline: Outline) -> Bool {
 
 // Two held corners clear no building that's too close with the deed laid on either one, whichever
 // wide gaps are between them.
-pub proof fn two_holds_clear_nothing_too_close(building: Building, zoning: Zoning, between: Gaps) {
+pub proof fn two_holds_clear_nothing_too_close(
+  building: Building,
+  zoning: Zoning,
+  between: WideGaps,
+) {
   spec comparison = zoning.comparison
   spec deed = comparison.deed.outline
   spec footprint = building.footprint(comparison.survey.outline) else []
   claim if comparison.overlay is some(laid)
       and laid.held.pairs is [first, second]
-      and between.is_among(laid.wide)
+      and between.is_among(comparison.wide)
       and Baseline { first, second }.turn(deed, laid.survey, between) returns turn
       and Review.of(building, zoning) returns decision
       and decision?.verdict == :clear {
@@ -203,7 +208,7 @@ pub proof fn two_holds_clear_nothing_too_close(building: Building, zoning: Zonin
 
   if comparison.overlay is some(laid)
       and laid.held.pairs is [first, second]
-      and between.is_among(laid.wide)
+      and between.is_among(comparison.wide)
       and Baseline { first, second }.turn(deed, laid.survey, between) returns turn {
     prove any rival in laid.rivals { is_laid_on(rival, first, deed, laid.survey, turn) }
     prove any rival in laid.rivals { is_laid_on(rival, second, deed, laid.survey, turn) }

@@ -7,6 +7,7 @@ import ../rules/overlay { Overlay }
 import ../rules/review { Review }
 import ../rules/setback { Clearance }
 import ../rules/source { Source }
+import ../rules/wide_gaps { WideGaps, no_gaps }
 import ../wording
 import ./figure_table { FigureTable }
 
@@ -60,23 +61,23 @@ view Line(source: Source, name: Str, clearance: Clearance?) {
     if clearance?.need.kind is some(kind) { " {kind.name}" }
   </span>
   if clearance is some(it) {
+    gaps = desk.wide_gaps.at_lines_of(source)
     <small class="need">
       <span class="whole">"Needs {wording.hundredths(it.need.hundredths)}"</span>
       {why(it.need.basis)}
-      if desk.gap_allowance(source) > 0 {
+      if gaps != no_gaps {
         ", or "
-        <span class="whole">
-          {wording.hundredths(it.need.hundredths + desk.gap_allowance(source))}
-        </span>
-        " with {gaps_at(source)}"
+        <span class="whole">{wording.hundredths(it.need.hundredths + gaps.total())}</span>
+        " with {name_of_gaps(gaps, source)}"
       }
     </small>
   }
 }
 
-fn gaps_at(source: Source) -> Text {
-  if source == :survey or desk.survey.wide_gap() is none { return "the gap" }
-  if desk.deed.wide_gap() is none { "the survey's gap" } else { "both gaps" }
+fn name_of_gaps(gaps: WideGaps, source: Source) -> Text {
+  other = source.other()
+  if gaps.of(other) is none { return "the gap" }
+  if gaps.of(source) is none { "the {other.name}'s gap" } else { "both gaps" }
 }
 
 table why(basis: Basis) -> Str {

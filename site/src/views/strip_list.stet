@@ -26,9 +26,7 @@ pub view StripList() {
         <p>
           "None. Both describe the same land, to within {wording.feet(hairline)}."
           for source in Source.all {
-            if desk.description(source).wide_gap() is some(gap) {
-              " {wording.wide_gap(source, gap)}"
-            }
+            if desk.wide_gaps.of(source) is some(gap) { " {wording.wide_gap(source, gap)}" }
           }
         </p>
       } else {

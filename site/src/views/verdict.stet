@@ -105,7 +105,7 @@ fn moved_pin_reason(review: Review) -> Text? {
 fn turn_reason(review: Review) -> Text? {
   if not review.is_swayed_by_turn { return none }
   gaps = Source.all.filter_map(source => {
-    "{source.name}'s gap of {wording.hundredths(try desk.description(source).wide_gap())}"
+    "{source.name}'s gap of {wording.hundredths(try desk.wide_gaps.of(source))}"
   })
 
   "The {gaps.join(" or the ")} may lie between the held corners, which would turn the deed. The "
@@ -127,17 +127,13 @@ fn doubt_reason() -> Text {
 }
 
 fn gap_reason(review: Review, source: Source) -> Text? {
-  (drawn, extra) = (review.siting(source), desk.gap_allowance(source))
+  gaps = desk.wide_gaps.at_lines_of(source)
+  (drawn, extra) = (review.siting(source), gaps.total())
   is_tight = drawn.meets() and not drawn.has_room_for(extra)
   if not is_tight and review.standing(source) != :within_gap { return none }
 
-  own = desk.description(source).wide_gap().map(gap => wording.wide_gap(source, gap))
-  placing = if source == :deed {
-    desk.survey.wide_gap().map(gap => placing_text(gap))
-  } else {
-    none
-  }
-
+  own = gaps.of(source).map(gap => wording.wide_gap(source, gap))
+  placing = gaps.of(source.other()).map(gap => placing_text(gap))
   (lines, each_line) = if placing is none {
     ("them", "each")
   } else {
