@@ -562,8 +562,8 @@ rules/pairing: rules/boundary
 + least_stretch = 0.9995
 
 rules/pairing: rules/boundary
-- if is_backward { course.reversed() } else { course }
-+ if is_backward { course } else { course }
+- if is_backward { deed.courses[i].reversed() }
++ if is_backward { deed.courses[i] }
 
 rules/pairing: rules/zoning
 - other.part.distance_to(middle) < 1e-6

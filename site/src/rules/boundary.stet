@@ -1,7 +1,7 @@
 // An outline, with the distance that each of its lines needs.
 import ./distances { Distances, Kind }
 import ./outline { Outline }
-import ./pairing { LinePair, lines_along, pair_lines }
+import ./pairing { Beside, beside_each_line }
 
 // Distances are judged in hundredths of a foot, which is how they're shown. So the figure that the
 // clerk reads is the very one that passed or failed.
@@ -59,77 +59,51 @@ pub spec fn follows_marks(survey: Boundary, kinds: [Kind?], required: Distances)
 pub fn paired_boundary(deed: Outline, survey: Boundary, required: Distances) -> Boundary {
   require deed.courses.size > 0
 
-  claim identical(result.outline, deed) and follows_pairs(result, survey, required)
+  claim identical(result.outline, deed) and follows_lines_beside(result, survey, required)
 
-  (pairs, along) = (pair_lines(deed, survey.outline), lines_along(deed, survey.outline))
-  needs = List.filled_by(deed.courses.size, i => need_of(i, pairs, along, survey.needs, required))
-  Boundary(deed, needs)
+  Boundary(
+    deed,
+    beside_each_line(deed, survey.outline).map(it => need_of(it, survey.needs, required)),
+  )
 }
 
-pub spec fn follows_pairs(deed: Boundary, survey: Boundary, required: Distances) -> Bool {
-  if pair_lines(deed.outline, survey.outline) returns pairs
-      and lines_along(deed.outline, survey.outline) returns along {
+pub spec fn follows_lines_beside(deed: Boundary, survey: Boundary, required: Distances) -> Bool {
+  if beside_each_line(deed.outline, survey.outline) returns besides {
     every i, need in deed.needs {
-      is_greatest(need.hundredths, i, pairs, along, survey.needs, required)
+      is_greatest(need.hundredths, besides[i], survey.needs, required)
     }
   }
 }
 
 // It's the greatest that's needed by any of the line's partners, or by any line that it runs along.
 // If it has no partner, it's the greatest of the three.
-spec fn is_greatest(
-  hundredths: Int,
-  line: Int,
-  pairs: [LinePair],
-  along: [LinePair],
-  survey: [Need],
-  required: Distances,
-) -> Bool {
-  if any j in 0..survey.size { pairs.has(LinePair { deed: line, survey: j }) } {
+spec fn is_greatest(hundredths: Int, beside: Beside, survey: [Need], required: Distances) -> Bool {
+  if any j in 0..survey.size { beside.partners.has(j) } {
     (every j, need in survey {
-      if is_beside(line, j, pairs, along) { need.hundredths <= hundredths }
-    })
-      and any j, need in survey {
-        is_beside(line, j, pairs, along) and need.hundredths == hundredths
-      }
+      if beside.has(j) { need.hundredths <= hundredths }
+    }) and any j, need in survey { beside.has(j) and need.hundredths == hundredths }
   } else {
     hundredths == most_of(required)
   }
-}
-
-pub spec fn is_beside(deed: Int, survey: Int, pairs: [LinePair], along: [LinePair]) -> Bool {
-  pairs.has(LinePair { deed, survey }) or along.has(LinePair { deed, survey })
 }
 
 spec fn most_of(required: Distances) -> Int {
   max(required.front.units, max(required.side.units, required.rear.units))
 }
 
-fn need_of(
-  line: Int,
-  pairs: [LinePair],
-  along: [LinePair],
-  survey: [Need],
-  required: Distances,
-) -> Need {
-  claim is_greatest(result.hundredths, line, pairs, along, survey, required)
+fn need_of(beside: Beside, survey: [Need], required: Distances) -> Need {
+  claim is_greatest(result.hundredths, beside, survey, required)
 
-  partners = survey_lines_of(line, pairs)
-  greatest = partners.min_by(j => -survey[j].hundredths)
+  greatest = beside.partners.min_by(j => -survey[j].hundredths)
     else return Need { hundredths: required.greatest().units, basis: :no_partner }
 
-  if survey_lines_of(line, along).min_by(j => -survey[j].hundredths) is some(other)
+  if beside.along.min_by(j => -survey[j].hundredths) is some(other)
       and survey[other].hundredths > survey[greatest].hundredths {
     return Need { ..survey[other], basis: :other_line }
   }
 
-  Need { ..survey[greatest], basis: if partners.size > 1 { :several_partners } else { :own } }
-}
-
-fn survey_lines_of(line: Int, pairs: [LinePair]) -> List<Int> {
-  claim every j: Int {
-    result.has(j) == pairs.has(LinePair { deed: line, survey: j })
+  Need {
+    ..survey[greatest],
+    basis: if beside.partners.size > 1 { :several_partners } else { :own },
   }
-
-  pairs.filter(pair => pair.deed == line).filter_map(pair => pair.survey)
 }

@@ -64,25 +64,50 @@ pub fn pair_lines(deed: Outline, survey: Outline) -> List<LinePair> {
   pairs
 }
 
-// The part of a deed line that's straight across from one of the survey's.
-data Stretch { survey_line: Int, part: Segment }
+// The survey's lines that lie beside one of the deed's. Its `partners` go by the lines' middles, so
+// where both descriptions have stakes, they miss some of those that it runs `along`.
+pub data Beside { partners: List<Int>, along: List<Int> }
 
-// Pairs each deed line with every survey line that it runs along. `pair_lines` goes by each line's
-// middle, so it misses some of these where both descriptions have stakes.
-pub fn lines_along(deed: Outline, survey: Outline) -> List<LinePair> {
-  is_backward = Ring(deed.points).is_clockwise() != Ring(survey.points).is_clockwise()
-  var pairs = List<LinePair>()
-  for i, course in deed.courses {
-    stretches =
-      stretches_of(deed.line(i), if is_backward { course.reversed() } else { course }, survey)
-    for stretch in stretches {
-      if not stretches.any(other => is_behind(stretch, other, survey)) {
-        pairs.push(LinePair { deed: i, survey: stretch.survey_line })
+pub spec fn Beside.has(self, survey_line: Int) -> Bool {
+  @partners.has(survey_line) or @along.has(survey_line)
+}
+
+pub fn beside_each_line(deed: Outline, survey: Outline) -> List<Beside> {
+  claim result.size == deed.courses.size
+
+  // The partners are the ones that the tables list.
+  claim if pair_lines(deed, survey) returns pairs {
+    every i, beside in result {
+      every j: Int {
+        beside.partners.has(j) == pairs.has(LinePair { deed: i, survey: j })
       }
     }
   }
 
-  pairs
+  pairs = pair_lines(deed, survey)
+  is_backward = Ring(deed.points).is_clockwise() != Ring(survey.points).is_clockwise()
+  List.filled_by(deed.courses.size, i => {
+    course = if is_backward { deed.courses[i].reversed() } else { deed.courses[i] }
+    Beside { partners: partners_of(i, pairs), along: lines_along(deed.line(i), course, survey) }
+  })
+}
+
+fn partners_of(deed_line: Int, pairs: [LinePair]) -> List<Int> {
+  claim every j: Int {
+    result.has(j) == pairs.has(LinePair { deed: deed_line, survey: j })
+  }
+
+  pairs.filter(pair => pair.deed == deed_line).filter_map(pair => pair.survey)
+}
+
+// The part of a deed line that's straight across from one of the survey's.
+data Stretch { survey_line: Int, part: Segment }
+
+fn lines_along(line: Segment, course: Course, survey: Outline) -> List<Int> {
+  stretches = stretches_of(line, course, survey)
+  stretches
+    .filter(it => not stretches.any(other => is_behind(it, other, survey)))
+    .map(it => it.survey_line)
 }
 
 // `course` goes round the lot the way that the survey does, so a narrow lot's far side is left out.

@@ -1,12 +1,11 @@
 // The decision on a building, from everything that's known about its lot.
 import ./baseline { Baseline }
-import ./boundary { is_beside }
 import ./building { Building }
 import ./description { Description }
 import ./distances { Distances, Kind }
 import ./outline { Outline }
 import ./overlay { is_laid_on }
-import ./pairing { LinePair, lines_along, pair_lines }
+import ./pairing { beside_each_line }
 import ./setback { Siting, Standing, Verdict, verdict_for }
 import ./source { Source }
 import ./wide_gaps { WideGaps }
@@ -122,14 +121,13 @@ pub proof fn none_is_cleared_too_near(building: Building, zoning: Zoning) {
 }
 
 spec fn is_far_enough_from(siting: Siting, deed: Outline, zoning: Zoning) -> Bool {
-  if pair_lines(deed, zoning.survey.outline) returns pairs
-      and lines_along(deed, zoning.survey.outline) returns along {
+  if beside_each_line(deed, zoning.survey.outline) returns besides {
     every i, it in siting.clearances {
       (every j, kind in zoning.kinds {
-        if is_beside(i, j, pairs, along) { is_far_enough(it.hundredths, kind, zoning.required) }
+        if besides[i].has(j) { is_far_enough(it.hundredths, kind, zoning.required) }
       })
         and (is_far_enough(it.hundredths, none, zoning.required)
-          or any j in 0..zoning.kinds.size { pairs.has(LinePair { deed: i, survey: j }) })
+          or any j in 0..zoning.kinds.size { besides[i].partners.has(j) })
     }
   }
 }

@@ -1,9 +1,11 @@
 // The town's distances, as they apply to each line of one lot.
-import ./boundary { Boundary, follows_marks, follows_pairs, marked_boundary, paired_boundary }
+import ./boundary {
+  Boundary, follows_marks, follows_lines_beside, marked_boundary, paired_boundary,
+}
 import ./comparison { Comparison }
 import ./distances { Distances, Kind }
 import ./marks { Marks, has_front, unmarked_lines }
-import ./pairing { lines_along, pair_lines }
+import ./pairing { beside_each_line }
 
 // `deed` is the position that's drawn. Only this file can make a Zoning, and every decision needs
 // one, so these claims hold for every decision.
@@ -23,10 +25,11 @@ pub type Zoning {
     and identical(@deed.outline, laid.deed)
     and @rivals.size == laid.rivals.size
     and every i, rival in @rivals { identical(rival.outline, laid.rivals[i]) }
-  // The survey's lines need what they're marked for, and each position's what they're paired with.
+  // The survey's lines need what they're marked for, and the deed's need the greatest of those
+  // that they're paired with or run along.
   claim follows_marks(@survey, @kinds, @required)
-  claim follows_pairs(@deed, @survey, @required)
-  claim every rival in @rivals { follows_pairs(rival, @survey, @required) }
+  claim follows_lines_beside(@deed, @survey, @required)
+  claim every rival in @rivals { follows_lines_beside(rival, @survey, @required) }
 
 spec fn is_complete(kinds: [Kind?]) -> Bool {
   (every kind in kinds { kind is not none }) and any kind in kinds { kind == Kind.front }
@@ -68,8 +71,7 @@ pub proof fn marks_change_nothing_if_equal(zoning: Zoning) {
   require zoning.required.front == zoning.required.side == zoning.required.rear
 
   claim every boundary in [zoning.survey, zoning.deed] + zoning.rivals {
-    if pair_lines(boundary.outline, zoning.survey.outline) returns _
-        and lines_along(boundary.outline, zoning.survey.outline) returns _ {
+    if beside_each_line(boundary.outline, zoning.survey.outline) returns _ {
       every need in boundary.needs + [boundary.gap] {
         need.hundredths == zoning.required.side.units
       }
