@@ -135,11 +135,11 @@ desk: holding
 - it.lot.held = nothing_held
 + if source == :deed { it.lot.held = nothing_held }
 
-rules/overlay: rules/overlay
+rules/positions: rules/overlay
 - holding(fit, held).apply(deed, survey)
 + fit.apply(deed, survey)
 
-rules/overlay: rules/overlay
+rules/positions: rules/overlay
 - survey).has(pair)
 + survey).has(CornerPair { ..pair, deed: -1 })
 
@@ -168,7 +168,7 @@ rules/pairing: rules/overlay
 + <= survey.perimeter()
 
 rules/comparison: rules/comparison
-- { differences(overlay.deed, overlay.survey) }
+- { differences(overlay.drawn(), overlay.survey) }
 + { differences(deed.outline, overlay.survey) }
 
 rules/strips: rules/strips
@@ -276,12 +276,12 @@ rules/boundary: rules/zoning
 + partners.size > 2
 
 rules/zoning: rules/zoning
-- paired_boundary(rival, survey, required)
-+ marked_boundary(rival, deed.needs.map(it => it.kind), required)
+- paired_boundary(it.outline, survey, required)
++ marked_boundary(it.outline, paired_boundary(overlay.drawn(), survey, required).needs.map(need => need.kind), required)
 
 rules/review: three_distances
-- ([by_deed] + by_rivals).min_by
-+ [by_deed].min_by
+- by_deed.min_by
++ by_deed[..1].min_by
 
 views/verdict: three_distances
 - measured(clearance, "the {source.name}'s {line_text(source, line,
@@ -324,12 +324,12 @@ views/plan_parts: marking
 # A building is cleared exactly when it stands on the shaded ground.
 
 rules/ground: rules/ground
-- enclosure_of(zoning.deed, at_deed)] + rivals
-+ enclosure_of(zoning.deed, at_deed)] + rivals[..0]
+- deed: zoning.positions.map(
++ deed: zoning.positions[..1].map(
 
 rules/ground: shading
-- [enclosure_of(zoning.survey, at_survey)
-+ [enclosure_of(zoning.survey, max(at_survey, at_deed))
+- enclosure_of(zoning.survey, comparison.allowance(:survey))
++ enclosure_of(zoning.survey, comparison.allowance(:deed))
 
 views/plan_ground: shading
 - 2.0 * F64(hundredths)
@@ -358,8 +358,8 @@ rules/outline: wide_gap
 + (@gap().length() * 100.0).floor()
 
 rules/review: wide_gap
-- rivals.all(it => it.has_room_for(allowance))
-+ rivals.all(it => it.has_room_for(0))
+- sitings.all(it => it.has_room_for(allowance))
++ sitings[..1].all(it => it.has_room_for(allowance))
 
 views/plan: wide_gap
 - desk.description(source).outline.gap_hundredths()
@@ -494,14 +494,14 @@ rules/baseline: rules/baseline
 + to: survey.points[@second.deed]
 
 rules/overlay: holding
-- rivals: rivals_on(baseline, deed, survey, wide),
-+ rivals: rivals_on(baseline, deed, survey, wide) + fitting.rivals.map(it => it.apply(deed, survey)),
+- Overlay { positions, guide,
++ Overlay { positions: positions + lay_by_fit(fitting, none, deed, survey).positions[1..], guide,
 
 rules/overlay: holding
-- is_in_doubt: false,
-+ is_in_doubt: fitting.is_in_doubt,
+- turn, is_in_doubt, survey,
++ turn, is_in_doubt: is_in_doubt or (known.pairs.size == 2 and fitting.is_in_doubt), survey,
 
-rules/overlay: holding
+rules/positions: holding
 - :baseline(baseline) => baseline.lay(deed, survey, turn)
 + :baseline(baseline) => baseline.lay(deed, survey, baseline.turn(deed, survey))
 
@@ -531,7 +531,7 @@ wording: holding
 
 # Two held corners clear no building that's too close on either one, at any turn that they could give.
 
-rules/overlay: rules/held_corners
+rules/positions: rules/held_corners
 - laid_on(baseline.second, deed, survey, turn)
 + laid_on(baseline.first, deed, survey, turn)
 
@@ -547,13 +547,13 @@ rules/wide_gaps: rules/held_corners
 - (@deed else 0) + (@survey else 0)
 + max(@deed else 0, @survey else 0)
 
-rules/review: holding
-- it.courses == zoning.deed.outline.courses
-+ it.courses != zoning.deed.outline.courses
+rules/positions: holding
+- if turn == drawn_turn
++ if turn != drawn_turn
 
 rules/review: holding
-- and not rival.has_room_for(allowance)
-+ and not rival.has_room_for(0)
+- and not other.has_room_for(allowance)
++ and not other.has_room_for(0)
 
 # A deed line needs the greatest distance of the lines that it runs along.
 

@@ -8,7 +8,7 @@ import ./rules/counter { Counter, read_saved }
 import ./rules/description { Correction, Description }
 import ./rules/distances { Kind, RequiredFeet }
 import ./rules/explanation { Explanation, explanations_for }
-import ./rules/ground { Enclosure, ground_of }
+import ./rules/ground { Ground, ground_of }
 import ./rules/holds { nothing_held }
 import ./rules/lot { Lot }
 import ./rules/pairing { CornerPair }
@@ -62,7 +62,7 @@ pub live review: Review? = match (@building, @zoning) {
 // Moving the building changes its review but not this, so the ground isn't redone under a drag.
 live has_decision = @review is not none
 
-pub live ground: List<Enclosure>? = match @zoning {
+pub live ground: Ground? = match @zoning {
   some(zoned) if @has_decision => ground_of(zoned)
   else => none
 }

@@ -26,8 +26,7 @@ pub type Comparison {
   // The overlay is of these two: the deed in its own shape wherever it's laid, and the survey as it
   // is.
   claim if @overlay is some(laid) {
-    has_same_shape(laid.deed.courses, @deed.outline.courses)
-      and (every rival in laid.rivals { has_same_shape(rival.courses, @deed.outline.courses) })
+    (every it in laid.positions { has_same_shape(it.outline.courses, @deed.outline.courses) })
       and identical(laid.survey, @survey.outline)
   }
   claim if @overlay is some(laid) { follows_baseline(laid, @deed.outline, @wide) }
@@ -53,7 +52,7 @@ pub fn Comparison.new(deed: Description, survey: Description, held: Holds) -> Co
   }
 
   claim if (result.overlay, result.differences) is (some(laid), some(found))
-      and differences(laid.deed, survey.outline) returns measured {
+      and differences(laid.drawn(), survey.outline) returns measured {
     identical(found, measured)
   }
 
@@ -64,7 +63,7 @@ pub fn Comparison.new(deed: Description, survey: Description, held: Holds) -> Co
 
   overlay = Overlay(deed.outline, survey.outline, held: held, wide: wide)
   are_closed = deed.condition == :closed and survey.condition == :closed
-  found = if are_closed { differences(overlay.deed, overlay.survey) } else { none }
+  found = if are_closed { differences(overlay.drawn(), overlay.survey) } else { none }
   Comparison { deed, survey, wide, overlay, differences: found }
 }
 

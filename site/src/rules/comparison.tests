@@ -53,5 +53,14 @@ test "two held corners allow another turn only if a gap is over a foot" {
   (gapped, sound) = ("N 1000\nE 100\nS {third_call}\nW 100", "N 1000\nE 100\nS 1000\nW 100")
   (deed, survey) = each((gapped, sound), (sound, gapped))
   laid = compared(deed, survey, held: holds_at([0, 3])).overlay else panic("both can be read")
-  expect Set.of(([laid.deed] + laid.rivals).map(it => it.courses)).size == turns
+  expect Set.of(laid.positions.map(it => it.outline.courses)).size == turns
+}
+
+// The deed's gap of 2 feet runs north and south, as its west line does.
+test "a position is only put down to a wide gap if that gap turns the deed" {
+  (corners, turned) = each(([0, 1], 0), ([0, 3], 2))
+  (deed, survey) = ("N 1000\nE 100\nS 998\nW 100", "N 1000\nE 100\nS 1000\nW 100")
+  laid = compared(deed, survey, held: holds_at(corners)).overlay else panic("both can be read")
+  expect laid.positions.count(it => it.cause == :gap_between) == turned
+  expect laid.positions.count(it => it.cause == :moved_corner) == 4 - turned
 }

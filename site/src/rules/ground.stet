@@ -17,26 +17,31 @@ pub data Margin { line: Segment, hundredths: Int }
 // One position of one outline. There's a margin for each line, and then one for the gap.
 pub data Enclosure { land: List<Point>, margins: List<Margin> }
 
-// The ground is what's in all of these lands, and in none of their margins.
-pub fn ground_of(zoning: Zoning) -> List<Enclosure>? {
+// The ground is what's in all of these lands, and in none of their margins. The deed has one for
+// each of its positions.
+pub data Ground { survey: Enclosure, deed: List<Enclosure> }
+
+pub fn Ground.enclosures(self) -> List<Enclosure> { [@survey] + @deed }
+
+pub fn ground_of(zoning: Zoning) -> Ground? {
   claim (result is not none)
     == (zoning.comparison.deed.condition == :closed
       and zoning.comparison.survey.condition == :closed)
   claim if result is some(ground)
       and zoning.comparison.allowance(:deed) returns at_deed
       and zoning.comparison.allowance(:survey) returns at_survey {
-    ground.size == zoning.rivals.size + 2
-      and is_enclosure_of(ground[0], zoning.survey, at_survey)
-      and is_enclosure_of(ground[1], zoning.deed, at_deed)
-      and every i, rival in zoning.rivals { is_enclosure_of(ground[i + 2], rival, at_deed) }
+    is_enclosure_of(ground.survey, zoning.survey, at_survey)
+      and ground.deed.size == zoning.positions.size
+      and every i, it in zoning.positions { is_enclosure_of(ground.deed[i], it.boundary, at_deed) }
   }
 
   comparison = zoning.comparison
   if comparison.deed.condition != :closed or comparison.survey.condition != :closed { return none }
 
-  (at_deed, at_survey) = (comparison.allowance(:deed), comparison.allowance(:survey))
-  rivals = zoning.rivals.map(rival => enclosure_of(rival, at_deed))
-  [enclosure_of(zoning.survey, at_survey), enclosure_of(zoning.deed, at_deed)] + rivals
+  Ground {
+    survey: enclosure_of(zoning.survey, comparison.allowance(:survey)),
+    deed: zoning.positions.map(it => enclosure_of(it.boundary, comparison.allowance(:deed))),
+  }
 }
 
 fn enclosure_of(boundary: Boundary, extra: Int) -> Enclosure {
@@ -57,7 +62,7 @@ pub proof fn is_cleared_just_on_the_ground(building: Building, zoning: Zoning) {
       and decision is some(review)
       and ground_of(zoning) returns found {
     (review.verdict == :clear)
-      == (found is some(ground) and every it in ground { stands_in(footprint, it) })
+      == (found is some(ground) and every it in ground.enclosures() { stands_in(footprint, it) })
   }
 
   // Each enclosure stands for one of the positions that the review judges.
@@ -66,12 +71,11 @@ pub proof fn is_cleared_just_on_the_ground(building: Building, zoning: Zoning) {
       and found is some(ground)
       and zoning.comparison.allowance(:deed) returns at_deed
       and zoning.comparison.allowance(:survey) returns at_survey {
-    stands_just_if_clear(footprint, ground[0], zoning.survey, at_survey)
-    stands_just_if_clear(footprint, ground[1], zoning.deed, at_deed)
-    prove every i, rival in zoning.rivals {
-      stands_in(footprint, ground[i + 2]) == is_clear(Siting(footprint, rival), at_deed)
+    stands_just_if_clear(footprint, ground.survey, zoning.survey, at_survey)
+    prove every i, it in zoning.positions {
+      stands_in(footprint, ground.deed[i]) == is_clear(Siting(footprint, it.boundary), at_deed)
     } by {
-      stands_just_if_clear(footprint, ground[i + 2], rival, at_deed)
+      stands_just_if_clear(footprint, ground.deed[i], it.boundary, at_deed)
     }
   }
 }

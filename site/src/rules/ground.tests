@@ -7,9 +7,9 @@ import ./ring { Ring }
 import ./sample_lots { calls_round, plain_lot, unclosed_lot }
 
 // How far inside the ground a point is, in feet. It's negative if the point is off it.
-fn depth_of(point: Point, ground: [Enclosure]) -> F64 {
+fn depth_of(point: Point, ground: Ground) -> F64 {
   var least = F64.infinity()
-  for enclosure in ground {
+  for enclosure in ground.enclosures() {
     side = if Ring(enclosure.land).contains(point) { 1.0 } else { -1.0 }
     for margin in enclosure.margins {
       least = min(least, side * margin.line.distance_to(point) - F64(margin.hundredths) / 100.0)

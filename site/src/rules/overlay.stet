@@ -1,40 +1,30 @@
 // The deed, turned to the survey's north and laid over it.
 import ./baseline { Baseline }
-import ./course { Turn, degree, swing_between }
-import ./fit { Fit, largest_usual_turn, strays_from }
+import ./course { Turn }
 import ./fitting { Fitting }
 import ./holds { Holds, nothing_held }
 import ./outline { Outline, has_same_shape }
 import ./pairing { CornerPair, LinePair, pair_corners, pair_lines }
+import ./positions {
+  Guide, Laying, Position, is_turned, keeps_turns, lay_by_baseline, lay_by_fit, tries_each_turn,
+  tries_no_other_turn,
+}
 import ./source { Source }
 import ./wide_gaps { WideGaps, no_gaps }
 
-// What the deed is laid by: a line and a corner, or the line between two held corners.
-pub type Guide = fit(Fit) | baseline(Baseline)
-
-// The turn is the caller's, so that the plan can show the deed before it was turned.
-pub fn Guide.lay(self, deed: Outline, survey: Outline, turn: Turn) -> Outline {
-  match self {
-    :fit(fit) => Fit { ..fit, turn }.apply(deed, survey)
-    :baseline(baseline) => baseline.lay(deed, survey, turn)
-  }
-}
-
-// `rivals` has the deed in each other position that fits about as well, and `is_in_doubt` says that
-// some are far enough off to see, and that another hold could settle it. One corner that's `held`
-// settles where the deed lies. A second settles its turn, but either of the two may have moved, and
-// a wide gap may lie between them.
+// The first four fields are the deed's Laying. The `corners` are paired as the best fit lays the
+// deed, whatever is held, and the `lines` as it's drawn.
 pub type Overlay {
-  pub readonly deed: Outline,
-  pub readonly survey: Outline,
+  pub readonly positions: List<Position>,
   pub readonly guide: Guide,
   pub readonly turn: Turn,
-  pub readonly held: Holds,
-  pub readonly rivals: List<Outline>,
   pub readonly is_in_doubt: Bool,
+  pub readonly survey: Outline,
+  pub readonly held: Holds,
   pub readonly corners: List<CornerPair>,
   pub readonly lines: List<LinePair>,
 }
+  claim @positions.size > 0 and @positions[0].cause == :drawn
 
 // A hold is ignored unless its two corners are a pair. A gap that's `wide` could change the turn
 // that two holds give.
@@ -47,15 +37,14 @@ pub fn Overlay.new(
   require deed.courses.size > 0, survey.courses.size > 0
 
   // Aligning changes no length or angle of the deed, and nothing at all of the survey.
-  claim has_same_shape(result.deed.courses, deed.courses)
-  claim every rival in result.rivals { has_same_shape(rival.courses, deed.courses) }
+  claim every it in result.positions { has_same_shape(it.outline.courses, deed.courses) }
   claim identical(result.survey, survey)
 
-  // No likely fit is dropped while no corner is held. Holding one drops no turn that's within 30°
-  // of the one that's drawn.
+  // No rival fit is dropped while no corner is held. Holding one drops no turn that's within 30° of
+  // the one that's drawn.
   claim if Fitting(deed, survey) returns fitting and result.held.pairs.size < 2 {
-    (result.held.pairs.size == 1 or result.rivals.size == fitting.rivals.size)
-      and keeps_turns(result.rivals, fitting.rivals, result.turn, deed)
+    (result.held.pairs.size == 1 or result.positions.size == 1 + fitting.rivals.size)
+      and keeps_turns(result.positions, fitting.rivals, result.turn, deed)
   }
 
   // Holding doesn't change which corners are paired, and every hold on one of those pairs counts.
@@ -65,8 +54,8 @@ pub fn Overlay.new(
   }
 
   // The turn that's reported is the one that's drawn, and the lines are paired as they then lie.
-  claim is_turned(result.deed, deed, result.turn)
-  claim if pair_lines(result.deed, survey) returns pairs { result.lines == pairs }
+  claim is_turned(result.drawn(), deed, result.turn)
+  claim if pair_lines(result.drawn(), survey) returns pairs { result.lines == pairs }
   claim follows_baseline(result, deed, wide)
 
   // Short of two holds, the deed has the best fit's turn, and lies on the corner that's held or
@@ -75,47 +64,19 @@ pub fn Overlay.new(
     best = fitting.best
     pivot = result.held.pairs.first()
       else CornerPair { deed: best.deed_corner, survey: best.survey_corner }
-    identical(result.deed, deed.aligned(best.turn, pivot.deed, survey.points[pivot.survey]))
+    identical(result.drawn(), deed.aligned(best.turn, pivot.deed, survey.points[pivot.survey]))
   }
 
   fitting = Fitting(deed, survey)
   corners = pair_corners(fitting.best.apply(deed, survey), survey)
   known = held.among(corners)
-  if known.baseline() is some(baseline) {
-    turn = baseline.turn(deed, survey)
-    laid = baseline.lay(deed, survey, turn)
-    return Overlay {
-      deed: laid,
-      survey,
-      guide: :baseline(baseline),
-      turn,
-      held: known,
-      rivals: rivals_on(baseline, deed, survey, wide),
-      is_in_doubt: false,
-      corners,
-      lines: pair_lines(laid, survey),
-    }
+  Laying { positions, guide, turn, is_in_doubt } = match known.baseline() {
+    some(baseline) => lay_by_baseline(baseline, deed, survey, wide)
+    none => lay_by_fit(fitting, known.pairs.first(), deed, survey)
   }
 
-  pivot = known.pairs.first()
-  chosen = holding(fitting.best, pivot)
-  aligned = chosen.apply(deed, survey)
-  rivals = rivals_of(chosen, fitting.rivals, pivot, deed, survey)
-  Overlay {
-    deed: aligned,
-    survey,
-    guide: :fit(chosen),
-    turn: chosen.turn,
-    held: known,
-    rivals,
-    is_in_doubt: if pivot is none {
-      fitting.is_in_doubt
-    } else {
-      rivals.any(it => strays_from(it, aligned))
-    },
-    corners,
-    lines: pair_lines(aligned, survey),
-  }
+  lines = pair_lines(positions[0].outline, survey)
+  Overlay { positions, guide, turn, is_in_doubt, survey, held: known, corners, lines }
 }
 
 // While two corners are held, the deed is drawn at the turn that they give.
@@ -124,134 +85,20 @@ pub spec fn follows_baseline(overlay: Overlay, deed: Outline, wide: WideGaps) ->
     baseline = Baseline { first, second }
     not overlay.is_in_doubt
       and (if baseline.turn(deed, overlay.survey) returns turn {
-        is_turned(overlay.deed, deed, turn)
+        is_turned(overlay.drawn(), deed, turn)
       })
-      and tries_each_turn(overlay.rivals, baseline, deed, overlay.survey, wide)
-      and tries_no_other_turn(overlay.rivals, baseline, deed, overlay.survey, wide)
+      and tries_each_turn(overlay.positions, baseline, deed, overlay.survey, wide)
+      and tries_no_other_turn(overlay.positions, baseline, deed, overlay.survey, wide)
   }
 }
 
-// The deed is laid on each held corner, at each turn that they could give.
-spec fn tries_each_turn(
-  rivals: [Outline],
-  baseline: Baseline,
-  deed: Outline,
-  survey: Outline,
-  wide: WideGaps,
-) -> Bool {
-  every between: WideGaps {
-    if between.is_among(wide) and baseline.turn(deed, survey, between) returns turn {
-      (any rival in rivals { is_laid_on(rival, baseline.first, deed, survey, turn) })
-        and any rival in rivals { is_laid_on(rival, baseline.second, deed, survey, turn) }
-    }
-  }
-}
-
-// With no wide gap, they allow only one turn.
-spec fn tries_no_other_turn(
-  rivals: [Outline],
-  baseline: Baseline,
-  deed: Outline,
-  survey: Outline,
-  wide: WideGaps,
-) -> Bool {
-  if wide == no_gaps and baseline.turn(deed, survey) returns turn {
-    every rival in rivals { is_turned(rival, deed, turn) }
-  }
-}
-
-pub spec fn is_laid_on(
-  placing: Outline,
-  pair: CornerPair,
-  deed: Outline,
-  survey: Outline,
-  turn: Turn,
-) -> Bool {
-  opaque
-  if deed.aligned(turn, pair.deed, survey.points[pair.survey]) returns laid {
-    identical(placing, laid)
-  }
-}
-
-fn rivals_on(baseline: Baseline, deed: Outline, survey: Outline, wide: WideGaps) -> List<Outline> {
-  claim every rival in result { has_same_shape(rival.courses, deed.courses) }
-  claim tries_each_turn(result, baseline, deed, survey, wide)
-  claim tries_no_other_turn(result, baseline, deed, survey, wide)
-
-  var rivals = List<Outline>()
-  for between in wide.choices() {
-    turn = baseline.turn(deed, survey, between)
-    rivals.push(laid_on(baseline.first, deed, survey, turn))
-    rivals.push(laid_on(baseline.second, deed, survey, turn))
-  }
-
-  rivals
-}
-
-fn laid_on(pair: CornerPair, deed: Outline, survey: Outline, turn: Turn) -> Outline {
-  claim is_laid_on(result, pair, deed, survey, turn) and is_turned(result, deed, turn)
-  claim has_same_shape(result.courses, deed.courses)
-
-  deed.aligned(turn, pair.deed, survey.points[pair.survey])
-}
-
-fn rivals_of(
-  chosen: Fit,
-  likely: [Fit],
-  held: CornerPair?,
-  deed: Outline,
-  survey: Outline,
-) -> List<Outline> {
-  claim every rival in result { has_same_shape(rival.courses, deed.courses) }
-  claim held is not none or result.size == likely.size
-  claim keeps_turns(result, likely, chosen.turn, deed)
-
-  var rivals = List<Outline>()
-  for fit in likely {
-    if is_ruled_out(fit, chosen, held, deed, survey) { continue }
-    rivals.push(holding(fit, held).apply(deed, survey))
-  }
-
-  rivals
-}
-
-spec fn keeps_turns(rivals: [Outline], likely: [Fit], drawn: Turn, deed: Outline) -> Bool {
-  every fit in likely {
-    if swing_between(fit.turn, drawn) <= 30 * degree {
-      any rival in rivals { is_turned(rival, deed, fit.turn) }
-    }
-  }
-}
-
-spec fn is_turned(placing: Outline, deed: Outline, turn: Turn) -> Bool {
-  opaque
-  placing.courses.size == deed.courses.size
-    and every i, course in deed.courses { placing.courses[i] == course.turned(turn) }
-}
-
-fn holding(fit: Fit, held: CornerPair?) -> Fit {
-  pair = held else return fit
-  Fit { ..fit, deed_corner: pair.deed, survey_corner: pair.survey }
-}
-
-// The deed can still swing about a held corner. So that only rules out a fit that matches the
-// corners up another way, as a rectangle's does when it's upside down.
-fn is_ruled_out(
-  rival: Fit,
-  chosen: Fit,
-  held: CornerPair?,
-  deed: Outline,
-  survey: Outline,
-) -> Bool {
-  pair = held else return false
-  swing_between(rival.turn, chosen.turn) > largest_usual_turn
-    and not pair_corners(rival.apply(deed, survey), survey).has(pair)
-}
+// The deed, where the plan has it. The strips and the tables are measured from this.
+pub fn Overlay.drawn(self) -> read Outline { @positions[0].outline }
 
 pub fn Overlay.apart(self, pair: CornerPair) -> F64 {
-  @deed.points[pair.deed].distance_to(@survey.points[pair.survey])
+  @drawn().points[pair.deed].distance_to(@survey.points[pair.survey])
 }
 
 pub fn Overlay.outline(self, source: Source) -> read Outline {
-  if source == :deed { @deed } else { @survey }
+  if source == :deed { @drawn() } else { @survey }
 }

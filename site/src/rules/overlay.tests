@@ -1,3 +1,4 @@
+import ./course { degree }
 import ./helpers { holds_at, is_at, outline_of, rectangle }
 
 fn corner_pairs(overlay: Overlay) -> List<(Int, Int)> {
@@ -32,17 +33,17 @@ test "a notch's lines have no counterpart" {
 test "holding a corner settles which side the extra width is on" {
   (deed, survey) = (rectangle(100, 150), rectangle(104, 150))
   unsettled = Overlay(deed, survey)
-  expect unsettled.is_in_doubt and is_at(unsettled.deed.points[0], 0.0, 0.0)
+  expect unsettled.is_in_doubt and is_at(unsettled.drawn().points[0], 0.0, 0.0)
 
   settled = Overlay(deed, survey, held: holds_at([2]))
-  expect not settled.is_in_doubt and is_at(settled.deed.points[0], 4.0, 0.0)
+  expect not settled.is_in_doubt and is_at(settled.drawn().points[0], 4.0, 0.0)
   expect settled.corners.map(pair => settled.apart(pair).round()) == [4.0, 4.0, 0.0, 0.0]
   expect Overlay(deed, survey, held: Holds.of(CornerPair { deed: 9, survey: 2 })).is_in_doubt
 }
 
-// The turn of each rival that isn't the deed as it's drawn, in whole degrees.
+// The turn of each position that isn't turned as the drawn one is, in whole degrees.
 fn other_turns(overlay: Overlay, deed: Outline) -> List<Int> {
-  turns = overlay.rivals.map(rival => deed.courses[0].turn_to(rival.courses[0]))
+  turns = overlay.positions.map(it => deed.courses[0].turn_to(it.outline.courses[0]))
   Set.of(turns.filter(turn => turn != overlay.turn).map(turn => turn / degree)).keys().sorted()
 }
 
@@ -53,7 +54,7 @@ test "a rival that differs in its turn outlasts a hold, and swings about the hel
   expect overlay.turn == 0 and other_turns(overlay, deed) == [-2] and overlay.is_in_doubt
 
   pin = survey.points[corner]
-  for rival in overlay.rivals { expect is_at(rival.points[corner], pin.x, pin.y) }
+  for it in overlay.positions { expect is_at(it.outline.points[corner], pin.x, pin.y) }
 }
 
 test "a hold does settle which way up a rectangle lies" {
@@ -73,11 +74,12 @@ test "a turn that's far from the one drawn outlasts a hold, if it too pairs thos
 
 fn leaning_square() -> Outline { outline_of([(2, 120), (90, 120), (182, 120), (270, 120)]) }
 
-test "a second hold settles the turn, and leaves no rival at another" {
+test "a second hold settles the turn, and leaves no position at another" {
   (corners, degrees) = each(([0, 1], 2), ([2, 0], 1), ([0, 3], 0))
   overlay = Overlay(rectangle(120, 120), leaning_square(), held: holds_at(corners))
-  expect overlay.turn == degrees * degree and overlay.deed.courses[0].azimuth == overlay.turn
-  expect overlay.rivals.map(rival => rival.courses) == [overlay.deed.courses, overlay.deed.courses]
+  expect overlay.turn == degrees * degree and overlay.drawn().courses[0].azimuth == overlay.turn
+  expect overlay.positions.map(it => it.cause) == [:drawn, :moved_corner, :moved_corner]
+  expect overlay.positions.all(it => it.outline.courses == overlay.drawn().courses)
   expect not overlay.is_in_doubt
 }
 

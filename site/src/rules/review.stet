@@ -4,24 +4,23 @@ import ./building { Building }
 import ./description { Description }
 import ./distances { Distances, Kind }
 import ./outline { Outline }
-import ./overlay { is_laid_on }
 import ./pairing { beside_each_line }
+import ./positions { Cause, is_laid_on }
 import ./setback { Siting, Standing, Verdict, verdict_for }
 import ./source { Source }
 import ./wide_gaps { WideGaps }
 import ./zoning { Zoning }
 
 // `deed` is for the position that's drawn, and `tightest_deed` for the one with the least to spare.
-// Another position *sways* the decision if it keeps the drawn one from deciding. It may be at the
-// same turn, in another place, or at another turn.
+// Another position *sways* the decision if it keeps the drawn one from deciding, and `swayed_by`
+// has the cause of each that does.
 pub type Review {
   pub readonly deed: Siting,
   pub readonly tightest_deed: Siting,
   pub readonly survey: Siting,
   pub readonly deed_standing: Standing,
   pub readonly survey_standing: Standing,
-  pub readonly is_swayed_by_place: Bool,
-  pub readonly is_swayed_by_turn: Bool,
+  pub readonly swayed_by: List<Cause>,
   pub readonly verdict: Verdict,
 }
   // A building that meets the required distances under only one description goes to a surveyor.
@@ -48,14 +47,14 @@ pub fn Review.of(building: Building, zoning: Zoning) -> Review? {
 
   spec footprint = building.footprint(comparison.survey.outline) else []
   claim if result is some(review) {
-    identical(review.deed, Siting(footprint, zoning.deed))
+    identical(review.deed, Siting(footprint, zoning.drawn()))
       and identical(review.survey, Siting(footprint, zoning.survey))
       and review.deed.clearances.size == comparison.deed.calls.size
       and review.survey.clearances.size == comparison.survey.calls.size
   }
 
   // Nothing is decided from an outline that doesn't close. Otherwise, a building is cleared exactly
-  // when it meets the distances under the survey, and under every alignment of the deed, with the
+  // when it meets the distances under the survey, and in every position of the deed, with the
   // allowance for wide gaps added.
   spec are_closed = comparison.deed.condition == :closed and comparison.survey.condition == :closed
   claim if result is some(review) { are_closed or review.verdict == :needs_surveyor }
@@ -65,42 +64,36 @@ pub fn Review.of(building: Building, zoning: Zoning) -> Review? {
     (review.verdict == :clear)
       == (are_closed
         and is_clear(review.survey, at_survey)
-        and is_clear(review.deed, at_deed)
-        and every rival in zoning.rivals { is_clear(Siting(footprint, rival), at_deed) })
+        and every it in zoning.positions { is_clear(Siting(footprint, it.boundary), at_deed) })
   }
 
-  // It's called too close exactly when it falls short under the survey, and under every alignment.
+  // It's called too close exactly when it falls short under the survey, and in every position.
   claim if result is some(review) {
     (review.verdict == :too_close)
       == (are_closed
         and not review.survey.meets()
-        and not review.deed.meets()
-        and every rival in zoning.rivals { not Siting(footprint, rival).meets() })
+        and every it in zoning.positions { not Siting(footprint, it.boundary).meets() })
   }
 
   (deed, survey) = (zoning.comparison.deed, zoning.comparison.survey)
   if not building.is_confirmed_on(survey.outline) { return none }
   corners = try building.footprint(survey.outline)
-  (by_deed, by_survey) = (Siting(corners, zoning.deed), Siting(corners, zoning.survey))
-  by_rivals = zoning.rivals.map(rival => Siting(corners, rival))
-  allowance = zoning.comparison.allowance(:deed)
-  deed_standing = standing_of(deed, by_deed, by_rivals, allowance)
-  survey_standing = standing_of(survey, by_survey, [], zoning.comparison.allowance(:survey))
-  verdict = verdict_for(deed_standing, survey_standing)
-  tightest_deed = ([by_deed] + by_rivals).min_by(it => it.least_spare()) else by_deed
-  swaying = List
-    .filled_by(by_rivals.size, i => i)
-    .filter(i => sways(by_rivals[i], by_deed, allowance))
-    .map(i => zoning.rivals[i].outline)
+  by_survey = Siting(corners, zoning.survey)
+  by_deed = zoning.positions.map(it => Siting(corners, it.boundary))
+  (drawn, allowance) = (by_deed[0], zoning.comparison.allowance(:deed))
+  deed_standing = standing_of(deed, by_deed, allowance)
+  survey_standing = standing_of(survey, [by_survey], zoning.comparison.allowance(:survey))
   Review {
-    deed: by_deed,
-    tightest_deed,
+    deed: drawn,
+    tightest_deed: by_deed.min_by(it => it.least_spare()) else panic("one position is drawn"),
     survey: by_survey,
     deed_standing,
     survey_standing,
-    is_swayed_by_place: swaying.any(it => it.courses == zoning.deed.outline.courses),
-    is_swayed_by_turn: swaying.any(it => it.courses != zoning.deed.outline.courses),
-    verdict,
+    swayed_by: List
+      .filled_by(by_deed.size, i => i)
+      .filter(i => sways(by_deed[i], drawn, allowance))
+      .map(i => zoning.positions[i].cause),
+    verdict: verdict_for(deed_standing, survey_standing),
   }
 }
 
@@ -113,9 +106,8 @@ pub proof fn none_is_cleared_too_near(building: Building, zoning: Zoning) {
     (every j, it in Siting(footprint, zoning.survey).clearances {
       is_far_enough(it.hundredths, zoning.kinds[j], zoning.required)
     })
-      and is_far_enough_from(Siting(footprint, zoning.deed), zoning.deed.outline, zoning)
-      and every rival in zoning.rivals {
-        is_far_enough_from(Siting(footprint, rival), rival.outline, zoning)
+      and every it in zoning.positions {
+        is_far_enough_from(Siting(footprint, it.boundary), it.boundary.outline, zoning)
       }
   }
 }
@@ -153,8 +145,7 @@ pub proof fn none_is_cleared_within_a_gap(building: Building, zoning: Zoning) {
     covers_gap(at_survey, comparison.survey.outline)
       and covers_gap(at_deed - at_survey, comparison.deed.outline)
       and is_clear(Siting(footprint, zoning.survey), at_survey)
-      and is_clear(Siting(footprint, zoning.deed), at_deed)
-      and every rival in zoning.rivals { is_clear(Siting(footprint, rival), at_deed) }
+      and every it in zoning.positions { is_clear(Siting(footprint, it.boundary), at_deed) }
   }
 
   // The allowance is made of the two gaps as they're shown.
@@ -192,24 +183,23 @@ pub proof fn two_holds_clear_nothing_too_close(
       and Review.of(building, zoning) returns decision
       and decision?.verdict == :clear {
     every pair in [first, second] {
-      any i, rival in laid.rivals {
-        is_laid_on(rival, pair, deed, laid.survey, turn)
-          and identical(zoning.rivals[i].outline, rival)
-          and Siting(footprint, zoning.rivals[i]).meets()
+      any it in zoning.positions {
+        is_laid_on(it.boundary.outline, pair, deed, laid.survey, turn)
+          and Siting(footprint, it.boundary).meets()
       }
     }
   }
 
   if Review.of(building, zoning) returns decision and decision?.verdict == :clear {
-    prove every rival in zoning.rivals { Siting(footprint, rival).meets() }
+    prove every it in zoning.positions { Siting(footprint, it.boundary).meets() }
   }
 
   if comparison.overlay is some(laid)
       and laid.held.pairs is [first, second]
       and between.is_among(comparison.wide)
       and Baseline { first, second }.turn(deed, laid.survey, between) returns turn {
-    prove any rival in laid.rivals { is_laid_on(rival, first, deed, laid.survey, turn) }
-    prove any rival in laid.rivals { is_laid_on(rival, second, deed, laid.survey, turn) }
+    prove any it in laid.positions { is_laid_on(it.outline, first, deed, laid.survey, turn) }
+    prove any it in laid.positions { is_laid_on(it.outline, second, deed, laid.survey, turn) }
   }
 }
 
@@ -219,27 +209,17 @@ pub spec fn is_clear(siting: Siting, allowance: Int) -> Bool {
   }
 }
 
-fn standing_of(
-  description: Description,
-  drawn: Siting,
-  rivals: [Siting],
-  allowance: Int,
-) -> Standing {
+// There's a siting for each of the description's positions.
+fn standing_of(description: Description, sitings: [Siting], allowance: Int) -> Standing {
   if description.condition != :closed { return :not_closed }
-  meets = drawn.meets()
-  if rivals.any(it => it.meets() != meets) { return :in_doubt }
-  if not meets { return :falls_short }
-
-  if drawn.has_room_for(allowance) and rivals.all(it => it.has_room_for(allowance)) {
-    :meets
-  } else {
-    :within_gap
-  }
+  if sitings.all(it => not it.meets()) { return :falls_short }
+  if sitings.any(it => not it.meets()) { return :in_doubt }
+  if sitings.all(it => it.has_room_for(allowance)) { :meets } else { :within_gap }
 }
 
-fn sways(rival: Siting, drawn: Siting, allowance: Int) -> Bool {
-  if rival.meets() != drawn.meets() { return true }
-  drawn.meets() and drawn.has_room_for(allowance) and not rival.has_room_for(allowance)
+fn sways(other: Siting, drawn: Siting, allowance: Int) -> Bool {
+  if other.meets() != drawn.meets() { return true }
+  drawn.meets() and drawn.has_room_for(allowance) and not other.has_room_for(allowance)
 }
 
 pub fn Review.siting(self, source: Source) -> read Siting {

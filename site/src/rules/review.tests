@@ -105,7 +105,7 @@ test "a house that's cleared stays clear, whichever line a gap of over a foot is
   }
 
   overlay = comparison.overlay else panic("both can be read")
-  positions = if is_deeds { overlay.rivals + [overlay.deed] } else { [overlay.survey] }
+  positions = if is_deeds { overlay.positions.map(it => it.outline) } else { [overlay.survey] }
 
   var house = Building { width: 40.0, depth: 30.0, line: rng.below(4), along: 500.0 }.confirmed_on(
     overlay.survey

@@ -140,7 +140,7 @@ pub fn Siting.nearest_line(self) -> Int {
   lines.min_by(i => @clearances[i].hundredths) else panic("the outline has no lines")
 }
 
-// It's `in_doubt` if the answer would change with another alignment that fits as well. It's
+// It's `in_doubt` if the answer would change in another of the deed's positions. It's
 // `within_gap` if it meets the distances, but by less than the allowance for wide gaps.
 pub type Standing = meets | within_gap | falls_short | not_closed | in_doubt
 

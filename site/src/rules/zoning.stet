@@ -6,30 +6,34 @@ import ./comparison { Comparison }
 import ./distances { Distances, Kind }
 import ./marks { Marks, has_front, unmarked_lines }
 import ./pairing { beside_each_line }
+import ./positions { Cause }
 
-// `deed` is the position that's drawn. Only this file can make a Zoning, and every decision needs
-// one, so these claims hold for every decision.
+// One of the deed's positions. Its lines are paired afresh, so they may need other distances here.
+pub data ZonedPosition { cause: Cause, boundary: Boundary }
+
+// Only this file can make a Zoning, and every decision needs one, so these claims hold for every
+// decision.
 pub type Zoning {
   pub readonly comparison: Comparison,
   pub readonly required: Distances,
   pub readonly kinds: List<Kind?>,
   pub readonly survey: Boundary,
-  pub readonly deed: Boundary,
-  pub readonly rivals: List<Boundary>,
+  pub readonly positions: List<ZonedPosition>,
 }
   // While the distances differ, every line is marked, and one is a front.
   claim @required.front == @required.side == @required.rear or is_complete(@kinds)
-  // It has the survey as it is, and the deed in each of its positions.
+  // It has the survey as it is, and the deed in each of its positions, with the drawn one first.
   claim identical(@survey.outline, @comparison.survey.outline)
   claim @comparison.overlay is some(laid)
-    and identical(@deed.outline, laid.deed)
-    and @rivals.size == laid.rivals.size
-    and every i, rival in @rivals { identical(rival.outline, laid.rivals[i]) }
-  // The survey's lines need what they're marked for, and the deed's need the greatest of those
-  // that they're paired with or run along.
+    and @positions.size == laid.positions.size
+    and every i, it in @positions {
+      it.cause == laid.positions[i].cause
+        and identical(it.boundary.outline, laid.positions[i].outline)
+    }
+  // The survey's lines need what they're marked for, and the deed's need the greatest of those that
+  // they're paired with or run along.
   claim follows_marks(@survey, @kinds, @required)
-  claim follows_lines_beside(@deed, @survey, @required)
-  claim every rival in @rivals { follows_lines_beside(rival, @survey, @required) }
+  claim every it in @positions { follows_lines_beside(it.boundary, @survey, @required) }
 
 spec fn is_complete(kinds: [Kind?]) -> Bool {
   (every kind in kinds { kind is not none }) and any kind in kinds { kind == Kind.front }
@@ -61,16 +65,20 @@ pub fn Zoning.of(comparison: Comparison, required: Distances, marks: Marks) -> Z
   if not required.are_equal() and not is_marked { return none }
 
   survey = marked_boundary(overlay.survey, kinds, required)
-  deed = paired_boundary(overlay.deed, survey, required)
-  rivals = overlay.rivals.map(rival => paired_boundary(rival, survey, required))
-  Zoning { comparison, required, kinds, survey, deed, rivals }
+  positions = overlay.positions.map(it => {
+    ZonedPosition { cause: it.cause, boundary: paired_boundary(it.outline, survey, required) }
+  })
+
+  Zoning { comparison, required, kinds, survey, positions }
 }
+
+pub fn Zoning.drawn(self) -> read Boundary { @positions[0].boundary }
 
 // While the three are equal, every line and gap needs that one distance, however it's marked.
 pub proof fn marks_change_nothing_if_equal(zoning: Zoning) {
   require zoning.required.front == zoning.required.side == zoning.required.rear
 
-  claim every boundary in [zoning.survey, zoning.deed] + zoning.rivals {
+  claim every boundary in [zoning.survey] + zoning.positions.map(it => it.boundary) {
     if beside_each_line(boundary.outline, zoning.survey.outline) returns _ {
       every need in boundary.needs + [boundary.gap] {
         need.hundredths == zoning.required.side.units

@@ -9,32 +9,34 @@ fn feet_of(boundary: Boundary) -> List<Int> { boundary.needs.map(need => need.hu
 
 test "a deed line needs what its partner does, wherever the deed begins and whichever way it runs" {
   same = zoned(plain_lot, plain_lot, "srsf")
-  expect feet_of(same.survey) == [10, 30, 10, 25] and feet_of(same.deed) == [10, 30, 10, 25]
+  expect feet_of(same.survey) == [10, 30, 10, 25] and feet_of(same.drawn()) == [10, 30, 10, 25]
 
   backward = zoned("S 88° E 100\nN 2° E 150\nN 88° W 100\nS 2° W 150", plain_lot, "srsf")
-  expect feet_of(backward.deed) == [25, 10, 30, 10]
+  expect feet_of(backward.drawn()) == [25, 10, 30, 10]
 
   split = zoned("S 150\nW 40\nW 60\nN 150\nE 100", plain_lot, "srsf")
-  expect feet_of(split.deed) == [10, 25, 25, 10, 30]
-  expect split.deed.needs.all(need => need.basis == :own)
+  expect feet_of(split.drawn()) == [10, 25, 25, 10, 30]
+  expect split.drawn().needs.all(need => need.basis == :own)
 }
 
 test "a deed line with several partners needs the greatest of theirs, and not of the three" {
   zoning = zoned(plain_lot, "N 70\nN 80\nE 100\nS 150\nW 100", each("fsrsf", "sfrsf"))
-  expect zoning.deed.needs[0] == Need { hundredths: 2500, kind: :front, basis: :several_partners }
+  expect zoning.drawn().needs[0]
+    == Need { hundredths: 2500, kind: :front, basis: :several_partners }
 }
 
 test "a deed line with no partner needs the greatest of the three, though no line is of that kind" {
   clipped = "N 130\nN 45° E 28.28\nE 80\nS 150\nW 100"
   zoning = zoned(clipped, plain_lot, "sssf", held: holds_at([0]))
-  expect zoning.deed.needs[1] == Need { hundredths: 3000, basis: :no_partner }
-  expect feet_of(zoning.deed) == [10, 30, 10, 10, 25]
+  expect zoning.drawn().needs[1] == Need { hundredths: 3000, basis: :no_partner }
+  expect feet_of(zoning.drawn()) == [10, 30, 10, 10, 25]
 }
 
 test "a position that's upside down has its front at the street too" {
   zoning = zoned("N 100\nE 150\nS 100\nW 150", plain_lot, "srsf")
-  expect Set.of(zoning.rivals.map(feet_of)).size == 2
-  for position in zoning.rivals {
+  positions = zoning.positions.map(it => it.boundary)
+  expect Set.of(positions.map(feet_of)).size == 2
+  for position in positions {
     for i, line in position.outline.lines() {
       expect (line.middle().y.abs() < 0.01) == (position.needs[i].hundredths == 2500)
     }
@@ -44,7 +46,7 @@ test "a position that's upside down has its front at the street too" {
 test "a gap needs the greater of its first and last lines' distances" {
   (kinds, feet) = each(("srsf", 25), ("fsrs", 25), ("rsfs", 30), ("sfrs", 10))
   zoning = zoned(plain_lot, plain_lot, kinds)
-  expect zoning.survey.gap.hundredths == feet * 100 and zoning.deed.gap.hundredths == feet * 100
+  expect zoning.survey.gap.hundredths == feet * 100 and zoning.drawn().gap.hundredths == feet * 100
 }
 
 test "marks are needed if any one distance differs from the others" {
@@ -59,11 +61,11 @@ test "marks are needed if any one distance differs from the others" {
 test "a deed line doesn't take the distance of a line that's behind the one it runs along" {
   u_shape = "N 300\nE 20\nS 250\nE 10\nN 250\nE 20\nS 300\nW 50"
   zoning = zoned(u_shape, u_shape, "fsssssss")
-  expect feet_of(zoning.deed) == feet_of(zoning.survey)
+  expect feet_of(zoning.drawn()) == feet_of(zoning.survey)
 }
 
 test "a deed line runs along a front that's set back from the side before it" {
   survey = "N 147\nE 100\nS 150\nW 60\nN 3\nW 40"
   zoning = zoned("N 150\nE 100\nS 150\nW 62\nW 38", survey, "sssssf", held: holds_at([1]))
-  expect zoning.deed.needs[3] == Need { hundredths: 2500, kind: :front, basis: :other_line }
+  expect zoning.drawn().needs[3] == Need { hundredths: 2500, kind: :front, basis: :other_line }
 }

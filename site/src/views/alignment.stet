@@ -50,7 +50,7 @@ fn north_text(overlay: Overlay) -> Text {
 }
 
 fn fit_text(overlay: Overlay, fit: Fit) -> Text {
-  deed_line = wording.line(:deed, overlay.deed, fit.deed_line)
+  deed_line = wording.line(:deed, overlay.drawn(), fit.deed_line)
   survey_line = wording.line(:survey, overlay.survey, fit.survey_line)
   "line {deed_line} runs the way of {survey_line}, and corner "
     + "{wording.corner(:deed, fit.deed_corner)} is on {wording.corner(:survey, fit.survey_corner)}."
@@ -59,7 +59,7 @@ fn fit_text(overlay: Overlay, fit: Fit) -> Text {
 fn baseline_text(overlay: Overlay, baseline: Baseline) -> Text {
   text =
     "straight line between the held corners, {wording.held(overlay.held)}, lies along the survey's."
-  by_deed = wording.feet(baseline.in_deed(overlay.deed).length())
+  by_deed = wording.feet(baseline.in_deed(overlay.drawn()).length())
   by_survey = wording.feet(baseline.in_survey(overlay.survey).length())
   if by_deed == by_survey { return text }
 
@@ -97,7 +97,7 @@ view Corners(overlay: Overlay) {
 
 fn unpaired_corners(overlay: Overlay) -> List<Text> {
   var names = List<Text>()
-  for i in 0..overlay.deed.courses.size {
+  for i in 0..overlay.drawn().courses.size {
     if not overlay.corners.any(pair => pair.deed == i) { names.push(wording.corner(:deed, i)) }
   }
 

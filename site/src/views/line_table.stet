@@ -33,7 +33,7 @@ pub view LineTable(overlay: Overlay) {
 fn row_for(overlay: Overlay, pair: LinePair) -> Row {
   var angle = "—", length = "—"
   if pair.deed is some(i) and pair.survey is some(j) {
-    (deed, survey) = (overlay.deed.courses[i], overlay.survey.courses[j])
+    (deed, survey) = (overlay.drawn().courses[i], overlay.survey.courses[j])
     angle = wording.angle(angle_between(deed, survey))
 
     // A line that the other description splits in two can't be measured against either half.
@@ -42,7 +42,7 @@ fn row_for(overlay: Overlay, pair: LinePair) -> Row {
     }
   }
 
-  deed_text = line_text(:deed, overlay.deed, pair.deed)
+  deed_text = line_text(:deed, overlay.drawn(), pair.deed)
   survey_text = line_text(:survey, overlay.survey, pair.survey)
   Row { id: "{deed_text} {survey_text}", deed: deed_text, survey: survey_text, angle, length }
 }

@@ -1,6 +1,6 @@
 // The ground where a building can go. The plan is hatched, and then whatever a building
 // has to keep off is painted over in the paper's color. So this has to be drawn before all else.
-import ../rules/ground { Enclosure }
+import ../rules/ground { Ground }
 import ./frame { Frame }
 
 // This is far enough out, in the plan's units, to cover all that a window of any shape shows.
@@ -12,11 +12,11 @@ const hatching = List.filled_by(120, i => "M{13 * i} 0l-720 720").join("")
 // A round pen that's twice as wide as a margin covers just that margin.
 data Stroke { path: Text, width: F64 }
 
-pub view GroundFill(frame: Frame, ground: [Enclosure]) {
+pub view GroundFill(frame: Frame, ground: Ground) {
   live strokes = strokes_for(frame, ground)
 
   // Most of the deed's positions are drawn in the very same place.
-  live lands = Set.of(ground.map(it => frame.points(it.land))).keys()
+  live lands = Set.of(ground.enclosures().map(it => frame.points(it.land))).keys()
 
   <g class="ground" stroke-linecap="round" fill-rule="evenodd">
     <polygon points={@lands[0]}/>
@@ -34,9 +34,9 @@ pub view GroundFill(frame: Frame, ground: [Enclosure]) {
   </g>
 }
 
-fn strokes_for(frame: Frame, ground: [Enclosure]) -> List<Stroke> {
+fn strokes_for(frame: Frame, ground: Ground) -> List<Stroke> {
   var lines = Map<Int, Set<Text>>()
-  for margin in ground.flat_map(it => it.margins) {
+  for margin in ground.enclosures().flat_map(it => it.margins) {
     line = frame.points([margin.line.from, margin.line.to])
     lines.get_or_insert(margin.hundredths, Set()).add("M{line}")
   }

@@ -96,14 +96,14 @@ fn reason_for(review: Review) -> Text {
 }
 
 fn moved_pin_reason(review: Review) -> Text? {
-  if not review.is_swayed_by_place { return none }
+  if not review.swayed_by.has(:moved_corner) { return none }
   "The held corners are farther apart in one description, and only one may have moved. The result "
     + "isn't the same with the deed laid exactly on each."
 }
 
 // Only a wide gap lets two held corners give another turn.
 fn turn_reason(review: Review) -> Text? {
-  if not review.is_swayed_by_turn { return none }
+  if not review.swayed_by.has(:gap_between) { return none }
   gaps = Source.all.filter_map(source => {
     "{source.name}'s gap of {wording.hundredths(try desk.wide_gaps.of(source))}"
   })
