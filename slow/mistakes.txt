@@ -350,8 +350,8 @@ desk: shading
 # No building is cleared that a wide gap could put too close.
 
 rules/wide_gaps: wide_gap
-- gap > 100
-+ gap >= 100
+- it > 100
++ it >= 100
 
 rules/outline: wide_gap
 - (@gap().length() * 100.0).round()

@@ -5,7 +5,7 @@ import ./outline { has_same_shape }
 import ./overlay { Overlay, follows_baseline }
 import ./source { Source }
 import ./strips { Differences, differences }
-import ./wide_gaps { WideGaps }
+import ./wide_gaps { WideGap, WideGaps }
 
 // Only this file can make one, so an overlay can't be handed on with another lot's descriptions.
 pub type Comparison {
@@ -35,7 +35,7 @@ pub type Comparison {
   // A refused passage leaves no strips.
   claim if @deed.unread is not none or @survey.unread is not none { @differences is none }
 
-spec fn is_gap_if_wide(wide: Int?, description: Description) -> Bool {
+spec fn is_gap_if_wide(wide: WideGap?, description: Description) -> Bool {
   if description.outline.gap_hundredths() returns gap {
     if description.condition == :closed and gap > 100 { wide == gap } else { wide is none }
   }

@@ -32,6 +32,10 @@ pub data Laying { positions: List<Position>, guide: Guide, turn: Turn, is_in_dou
 
 // A corner that's `held` settles where the deed lies, but not its turn.
 pub fn lay_by_fit(fitting: Fitting, held: CornerPair?, deed: Outline, survey: Outline) -> Laying {
+  claim every it in result.positions { has_same_shape(it.outline.courses, deed.courses) }
+  claim held is not none or result.positions.size == 1 + fitting.rivals.size
+  claim keeps_turns(result.positions, fitting.rivals, result.turn, deed)
+
   chosen = holding(fitting.best, held)
   drawn = chosen.apply(deed, survey)
   var positions: List<Position> = [Position { cause: :drawn, outline: drawn }]
@@ -74,10 +78,17 @@ pub fn lay_by_baseline(
   survey: Outline,
   wide: WideGaps,
 ) -> Laying {
+  claim every it in result.positions { has_same_shape(it.outline.courses, deed.courses) }
+  claim tries_each_turn(result.positions, baseline, deed, survey, wide)
+  claim tries_no_other_turn(result.positions, baseline, deed, survey, wide)
+
   drawn_turn = baseline.turn(deed, survey)
   drawn = baseline.lay(deed, survey, drawn_turn)
   var positions: List<Position> = [Position { cause: :drawn, outline: drawn }]
-  for between in wide.choices() {
+  choices = wide.choices()
+  for at, between in choices {
+    invariant every done in choices[..at] { tries_turn(positions, baseline, deed, survey, done) }
+
     turn = baseline.turn(deed, survey, between)
 
     // A gap that runs along the baseline doesn't turn it.
@@ -114,10 +125,20 @@ pub spec fn tries_each_turn(
   wide: WideGaps,
 ) -> Bool {
   every between: WideGaps {
-    if between.is_among(wide) and baseline.turn(deed, survey, between) returns turn {
-      (any it in positions { is_laid_on(it.outline, baseline.first, deed, survey, turn) })
-        and any it in positions { is_laid_on(it.outline, baseline.second, deed, survey, turn) }
-    }
+    if between.is_among(wide) { tries_turn(positions, baseline, deed, survey, between) }
+  }
+}
+
+spec fn tries_turn(
+  positions: [Position],
+  baseline: Baseline,
+  deed: Outline,
+  survey: Outline,
+  between: WideGaps,
+) -> Bool {
+  if baseline.turn(deed, survey, between) returns turn {
+    (any it in positions { is_laid_on(it.outline, baseline.first, deed, survey, turn) })
+      and any it in positions { is_laid_on(it.outline, baseline.second, deed, survey, turn) }
   }
 }
 

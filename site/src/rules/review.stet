@@ -81,7 +81,7 @@ pub fn Review.of(building: Building, zoning: Zoning) -> Review? {
   survey_standing = standing_of(survey, [by_survey], zoning.comparison.allowance(:survey))
   Review {
     deed: drawn,
-    tightest_deed: by_deed.min_by(it => it.least_spare()) else panic("one position is drawn"),
+    tightest_deed: by_deed.min_by(it => it.least_spare()) else drawn,
     survey: by_survey,
     deed_standing,
     survey_standing,
@@ -95,6 +95,13 @@ pub fn Review.of(building: Building, zoning: Zoning) -> Review? {
 
 // There's a siting for each of the description's positions.
 fn standing_of(description: Description, sitings: [Siting], allowance: Int) -> Standing {
+  spec is_closed = description.condition == :closed
+  claim if sitings.size > 0 and allowance >= 0 {
+    (result == :meets) == (is_closed and every it in sitings { is_clear(it, allowance) })
+  }
+
+  claim (result == :falls_short) == (is_closed and every it in sitings { not it.meets() })
+
   if description.condition != :closed { return :not_closed }
   if sitings.all(it => not it.meets()) { return :falls_short }
   if sitings.any(it => not it.meets()) { return :in_doubt }

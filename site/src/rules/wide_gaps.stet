@@ -3,8 +3,11 @@
 import ./description { Description }
 import ./source { Source }
 
-// Each is in hundredths of a foot. It's none if it isn't wide, or has been left out.
-pub data WideGaps { deed: Int? = none, survey: Int? = none }
+// It's in hundredths of a foot.
+pub type WideGap = Int where it > 100
+
+// A gap is none if it isn't wide, or has been left out.
+pub data WideGaps { deed: WideGap? = none, survey: WideGap? = none }
 
 pub const no_gaps = WideGaps {}
 
@@ -12,12 +15,12 @@ pub fn WideGaps.new(deed: Description, survey: Description) -> WideGaps {
   WideGaps { deed: if_wide(deed), survey: if_wide(survey) }
 }
 
-fn if_wide(description: Description) -> Int? {
-  gap = description.outline.gap_hundredths()
-  if description.condition == :closed and gap > 100 { gap } else { none }
+fn if_wide(description: Description) -> WideGap? {
+  if description.condition != :closed { return none }
+  WideGap.of(description.outline.gap_hundredths())
 }
 
-pub fn WideGaps.of(self, source: Source) -> Int? {
+pub fn WideGaps.of(self, source: Source) -> WideGap? {
   if source == :deed { @deed } else { @survey }
 }
 
