@@ -225,13 +225,13 @@ desk: building
 - @building?.footprint(@survey.outline)
 + @building?.footprint(@deed.outline)
 
-views/verdict: building
+views/reason: building
 - siting.clearances.all(it => it.hundredths > 0)
 + siting.clearances.any(it => it.hundredths > 0)
 
-views/verdict: building
-- "The {source.name} crosses itself,
-+ "The deed crosses itself,
+views/reason: building
+- "The {source.name} {fault},
++ "The {if is_tangled { "deed" } else { source.name }} {fault},
 
 views/verdict: building
 - :needs_surveyor => <Icon name={icons.flag}/>
@@ -283,12 +283,12 @@ rules/review: three_distances
 - by_deed.min_by
 + by_deed[..1].min_by
 
-views/verdict: three_distances
+views/reason: three_distances
 - measured(clearance, "the {source.name}'s {line_text(source, line,
 + measured(clearance, "the {source.name}'s {line_text(:survey, line,
 
-views/verdict: three_distances
-- wording.hundredths(need.hundredths + extra)
+views/reason: three_distances
+- wording.hundredths(need.hundredths + allowance)
 + wording.hundredths(need.hundredths)
 
 views/clearance_table: three_distances
@@ -365,7 +365,7 @@ views/plan: wide_gap
 - desk.description(source).outline.gap_hundredths()
 + outline.gap_hundredths()
 
-views/verdict: wide_gap
+views/reason: wide_gap
 - review.deed.meets() != review.survey.meets()
 + review.deed_standing == :falls_short
 
