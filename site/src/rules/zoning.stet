@@ -78,11 +78,16 @@ pub fn Zoning.drawn(self) -> read Boundary { @positions[0].boundary }
 pub proof fn marks_change_nothing_if_equal(zoning: Zoning) {
   require zoning.required.front == zoning.required.side == zoning.required.rear
 
-  claim every boundary in [zoning.survey] + zoning.positions.map(it => it.boundary) {
-    if beside_each_line(boundary.outline, zoning.survey.outline) returns _ {
-      every need in boundary.needs + [boundary.gap] {
-        need.hundredths == zoning.required.side.units
-      }
+  spec hundredths = zoning.required.side.units
+  claim needs_all_round(zoning.survey, hundredths)
+  claim every it in zoning.positions {
+    if beside_each_line(it.boundary.outline, zoning.survey.outline) returns _ {
+      needs_all_round(it.boundary, hundredths)
     }
   }
+}
+
+spec fn needs_all_round(boundary: Boundary, hundredths: Int) -> Bool {
+  boundary.gap.hundredths == hundredths
+    and every need in boundary.needs { need.hundredths == hundredths }
 }
