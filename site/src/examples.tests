@@ -1,6 +1,7 @@
 import test_tabs { BrowserTab, css, open_tab }
 import ./page_helpers {
-  cleared, cleared_for_three, flagged, open_example, required_in, undo_newest,
+  banner, banner_at, cleared, cleared_for_three, flagged, north_in, open_example, required_in,
+  set_all_round, toggle_holds, undo_newest,
 }
 import ./rules/sample_lots { plain_lot }
 
@@ -43,6 +44,34 @@ test "the corner lot has two fronts, and its house meets the distances" {
   expect required_in(tab) == ["25.00", "10.00", "30.00"]
   expect tab.texts(css(".kind-label")) == ["Front", "Rear", "Side", "Rear", "Side", "Front"]
   expect tab.texts(css(".verdict h2")) == [cleared_for_three]
+}
+
+test "the example in README.md runs as it's shown there" {
+  tab = open_tab("/")
+  tab.click("New lot")
+  tab.type("Deed calls", "N 3° E 150 feet\nS 87° E 96 feet\nS 3° W 105 feet\nN 87° W 96 feet")
+  tab.type("Survey calls", plain_lot)
+  expect tab.texts(css(".deed .closure"))
+    == ["Does not close: after 4 calls, the gap is 45.00 ft (1 in 9)."]
+  expect tab.texts(css(".change ins"))[0] == "S 3° W 150 ft"
+
+  tab.click("Accept deed explanation 1")
+  expect north_in(tab).starts_with("The deed's north is 3°00' west of the survey's.")
+  expect tab.texts(css(".strip-list td")) == ["S1", "Survey", "3–4", "4.00 ft", "600 sq ft"]
+
+  set_all_round(tab, "10")
+  tab.click("Add a building")
+  expect banner_at(tab, "12") == [
+    flagged,
+    "Whether the building is 10.00 ft inside the deed's lines depends on which corner is held.",
+  ]
+
+  toggle_holds(tab, ["A on 1"])
+  expect banner(tab) == [
+    cleared,
+    "The building must be 10.00 ft from each line. It's 12.00 ft from the deed's nearest, and "
+      + "12.00 ft from the survey's nearest.",
+  ]
 }
 
 test "a new lot keeps only the required distances" {
