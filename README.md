@@ -55,7 +55,7 @@ survey line as a front, a side or a rear. **Examples** has five more made-up lot
 
 The page is written in Stet, whose pages are experimental. Some of the tests need Chromium.
 
-    stet test                 # runs the tests, in about four minutes
+    stet test                 # runs the tests, in a few minutes
     stet prove                # proves the claims
     stet release              # writes the site to site/dist
     slow/plant_mistakes.py    # checks that the tests catch each mistake in slow/mistakes.txt
@@ -337,6 +337,7 @@ shown is the one that's judged. A gap's "1 in" figure is rounded down too. The b
 - A straight strip that a hairline touches can be listed as far wider than it is.
 - A strip that runs north and south can be listed by only one of the lines that it lies along.
 - If the distances leave no ground at all, nothing is hatched, but the key still lists it.
+- A deed corner's letter can cover the survey corner's number on the plan.
 - The building can only be one rectangle.
 - Long descriptions are slow while they're open, so paste one whole. An edit takes about half a second
   with 40 calls, and up to ten seconds with 100. There's no limit on calls, and 199 have frozen the page
